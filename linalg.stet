@@ -4,7 +4,14 @@
 pub module
 
 import ./src/complex
+import ./src/error
+import ./src/matrix
 import ./src/scalar
 
 pub type Complex = complex.Complex
 pub trait Scalar = scalar.Scalar
+pub type Matrix<T: Scalar> = matrix.Matrix<T>
+
+pub type Error = error.Error
+pub type Shape = error.Shape
+pub type Position = error.Position

@@ -56,4 +56,8 @@ internal fn Complex.shifted(self, exponent: Int) -> Complex {
   Complex { re: @re.ldexp(exponent), im: @im.ldexp(exponent) }
 }
 
-fn Complex.exponent(self) -> Int { max(@re.abs(), @im.abs()).frexp().1 }
+fn Complex.exponent(self) -> Int {
+  claim -1100 <= result <= 1100
+
+  max(@re.abs(), @im.abs()).frexp().1
+}

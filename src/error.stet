@@ -1,0 +1,34 @@
+// The one type that every call in the package fails with. Rows and columns count from 0.
+
+pub data Shape { rows: Int, columns: Int }
+
+pub Shape is Shown {
+  fn text(self) -> Text { "{@rows}x{@columns}" }
+}
+
+pub data Position { row: Int, column: Int }
+
+pub Position is Shown {
+  fn text(self) -> Text { "row {@row}, column {@column}" }
+}
+
+pub type Error =
+  // This row isn't as long as the first.
+  | ragged_row(Int)
+  // This many entries can't fill the shape.
+  | wrong_entry_count(Int, Shape)
+  // An entry or a view reaches outside a matrix of this shape.
+  | out_of_range(Shape)
+  // The caller gave a NaN or an infinity for this entry.
+  | not_finite(Position)
+
+pub Error is Shown {
+  fn text(self) -> Text {
+    match self {
+      :ragged_row(row) => "row {row} isn't as long as row 0"
+      :wrong_entry_count(count, shape) => "{count} entries don't make a {shape} matrix"
+      :out_of_range(shape) => "that reaches outside the {shape} matrix"
+      :not_finite(position) => "the entry at {position} isn't finite"
+    }
+  }
+}

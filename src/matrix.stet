@@ -1,0 +1,115 @@
+// The matrix type. Its entries are always finite, since they're checked on the way in.
+import ./error { Error, Position, Shape }
+import ./layout { Layout }
+import ./scalar { Scalar }
+
+// A matrix is a value, so changing one never changes another. Copies share their storage until one
+// of them is changed.
+pub type Matrix<T: Scalar> { storage: Frozen<List<T>>, layout: Layout }
+  claim @layout.fits(@storage.size)
+  claim every entry in @storage.value { entry.has_finite_parts() }
+
+// Matrices are equal if they have the same shape and entries, however those are stored.
+pub Matrix<T> is Equal {
+  fn equals(self, other: Self) -> Bool {
+    @shape() == other.shape() and @entries() == other.entries()
+  }
+}
+
+pub Matrix<T: Scalar + Shown> is Shown {
+  fn text(self) -> Text { "{@to_rows()}" }
+}
+
+// Makes a matrix from its entries, listed row after row.
+pub fn Matrix.from_entries(rows: Size, columns: Size, take entries: List<T>) -> Matrix<T>
+    fails Error {
+  claim succeeds == (entries.size == rows * columns and entries.all(x => x.has_finite_parts()))
+  claim if succeeds { result.rows() == rows and result.columns() == columns }
+  claim if succeeds {
+    every row in 0..rows {
+      every column in 0..columns {
+        identical(result.at(row, column), entries[row * columns + column])
+      }
+    }
+  }
+
+  if rows.checked_mul(columns) != entries.size {
+    fail :wrong_entry_count(entries.size, Shape { rows, columns })
+  }
+
+  if entries.find_where(x => not x.has_finite_parts()) is some(index) {
+    fail :not_finite(Position { row: index / columns, column: index % columns })
+  }
+
+  Matrix { storage: Frozen.of(entries), layout: Layout.by_rows(rows, columns) }
+}
+
+pub fn Matrix.from_rows(rows: [List<T>]) -> Matrix<T> fails Error {
+  columns = rows.first()?.size else 0
+  if rows.find_where(row => row.size != columns) is some(index) { fail :ragged_row(index) }
+  Matrix.from_entries(rows.size, columns, rows.flatten())
+}
+
+// Makes a matrix whose entries are `entry(row, column)`.
+pub fn Matrix.from_function(rows: Size, columns: Size, entry: fn(Int, Int) -> T) -> Matrix<T>
+    fails Error {
+  entries = List.filled_by(rows * columns, index => entry(index / columns, index % columns))
+  Matrix.from_entries(rows, columns, entries)
+}
+
+// Makes a matrix of one column, such as a right-hand side.
+pub fn Matrix.from_column(entries: [T]) -> Matrix<T> fails Error {
+  Matrix.from_entries(entries.size, 1, copy entries)
+}
+
+// Makes a square matrix with these entries on its diagonal, and zeros elsewhere.
+pub fn Matrix.from_diagonal(entries: [T]) -> Matrix<T> fails Error {
+  Matrix.from_function(entries.size, entries.size, (i, j) => if i == j { entries[i] } else { T(0) })
+}
+
+pub fn Matrix.zeros(rows: Size, columns: Size) -> Matrix<T> {
+  Matrix {
+    storage: Frozen.of(List.filled(rows * columns, T(0))),
+    layout: Layout.by_rows(rows, columns),
+  }
+}
+
+pub fn Matrix.identity(size: Size) -> Matrix<T> {
+  var entries = List.filled(size * size, T(0))
+  for i in 0..size { entries[i * size + i] = T(1) }
+  Matrix { storage: Frozen.of(entries), layout: Layout.by_rows(size, size) }
+}
+
+pub fn Matrix.rows(self) -> Size { @layout.rows }
+
+pub fn Matrix.columns(self) -> Size { @layout.columns }
+
+pub fn Matrix.shape(self) -> Shape { Shape { rows: @rows(), columns: @columns() } }
+
+// Returns an entry, and panics if there's no such row or column, as indexing a list does.
+pub fn Matrix.at(self, row: Int, column: Int) -> T {
+  require 0 <= row < @rows(), 0 <= column < @columns()
+  claim result.has_finite_parts()
+  claim never panics
+
+  @storage[@layout.index(row, column)]
+}
+
+// Returns an entry, or none if there's no such row or column.
+pub fn Matrix.get(self, row: Int, column: Int) -> T? {
+  if @layout.has(row, column) { @at(row, column) } else { none }
+}
+
+// Returns a copy of the entries, row after row.
+pub fn Matrix.entries(self) -> List<T> {
+  var entries = List<T>()
+  for row in 0..@rows() {
+    for column in 0..@columns() { entries.push(@at(row, column)) }
+  }
+
+  entries
+}
+
+pub fn Matrix.to_rows(self) -> List<List<T>> {
+  List.filled_by(@rows(), row => List.filled_by(@columns(), column => @at(row, column)))
+}
