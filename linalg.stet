@@ -11,6 +11,7 @@ import ./src/scalar
 pub type Complex = complex.Complex
 pub trait Scalar = scalar.Scalar
 pub type Matrix<T: Scalar> = matrix.Matrix<T>
+pub type Step = matrix.Step
 
 pub type Error = error.Error
 pub type Shape = error.Shape

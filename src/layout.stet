@@ -30,3 +30,45 @@ internal spec fn Layout.fits(self, size: Int) -> Bool {
     or @columns == 0
     or @offset + (@rows - 1) * @row_stride + (@columns - 1) * @column_stride < size
 }
+
+internal fn Layout.transposed(self) -> Layout {
+  Layout {
+    rows: @columns,
+    columns: @rows,
+    offset: @offset,
+    row_stride: @column_stride,
+    column_stride: @row_stride,
+  }
+}
+
+internal fn Layout.has_block(self, row: Int, column: Int, rows: Int, columns: Int) -> Bool {
+  0 <= row <= @rows
+    and 0 <= rows <= @rows - row
+    and 0 <= column <= @columns
+    and 0 <= columns <= @columns - column
+}
+
+internal fn Layout.block(self, row: Int, column: Int, rows: Int, columns: Int) -> Layout {
+  require @has_block(row, column, rows, columns)
+
+  // An empty block may start just past the last entry, where there's no index to give it.
+  offset = if rows == 0 or columns == 0 { 0 } else { @index(row, column) }
+  Layout { ..self, rows, columns, offset }
+}
+
+// Keeps rows 0, step, 2 * step and so on.
+internal fn Layout.every_nth_row(self, step: Int) -> Layout {
+  require step >= 1
+
+  // If there's no second entry to step to, the stride is never used, and multiplying might
+  // overflow.
+  row_stride = if step < @rows and @columns > 0 { @row_stride * step } else { @row_stride }
+  Layout { ..self, rows: @rows.ceil_div(step), row_stride }
+}
+
+// The diagonal, as one column.
+internal fn Layout.diagonal(self) -> Layout {
+  rows = min(@rows, @columns)
+  row_stride = if rows > 1 { @row_stride + @column_stride } else { @row_stride }
+  Layout { ..self, rows, columns: 1, row_stride }
+}

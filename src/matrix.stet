@@ -1,11 +1,13 @@
 // The matrix type. Its entries are always finite, since they're checked on the way in.
+part views
+
 import ./error { Error, Position, Shape }
 import ./layout { Layout }
 import ./scalar { Scalar }
 
-// A matrix is a value, so changing one never changes another. Copies share their storage until one
-// of them is changed.
-pub type Matrix<T: Scalar> { storage: Frozen<List<T>>, layout: Layout }
+// A matrix is a value, so changing one never changes another. Copies and views share their storage
+// until one of them is changed.
+pub type Matrix<T: Scalar> { storage: Frozen<List<T>>, layout: Layout, is_conjugated: Bool = false }
   claim @layout.fits(@storage.size)
   claim every entry in @storage.value { entry.has_finite_parts() }
 
@@ -92,7 +94,8 @@ pub fn Matrix.at(self, row: Int, column: Int) -> T {
   claim result.has_finite_parts()
   claim never panics
 
-  @storage[@layout.index(row, column)]
+  stored = @storage[@layout.index(row, column)]
+  if @is_conjugated { stored.conj() } else { stored }
 }
 
 // Returns an entry, or none if there's no such row or column.
@@ -102,14 +105,39 @@ pub fn Matrix.get(self, row: Int, column: Int) -> T? {
 
 // Returns a copy of the entries, row after row.
 pub fn Matrix.entries(self) -> List<T> {
-  var entries = List<T>()
-  for row in 0..@rows() {
-    for column in 0..@columns() { entries.push(@at(row, column)) }
-  }
-
-  entries
+  List.filled_by(@rows() * @columns(), index => @at(index / @columns(), index % @columns()))
 }
 
 pub fn Matrix.to_rows(self) -> List<List<T>> {
   List.filled_by(@rows(), row => List.filled_by(@columns(), column => @at(row, column)))
+}
+
+// Returns a copy with storage of its own. A small view keeps all of a large matrix in memory, and
+// this lets it go.
+pub fn Matrix.compact(self) -> Matrix<T> {
+  claim result.rows() == @rows() and result.columns() == @columns()
+  claim every i in 0..@rows() {
+    every j in 0..@columns() { identical(result.at(i, j), @at(i, j)) }
+  }
+
+  Matrix { storage: Frozen.of(@entries()), layout: Layout.by_rows(@rows(), @columns()) }
+}
+
+// Changes one entry. The first change to a view, or to a matrix that shares its storage, copies it.
+pub fn Matrix.set(edit self, row: Int, column: Int, value: T) fails Error {
+  claim succeeds == ((old self).get(row, column) is not none and value.has_finite_parts())
+  claim if succeeds { identical(@at(row, column), value) } else { identical(self, old self) }
+
+  if not @layout.has(row, column) { fail :out_of_range(@shape()) }
+  if not value.has_finite_parts() { fail :not_finite(Position { row, column }) }
+  if not @is_compact() { self = @compact() }
+
+  index = @layout.index(row, column)
+  @storage.edit_value(entries => { entries[index] = value })
+}
+
+fn Matrix.is_compact(self) -> Bool {
+  @layout == Layout.by_rows(@rows(), @columns())
+    and @storage.size == @rows() * @columns()
+    and not @is_conjugated
 }
