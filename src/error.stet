@@ -21,6 +21,12 @@ pub type Error =
   | out_of_range(Shape)
   // The caller gave a NaN or an infinity for this entry.
   | not_finite(Position)
+  // The caller tried to scale a matrix by a NaN or an infinity.
+  | factor_not_finite
+  // The shapes of the two matrices don't suit the operation.
+  | shape_mismatch(Shape, Shape)
+  // The result, or a step on the way to it, is too large for an F64.
+  | overflow
 
 pub Error is Shown {
   fn text(self) -> Text {
@@ -29,6 +35,9 @@ pub Error is Shown {
       :wrong_entry_count(count, shape) => "{count} entries don't make a {shape} matrix"
       :out_of_range(shape) => "that reaches outside the {shape} matrix"
       :not_finite(position) => "the entry at {position} isn't finite"
+      :factor_not_finite => "the factor isn't finite"
+      :shape_mismatch(left, right) => "a {left} matrix doesn't fit with a {right} one"
+      :overflow => "a result is too large for a float"
     }
   }
 }

@@ -1,7 +1,9 @@
 // The matrix type. Its entries are always finite, since they're checked on the way in.
-part views
+part arithmetic, views
 
 import ./error { Error, Position, Shape }
+import ./grid { Grid }
+import ./kernels
 import ./layout { Layout }
 import ./scalar { Scalar }
 

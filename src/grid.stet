@@ -1,0 +1,41 @@
+// The working storage of the algorithms. Unlike a Matrix, a Grid is changed in place, always lies
+// column after column, and may hold anything.
+import ./kernels
+import ./scalar { Scalar }
+
+internal type Grid<T: Scalar> {
+  pub readonly rows: Size,
+  pub readonly columns: Size,
+  pub readonly entries: List<T>,
+} where entries.size == rows * columns
+
+internal fn Grid.zeros(rows: Size, columns: Size) -> Grid<T> {
+  Grid { rows, columns, entries: List.filled(rows * columns, T(0)) }
+}
+
+internal inline fn Grid.from_function(
+  rows: Size,
+  columns: Size,
+  entry: fn(Int, Int) -> T,
+) -> Grid<T> {
+  var grid = Grid<T>.zeros(rows, columns)
+  for column in 0..columns {
+    for row in 0..rows { grid.entries[column * rows + row] = entry(row, column) }
+  }
+
+  grid
+}
+
+internal fn Grid.at(self, row: Int, column: Int) -> edit T { @column(column)[row] }
+
+internal fn Grid.column(self, column: Int) -> edit [T] { @entries.chunk(column, @rows) }
+
+// The largest sum of magnitudes in a column.
+internal fn Grid.norm_one(self) -> F64 {
+  var largest = 0.0
+  for j in 0..@columns {
+    largest = max(largest, kernels.sum_of_magnitudes(@column(j)))
+  }
+
+  largest
+}
