@@ -2,6 +2,7 @@
 // column after column, and may hold anything.
 import ./kernels
 import ./scalar { Scalar }
+import ./scaling
 
 internal type Grid<T: Scalar> {
   pub readonly rows: Size,
@@ -38,4 +39,12 @@ internal fn Grid.norm_one(self) -> F64 {
   }
 
   largest
+}
+
+// Multiplies each entry by 2^exponent.
+internal fn Grid.shifted(take self, exponent: Int) -> Grid<T> {
+  claim result.rows == old @rows and result.columns == old @columns
+
+  scaling.shift(edit @entries, exponent)
+  self
 }

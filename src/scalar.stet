@@ -12,6 +12,9 @@ pub trait Scalar: Float {
 
   // Multiplies by 2^exponent, which is exact unless the result leaves the range of normal floats.
   times_power_of_two(self, exponent: Int) -> Self uses nothing
+
+  // The rounded product, and what rounding took from it.
+  product_and_error(self, other: Self) -> (Self, Self) uses nothing
 }
 
 pub F64 is Scalar {
@@ -19,6 +22,7 @@ pub F64 is Scalar {
   fn largest_part(self) -> F64 { @abs() }
   fn has_finite_parts(self) -> Bool { @is_finite() }
   fn times_power_of_two(self, exponent: Int) -> F64 { @ldexp(exponent) }
+  fn product_and_error(self, other: F64) -> (F64, F64) { real_product_and_error(self, other) }
 }
 
 pub Complex is Scalar {
@@ -26,4 +30,27 @@ pub Complex is Scalar {
   fn largest_part(self) -> F64 { max(@re.abs(), @im.abs()) }
   fn has_finite_parts(self) -> Bool { @re.is_finite() and @im.is_finite() }
   fn times_power_of_two(self, exponent: Int) -> Complex { @shifted(exponent) }
+
+  inline fn product_and_error(self, other: Complex) -> (Complex, Complex) {
+    (re, re_error) = two_products_and_error(@re, other.re, -@im, other.im)
+    (im, im_error) = two_products_and_error(@re, other.im, @im, other.re)
+    (Complex { re, im }, Complex { re: re_error, im: im_error })
+  }
+}
+
+// The rounded sum, and exactly what rounding took from it (Knuth's two-sum).
+internal fn sum_and_error<T: Float>(a: T, b: T) -> (T, T) {
+  sum = a + b
+  b_part = sum - a
+  (sum, (a - (sum - b_part)) + (b - b_part))
+}
+
+fn real_product_and_error(a: F64, b: F64) -> (F64, F64) { (a * b, a.mul_add(b, -(a * b))) }
+
+// Works out a * b + c * d, and what rounding took from it.
+inline fn two_products_and_error(a: F64, b: F64, c: F64, d: F64) -> (F64, F64) {
+  (first, first_error) = real_product_and_error(a, b)
+  (second, second_error) = real_product_and_error(c, d)
+  (sum, sum_error) = sum_and_error(first, second)
+  (sum, first_error + second_error + sum_error)
 }

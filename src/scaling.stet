@@ -1,0 +1,40 @@
+// Each algorithm works on its input divided by a power of two, so that entries near 1e308 or 1e-308
+// get the same treatment as entries near 1. These functions choose the power.
+import ./kernels
+import ./scalar { Scalar }
+
+// How small scaling may make an entry. This leaves some room above the subnormal floats.
+const smallest_kept_exponent = -900
+
+// Dividing by 2^result brings the largest part between 1/2 and 1. An entry that's under 1e-308 of
+// the largest loses digits, which no norm can notice.
+internal fn normalizing_exponent<T: Scalar>(entries: [T]) -> Int {
+  kernels.largest_part(entries).frexp().1
+}
+
+// Like normalizing_exponent, but stops short if a small entry would suffer. Elimination needs this,
+// or diag(1e200, 1e-200) would become singular.
+internal fn lossless_exponent<T: Scalar>(entries: [T]) -> Int {
+  var smallest = F64.max_value()
+  for entry in entries {
+    if entry != 0 { smallest = min(smallest, entry.largest_part()) }
+  }
+
+  min(normalizing_exponent(entries), max(0, smallest.frexp().1 - smallest_kept_exponent))
+}
+
+// Multiplies each entry by 2^exponent.
+internal fn shift<T: Scalar>(edit entries: [T], exponent: Int) {
+  factor = 1.0.ldexp(exponent)
+  if factor > 0.0 and factor.is_finite() {
+    for edit entry in entries { entry = entry * factor }
+  } else {
+    for edit entry in entries { entry = entry.times_power_of_two(exponent) }
+  }
+}
+
+internal fn shifted<T: Scalar>(entries: [T], exponent: Int) -> List<T> {
+  var moved = copy entries
+  shift(edit moved, exponent)
+  moved
+}

@@ -1,0 +1,53 @@
+// The answer to a square system, and the report on how far to trust it.
+import ./kernels
+import ./matrix { Matrix }
+import ./original { Original }
+import ./scalar { Scalar }
+
+// The answer to Ax = b. All norms here are 1-norms. If b has several columns, so does x, and each
+// error is that of the worst column.
+pub data Solution<T: Scalar> {
+  x: Matrix<T>,
+  // The smallest relative change to A and b that would make x exact, which is
+  // |b - Ax| / (|A| |x| + |b|). It's measured with the original A and b. Near 1e-16 is ideal.
+  backward_error: F64,
+  // An estimate of |A| |inverse of A|, which is how much a change to A or b can be magnified in x.
+  // It can run low, usually by less than a factor of 3, but by any amount for an unlucky matrix.
+  condition: F64,
+  // An estimate of |x - exact x| / |exact x|, from the other two, so it can run low as well. It's
+  // infinity if no digit of x can be trusted.
+  forward_error: F64,
+}
+
+// The most that rounding changes a number, relative to its size.
+internal const unit_roundoff = F64.epsilon() / 2.0
+
+// Judges the x that the caller will get, so that the report covers any underflow in it too.
+internal fn Solution.judge(
+  original: Original<T>,
+  take x: Matrix<T>,
+  b: Matrix<T>,
+  condition: F64,
+) -> Solution<T> {
+  claim identical(result.x, old x)
+
+  unknowns = x.to_grid()
+  right_sides = b.to_grid()
+  var backward_error = 0.0
+  for j in 0..b.columns() {
+    residual = original.residual(unknowns.column(j), right_sides.column(j))
+    miss = kernels.sum_of_magnitudes(residual.r)
+    size = original.norm_one * kernels.sum_of_magnitudes(residual.x)
+      + kernels.sum_of_magnitudes(residual.b)
+    if miss != 0.0 { backward_error = max(backward_error, miss / size) }
+  }
+
+  Solution { x, backward_error, condition, forward_error: forward_error(backward_error, condition) }
+}
+
+// The standard bound (Higham, Accuracy and Stability of Numerical Algorithms, theorem 7.2). A
+// backward error under one rounding counts as one, or a singular matrix could look trustworthy.
+fn forward_error(backward_error: F64, condition: F64) -> F64 {
+  magnified = condition * max(backward_error, unit_roundoff)
+  if magnified < 1.0 { 2.0 * magnified / (1.0 - magnified) } else { F64.infinity() }
+}
