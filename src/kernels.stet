@@ -34,3 +34,18 @@ internal simd fn length<T: Scalar>(entries: [T]) -> F64 {
 
   scaled_squares.sqrt().ldexp(exponent)
 }
+
+// The sum of conj(a[i]) * b[i].
+internal simd fn inner_product<T: Scalar>(a: [T], b: [T]) -> T {
+  require a.size == b.size
+
+  math.sum_of_pairs(a, b, (x, y) => x.conj() * y)
+}
+
+// The position of the first entry of the largest magnitude.
+internal fn find_largest<T: Scalar>(entries: [T]) -> Int {
+  require entries.size > 0
+  claim 0 <= result < entries.size
+
+  entries.find_max_by(entry => entry.magnitude()) else never
+}

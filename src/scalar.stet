@@ -54,3 +54,12 @@ inline fn two_products_and_error(a: F64, b: F64, c: F64, d: F64) -> (F64, F64) {
   (sum, sum_error) = sum_and_error(first, second)
   (sum, first_error + second_error + sum_error)
 }
+
+// The number of magnitude 1 that points the same way as this one, or 1 if this is zero.
+internal fn direction<T: Scalar>(number: T) -> T {
+  if number == 0 { return T(1) }
+
+  // The magnitude of a subnormal number has too few digits to divide by.
+  near_one = number.times_power_of_two(-number.largest_part().frexp().1)
+  near_one / near_one.magnitude()
+}
