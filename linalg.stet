@@ -5,6 +5,7 @@ pub module
 
 import ./src/complex
 import ./src/error
+import ./src/lu
 import ./src/matrix
 import ./src/scalar
 import ./src/solution
@@ -14,8 +15,17 @@ pub trait Scalar = scalar.Scalar
 pub type Matrix<T: Scalar> = matrix.Matrix<T>
 pub type Step = matrix.Step
 
+pub type Lu<T: Scalar> = lu.Lu<T>
+
 pub type Solution<T: Scalar> = solution.Solution<T>
 
 pub type Error = error.Error
 pub type Shape = error.Shape
 pub type Position = error.Position
+
+// Solves Ax = b for a square A. To reuse the work for a later b, keep `Lu(a)` and call its `solve`.
+pub fn solve<T: Scalar>(a: Matrix<T>, b: Matrix<T>) -> Solution<T> fails Error {
+  claim if succeeds { a.rows() == a.columns() and b.rows() == a.rows() }
+
+  Lu<T>.new(a).solve(b)
+}

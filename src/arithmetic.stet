@@ -67,6 +67,6 @@ internal fn Matrix.from_grid(take grid: Grid<T>) -> Matrix<T> fails Error {
 
   claim succeeds or fails :overflow
 
-  if not grid.entries.all(entry => entry.has_finite_parts()) { fail :overflow }
+  if not grid.is_finite() { fail :overflow }
   Matrix { layout: Layout.by_columns(grid.rows, grid.columns), storage: Frozen.of(grid.entries) }
 }

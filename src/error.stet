@@ -27,6 +27,10 @@ pub type Error =
   | shape_mismatch(Shape, Shape)
   // The result, or a step on the way to it, is too large for an F64.
   | overflow
+  // The operation needs a square matrix.
+  | not_square(Shape)
+  // Elimination found only zeros to pivot on in this column.
+  | singular(Int)
 
 pub Error is Shown {
   fn text(self) -> Text {
@@ -38,6 +42,8 @@ pub Error is Shown {
       :factor_not_finite => "the factor isn't finite"
       :shape_mismatch(left, right) => "a {left} matrix doesn't fit with a {right} one"
       :overflow => "a result is too large for a float"
+      :not_square(shape) => "the {shape} matrix isn't square"
+      :singular(column) => "the matrix is singular: column {column} has no pivot"
     }
   }
 }

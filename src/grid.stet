@@ -48,3 +48,14 @@ internal fn Grid.shifted(take self, exponent: Int) -> Grid<T> {
   scaling.shift(edit @entries, exponent)
   self
 }
+
+internal fn Grid.is_finite(self) -> Bool { @entries.all(entry => entry.has_finite_parts()) }
+
+// The diagonal and what's above it, without any rows that would be all zeros.
+internal fn Grid.upper_triangle(self) -> Grid<T> {
+  Grid.from_function(min(@rows, @columns), @columns, (i, j) => if i <= j {
+    @at(i, j)
+  } else {
+    T(0)
+  })
+}

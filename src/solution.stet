@@ -1,8 +1,11 @@
 // The answer to a square system, and the report on how far to trust it.
+import ./error { Error }
+import ./grid { Grid }
 import ./kernels
 import ./matrix { Matrix }
 import ./original { Original }
 import ./scalar { Scalar }
+import ./scaling
 
 // The answer to Ax = b. All norms here are 1-norms. If b has several columns, so does x, and each
 // error is that of the worst column.
@@ -21,6 +24,27 @@ pub data Solution<T: Scalar> {
 
 // The most that rounding changes a number, relative to its size.
 internal const unit_roundoff = F64.epsilon() / 2.0
+
+// Finds x column by column. `solve` answers for A divided by 2^exponent, and is given each column
+// of b at a scale of its own, so that a large column can't drown a small one.
+internal inline fn solve_columns<T: Scalar>(
+  original: Original<T>,
+  b: Matrix<T>,
+  exponent: Int,
+  solve: fn([T]) -> List<T>,
+) -> Matrix<T> fails Error {
+  if b.rows() != original.grid.rows { fail :shape_mismatch(original.shape(), b.shape()) }
+
+  right_sides = b.to_grid()
+  var x = Grid<T>.zeros(original.grid.columns, b.columns())
+  for j in 0..b.columns() {
+    b_exponent = scaling.lossless_exponent(right_sides.column(j))
+    x.column(j).copy_from(solve(scaling.shifted(right_sides.column(j), -b_exponent)))
+    scaling.shift(edit x.column(j), b_exponent - exponent)
+  }
+
+  Matrix.from_grid(x)
+}
 
 // Judges the x that the caller will get, so that the report covers any underflow in it too.
 internal fn Solution.judge(

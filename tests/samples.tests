@@ -1,4 +1,5 @@
 // Matrices for the tests, and plain arithmetic that shares no code with the package's own.
+import math
 import random
 import /src/complex { Complex }
 import /src/matrix { Matrix }
@@ -72,6 +73,10 @@ pub fn plain_product<T: Scalar>(a: Matrix<T>, b: Matrix<T>) -> Matrix<T> {
   })
 }
 
+pub fn shifted<T: Scalar>(a: Matrix<T>, exponent: Int) -> Matrix<T> {
+  Matrix.from_entries(a.rows(), a.columns(), a.entries().map(x => x.times_power_of_two(exponent)))
+}
+
 pub fn largest<T: Scalar>(a: Matrix<T>) -> F64 {
   a.entries().map(x => x.magnitude()).max() else 0.0
 }
@@ -87,4 +92,58 @@ pub fn is_close<T: Scalar>(actual: Matrix<T>, expected: Matrix<T>, units: F64) -
     (i, j) => actual.at(i, j) - expected.at(i, j),
   )
   largest(differences) <= tolerance
+}
+
+pub fn is_upper_triangular<T: Scalar>(a: Matrix<T>) -> Bool {
+  for i, row in a.to_rows() {
+    if row.first_items(i).any(entry => entry != 0) { return false }
+  }
+
+  true
+}
+
+// The Hilbert matrix, times a whole number that makes its entries exact up to size 10.
+pub fn hilbert(size: Size) -> Matrix<F64> {
+  Matrix.from_function(size, size, (i, j) => 232_792_560.0 / F64(i + j + 1))
+}
+
+// The backward error by its definition, with each entry of the residual summed exactly.
+pub fn plain_backward_error<T: Scalar>(
+  given_a: Matrix<T>,
+  x: Matrix<T>,
+  given_b: Matrix<T>,
+) -> F64 {
+  // This changes nothing but keeps the residual of a tiny matrix from underflowing.
+  exponent = -largest(given_a).frexp().1
+  (a, b) = (shifted(given_a, exponent), shifted(given_b, exponent))
+
+  var worst = 0.0
+  for j in 0..b.columns() {
+    var miss = 0.0
+    for i in 0..a.rows() {
+      var re = math.ExactSum(), im = math.ExactSum()
+      re.add(b.at(i, j).real())
+      im.add(imaginary_part(b.at(i, j)))
+      for k in 0..a.columns() {
+        (entry, unknown) = (a.at(i, k), x.at(k, j))
+        re.add_product(-entry.real(), unknown.real())
+        re.add_product(imaginary_part(entry), imaginary_part(unknown))
+        im.add_product(-entry.real(), imaginary_part(unknown))
+        im.add_product(-imaginary_part(entry), unknown.real())
+      }
+
+      miss += re.value().hypot(im.value())
+    }
+
+    if miss > 0.0 {
+      worst = max(worst, miss / (a.norm_one() * x.column(j).norm_one() + b.column(j).norm_one()))
+    }
+  }
+
+  worst
+}
+
+fn imaginary_part<T: Scalar>(number: T) -> F64 {
+  // In a complex type, the square root of -1 is i. In a real one there's no such part.
+  if number == number.conj() { 0.0 } else { (number * -T(-1).sqrt()).real() }
 }

@@ -1,0 +1,126 @@
+// Gaussian elimination with partial pivoting.
+import ./condition { condition_number, estimate_inverse_norm }
+import ./error { Error }
+import ./grid { Grid }
+import ./kernels
+import ./matrix { Matrix }
+import ./original { Original }
+import ./scalar { Scalar }
+import ./scaling
+import ./solution { Solution, solve_columns }
+import ./triangular
+
+// PA = LU for a square matrix A, where P reorders the rows, L is lower triangular with ones on its
+// diagonal, and U is upper triangular.
+pub type Lu<T: Scalar> {
+  original: Original<T>,
+  // L is below the diagonal, and the rest is U divided by 2^exponent.
+  factors: Grid<T>,
+  exponent: Int,
+  // Row i of LU is row row_order[i] of A.
+  pub readonly row_order: List<Int>,
+  // An estimate of the condition number in the 1-norm. It can run low.
+  pub readonly condition: F64,
+}
+
+// Fails with :singular only if a pivot is exactly zero. Rounding usually leaves a singular matrix a
+// tiny pivot instead, and then it's the condition estimate that gives it away.
+pub fn Lu.new(a: Matrix<T>) -> Lu<T> fails Error {
+  claim (fails :not_square(_)) == (a.rows() != a.columns())
+  claim if succeeds { result.size() == a.rows() }
+
+  if a.rows() != a.columns() { fail :not_square(a.shape()) }
+
+  unscaled = a.to_grid()
+  exponent = scaling.lossless_exponent(unscaled.entries)
+  var factors = unscaled.shifted(-exponent), row_order = List.filled_by(a.rows(), i => i)
+  zero_pivot = eliminate(edit factors, edit row_order)
+  if not factors.is_finite() { fail :overflow }
+  if zero_pivot is some(column) { fail :singular(column) }
+
+  // Reordering the rows doesn't change the 1-norm of the inverse, so P is left out.
+  original = Original(a)
+  inverse_norm = estimate_inverse_norm<T>(
+    a.rows(),
+    (edit x) => substitute(factors, edit x),
+    (edit x) => substitute_adjoint(factors, edit x),
+  )
+  condition = condition_number(original.norm_one, inverse_norm.ldexp(original.exponent - exponent))
+  Lu { original, factors, exponent, row_order, condition }
+}
+
+// Solves Ax = b for each column of b.
+pub fn Lu.solve(self, b: Matrix<T>) -> Solution<T> fails Error {
+  claim (fails :shape_mismatch(_, _)) == (b.rows() != @size())
+  claim if succeeds { result.x.columns() == b.columns() }
+
+  x = solve_columns(@original, b, @exponent, column => {
+    var unknowns = @row_order.map(row => column[row])
+    substitute(@factors, edit unknowns)
+    unknowns
+  })
+
+  Solution.judge(@original, x, b, @condition)
+}
+
+// The number of rows, and of columns.
+pub fn Lu.size(self) -> Size { @original.grid.rows }
+
+pub fn Lu.permutation(self) -> Matrix<T> fails Error {
+  Matrix.from_function(@size(), @size(), (i, j) => T(Int(@row_order[i] == j)))
+}
+
+pub fn Lu.lower(self) -> Matrix<T> fails Error {
+  Matrix.from_function(@size(), @size(), (i, j) => if i > j {
+    @factors.at(i, j)
+  } else {
+    T(Int(i == j))
+  })
+}
+
+// Fails with :overflow if U is too large for floats, which doesn't stop `solve` from working.
+pub fn Lu.upper(self) -> Matrix<T> fails Error {
+  Matrix.from_grid(@factors.upper_triangle().shifted(@exponent))
+}
+
+// U's largest magnitude over A's. Rounding errors are magnified by about this much. It's seldom far
+// above the square root of the size, but can double with each row, and then Qr is the safer choice.
+pub fn Lu.growth(self) -> F64 {
+  if @size() == 0 { return 1.0 }
+
+  upper = @factors.upper_triangle().entries
+  entries = @original.grid.entries
+  ratio = upper[kernels.find_largest(upper)].magnitude()
+    / entries[kernels.find_largest(entries)].magnitude()
+  ratio.ldexp(@exponent - @original.exponent)
+}
+
+// Replaces a matrix by its factors. If a column has no pivot, it stops and returns that column.
+fn eliminate<T: Scalar>(edit a: Grid<T>, edit row_order: [Int]) -> Int? {
+  for k in 0..a.rows {
+    pivot_row = k + kernels.find_largest(a.column(k)[k..])
+    pivot = a.at(pivot_row, k)
+    if pivot == 0 { return k }
+
+    row_order.swap(k, pivot_row)
+    for j in 0..a.columns { a.column(j).swap(k, pivot_row) }
+    for edit entry in a.column(k)[k + 1..] { entry = entry / pivot }
+
+    multipliers = copy a.column(k)[k + 1..]
+    for j in k + 1..a.columns {
+      kernels.add_multiple(edit a.column(j)[k + 1..], -a.at(k, j), multipliers)
+    }
+  }
+
+  none
+}
+
+fn substitute<T: Scalar>(factors: Grid<T>, edit x: [T]) {
+  triangular.solve_lower(factors, :ones, edit x)
+  triangular.solve_upper(factors, edit x)
+}
+
+fn substitute_adjoint<T: Scalar>(factors: Grid<T>, edit x: [T]) {
+  triangular.solve_upper_adjoint(factors, edit x)
+  triangular.solve_lower_adjoint(factors, :ones, edit x)
+}

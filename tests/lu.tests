@@ -1,0 +1,111 @@
+import linalg { Complex, Lu, Matrix, Scalar, Shape }
+import ./samples {
+  Sample, dense, hilbert, imaginary_unit, is_close, is_upper_triangular, largest,
+  plain_backward_error, plain_product,
+}
+
+test "a zero in the corner is pivoted away" {
+  lu = Lu(Matrix<F64>.from_rows([[0, 2, 1], [2, 1, 0], [4, 4, 4]]))
+  expect lu.row_order == [2, 0, 1]
+  expect "{lu.lower()}" == "[[1, 0, 0], [0, 1, 0], [0.5, -0.5, 1]]"
+  expect "{lu.upper()}" == "[[4, 4, 4], [0, 2, 1], [0, 0, -1.5]]"
+
+  solution = lu.solve(Matrix.from_column([7.0, 4.0, 24.0]))
+  expect solution.x.entries() == [1.0, 2.0, 3.0] and solution.backward_error == 0.0
+}
+
+fn check_lu<T: Scalar>(sample: Sample, unit: T) {
+  a = sample.matrix(sample.rows, sample.rows, unit)
+  lu = Lu(a) catch :singular(_) {
+    expect sample.kind != :dense
+    return
+  }
+
+  expect is_upper_triangular(lu.upper()) and is_upper_triangular(lu.lower().transpose())
+  expect largest(lu.lower()) <= 1.0 + 4.0 * F64.epsilon()
+  product = plain_product(lu.lower(), lu.upper())
+  expect is_close(product, plain_product(lu.permutation(), a), 12.0 * lu.growth())
+
+  b = plain_product(a, dense(sample.rows, 3, unit, 5))
+  solution = lu.solve(b)
+  expect solution.backward_error <= 4.0 * F64.epsilon() * lu.growth()
+  expected = plain_backward_error(a, solution.x, b)
+  expect (solution.backward_error - expected).abs() <= 1e-9 * expected + 1e-30
+}
+
+test "the factors give back the matrix, and the backward error is small and true" (sample: Sample) {
+  check_lu(sample, 0.0)
+  check_lu(sample, imaginary_unit)
+}
+
+fn check_condition<T: Scalar>(a: Matrix<T>) {
+  inverse = linalg.solve(a, Matrix<T>.identity(a.rows()))
+  exact = a.norm_one() * inverse.x.norm_one()
+  expect exact / 3.0 <= inverse.condition <= exact * (1.0 + 1e-9)
+}
+
+test "the condition estimate is close for these random matrices" {
+  seed = each(0..20)
+  check_condition(dense(9, 9, 0.0, seed))
+  check_condition(dense(9, 9, imaginary_unit, seed))
+}
+
+test "the report on a Hilbert matrix matches its known condition and covers the real error" {
+  ones = Matrix.from_column(List.filled(8, 1.0))
+  solution = linalg.solve(hilbert(8), hilbert(8).times(ones))
+  expect (solution.condition / 33_872_791_095.0 - 1.0).abs() < 1e-5
+  expect 1e-9 < solution.x.minus(ones).norm_one() / 8.0 < solution.forward_error < 1e-4
+}
+
+// Wilkinson's matrix is well conditioned, but its last column doubles at each step of elimination.
+fn wilkinson(size: Size) -> Matrix<F64> {
+  Matrix.from_function(size, size, (i, j) => if i == j or j == size - 1 {
+    1.0
+  } else if i > j {
+    -1.0
+  } else {
+    0.0
+  })
+}
+
+test "element growth shows in the backward error" {
+  lu = Lu(wilkinson(70))
+  b = dense(70, 1, 0.0, 1)
+  solution = lu.solve(b)
+  expect lu.growth() == 2.0.powi(69)
+  expect solution.backward_error > 1e-3
+  expect solution.backward_error.is_near(plain_backward_error(wilkinson(70), solution.x, b), 1e-12)
+}
+
+test "a singular matrix is refused, or its answer is reported as worthless" {
+  expect Lu(Matrix<F64>.from_rows([[1, 2], [2, 4]])) fails :singular(1)
+  expect Lu(Matrix<Complex>.zeros(3, 3)) fails :singular(0)
+
+  a = Matrix<F64>.from_rows([[1, 2, 3], [4, 5, 6], [7, 8, 9]])
+  solution = linalg.solve(a, Matrix.from_column([6.0, 15.0, 24.0]))
+  expect solution.condition > 1e16 and solution.forward_error == F64.infinity()
+}
+
+test "wrong shapes are refused" {
+  expect Lu(Matrix<F64>.zeros(2, 3)) fails :not_square(Shape { rows: 2, columns: 3 })
+  expect Lu(Matrix<F64>.identity(2)).solve(Matrix.zeros(3, 1)) fails :shape_mismatch(_, _)
+}
+
+test "entries at the ends of the range are solved like any others" {
+  size = each(1.5e308, 5e-324)
+  a = Matrix.from_rows([[size, size], [size, -size]])
+  solution = linalg.solve(a, Matrix.from_column([size, 0.0]))
+  expect solution.x.entries() == [0.5, 0.5] and solution.condition.is_near(2.0, 1e-12)
+
+  wide = [1e200, 1e-200]
+  expect linalg.solve(Matrix.from_diagonal(wide), Matrix.from_column(wide)).x.entries()
+    == [1.0, 1.0]
+  expect linalg.solve(Matrix<F64>.identity(2), Matrix.from_column(wide)).x.entries() == wide
+}
+
+test "an answer that floats can't hold is an error, or has a backward error that says so" {
+  (huge, tiny) = (Matrix.from_column([1e300]), Matrix.from_column([1e-300]))
+  expect linalg.solve(tiny, huge) fails :overflow
+  expect linalg.solve(huge, tiny).backward_error == 1.0
+  expect Lu(Matrix.from_rows([[1e308, 1e308], [1e308, -1e308]])).upper() fails :overflow
+}
