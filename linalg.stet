@@ -3,6 +3,7 @@
 
 pub module
 
+import ./src/cholesky
 import ./src/complex
 import ./src/error
 import ./src/lu
@@ -16,6 +17,7 @@ pub type Matrix<T: Scalar> = matrix.Matrix<T>
 pub type Step = matrix.Step
 
 pub type Lu<T: Scalar> = lu.Lu<T>
+pub type Cholesky<T: Scalar> = cholesky.Cholesky<T>
 
 pub type Solution<T: Scalar> = solution.Solution<T>
 

@@ -31,6 +31,10 @@ pub type Error =
   | not_square(Shape)
   // Elimination found only zeros to pivot on in this column.
   | singular(Int)
+  // This entry isn't the conjugate of its mirror image. For real entries, read "not symmetric".
+  | not_hermitian(Position)
+  // Cholesky's pivot in this column isn't above zero.
+  | not_positive_definite(Int)
 
 pub Error is Shown {
   fn text(self) -> Text {
@@ -44,6 +48,9 @@ pub Error is Shown {
       :overflow => "a result is too large for a float"
       :not_square(shape) => "the {shape} matrix isn't square"
       :singular(column) => "the matrix is singular: column {column} has no pivot"
+      :not_hermitian(position) => "the matrix isn't symmetric or Hermitian at {position}"
+      :not_positive_definite(column) =>
+        "the matrix isn't positive definite, as column {column} shows"
     }
   }
 }
