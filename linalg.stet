@@ -8,6 +8,7 @@ import ./src/complex
 import ./src/error
 import ./src/lu
 import ./src/matrix
+import ./src/qr
 import ./src/scalar
 import ./src/solution
 
@@ -18,6 +19,7 @@ pub type Step = matrix.Step
 
 pub type Lu<T: Scalar> = lu.Lu<T>
 pub type Cholesky<T: Scalar> = cholesky.Cholesky<T>
+pub type Qr<T: Scalar> = qr.Qr<T>
 
 pub type Solution<T: Scalar> = solution.Solution<T>
 

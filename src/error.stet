@@ -35,6 +35,8 @@ pub type Error =
   | not_hermitian(Position)
   // Cholesky's pivot in this column isn't above zero.
   | not_positive_definite(Int)
+  // A rank tolerance is negative, or isn't finite.
+  | bad_tolerance
 
 pub Error is Shown {
   fn text(self) -> Text {
@@ -51,6 +53,7 @@ pub Error is Shown {
       :not_hermitian(position) => "the matrix isn't symmetric or Hermitian at {position}"
       :not_positive_definite(column) =>
         "the matrix isn't positive definite, as column {column} shows"
+      :bad_tolerance => "the rank tolerance has to be finite and at least 0"
     }
   }
 }

@@ -59,3 +59,7 @@ internal fn Grid.upper_triangle(self) -> Grid<T> {
     T(0)
   })
 }
+
+internal fn Grid.swap_columns(edit self, first: Int, second: Int) {
+  for row in 0..@rows { @entries.swap(first * @rows + row, second * @rows + row) }
+}

@@ -147,3 +147,7 @@ fn imaginary_part<T: Scalar>(number: T) -> F64 {
   // In a complex type, the square root of -1 is i. In a real one there's no such part.
   if number == number.conj() { 0.0 } else { (number * -T(-1).sqrt()).real() }
 }
+
+pub fn has_orthonormal_columns<T: Scalar>(a: Matrix<T>) -> Bool {
+  is_close(plain_product(a.adjoint(), a), Matrix<T>.identity(a.columns()), 40.0)
+}

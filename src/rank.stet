@@ -1,0 +1,12 @@
+// Deciding which directions of a matrix are too small to count.
+import ./error { Error, Shape }
+
+// Counts the leading sizes that are over `tolerance` times the first. By default, that leaves out
+// the ones that rounding alone could have made.
+internal fn count_rank(sizes: [F64], tolerance: F64?, shape: Shape) -> Size fails Error {
+  claim if succeeds { result <= sizes.size }
+
+  fraction = tolerance else (F64(max(shape.rows, shape.columns)) * F64.epsilon())
+  if not (fraction.is_finite() and fraction >= 0.0) { fail :bad_tolerance }
+  sizes.find_where(size => size.abs() <= fraction * sizes[0].abs()) else sizes.size
+}

@@ -1,0 +1,48 @@
+import linalg { Matrix, Qr, Scalar }
+import ./samples {
+  Sample, has_orthonormal_columns, is_close, is_upper_triangular, largest, plain_product,
+}
+
+test "the longest column comes first" {
+  qr = Qr(Matrix<F64>.from_rows([[1, 3], [0, 4], [0, 0]]))
+  expect qr.column_order == [1, 0] and qr.rank == 2
+  expect is_close(qr.r(), Matrix.from_rows([[-5.0, -0.6], [0.0, -0.8]]), 2.0)
+}
+
+fn check_qr<T: Scalar>(a: Matrix<T>) {
+  qr = Qr(a)
+  (q, r) = (qr.q(), qr.r())
+  expect q.columns() == min(a.rows(), a.columns())
+  expect has_orthonormal_columns(q) and is_upper_triangular(r)
+  expect is_close(plain_product(q, r), plain_product(a, qr.permutation()), 40.0)
+  expect qr.column_order.sorted() == List.filled_by(a.columns(), j => j)
+
+  diagonal = r.diagonal().entries().map(entry => entry.real().abs())
+  for k in 1..diagonal.size {
+    expect diagonal[k] <= diagonal[k - 1] + 8.0 * F64.epsilon() * largest(r)
+  }
+}
+
+test "the factors give back the matrix" (sample: Sample) {
+  check_qr(sample.real())
+  check_qr(sample.complex())
+}
+
+test "the rank leaves out what rounding made" {
+  sample = Sample {
+    kind: :rank_two,
+    rows: each(5, 12),
+    columns: 8,
+    scale: each(:huge, :tiny),
+    seed: 1,
+  }
+
+  expect Qr(sample.real()).rank == 2 and Qr(sample.complex()).rank == 2
+  expect Qr(Matrix<F64>.zeros(3, 2)).rank == 0
+}
+
+test "the caller can choose the rank's tolerance" {
+  a = Matrix.from_diagonal([1e-3, 1.0, 1e-20])
+  expect Qr(a).rank == 2 and Qr(a, 0.01).rank == 1 and Qr(a, 0.0).rank == 3
+  expect Qr(a, each(-1.0, F64.nan(), F64.infinity())) fails :bad_tolerance
+}
