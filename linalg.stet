@@ -6,6 +6,7 @@ pub module
 import ./src/cholesky
 import ./src/complex
 import ./src/error
+import ./src/fit
 import ./src/lu
 import ./src/matrix
 import ./src/qr
@@ -22,6 +23,7 @@ pub type Cholesky<T: Scalar> = cholesky.Cholesky<T>
 pub type Qr<T: Scalar> = qr.Qr<T>
 
 pub type Solution<T: Scalar> = solution.Solution<T>
+pub type Fit<T: Scalar> = fit.Fit<T>
 
 pub type Error = error.Error
 pub type Shape = error.Shape

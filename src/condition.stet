@@ -39,8 +39,13 @@ internal fn estimate_inverse_norm<T: Scalar>(
   max(climbed, norm_or_infinity(zigzag) / zigzag_norm)
 }
 
-// No condition number is under 1, though an estimate or an empty matrix could make it seem so.
-internal fn condition_number(norm: F64, inverse_norm: F64) -> F64 { max(norm * inverse_norm, 1.0) }
+// No condition number is under 1, though an estimate or an empty matrix could make it seem so. A
+// zero matrix's is infinite.
+internal fn condition_number(norm: F64, inverse_norm: F64) -> F64 {
+  claim if norm >= 0.0 and norm.is_finite() { result >= 1.0 }
+
+  if inverse_norm.is_finite() { max(norm * inverse_norm, 1.0) } else { F64.infinity() }
+}
 
 fn norm_or_infinity<T: Scalar>(x: [T]) -> F64 {
   norm = kernels.sum_of_magnitudes(x)

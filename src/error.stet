@@ -37,6 +37,8 @@ pub type Error =
   | not_positive_definite(Int)
   // A rank tolerance is negative, or isn't finite.
   | bad_tolerance
+  // QR found this rank, which is less than the number of columns, so no one answer is best.
+  | rank_deficient(Int)
 
 pub Error is Shown {
   fn text(self) -> Text {
@@ -54,6 +56,7 @@ pub Error is Shown {
       :not_positive_definite(column) =>
         "the matrix isn't positive definite, as column {column} shows"
       :bad_tolerance => "the rank tolerance has to be finite and at least 0"
+      :rank_deficient(rank) => "the columns aren't independent: the rank is {rank}"
     }
   }
 }

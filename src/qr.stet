@@ -1,5 +1,7 @@
 // Householder QR with column pivoting.
-import ./error { Error }
+import ./condition { estimate_inverse_norm }
+import ./error { Error, Shape }
+import ./fit { Conditioning, Fit }
 import ./grid { Grid }
 import ./kernels
 import ./matrix { Matrix }
@@ -7,6 +9,8 @@ import ./original { Original }
 import ./rank { count_rank }
 import ./reflector { Reflector, multiply_out }
 import ./scalar { Scalar }
+import ./solution { solve_columns }
+import ./triangular
 
 // AP = QR for an m by n matrix A, where P reorders the columns. With k = min(m, n), Q is m by k and
 // has orthonormal columns, and R is k by n and upper triangular. R's diagonal is real, and falls in
@@ -19,9 +23,7 @@ pub type Qr<T: Scalar> {
   triangle: Grid<T>,
   // Column j of QR is column column_order[j] of A.
   pub readonly column_order: List<Int>,
-  // How many entries of R's diagonal are over the tolerance. Unlike the SVD's, this rank can miss a
-  // matrix that's nearly singular.
-  pub readonly rank: Size,
+  conditioning: Conditioning,
 }
 
 // `rank_tolerance` is a fraction of the first entry of R. By default it's max(m, n) * epsilon.
@@ -34,8 +36,46 @@ pub fn Qr.new(a: Matrix<T>, rank_tolerance: F64? = none) -> Qr<T> fails Error {
   triangle = work.upper_triangle()
   diagonal = List.filled_by(triangle.rows, k => triangle.at(k, k).real())
   rank = count_rank(diagonal, rank_tolerance, a.shape())
-  Qr { original, reflectors, triangle, column_order, rank }
+  inverse_norm = estimate_inverse_norm<T>(
+    triangle.rows,
+    (edit x) => triangular.solve_upper(triangle, edit x),
+    (edit x) => triangular.solve_upper_adjoint(triangle, edit x),
+  )
+  conditioning = Conditioning { rank, norm: triangle.norm_one(), inverse_norm }
+  Qr { original, reflectors, triangle, column_order, conditioning }
 }
+
+// How many entries of R's diagonal are over the tolerance. Unlike the SVD's, this rank can miss a
+// matrix that's nearly singular.
+pub fn Qr.rank(self) -> Size { @conditioning.rank }
+
+// An estimate of R's condition number in the 1-norm. It can run low. In the 2-norm, R's and A's are
+// the same, and within a factor of n of that one.
+pub fn Qr.condition(self) -> F64 { @conditioning.condition() }
+
+// Finds the x that makes b - Ax shortest, for each column of b. That has to be the only such x, so
+// this fails with :rank_deficient if A is wide or its columns are dependent. Svd handles those.
+pub fn Qr.solve(self, b: Matrix<T>) -> Fit<T> fails Error {
+  claim if succeeds { b.rows() == @shape().rows and @rank() >= @shape().columns }
+  claim if succeeds {
+    result.x.rows() == @shape().columns and result.x.columns() == b.columns()
+  }
+
+  if @rank() < @shape().columns { fail :rank_deficient(@rank()) }
+
+  x = solve_columns(@original, b, @original.exponent, column => {
+    var reordered = @coordinates(column), unknowns = List.filled(@column_order.size, T(0))
+    triangular.solve_upper(@triangle, edit reordered)
+    for j, original_j in @column_order { unknowns[original_j] = reordered[j] }
+    unknowns
+  })
+
+  // Leaving out the damping gives an upper bound, and saves a factorisation for each column.
+  Fit.judge(@original, x, b, @conditioning, (r, _) => kernels.length(@coordinates(r)))
+}
+
+// The shape of A.
+pub fn Qr.shape(self) -> Shape { @original.shape() }
 
 pub fn Qr.permutation(self) -> Matrix<T> fails Error {
   size = @column_order.size
@@ -48,6 +88,14 @@ pub fn Qr.q(self) -> Matrix<T> fails Error {
 
 pub fn Qr.r(self) -> Matrix<T> fails Error {
   Matrix.from_grid(@triangle.shifted(@original.exponent))
+}
+
+// adjoint(Q) * column
+fn Qr.coordinates(self, column: [T]) -> List<T> {
+  var rotated = copy column
+  for reflector in @reflectors { reflector.apply_adjoint(edit rotated) }
+  rotated.truncate(@triangle.rows)
+  rotated
 }
 
 // Leaves R in the upper triangle of `a`, and returns the reflectors that made it.

@@ -5,7 +5,7 @@ import ./samples {
 
 test "the longest column comes first" {
   qr = Qr(Matrix<F64>.from_rows([[1, 3], [0, 4], [0, 0]]))
-  expect qr.column_order == [1, 0] and qr.rank == 2
+  expect qr.column_order == [1, 0] and qr.rank() == 2
   expect is_close(qr.r(), Matrix.from_rows([[-5.0, -0.6], [0.0, -0.8]]), 2.0)
 }
 
@@ -37,12 +37,12 @@ test "the rank leaves out what rounding made" {
     seed: 1,
   }
 
-  expect Qr(sample.real()).rank == 2 and Qr(sample.complex()).rank == 2
-  expect Qr(Matrix<F64>.zeros(3, 2)).rank == 0
+  expect Qr(sample.real()).rank() == 2 and Qr(sample.complex()).rank() == 2
+  expect Qr(Matrix<F64>.zeros(3, 2)).rank() == 0
 }
 
 test "the caller can choose the rank's tolerance" {
   a = Matrix.from_diagonal([1e-3, 1.0, 1e-20])
-  expect Qr(a).rank == 2 and Qr(a, 0.01).rank == 1 and Qr(a, 0.0).rank == 3
+  expect Qr(a).rank() == 2 and Qr(a, 0.01).rank() == 1 and Qr(a, 0.0).rank() == 3
   expect Qr(a, each(-1.0, F64.nan(), F64.infinity())) fails :bad_tolerance
 }

@@ -1,0 +1,96 @@
+// The answer to a least-squares problem, and the report on how far to trust it.
+import ./condition { condition_number }
+import ./kernels
+import ./matrix { Matrix }
+import ./original { Original, Residual }
+import ./scalar { Scalar }
+import ./solution { unit_roundoff }
+
+// The x that makes b - Ax shortest. If b has several columns, so does x, and each error is that of
+// the worst column.
+pub data Fit<T: Scalar> {
+  x: Matrix<T>,
+  // The length of b - Ax, for each column of b.
+  residual_norms: List<F64>,
+  // How many independent columns A was taken to have. If that's not all of them, many x fit
+  // equally well, and this is the shortest.
+  rank: Size,
+  // An estimate of the smallest relative change to A and b, in the Frobenius norm, that would make
+  // x an exact least-squares solution. It's worked out from the residual of the original A and b,
+  // and is uncertain by a few times 1e-16.
+  backward_error: F64,
+  // An estimate of A's condition number, which counts any directions that the rank left out. It can
+  // run low.
+  condition: F64,
+  // An estimate of |x - exact x| / |exact x|, which can run low as well. If the residual is large,
+  // it grows with the square of the condition. It's infinity if no digit of x can be trusted.
+  forward_error: F64,
+}
+
+// What a factorisation found out about Original.grid.
+internal data Conditioning { rank: Size, norm: F64, inverse_norm: F64 }
+
+internal fn Conditioning.condition(self) -> F64 { condition_number(@norm, @inverse_norm) }
+
+// Judges the x that the caller will get. The backward error is Karlson and Walden's estimate, which
+// is within a factor of sqrt(2) of the true one. It needs the part of the residual that A could
+// have explained, so `explained(r, damping)` has to return this length, or an upper bound on it:
+//
+//     |(adjoint(A) A + damping^2 I)^(-1/2) adjoint(A) r|
+internal fn Fit.judge(
+  original: Original<T>,
+  take x: Matrix<T>,
+  b: Matrix<T>,
+  conditioning: Conditioning,
+  explained: fn([T], F64) -> F64,
+) -> Fit<T> {
+  claim identical(result.x, old x)
+
+  unknowns = x.to_grid()
+  right_sides = b.to_grid()
+  norm = original.norm_frobenius
+  var residual_norms = List<F64>(), backward_error = 0.0, forward_error = 0.0
+  for j in 0..b.columns() {
+    residual = original.residual(unknowns.column(j), right_sides.column(j))
+    miss = kernels.length(residual.r)
+    residual_norms.push(miss.ldexp(residual.exponent))
+
+    // An exact fit needs no change, and nor does a zero matrix, which every x fits equally well.
+    size = (norm * kernels.length(residual.x)).hypot(kernels.length(residual.b))
+    error = if miss == 0.0 or norm == 0.0 {
+      0.0
+    } else {
+      explained(residual.r, norm * miss / size) / size
+    }
+
+    backward_error = max(backward_error, error)
+    forward_error = max(forward_error, propagate(error, residual, norm, conditioning.inverse_norm))
+  }
+
+  Fit {
+    x,
+    residual_norms,
+    rank: conditioning.rank,
+    backward_error,
+    condition: conditioning.condition(),
+    forward_error,
+  }
+}
+
+// The forward error that a backward error can cause, to first order (Higham, Accuracy and Stability
+// of Numerical Algorithms, section 20.1).
+fn propagate<T: Scalar>(
+  backward_error: F64,
+  residual: Residual<T>,
+  norm: F64,
+  inverse_norm: F64,
+) -> F64 {
+  b_length = kernels.length(residual.b)
+  x_length = kernels.length(residual.x)
+  if residual.x.is_empty() or (b_length == 0.0 and x_length == 0.0) { return 0.0 }
+
+  sensitivity =
+    2.0 * norm + (b_length + norm * inverse_norm * kernels.length(residual.r)) / x_length
+  change = max(backward_error, unit_roundoff) * inverse_norm * sensitivity
+  if change < 1.0 { change / (1.0 - change) } else { F64.infinity() }
+}

@@ -1,0 +1,106 @@
+import linalg { Fit, Matrix, Qr, Scalar, Shape }
+import ./samples { Sample, dense, imaginary_unit, is_close, largest, plain_product, shifted }
+
+test "a line is fitted to points that aren't on one" {
+  a = Matrix<F64>.from_rows([[1, 1], [1, 2], [1, 3], [1, 4]])
+  fit = Qr(a).solve(Matrix.from_column([6.0, 5.0, 7.0, 10.0]))
+  expect is_close(fit.x, Matrix.from_column([3.5, 1.4]), 8.0)
+  expect fit.residual_norms[0].is_near(4.2.sqrt(), 1e-14) and fit.rank == 2
+  expect fit.backward_error < 1e-15 and fit.forward_error < 1e-13
+}
+
+// Longley's employment data, whose columns are nearly dependent. The last column is what's fitted.
+const longley: List<List<F64>> = [
+  [1, 83.0, 234289, 2356, 1590, 107608, 1947, 60323],
+  [1, 88.5, 259426, 2325, 1456, 108632, 1948, 61122],
+  [1, 88.2, 258054, 3682, 1616, 109773, 1949, 60171],
+  [1, 89.5, 284599, 3351, 1650, 110929, 1950, 61187],
+  [1, 96.2, 328975, 2099, 3099, 112075, 1951, 63221],
+  [1, 98.1, 346999, 1932, 3594, 113270, 1952, 63639],
+  [1, 99.0, 365385, 1870, 3547, 115094, 1953, 64989],
+  [1, 100.0, 363112, 3578, 3350, 116219, 1954, 63761],
+  [1, 101.2, 397469, 2904, 3048, 117388, 1955, 66019],
+  [1, 104.6, 419180, 2822, 2857, 118734, 1956, 67857],
+  [1, 108.4, 442769, 2936, 2798, 120445, 1957, 68169],
+  [1, 110.8, 444546, 4681, 2637, 121950, 1958, 66513],
+  [1, 112.6, 482704, 3813, 2552, 123366, 1959, 68655],
+  [1, 114.2, 502601, 3931, 2514, 125368, 1960, 69564],
+  [1, 115.7, 518173, 4806, 2572, 127852, 1961, 69331],
+  [1, 116.9, 554894, 4007, 2827, 130081, 1962, 70551],
+]
+
+// As certified by NIST.
+const longley_coefficients = [
+  -3482258.63459582, 15.0618722713733, -0.0358191792925910, -2.02022980381683, -1.03322686717359,
+  -0.0511041056535807, 1829.15146461355,
+]
+
+test "Longley's regression has its certified coefficients" {
+  data = Matrix.from_rows(longley)
+  fit = Qr(data.block(0, 0, 16, 7)).solve(data.column(7))
+  for i, certified in longley_coefficients {
+    expect (fit.x.at(i, 0) / certified - 1.0).abs() < 1e-9
+  }
+
+  expect fit.residual_norms[0].powi(2).is_near(836424.055505915, 1e-6)
+  expect fit.backward_error < 1e-15 and 1e9 < fit.condition < 1e10
+}
+
+// A least-squares residual is at right angles to every column of A.
+fn check_fit<T: Scalar>(given_a: Matrix<T>, given_b: Matrix<T>, fit: Fit<T>) {
+  exponent = -largest(given_a).frexp().1
+  (a, b) = (shifted(given_a, exponent), shifted(given_b, exponent))
+  r = b.minus(plain_product(a, fit.x))
+  size = a.norm_frobenius() * fit.x.norm_frobenius() + b.norm_frobenius()
+  expect plain_product(a.adjoint(), r).norm_frobenius()
+    <= 40.0 * F64.epsilon() * a.norm_frobenius() * size
+  expect fit.backward_error <= 40.0 * F64.epsilon() and fit.condition >= 1.0
+  expect fit.residual_norms.size == b.columns()
+}
+
+fn check_qr_fit<T: Scalar>(sample: Sample, unit: T) {
+  a = sample.matrix(sample.rows, sample.columns, unit)
+  b = shifted(dense(sample.rows, 2, unit, 5), largest(a).frexp().1)
+  qr = Qr(a)
+  if qr.rank() == a.columns() {
+    check_fit(a, b, qr.solve(b))
+  } else {
+    expect qr.solve(b) fails :rank_deficient(_)
+  }
+}
+
+test "QR fits any matrix whose columns are independent" (sample: Sample) {
+  check_qr_fit(sample, 0.0)
+  check_qr_fit(sample, imaginary_unit)
+}
+
+// The exact answer is all ones, whatever the residual's size. That's because an eighth difference
+// is at right angles to every polynomial of a lower degree.
+fn polynomial_problem(residual_size: F64) -> (Matrix<F64>, Matrix<F64>) {
+  a = Matrix.from_function(9, 6, (i, j) => F64((i + 3).pow(j)))
+  difference = Matrix<F64>.from_column([1, -8, 28, -56, 70, -56, 28, -8, 1])
+  (a, a.times(Matrix.from_column(List.filled(6, 1.0))).plus(difference.scaled(residual_size)))
+}
+
+test "the forward error covers the real one, which grows with the residual" {
+  (a, b) = polynomial_problem(each(0.0, 1e3, 1e6))
+  fit = Qr(a).solve(b)
+  error = fit.x.minus(Matrix.from_column(List.filled(6, 1.0))).norm_frobenius() / 6.0.sqrt()
+  expect fit.backward_error < 1e-15
+  expect error <= fit.forward_error
+}
+
+test "QR refuses a problem with many answers, or with the wrong shape" {
+  expect Qr(Matrix<F64>.from_rows([[1, 2], [2, 4], [3, 6]]))
+    .solve(Matrix.zeros(3, 1)) fails :rank_deficient(1)
+  expect Qr(dense(2, 3, 0.0, 1)).solve(Matrix.zeros(2, 1)) fails :rank_deficient(2)
+  expect Qr(dense(3, 2, 0.0, 1)).solve(Matrix.zeros(2, 1)) fails :shape_mismatch(
+    Shape { rows: 3, columns: 2 },
+    Shape { rows: 2, columns: 1 },
+  )
+}
+
+test "an answer that underflows to zero has a backward error that says so" {
+  fit = Qr(Matrix.from_column([1e300, 1e300])).solve(Matrix.from_column([1e-300, 1e-300]))
+  expect fit.x.at(0, 0) == 0.0 and fit.backward_error > 0.5 and fit.forward_error == F64.infinity()
+}
