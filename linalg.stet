@@ -5,6 +5,7 @@ pub module
 
 import ./src/cholesky
 import ./src/complex
+import ./src/eigen
 import ./src/error
 import ./src/fit
 import ./src/lu
@@ -21,6 +22,7 @@ pub type Step = matrix.Step
 pub type Lu<T: Scalar> = lu.Lu<T>
 pub type Cholesky<T: Scalar> = cholesky.Cholesky<T>
 pub type Qr<T: Scalar> = qr.Qr<T>
+pub type Eigen<T: Scalar> = eigen.Eigen<T>
 
 pub type Solution<T: Scalar> = solution.Solution<T>
 pub type Fit<T: Scalar> = fit.Fit<T>
@@ -34,4 +36,10 @@ pub fn solve<T: Scalar>(a: Matrix<T>, b: Matrix<T>) -> Solution<T> fails Error {
   claim if succeeds { a.rows() == a.columns() and b.rows() == a.rows() }
 
   Lu<T>.new(a).solve(b)
+}
+
+// The eigenvalues of a symmetric or Hermitian matrix, from lowest to highest. `Eigen(a)` has the
+// vectors too.
+pub fn eigenvalues<T: Scalar>(a: Matrix<T>, max_sweeps: Size? = none) -> List<F64> fails Error {
+  eigen.eigenvalues(a, max_sweeps)
 }

@@ -39,6 +39,8 @@ pub type Error =
   | bad_tolerance
   // QR found this rank, which is less than the number of columns, so no one answer is best.
   | rank_deficient(Int)
+  // The iteration for eigenvalues or singular values hadn't finished after this many sweeps.
+  | no_convergence(Int)
 
 pub Error is Shown {
   fn text(self) -> Text {
@@ -57,6 +59,8 @@ pub Error is Shown {
         "the matrix isn't positive definite, as column {column} shows"
       :bad_tolerance => "the rank tolerance has to be finite and at least 0"
       :rank_deficient(rank) => "the columns aren't independent: the rank is {rank}"
+      :no_convergence(sweeps) =>
+        "the iteration didn't converge in {sweeps.with_noun("sweep", "sweeps")}"
     }
   }
 }

@@ -63,3 +63,28 @@ internal fn Grid.upper_triangle(self) -> Grid<T> {
 internal fn Grid.swap_columns(edit self, first: Int, second: Int) {
   for row in 0..@rows { @entries.swap(first * @rows + row, second * @rows + row) }
 }
+
+// Lends two different columns to `change`.
+internal inline fn Grid.edit_columns(
+  edit self,
+  first: Int,
+  second: Int,
+  change: fn(edit [T], edit [T]),
+) {
+  require first != second
+
+  rows = @rows
+  split = max(first, second) * rows
+  @entries.edit_split(split, (edit before, edit after) => {
+    if first < second {
+      change(edit before.chunk(first, rows), edit after[..rows])
+    } else {
+      change(edit after[..rows], edit before.chunk(second, rows))
+    }
+  })
+}
+
+// A grid of these columns, in this order.
+internal fn Grid.pick_columns(self, order: [Int]) -> Grid<T> {
+  Grid.from_function(@rows, order.size, (i, j) => @at(i, order[j]))
+}
