@@ -13,6 +13,7 @@ import ./src/matrix
 import ./src/qr
 import ./src/scalar
 import ./src/solution
+import ./src/svd
 
 pub type Complex = complex.Complex
 pub trait Scalar = scalar.Scalar
@@ -23,6 +24,7 @@ pub type Lu<T: Scalar> = lu.Lu<T>
 pub type Cholesky<T: Scalar> = cholesky.Cholesky<T>
 pub type Qr<T: Scalar> = qr.Qr<T>
 pub type Eigen<T: Scalar> = eigen.Eigen<T>
+pub type Svd<T: Scalar> = svd.Svd<T>
 
 pub type Solution<T: Scalar> = solution.Solution<T>
 pub type Fit<T: Scalar> = fit.Fit<T>
@@ -42,4 +44,9 @@ pub fn solve<T: Scalar>(a: Matrix<T>, b: Matrix<T>) -> Solution<T> fails Error {
 // vectors too.
 pub fn eigenvalues<T: Scalar>(a: Matrix<T>, max_sweeps: Size? = none) -> List<F64> fails Error {
   eigen.eigenvalues(a, max_sweeps)
+}
+
+// The singular values, from highest to lowest. `Svd(a)` has the vectors too.
+pub fn singular_values<T: Scalar>(a: Matrix<T>, max_sweeps: Size? = none) -> List<F64> fails Error {
+  svd.singular_values(a, max_sweeps)
 }

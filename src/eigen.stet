@@ -63,9 +63,7 @@ fn Tridiagonal.new(a: Matrix<T>) -> Tridiagonal<T> fails Error {
 }
 
 fn Tridiagonal.sorted_values(self) -> List<F64> fails Error {
-  values = scaling.shifted(@band.diagonal, @exponent).sorted()
-  if not values.all(value => value.is_finite()) { fail :overflow }
-  values
+  scaling.restore(@band.diagonal, @exponent).sorted()
 }
 
 // Replaces the block B that starts at the reflector's row and column by adjoint(H) * B * H. Only

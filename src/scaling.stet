@@ -1,5 +1,6 @@
 // Each algorithm works on its input divided by a power of two, so that entries near 1e308 or 1e-308
 // get the same treatment as entries near 1. These functions choose the power.
+import ./error { Error }
 import ./kernels
 import ./scalar { Scalar }
 
@@ -37,4 +38,11 @@ internal fn shifted<T: Scalar>(entries: [T], exponent: Int) -> List<T> {
   var moved = copy entries
   shift(edit moved, exponent)
   moved
+}
+
+// Undoes the scaling of eigenvalues or singular values.
+internal fn restore(values: [F64], exponent: Int) -> List<F64> fails Error {
+  restored = shifted(values, exponent)
+  if not restored.all(value => value.is_finite()) { fail :overflow }
+  restored
 }

@@ -1,0 +1,67 @@
+// The singular value decomposition.
+import ./bidiagonal { Factors, decompose }
+import ./error { Error, Shape }
+import ./fit { Conditioning }
+import ./matrix { Matrix }
+import ./original { Original }
+import ./rank { count_rank }
+import ./scalar { Scalar }
+import ./scaling
+
+// A = U * diagonal(values) * adjoint(V) for an m by n matrix A. With k = min(m, n), U is m by k, V
+// is n by k, and both have orthonormal columns. Each value is right to within a few roundings of
+// the largest, so a much smaller one has fewer correct digits.
+pub type Svd<T: Scalar> {
+  original: Original<T>,
+  // These are the factors of original.grid.
+  factors: Factors<T>,
+  conditioning: Conditioning,
+}
+
+// `rank_tolerance` is a fraction of the largest value, and by default it's max(m, n) * epsilon.
+// Fails with :no_convergence after `max_sweeps`, which is 30 for each value by default.
+pub fn Svd.new(a: Matrix<T>, rank_tolerance: F64? = none, max_sweeps: Size? = none) -> Svd<T>
+    fails Error {
+  claim succeeds or fails :bad_tolerance or fails :no_convergence(_)
+  claim if succeeds { result.shape() == a.shape() }
+
+  original = Original(a)
+  factors = decompose(original.grid, :vectors_too, max_sweeps)
+  rank = count_rank(factors.values, rank_tolerance, a.shape())
+  conditioning = match factors.values {
+    [] => Conditioning { rank, norm: 0.0, inverse_norm: 0.0 }
+    [largest, ..] => Conditioning {
+      rank,
+      norm: largest,
+      inverse_norm: 1.0 / factors.values[factors.values.size - 1],
+    }
+  }
+
+  Svd { original, factors, conditioning }
+}
+
+// Returns the same values as Svd, and saves most of the time by leaving out the vectors.
+pub fn singular_values<T: Scalar>(a: Matrix<T>, max_sweeps: Size? = none) -> List<F64> fails Error {
+  original = Original(a)
+  scaling.restore(decompose(original.grid, :values_only, max_sweeps).values, original.exponent)
+}
+
+// The singular values, from highest to lowest.
+pub fn Svd.values(self) -> List<F64> fails Error {
+  scaling.restore(@factors.values, @original.exponent)
+}
+
+pub fn Svd.u(self) -> Matrix<T> fails Error { Matrix.from_grid(@factors.left) }
+
+pub fn Svd.v(self) -> Matrix<T> fails Error { Matrix.from_grid(@factors.right) }
+
+// How many values are over the tolerance.
+pub fn Svd.rank(self) -> Size { @conditioning.rank }
+
+// The largest value over the smallest, which is the condition number in the 2-norm. Rounding blurs
+// the smallest, so above about 1e15 this only says that the matrix is nearly singular, and it can
+// run low.
+pub fn Svd.condition(self) -> F64 { @conditioning.condition() }
+
+// The shape of A.
+pub fn Svd.shape(self) -> Shape { @original.shape() }
