@@ -7,6 +7,10 @@ import ./solution { unit_roundoff }
 // LAPACK's limit. Two sweeps for each value are typical.
 const default_sweeps_per_value = 30
 
+// A shift is only known this well, relative to the entries that it came from. Sweeps can't shrink a
+// link between two nearly equal values any further, so waiting for that would never end.
+const shift_error = 2.0 * F64.epsilon()
+
 // beside[i] links diagonal[i] and diagonal[i + 1].
 internal data Band { diagonal: List<F64>, beside: List<F64> }
 
@@ -28,8 +32,9 @@ internal inline fn Band.diagonalize(edit self, max_sweeps: Size?, sweep: fn(edit
 }
 
 fn Band.last_run(edit self, noise: F64) -> Run? {
-  for edit link in @beside {
-    if link.abs() <= noise { link = 0.0 }
+  for i in 0..@beside.size {
+    neighbors = @diagonal[i].abs() + @diagonal[i + 1].abs()
+    if @beside[i].abs() <= max(noise, shift_error * neighbors) { @beside[i] = 0.0 }
   }
 
   last = (try @beside.find_last_where(link => link != 0.0)) + 1

@@ -16,6 +16,8 @@ pub type Kind =
   // Each entry has a size of its own, from 1e-300 to 1.
   | scattered
   | all_ones
+  // Most singular values and eigenvalues are the same.
+  | identity_plus_rank_two
 
 pub type Side = Int where 0 <= it <= 12
 
@@ -41,6 +43,7 @@ pub fn Sample.matrix<T: Scalar>(self, rows: Size, columns: Size, unit: T) -> Mat
   right = dense(2, columns, unit, Int(@seed) + 1)
   Matrix.from_function(rows, columns, (i, j) => {
     normal = T(rng.normal()) + unit * rng.normal()
+    low_rank = left.at(i, 0) * right.at(0, j) + left.at(i, 1) * right.at(1, j)
     entry = match @kind {
       :dense => normal
       :sparse_integers => if rng.chance(0.6) {
@@ -48,10 +51,11 @@ pub fn Sample.matrix<T: Scalar>(self, rows: Size, columns: Size, unit: T) -> Mat
       } else {
         T(rng.below(5) - 2) + unit * F64(rng.below(2))
       }
-      :rank_two => left.at(i, 0) * right.at(0, j) + left.at(i, 1) * right.at(1, j)
+      :rank_two => low_rank
       :graded => normal * 10.0.powi(-3 * i - j)
       :scattered => normal * 10.0.powi(-rng.below(300))
       :all_ones => T(1) + unit
+      :identity_plus_rank_two => T(3 * Int(i == j)) + low_rank * 0.1
     }
 
     entry.times_power_of_two(@scale.exponent)

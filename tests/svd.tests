@@ -36,6 +36,16 @@ test "a bidiagonal matrix is decomposed wherever its diagonal has zeros" {
   }))
 }
 
+test "values that differ only by rounding don't stall the iteration" {
+  for step in 0..500 {
+    size = 1.0 + F64(step) / 500.0
+    for units in [0.5, 0.6, 0.75, 1.0, 1.5, 2.0, 4.0, 8.0] {
+      link = size * units * F64.epsilon()
+      check_svd(Matrix.from_rows([[size, link, 0.0], [0.0, size, link], [0.0, 0.0, size]]))
+    }
+  }
+}
+
 test "the rank leaves out what rounding made, or what the caller chooses" {
   sample = Sample { kind: :rank_two, rows: each(5, 12), columns: 8, scale: :tiny, seed: 1 }
   expect Svd(sample.real()).rank() == 2 and Svd(sample.complex()).rank() == 2
