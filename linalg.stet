@@ -40,6 +40,23 @@ pub fn solve<T: Scalar>(a: Matrix<T>, b: Matrix<T>) -> Solution<T> fails Error {
   Lu<T>.new(a).solve(b)
 }
 
+// Finds the shortest x among those that make b - Ax shortest, for an A of any shape and rank. Check
+// the result's `rank` if you expect just one answer. To reuse the work, or to choose the rank's
+// tolerance, use Qr or Svd.
+pub fn least_squares<T: Scalar>(a: Matrix<T>, b: Matrix<T>) -> Fit<T> fails Error {
+  claim if succeeds {
+    b.rows() == a.rows() and result.x.rows() == a.columns() and result.x.columns() == b.columns()
+  }
+
+  // QR is faster, and keeps more digits when the columns are in very different units.
+  if a.rows() >= a.columns() {
+    factors = Qr<T>.new(a)
+    if factors.rank() == a.columns() { return factors.solve(b) }
+  }
+
+  Svd<T>.new(a).solve(b)
+}
+
 // The eigenvalues of a symmetric or Hermitian matrix, from lowest to highest. `Eigen(a)` has the
 // vectors too.
 pub fn eigenvalues<T: Scalar>(a: Matrix<T>, max_sweeps: Size? = none) -> List<F64> fails Error {

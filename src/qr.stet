@@ -29,6 +29,7 @@ pub type Qr<T: Scalar> {
 // `rank_tolerance` is a fraction of the first entry of R. By default it's max(m, n) * epsilon.
 pub fn Qr.new(a: Matrix<T>, rank_tolerance: F64? = none) -> Qr<T> fails Error {
   claim succeeds or fails :bad_tolerance
+  claim if succeeds { result.shape() == a.shape() }
 
   original = Original(a)
   var work = copy original.grid, column_order = List.filled_by(a.columns(), j => j)

@@ -1,12 +1,14 @@
 // The singular value decomposition.
 import ./bidiagonal { Factors, decompose }
 import ./error { Error, Shape }
-import ./fit { Conditioning }
+import ./fit { Conditioning, Fit }
+import ./kernels
 import ./matrix { Matrix }
 import ./original { Original }
 import ./rank { count_rank }
 import ./scalar { Scalar }
 import ./scaling
+import ./solution { solve_columns }
 
 // A = U * diagonal(values) * adjoint(V) for an m by n matrix A. With k = min(m, n), U is m by k, V
 // is n by k, and both have orthonormal columns. Each value is right to within a few roundings of
@@ -65,3 +67,36 @@ pub fn Svd.condition(self) -> F64 { @conditioning.condition() }
 
 // The shape of A.
 pub fn Svd.shape(self) -> Shape { @original.shape() }
+
+// Finds the shortest x among those that make b - Ax shortest, for each column of b. Values that the
+// rank left out count as zero.
+pub fn Svd.solve(self, b: Matrix<T>) -> Fit<T> fails Error {
+  claim (fails :shape_mismatch(_, _)) == (b.rows() != @shape().rows)
+  claim if succeeds {
+    result.x.rows() == @shape().columns and result.x.columns() == b.columns()
+  }
+
+  x = solve_columns(@original, b, @original.exponent, column => {
+    var unknowns = List.filled(@factors.right.rows, T(0))
+    for k in 0..@rank() {
+      amount = kernels.inner_product(@factors.left.column(k), column) / @factors.values[k]
+      kernels.add_multiple(edit unknowns, amount, @factors.right.column(k))
+    }
+
+    unknowns
+  })
+
+  Fit.judge(@original, x, b, @conditioning, (r, damping) => @explained(r, damping))
+}
+
+// The length that Fit.judge asks for. It counts every value, so leaving out one that mattered shows
+// in the backward error.
+fn Svd.explained(self, r: [T], damping: F64) -> F64 {
+  var parts = List<T>()
+  for k, value in @factors.values {
+    if value == 0.0 { break }
+    parts.push(kernels.inner_product(@factors.left.column(k), r) * (value / value.hypot(damping)))
+  }
+
+  kernels.length(parts)
+}

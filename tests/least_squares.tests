@@ -1,9 +1,18 @@
-import linalg { Fit, Matrix, Qr, Scalar, Shape }
+import linalg { Fit, Matrix, Qr, Scalar, Shape, Svd }
 import ./samples { Sample, dense, imaginary_unit, is_close, largest, plain_product, shifted }
+
+type Method = qr | svd
+
+fn fit_by(method: Method, a: Matrix<F64>, b: Matrix<F64>) -> Fit<F64> {
+  match method {
+    :qr => Qr(a).solve(b)
+    :svd => Svd(a).solve(b)
+  }
+}
 
 test "a line is fitted to points that aren't on one" {
   a = Matrix<F64>.from_rows([[1, 1], [1, 2], [1, 3], [1, 4]])
-  fit = Qr(a).solve(Matrix.from_column([6.0, 5.0, 7.0, 10.0]))
+  fit = fit_by(each(Method.all), a, Matrix.from_column([6.0, 5.0, 7.0, 10.0]))
   expect is_close(fit.x, Matrix.from_column([3.5, 1.4]), 8.0)
   expect fit.residual_norms[0].is_near(4.2.sqrt(), 1e-14) and fit.rank == 2
   expect fit.backward_error < 1e-15 and fit.forward_error < 1e-13
@@ -37,13 +46,21 @@ const longley_coefficients = [
 
 test "Longley's regression has its certified coefficients" {
   data = Matrix.from_rows(longley)
-  fit = Qr(data.block(0, 0, 16, 7)).solve(data.column(7))
+  fit = linalg.least_squares(data.block(0, 0, 16, 7), data.column(7))
   for i, certified in longley_coefficients {
     expect (fit.x.at(i, 0) / certified - 1.0).abs() < 1e-9
   }
 
   expect fit.residual_norms[0].powi(2).is_near(836424.055505915, 1e-6)
   expect fit.backward_error < 1e-15 and 1e9 < fit.condition < 1e10
+}
+
+test "the SVD's answer to Longley's regression is as close as it says" {
+  data = Matrix.from_rows(longley)
+  fit = Svd(data.block(0, 0, 16, 7)).solve(data.column(7))
+  certified = Matrix.from_column(longley_coefficients)
+  error = fit.x.minus(certified).norm_frobenius() / certified.norm_frobenius()
+  expect error <= fit.forward_error < 1e-4 and fit.backward_error < 1e-15
 }
 
 // A least-squares residual is at right angles to every column of A.
@@ -84,7 +101,7 @@ fn polynomial_problem(residual_size: F64) -> (Matrix<F64>, Matrix<F64>) {
 
 test "the forward error covers the real one, which grows with the residual" {
   (a, b) = polynomial_problem(each(0.0, 1e3, 1e6))
-  fit = Qr(a).solve(b)
+  fit = fit_by(each(Method.all), a, b)
   error = fit.x.minus(Matrix.from_column(List.filled(6, 1.0))).norm_frobenius() / 6.0.sqrt()
   expect fit.backward_error < 1e-15
   expect error <= fit.forward_error
@@ -101,6 +118,61 @@ test "QR refuses a problem with many answers, or with the wrong shape" {
 }
 
 test "an answer that underflows to zero has a backward error that says so" {
-  fit = Qr(Matrix.from_column([1e300, 1e300])).solve(Matrix.from_column([1e-300, 1e-300]))
+  (a, b) = (Matrix.from_column([1e300, 1e300]), Matrix.from_column([1e-300, 1e-300]))
+  fit = fit_by(each(Method.all), a, b)
   expect fit.x.at(0, 0) == 0.0 and fit.backward_error > 0.5 and fit.forward_error == F64.infinity()
+}
+
+fn check_svd_fit<T: Scalar>(sample: Sample, unit: T) {
+  a = sample.matrix(sample.rows, sample.columns, unit)
+  b = shifted(dense(sample.rows, 2, unit, 5), largest(a).frexp().1)
+  check_fit(a, b, Svd(a).solve(b))
+  check_fit(a, b, linalg.least_squares(a, b))
+}
+
+test "any matrix at all can be fitted" (sample: Sample) {
+  check_svd_fit(sample, 0.0)
+  check_svd_fit(sample, imaginary_unit)
+}
+
+test "of many equally good answers, the shortest is chosen" {
+  wide = linalg.least_squares(Matrix<F64>.from_rows([[1, 2, 2]]), Matrix.from_column([9.0]))
+  expect is_close(wide.x, Matrix.from_column([1.0, 2.0, 2.0]), 4.0)
+  expect wide.rank == 1 and wide.condition == 1.0 and wide.forward_error < 1e-14
+
+  twins = Matrix<F64>.from_rows([[1, 1], [2, 2], [3, 3]])
+  fit = linalg.least_squares(twins, Matrix.from_column([2.0, 4.0, 6.0]))
+  expect is_close(fit.x, Matrix.from_column([1.0, 1.0]), 4.0)
+  expect fit.rank == 1 and fit.condition > 1e15 and fit.forward_error == F64.infinity()
+
+  zero = linalg.least_squares(Matrix<F64>.zeros(2, 1), Matrix.from_column([3.0, 4.0]))
+  expect zero.x == Matrix.zeros(1, 1)
+    and zero.residual_norms == [5.0]
+    and zero.backward_error == 0.0
+}
+
+// The true backward error of one column, by the formula of Walden, Karlson and Sun.
+fn optimal_backward_error<T: Scalar>(a: Matrix<T>, x: Matrix<T>, b: Matrix<T>) -> F64 {
+  r = b.minus(plain_product(a, x))
+  phi = r.norm_frobenius() / x.norm_frobenius().hypot(b.norm_frobenius() / a.norm_frobenius())
+  extended = Matrix.from_function(a.rows(), a.columns() + a.rows(), (i, j) => {
+    if j < a.columns() { return a.at(i, j) }
+    k = j - a.columns()
+    (T(Int(i == k)) - r.at(i, 0) * r.at(k, 0).conj() / r.norm_frobenius().powi(2)) * phi
+  })
+
+  min(phi, linalg.singular_values(extended)[a.rows() - 1]) / a.norm_frobenius()
+}
+
+// A coarse rank tolerance leaves out values that matter, and so gives a really wrong answer.
+fn check_estimate<T: Scalar>(unit: T, seed: u32) {
+  a = dense(each(3, 5, 9), 5, unit, seed)
+  b = dense(a.rows(), 1, unit, Int(seed) + 1)
+  fit = Svd(a, rank_tolerance: 0.99).solve(b)
+  optimal = optimal_backward_error(a, fit.x, b)
+  expect fit.backward_error - 1e-12 <= optimal <= fit.backward_error * 2.0.sqrt() + 1e-12
+}
+
+test "the estimated backward error is within a factor of root 2 of the true one" (seed: u32) {
+  if each(true, false) { check_estimate(0.0, seed) } else { check_estimate(imaginary_unit, seed) }
 }
