@@ -1,0 +1,75 @@
+// Times each operation on random real and complex matrices, and fails if an answer is wrong. Its
+// argument is the number of rows.
+import linalg { Cholesky, Complex, Eigen, Lu, Matrix, Qr, Scalar, Svd }
+import random
+
+data WrongAnswer { operation: Text, error: F64 }
+
+const right_sides = 100
+
+fn timed<R: Owned, E>(name: Str, work: fn() -> R fails E) -> R fails E {
+  start = Clock.monotonic()
+  answer = work()
+  Console.print("  {name.pad_end(24)} {(Clock.monotonic() - start).float_seconds().to_fixed(3)} s")
+  answer
+}
+
+fn check(operation: Str, error: F64) {
+  if not error < 1e-13 { fail WrongAnswer { operation, error } }
+}
+
+fn gap<T: Scalar>(actual: Matrix<T>, expected: Matrix<T>) -> F64 {
+  actual.minus(expected).norm_frobenius() / expected.norm_frobenius()
+}
+
+// left * diagonal(values) * adjoint(right)
+fn rebuilt<T: Scalar>(left: Matrix<T>, values: [F64], right: Matrix<T>) -> Matrix<T> {
+  left.times(Matrix.from_diagonal(values.map(value => T(value)))).times(right.adjoint())
+}
+
+// `unit` is i for complex matrices, and 0 for real ones.
+fn run<T: Scalar>(size: Size, unit: T) {
+  var rng = random.new(1)
+  a = Matrix.from_function(size, size, (_, _) => T(rng.normal()) + unit * rng.normal())
+  b = Matrix.from_function(size, right_sides, (_, _) => T(rng.normal()) + unit * rng.normal())
+  gram = timed("product", () => a.adjoint().times(a))
+
+  lu = timed("LU", () => Lu(a))
+  check("LU", timed("LU, {right_sides} solves", () => lu.solve(b)).backward_error)
+
+  cholesky = timed("Cholesky", () => Cholesky(gram))
+  check("Cholesky", cholesky.solve(b).backward_error)
+
+  qr = timed("QR", () => Qr(a))
+  check("QR", timed("QR, {right_sides} solves", () => qr.solve(b)).backward_error)
+  check("QR", gap(qr.q().times(qr.r()), a.times(qr.permutation())))
+
+  _ = timed("eigenvalues", () => linalg.eigenvalues(gram))
+  eigen = timed("eigenvalues and vectors", () => Eigen(gram))
+  check("eigenvalues", gap(rebuilt(eigen.vectors, eigen.values, eigen.vectors), gram))
+
+  _ = timed("singular values", () => linalg.singular_values(a))
+  svd = timed("SVD", () => Svd(a))
+  check("SVD", gap(rebuilt(svd.u(), svd.values(), svd.v()), a))
+
+  tall = Matrix.from_function(1000 * size, 20, (_, _) => T(rng.normal()) + unit * rng.normal())
+  observed = Matrix.from_function(1000 * size, 1, (_, _) => T(rng.normal()))
+  check(
+    "least squares",
+    timed("fit {tall.shape()}", () => linalg.least_squares(tall, observed)).backward_error,
+  )
+}
+
+fn main() -> u8 {
+  size = Env.args().first()?.to_int() else 0
+  if not 1 <= size <= 100_000 {
+    Log.line("usage: bench ROWS")
+    return 2
+  }
+
+  Console.print("real, {size}x{size}")
+  run(size, 0.0)
+  Console.print("complex, {size}x{size}")
+  run(size, Complex { re: 0, im: 1 })
+  0
+}
