@@ -32,12 +32,12 @@ pub fn Matrix.times(self, other: Matrix<T>) -> Matrix<T> fails Error {
 
   if @columns() != other.rows() { fail :shape_mismatch(@shape(), other.shape()) }
 
-  left = @to_grid()
   var product = Grid<T>.zeros(@rows(), other.columns())
-  for j in 0..other.columns() {
-    for k in 0..@columns() {
-      kernels.add_multiple(edit product.column(j), other.at(k, j), left.column(k))
-    }
+  for first in 0..@columns() by panel_depth {
+    depth = min(panel_depth, @columns() - first)
+    left = Panel<T, tile_rows>(@rows(), depth, (i, k) => @at(i, first + k))
+    right = Panel<T, tile_columns>(other.columns(), depth, (j, k) => other.at(first + k, j))
+    add_product(edit product, left, right, :whole)
   }
 
   Matrix.from_grid(product)

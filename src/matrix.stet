@@ -6,6 +6,7 @@ import ./grid { Grid }
 import ./kernels
 import ./layout { Layout }
 import ./scalar { Scalar }
+import ./tiles { Panel, add_product, panel_depth, tile_columns, tile_rows }
 
 // A matrix is a value, so changing one never changes another. Copies and views share their storage
 // until one of them is changed.

@@ -3,6 +3,12 @@ import ./complex { Complex }
 
 // The type of a matrix's entries, which is F64 or Complex.
 pub trait Scalar: Float {
+  const is_complex: Bool
+
+  // F64 ignores `im`.
+  from_parts(re: F64, im: F64) -> Self uses nothing
+
+  imaginary(self) -> F64 uses nothing
   magnitude(self) -> F64 uses nothing
 
   // The larger of |re| and |im|. Unlike the magnitude, this can't overflow.
@@ -18,6 +24,9 @@ pub trait Scalar: Float {
 }
 
 pub F64 is Scalar {
+  is_complex = false
+  fn from_parts(re: F64, _im: F64) -> F64 { re }
+  fn imaginary(self) -> F64 { 0.0 }
   fn magnitude(self) -> F64 { @abs() }
   fn largest_part(self) -> F64 { @abs() }
   fn has_finite_parts(self) -> Bool { @is_finite() }
@@ -26,6 +35,9 @@ pub F64 is Scalar {
 }
 
 pub Complex is Scalar {
+  is_complex = true
+  fn from_parts(re: F64, im: F64) -> Complex { Complex { re, im } }
+  fn imaginary(self) -> F64 { @im }
   fn magnitude(self) -> F64 { @abs() }
   fn largest_part(self) -> F64 { max(@re.abs(), @im.abs()) }
   fn has_finite_parts(self) -> Bool { @re.is_finite() and @im.is_finite() }

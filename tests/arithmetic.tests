@@ -21,6 +21,15 @@ test "a product agrees with the plain one" (sample: Sample, columns: Side) {
   expect is_close(sample.complex().times(complex), plain_product(sample.complex(), complex), 0.0)
 }
 
+test "a product that takes several tiles, panels and batches is exactly the plain one" {
+  (rows, depth, columns) = each((19, 130, 9), (521, 3, 6), (16, 64, 8))
+  (a, b) = (dense(rows, depth, 0.0, 1), dense(depth, columns, 0.0, 2))
+  expect a.times(b) == plain_product(a, b)
+
+  (c, d) = (dense(rows, depth, imaginary_unit, 1), dense(depth, columns, imaginary_unit, 2))
+  expect c.times(d) == plain_product(c, d)
+}
+
 test "shapes that don't fit are refused" {
   a = Matrix<F64>.zeros(2, 3)
   expect a.times(a) fails :shape_mismatch(

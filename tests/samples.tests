@@ -127,13 +127,13 @@ pub fn plain_backward_error<T: Scalar>(
     for i in 0..a.rows() {
       var re = math.ExactSum(), im = math.ExactSum()
       re.add(b.at(i, j).real())
-      im.add(imaginary_part(b.at(i, j)))
+      im.add(b.at(i, j).imaginary())
       for k in 0..a.columns() {
         (entry, unknown) = (a.at(i, k), x.at(k, j))
         re.add_product(-entry.real(), unknown.real())
-        re.add_product(imaginary_part(entry), imaginary_part(unknown))
-        im.add_product(-entry.real(), imaginary_part(unknown))
-        im.add_product(-imaginary_part(entry), unknown.real())
+        re.add_product(entry.imaginary(), unknown.imaginary())
+        im.add_product(-entry.real(), unknown.imaginary())
+        im.add_product(-entry.imaginary(), unknown.real())
       }
 
       miss += re.value().hypot(im.value())
@@ -145,11 +145,6 @@ pub fn plain_backward_error<T: Scalar>(
   }
 
   worst
-}
-
-fn imaginary_part<T: Scalar>(number: T) -> F64 {
-  // In a complex type, the square root of -1 is i. In a real one there's no such part.
-  if number == number.conj() { 0.0 } else { (number * -T(-1).sqrt()).real() }
 }
 
 pub fn has_orthonormal_columns<T: Scalar>(a: Matrix<T>) -> Bool {
