@@ -3,12 +3,12 @@ import ./condition { condition_number, estimate_inverse_norm }
 import ./error { Error }
 import ./grid { Grid }
 import ./hermitian { check_hermitian }
-import ./kernels
 import ./matrix { Matrix }
 import ./original { Original }
 import ./scalar { Scalar }
 import ./scaling
 import ./solution { Solution, solve_columns }
+import ./tiles { Panel, add_product, panel_depth, tile_columns, tile_rows }
 import ./triangular
 
 // A = L * adjoint(L) for a symmetric or Hermitian positive definite A, where L is lower triangular
@@ -68,9 +68,22 @@ pub fn Cholesky.lower(self) -> Matrix<T> fails Error {
   Matrix.from_grid(lower.shifted(@exponent))
 }
 
-// Replaces the lower triangle of a matrix by its factor.
+// Replaces the lower triangle of a matrix by its factor. Columns are eliminated a panel at a time,
+// so that the rest are updated by one fast product.
 fn eliminate<T: Scalar>(edit a: Grid<T>) fails Error {
-  for k in 0..a.rows {
+  for first in 0..a.rows by panel_depth {
+    end = min(first + panel_depth, a.rows)
+    eliminate_panel(edit a, first, end)
+
+    lower = Panel<T, tile_rows>(a.rows - end, end - first, (i, k) => a.at(end + i, first + k))
+    adjoint =
+      Panel<T, tile_columns>(a.rows - end, end - first, (j, k) => -a.at(end + j, first + k).conj())
+    add_product(edit a, lower, adjoint, :lower)
+  }
+}
+
+fn eliminate_panel<T: Scalar>(edit a: Grid<T>, first: Int, end: Int) fails Error {
+  for k in first..end {
     // This refuses a NaN too. Only a matrix that isn't positive definite can overflow here, and an
     // overflow anywhere in a row reaches that row's pivot.
     pivot = a.at(k, k).real()
@@ -79,10 +92,8 @@ fn eliminate<T: Scalar>(edit a: Grid<T>) fails Error {
     root = pivot.sqrt()
     a.at(k, k) = T(root)
     for edit entry in a.column(k)[k + 1..] { entry = entry / root }
-
-    column = copy a.column(k)
-    for j in k + 1..a.columns {
-      kernels.add_multiple(edit a.column(j)[j..], -column[j].conj(), column[j..])
+    for j in k + 1..end {
+      a.subtract_multiple(j, a.at(j, k).conj(), k, top: j, bottom: a.rows)
     }
   }
 }

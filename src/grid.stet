@@ -84,6 +84,21 @@ internal inline fn Grid.edit_columns(
   })
 }
 
+// Subtracts `factor` times column `source` from column `target`, in the rows from `top` up to
+// `bottom`.
+internal fn Grid.subtract_multiple(
+  edit self,
+  target: Int,
+  factor: T,
+  source: Int,
+  top: Int,
+  bottom: Int,
+) {
+  @edit_columns(target, source, (edit changed, edit other) => {
+    kernels.add_multiple(edit changed[top..bottom], -factor, other[top..bottom])
+  })
+}
+
 // A grid of these columns, in this order.
 internal fn Grid.pick_columns(self, order: [Int]) -> Grid<T> {
   Grid.from_function(@rows, order.size, (i, j) => @at(i, order[j]))

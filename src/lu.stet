@@ -8,6 +8,7 @@ import ./original { Original }
 import ./scalar { Scalar }
 import ./scaling
 import ./solution { Solution, solve_columns }
+import ./tiles { Panel, add_product, panel_depth, tile_columns, tile_rows }
 import ./triangular
 
 // PA = LU for a square matrix A, where P reorders the rows, L is lower triangular with ones on its
@@ -96,23 +97,56 @@ pub fn Lu.growth(self) -> F64 {
 }
 
 // Replaces a matrix by its factors. If a column has no pivot, it stops and returns that column.
+// Columns are eliminated a panel at a time, so that the rest are updated by one fast product.
 fn eliminate<T: Scalar>(edit a: Grid<T>, edit row_order: [Int]) -> Int? {
-  for k in 0..a.rows {
+  for first in 0..a.rows by panel_depth {
+    end = min(first + panel_depth, a.rows)
+    var pivot_rows = List<Int>()
+    if eliminate_panel(edit a, first, end, edit pivot_rows) is some(column) { return column }
+
+    swap_rows(edit row_order, first, pivot_rows)
+    for j in 0..first { swap_rows(edit a.column(j), first, pivot_rows) }
+    for j in end..a.columns {
+      swap_rows(edit a.column(j), first, pivot_rows)
+      for k in first..end {
+        a.subtract_multiple(j, a.at(k, j), k, top: k + 1, bottom: end)
+      }
+    }
+
+    lower = Panel<T, tile_rows>(a.rows - end, end - first, (i, k) => a.at(end + i, first + k))
+    upper = Panel<T, tile_columns>(a.rows - end, end - first, (j, k) => -a.at(first + k, end + j))
+    add_product(edit a, lower, upper, :whole)
+  }
+
+  none
+}
+
+// Eliminates the columns from `first` up to `end` without touching any others, and lists the row
+// that each took its pivot from.
+fn eliminate_panel<T: Scalar>(
+  edit a: Grid<T>,
+  first: Int,
+  end: Int,
+  edit pivot_rows: List<Int>,
+) -> Int? {
+  for k in first..end {
     pivot_row = k + kernels.find_largest(a.column(k)[k..])
     pivot = a.at(pivot_row, k)
     if pivot == 0 { return k }
 
-    row_order.swap(k, pivot_row)
-    for j in 0..a.columns { a.column(j).swap(k, pivot_row) }
+    pivot_rows.push(pivot_row)
+    for j in first..end { a.column(j).swap(k, pivot_row) }
     for edit entry in a.column(k)[k + 1..] { entry = entry / pivot }
-
-    multipliers = copy a.column(k)[k + 1..]
-    for j in k + 1..a.columns {
-      kernels.add_multiple(edit a.column(j)[k + 1..], -a.at(k, j), multipliers)
+    for j in k + 1..end {
+      a.subtract_multiple(j, a.at(k, j), k, top: k + 1, bottom: a.rows)
     }
   }
 
   none
+}
+
+fn swap_rows<T>(edit column: [T], first: Int, pivot_rows: [Int]) {
+  for offset, pivot_row in pivot_rows { column.swap(first + offset, pivot_row) }
 }
 
 fn substitute<T: Scalar>(factors: Grid<T>, edit x: [T]) {

@@ -36,6 +36,21 @@ test "the factor gives back the matrix, and the backward error is small and true
   check_cholesky(sample, imaginary_unit)
 }
 
+test "a matrix of several panels is factored as well" {
+  size = each(64, 65, 139)
+  check_panels(dense(size, size, 0.0, 1))
+  check_panels(dense(size, size, imaginary_unit, 1))
+}
+
+fn check_panels<T: Scalar>(root: Matrix<T>) {
+  var a = root.times(root.adjoint())
+  lower = Cholesky(a).lower()
+  expect is_close(lower.times(lower.adjoint()), a, 12.0)
+
+  a.set(a.rows() - 1, a.rows() - 1, T(0))
+  expect Cholesky(a) fails :not_positive_definite(_)
+}
+
 test "the condition estimate of a Hilbert matrix is its known condition, at any scale" {
   cholesky = Cholesky(shifted(hilbert(8), each(0, 1, 990, -1001)))
   expect (cholesky.condition / 33_872_791_095.0 - 1.0).abs() < 1e-5

@@ -38,6 +38,24 @@ test "the factors give back the matrix, and the backward error is small and true
   check_lu(sample, imaginary_unit)
 }
 
+test "a matrix of several panels is factored and solved as well" {
+  size = each(64, 65, 139)
+  check_panels(dense(size, size, 0.0, 1))
+  check_panels(dense(size, size, imaginary_unit, 1))
+}
+
+fn check_panels<T: Scalar>(a: Matrix<T>) {
+  lu = Lu(a)
+  expect largest(lu.lower()) <= 1.0 + 4.0 * F64.epsilon()
+  expect is_close(lu.lower().times(lu.upper()), lu.permutation().times(a), 12.0 * lu.growth())
+  expect lu.solve(a.column(0)).backward_error <= 4.0 * F64.epsilon()
+
+  // The copy of a row cancels exactly, though the two are in different panels.
+  last = a.rows() - 1
+  twins = Matrix.from_function(a.rows(), a.rows(), (i, j) => a.at(if i == last { 0 } else { i }, j))
+  expect Lu(twins) fails :singular(_)
+}
+
 fn check_condition<T: Scalar>(a: Matrix<T>) {
   inverse = linalg.solve(a, Matrix<T>.identity(a.rows()))
   exact = a.norm_one() * inverse.x.norm_one()
