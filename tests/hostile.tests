@@ -1,0 +1,73 @@
+// Whatever the entries and shapes, a call returns an error or an answer with a usable report.
+import linalg { Cholesky, Complex, Eigen, Error, Fit, Lu, Matrix, Qr, Scalar, Solution, Svd }
+import ./samples { has_orthonormal_columns }
+
+type Few = Int where 0 <= it <= 4
+
+// These are the sizes at which something overflows, underflows or loses its digits.
+const extremes = [0.0, 5e-324, 3e-308, 1e-280, 1e-160, 1e-16, 1.0, 3.0, 1e16, 1e160, 1e300, 1.7e308]
+
+data Entry { size: u8, is_negative: Bool }
+
+fn Entry.value(self) -> F64 {
+  extremes[Int(@size) % extremes.size] * if @is_negative { -1.0 } else { 1.0 }
+}
+
+fn filled<T: Scalar>(rows: Few, columns: Few, entries: [Entry], skip: Int) -> Matrix<T> {
+  Matrix.from_function(rows, columns, (i, j) => {
+    at = skip + i * columns + j
+    T.from_parts(entries[at % entries.size].value(), entries[(3 * at + 1) % entries.size].value())
+  })
+}
+
+fn check_solution<T: Scalar>(solve: fn() -> Solution<T> fails Error) {
+  solution = solve() catch e {
+    expect e is :not_square(_) | :singular(_) | :not_positive_definite(_) | :overflow
+    return
+  }
+
+  expect 0.0 <= solution.backward_error <= 1.0 + 1e-14
+  expect solution.condition >= 1.0 and solution.forward_error >= 0.0
+}
+
+fn check_fit<T: Scalar>(solve: fn() -> Fit<T> fails Error) {
+  fit = solve() catch e {
+    expect e is :rank_deficient(_) | :overflow
+    return
+  }
+
+  expect 0.0 <= fit.backward_error <= 2.0 and fit.residual_norms.all(norm => norm >= 0.0)
+  expect fit.condition >= 1.0 and fit.forward_error >= 0.0
+}
+
+fn check_all<T: Scalar>(a: Matrix<T>, b: Matrix<T>) {
+  check_solution(() => Lu(a).solve(b))
+  tolerance: F64? = each(none, 0.0)
+  check_fit(() => Qr(a, tolerance).solve(b))
+  check_fit(() => Svd(a, tolerance).solve(b))
+  expect has_orthonormal_columns(Qr(a).q())
+  expect has_orthonormal_columns(Svd(a).u()) and has_orthonormal_columns(Svd(a).v())
+  if a.rows() != a.columns() { return }
+
+  hermitian = Matrix.from_function(a.rows(), a.rows(), (i, j) => {
+    if i == j { T(a.at(i, i).real().abs()) } else if i > j { a.at(i, j) } else { a.at(j, i).conj() }
+  })
+
+  check_solution(() => Cholesky(hermitian).solve(b))
+  eigen = Eigen(hermitian) catch :overflow { return }
+  expect has_orthonormal_columns(eigen.vectors)
+}
+
+test "extreme entries cause no crash, stall or NaN" (
+  rows: Few,
+  columns: Few,
+  first: Entry,
+  rest: List<Entry>,
+) {
+  entries = List.filled(1, first) + rest
+  if each(true, false) {
+    check_all(filled<F64>(rows, columns, entries, 0), filled<F64>(rows, 2, entries, 17))
+  } else {
+    check_all(filled<Complex>(rows, columns, entries, 0), filled<Complex>(rows, 2, entries, 17))
+  }
+}
