@@ -36,6 +36,7 @@ pub type Position = error.Position
 // Solves Ax = b for a square A. To reuse the work for a later b, keep `Lu(a)` and call its `solve`.
 pub fn solve<T: Scalar>(a: Matrix<T>, b: Matrix<T>) -> Solution<T> fails Error {
   claim if succeeds { a.rows() == a.columns() and b.rows() == a.rows() }
+  claim if succeeds { result.x.shape() == b.shape() }
 
   Lu<T>.new(a).solve(b)
 }

@@ -21,6 +21,7 @@ pub type Cholesky<T: Scalar> {
   // An estimate of the condition number in the 1-norm. It can run low.
   pub readonly condition: F64,
 }
+  claim @original.grid.rows == @original.grid.columns
 
 pub fn Cholesky.new(a: Matrix<T>) -> Cholesky<T> fails Error {
   claim (fails :not_square(_)) == (a.rows() != a.columns())
@@ -48,7 +49,8 @@ pub fn Cholesky.new(a: Matrix<T>) -> Cholesky<T> fails Error {
 // Solves Ax = b for each column of b.
 pub fn Cholesky.solve(self, b: Matrix<T>) -> Solution<T> fails Error {
   claim (fails :shape_mismatch(_, _)) == (b.rows() != @size())
-  claim if succeeds { result.x.columns() == b.columns() }
+  claim if succeeds { result.x.shape() == b.shape() }
+  claim succeeds or fails :shape_mismatch(_, _) or fails :overflow
 
   x = solve_columns(@original, b, 2 * @exponent, column => {
     var unknowns = copy column
@@ -71,6 +73,8 @@ pub fn Cholesky.lower(self) -> Matrix<T> fails Error {
 // Replaces the lower triangle of a matrix by its factor. Columns are eliminated a panel at a time,
 // so that the rest are updated by one fast product.
 fn eliminate<T: Scalar>(edit a: Grid<T>) fails Error {
+  claim succeeds or fails :not_positive_definite(_)
+
   for first in 0..a.rows by panel_depth {
     end = min(first + panel_depth, a.rows)
     eliminate_panel(edit a, first, end)

@@ -37,6 +37,11 @@ pub fn Eigen.new(a: Matrix<T>, max_sweeps: Size? = none) -> Eigen<T> fails Error
 
 // Returns the same values as Eigen, and saves most of the time by leaving out the vectors.
 pub fn eigenvalues<T: Scalar>(a: Matrix<T>, max_sweeps: Size? = none) -> List<F64> fails Error {
+  claim (fails :not_square(_)) == (a.rows() != a.columns())
+  claim if succeeds {
+    result.is_sorted() and result.all(value => value.is_finite())
+  }
+
   var reduced = Tridiagonal(a), no_vectors = Grid<T>.zeros(0, a.columns())
   reduced.band.diagonalize(max_sweeps, (edit band, run) => sweep(edit band, run, edit no_vectors))
   reduced.sorted_values()

@@ -23,6 +23,7 @@ pub type Lu<T: Scalar> {
   // An estimate of the condition number in the 1-norm. It can run low.
   pub readonly condition: F64,
 }
+  claim @original.grid.rows == @original.grid.columns
 
 // Fails with :singular only if a pivot is exactly zero. Rounding usually leaves a singular matrix a
 // tiny pivot instead, and then it's the condition estimate that gives it away.
@@ -53,7 +54,8 @@ pub fn Lu.new(a: Matrix<T>) -> Lu<T> fails Error {
 // Solves Ax = b for each column of b.
 pub fn Lu.solve(self, b: Matrix<T>) -> Solution<T> fails Error {
   claim (fails :shape_mismatch(_, _)) == (b.rows() != @size())
-  claim if succeeds { result.x.columns() == b.columns() }
+  claim if succeeds { result.x.shape() == b.shape() }
+  claim succeeds or fails :shape_mismatch(_, _) or fails :overflow
 
   x = solve_columns(@original, b, @exponent, column => {
     var unknowns = @row_order.map(row => column[row])

@@ -95,6 +95,7 @@ pub fn Matrix.shape(self) -> Shape { Shape { rows: @rows(), columns: @columns() 
 pub fn Matrix.at(self, row: Int, column: Int) -> T {
   require 0 <= row < @rows(), 0 <= column < @columns()
   claim result.has_finite_parts()
+  claim result.real().is_finite() and result.imaginary().is_finite()
   claim never panics
 
   stored = @storage[@layout.index(row, column)]
@@ -130,6 +131,12 @@ pub fn Matrix.compact(self) -> Matrix<T> {
 pub fn Matrix.set(edit self, row: Int, column: Int, value: T) fails Error {
   claim succeeds == ((old self).get(row, column) is not none and value.has_finite_parts())
   claim if succeeds { identical(@at(row, column), value) } else { identical(self, old self) }
+  claim @shape() == (old self).shape()
+  claim every i in 0..@rows() {
+    every j in 0..@columns() {
+      (i == row and j == column) or identical(@at(i, j), (old self).at(i, j))
+    }
+  }
 
   if not @layout.has(row, column) { fail :out_of_range(@shape()) }
   if not value.has_finite_parts() { fail :not_finite(Position { row, column }) }
