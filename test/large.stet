@@ -1,10 +1,11 @@
 // Times each operation on random real and complex matrices, and fails if an answer is wrong. Its
-// argument is the number of rows.
+// argument is the number of rows, which is small enough by default for every test run.
 import linalg { Cholesky, Complex, Eigen, Lu, Matrix, Qr, Scalar, Svd }
 import random
 
 data WrongAnswer { operation: Text, error: F64 }
 
+const default_rows = 300
 const right_sides = 100
 
 fn timed<R: Owned, E>(name: Str, work: fn() -> R fails E) -> R fails E {
@@ -61,9 +62,9 @@ fn run<T: Scalar>(size: Size, unit: T) {
 }
 
 fn main() -> u8 {
-  size = Env.args().first()?.to_int() else 0
-  if not 1 <= size <= 100_000 {
-    Log.line("usage: bench ROWS")
+  size = if Env.args().first() is some(argument) { argument.to_int() else 0 } else { default_rows }
+  if size < 1 {
+    Log.line("usage: large [ROWS]")
     return 2
   }
 
