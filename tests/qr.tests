@@ -46,3 +46,8 @@ test "the caller can choose the rank's tolerance" {
   expect Qr(a).rank() == 2 and Qr(a, 0.01).rank() == 1 and Qr(a, 0.0).rank() == 3
   expect Qr(a, each(-1.0, F64.nan(), F64.infinity())) fails :bad_tolerance
 }
+
+test "the condition is R's, and is infinite if a column is zero" {
+  expect Qr(Matrix<F64>.from_rows([[0, 8], [2, 0], [0, 0]])).condition() == 4.0
+  expect Qr(Matrix<F64>.from_rows([[0, 8], [0, 1], [0, 0]])).condition() == F64.infinity()
+}
