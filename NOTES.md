@@ -16,3 +16,23 @@
    as a crash, a hang or a matrix of nonsense.
 6. Factoring a square matrix takes cubic time, and I can reuse the factors for as many right-hand
    sides as I like, in quadratic time for each.
+
+## Other rules that a user would notice
+- Cholesky and Eigen accept an entry that differs from its mirror image's conjugate by up to
+  8 × n × epsilon, relative to the geometric mean of the largest entries in their two columns. They
+  then factor the lower triangle, but the backward error is against the whole matrix.
+- An answer that's too large for floats is `:overflow`. One that's too small becomes zero, and its
+  backward error says so.
+- A factorisation can solve even if a factor or a singular value is too large for floats. Only asking
+  for that factor fails.
+- A norm, a residual norm or a condition that's too large for floats is infinity, and not an error.
+- QR, Eigen and the SVD may treat what's under 1e-280 of the largest entry as zero.
+- A fit's condition counts the directions that its rank left out, so it's huge or infinite for a
+  rank-deficient matrix, though x is still the shortest answer at that rank.
+- `forward_error` takes the backward error to be at least one rounding, so an exact answer to a
+  nearly singular system still isn't called trustworthy.
+- A matrix with no entries has condition 1, and a zero matrix has an infinite one.
+- `Qr.solve` reports `:rank_deficient` before it looks at b's shape, and `linalg.solve` reports a
+  breakdown before it does.
+- A factorisation keeps a copy of its matrix for the reports, so it takes about twice the memory of
+  its factors.

@@ -1,3 +1,126 @@
 # linalg
-Real and complex dense matrices, with decompositions and least squares. Every solution comes with its
-backward error and a condition estimate.
+Real and complex dense matrices for Stet, with strided views, LU, Cholesky, QR, Hermitian eigenvalues,
+the SVD and least squares. Every solution comes with its backward error and a condition estimate.
+
+Add it to a project with `stet add PATH/TO/THIS/FOLDER local/linalg`, and then:
+
+```stet
+import local/linalg { Complex, Lu, Matrix }
+
+fn main() {
+  // Solve Ax = b. A vector is a matrix of one column.
+  a = Matrix<F64>.from_rows([[4, 1], [2, 3]])
+  solution = linalg.solve(a, Matrix.from_column([6.0, 8.0]))
+  Console.print("{solution.x.entries()}")  // [1, 2]
+  if solution.forward_error > 1e-6 { Console.print("Don't trust that: the condition is {solution.condition}.") }
+
+  // Factor once, and solve many times.
+  i = Complex { re: 0, im: 1 }
+  lu = Lu(Matrix.from_rows([[Complex(2), i], [i, Complex(0)]]))
+  for b in [[Complex(1), i], [i, Complex(0)]] {
+    Console.print("{lu.solve(Matrix.from_column(b)).x.at(0, 0).abs()}")  // 1, and then 0
+  }
+
+  // Fit a line, using views of one table. Its columns are 1, t and y.
+  table = Matrix<F64>.from_rows([[1, 1, 6], [1, 2, 5], [1, 3, 7], [1, 4, 10]])
+  fit = linalg.least_squares(table.block(0, 0, 4, 2), table.column(2))
+  if fit.rank < 2 { Console.print("The data don't determine the line.") }
+  Console.print("y = {fit.x.at(0, 0).to_fixed(1)} + {fit.x.at(1, 0).to_fixed(1)} t")  // y = 3.5 + 1.4 t
+}
+```
+
+[demo/main.stet](demo/main.stet) fits a regression, solves an AC circuit and catches a bad answer.
+
+## Matrices
+A `Matrix<T>` holds `F64` or `Complex` entries, and they're always finite. Rows and columns count
+from 0, and there may be none of either. For code that takes both kinds, write `T: Scalar`.
+
+| To | Call |
+|-|-|
+| Make one | `Matrix.from_rows`, `from_entries`, `from_function`, `from_column`, `from_diagonal`, `zeros`, `identity` |
+| Read or change it | `rows()`, `columns()`, `shape()`, `at(i, j)`, `get(i, j)`, `entries()`, `to_rows()`, `set(i, j, value)` |
+| View it | `block(row, column, rows, columns)`, `row(i)`, `column(j)`, `strided(row_step, column_step)`, `diagonal()`, `transpose()`, `conjugate()`, `adjoint()` |
+| Compute | `plus`, `minus`, `scaled`, `times`, `norm_one()`, `norm_infinity()`, `norm_frobenius()` |
+
+A view is an ordinary `Matrix` that shares storage, so it takes constant time and goes wherever a
+matrix does. `set` copies shared storage first, and so never changes another matrix. `compact()`
+copies a view, so that the rest of its storage can be freed.
+
+## Decompositions
+Each takes cubic time for a square matrix. Its `solve(b)` takes quadratic time for each column of b,
+report included.
+
+| Call | For | Factors | `solve` returns |
+|-|-|-|-|
+| `Lu(a)` | Square | `permutation()` A = `lower()` `upper()` | `Solution` |
+| `Cholesky(a)` | Symmetric or Hermitian, and positive definite | A = L Lᴴ, where L is `lower()` | `Solution` |
+| `Qr(a)` | Any shape. `solve` needs independent columns | A `permutation()` = `q()` `r()` | `Fit` |
+| `Svd(a)` | Any shape and rank | A = `u()` diag(`values()`) `v()`ᴴ | `Fit`, with the shortest x |
+| `Eigen(a)` | Symmetric or Hermitian | A = `vectors` diag(`values`) `vectors`ᴴ | |
+
+`linalg.solve(a, b)` uses LU. `linalg.least_squares(a, b)` uses QR if the columns are independent,
+and the SVD if not. `linalg.eigenvalues(a)` and `linalg.singular_values(a)` skip the vectors. `Qr` and
+`Svd` are thin, and have a `rank()` whose tolerance you can set with `rank_tolerance`. By default it's
+max(m, n) × 2.2e-16 of the largest direction, so put columns in comparable units if they'd differ by
+anything like that much.
+
+On one core of a recent Xeon, a real 1000×1000 matrix takes about 0.04 s for LU, 0.08 s for a product,
+0.2 s for QR, 0.6 s for `Eigen` and 1.2 s for `Svd`. A complex one takes two or three times as long.
+[test/large.stet](test/large.stet) times any size.
+
+## How far to trust an answer
+| Field | In a `Solution`, in the 1-norm | In a `Fit` |
+|-|-|-|
+| `backward_error`: how much A and b would have to change for x to be exact. Near 1e-16 is ideal | ‖b − Ax‖ / (‖A‖‖x‖ + ‖b‖) | An **estimate**, in the Frobenius norm: Karlson and Waldén's from the SVD, and an upper bound on that from QR. It's uncertain by a few times 1e-16 |
+| `condition`: how much A can magnify such a change | Hager and Higham's estimate | The same estimate for R, or the largest singular value over the smallest |
+| `forward_error`: an estimate of x's relative error, or infinity if no digit can be trusted | About 2 × condition × backward error | Also grows with condition² × residual |
+
+Residuals come from the original A and b, in twice the usual precision. With several columns in b,
+each error is the worst column's. Errors are relative to the whole of x, so a small entry may have
+fewer correct digits than a large one. A `Fit` also has the `rank` and the `residual_norms`.
+
+**Condition estimates can run low.** They're usually within a factor of 3, but an unlucky matrix can
+fool them by any amount, and above about 1e15 they only mean "nearly singular". `forward_error` is
+built on them, so it's a guide and not a guarantee.
+
+**A nearly singular matrix isn't an error,** and rounding makes most singular ones look nearly
+singular. So read the report.
+
+**Element growth can spoil LU,** even for a well-conditioned matrix. That's rare, and it shows in
+`backward_error` and in `Lu.growth()`. Use `Qr` if it happens.
+
+## Errors
+Calls fail with a `linalg.Error`, which prints as a sentence. [src/error.stet](src/error.stet) describes each case.
+
+| Cause | Cases |
+|-|-|
+| Shapes | `:shape_mismatch`, `:not_square`, `:ragged_row`, `:wrong_entry_count`, `:out_of_range` |
+| Numbers | `:not_finite`, `:factor_not_finite`, `:bad_tolerance`, `:overflow` |
+| Breakdowns | `:singular`, `:not_hermitian`, `:not_positive_definite`, `:rank_deficient` |
+| Iteration | `:no_convergence`, after `max_sweeps`, which is 30 for each value by default |
+
+As with a list, `at` panics outside the matrix, where `get` returns none. So does a negative size, a
+step under 1, or a matrix too large for memory.
+
+## What's proved, and what's only tested
+**Proved,** for real and complex entries:
+- Each entry of a block, strided view, diagonal, transpose, conjugate or adjoint is the right entry of
+  its matrix, and `compact` keeps them all. A block is refused exactly when it doesn't fit.
+- `set` changes one entry and no other, or fails and changes nothing.
+- `plus`, `minus`, `times`, and `solve` on `Lu`, `Cholesky` and `Svd`, report mismatched shapes exactly
+  when they are. `Qr.solve` never accepts them. `Lu`, `Cholesky` and `Eigen` report `:not_square`
+  exactly when that's so. Sums, products and solutions have the right shapes.
+- Eigenvalues come in rising order.
+- The arithmetic, the factorisations and the solvers never loop forever.
+
+**Checked on every call:** entries are tested as a matrix is made or changed. It's proved that no
+matrix gets past that with a NaN or an infinity.
+
+**Only tested:** all of the numerical results, and that the algorithms don't panic.
+- Factors multiply back to their matrix, for generated dense, sparse, graded, low-rank, huge and tiny ones.
+- Backward errors match an exactly summed residual, or for the SVD's fits the optimal backward error.
+- Conditions and answers match known ones, such as the Hilbert matrix's and NIST's Longley regression.
+- Arithmetic and solvers give a view exactly the results of a copy.
+- The iterations converge, and no report holds a NaN, with entries from 5e-324 to 1.7e308.
+
+Running times are measured by hand.
