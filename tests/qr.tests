@@ -51,3 +51,14 @@ test "the condition is R's, and is infinite if a column is zero" {
   expect Qr(Matrix<F64>.from_rows([[0, 8], [2, 0], [0, 0]])).condition() == 4.0
   expect Qr(Matrix<F64>.from_rows([[0, 8], [0, 1], [0, 0]])).condition() == F64.infinity()
 }
+
+test "the condition of Kahan's matrix is found, though its diagonal doesn't show it" {
+  // Each column is a little shorter than the last, so none is moved.
+  a = Matrix.from_function(40, 40, (i, j) => {
+    0.96.powi(i) * 0.999.powi(j) * if i == j { 1.0 } else if i < j { -0.28 } else { 0.0 }
+  })
+
+  exact = a.norm_one() * linalg.solve(a, Matrix<F64>.identity(40)).x.norm_one()
+  expect Qr(a).column_order.is_sorted() and exact > 1e5
+  expect (Qr(a).condition() / exact - 1.0).abs() < 1e-9
+}
