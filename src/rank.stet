@@ -4,7 +4,15 @@ import ./error { Error, Shape }
 // Counts the leading sizes that are over `tolerance` times the first. By default, that leaves out
 // the ones that rounding alone could have made.
 internal fn count_rank(sizes: [F64], tolerance: F64?, shape: Shape) -> Size fails Error {
+  spec allowed = tolerance else (F64(max(shape.rows, shape.columns)) * 2.220446049250313e-16)
+
+  claim succeeds == (allowed.is_finite() and allowed >= 0.0)
   claim if succeeds { result <= sizes.size }
+  claim if succeeds {
+    every k in 0..result { not sizes[k].abs() <= allowed * sizes[0].abs() }
+  }
+
+  claim if succeeds and result < sizes.size { sizes[result].abs() <= allowed * sizes[0].abs() }
 
   fraction = tolerance else (F64(max(shape.rows, shape.columns)) * F64.epsilon())
   if not (fraction.is_finite() and fraction >= 0.0) { fail :bad_tolerance }
