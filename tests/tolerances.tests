@@ -1,5 +1,6 @@
 // Each tolerance that the documentation gives is tried from both sides.
-import linalg { Matrix, Qr, Svd }
+import linalg { Cholesky, Complex, Eigen, Matrix, Position, Qr, Scalar, Svd }
+import ./samples { dense, imaginary_unit }
 
 // A matrix whose two directions have the sizes 1 and `small`, times a power of two.
 fn two_directions(rows: Size, columns: Size, small: F64, exponent: Int) -> Matrix<F64> {
@@ -27,4 +28,46 @@ test "a chosen rank tolerance is a fraction of the largest direction, whatever t
   expect Qr(a, 0.25).rank() == 1 and Svd(a, 0.25).rank() == 1
   expect Qr(a, 0.249).rank() == 2 and Svd(a, 0.249).rank() == 2
   expect Qr(a, 1.0).rank() == 0 and Svd(a, 1.0).rank() == 0
+}
+
+// A diagonal matrix whose columns have very different sizes, with `share` times the allowed
+// asymmetry at one position. That's 8 n epsilon times the geometric mean of the two columns' sizes.
+fn lopsided<T: Scalar>(size: Size, at: Position, share: T) -> Matrix<T> {
+  var a = Matrix.from_diagonal(List.filled_by(size, i => T(100.0.powi(i))))
+  allowed = 8.0 * F64(size) * F64.epsilon() * 10.0.powi(at.row + at.column)
+  a.set(at.row, at.column, a.at(at.row, at.column) + share * allowed)
+  a
+}
+
+fn check_asymmetry<T: Scalar>(size: Size, at: Position, unit: T) {
+  within = lopsided(size, at, unit * 0.99)
+  expect Cholesky(within) succeeds
+  expect Eigen(within) succeeds
+  expect linalg.eigenvalues(within) succeeds
+
+  beyond = lopsided(size, at, unit * 1.01)
+  below = Position { row: max(at.row, at.column), column: min(at.row, at.column) }
+  expect Cholesky(beyond) fails :not_hermitian(position) and position == below
+  expect Eigen(beyond) fails :not_hermitian(position) and position == below
+  expect linalg.eigenvalues(beyond) fails :not_hermitian(position) and position == below
+}
+
+test "asymmetry is accepted up to 8 n epsilon of the two columns' sizes, and no further" {
+  size = each(2, 7)
+  at = Position { row: each(0..size), column: each(0..size) }
+  if at.row == at.column {
+    // An entry on the diagonal is twice its imaginary part away from its own conjugate.
+    check_asymmetry(size, at, imaginary_unit / 2.0)
+  } else {
+    check_asymmetry(size, at, each(1.0, -1.0))
+    check_asymmetry(size, at, each(Complex(1), imaginary_unit))
+  }
+}
+
+test "it's the lower triangle that's factored" {
+  root = dense(6, 6, imaginary_unit, 1)
+  a = root.times(root.adjoint())
+  nudged = Matrix.from_function(6, 6, (i, j) => a.at(i, j) * if i < j { 1.0 + 1e-15 } else { 1.0 })
+  expect nudged != a
+  expect Cholesky(nudged).lower() == Cholesky(a).lower() and Eigen(nudged) == Eigen(a)
 }
