@@ -94,7 +94,7 @@ Calls fail with a `linalg.Error`, which prints as a sentence. [src/error.stet](s
 
 | Cause | Cases |
 |-|-|
-| Shapes | `:shape_mismatch`, `:not_square`, `:ragged_row`, `:wrong_entry_count`, `:out_of_range` |
+| Shapes | `:shape_mismatch`, `:not_square`, `:ragged_row`, `:wrong_entry_count`, `:out_of_range`, `:too_large` |
 | Numbers | `:not_finite`, `:factor_not_finite`, `:bad_tolerance`, `:overflow` |
 | Breakdowns | `:singular`, `:not_hermitian`, `:not_positive_definite`, `:rank_deficient` |
 | Iteration | `:no_convergence`, after `max_sweeps`, which is 30 for each value by default |

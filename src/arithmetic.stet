@@ -31,6 +31,8 @@ pub fn Matrix.times(self, other: Matrix<T>) -> Matrix<T> fails Error {
   }
 
   if @columns() != other.rows() { fail :shape_mismatch(@shape(), other.shape()) }
+  check_size(@rows(), other.columns())
+  if @rows() == 0 or other.columns() == 0 { return Matrix.zeros(@rows(), other.columns()) }
 
   var product = Grid<T>.zeros(@rows(), other.columns())
   for first in 0..@columns() by panel_depth {

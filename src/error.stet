@@ -27,6 +27,8 @@ pub type Error =
   | shape_mismatch(Shape, Shape)
   // The result, or a step on the way to it, is too large for an F64.
   | overflow
+  // The result would have this shape, and no list can hold that many entries.
+  | too_large(Shape)
   // The operation needs a square matrix.
   | not_square(Shape)
   // Elimination found only zeros to pivot on in this column.
@@ -52,6 +54,7 @@ pub Error is Shown {
       :factor_not_finite => "the factor isn't finite"
       :shape_mismatch(left, right) => "a {left} matrix doesn't fit with a {right} one"
       :overflow => "a result is too large for a float"
+      :too_large(shape) => "a {shape} matrix has too many entries to store"
       :not_square(shape) => "the {shape} matrix isn't square"
       :singular(column) => "the matrix is singular: column {column} has no pivot"
       :not_hermitian(position) => "the matrix isn't symmetric or Hermitian at {position}"

@@ -10,6 +10,7 @@ test message {
   :not_finite(corner)                                  => "the entry at row 1, column 0 isn't finite"
   :shape_mismatch(wide, Shape { rows: 4, columns: 1 }) => "a 2x3 matrix doesn't fit with a 4x1 one"
   :not_square(wide)                                    => "the 2x3 matrix isn't square"
+  :too_large(wide)                                     => "a 2x3 matrix has too many entries to store"
   :singular(1)                                         => "the matrix is singular: column 1 has no pivot"
   :not_hermitian(corner)                               => "the matrix isn't symmetric or Hermitian at row 1, column 0"
   :rank_deficient(1)                                   => "the columns aren't independent: the rank is 1"

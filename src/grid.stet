@@ -1,8 +1,21 @@
 // The working storage of the algorithms. Unlike a Matrix, a Grid is changed in place, always lies
 // column after column, and may hold anything.
+import ./error { Error, Shape }
 import ./kernels
 import ./scalar { Scalar }
 import ./scaling
+
+// The most items that a list can hold.
+internal const max_entries = 1 << 48
+
+// A result can have far more entries than the matrices that it's made from, as a column times a row
+// does.
+internal fn check_size(rows: Size, columns: Size) fails Error {
+  claim succeeds == (rows * columns <= max_entries)
+  claim succeeds or fails :too_large(_)
+
+  if i128(rows) * i128(columns) > max_entries { fail :too_large(Shape { rows, columns }) }
+}
 
 internal type Grid<T: Scalar> {
   pub readonly rows: Size,
@@ -11,6 +24,9 @@ internal type Grid<T: Scalar> {
 } where entries.size == rows * columns
 
 internal fn Grid.zeros(rows: Size, columns: Size) -> Grid<T> {
+  require rows * columns <= max_entries
+  claim result.rows == rows and result.columns == columns
+
   Grid { rows, columns, entries: List.filled(rows * columns, T(0)) }
 }
 
@@ -19,7 +35,13 @@ internal inline fn Grid.from_function(
   columns: Size,
   entry: fn(Int, Int) -> T,
 ) -> Grid<T> {
+  require rows * columns <= max_entries
+
   var grid = Grid<T>.zeros(rows, columns)
+
+  // An empty grid can have more columns than there's time to visit.
+  if rows == 0 { return grid }
+
   for column in 0..columns {
     for row in 0..rows { grid.entries[column * rows + row] = entry(row, column) }
   }
@@ -33,6 +55,8 @@ internal fn Grid.column(self, column: Int) -> edit [T] { @entries.chunk(column, 
 
 // The largest sum of magnitudes in a column.
 internal fn Grid.norm_one(self) -> F64 {
+  if @rows == 0 { return 0.0 }
+
   var largest = 0.0
   for j in 0..@columns {
     largest = max(largest, kernels.sum_of_magnitudes(@column(j)))

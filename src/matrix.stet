@@ -2,7 +2,7 @@
 part arithmetic, views
 
 import ./error { Error, Position, Shape }
-import ./grid { Grid }
+import ./grid { Grid, check_size, max_entries }
 import ./kernels
 import ./layout { Layout }
 import ./scalar { Scalar }
@@ -12,6 +12,7 @@ import ./tiles { Panel, add_product, panel_depth, tile_columns, tile_rows }
 // until one of them is changed.
 pub type Matrix<T: Scalar> { storage: Frozen<List<T>>, layout: Layout, is_conjugated: Bool = false }
   claim @layout.fits(@storage.size)
+  claim @layout.rows * @layout.columns <= max_entries
   claim every entry in @storage.value { entry.has_finite_parts() }
 
 // Matrices are equal if they have the same shape and entries, however those are stored.
@@ -58,6 +59,7 @@ pub fn Matrix.from_rows(rows: [List<T>]) -> Matrix<T> fails Error {
 // Makes a matrix whose entries are `entry(row, column)`.
 pub fn Matrix.from_function(rows: Size, columns: Size, entry: fn(Int, Int) -> T) -> Matrix<T>
     fails Error {
+  check_size(rows, columns)
   entries = List.filled_by(rows * columns, index => entry(index / columns, index % columns))
   Matrix.from_entries(rows, columns, entries)
 }
@@ -73,6 +75,8 @@ pub fn Matrix.from_diagonal(entries: [T]) -> Matrix<T> fails Error {
 }
 
 pub fn Matrix.zeros(rows: Size, columns: Size) -> Matrix<T> {
+  require rows * columns <= max_entries
+
   Matrix {
     storage: Frozen.of(List.filled(rows * columns, T(0))),
     layout: Layout.by_rows(rows, columns),
@@ -80,6 +84,8 @@ pub fn Matrix.zeros(rows: Size, columns: Size) -> Matrix<T> {
 }
 
 pub fn Matrix.identity(size: Size) -> Matrix<T> {
+  require size * size <= max_entries
+
   var entries = List.filled(size * size, T(0))
   for i in 0..size { entries[i * size + i] = T(1) }
   Matrix { storage: Frozen.of(entries), layout: Layout.by_rows(size, size) }

@@ -1,6 +1,6 @@
 // The answer to a square system, and the report on how far to trust it.
 import ./error { Error }
-import ./grid { Grid }
+import ./grid { Grid, check_size }
 import ./kernels
 import ./matrix { Matrix }
 import ./original { Original }
@@ -34,6 +34,7 @@ internal inline fn solve_columns<T: Scalar>(
   solve: fn([T]) -> List<T>,
 ) -> Matrix<T> fails Error {
   if b.rows() != original.grid.rows { fail :shape_mismatch(original.shape(), b.shape()) }
+  check_size(original.grid.columns, b.columns())
 
   right_sides = b.to_grid()
   var x = Grid<T>.zeros(original.grid.columns, b.columns())

@@ -1,5 +1,5 @@
 // Whatever the entries and shapes, a call returns an error or an answer with a usable report.
-import linalg { Cholesky, Complex, Eigen, Error, Fit, Lu, Matrix, Qr, Scalar, Solution, Svd }
+import linalg { Cholesky, Complex, Eigen, Error, Fit, Lu, Matrix, Qr, Scalar, Shape, Solution, Svd }
 import ./samples { has_orthonormal_columns }
 
 type Few = Int where 0 <= it <= 4
@@ -70,4 +70,21 @@ test "extreme entries cause no crash, stall or NaN" (
   } else {
     check_all(filled<Complex>(rows, columns, entries, 0), filled<Complex>(rows, 2, entries, 17))
   }
+}
+
+test "a result with more entries than any list can hold is an error" {
+  side = 1 << each(25, 32, 56)
+  (tall, wide) = (Matrix<F64>.zeros(side, 0), Matrix<F64>.zeros(0, side))
+  expect tall.times(wide) fails :too_large(shape) and shape == Shape { rows: side, columns: side }
+  expect Svd(wide).solve(wide) fails :too_large(_)
+  expect Matrix.from_function(side, side, (_, _) => 0.0) fails :too_large(_)
+}
+
+test "a matrix with no entries takes no time, however long its other side is" {
+  wide = Matrix<F64>.zeros(0, 1 << 56)
+  a = each(wide, wide.transpose())
+  expect a.norm_one() == 0.0 and a.norm_infinity() == 0.0 and a.norm_frobenius() == 0.0
+  expect a.plus(a) == a and a.scaled(2.0) == a
+  expect wide.times(wide.transpose()) == Matrix.zeros(0, 0)
+  expect linalg.singular_values(a).is_empty() and Svd(a).rank() == 0
 }
