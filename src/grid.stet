@@ -49,9 +49,17 @@ internal inline fn Grid.from_function(
   grid
 }
 
-internal fn Grid.at(self, row: Int, column: Int) -> edit T { @column(column)[row] }
+internal fn Grid.at(self, row: Int, column: Int) -> edit T {
+  require 0 <= row < @rows, 0 <= column < @columns
 
-internal fn Grid.column(self, column: Int) -> edit [T] { @entries.chunk(column, @rows) }
+  @column(column)[row]
+}
+
+internal fn Grid.column(self, column: Int) -> edit [T] {
+  require 0 <= column < @columns
+
+  @entries.chunk(column, @rows)
+}
 
 // The largest sum of magnitudes in a column.
 internal fn Grid.norm_one(self) -> F64 {
@@ -77,6 +85,8 @@ internal fn Grid.is_finite(self) -> Bool { @entries.all(entry => entry.has_finit
 
 // The diagonal and what's above it, without any rows that would be all zeros.
 internal fn Grid.upper_triangle(self) -> Grid<T> {
+  claim result.rows == min(@rows, @columns) and result.columns == @columns
+
   Grid.from_function(min(@rows, @columns), @columns, (i, j) => if i <= j {
     @at(i, j)
   } else {
@@ -85,6 +95,8 @@ internal fn Grid.upper_triangle(self) -> Grid<T> {
 }
 
 internal fn Grid.swap_columns(edit self, first: Int, second: Int) {
+  require 0 <= first < @columns, 0 <= second < @columns
+
   for row in 0..@rows { @entries.swap(first * @rows + row, second * @rows + row) }
 }
 
@@ -95,7 +107,7 @@ internal inline fn Grid.edit_columns(
   second: Int,
   change: fn(edit [T], edit [T]),
 ) {
-  require first != second
+  require first != second, 0 <= first < @columns, 0 <= second < @columns
 
   rows = @rows
   split = max(first, second) * rows
@@ -118,6 +130,9 @@ internal fn Grid.subtract_multiple(
   top: Int,
   bottom: Int,
 ) {
+  require target != source, 0 <= target < @columns, 0 <= source < @columns
+  require 0 <= top <= bottom <= @rows
+
   @edit_columns(target, source, (edit changed, edit other) => {
     kernels.add_multiple(edit changed[top..bottom], -factor, other[top..bottom])
   })
@@ -125,5 +140,8 @@ internal fn Grid.subtract_multiple(
 
 // A grid of these columns, in this order.
 internal fn Grid.pick_columns(self, order: [Int]) -> Grid<T> {
+  require order.size == @columns, order.all(j => 0 <= j < @columns)
+  claim result.rows == @rows and result.columns == @columns
+
   Grid.from_function(@rows, order.size, (i, j) => @at(i, order[j]))
 }

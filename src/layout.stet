@@ -1,4 +1,5 @@
 // Where the entries of a matrix lie in a flat list. A view is another layout over the same list.
+import ./grid { max_entries }
 
 internal data Layout {
   rows: Size,
@@ -21,6 +22,8 @@ internal fn Layout.has(self, row: Int, column: Int) -> Bool {
 }
 
 internal fn Layout.index(self, row: Int, column: Int) -> Int {
+  proved require @has(row, column) and @fits(max_entries)
+
   @offset + row * @row_stride + column * @column_stride
 }
 
@@ -50,6 +53,7 @@ internal fn Layout.has_block(self, row: Int, column: Int, rows: Int, columns: In
 
 internal fn Layout.block(self, row: Int, column: Int, rows: Int, columns: Int) -> Layout {
   require @has_block(row, column, rows, columns)
+  proved require @fits(max_entries)
 
   // An empty block may start just past the last entry, where there's no index to give it.
   offset = if rows == 0 or columns == 0 { 0 } else { @index(row, column) }
@@ -59,6 +63,7 @@ internal fn Layout.block(self, row: Int, column: Int, rows: Int, columns: Int) -
 // Keeps rows 0, step, 2 * step and so on.
 internal fn Layout.every_nth_row(self, step: Int) -> Layout {
   require step >= 1
+  proved require @fits(max_entries)
 
   // If there's no second entry to step to, the stride is never used, and multiplying might
   // overflow.
@@ -68,6 +73,8 @@ internal fn Layout.every_nth_row(self, step: Int) -> Layout {
 
 // The diagonal, as one column.
 internal fn Layout.diagonal(self) -> Layout {
+  proved require @fits(max_entries)
+
   rows = min(@rows, @columns)
   row_stride = if rows > 1 { @row_stride + @column_stride } else { @row_stride }
   Layout { ..self, rows, columns: 1, row_stride }

@@ -1,6 +1,8 @@
 // The matrix type. Its entries are always finite, since they're checked on the way in.
 part arithmetic, views
 
+must not panic
+
 import ./error { Error, Position, Shape }
 import ./grid { Grid, check_size, max_entries }
 import ./kernels

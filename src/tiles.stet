@@ -22,8 +22,12 @@ internal type Panel<T: Scalar, width> {
   re: List<[F64; width]>,
   im: List<[F64; width]>,
 }
+  where re.size == lines.ceil_div(width) * depth
+    and im.size == if T.is_complex { re.size } else { 0 }
 
 internal inline fn Panel.new(lines: Size, depth: Size, term: fn(Int, Int) -> T) -> Panel<T, width> {
+  require depth <= panel_depth
+
   strips = lines.ceil_div(width)
   var re = List.filled(strips * depth, [0.0; width])
   var im = List.filled(if T.is_complex { re.size } else { 0 }, [0.0; width])
@@ -44,6 +48,9 @@ type Strip<width> { re: [[F64; width]], im: [[F64; width]] }
 
 // The strip that starts with this line.
 fn Panel.strip(self, line: Int) -> Strip<width> {
+  require 0 <= line < @lines
+  claim result.re.size == @depth and result.im.size == if T.is_complex { @depth } else { 0 }
+
   im = @im.chunk(line / width, if T.is_complex { @depth } else { 0 })
   Strip { re: @re.chunk(line / width, @depth), im }
 }
@@ -80,6 +87,11 @@ fn add_tile<T: Scalar>(
   left: Strip<tile_rows>,
   right: Strip<tile_columns>,
 ) {
+  require 0 <= row < target.rows, 0 <= column < target.columns, left.re.size == right.re.size
+  require if T.is_complex {
+    left.im.size == left.re.size and right.im.size == left.re.size
+  }
+
   height = min(tile_rows, target.rows - row)
   width = min(tile_columns, target.columns - column)
   var re = [[0.0; tile_rows]; tile_columns], im = [[0.0; tile_rows]; tile_columns]
