@@ -1,4 +1,7 @@
 // The Cholesky factorisation, which takes half the work of LU and has no element growth.
+
+must not panic
+
 import ./condition { condition_number, estimate_inverse_norm }
 import ./error { Error }
 import ./grid { Grid }
@@ -6,7 +9,7 @@ import ./hermitian { check_hermitian }
 import ./matrix { Matrix }
 import ./original { Original }
 import ./scalar { Scalar }
-import ./scaling
+import ./scaling { Exponent }
 import ./solution { Solution, solve_columns }
 import ./tiles { Panel, add_product, panel_depth, tile_columns, tile_rows }
 import ./triangular
@@ -17,10 +20,10 @@ pub type Cholesky<T: Scalar> {
   original: Original<T>,
   // This is L divided by 2^exponent. What's above the diagonal means nothing.
   factor: Grid<T>,
-  exponent: Int,
+  exponent: Exponent,
   // An estimate of the condition number in the 1-norm. It can run low.
   pub readonly condition: F64,
-}
+} where factor.rows == original.grid.rows and factor.columns == original.grid.rows
   claim @original.grid.rows == @original.grid.columns
 
 pub fn Cholesky.new(a: Matrix<T>) -> Cholesky<T> fails Error {
@@ -73,6 +76,7 @@ pub fn Cholesky.lower(self) -> Matrix<T> fails Error {
 // Replaces the lower triangle of a matrix by its factor. Columns are eliminated a panel at a time,
 // so that the rest are updated by one fast product.
 fn eliminate<T: Scalar>(edit a: Grid<T>) fails Error {
+  require a.columns == a.rows
   claim succeeds or fails :not_positive_definite(_)
 
   for first in 0..a.rows by panel_depth {
@@ -87,6 +91,8 @@ fn eliminate<T: Scalar>(edit a: Grid<T>) fails Error {
 }
 
 fn eliminate_panel<T: Scalar>(edit a: Grid<T>, first: Int, end: Int) fails Error {
+  require 0 <= first <= end <= a.rows, a.columns == a.rows
+
   for k in first..end {
     // This refuses a NaN too. Only a matrix that isn't positive definite can overflow here, and an
     // overflow anywhere in a row reaches that row's pivot.
@@ -103,6 +109,8 @@ fn eliminate_panel<T: Scalar>(edit a: Grid<T>, first: Int, end: Int) fails Error
 }
 
 fn substitute<T: Scalar>(factor: Grid<T>, edit x: [T]) {
+  require x.size == factor.rows, x.size == factor.columns
+
   triangular.solve_lower(factor, :stored, edit x)
   triangular.solve_lower_adjoint(factor, :stored, edit x)
 }

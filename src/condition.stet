@@ -8,7 +8,7 @@ const max_rounds = 5
 // Estimates the 1-norm of the inverse of a matrix, by Hager's method with Higham's safeguard.
 // Each guess is |inverse * x| for some x of norm 1, so the estimate can run low and not high. It's
 // infinity if a solve overflows.
-internal fn estimate_inverse_norm<T: Scalar>(
+internal inline fn estimate_inverse_norm<T: Scalar>(
   size: Size,
   solve: fn(edit [T]),
   solve_adjoint: fn(edit [T]),

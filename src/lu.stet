@@ -1,4 +1,7 @@
 // Gaussian elimination with partial pivoting.
+
+must not panic
+
 import ./condition { condition_number, estimate_inverse_norm }
 import ./error { Error }
 import ./grid { Grid }
@@ -6,7 +9,7 @@ import ./kernels
 import ./matrix { Matrix }
 import ./original { Original }
 import ./scalar { Scalar }
-import ./scaling
+import ./scaling { Exponent }
 import ./solution { Solution, solve_columns }
 import ./tiles { Panel, add_product, panel_depth, tile_columns, tile_rows }
 import ./triangular
@@ -17,13 +20,18 @@ pub type Lu<T: Scalar> {
   original: Original<T>,
   // L is below the diagonal, and the rest is U divided by 2^exponent.
   factors: Grid<T>,
-  exponent: Int,
+  exponent: Exponent,
   // Row i of LU is row row_order[i] of A.
   pub readonly row_order: List<Int>,
   // An estimate of the condition number in the 1-norm. It can run low.
   pub readonly condition: F64,
 }
+  where factors.rows == original.grid.rows
+    and factors.columns == original.grid.rows
+    and row_order.size == original.grid.rows
   claim @original.grid.rows == @original.grid.columns
+  claim every row in @row_order { 0 <= row < @row_order.size }
+  claim @row_order.all_distinct(row => row)
 
 // Fails with :singular only if a pivot is exactly zero. Rounding usually leaves a singular matrix a
 // tiny pivot instead, and then it's the condition estimate that gives it away.
@@ -101,6 +109,9 @@ pub fn Lu.growth(self) -> F64 {
 // Replaces a matrix by its factors. If a column has no pivot, it stops and returns that column.
 // Columns are eliminated a panel at a time, so that the rest are updated by one fast product.
 fn eliminate<T: Scalar>(edit a: Grid<T>, edit row_order: [Int]) -> Int? {
+  require a.columns == a.rows, row_order.size == a.rows
+  claim is_permutation(row_order, old row_order)
+
   for first in 0..a.rows by panel_depth {
     end = min(first + panel_depth, a.rows)
     var pivot_rows = List<Int>()
@@ -131,6 +142,10 @@ fn eliminate_panel<T: Scalar>(
   end: Int,
   edit pivot_rows: List<Int>,
 ) -> Int? {
+  require 0 <= first <= end <= a.rows, a.columns == a.rows, pivot_rows.is_empty()
+  claim if result is none { pivot_rows.size == end - first }
+  claim every row in pivot_rows { 0 <= row < a.rows }
+
   for k in first..end {
     pivot_row = k + kernels.find_largest(a.column(k)[k..])
     pivot = a.at(pivot_row, k)
@@ -148,15 +163,22 @@ fn eliminate_panel<T: Scalar>(
 }
 
 fn swap_rows<T>(edit column: [T], first: Int, pivot_rows: [Int]) {
+  require 0 <= first <= column.size - pivot_rows.size
+  proved require every row in pivot_rows { 0 <= row < column.size }
+
   for offset, pivot_row in pivot_rows { column.swap(first + offset, pivot_row) }
 }
 
 fn substitute<T: Scalar>(factors: Grid<T>, edit x: [T]) {
+  require x.size == factors.rows, x.size == factors.columns
+
   triangular.solve_lower(factors, :ones, edit x)
   triangular.solve_upper(factors, edit x)
 }
 
 fn substitute_adjoint<T: Scalar>(factors: Grid<T>, edit x: [T]) {
+  require x.size == factors.rows, x.size == factors.columns
+
   triangular.solve_upper_adjoint(factors, edit x)
   triangular.solve_lower_adjoint(factors, :ones, edit x)
 }

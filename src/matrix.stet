@@ -59,7 +59,7 @@ pub fn Matrix.from_rows(rows: [List<T>]) -> Matrix<T> fails Error {
 }
 
 // Makes a matrix whose entries are `entry(row, column)`.
-pub fn Matrix.from_function(rows: Size, columns: Size, entry: fn(Int, Int) -> T) -> Matrix<T>
+pub inline fn Matrix.from_function(rows: Size, columns: Size, entry: fn(Int, Int) -> T) -> Matrix<T>
     fails Error {
   check_size(rows, columns)
   entries = List.filled_by(rows * columns, index => entry(index / columns, index % columns))

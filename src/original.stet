@@ -5,12 +5,12 @@ import ./grid { Grid }
 import ./kernels
 import ./matrix { Matrix }
 import ./scalar { Scalar, sum_and_error }
-import ./scaling
+import ./scaling { Exponent }
 
 // The matrix is `grid` times 2^exponent. The norms are the grid's, so they can't overflow.
 internal type Original<T: Scalar> {
   pub readonly grid: Grid<T>,
-  pub readonly exponent: Int,
+  pub readonly exponent: Exponent,
   pub readonly norm_one: F64,
   pub readonly norm_frobenius: F64,
 }

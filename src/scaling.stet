@@ -7,15 +7,18 @@ import ./scalar { Scalar }
 // How small scaling may make an entry. This leaves some room above the subnormal floats.
 const smallest_kept_exponent = -900
 
+// A range that holds the exponent of every float.
+internal type Exponent = Int where -1100 <= it <= 1100
+
 // Dividing by 2^result brings the largest part between 1/2 and 1. An entry that's under 1e-308 of
 // the largest loses digits, which no norm can notice.
-internal fn normalizing_exponent<T: Scalar>(entries: [T]) -> Int {
+internal fn normalizing_exponent<T: Scalar>(entries: [T]) -> Exponent {
   kernels.largest_part(entries).frexp().1
 }
 
 // Like normalizing_exponent, but stops short if a small entry would suffer. Elimination needs this,
 // or diag(1e200, 1e-200) would become singular.
-internal fn lossless_exponent<T: Scalar>(entries: [T]) -> Int {
+internal fn lossless_exponent<T: Scalar>(entries: [T]) -> Exponent {
   var smallest = F64.max_value()
   for entry in entries {
     if entry != 0 { smallest = min(smallest, entry.largest_part()) }
@@ -35,6 +38,8 @@ internal fn shift<T: Scalar>(edit entries: [T], exponent: Int) {
 }
 
 internal fn shifted<T: Scalar>(entries: [T], exponent: Int) -> List<T> {
+  claim result.size == entries.size
+
   var moved = copy entries
   shift(edit moved, exponent)
   moved

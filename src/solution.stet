@@ -54,6 +54,9 @@ internal fn Solution.judge(
   b: Matrix<T>,
   condition: F64,
 ) -> Solution<T> {
+  require x.rows() == original.grid.columns,
+    b.rows() == original.grid.rows,
+    x.columns() == b.columns()
   claim identical(result.x, old x)
 
   unknowns = x.to_grid()

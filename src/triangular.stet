@@ -8,6 +8,8 @@ import ./scalar { Scalar }
 internal type Diagonal = stored | ones
 
 internal fn solve_upper<T: Scalar>(upper: Grid<T>, edit x: [T]) {
+  require x.size <= upper.rows, x.size <= upper.columns
+
   for j in reverse 0..x.size {
     x[j] = x[j] / upper.at(j, j)
     kernels.add_multiple(edit x[..j], -x[j], upper.column(j)[..j])
@@ -15,12 +17,16 @@ internal fn solve_upper<T: Scalar>(upper: Grid<T>, edit x: [T]) {
 }
 
 internal fn solve_upper_adjoint<T: Scalar>(upper: Grid<T>, edit x: [T]) {
+  require x.size <= upper.rows, x.size <= upper.columns
+
   for j in 0..x.size {
     x[j] = (x[j] - kernels.inner_product(upper.column(j)[..j], x[..j])) / upper.at(j, j).conj()
   }
 }
 
 internal fn solve_lower<T: Scalar>(lower: Grid<T>, diagonal: Diagonal, edit x: [T]) {
+  require x.size <= lower.rows, x.size <= lower.columns
+
   for j in 0..x.size {
     if diagonal is :stored { x[j] = x[j] / lower.at(j, j) }
     kernels.add_multiple(edit x[j + 1..], -x[j], lower.column(j)[j + 1..x.size])
@@ -28,6 +34,8 @@ internal fn solve_lower<T: Scalar>(lower: Grid<T>, diagonal: Diagonal, edit x: [
 }
 
 internal fn solve_lower_adjoint<T: Scalar>(lower: Grid<T>, diagonal: Diagonal, edit x: [T]) {
+  require x.size <= lower.rows, x.size <= lower.columns
+
   for j in reverse 0..x.size {
     x[j] -= kernels.inner_product(lower.column(j)[j + 1..x.size], x[j + 1..])
     if diagonal is :stored { x[j] = x[j] / lower.at(j, j).conj() }
