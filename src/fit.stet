@@ -37,13 +37,16 @@ internal fn Conditioning.condition(self) -> F64 { condition_number(@norm, @inver
 // have explained, so `explained(r, damping)` has to return this length, or an upper bound on it:
 //
 //     |(adjoint(A) A + damping^2 I)^(-1/2) adjoint(A) r|
-internal fn Fit.judge(
+internal inline fn Fit.judge(
   original: Original<T>,
   take x: Matrix<T>,
   b: Matrix<T>,
   conditioning: Conditioning,
   explained: fn([T], F64) -> F64,
 ) -> Fit<T> {
+  require x.rows() == original.grid.columns,
+    b.rows() == original.grid.rows,
+    x.columns() == b.columns()
   claim identical(result.x, old x)
 
   unknowns = x.to_grid()

@@ -39,6 +39,7 @@ internal fn Original.shape(self) -> Shape { Shape { rows: @grid.rows, columns: @
 // rounding errors of an ordinary product, which would often make it seem to be exactly zero.
 internal fn Original.residual(self, x: [T], b: [T]) -> Residual<T> {
   require x.size == @grid.columns, b.size == @grid.rows
+  claim result.x.size == x.size and result.b.size == b.size and result.r.size == b.size
 
   // Whichever of Ax and b can be larger is brought near 1. A zero has no say in that.
   product_exponent = @exponent + scaling.normalizing_exponent(x)

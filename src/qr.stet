@@ -1,4 +1,7 @@
 // Householder QR with column pivoting.
+
+must not panic
+
 import ./condition { estimate_inverse_norm }
 import ./error { Error, Shape }
 import ./fit { Conditioning, Fit }
@@ -25,6 +28,13 @@ pub type Qr<T: Scalar> {
   pub readonly column_order: List<Int>,
   conditioning: Conditioning,
 }
+  where triangle.rows == min(original.grid.rows, original.grid.columns)
+    and triangle.columns == original.grid.columns
+    and column_order.size == original.grid.columns
+    and conditioning.rank <= triangle.rows
+  claim every reflector in @reflectors { reflector.size() == @original.grid.rows }
+  claim every column in @column_order { 0 <= column < @column_order.size }
+  claim @column_order.all_distinct(column => column)
 
 // `rank_tolerance` is a fraction of the first entry of R. By default it's max(m, n) * epsilon.
 pub fn Qr.new(a: Matrix<T>, rank_tolerance: F64? = none) -> Qr<T> fails Error {
@@ -93,6 +103,9 @@ pub fn Qr.r(self) -> Matrix<T> fails Error {
 
 // adjoint(Q) * column
 fn Qr.coordinates(self, column: [T]) -> List<T> {
+  require column.size == @original.grid.rows
+  claim result.size == @triangle.rows
+
   var rotated = copy column
   for reflector in @reflectors { reflector.apply_adjoint(edit rotated) }
   rotated.truncate(@triangle.rows)
@@ -101,6 +114,11 @@ fn Qr.coordinates(self, column: [T]) -> List<T> {
 
 // Leaves R in the upper triangle of `a`, and returns the reflectors that made it.
 fn triangularize<T: Scalar>(edit a: Grid<T>, edit column_order: [Int]) -> List<Reflector<T>> {
+  require column_order.size == a.columns
+  claim is_permutation(column_order, old column_order)
+  claim result.size == min(a.rows, a.columns)
+  claim result.all(reflector => reflector.size() == a.rows)
+
   var reflectors = List<Reflector<T>>()
   var lengths = List.filled_by(a.columns, j => kernels.length(a.column(j)))
   for k in 0..min(a.rows, a.columns) {

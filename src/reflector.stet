@@ -1,5 +1,5 @@
 // Householder reflections, which QR, the eigenvalue solver and the SVD all use to make zeros.
-import ./grid { Grid }
+import ./grid { Grid, max_entries }
 import ./kernels
 import ./scalar { Scalar }
 
@@ -14,10 +14,14 @@ const columns_per_batch = 16
 // from `start` onward.
 internal data Reflector<T: Scalar> { start: Size, vector: List<T>, weight: T }
 
+// The number of entries in a column that H acts on.
+internal fn Reflector.size(self) -> Int { @start + @vector.size }
+
 // Returns the H for which adjoint(H) * column is zero after `start`, and the real number that this
 // leaves at `start`.
 internal fn Reflector.that_clears(column: [T], start: Size) -> (Reflector<T>, F64) {
   require start < column.size
+  claim result.0.start == start and result.0.size() == column.size
 
   head = column[start]
   tail_length = kernels.length(column[start + 1..])
@@ -36,14 +40,22 @@ internal fn Reflector.that_clears(column: [T], start: Size) -> (Reflector<T>, F6
 }
 
 // column = H * column
-internal fn Reflector.apply(self, edit column: [T]) { @reflect(@weight, edit column) }
+internal fn Reflector.apply(self, edit column: [T]) {
+  require column.size == @size()
+
+  @reflect(@weight, edit column)
+}
 
 // column = adjoint(H) * column
 internal fn Reflector.apply_adjoint(self, edit column: [T]) {
+  require column.size == @size()
+
   @reflect(@weight.conj(), edit column)
 }
 
 fn Reflector.reflect(self, weight: T, edit column: [T]) {
+  require column.size == @size()
+
   if weight == 0 { return }
 
   overlap = kernels.inner_product(@vector, column[@start..])
@@ -56,6 +68,8 @@ internal fn multiply_out<T: Scalar>(
   rows: Size,
   columns: Size,
 ) -> Grid<T> {
+  require rows * columns <= max_entries
+  proved require every reflector in reflectors { reflector.size() == rows }
   claim result.rows == rows and result.columns == columns
 
   var product = Grid<T>.from_function(rows, columns, (i, j) => T(Int(i == j)))
