@@ -13,10 +13,11 @@ const shift_error = 2.0 * F64.epsilon()
 
 // beside[i] links diagonal[i] and diagonal[i + 1].
 internal data Band { diagonal: List<F64>, beside: List<F64> }
+  where beside.size == max(diagonal.size - 1, 0)
 
 // The rows from `first` to `last`, inclusive, which are all linked. An entry that's no larger than
 // `noise` counts as zero.
-internal data Run { first: Int, last: Int, noise: F64 }
+internal data Run { first: Int, last: Int, noise: F64 } where 0 <= first < last
 
 // Calls `sweep` on the last run of linked rows until none is left.
 internal inline fn Band.diagonalize(edit self, max_sweeps: Size?, sweep: fn(edit Band, Run))
@@ -32,6 +33,8 @@ internal inline fn Band.diagonalize(edit self, max_sweeps: Size?, sweep: fn(edit
 }
 
 fn Band.last_run(edit self, noise: F64) -> Run? {
+  claim if result is some(run) { run.last < @diagonal.size }
+
   for i in 0..@beside.size {
     neighbors = @diagonal[i].abs() + @diagonal[i + 1].abs()
     if @beside[i].abs() <= max(noise, shift_error * neighbors) { @beside[i] = 0.0 }

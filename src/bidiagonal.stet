@@ -10,6 +10,7 @@ import ./scalar { Scalar }
 
 // A = left * diagonal(values) * adjoint(right). The values fall, and none is negative.
 internal data Factors<T: Scalar> { left: Grid<T>, values: List<F64>, right: Grid<T> }
+  where left.columns == values.size and right.columns == values.size
 
 // Without the vectors, `left` and `right` have no rows, so rotating them costs nothing.
 internal type Wanted = values_only | vectors_too
@@ -17,6 +18,11 @@ internal type Wanted = values_only | vectors_too
 // The matrix has to be scaled to about 1.
 internal fn decompose<T: Scalar>(a: Grid<T>, wanted: Wanted, max_sweeps: Size?) -> Factors<T>
     fails Error {
+  claim if succeeds { result.values.size == min(a.rows, a.columns) }
+  claim if succeeds and wanted is :vectors_too {
+    result.left.rows == a.rows and result.right.rows == a.columns
+  }
+
   if a.rows >= a.columns { return decompose_tall(copy a, wanted, max_sweeps) }
 
   adjoint = Grid.from_function(a.columns, a.rows, (i, j) => a.at(j, i).conj())
@@ -26,19 +32,24 @@ internal fn decompose<T: Scalar>(a: Grid<T>, wanted: Wanted, max_sweeps: Size?) 
 
 fn decompose_tall<T: Scalar>(take a: Grid<T>, wanted: Wanted, max_sweeps: Size?) -> Factors<T>
     fails Error {
-  var band = Band { diagonal: [], beside: [] }
+  require a.rows >= a.columns
+  claim if succeeds { result.values.size == old a.columns }
+  claim if succeeds and wanted is :vectors_too {
+    result.left.rows == old a.rows and result.right.rows == old a.columns
+  }
+
+  var diagonal = List<F64>(), beside = List<F64>()
   var from_left = List<Reflector<T>>(), from_right = List<Reflector<T>>()
   for k in 0..a.columns {
     (below, on_diagonal) = Reflector.that_clears(a.column(k), k)
     for j in k + 1..a.columns { below.apply_adjoint(edit a.column(j)) }
-    band.diagonal.push(on_diagonal)
+    diagonal.push(on_diagonal)
     from_left.push(below)
     if k + 1 == a.columns { break }
 
-    (across, beside) =
-      Reflector.that_clears(List.filled_by(a.columns, j => a.at(k, j).conj()), k + 1)
+    (across, link) = Reflector.that_clears(List.filled_by(a.columns, j => a.at(k, j).conj()), k + 1)
     reflect_rows(across, edit a)
-    band.beside.push(beside)
+    beside.push(link)
     from_right.push(across)
   }
 
@@ -48,6 +59,7 @@ fn decompose_tall<T: Scalar>(take a: Grid<T>, wanted: Wanted, max_sweeps: Size?)
     right = multiply_out(from_right, a.columns, a.columns)
   }
 
+  var band = Band { diagonal, beside }
   band.diagonalize(max_sweeps, (edit linked, run) => sweep(edit linked, run, edit left, edit right))
 
   for k, value in band.diagonal {
@@ -67,6 +79,8 @@ fn decompose_tall<T: Scalar>(take a: Grid<T>, wanted: Wanted, max_sweeps: Size?)
 
 // Replaces the block B that starts at the reflector's row and column by B * H.
 fn reflect_rows<T: Scalar>(reflector: Reflector<T>, edit a: Grid<T>) {
+  require a.columns == reflector.size(), reflector.start <= a.rows
+
   if reflector.weight == 0 { return }
 
   start = reflector.start
@@ -87,6 +101,9 @@ fn reflect_rows<T: Scalar>(reflector: Reflector<T>, edit a: Grid<T>) {
 // A zero on the diagonal would stop the shift from reaching the end of the run, so the run is split
 // there instead.
 fn sweep<T: Scalar>(edit band: Band, run: Run, edit left: Grid<T>, edit right: Grid<T>) {
+  require run.last < band.diagonal.size
+  require left.columns == band.diagonal.size, right.columns == band.diagonal.size
+
   offset = band.diagonal[run.first..run.last + 1].find_last_where(entry => entry.abs() <= run.noise)
     else return shifted_sweep(edit band, run, edit left, edit right)
 
@@ -103,6 +120,9 @@ fn sweep<T: Scalar>(edit band: Band, run: Run, edit left: Grid<T>, edit right: G
 // bulge below the diagonal, and turning two rows to clear that leaves one further along, above the
 // band.
 fn shifted_sweep<T: Scalar>(edit band: Band, run: Run, edit left: Grid<T>, edit right: Grid<T>) {
+  require run.last < band.diagonal.size
+  require left.columns == band.diagonal.size, right.columns == band.diagonal.size
+
   shift = squared_shift(band, run)
   edit diagonal = band.diagonal
   edit beside = band.beside
@@ -126,6 +146,8 @@ fn shifted_sweep<T: Scalar>(edit band: Band, run: Run, edit left: Grid<T>, edit 
 
 // Wilkinson's shift for the last 2 by 2 block of adjoint(B) * B.
 fn squared_shift(band: Band, run: Run) -> F64 {
+  require run.last < band.diagonal.size
+
   k = run.last - 1
   above = if k > run.first { band.beside[k - 1] } else { 0.0 }
   (top, link, bottom) = (band.diagonal[k], band.beside[k], band.diagonal[k + 1])
@@ -134,6 +156,8 @@ fn squared_shift(band: Band, run: Run) -> F64 {
 
 // This row's diagonal entry is zero. Its other entry is pushed right until it leaves the run.
 fn clear_row<T: Scalar>(edit band: Band, row: Int, last: Int, edit left: Grid<T>) {
+  require 0 <= row < last < band.diagonal.size, left.columns == band.diagonal.size
+
   var stray = replace(edit band.beside[row], 0.0)
   for k in row + 1..=last {
     (rotation, length) = Rotation.that_clears(band.diagonal[k], stray)
@@ -145,6 +169,8 @@ fn clear_row<T: Scalar>(edit band: Band, row: Int, last: Int, edit left: Grid<T>
 
 // The run's last diagonal entry is zero. The entry above it is pushed up until it leaves the run.
 fn clear_last_column<T: Scalar>(edit band: Band, run: Run, edit right: Grid<T>) {
+  require run.last < band.diagonal.size, right.columns == band.diagonal.size
+
   var stray = replace(edit band.beside[run.last - 1], 0.0)
   for k in reverse run.first..run.last {
     (rotation, length) = Rotation.that_clears(band.diagonal[k], stray)

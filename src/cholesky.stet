@@ -23,8 +23,10 @@ pub type Cholesky<T: Scalar> {
   exponent: Exponent,
   // An estimate of the condition number in the 1-norm. It can run low.
   pub readonly condition: F64,
-} where factor.rows == original.grid.rows and factor.columns == original.grid.rows
-  claim @original.grid.rows == @original.grid.columns
+}
+  where original.grid.columns == original.grid.rows
+    and factor.rows == original.grid.rows
+    and factor.columns == original.grid.rows
 
 pub fn Cholesky.new(a: Matrix<T>) -> Cholesky<T> fails Error {
   claim (fails :not_square(_)) == (a.rows() != a.columns())

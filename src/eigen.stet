@@ -1,5 +1,8 @@
 // Eigenvalues of a symmetric or Hermitian matrix. Reflections make it real and tridiagonal, and
 // then QR iteration with Wilkinson's shift makes it diagonal.
+
+must not panic
+
 import ./band { Band, Run, wilkinson_shift }
 import ./error { Error }
 import ./grid { Grid }
@@ -9,7 +12,7 @@ import ./matrix { Matrix }
 import ./reflector { Reflector, multiply_out }
 import ./rotation { Rotation }
 import ./scalar { Scalar }
-import ./scaling
+import ./scaling { Exponent }
 
 // A = vectors * diagonal(values) * adjoint(vectors). Each value is right to within a few roundings
 // of the largest, so a much smaller one has fewer correct digits.
@@ -23,6 +26,10 @@ pub data Eigen<T: Scalar> {
 // Fails with :no_convergence after `max_sweeps`, which is 30 for each row by default.
 pub fn Eigen.new(a: Matrix<T>, max_sweeps: Size? = none) -> Eigen<T> fails Error {
   claim (fails :not_square(_)) == (a.rows() != a.columns())
+  claim if succeeds {
+    result.values.size == a.rows() and result.vectors.shape() == a.shape()
+  }
+
   claim if succeeds {
     result.values.is_sorted() and result.values.all(value => value.is_finite())
   }
@@ -38,6 +45,7 @@ pub fn Eigen.new(a: Matrix<T>, max_sweeps: Size? = none) -> Eigen<T> fails Error
 // Returns the same values as Eigen, and saves most of the time by leaving out the vectors.
 pub fn eigenvalues<T: Scalar>(a: Matrix<T>, max_sweeps: Size? = none) -> List<F64> fails Error {
   claim (fails :not_square(_)) == (a.rows() != a.columns())
+  claim if succeeds { result.size == a.rows() }
   claim if succeeds {
     result.is_sorted() and result.all(value => value.is_finite())
   }
@@ -48,9 +56,17 @@ pub fn eigenvalues<T: Scalar>(a: Matrix<T>, max_sweeps: Size? = none) -> List<F6
 }
 
 // A = Q * band * adjoint(Q) * 2^exponent, where Q is the product of the reflectors.
-type Tridiagonal<T: Scalar> { band: Band, reflectors: List<Reflector<T>>, exponent: Int }
+type Tridiagonal<T: Scalar> { band: Band, reflectors: List<Reflector<T>>, exponent: Exponent }
 
 fn Tridiagonal.new(a: Matrix<T>) -> Tridiagonal<T> fails Error {
+  claim if succeeds {
+    result.band.diagonal.size == a.rows() and a.columns() == a.rows()
+  }
+
+  claim if succeeds {
+    every reflector in result.reflectors { reflector.size() == a.rows() }
+  }
+
   check_hermitian(a)
 
   unscaled = a.to_grid()
@@ -74,6 +90,8 @@ fn Tridiagonal.sorted_values(self) -> List<F64> fails Error {
 // Replaces the block B that starts at the reflector's row and column by adjoint(H) * B * H. Only
 // its lower triangle is read or written. With v the reflector's vector, this is B - v w' - w v'.
 fn reflect_both_sides<T: Scalar>(reflector: Reflector<T>, edit a: Grid<T>) {
+  require a.rows == reflector.size(), a.columns == reflector.size()
+
   if reflector.weight == 0 { return }
 
   (start, v) = (reflector.start, reflector.vector[..])
@@ -98,6 +116,8 @@ fn reflect_both_sides<T: Scalar>(reflector: Reflector<T>, edit a: Grid<T>) {
 // One step of QR iteration. The first rotation brings in the shift, and leaves a bulge outside the
 // band. Each of the others moves that down a row, until it falls off the end of the run.
 fn sweep<T: Scalar>(edit band: Band, run: Run, edit vectors: Grid<T>) {
+  require run.last < band.diagonal.size, vectors.columns == band.diagonal.size
+
   edit diagonal = band.diagonal
   edit beside = band.beside
   shift = wilkinson_shift(diagonal[run.last - 1], beside[run.last - 1], diagonal[run.last])

@@ -26,10 +26,10 @@ pub type Lu<T: Scalar> {
   // An estimate of the condition number in the 1-norm. It can run low.
   pub readonly condition: F64,
 }
-  where factors.rows == original.grid.rows
+  where original.grid.columns == original.grid.rows
+    and factors.rows == original.grid.rows
     and factors.columns == original.grid.rows
     and row_order.size == original.grid.rows
-  claim @original.grid.rows == @original.grid.columns
   claim every row in @row_order { 0 <= row < @row_order.size }
   claim @row_order.all_distinct(row => row)
 

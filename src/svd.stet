@@ -1,4 +1,7 @@
 // The singular value decomposition.
+
+must not panic
+
 import ./bidiagonal { Factors, decompose }
 import ./error { Error, Shape }
 import ./fit { Conditioning, Fit }
@@ -19,6 +22,10 @@ pub type Svd<T: Scalar> {
   factors: Factors<T>,
   conditioning: Conditioning,
 }
+  where factors.left.rows == original.grid.rows
+    and factors.right.rows == original.grid.columns
+    and factors.values.size == min(original.grid.rows, original.grid.columns)
+    and conditioning.rank <= factors.values.size
 
 // `rank_tolerance` is a fraction of the largest value, and by default it's max(m, n) * epsilon.
 // Fails with :no_convergence after `max_sweeps`, which is 30 for each value by default.
@@ -92,6 +99,8 @@ pub fn Svd.solve(self, b: Matrix<T>) -> Fit<T> fails Error {
 // The length that Fit.judge asks for. It counts every value, so leaving out one that mattered shows
 // in the backward error.
 fn Svd.explained(self, r: [T], damping: F64) -> F64 {
+  require r.size == @original.grid.rows
+
   var parts = List<T>()
   for k, value in @factors.values {
     if value == 0.0 { break }
