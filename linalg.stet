@@ -3,6 +3,9 @@
 
 pub module
 
+// This covers all of src/, and the parts of std that it calls.
+must not panic
+
 import ./src/cholesky
 import ./src/complex
 import ./src/eigen

@@ -1,7 +1,4 @@
 // The Cholesky factorisation, which takes half the work of LU and has no element growth.
-
-must not panic
-
 import ./condition { condition_number, estimate_inverse_norm }
 import ./error { Error }
 import ./grid { Grid }

@@ -1,8 +1,5 @@
 // Eigenvalues of a symmetric or Hermitian matrix. Reflections make it real and tridiagonal, and
 // then QR iteration with Wilkinson's shift makes it diagonal.
-
-must not panic
-
 import ./band { Band, Run, wilkinson_shift }
 import ./error { Error }
 import ./grid { Grid }
@@ -64,7 +61,7 @@ fn Tridiagonal.new(a: Matrix<T>) -> Tridiagonal<T> fails Error {
   }
 
   claim if succeeds {
-    every reflector in result.reflectors { reflector.size() == a.rows() }
+    result.reflectors.all(reflector => reflector.size() == a.rows())
   }
 
   check_hermitian(a)

@@ -7,14 +7,31 @@ internal data Layout {
   offset: Size,
   row_stride: Size,
   column_stride: Size,
+  // The size of the list.
+  capacity: Size,
 }
+  where rows * columns <= capacity <= max_entries
+    and (rows == 0
+      or columns == 0
+      or offset + (rows - 1) * row_stride + (columns - 1) * column_stride < capacity)
 
 internal fn Layout.by_rows(rows: Size, columns: Size) -> Layout {
-  Layout { rows, columns, offset: 0, row_stride: columns, column_stride: 1 }
+  require rows * columns <= max_entries
+
+  Layout {
+    rows,
+    columns,
+    offset: 0,
+    row_stride: columns,
+    column_stride: 1,
+    capacity: rows * columns,
+  }
 }
 
 internal fn Layout.by_columns(rows: Size, columns: Size) -> Layout {
-  Layout { rows, columns, offset: 0, row_stride: 1, column_stride: rows }
+  require rows * columns <= max_entries
+
+  Layout { rows, columns, offset: 0, row_stride: 1, column_stride: rows, capacity: rows * columns }
 }
 
 internal fn Layout.has(self, row: Int, column: Int) -> Bool {
@@ -22,23 +39,17 @@ internal fn Layout.has(self, row: Int, column: Int) -> Bool {
 }
 
 internal fn Layout.index(self, row: Int, column: Int) -> Int {
-  proved require @has(row, column) and @fits(max_entries)
+  require @has(row, column)
+  claim 0 <= result < @capacity
 
   @offset + row * @row_stride + column * @column_stride
 }
 
-// Whether every entry lies inside a list of this size.
-internal spec fn Layout.fits(self, size: Int) -> Bool {
-  @rows == 0
-    or @columns == 0
-    or @offset + (@rows - 1) * @row_stride + (@columns - 1) * @column_stride < size
-}
-
 internal fn Layout.transposed(self) -> Layout {
   Layout {
+    ..self,
     rows: @columns,
     columns: @rows,
-    offset: @offset,
     row_stride: @column_stride,
     column_stride: @row_stride,
   }
@@ -53,7 +64,6 @@ internal fn Layout.has_block(self, row: Int, column: Int, rows: Int, columns: In
 
 internal fn Layout.block(self, row: Int, column: Int, rows: Int, columns: Int) -> Layout {
   require @has_block(row, column, rows, columns)
-  proved require @fits(max_entries)
 
   // An empty block may start just past the last entry, where there's no index to give it.
   offset = if rows == 0 or columns == 0 { 0 } else { @index(row, column) }
@@ -63,7 +73,6 @@ internal fn Layout.block(self, row: Int, column: Int, rows: Int, columns: Int) -
 // Keeps rows 0, step, 2 * step and so on.
 internal fn Layout.every_nth_row(self, step: Int) -> Layout {
   require step >= 1
-  proved require @fits(max_entries)
 
   // If there's no second entry to step to, the stride is never used, and multiplying might
   // overflow.
@@ -73,8 +82,6 @@ internal fn Layout.every_nth_row(self, step: Int) -> Layout {
 
 // The diagonal, as one column.
 internal fn Layout.diagonal(self) -> Layout {
-  proved require @fits(max_entries)
-
   rows = min(@rows, @columns)
   row_stride = if rows > 1 { @row_stride + @column_stride } else { @row_stride }
   Layout { ..self, rows, columns: 1, row_stride }

@@ -1,7 +1,4 @@
 // Gaussian elimination with partial pivoting.
-
-must not panic
-
 import ./condition { condition_number, estimate_inverse_norm }
 import ./error { Error }
 import ./grid { Grid }
@@ -30,7 +27,7 @@ pub type Lu<T: Scalar> {
     and factors.rows == original.grid.rows
     and factors.columns == original.grid.rows
     and row_order.size == original.grid.rows
-  claim every row in @row_order { 0 <= row < @row_order.size }
+    and row_order.all(row => 0 <= row < row_order.size)
   claim @row_order.all_distinct(row => row)
 
 // Fails with :singular only if a pivot is exactly zero. Rounding usually leaves a singular matrix a
@@ -110,6 +107,8 @@ pub fn Lu.growth(self) -> F64 {
 // Columns are eliminated a panel at a time, so that the rest are updated by one fast product.
 fn eliminate<T: Scalar>(edit a: Grid<T>, edit row_order: [Int]) -> Int? {
   require a.columns == a.rows, row_order.size == a.rows
+  require row_order.all(row => 0 <= row < row_order.size)
+  claim row_order.all(row => 0 <= row < row_order.size)
   claim is_permutation(row_order, old row_order)
 
   for first in 0..a.rows by panel_depth {
@@ -117,7 +116,7 @@ fn eliminate<T: Scalar>(edit a: Grid<T>, edit row_order: [Int]) -> Int? {
     var pivot_rows = List<Int>()
     if eliminate_panel(edit a, first, end, edit pivot_rows) is some(column) { return column }
 
-    swap_rows(edit row_order, first, pivot_rows)
+    for offset, pivot_row in pivot_rows { row_order.swap(first + offset, pivot_row) }
     for j in 0..first { swap_rows(edit a.column(j), first, pivot_rows) }
     for j in end..a.columns {
       swap_rows(edit a.column(j), first, pivot_rows)
@@ -144,7 +143,7 @@ fn eliminate_panel<T: Scalar>(
 ) -> Int? {
   require 0 <= first <= end <= a.rows, a.columns == a.rows, pivot_rows.is_empty()
   claim if result is none { pivot_rows.size == end - first }
-  claim every row in pivot_rows { 0 <= row < a.rows }
+  claim pivot_rows.all(row => 0 <= row < a.rows)
 
   for k in first..end {
     pivot_row = k + kernels.find_largest(a.column(k)[k..])
@@ -164,7 +163,7 @@ fn eliminate_panel<T: Scalar>(
 
 fn swap_rows<T>(edit column: [T], first: Int, pivot_rows: [Int]) {
   require 0 <= first <= column.size - pivot_rows.size
-  proved require every row in pivot_rows { 0 <= row < column.size }
+  require pivot_rows.all(row => 0 <= row < column.size)
 
   for offset, pivot_row in pivot_rows { column.swap(first + offset, pivot_row) }
 }

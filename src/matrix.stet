@@ -1,8 +1,6 @@
 // The matrix type. Its entries are always finite, since they're checked on the way in.
 part arithmetic, views
 
-must not panic
-
 import ./error { Error, Position, Shape }
 import ./grid { Grid, check_size, max_entries }
 import ./kernels
@@ -13,8 +11,7 @@ import ./tiles { Panel, add_product, panel_depth, tile_columns, tile_rows }
 // A matrix is a value, so changing one never changes another. Copies and views share their storage
 // until one of them is changed.
 pub type Matrix<T: Scalar> { storage: Frozen<List<T>>, layout: Layout, is_conjugated: Bool = false }
-  claim @layout.fits(@storage.size)
-  claim @layout.rows * @layout.columns <= max_entries
+  where storage.size == layout.capacity
   claim every entry in @storage.value { entry.has_finite_parts() }
 
 // Matrices are equal if they have the same shape and entries, however those are stored.
@@ -117,6 +114,8 @@ pub fn Matrix.get(self, row: Int, column: Int) -> T? {
 
 // Returns a copy of the entries, row after row.
 pub fn Matrix.entries(self) -> List<T> {
+  claim result.size == @rows() * @columns()
+
   List.filled_by(@rows() * @columns(), index => @at(index / @columns(), index % @columns()))
 }
 
@@ -155,7 +154,5 @@ pub fn Matrix.set(edit self, row: Int, column: Int, value: T) fails Error {
 }
 
 fn Matrix.is_compact(self) -> Bool {
-  @layout == Layout.by_rows(@rows(), @columns())
-    and @storage.size == @rows() * @columns()
-    and not @is_conjugated
+  @layout == Layout.by_rows(@rows(), @columns()) and not @is_conjugated
 }

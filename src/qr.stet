@@ -1,7 +1,4 @@
 // Householder QR with column pivoting.
-
-must not panic
-
 import ./condition { estimate_inverse_norm }
 import ./error { Error, Shape }
 import ./fit { Conditioning, Fit }
@@ -32,8 +29,8 @@ pub type Qr<T: Scalar> {
     and triangle.columns == original.grid.columns
     and column_order.size == original.grid.columns
     and conditioning.rank <= triangle.rows
-  claim every reflector in @reflectors { reflector.size() == @original.grid.rows }
-  claim every column in @column_order { 0 <= column < @column_order.size }
+    and reflectors.all(reflector => reflector.size() == original.grid.rows)
+    and column_order.all(column => 0 <= column < column_order.size)
   claim @column_order.all_distinct(column => column)
 
 // `rank_tolerance` is a fraction of the first entry of R. By default it's max(m, n) * epsilon.
@@ -115,6 +112,8 @@ fn Qr.coordinates(self, column: [T]) -> List<T> {
 // Leaves R in the upper triangle of `a`, and returns the reflectors that made it.
 fn triangularize<T: Scalar>(edit a: Grid<T>, edit column_order: [Int]) -> List<Reflector<T>> {
   require column_order.size == a.columns
+  require column_order.all(column => 0 <= column < column_order.size)
+  claim column_order.all(column => 0 <= column < column_order.size)
   claim is_permutation(column_order, old column_order)
   claim result.size == min(a.rows, a.columns)
   claim result.all(reflector => reflector.size() == a.rows)

@@ -69,7 +69,7 @@ internal fn multiply_out<T: Scalar>(
   columns: Size,
 ) -> Grid<T> {
   require rows * columns <= max_entries
-  proved require every reflector in reflectors { reflector.size() == rows }
+  require reflectors.all(reflector => reflector.size() == rows)
   claim result.rows == rows and result.columns == columns
 
   var product = Grid<T>.from_function(rows, columns, (i, j) => T(Int(i == j)))

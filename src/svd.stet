@@ -1,7 +1,4 @@
 // The singular value decomposition.
-
-must not panic
-
 import ./bidiagonal { Factors, decompose }
 import ./error { Error, Shape }
 import ./fit { Conditioning, Fit }
