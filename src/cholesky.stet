@@ -29,9 +29,9 @@ pub fn Cholesky.new(a: Matrix<T>) -> Cholesky<T> fails Error {
   claim (fails :not_square(_)) == (a.rows() != a.columns())
   claim if succeeds { result.size() == a.rows() }
 
-  check_hermitian(a)
-
   unscaled = a.to_grid()
+  check_hermitian(unscaled)
+
   exponent = scaling.lossless_exponent(unscaled.entries).floor_div(2)
   var factor = unscaled.shifted(-2 * exponent)
   eliminate(edit factor)
@@ -54,6 +54,10 @@ pub fn Cholesky.solve(self, b: Matrix<T>) -> Solution<T> fails Error {
   claim if succeeds { result.x.shape() == b.shape() }
   claim succeeds or fails :shape_mismatch(_, _) or fails :overflow
 
+  @solve_grid(b.to_grid())
+}
+
+fn Cholesky.solve_grid(self, b: Grid<T>) -> Solution<T> fails Error {
   x = solve_columns(@original, b, 2 * @exponent, column => {
     var unknowns = copy column
     substitute(@factor, edit unknowns)

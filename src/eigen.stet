@@ -31,7 +31,7 @@ pub fn Eigen.new(a: Matrix<T>, max_sweeps: Size? = none) -> Eigen<T> fails Error
     result.values.is_sorted() and result.values.all(value => value.is_finite())
   }
 
-  var reduced = Tridiagonal(a)
+  var reduced = Tridiagonal(a.to_grid())
   var vectors = multiply_out(reduced.reflectors, a.rows(), a.rows())
   reduced.band.diagonalize(max_sweeps, (edit band, run) => sweep(edit band, run, edit vectors))
 
@@ -47,7 +47,7 @@ pub fn eigenvalues<T: Scalar>(a: Matrix<T>, max_sweeps: Size? = none) -> List<F6
     result.is_sorted() and result.all(value => value.is_finite())
   }
 
-  var reduced = Tridiagonal(a), no_vectors = Grid<T>.zeros(0, a.columns())
+  var reduced = Tridiagonal(a.to_grid()), no_vectors = Grid<T>.zeros(0, a.columns())
   reduced.band.diagonalize(max_sweeps, (edit band, run) => sweep(edit band, run, edit no_vectors))
   reduced.sorted_values()
 }
@@ -55,20 +55,17 @@ pub fn eigenvalues<T: Scalar>(a: Matrix<T>, max_sweeps: Size? = none) -> List<F6
 // A = Q * band * adjoint(Q) * 2^exponent, where Q is the product of the reflectors.
 type Tridiagonal<T: Scalar> { band: Band, reflectors: List<Reflector<T>>, exponent: Exponent }
 
-fn Tridiagonal.new(a: Matrix<T>) -> Tridiagonal<T> fails Error {
-  claim if succeeds {
-    result.band.diagonal.size == a.rows() and a.columns() == a.rows()
-  }
+fn Tridiagonal.new(take a: Grid<T>) -> Tridiagonal<T> fails Error {
+  claim if succeeds { result.band.diagonal.size == a.rows and a.columns == a.rows }
 
   claim if succeeds {
-    result.reflectors.all(reflector => reflector.size() == a.rows())
+    result.reflectors.all(reflector => reflector.size() == a.rows)
   }
 
   check_hermitian(a)
 
-  unscaled = a.to_grid()
-  exponent = scaling.normalizing_exponent(unscaled.entries)
-  var work = unscaled.shifted(-exponent), reflectors = List<Reflector<T>>(), beside = List<F64>()
+  exponent = scaling.normalizing_exponent(a.entries)
+  var work = a.shifted(-exponent), reflectors = List<Reflector<T>>(), beside = List<F64>()
   for k in 1..work.rows {
     (reflector, image) = Reflector.that_clears(work.column(k - 1), k)
     reflect_both_sides(reflector, edit work)

@@ -1,5 +1,6 @@
 // The answer to a least-squares problem, and the report on how far to trust it.
 import ./condition { condition_number }
+import ./grid { Grid }
 import ./kernels
 import ./matrix { Matrix }
 import ./original { Original, Residual }
@@ -40,21 +41,18 @@ internal fn Conditioning.condition(self) -> F64 { condition_number(@norm, @inver
 internal inline fn Fit.judge(
   original: Original<T>,
   take x: Matrix<T>,
-  b: Matrix<T>,
+  b: Grid<T>,
   conditioning: Conditioning,
   explained: fn([T], F64) -> F64,
 ) -> Fit<T> {
-  require x.rows() == original.grid.columns,
-    b.rows() == original.grid.rows,
-    x.columns() == b.columns()
+  require x.rows() == original.grid.columns, b.rows == original.grid.rows, x.columns() == b.columns
   claim identical(result.x, old x)
 
   unknowns = x.to_grid()
-  right_sides = b.to_grid()
   norm = original.norm_frobenius
   var residual_norms = List<F64>(), backward_error = 0.0, forward_error = 0.0
-  for j in 0..b.columns() {
-    residual = original.residual(unknowns.column(j), right_sides.column(j))
+  for j in 0..b.columns {
+    residual = original.residual(unknowns.column(j), b.column(j))
     miss = kernels.length(residual.r)
     residual_norms.push(miss.ldexp(residual.exponent))
 

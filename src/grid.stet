@@ -61,6 +61,8 @@ internal fn Grid.column(self, column: Int) -> edit [T] {
   @entries.chunk(column, @rows)
 }
 
+internal fn Grid.shape(self) -> Shape { Shape { rows: @rows, columns: @columns } }
+
 // The largest sum of magnitudes in a column.
 internal fn Grid.norm_one(self) -> F64 {
   if @rows == 0 { return 0.0 }

@@ -62,6 +62,10 @@ pub fn Lu.solve(self, b: Matrix<T>) -> Solution<T> fails Error {
   claim if succeeds { result.x.shape() == b.shape() }
   claim succeeds or fails :shape_mismatch(_, _) or fails :overflow
 
+  @solve_grid(b.to_grid())
+}
+
+fn Lu.solve_grid(self, b: Grid<T>) -> Solution<T> fails Error {
   x = solve_columns(@original, b, @exponent, column => {
     var unknowns = @row_order.map(row => column[row])
     substitute(@factors, edit unknowns)

@@ -1,5 +1,5 @@
 // The matrix type. Its entries are always finite, since they're checked on the way in.
-part arithmetic, views
+part arithmetic, same_entries, views
 
 import ./error { Error, Position, Shape }
 import ./grid { Grid, check_size, max_entries }

@@ -33,7 +33,7 @@ internal fn Original.new(a: Matrix<T>) -> Original<T> {
   }
 }
 
-internal fn Original.shape(self) -> Shape { Shape { rows: @grid.rows, columns: @grid.columns } }
+internal fn Original.shape(self) -> Shape { @grid.shape() }
 
 // Works out b - Ax in twice the usual precision. A good x leaves a residual no larger than the
 // rounding errors of an ordinary product, which would often make it seem to be exactly zero.

@@ -69,6 +69,10 @@ pub fn Qr.solve(self, b: Matrix<T>) -> Fit<T> fails Error {
     result.x.rows() == @shape().columns and result.x.columns() == b.columns()
   }
 
+  @solve_grid(b.to_grid())
+}
+
+fn Qr.solve_grid(self, b: Grid<T>) -> Fit<T> fails Error {
   if @rank() < @shape().columns { fail :rank_deficient(@rank()) }
 
   x = solve_columns(@original, b, @original.exponent, column => {

@@ -29,18 +29,17 @@ internal const unit_roundoff = F64.epsilon() / 2.0
 // of b at a scale of its own, so that a large column can't drown a small one.
 internal inline fn solve_columns<T: Scalar>(
   original: Original<T>,
-  b: Matrix<T>,
+  b: Grid<T>,
   exponent: Int,
   solve: fn([T]) -> List<T>,
 ) -> Matrix<T> fails Error {
-  if b.rows() != original.grid.rows { fail :shape_mismatch(original.shape(), b.shape()) }
-  check_size(original.grid.columns, b.columns())
+  if b.rows != original.grid.rows { fail :shape_mismatch(original.shape(), b.shape()) }
+  check_size(original.grid.columns, b.columns)
 
-  right_sides = b.to_grid()
-  var x = Grid<T>.zeros(original.grid.columns, b.columns())
-  for j in 0..b.columns() {
-    b_exponent = scaling.lossless_exponent(right_sides.column(j))
-    x.column(j).copy_from(solve(scaling.shifted(right_sides.column(j), -b_exponent)))
+  var x = Grid<T>.zeros(original.grid.columns, b.columns)
+  for j in 0..b.columns {
+    b_exponent = scaling.lossless_exponent(b.column(j))
+    x.column(j).copy_from(solve(scaling.shifted(b.column(j), -b_exponent)))
     scaling.shift(edit x.column(j), b_exponent - exponent)
   }
 
@@ -51,19 +50,16 @@ internal inline fn solve_columns<T: Scalar>(
 internal fn Solution.judge(
   original: Original<T>,
   take x: Matrix<T>,
-  b: Matrix<T>,
+  b: Grid<T>,
   condition: F64,
 ) -> Solution<T> {
-  require x.rows() == original.grid.columns,
-    b.rows() == original.grid.rows,
-    x.columns() == b.columns()
+  require x.rows() == original.grid.columns, b.rows == original.grid.rows, x.columns() == b.columns
   claim identical(result.x, old x)
 
   unknowns = x.to_grid()
-  right_sides = b.to_grid()
   var backward_error = 0.0
-  for j in 0..b.columns() {
-    residual = original.residual(unknowns.column(j), right_sides.column(j))
+  for j in 0..b.columns {
+    residual = original.residual(unknowns.column(j), b.column(j))
     miss = kernels.sum_of_magnitudes(residual.r)
     size = original.norm_one * kernels.sum_of_magnitudes(residual.x)
       + kernels.sum_of_magnitudes(residual.b)

@@ -1,7 +1,7 @@
 import ./complex { Complex }
 
 fn judge<T: Scalar>(a: Matrix<T>, x: [T], b: [T]) -> Solution<T> {
-  Solution.judge(Original(a), Matrix.from_column(x), Matrix.from_column(b), 10.0)
+  Solution.judge(Original(a), Matrix.from_column(x), Matrix.from_column(b).to_grid(), 10.0)
 }
 
 test "a wrong answer gets the same backward error at any scale" {
@@ -36,7 +36,8 @@ test "zero is no answer to anything but zero" {
 test "the report is for the worst column, however small its entries" {
   x = Matrix.from_rows([[1e200, 2.0.powi(-600), 1.0]])
   b = Matrix.from_rows([[1e200, 3.0 * 2.0.powi(-600), 1.0]])
-  expect Solution.judge(Original(Matrix<F64>.identity(1)), x, b, 1.0).backward_error == 0.5
+  expect Solution.judge(Original(Matrix<F64>.identity(1)), x, b.to_grid(), 1.0).backward_error
+    == 0.5
 }
 
 expect forward_error(0.125, 4.0) == 2.0

@@ -2,6 +2,7 @@
 import ./bidiagonal { Factors, decompose }
 import ./error { Error, Shape }
 import ./fit { Conditioning, Fit }
+import ./grid { Grid }
 import ./kernels
 import ./matrix { Matrix }
 import ./original { Original }
@@ -80,6 +81,10 @@ pub fn Svd.solve(self, b: Matrix<T>) -> Fit<T> fails Error {
     result.x.rows() == @shape().columns and result.x.columns() == b.columns()
   }
 
+  @solve_grid(b.to_grid())
+}
+
+fn Svd.solve_grid(self, b: Grid<T>) -> Fit<T> fails Error {
   x = solve_columns(@original, b, @original.exponent, column => {
     var unknowns = List.filled(@factors.right.rows, T(0))
     for k in 0..@rank() {

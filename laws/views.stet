@@ -1,0 +1,98 @@
+// A view gives the same results as a copy of its entries. Each law here takes two matrices with the
+// same entries, and says that a call gives both the same answer, to the last bit, or the same
+// error.
+import linalg { Cholesky, Complex, Eigen, Lu, Matrix, Qr, Scalar, Svd }
+import /src/matrix { have_same_entries, storage_is_forgotten }
+
+pub proof fn same_norms<T: Scalar>(a: Matrix<T>, a2: Matrix<T>) {
+  require have_same_entries(a, a2)
+  claim identical(a.norm_one(), a2.norm_one())
+  claim identical(a.norm_infinity(), a2.norm_infinity())
+  claim identical(a.norm_frobenius(), a2.norm_frobenius())
+
+  storage_is_forgotten(a, a2)
+  storage_is_forgotten(a.transpose(), a2.transpose())
+}
+
+pub proof fn same_factors<T: Scalar>(a: Matrix<T>, a2: Matrix<T>, tolerance: F64?, sweeps: Size?) {
+  require have_same_entries(a, a2)
+  claim if Lu(a) returns x { identical(Lu(a2), x) }
+  claim if Lu(a) fails e { Lu(a2) fails e }
+
+  claim if Cholesky(a) returns x { identical(Cholesky(a2), x) }
+  claim if Cholesky(a) fails e { Cholesky(a2) fails e }
+
+  claim if Qr(a, tolerance) returns x { identical(Qr(a2, tolerance), x) }
+  claim if Qr(a, tolerance) fails e { Qr(a2, tolerance) fails e }
+
+  claim if Svd(a, tolerance, sweeps) returns x { identical(Svd(a2, tolerance, sweeps), x) }
+  claim if Svd(a, tolerance, sweeps) fails e { Svd(a2, tolerance, sweeps) fails e }
+
+  claim if Eigen(a, sweeps) returns x { identical(Eigen(a2, sweeps), x) }
+  claim if Eigen(a, sweeps) fails e { Eigen(a2, sweeps) fails e }
+
+  claim if linalg.eigenvalues(a, sweeps) returns x { identical(linalg.eigenvalues(a2, sweeps), x) }
+  claim if linalg.eigenvalues(a, sweeps) fails e { linalg.eigenvalues(a2, sweeps) fails e }
+
+  claim if linalg.singular_values(a, sweeps) returns x {
+    identical(linalg.singular_values(a2, sweeps), x)
+  }
+
+  claim if linalg.singular_values(a, sweeps) fails e { linalg.singular_values(a2, sweeps) fails e }
+
+  storage_is_forgotten(a, a2)
+}
+
+pub proof fn same_solutions<T: Scalar>(a: Matrix<T>, a2: Matrix<T>, b: Matrix<T>, b2: Matrix<T>) {
+  require have_same_entries(a, a2), have_same_entries(b, b2)
+  claim if linalg.solve(a, b) returns x { identical(linalg.solve(a2, b2), x) }
+  claim if linalg.solve(a, b) fails e { linalg.solve(a2, b2) fails e }
+
+  claim if linalg.least_squares(a, b) returns x { identical(linalg.least_squares(a2, b2), x) }
+  claim if linalg.least_squares(a, b) fails e { linalg.least_squares(a2, b2) fails e }
+
+  storage_is_forgotten(a, a2)
+  storage_is_forgotten(b, b2)
+}
+
+pub proof fn same_with_kept_factors<T: Scalar>(
+  b: Matrix<T>,
+  b2: Matrix<T>,
+  lu: Lu<T>,
+  cholesky: Cholesky<T>,
+  qr: Qr<T>,
+  svd: Svd<T>,
+) {
+  require have_same_entries(b, b2)
+  claim if lu.solve(b) returns x { identical(lu.solve(b2), x) }
+  claim if lu.solve(b) fails e { lu.solve(b2) fails e }
+
+  claim if cholesky.solve(b) returns x { identical(cholesky.solve(b2), x) }
+  claim if cholesky.solve(b) fails e { cholesky.solve(b2) fails e }
+
+  claim if qr.solve(b) returns x { identical(qr.solve(b2), x) }
+  claim if qr.solve(b) fails e { qr.solve(b2) fails e }
+
+  claim if svd.solve(b) returns x { identical(svd.solve(b2), x) }
+  claim if svd.solve(b) fails e { svd.solve(b2) fails e }
+
+  storage_is_forgotten(b, b2)
+}
+
+// A generic law is proved for the types that it's used with, so this uses each with both.
+pub fn for_both_kinds_of_entry(real: Matrix<F64>, complex: Matrix<Complex>) fails linalg.Error {
+  use_every_law(real)
+  use_every_law(complex)
+}
+
+fn use_every_law<T: Scalar>(a: Matrix<T>) fails linalg.Error {
+  (lu, cholesky, qr, svd) = (Lu(a), Cholesky(a), Qr(a), Svd(a))
+
+  // A copy has the same entries as its view.
+  prove have_same_entries(a, a.compact()) by {
+    same_norms(a, a)
+    same_factors(a, a, none, none)
+    same_solutions(a, a, a, a)
+    same_with_kept_factors(a, a, lu, cholesky, qr, svd)
+  }
+}
