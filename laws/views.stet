@@ -4,6 +4,24 @@
 import linalg { Cholesky, Complex, Eigen, Lu, Matrix, Qr, Scalar, Svd }
 import /src/matrix { have_same_entries, storage_is_forgotten }
 
+pub proof fn same_arithmetic<T: Scalar>(
+  a: Matrix<T>,
+  a2: Matrix<T>,
+  b: Matrix<T>,
+  b2: Matrix<T>,
+  factor: T,
+) {
+  require have_same_entries(a, a2), have_same_entries(b, b2)
+  claim if a.plus(b) returns x { identical(a2.plus(b2), x) }
+  claim if a.plus(b) fails e { a2.plus(b2) fails e }
+
+  claim if a.minus(b) returns x { identical(a2.minus(b2), x) }
+  claim if a.minus(b) fails e { a2.minus(b2) fails e }
+
+  claim if a.scaled(factor) returns x { identical(a2.scaled(factor), x) }
+  claim if a.scaled(factor) fails e { a2.scaled(factor) fails e }
+}
+
 pub proof fn same_norms<T: Scalar>(a: Matrix<T>, a2: Matrix<T>) {
   require have_same_entries(a, a2)
   claim identical(a.norm_one(), a2.norm_one())
@@ -90,6 +108,7 @@ fn use_every_law<T: Scalar>(a: Matrix<T>) fails linalg.Error {
 
   // A copy has the same entries as its view.
   prove have_same_entries(a, a.compact()) by {
+    same_arithmetic(a, a, a, a, T(1))
     same_norms(a, a)
     same_factors(a, a, none, none)
     same_solutions(a, a, a, a)

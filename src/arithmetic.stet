@@ -57,8 +57,8 @@ pub fn Matrix.norm_frobenius(self) -> F64 { kernels.length(@entries()) }
 // All the algorithms start from this copy, so none can tell a view from any other matrix.
 internal fn Matrix.to_grid(self) -> Grid<T> {
   claim result.rows == @rows() and result.columns == @columns()
-  claim every j in 0..@columns() {
-    every i in 0..@rows() { identical(result.at(i, j), @at(i, j)) }
+  claim every k in 0..@rows() * @columns() {
+    identical(result.entries[k], @at(k % @rows(), k / @rows()))
   }
 
   Grid.from_function(@rows(), @columns(), (i, j) => @at(i, j))

@@ -36,6 +36,8 @@ internal inline fn Grid.from_function(
   entry: fn(Int, Int) -> T,
 ) -> Grid<T> {
   require rows * columns <= max_entries
+  claim result.rows == rows and result.columns == columns
+  claim every k in 0..rows * columns { identical(result.entries[k], entry(k % rows, k / rows)) }
 
   var grid = Grid<T>.zeros(rows, columns)
 
@@ -43,7 +45,24 @@ internal inline fn Grid.from_function(
   if rows == 0 { return grid }
 
   for column in 0..columns {
-    for row in 0..rows { grid.entries[column * rows + row] = entry(row, column) }
+    invariant every k in 0..column * rows { identical(grid.entries[k], entry(k % rows, k / rows)) }
+
+    for row in 0..rows {
+      invariant every k in 0..column * rows + row {
+        identical(grid.entries[k], entry(k % rows, k / rows))
+      }
+
+      index = column * rows + row
+      grid.entries[index] = entry(row, column)
+      prove every k in index..index + 1 { k / rows == column and k % rows == row }
+      prove every k in 0..index { identical(grid.entries[k], entry(k % rows, k / rows)) }
+      prove every k in index..index + 1 {
+        identical(grid.entries[k], entry(k % rows, k / rows))
+      } by {
+        prove k / rows == column
+        prove k % rows == row
+      }
+    }
   }
 
   grid
