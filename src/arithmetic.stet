@@ -61,6 +61,8 @@ internal fn Matrix.to_grid(self) -> Grid<T> {
     identical(result.entries[k], @at(k % @rows(), k / @rows()))
   }
 
+  claim cost.steps() <= 2 * area(@rows(), @columns())
+
   Grid.from_function(@rows(), @columns(), (i, j) => @at(i, j))
 }
 
@@ -71,6 +73,7 @@ internal fn Matrix.from_grid(take grid: Grid<T>) -> Matrix<T> fails Error {
   }
 
   claim succeeds or fails :overflow
+  claim cost.steps() <= 2 * area(grid.rows, grid.columns)
 
   if not grid.is_finite() { fail :overflow }
   Matrix { layout: Layout.by_columns(grid.rows, grid.columns), storage: Frozen.of(grid.entries) }

@@ -1,4 +1,5 @@
 // The Cholesky factorisation, which takes half the work of LU and has no element growth.
+import cost
 import ./condition { condition_number, estimate_inverse_norm }
 import ./error { Error }
 import ./grid { Grid }
@@ -10,6 +11,7 @@ import ./scaling { Exponent }
 import ./solution { Solution, solve_columns }
 import ./tiles { Panel, add_product, panel_depth, tile_columns, tile_rows }
 import ./triangular
+import ./work { area }
 
 // A = L * adjoint(L) for a symmetric or Hermitian positive definite A, where L is lower triangular
 // and its diagonal is real and positive.
@@ -53,11 +55,16 @@ pub fn Cholesky.solve(self, b: Matrix<T>) -> Solution<T> fails Error {
   claim (fails :shape_mismatch(_, _)) == (b.rows() != @size())
   claim if succeeds { result.x.shape() == b.shape() }
   claim succeeds or fails :shape_mismatch(_, _) or fails :overflow
+  claim if b.rows() == @size() {
+    cost.steps() <= 200 * area(@size(), @size()) * (b.columns() + 1)
+  }
 
   @solve_grid(b.to_grid())
 }
 
 fn Cholesky.solve_grid(self, b: Grid<T>) -> Solution<T> fails Error {
+  claim cost.steps() <= 150 * area(@size(), @size()) * (b.columns + 1)
+
   x = solve_columns(@original, b, 2 * @exponent, column => {
     var unknowns = copy column
     substitute(@factor, edit unknowns)

@@ -1,6 +1,6 @@
 // The answer to a least-squares problem, and the report on how far to trust it.
+import cost
 import ./condition { condition_number }
-import ./grid { Grid }
 import ./kernels
 import ./matrix { Matrix }
 import ./original { Original, Residual }
@@ -33,44 +33,66 @@ internal data Conditioning { rank: Size, norm: F64, inverse_norm: F64 }
 
 internal fn Conditioning.condition(self) -> F64 { condition_number(@norm, @inverse_norm) }
 
-// Judges the x that the caller will get. The backward error is Karlson and Walden's estimate, which
+internal data ColumnReport { residual_norm: F64, backward_error: F64, forward_error: F64 }
+
+// Judges one column of x. The backward error is Karlson and Walden's estimate, which
 // is within a factor of sqrt(2) of the true one. It needs the part of the residual that A could
 // have explained, so `explained(r, damping)` has to return this length, or an upper bound on it:
 //
 //     |(adjoint(A) A + damping^2 I)^(-1/2) adjoint(A) r|
-internal inline fn Fit.judge(
+internal inline fn ColumnReport.new<T: Scalar>(
   original: Original<T>,
-  take x: Matrix<T>,
-  b: Grid<T>,
+  x: [T],
+  b: [T],
   conditioning: Conditioning,
   explained: fn([T], F64) -> F64,
+) -> ColumnReport {
+  require x.size == original.grid.columns, b.size == original.grid.rows
+
+  norm = original.norm_frobenius
+  residual = original.residual(x, b)
+  miss = kernels.length(residual.r)
+
+  // An exact fit needs no change, and nor does a zero matrix, which every x fits equally well.
+  size = (norm * kernels.length(residual.x)).hypot(kernels.length(residual.b))
+  backward_error = if miss == 0.0 or norm == 0.0 {
+    0.0
+  } else {
+    explained(residual.r, norm * miss / size) / size
+  }
+
+  ColumnReport {
+    residual_norm: miss.ldexp(residual.exponent),
+    backward_error,
+    forward_error: propagate(backward_error, residual, norm, conditioning.inverse_norm),
+  }
+}
+
+// Takes a report on each column of the x that the caller will get.
+internal fn Fit.judge(
+  take x: Matrix<T>,
+  reports: [ColumnReport],
+  conditioning: Conditioning,
 ) -> Fit<T> {
-  require x.rows() == original.grid.columns, b.rows == original.grid.rows, x.columns() == b.columns
   claim identical(result.x, old x)
 
-  unknowns = x.to_grid()
-  norm = original.norm_frobenius
-  var residual_norms = List<F64>(), backward_error = 0.0, forward_error = 0.0
-  for j in 0..b.columns {
-    residual = original.residual(unknowns.column(j), b.column(j))
-    miss = kernels.length(residual.r)
-    residual_norms.push(miss.ldexp(residual.exponent))
+  // No column is worse than the fit says.
+  claim every report in reports {
+    not report.backward_error > result.backward_error
+      and not report.forward_error > result.forward_error
+  }
 
-    // An exact fit needs no change, and nor does a zero matrix, which every x fits equally well.
-    size = (norm * kernels.length(residual.x)).hypot(kernels.length(residual.b))
-    error = if miss == 0.0 or norm == 0.0 {
-      0.0
-    } else {
-      explained(residual.r, norm * miss / size) / size
-    }
+  claim cost.steps() <= 4 * reports.size + 10
 
-    backward_error = max(backward_error, error)
-    forward_error = max(forward_error, propagate(error, residual, norm, conditioning.inverse_norm))
+  var backward_error = 0.0, forward_error = 0.0
+  for report in reports {
+    backward_error = max(backward_error, report.backward_error)
+    forward_error = max(forward_error, report.forward_error)
   }
 
   Fit {
     x,
-    residual_norms,
+    residual_norms: reports.map(report => report.residual_norm),
     rank: conditioning.rank,
     backward_error,
     condition: conditioning.condition(),
@@ -86,6 +108,8 @@ fn propagate<T: Scalar>(
   norm: F64,
   inverse_norm: F64,
 ) -> F64 {
+  claim cost.steps() <= 5 * (residual.x.size + residual.b.size + residual.r.size) + 120
+
   b_length = kernels.length(residual.b)
   x_length = kernels.length(residual.x)
   if residual.x.is_empty() or (b_length == 0.0 and x_length == 0.0) { return 0.0 }

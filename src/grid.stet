@@ -1,9 +1,11 @@
 // The working storage of the algorithms. Unlike a Matrix, a Grid is changed in place, always lies
 // column after column, and may hold anything.
+import cost
 import ./error { Error, Shape }
 import ./kernels
 import ./scalar { Scalar }
 import ./scaling
+import ./work { area }
 
 // The most items that a list can hold.
 internal const max_entries = 1 << 48
@@ -84,6 +86,8 @@ internal fn Grid.shape(self) -> Shape { Shape { rows: @rows, columns: @columns }
 
 // The largest sum of magnitudes in a column.
 internal fn Grid.norm_one(self) -> F64 {
+  claim cost.steps() <= 25 * area(@rows, @columns)
+
   if @rows == 0 { return 0.0 }
 
   var largest = 0.0

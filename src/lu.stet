@@ -1,4 +1,5 @@
 // Gaussian elimination with partial pivoting.
+import cost
 import ./condition { condition_number, estimate_inverse_norm }
 import ./error { Error }
 import ./grid { Grid }
@@ -10,6 +11,7 @@ import ./scaling { Exponent }
 import ./solution { Solution, solve_columns }
 import ./tiles { Panel, add_product, panel_depth, tile_columns, tile_rows }
 import ./triangular
+import ./work { area }
 
 // PA = LU for a square matrix A, where P reorders the rows, L is lower triangular with ones on its
 // diagonal, and U is upper triangular.
@@ -61,11 +63,16 @@ pub fn Lu.solve(self, b: Matrix<T>) -> Solution<T> fails Error {
   claim (fails :shape_mismatch(_, _)) == (b.rows() != @size())
   claim if succeeds { result.x.shape() == b.shape() }
   claim succeeds or fails :shape_mismatch(_, _) or fails :overflow
+  claim if b.rows() == @size() {
+    cost.steps() <= 200 * area(@size(), @size()) * (b.columns() + 1)
+  }
 
   @solve_grid(b.to_grid())
 }
 
 fn Lu.solve_grid(self, b: Grid<T>) -> Solution<T> fails Error {
+  claim cost.steps() <= 150 * area(@size(), @size()) * (b.columns + 1)
+
   x = solve_columns(@original, b, @exponent, column => {
     var unknowns = @row_order.map(row => column[row])
     substitute(@factors, edit unknowns)

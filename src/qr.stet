@@ -1,7 +1,8 @@
 // Householder QR with column pivoting.
+import cost
 import ./condition { estimate_inverse_norm }
 import ./error { Error, Shape }
-import ./fit { Conditioning, Fit }
+import ./fit { ColumnReport, Conditioning, Fit }
 import ./grid { Grid }
 import ./kernels
 import ./matrix { Matrix }
@@ -11,6 +12,7 @@ import ./reflector { Reflector, multiply_out }
 import ./scalar { Scalar }
 import ./solution { solve_columns }
 import ./triangular
+import ./work { area }
 
 // AP = QR for an m by n matrix A, where P reorders the columns. With k = min(m, n), Q is m by k and
 // has orthonormal columns, and R is k by n and upper triangular. R's diagonal is real, and falls in
@@ -28,6 +30,7 @@ pub type Qr<T: Scalar> {
   where triangle.rows == min(original.grid.rows, original.grid.columns)
     and triangle.columns == original.grid.columns
     and column_order.size == original.grid.columns
+    and reflectors.size == triangle.rows
     and conditioning.rank <= triangle.rows
     and reflectors.all(reflector => reflector.size() == original.grid.rows)
     and column_order.all(column => 0 <= column < column_order.size)
@@ -69,10 +72,16 @@ pub fn Qr.solve(self, b: Matrix<T>) -> Fit<T> fails Error {
     result.x.rows() == @shape().columns and result.x.columns() == b.columns()
   }
 
+  claim if b.rows() == @shape().rows {
+    cost.steps() <= 500 * area(@shape().rows, @shape().columns) * (b.columns() + 1)
+  }
+
   @solve_grid(b.to_grid())
 }
 
 fn Qr.solve_grid(self, b: Grid<T>) -> Fit<T> fails Error {
+  claim cost.steps() <= 450 * area(@shape().rows, @shape().columns) * (b.columns + 1)
+
   if @rank() < @shape().columns { fail :rank_deficient(@rank()) }
 
   x = solve_columns(@original, b, @original.exponent, column => {
@@ -82,8 +91,19 @@ fn Qr.solve_grid(self, b: Grid<T>) -> Fit<T> fails Error {
     unknowns
   })
 
+  prove cost.steps() <= 50 * area(@shape().rows, @shape().columns) * (b.columns + 1)
+
+  answers = x.to_grid()
+  reports = List.filled_by(b.columns, j => @judge(answers.column(j), b.column(j)))
+  Fit.judge(x, reports, @conditioning)
+}
+
+fn Qr.judge(self, x: [T], b: [T]) -> ColumnReport {
+  require x.size == @shape().columns, b.size == @shape().rows
+  claim cost.steps() <= 380 * area(@shape().rows, @shape().columns)
+
   // Leaving out the damping gives an upper bound, and saves a factorisation for each column.
-  Fit.judge(@original, x, b, @conditioning, (r, _) => kernels.length(@coordinates(r)))
+  ColumnReport(@original, x, b, @conditioning, (r, _) => kernels.length(@coordinates(r)))
 }
 
 // The shape of A.
@@ -106,6 +126,7 @@ pub fn Qr.r(self) -> Matrix<T> fails Error {
 fn Qr.coordinates(self, column: [T]) -> List<T> {
   require column.size == @original.grid.rows
   claim result.size == @triangle.rows
+  claim cost.steps() <= 25 * area(@original.grid.rows, @original.grid.columns)
 
   var rotated = copy column
   for reflector in @reflectors { reflector.apply_adjoint(edit rotated) }

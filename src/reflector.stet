@@ -1,4 +1,5 @@
 // Householder reflections, which QR, the eigenvalue solver and the SVD all use to make zeros.
+import cost
 import ./grid { Grid, max_entries }
 import ./kernels
 import ./scalar { Scalar }
@@ -55,6 +56,7 @@ internal fn Reflector.apply_adjoint(self, edit column: [T]) {
 
 fn Reflector.reflect(self, weight: T, edit column: [T]) {
   require column.size == @size()
+  claim cost.steps() <= 3 * column.size + 20
 
   if weight == 0 { return }
 

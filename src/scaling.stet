@@ -1,5 +1,6 @@
 // Each algorithm works on its input divided by a power of two, so that entries near 1e308 or 1e-308
 // get the same treatment as entries near 1. These functions choose the power.
+import cost
 import ./error { Error }
 import ./kernels
 import ./scalar { Scalar }
@@ -19,6 +20,8 @@ internal fn normalizing_exponent<T: Scalar>(entries: [T]) -> Exponent {
 // Like normalizing_exponent, but stops short if a small entry would suffer. Elimination needs this,
 // or diag(1e200, 1e-200) would become singular.
 internal fn lossless_exponent<T: Scalar>(entries: [T]) -> Exponent {
+  claim cost.steps() <= 2 * entries.size
+
   var smallest = F64.max_value()
   for entry in entries {
     if entry != 0 { smallest = min(smallest, entry.largest_part()) }
@@ -29,6 +32,8 @@ internal fn lossless_exponent<T: Scalar>(entries: [T]) -> Exponent {
 
 // Multiplies each entry by 2^exponent.
 internal fn shift<T: Scalar>(edit entries: [T], exponent: Int) {
+  claim cost.steps() <= entries.size
+
   factor = 1.0.ldexp(exponent)
   if factor > 0.0 and factor.is_finite() {
     for edit entry in entries { entry = entry * factor }
@@ -39,6 +44,7 @@ internal fn shift<T: Scalar>(edit entries: [T], exponent: Int) {
 
 internal fn shifted<T: Scalar>(entries: [T], exponent: Int) -> List<T> {
   claim result.size == entries.size
+  claim cost.steps() <= 2 * entries.size + 1
 
   var moved = copy entries
   shift(edit moved, exponent)

@@ -1,4 +1,5 @@
 // The answer to a square system, and the report on how far to trust it.
+import cost
 import ./error { Error }
 import ./grid { Grid, check_size }
 import ./kernels
@@ -6,6 +7,7 @@ import ./matrix { Matrix }
 import ./original { Original }
 import ./scalar { Scalar }
 import ./scaling
+import ./work { area }
 
 // The answer to Ax = b. All norms here are 1-norms. If b has several columns, so does x, and each
 // error is that of the worst column.
@@ -55,6 +57,7 @@ internal fn Solution.judge(
 ) -> Solution<T> {
   require x.rows() == original.grid.columns, b.rows == original.grid.rows, x.columns() == b.columns
   claim identical(result.x, old x)
+  claim cost.steps() <= 100 * area(original.grid.rows, original.grid.columns) * (b.columns + 1)
 
   unknowns = x.to_grid()
   var backward_error = 0.0

@@ -1,7 +1,8 @@
 // The singular value decomposition.
+import cost
 import ./bidiagonal { Factors, decompose }
 import ./error { Error, Shape }
-import ./fit { Conditioning, Fit }
+import ./fit { ColumnReport, Conditioning, Fit }
 import ./grid { Grid }
 import ./kernels
 import ./matrix { Matrix }
@@ -10,6 +11,7 @@ import ./rank { count_rank }
 import ./scalar { Scalar }
 import ./scaling
 import ./solution { solve_columns }
+import ./work { area }
 
 // A = U * diagonal(values) * adjoint(V) for an m by n matrix A. With k = min(m, n), U is m by k, V
 // is n by k, and both have orthonormal columns. Each value is right to within a few roundings of
@@ -81,27 +83,50 @@ pub fn Svd.solve(self, b: Matrix<T>) -> Fit<T> fails Error {
     result.x.rows() == @shape().columns and result.x.columns() == b.columns()
   }
 
+  claim if b.rows() == @shape().rows {
+    cost.steps() <= 500 * area(@shape().rows, @shape().columns) * (b.columns() + 1)
+  }
+
   @solve_grid(b.to_grid())
 }
 
 fn Svd.solve_grid(self, b: Grid<T>) -> Fit<T> fails Error {
-  x = solve_columns(@original, b, @original.exponent, column => {
-    var unknowns = List.filled(@factors.right.rows, T(0))
-    for k in 0..@rank() {
-      amount = kernels.inner_product(@factors.left.column(k), column) / @factors.values[k]
-      kernels.add_multiple(edit unknowns, amount, @factors.right.column(k))
-    }
+  claim cost.steps() <= 450 * area(@shape().rows, @shape().columns) * (b.columns + 1)
 
-    unknowns
-  })
+  x = solve_columns(@original, b, @original.exponent, column => @solve_column(column))
+  prove cost.steps() <= 50 * area(@shape().rows, @shape().columns) * (b.columns + 1)
 
-  Fit.judge(@original, x, b, @conditioning, (r, damping) => @explained(r, damping))
+  answers = x.to_grid()
+  reports = List.filled_by(b.columns, j => @judge(answers.column(j), b.column(j)))
+  Fit.judge(x, reports, @conditioning)
 }
 
-// The length that Fit.judge asks for. It counts every value, so leaving out one that mattered shows
-// in the backward error.
+fn Svd.solve_column(self, column: [T]) -> List<T> {
+  require column.size == @shape().rows
+  claim result.size == @shape().columns
+  claim cost.steps() <= 25 * area(@shape().rows, @shape().columns)
+
+  var unknowns = List.filled(@factors.right.rows, T(0))
+  for k in 0..@rank() {
+    amount = kernels.inner_product(@factors.left.column(k), column) / @factors.values[k]
+    kernels.add_multiple(edit unknowns, amount, @factors.right.column(k))
+  }
+
+  unknowns
+}
+
+fn Svd.judge(self, x: [T], b: [T]) -> ColumnReport {
+  require x.size == @shape().columns, b.size == @shape().rows
+  claim cost.steps() <= 380 * area(@shape().rows, @shape().columns)
+
+  ColumnReport(@original, x, b, @conditioning, (r, damping) => @explained(r, damping))
+}
+
+// The length that ColumnReport asks for. It counts every value, so leaving out one that mattered
+// shows in the backward error.
 fn Svd.explained(self, r: [T], damping: F64) -> F64 {
   require r.size == @original.grid.rows
+  claim cost.steps() <= 80 * area(@original.grid.rows, @original.grid.columns)
 
   var parts = List<T>()
   for k, value in @factors.values {
