@@ -11,7 +11,7 @@ import ./scaling { Exponent }
 import ./solution { Solution, solve_columns }
 import ./tiles { Panel, add_product, panel_depth, tile_columns, tile_rows }
 import ./triangular
-import ./work { area }
+import ./work { area, volume }
 
 // A = L * adjoint(L) for a symmetric or Hermitian positive definite A, where L is lower triangular
 // and its diagonal is real and positive.
@@ -30,6 +30,7 @@ pub type Cholesky<T: Scalar> {
 pub fn Cholesky.new(a: Matrix<T>) -> Cholesky<T> fails Error {
   claim (fails :not_square(_)) == (a.rows() != a.columns())
   claim if succeeds { result.size() == a.rows() }
+  claim cost.steps() <= 2000 * volume(a.rows(), a.columns())
 
   unscaled = a.to_grid()
   check_hermitian(unscaled)
@@ -88,8 +89,11 @@ pub fn Cholesky.lower(self) -> Matrix<T> fails Error {
 fn eliminate<T: Scalar>(edit a: Grid<T>) fails Error {
   require a.columns == a.rows
   claim succeeds or fails :not_positive_definite(_)
+  claim cost.steps() <= 500 * volume(a.rows, a.rows)
 
   for first in 0..a.rows by panel_depth {
+    invariant cost.steps() <= 500 * min(first, a.rows) * area(a.rows, a.rows)
+
     end = min(first + panel_depth, a.rows)
     eliminate_panel(edit a, first, end)
 
@@ -102,6 +106,7 @@ fn eliminate<T: Scalar>(edit a: Grid<T>) fails Error {
 
 fn eliminate_panel<T: Scalar>(edit a: Grid<T>, first: Int, end: Int) fails Error {
   require 0 <= first <= end <= a.rows, a.columns == a.rows
+  claim cost.steps() <= 10 * (end - first) * area(a.rows, a.rows)
 
   for k in first..end {
     // This refuses a NaN too. Only a matrix that isn't positive definite can overflow here, and an
@@ -120,6 +125,7 @@ fn eliminate_panel<T: Scalar>(edit a: Grid<T>, first: Int, end: Int) fails Error
 
 fn substitute<T: Scalar>(factor: Grid<T>, edit x: [T]) {
   require x.size == factor.rows, x.size == factor.columns
+  claim cost.steps() <= 30 * area(x.size, x.size)
 
   triangular.solve_lower(factor, :stored, edit x)
   triangular.solve_lower_adjoint(factor, :stored, edit x)

@@ -101,6 +101,7 @@ internal fn Grid.norm_one(self) -> F64 {
 // Multiplies each entry by 2^exponent.
 internal fn Grid.shifted(take self, exponent: Int) -> Grid<T> {
   claim result.rows == old @rows and result.columns == old @columns
+  claim cost.steps() <= area(old @rows, old @columns)
 
   scaling.shift(edit @entries, exponent)
   self
@@ -111,6 +112,7 @@ internal fn Grid.is_finite(self) -> Bool { @entries.all(entry => entry.has_finit
 // The diagonal and what's above it, without any rows that would be all zeros.
 internal fn Grid.upper_triangle(self) -> Grid<T> {
   claim result.rows == min(@rows, @columns) and result.columns == @columns
+  claim cost.steps() <= 2 * area(@rows, @columns)
 
   Grid.from_function(min(@rows, @columns), @columns, (i, j) => if i <= j {
     @at(i, j)
@@ -157,6 +159,7 @@ internal fn Grid.subtract_multiple(
 ) {
   require target != source, 0 <= target < @columns, 0 <= source < @columns
   require 0 <= top <= bottom <= @rows
+  claim cost.steps() <= bottom - top + 2
 
   @edit_columns(target, source, (edit changed, edit other) => {
     kernels.add_multiple(edit changed[top..bottom], -factor, other[top..bottom])

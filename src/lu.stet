@@ -11,7 +11,7 @@ import ./scaling { Exponent }
 import ./solution { Solution, solve_columns }
 import ./tiles { Panel, add_product, panel_depth, tile_columns, tile_rows }
 import ./triangular
-import ./work { area }
+import ./work { area, volume }
 
 // PA = LU for a square matrix A, where P reorders the rows, L is lower triangular with ones on its
 // diagonal, and U is upper triangular.
@@ -37,6 +37,7 @@ pub type Lu<T: Scalar> {
 pub fn Lu.new(a: Matrix<T>) -> Lu<T> fails Error {
   claim (fails :not_square(_)) == (a.rows() != a.columns())
   claim if succeeds { result.size() == a.rows() }
+  claim cost.steps() <= 2000 * volume(a.rows(), a.columns())
 
   if a.rows() != a.columns() { fail :not_square(a.shape()) }
 
@@ -121,8 +122,11 @@ fn eliminate<T: Scalar>(edit a: Grid<T>, edit row_order: [Int]) -> Int? {
   require row_order.all(row => 0 <= row < row_order.size)
   claim row_order.all(row => 0 <= row < row_order.size)
   claim is_permutation(row_order, old row_order)
+  claim cost.steps() <= 500 * volume(a.rows, a.rows)
 
   for first in 0..a.rows by panel_depth {
+    invariant cost.steps() <= 500 * min(first, a.rows) * area(a.rows, a.rows)
+
     end = min(first + panel_depth, a.rows)
     var pivot_rows = List<Int>()
     if eliminate_panel(edit a, first, end, edit pivot_rows) is some(column) { return column }
@@ -155,8 +159,11 @@ fn eliminate_panel<T: Scalar>(
   require 0 <= first <= end <= a.rows, a.columns == a.rows, pivot_rows.is_empty()
   claim if result is none { pivot_rows.size == end - first }
   claim pivot_rows.all(row => 0 <= row < a.rows)
+  claim cost.steps() <= 10 * (end - first) * area(a.rows, a.rows)
 
   for k in first..end {
+    invariant cost.steps() <= 10 * (k - first) * area(a.rows, a.rows)
+
     pivot_row = k + kernels.find_largest(a.column(k)[k..])
     pivot = a.at(pivot_row, k)
     if pivot == 0 { return k }
@@ -175,12 +182,14 @@ fn eliminate_panel<T: Scalar>(
 fn swap_rows<T>(edit column: [T], first: Int, pivot_rows: [Int]) {
   require 0 <= first <= column.size - pivot_rows.size
   require pivot_rows.all(row => 0 <= row < column.size)
+  claim cost.steps() <= 2 * pivot_rows.size
 
   for offset, pivot_row in pivot_rows { column.swap(first + offset, pivot_row) }
 }
 
 fn substitute<T: Scalar>(factors: Grid<T>, edit x: [T]) {
   require x.size == factors.rows, x.size == factors.columns
+  claim cost.steps() <= 4 * area(x.size, x.size)
 
   triangular.solve_lower(factors, :ones, edit x)
   triangular.solve_upper(factors, edit x)
@@ -188,6 +197,7 @@ fn substitute<T: Scalar>(factors: Grid<T>, edit x: [T]) {
 
 fn substitute_adjoint<T: Scalar>(factors: Grid<T>, edit x: [T]) {
   require x.size == factors.rows, x.size == factors.columns
+  claim cost.steps() <= 50 * area(x.size, x.size)
 
   triangular.solve_upper_adjoint(factors, edit x)
   triangular.solve_lower_adjoint(factors, :ones, edit x)
