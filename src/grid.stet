@@ -123,6 +123,7 @@ internal fn Grid.upper_triangle(self) -> Grid<T> {
 
 internal fn Grid.swap_columns(edit self, first: Int, second: Int) {
   require 0 <= first < @columns, 0 <= second < @columns
+  claim cost.steps() <= 3 * @rows
 
   for row in 0..@rows { @entries.swap(first * @rows + row, second * @rows + row) }
 }

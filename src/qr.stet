@@ -12,7 +12,7 @@ import ./reflector { Reflector, multiply_out }
 import ./scalar { Scalar }
 import ./solution { solve_columns }
 import ./triangular
-import ./work { area }
+import ./work { area, volume }
 
 // AP = QR for an m by n matrix A, where P reorders the columns. With k = min(m, n), Q is m by k and
 // has orthonormal columns, and R is k by n and upper triangular. R's diagonal is real, and falls in
@@ -40,6 +40,7 @@ pub type Qr<T: Scalar> {
 pub fn Qr.new(a: Matrix<T>, rank_tolerance: F64? = none) -> Qr<T> fails Error {
   claim succeeds or fails :bad_tolerance
   claim if succeeds { result.shape() == a.shape() }
+  claim cost.steps() <= 600 * volume(a.rows(), a.columns())
 
   original = Original(a)
   var work = copy original.grid, column_order = List.filled_by(a.columns(), j => j)
@@ -115,6 +116,8 @@ pub fn Qr.permutation(self) -> Matrix<T> fails Error {
 }
 
 pub fn Qr.q(self) -> Matrix<T> fails Error {
+  claim cost.steps() <= 40 * volume(@shape().rows, @shape().columns)
+
   Matrix.from_grid(multiply_out(@reflectors, @original.grid.rows, @triangle.rows))
 }
 
@@ -142,10 +145,13 @@ fn triangularize<T: Scalar>(edit a: Grid<T>, edit column_order: [Int]) -> List<R
   claim is_permutation(column_order, old column_order)
   claim result.size == min(a.rows, a.columns)
   claim result.all(reflector => reflector.size() == a.rows)
+  claim cost.steps() <= 150 * volume(a.rows, a.columns)
 
   var reflectors = List<Reflector<T>>()
   var lengths = List.filled_by(a.columns, j => kernels.length(a.column(j)))
   for k in 0..min(a.rows, a.columns) {
+    invariant cost.steps() <= 150 * (k + 1) * area(a.rows, a.columns)
+
     longest = k + kernels.find_largest(lengths[k..])
     column_order.swap(k, longest)
     a.swap_columns(k, longest)
