@@ -1,5 +1,6 @@
 // Eigenvalues of a symmetric or Hermitian matrix. Reflections make it real and tridiagonal, and
 // then QR iteration with Wilkinson's shift makes it diagonal.
+import cost
 import ./band { Band, Run, wilkinson_shift }
 import ./error { Error }
 import ./grid { Grid }
@@ -10,6 +11,7 @@ import ./reflector { Reflector, multiply_out }
 import ./rotation { Rotation }
 import ./scalar { Scalar }
 import ./scaling { Exponent }
+import ./work { area, volume }
 
 // A = vectors * diagonal(values) * adjoint(vectors). Each value is right to within a few roundings
 // of the largest, so a much smaller one has fewer correct digits.
@@ -31,9 +33,11 @@ pub fn Eigen.new(a: Matrix<T>, max_sweeps: Size? = none) -> Eigen<T> fails Error
     result.values.is_sorted() and result.values.all(value => value.is_finite())
   }
 
+  claim if max_sweeps is none { cost.steps() <= 1000 * volume(a.rows(), a.columns()) }
+
   var reduced = Tridiagonal(a.to_grid())
   var vectors = multiply_out(reduced.reflectors, a.rows(), a.rows())
-  reduced.band.diagonalize(max_sweeps, (edit band, run) => sweep(edit band, run, edit vectors))
+  iterate(edit reduced.band, edit vectors, max_sweeps)
 
   order = reduced.band.diagonal.sorted_indexes((x, y) => x < y)
   Eigen { values: reduced.sorted_values(), vectors: Matrix.from_grid(vectors.pick_columns(order)) }
@@ -47,8 +51,10 @@ pub fn eigenvalues<T: Scalar>(a: Matrix<T>, max_sweeps: Size? = none) -> List<F6
     result.is_sorted() and result.all(value => value.is_finite())
   }
 
+  claim if max_sweeps is none { cost.steps() <= 1000 * volume(a.rows(), a.columns()) }
+
   var reduced = Tridiagonal(a.to_grid()), no_vectors = Grid<T>.zeros(0, a.columns())
-  reduced.band.diagonalize(max_sweeps, (edit band, run) => sweep(edit band, run, edit no_vectors))
+  iterate(edit reduced.band, edit no_vectors, max_sweeps)
   reduced.sorted_values()
 }
 
@@ -56,11 +62,14 @@ pub fn eigenvalues<T: Scalar>(a: Matrix<T>, max_sweeps: Size? = none) -> List<F6
 type Tridiagonal<T: Scalar> { band: Band, reflectors: List<Reflector<T>>, exponent: Exponent }
 
 fn Tridiagonal.new(take a: Grid<T>) -> Tridiagonal<T> fails Error {
+  claim if succeeds { result.reflectors.size <= a.rows }
   claim if succeeds { result.band.diagonal.size == a.rows and a.columns == a.rows }
 
   claim if succeeds {
     result.reflectors.all(reflector => reflector.size() == a.rows)
   }
+
+  claim cost.steps() <= 150 * volume(a.rows, a.columns)
 
   check_hermitian(a)
 
@@ -78,6 +87,8 @@ fn Tridiagonal.new(take a: Grid<T>) -> Tridiagonal<T> fails Error {
 }
 
 fn Tridiagonal.sorted_values(self) -> List<F64> fails Error {
+  claim cost.steps() <= 110 * area(@band.diagonal.size, @band.diagonal.size)
+
   scaling.restore(@band.diagonal, @exponent).sorted()
 }
 
@@ -85,6 +96,7 @@ fn Tridiagonal.sorted_values(self) -> List<F64> fails Error {
 // its lower triangle is read or written. With v the reflector's vector, this is B - v w' - w v'.
 fn reflect_both_sides<T: Scalar>(reflector: Reflector<T>, edit a: Grid<T>) {
   require a.rows == reflector.size(), a.columns == reflector.size()
+  claim cost.steps() <= 40 * area(a.rows, a.rows)
 
   if reflector.weight == 0 { return }
 
@@ -107,10 +119,22 @@ fn reflect_both_sides<T: Scalar>(reflector: Reflector<T>, edit a: Grid<T>) {
   }
 }
 
+// Makes the band diagonal, and turns the columns of `vectors` along with it.
+fn iterate<T: Scalar>(edit band: Band, edit vectors: Grid<T>, max_sweeps: Size?) fails Error {
+  require vectors.columns == band.diagonal.size
+  claim band.diagonal.size == old band.diagonal.size
+  claim if max_sweeps is none {
+    cost.steps() <= 250 * (vectors.columns + 1) * area(vectors.rows, vectors.columns)
+  }
+
+  band.diagonalize(max_sweeps, (edit linked, run) => sweep(edit linked, run, edit vectors))
+}
+
 // One step of QR iteration. The first rotation brings in the shift, and leaves a bulge outside the
 // band. Each of the others moves that down a row, until it falls off the end of the run.
 fn sweep<T: Scalar>(edit band: Band, run: Run, edit vectors: Grid<T>) {
   require run.last < band.diagonal.size, vectors.columns == band.diagonal.size
+  claim cost.steps() <= 4 * area(vectors.rows, vectors.columns)
 
   edit diagonal = band.diagonal
   edit beside = band.beside

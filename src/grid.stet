@@ -171,6 +171,7 @@ internal fn Grid.subtract_multiple(
 internal fn Grid.pick_columns(self, order: [Int]) -> Grid<T> {
   require order.size == @columns, order.all(j => 0 <= j < @columns)
   claim result.rows == @rows and result.columns == @columns
+  claim cost.steps() <= 2 * area(@rows, @columns)
 
   Grid.from_function(@rows, order.size, (i, j) => @at(i, order[j]))
 }

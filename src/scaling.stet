@@ -53,6 +53,8 @@ internal fn shifted<T: Scalar>(entries: [T], exponent: Int) -> List<T> {
 
 // Undoes the scaling of eigenvalues or singular values.
 internal fn restore(values: [F64], exponent: Int) -> List<F64> fails Error {
+  claim cost.steps() <= 3 * values.size + 2
+
   restored = shifted(values, exponent)
   if not restored.all(value => value.is_finite()) { fail :overflow }
   restored

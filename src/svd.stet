@@ -11,7 +11,7 @@ import ./rank { count_rank }
 import ./scalar { Scalar }
 import ./scaling
 import ./solution { solve_columns }
-import ./work { area }
+import ./work { area, volume }
 
 // A = U * diagonal(values) * adjoint(V) for an m by n matrix A. With k = min(m, n), U is m by k, V
 // is n by k, and both have orthonormal columns. Each value is right to within a few roundings of
@@ -33,6 +33,7 @@ pub fn Svd.new(a: Matrix<T>, rank_tolerance: F64? = none, max_sweeps: Size? = no
     fails Error {
   claim succeeds or fails :bad_tolerance or fails :no_convergence(_)
   claim if succeeds { result.shape() == a.shape() }
+  claim if max_sweeps is none { cost.steps() <= 2000 * volume(a.rows(), a.columns()) }
 
   original = Original(a)
   factors = decompose(original.grid, :vectors_too, max_sweeps)
@@ -51,6 +52,8 @@ pub fn Svd.new(a: Matrix<T>, rank_tolerance: F64? = none, max_sweeps: Size? = no
 
 // Returns the same values as Svd, and saves most of the time by leaving out the vectors.
 pub fn singular_values<T: Scalar>(a: Matrix<T>, max_sweeps: Size? = none) -> List<F64> fails Error {
+  claim if max_sweeps is none { cost.steps() <= 2000 * volume(a.rows(), a.columns()) }
+
   original = Original(a)
   scaling.restore(decompose(original.grid, :values_only, max_sweeps).values, original.exponent)
 }
