@@ -30,12 +30,16 @@ pub fn Matrix.times(self, other: Matrix<T>) -> Matrix<T> fails Error {
     result.rows() == @rows() and result.columns() == other.columns()
   }
 
+  claim cost.steps() <= 400 * area(@rows(), other.columns()) * (@columns() + 1)
+
   if @columns() != other.rows() { fail :shape_mismatch(@shape(), other.shape()) }
   check_size(@rows(), other.columns())
   if @rows() == 0 or other.columns() == 0 { return Matrix.zeros(@rows(), other.columns()) }
 
   var product = Grid<T>.zeros(@rows(), other.columns())
   for first in 0..@columns() by panel_depth {
+    invariant cost.steps() <= (1 + 400 * min(first, @columns())) * area(@rows(), other.columns())
+
     depth = min(panel_depth, @columns() - first)
     left = Panel<T, tile_rows>(@rows(), depth, (i, k) => @at(i, first + k))
     right = Panel<T, tile_columns>(other.columns(), depth, (j, k) => other.at(first + k, j))

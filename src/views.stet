@@ -10,6 +10,8 @@ pub fn Matrix.transpose(self) -> Matrix<T> {
     every j in 0..@columns() { identical(result.at(j, i), @at(i, j)) }
   }
 
+  claim cost.steps() == 0
+
   Matrix { ..self, layout: @layout.transposed() }
 }
 
@@ -20,6 +22,8 @@ pub fn Matrix.conjugate(self) -> Matrix<T> {
     every j in 0..@columns() { result.at(i, j) == @at(i, j).conj() }
   }
 
+  claim cost.steps() == 0
+
   Matrix { ..self, is_conjugated: not @is_conjugated }
 }
 
@@ -29,6 +33,8 @@ pub fn Matrix.adjoint(self) -> Matrix<T> {
   claim every i in 0..@rows() {
     every j in 0..@columns() { result.at(j, i) == @at(i, j).conj() }
   }
+
+  claim cost.steps() == 0
 
   @transpose().conjugate()
 }
@@ -46,6 +52,8 @@ pub fn Matrix.block(self, row: Int, column: Int, rows: Int, columns: Int) -> Mat
       every j in 0..columns { identical(result.at(i, j), @at(row + i, column + j)) }
     }
   }
+
+  claim cost.steps() == 0
 
   if not @layout.has_block(row, column, rows, columns) { fail :out_of_range(@shape()) }
   Matrix { ..self, layout: @layout.block(row, column, rows, columns) }
@@ -65,6 +73,8 @@ pub fn Matrix.strided(self, row_step: Step, column_step: Step) -> Matrix<T> {
     }
   }
 
+  claim cost.steps() == 0
+
   layout = @layout.every_nth_row(row_step).transposed().every_nth_row(column_step).transposed()
   Matrix { ..self, layout }
 }
@@ -73,6 +83,7 @@ pub fn Matrix.strided(self, row_step: Step, column_step: Step) -> Matrix<T> {
 pub fn Matrix.diagonal(self) -> Matrix<T> {
   claim result.rows() == min(@rows(), @columns()) and result.columns() == 1
   claim every i in 0..result.rows() { identical(result.at(i, 0), @at(i, i)) }
+  claim cost.steps() == 0
 
   Matrix { ..self, layout: @layout.diagonal() }
 }
