@@ -1,7 +1,10 @@
 // This file is only here for the prover, and the package's users can't import it. A generic
 // function is proved for the types that the package gives it, so this gives each one both kinds of
 // entry.
+part laws/views
+
 import ./linalg { Cholesky, Complex, Eigen, Error, Lu, Matrix, Qr, Scalar, Svd }
+import ./src/matrix { have_same_entries, storage_is_forgotten }
 
 pub fn with_real_entries(a: Matrix<F64>, b: Matrix<F64>) fails Error {
   claim terminates

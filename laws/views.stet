@@ -1,8 +1,7 @@
 // A view gives the same results as a copy of its entries. Each law here takes two matrices with the
 // same entries, and says that a call gives both the same answer, to the last bit, or the same
 // error.
-import linalg { Cholesky, Complex, Eigen, Lu, Matrix, Qr, Scalar, Svd }
-import /src/matrix { have_same_entries, storage_is_forgotten }
+part of proved
 
 pub proof fn same_arithmetic<T: Scalar>(
   a: Matrix<T>,
@@ -73,45 +72,51 @@ pub proof fn same_solutions<T: Scalar>(a: Matrix<T>, a2: Matrix<T>, b: Matrix<T>
   storage_is_forgotten(b, b2)
 }
 
-pub proof fn same_with_kept_factors<T: Scalar>(
-  b: Matrix<T>,
-  b2: Matrix<T>,
-  lu: Lu<T>,
-  cholesky: Cholesky<T>,
-  qr: Qr<T>,
-  svd: Svd<T>,
-) {
+pub proof fn same_with_kept_factors<T: Scalar>(b: Matrix<T>, b2: Matrix<T>) {
   require have_same_entries(b, b2)
-  claim if lu.solve(b) returns x { identical(lu.solve(b2), x) }
-  claim if lu.solve(b) fails e { lu.solve(b2) fails e }
+  claim every lu: Lu<T> {
+    (if lu.solve(b) returns x { identical(lu.solve(b2), x) })
+      and (if lu.solve(b) fails e { lu.solve(b2) fails e })
+  }
 
-  claim if cholesky.solve(b) returns x { identical(cholesky.solve(b2), x) }
-  claim if cholesky.solve(b) fails e { cholesky.solve(b2) fails e }
+  claim every cholesky: Cholesky<T> {
+    (if cholesky.solve(b) returns x { identical(cholesky.solve(b2), x) })
+      and (if cholesky.solve(b) fails e { cholesky.solve(b2) fails e })
+  }
 
-  claim if qr.solve(b) returns x { identical(qr.solve(b2), x) }
-  claim if qr.solve(b) fails e { qr.solve(b2) fails e }
+  claim every qr: Qr<T> {
+    (if qr.solve(b) returns x { identical(qr.solve(b2), x) })
+      and (if qr.solve(b) fails e { qr.solve(b2) fails e })
+  }
 
-  claim if svd.solve(b) returns x { identical(svd.solve(b2), x) }
-  claim if svd.solve(b) fails e { svd.solve(b2) fails e }
+  claim every svd: Svd<T> {
+    (if svd.solve(b) returns x { identical(svd.solve(b2), x) })
+      and (if svd.solve(b) fails e { svd.solve(b2) fails e })
+  }
 
   storage_is_forgotten(b, b2)
 }
 
 // A generic law is proved for the types that it's used with, so this uses each with both.
-pub fn for_both_kinds_of_entry(real: Matrix<F64>, complex: Matrix<Complex>) fails linalg.Error {
-  use_every_law(real)
-  use_every_law(complex)
+pub proof fn copies_of_both_kinds(real: Matrix<F64>, complex: Matrix<Complex>) {
+  claim have_same_entries(real, real.compact()) and have_same_entries(complex, complex.compact())
+
+  // The proof doesn't need these, but without them no law would be checked.
+  prove have_same_entries(real, real) and have_same_entries(complex, complex) by {
+    use_every_law(real)
+    use_every_law(complex)
+  }
 }
 
-fn use_every_law<T: Scalar>(a: Matrix<T>) fails linalg.Error {
-  (lu, cholesky, qr, svd) = (Lu(a), Cholesky(a), Qr(a), Svd(a))
+proof fn use_every_law<T: Scalar>(a: Matrix<T>) {
+  claim have_same_entries(a, a)
 
-  // A copy has the same entries as its view.
-  prove have_same_entries(a, a.compact()) by {
+  // As above, these have to stay.
+  prove have_same_entries(a, a) by {
     same_arithmetic(a, a, a, a, T(1))
     same_norms(a, a)
     same_factors(a, a, none, none)
     same_solutions(a, a, a, a)
-    same_with_kept_factors(a, a, lu, cholesky, qr, svd)
+    same_with_kept_factors(a, a)
   }
 }

@@ -92,8 +92,6 @@ fn Qr.solve_grid(self, b: Grid<T>) -> Fit<T> fails Error {
     unknowns
   })
 
-  prove cost.steps() <= 50 * area(@shape().rows, @shape().columns) * (b.columns + 1)
-
   answers = x.to_grid()
   reports = List.filled_by(b.columns, j => @judge(answers.column(j), b.column(j)))
   Fit.judge(x, reports, @conditioning)

@@ -16,7 +16,9 @@ if grep -i -E 'panic|unproved|not proved' added.txt; then exit 1; fi
 
 {
   echo 'must not panic'
-  sed 's|^import \./linalg|import local/linalg|' "$package/proved.stet"
+  # proved.stet calls everything. Its laws are left out, since they name private modules.
+  sed -e 's|^import \./linalg|import local/linalg|' -e '/^part /d' -e '/^import \.\/src/d' \
+    "$package/proved.stet"
   echo 'fn main() {'
   echo '  with_real_entries(Matrix.identity(3), Matrix.identity(3))'
   echo '  with_complex_entries(Matrix.identity(3), Matrix.identity(3))'
