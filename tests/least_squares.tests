@@ -1,5 +1,7 @@
 import linalg { Fit, Matrix, Qr, Scalar, Shape, Svd }
-import ./samples { Sample, dense, imaginary_unit, is_close, largest, plain_product, shifted }
+import ./samples {
+  Sample, dense, imaginary_unit, is_close, largest, optimal_backward_error, plain_product, shifted,
+}
 
 type Method = qr | svd
 
@@ -149,19 +151,6 @@ test "of many equally good answers, the shortest is chosen" {
   expect zero.x == Matrix.zeros(1, 1)
     and zero.residual_norms == [5.0]
     and zero.backward_error == 0.0
-}
-
-// The true backward error of one column, by the formula of Walden, Karlson and Sun.
-fn optimal_backward_error<T: Scalar>(a: Matrix<T>, x: Matrix<T>, b: Matrix<T>) -> F64 {
-  r = b.minus(plain_product(a, x))
-  phi = r.norm_frobenius() / x.norm_frobenius().hypot(b.norm_frobenius() / a.norm_frobenius())
-  extended = Matrix.from_function(a.rows(), a.columns() + a.rows(), (i, j) => {
-    if j < a.columns() { return a.at(i, j) }
-    k = j - a.columns()
-    (T(Int(i == k)) - r.at(i, 0) * r.at(k, 0).conj() / r.norm_frobenius().powi(2)) * phi
-  })
-
-  min(phi, linalg.singular_values(extended)[a.rows() - 1]) / a.norm_frobenius()
 }
 
 // A coarse rank tolerance leaves out values that matter, and so gives a really wrong answer.

@@ -4,6 +4,7 @@ import random
 import /src/complex { Complex }
 import /src/matrix { Matrix }
 import /src/scalar { Scalar }
+import /src/svd
 
 // The kinds of matrix that tend to break different algorithms.
 pub type Kind =
@@ -145,6 +146,20 @@ pub fn plain_backward_error<T: Scalar>(
   }
 
   worst
+}
+
+// The true backward error of one column, by the formula of Walden, Karlson and Sun. Unlike the
+// other helpers, this needs the package's singular values.
+pub fn optimal_backward_error<T: Scalar>(a: Matrix<T>, x: Matrix<T>, b: Matrix<T>) -> F64 {
+  r = b.minus(plain_product(a, x))
+  phi = r.norm_frobenius() / x.norm_frobenius().hypot(b.norm_frobenius() / a.norm_frobenius())
+  extended = Matrix.from_function(a.rows(), a.columns() + a.rows(), (i, j) => {
+    if j < a.columns() { return a.at(i, j) }
+    k = j - a.columns()
+    (T(Int(i == k)) - r.at(i, 0) * r.at(k, 0).conj() / r.norm_frobenius().powi(2)) * phi
+  })
+
+  min(phi, svd.singular_values(extended)[a.rows() - 1]) / a.norm_frobenius()
 }
 
 pub fn has_orthonormal_columns<T: Scalar>(a: Matrix<T>) -> Bool {
