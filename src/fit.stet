@@ -68,6 +68,11 @@ internal inline fn ColumnReport.new<T: Scalar>(
   }
 }
 
+// Whether a column is no worse than the fit says.
+internal spec fn Fit.covers(self, report: ColumnReport) -> Bool {
+  not report.backward_error > @backward_error and not report.forward_error > @forward_error
+}
+
 // Takes a report on each column of the x that the caller will get.
 internal fn Fit.judge(
   take x: Matrix<T>,
@@ -76,12 +81,8 @@ internal fn Fit.judge(
 ) -> Fit<T> {
   claim identical(result.x, old x)
 
-  // No column is worse than the fit says.
-  claim every report in reports {
-    not report.backward_error > result.backward_error
-      and not report.forward_error > result.forward_error
-  }
-
+  claim result.rank == conditioning.rank and identical(result.condition, conditioning.condition())
+  claim every report in reports { result.covers(report) }
   claim cost.steps() <= 4 * reports.size + 10
 
   var backward_error = 0.0, forward_error = 0.0

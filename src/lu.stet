@@ -63,6 +63,10 @@ pub fn Lu.new(a: Matrix<T>) -> Lu<T> fails Error {
 pub fn Lu.solve(self, b: Matrix<T>) -> Solution<T> fails Error {
   claim (fails :shape_mismatch(_, _)) == (b.rows() != @size())
   claim if succeeds { result.x.shape() == b.shape() }
+  claim if succeeds {
+    result.covers(@original, b.to_grid()) and identical(result.condition, @condition)
+  }
+
   claim succeeds or fails :shape_mismatch(_, _) or fails :overflow
   claim if b.rows() == @size() {
     cost.steps() <= 200 * area(@size(), @size()) * (b.columns() + 1)

@@ -81,6 +81,22 @@ pub fn Qr.solve(self, b: Matrix<T>) -> Fit<T> fails Error {
 }
 
 fn Qr.solve_grid(self, b: Grid<T>) -> Fit<T> fails Error {
+  claim if succeeds {
+    result.x.rows() == @shape().columns
+      and result.x.columns() == b.columns
+      and b.rows == @shape().rows
+  }
+
+  claim if succeeds {
+    result.rank == @rank() and identical(result.condition, @condition())
+  }
+
+  claim if succeeds {
+    every j in 0..b.columns {
+      result.covers(@judge(result.x.to_grid().column(j), b.column(j)))
+    }
+  }
+
   claim cost.steps() <= 450 * area(@shape().rows, @shape().columns) * (b.columns + 1)
 
   if @rank() < @shape().columns { fail :rank_deficient(@rank()) }

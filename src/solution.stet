@@ -48,6 +48,17 @@ internal inline fn solve_columns<T: Scalar>(
   Matrix.from_grid(x)
 }
 
+// Whether no column of x has a larger backward error than the one that's reported.
+internal spec fn Solution.covers(self, original: Original<T>, b: Grid<T>) -> Bool {
+  answers = @x.to_grid()
+  answers.rows == original.grid.columns
+    and b.rows == original.grid.rows
+    and answers.columns == b.columns
+    and every j in 0..b.columns {
+      not column_error(original, answers.column(j), b.column(j)) > @backward_error
+    }
+}
+
 // Judges the x that the caller will get, so that the report covers any underflow in it too.
 internal fn Solution.judge(
   original: Original<T>,
@@ -56,20 +67,26 @@ internal fn Solution.judge(
   condition: F64,
 ) -> Solution<T> {
   require x.rows() == original.grid.columns, b.rows == original.grid.rows, x.columns() == b.columns
-  claim identical(result.x, old x)
+  claim identical(result.x, old x) and identical(result.condition, condition)
+  claim result.covers(original, b)
   claim cost.steps() <= 100 * area(original.grid.rows, original.grid.columns) * (b.columns + 1)
 
   unknowns = x.to_grid()
-  var backward_error = 0.0
-  for j in 0..b.columns {
-    residual = original.residual(unknowns.column(j), b.column(j))
-    miss = kernels.sum_of_magnitudes(residual.r)
-    size = original.norm_one * kernels.sum_of_magnitudes(residual.x)
-      + kernels.sum_of_magnitudes(residual.b)
-    if miss != 0.0 { backward_error = max(backward_error, miss / size) }
-  }
-
+  errors = List.filled_by(b.columns, j => column_error(original, unknowns.column(j), b.column(j)))
+  backward_error = errors.max() else 0.0
   Solution { x, backward_error, condition, forward_error: forward_error(backward_error, condition) }
+}
+
+// The backward error of one column.
+internal fn column_error<T: Scalar>(original: Original<T>, x: [T], b: [T]) -> F64 {
+  require x.size == original.grid.columns, b.size == original.grid.rows
+  claim cost.steps() <= 90 * area(original.grid.rows, original.grid.columns)
+
+  residual = original.residual(x, b)
+  miss = kernels.sum_of_magnitudes(residual.r)
+  size = original.norm_one * kernels.sum_of_magnitudes(residual.x)
+    + kernels.sum_of_magnitudes(residual.b)
+  if miss == 0.0 { 0.0 } else { miss / size }
 }
 
 // The standard bound (Higham, Accuracy and Stability of Numerical Algorithms, theorem 7.2). A
