@@ -20,6 +20,10 @@ internal data Band { diagonal: List<F64>, beside: List<F64> }
 // `noise` counts as zero.
 internal data Run { first: Int, last: Int, noise: F64 } where 0 <= first < last
 
+internal spec fn Band.is_diagonal(self) -> Bool {
+  every link in @beside { link == 0.0 }
+}
+
 // Calls `sweep` on the last run of linked rows until none is left.
 internal inline fn Band.diagonalize(edit self, max_sweeps: Size?, sweep: fn(edit Band, Run))
     fails Error {
@@ -34,7 +38,7 @@ internal inline fn Band.diagonalize(edit self, max_sweeps: Size?, sweep: fn(edit
 }
 
 fn Band.last_run(edit self, noise: F64) -> Run? {
-  claim if result is some(run) { run.last < @diagonal.size }
+  claim if result is some(run) { run.last < @diagonal.size } else { @is_diagonal() }
   claim cost.steps() <= 3 * @diagonal.size + 3
 
   for i in 0..@beside.size {

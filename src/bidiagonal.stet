@@ -110,6 +110,7 @@ fn iterate<T: Scalar>(edit band: Band, edit left: Grid<T>, edit right: Grid<T>, 
     fails Error {
   require left.columns == band.diagonal.size, right.columns == band.diagonal.size
   claim band.diagonal.size == old band.diagonal.size
+  claim if succeeds { band.is_diagonal() } else { fails :no_convergence(_) }
   claim if max_sweeps is none {
     cost.steps() <= 400 * (left.columns + 1) * area(left.rows + right.rows, left.columns)
   }

@@ -123,6 +123,7 @@ fn reflect_both_sides<T: Scalar>(reflector: Reflector<T>, edit a: Grid<T>) {
 fn iterate<T: Scalar>(edit band: Band, edit vectors: Grid<T>, max_sweeps: Size?) fails Error {
   require vectors.columns == band.diagonal.size
   claim band.diagonal.size == old band.diagonal.size
+  claim if succeeds { band.is_diagonal() } else { fails :no_convergence(_) }
   claim if max_sweeps is none {
     cost.steps() <= 250 * (vectors.columns + 1) * area(vectors.rows, vectors.columns)
   }

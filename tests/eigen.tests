@@ -60,3 +60,14 @@ test "a matrix that isn't Hermitian is refused, and so is an eigenvalue that's t
   expect Eigen(dense(3, 3, 0.0, 1)) fails :not_hermitian(_)
   expect Eigen(Matrix.from_function(2, 2, (_, _) => 1e308)) fails :overflow
 }
+
+test "a limit on sweeps gives an error or the whole answer, and never a half-finished one" {
+  a = dense(12, 12, 0.0, 1).plus(dense(12, 12, 0.0, 1).transpose())
+  limit = each(0..=40)
+  values = linalg.eigenvalues(a, max_sweeps: limit) catch e {
+    expect e == :no_convergence(limit) and limit < 40
+    return
+  }
+
+  expect values == linalg.eigenvalues(a)
+}

@@ -63,3 +63,14 @@ test "running out of sweeps is an error, and so is a value that's too large" {
   expect linalg.singular_values(dense(5, 6, 0.0, 1), max_sweeps: 0) fails :no_convergence(0)
   expect Svd(Matrix.from_function(2, 2, (_, _) => 1e308)).values() fails :overflow
 }
+
+test "a limit on sweeps gives an error or the whole answer, and never a half-finished one" {
+  a = dense(12, 12, 0.0, 1)
+  limit = each(0..=40)
+  values = linalg.singular_values(a, max_sweeps: limit) catch e {
+    expect e == :no_convergence(limit) and limit < 40
+    return
+  }
+
+  expect values == linalg.singular_values(a)
+}
