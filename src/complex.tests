@@ -12,6 +12,7 @@ expect "{z(1.5, -2)} and {z(0, 1)}" == "1.5-2i and 0+1i"
 
 test "a square root is the one in the right half of the plane" {
   expect z(3, 4).sqrt() == z(2, 1)
+  expect z(3, -4).sqrt() == z(2, -1)
   expect z(-3, -4).sqrt() == z(1, -2)
   expect z(-4, 0).sqrt() == z(0, 2)
   expect z(0, 0).sqrt() == z(0, 0)

@@ -18,6 +18,7 @@ test "the special matrices have the entries that their names say" {
   expect Matrix.from_column([2.0, 3.0]) == Matrix.from_rows([[2.0], [3.0]])
   expect Matrix<F64>.from_rows([]) == Matrix.zeros(0, 0)
   expect Matrix<F64>.zeros(0, 2) != Matrix.zeros(2, 0)
+  expect Matrix<F64>.zeros(0, 2) != Matrix.zeros(0, 3)
 }
 
 test "entries that don't fill the shape are refused" {

@@ -47,6 +47,8 @@ test "a result that's too large is an error" {
   expect a.times(a) fails :overflow
   expect a.scaled(2.0) fails :overflow
   expect a.scaled(F64.nan()) fails :factor_not_finite
+  expect Matrix<Complex>.identity(1)
+    .scaled(Complex { re: 1, im: F64.nan() }) fails :factor_not_finite
 }
 
 test "norms are right at any scale" {
@@ -56,4 +58,9 @@ test "norms are right at any scale" {
   expect a.norm_one() == 9.0 * scale
   expect a.norm_infinity() == 7.0 * scale
   expect a.norm_frobenius() == 7.0 * scale
+}
+
+test "a norm that's too large is infinity" {
+  a = Matrix.from_function(2, 2, (_, _) => 1e308)
+  expect [a.norm_one(), a.norm_infinity(), a.norm_frobenius()].all(norm => norm == F64.infinity())
 }

@@ -83,3 +83,19 @@ test "asymmetry from rounding is accepted, and counts in the backward error" {
 test "a right-hand side of the wrong height is refused" {
   expect Cholesky(hilbert(2)).solve(Matrix.zeros(3, 1)) fails :shape_mismatch(_, _)
 }
+
+test "a breakdown names its column, in whichever panel that is" {
+  column = each(0, 63, 64, 130)
+  a = Matrix.from_diagonal(List.filled_by(131, j => if j == column { -1.0 } else { 1.0 }))
+  expect Cholesky(a) fails :not_positive_definite(found) and found == column
+}
+
+test "a pivot that overflow has turned into a NaN is a breakdown" {
+  a = Matrix.from_rows([[1e-300, 0.0, 1e300], [0.0, 1.0, 0.0], [1e300, 0.0, 1.0]])
+  expect Cholesky(a) fails :not_positive_definite(2)
+}
+
+test "a solution carries the factorisation's condition" {
+  cholesky = Cholesky(Matrix.from_diagonal([16.0, 1.0]))
+  expect cholesky.condition == 16.0 and cholesky.solve(Matrix.zeros(2, 1)).condition == 16.0
+}

@@ -88,3 +88,27 @@ test "a matrix with no entries takes no time, however long its other side is" {
   expect wide.times(wide.transpose()) == Matrix.zeros(0, 0)
   expect linalg.singular_values(a).is_empty() and Svd(a).rank() == 0
 }
+
+test "a factorisation can solve even though a factor is too large to be returned" {
+  a = Matrix.from_rows([[1.5e308, 1.5e308], [1.5e308, -1.5e308]])
+  b = Matrix.from_column([1.5e308, 0.0])
+  expect Lu(a).upper() fails :overflow
+  expect Qr(a).r() fails :overflow
+  expect Svd(a).values() fails :overflow
+  for x in [Lu(a).solve(b).x, Qr(a).solve(b).x, Svd(a).solve(b).x] {
+    expect x.entries().all(entry => entry.is_near(0.5, 1e-15))
+  }
+}
+
+test "a breakdown is reported before a right-hand side of the wrong height" {
+  (a, b) = (Matrix<F64>.zeros(2, 2), Matrix<F64>.zeros(3, 1))
+  expect Qr(a).solve(b) fails :rank_deficient(0)
+  expect linalg.solve(a, b) fails :singular(0)
+}
+
+test "a matrix with no entries has condition 1" {
+  a = Matrix<F64>.zeros(0, 0)
+  expect [Lu(a).condition, Cholesky(a).condition, Qr(a).condition(), Svd(a).condition()].all(
+    condition => condition == 1.0
+  )
+}

@@ -127,3 +127,21 @@ test "an answer that floats can't hold is an error, or has a backward error that
   expect linalg.solve(huge, tiny).backward_error == 1.0
   expect Lu(Matrix.from_rows([[1e308, 1e308], [1e308, -1e308]])).upper() fails :overflow
 }
+
+test "a breakdown names its column, in whichever panel that is" {
+  column = each(0, 63, 64, 130)
+  a = Matrix.from_diagonal(List.filled_by(131, j => F64(Int(j != column))))
+  expect Lu(a) fails :singular(found) and found == column
+}
+
+test "the condition and the growth don't change when a tiny entry stops the usual scaling" {
+  a = Matrix.from_rows([[4e200, 0.0, 1e-200], [0.0, 1e200, 1e200], [0.0, -1e200, 4e200]])
+  lu = Lu(a)
+  expect lu.growth().is_near(1.25, 1e-14) and lu.condition.is_near(5.0, 1e-14)
+  expect Lu(Matrix<F64>.identity(each(0, 3))).growth() == 1.0
+}
+
+test "elimination that overflows is an error" {
+  a = Matrix.from_rows([[1e308, 1e308, 0.0], [1e308, -1e308, 0.0], [0.0, 0.0, 5e-324]])
+  expect Lu(a) fails :overflow
+}

@@ -62,3 +62,9 @@ test "the condition of Kahan's matrix is found, though its diagonal doesn't show
   expect Qr(a).column_order.is_sorted() and exact > 1e5
   expect (Qr(a).condition() / exact - 1.0).abs() < 1e-9
 }
+
+test "columns that are 1e-270 of the largest are still factored to full precision" {
+  small = 1e-270
+  a = Matrix.from_rows([[1.0, 0.0], [0.0, 3.0 * small], [0.0, 4.0 * small]])
+  expect (Qr(a).r().at(1, 1).abs() / small).is_near(5.0, 1e-14)
+}

@@ -64,6 +64,12 @@ test "asymmetry is accepted up to 8 n epsilon of the two columns' sizes, and no 
   }
 }
 
+test "asymmetry is found however far it is from the diagonal" {
+  var a = Matrix<F64>.identity(131)
+  a.set(0, 130, 1e-6)
+  expect Cholesky(a) fails :not_hermitian(Position { row: 130, column: 0 })
+}
+
 test "it's the lower triangle that's factored" {
   root = dense(6, 6, imaginary_unit, 1)
   a = root.times(root.adjoint())
