@@ -6,6 +6,7 @@ pub module
 // This covers all of src/, and the parts of std that it calls.
 must not panic
 
+import cost
 import ./src/cholesky
 import ./src/complex
 import ./src/eigen
@@ -17,6 +18,7 @@ import ./src/qr
 import ./src/scalar
 import ./src/solution
 import ./src/svd
+import ./src/work { area, volume }
 
 pub type Complex = complex.Complex
 pub trait Scalar = scalar.Scalar
@@ -40,6 +42,11 @@ pub type Position = error.Position
 pub fn solve<T: Scalar>(a: Matrix<T>, b: Matrix<T>) -> Solution<T> fails Error {
   claim if succeeds { a.rows() == a.columns() and b.rows() == a.rows() }
   claim if succeeds { result.x.shape() == b.shape() }
+  claim if b.rows() == a.rows() {
+    cost.steps()
+      <= 2000 * volume(a.rows(), a.columns())
+        + 200 * area(a.rows(), a.columns()) * (b.columns() + 1)
+  }
 
   Lu<T>.new(a).solve(b)
 }
@@ -50,6 +57,12 @@ pub fn solve<T: Scalar>(a: Matrix<T>, b: Matrix<T>) -> Solution<T> fails Error {
 pub fn least_squares<T: Scalar>(a: Matrix<T>, b: Matrix<T>) -> Fit<T> fails Error {
   claim if succeeds {
     b.rows() == a.rows() and result.x.rows() == a.columns() and result.x.columns() == b.columns()
+  }
+
+  claim if b.rows() == a.rows() {
+    cost.steps()
+      <= 2600 * volume(a.rows(), a.columns())
+        + 500 * area(a.rows(), a.columns()) * (b.columns() + 1)
   }
 
   // QR is faster, and keeps more digits when the columns are in very different units.
