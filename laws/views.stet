@@ -97,26 +97,22 @@ pub proof fn same_with_kept_factors<T: Scalar>(b: Matrix<T>, b2: Matrix<T>) {
   storage_is_forgotten(b, b2)
 }
 
-// A generic law is proved for the types that it's used with, so this uses each with both.
+// A generic law is only proved for the types that it's used with. Neither lemma here needs its
+// steps, which are what gets each law checked. Their comments keep `stet prove --prune` from
+// removing them.
 pub proof fn copies_of_both_kinds(real: Matrix<F64>, complex: Matrix<Complex>) {
   claim have_same_entries(real, real.compact()) and have_same_entries(complex, complex.compact())
 
-  // The proof doesn't need these, but without them no law would be checked.
-  prove have_same_entries(real, real) and have_same_entries(complex, complex) by {
-    use_every_law(real)
-    use_every_law(complex)
-  }
+  use_every_law(real)     // For F64.
+  use_every_law(complex)  // For Complex.
 }
 
 proof fn use_every_law<T: Scalar>(a: Matrix<T>) {
   claim have_same_entries(a, a)
 
-  // As above, these have to stay.
-  prove have_same_entries(a, a) by {
-    same_arithmetic(a, a, a, a, T(1))
-    same_norms(a, a)
-    same_factors(a, a, none, none)
-    same_solutions(a, a, a, a)
-    same_with_kept_factors(a, a)
-  }
+  same_arithmetic(a, a, a, a, T(1))  // Sums and multiples. Products are only tested.
+  same_norms(a, a)                   // All three norms.
+  same_factors(a, a, none, none)     // The factorisations, and the values without vectors.
+  same_solutions(a, a, a, a)         // The calls that factor and solve.
+  same_with_kept_factors(a, a)       // Each factorisation's own solve.
 }

@@ -47,8 +47,6 @@ internal inline fn Grid.from_function(
   if rows == 0 { return grid }
 
   for column in 0..columns {
-    invariant every k in 0..column * rows { identical(grid.entries[k], entry(k % rows, k / rows)) }
-
     for row in 0..rows {
       invariant every k in 0..column * rows + row {
         identical(grid.entries[k], entry(k % rows, k / rows))
@@ -56,14 +54,6 @@ internal inline fn Grid.from_function(
 
       index = column * rows + row
       grid.entries[index] = entry(row, column)
-      prove every k in index..index + 1 { k / rows == column and k % rows == row }
-      prove every k in 0..index { identical(grid.entries[k], entry(k % rows, k / rows)) }
-      prove every k in index..index + 1 {
-        identical(grid.entries[k], entry(k % rows, k / rows))
-      } by {
-        prove k / rows == column
-        prove k % rows == row
-      }
     }
   }
 

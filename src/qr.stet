@@ -108,6 +108,9 @@ fn Qr.solve_grid(self, b: Grid<T>) -> Fit<T> fails Error {
     unknowns
   })
 
+  // Finding x is the cheaper part, and judging it takes the rest.
+  prove cost.steps() <= 50 * area(@shape().rows, @shape().columns) * (b.columns + 1)
+
   answers = x.to_grid()
   reports = List.filled_by(b.columns, j => @judge(answers.column(j), b.column(j)))
   Fit.judge(x, reports, @conditioning)

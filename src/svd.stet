@@ -113,6 +113,10 @@ fn Svd.solve_grid(self, b: Grid<T>) -> Fit<T> fails Error {
   claim cost.steps() <= 450 * area(@shape().rows, @shape().columns) * (b.columns + 1)
 
   x = solve_columns(@original, b, @original.exponent, column => @solve_column(column))
+
+  // Finding x is the cheaper part, and judging it takes the rest.
+  prove cost.steps() <= 50 * area(@shape().rows, @shape().columns) * (b.columns + 1)
+
   answers = x.to_grid()
   reports = List.filled_by(b.columns, j => @judge(answers.column(j), b.column(j)))
   Fit.judge(x, reports, @conditioning)

@@ -71,8 +71,6 @@ internal fn add_product<T: Scalar>(
   claim cost.steps() <= 100 * area(left.lines, right.lines) * (left.depth + 3)
 
   for batch in 0..left.lines by rows_per_batch {
-    invariant cost.steps() <= 100 * batch * (right.lines + 1) * (left.depth + 3)
-
     add_rows(edit target, left, right, part, batch, min(batch + rows_per_batch, left.lines))
   }
 }
