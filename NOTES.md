@@ -5,6 +5,8 @@
   `Complex` made of two. There's no single precision.
 - **Is a nearly singular matrix a breakdown?** Taken as no. LU fails only on a pivot that is exactly
   zero, and otherwise answers with a huge condition estimate.
+- **Is a matrix that's too large a wrong shape?** Taken as yes if no list could hold it, which is over
+  2^48 entries, and that's `:too_large`. One that only exceeds this machine's memory ends the program.
 
 ## What must always hold
 1. Multiplying the factors back together gives my matrix, up to rounding (times the growth, in LU).
@@ -20,7 +22,8 @@
 ## Other rules that a user would notice
 - Cholesky and Eigen accept an entry that differs from its mirror image's conjugate by up to
   8 × n × epsilon, relative to the geometric mean of the largest entries in their two columns. They
-  then factor the lower triangle, but the backward error is against the whole matrix.
+  then factor the lower triangle, but the backward error is against the whole matrix. For this, a
+  complex number's size is the larger of its two parts.
 - An answer that's too large for floats is `:overflow`. One that's too small becomes zero, and its
   backward error says so.
 - A factorisation can solve even if a factor or a singular value is too large for floats. Only asking
@@ -32,6 +35,8 @@
 - `forward_error` takes the backward error to be at least one rounding, so an exact answer to a
   nearly singular system still isn't called trustworthy.
 - A matrix with no entries has condition 1, and a zero matrix has an infinite one.
+- A matrix with no entries is added, multiplied, measured or given to `Svd` at once, however long its
+  other side is. But `Qr` lists its columns, `to_rows` lists its rows, and a solve visits each of b's columns.
 - `Qr.solve` reports `:rank_deficient` before it looks at b's shape, and `linalg.solve` reports a
   breakdown before it does.
 - A factorisation keeps a copy of its matrix for the reports, so it takes about twice the memory of

@@ -100,27 +100,47 @@ Calls fail with a `linalg.Error`, which prints as a sentence. [src/error.stet](s
 | Iteration | `:no_convergence`, after `max_sweeps`, which is 30 for each value by default |
 
 As with a list, `at` panics outside the matrix, where `get` returns none. So does a negative size, a
-step under 1, or a matrix too large for memory.
+step under 1, or `zeros` or `identity` with more than 2^48 entries. Any other call whose result would
+have that many fails with `:too_large`. A smaller one can still run out of memory.
 
 ## What's proved, and what's only tested
-**Proved,** for real and complex entries:
+**Proved,** for `F64` and `Complex` entries:
+- **No call panics,** apart from the caller's mistakes just above, a panic in the caller's own closure,
+  and running out of memory. A program that says `must not panic` can use the package.
+- **A view gives the same results as a copy,** to the last bit, and the same errors. That covers `plus`,
+  `minus`, `scaled`, the norms, every factorisation and every solver. For `times` it's only tested.
 - Each entry of a block, strided view, diagonal, transpose, conjugate or adjoint is the right entry of
   its matrix, and `compact` keeps them all. A block is refused exactly when it doesn't fit.
 - `set` changes one entry and no other, or fails and changes nothing.
 - `plus`, `minus`, `times`, and `solve` on `Lu`, `Cholesky` and `Svd`, report mismatched shapes exactly
   when they are. `Qr.solve` never accepts them. `Lu`, `Cholesky` and `Eigen` report `:not_square`
   exactly when that's so. Sums, products and solutions have the right shapes.
-- Eigenvalues come in rising order.
+- **A report covers every column.** Its backward error, and a fit's forward error, is never below the
+  one that's worked out for any column of the x that you get. Its condition and rank are the
+  factorisation's. That a column's own errors are right is only tested.
+- **Factoring is cubic, and a solve with kept factors is quadratic for each column.** For an m by n
+  matrix with any entries, factoring takes at most a constant times mn × min(m, n) steps, and solving
+  a constant times mn for each column of b. For eigenvalues and the SVD that's with the default `max_sweeps`, and
+  giving up counts as finishing. A product is cubic too, and a view takes no steps. A step is about one
+  pass of a loop, in Stet's model, and the constants are loose, so this limits growth and not seconds.
 - The arithmetic, the factorisations and the solvers never loop forever.
+- The iterations only succeed once every entry beside the diagonal has been set to zero. That those
+  were small enough to drop is only tested.
+- Eigenvalues come in rising order. `row_order` and `column_order` have each index once.
+- The rank counts the leading directions that are over the tolerance, which by default is max(m, n) ×
+  epsilon. That `Qr` and `Svd` give that rule the right sizes and shape is only tested.
 
 **Checked on every call:** entries are tested as a matrix is made or changed. It's proved that no
 matrix gets past that with a NaN or an infinity.
 
-**Only tested:** all of the numerical results, and that the algorithms don't panic.
+**Only tested:** all of the numerical results.
 - Factors multiply back to their matrix, for generated dense, sparse, graded, low-rank, huge and tiny ones.
-- Backward errors match an exactly summed residual, or for the SVD's fits the optimal backward error.
-- Conditions and answers match known ones, such as the Hilbert matrix's and NIST's Longley regression.
-- Arithmetic and solvers give a view exactly the results of a copy.
+- Backward errors match an exactly summed residual. A fit's is compared with the optimal backward error,
+  and its forward error with its formula and the real error, on answers that are really wrong.
+- Each condition estimate is the one that the written-out inverse gives. Conditions and answers match
+  known ones, such as the Hilbert matrix's and NIST's Longley regression.
+- The tolerances for the rank and for asymmetry are tried from both sides.
+- Every call, `times` included, gives generated views of views exactly the results of a copy.
 - The iterations converge, and no report holds a NaN, with entries from 5e-324 to 1.7e308.
 
-Running times are measured by hand.
+Times in seconds are measured by hand.

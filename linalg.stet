@@ -3,7 +3,9 @@
 
 pub module
 
-// This covers all of src/, and the parts of std that it calls.
+// This covers all of src/, and the parts of std that it calls. A fact that a guard needs belongs in
+// a `where`, a `require` or a short claim on a function. A user's build may not be able to use
+// other claims, which test/as_dependency.sh checks.
 must not panic
 
 import cost

@@ -67,6 +67,7 @@ pub fn Cholesky.solve(self, b: Matrix<T>) -> Solution<T> fails Error {
   @solve_grid(b.to_grid())
 }
 
+// This only sees b's entries, which is why a view gets the same answer as a copy.
 fn Cholesky.solve_grid(self, b: Grid<T>) -> Solution<T> fails Error {
   claim cost.steps() <= 150 * area(@size(), @size()) * (b.columns + 1)
 

@@ -35,9 +35,9 @@ internal fn Conditioning.condition(self) -> F64 { condition_number(@norm, @inver
 
 internal data ColumnReport { residual_norm: F64, backward_error: F64, forward_error: F64 }
 
-// Judges one column of x. The backward error is Karlson and Walden's estimate, which
-// is within a factor of sqrt(2) of the true one. It needs the part of the residual that A could
-// have explained, so `explained(r, damping)` has to return this length, or an upper bound on it:
+// Judges one column of x. The backward error is Karlson and Walden's estimate, which is within a
+// factor of sqrt(2) of the true one. It needs the part of the residual that A could have explained,
+// so `explained(r, damping)` has to return this length, or an upper bound on it:
 //
 //     |(adjoint(A) A + damping^2 I)^(-1/2) adjoint(A) r|
 internal inline fn ColumnReport.new<T: Scalar>(
@@ -80,7 +80,6 @@ internal fn Fit.judge(
   conditioning: Conditioning,
 ) -> Fit<T> {
   claim identical(result.x, old x)
-
   claim result.rank == conditioning.rank and identical(result.condition, conditioning.condition())
   claim every report in reports { result.covers(report) }
   claim cost.steps() <= 4 * reports.size + 10

@@ -1,5 +1,5 @@
-// Why no algorithm can tell a view from a copy: the two have identical grids. The rules that follow
-// from that are in proved.stet.
+// Why no algorithm can tell a view from a copy: the two have identical grids. The laws that follow
+// from that are in laws/views.stet.
 part of matrix
 
 // Whether two matrices have the same shape, and the same bits in each entry, however they're

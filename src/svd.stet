@@ -93,6 +93,7 @@ pub fn Svd.solve(self, b: Matrix<T>) -> Fit<T> fails Error {
   @solve_grid(b.to_grid())
 }
 
+// This only sees b's entries, which is why a view gets the same answer as a copy.
 fn Svd.solve_grid(self, b: Grid<T>) -> Fit<T> fails Error {
   claim if succeeds {
     result.x.rows() == @shape().columns

@@ -59,9 +59,17 @@ pub fn Matrix.block(self, row: Int, column: Int, rows: Int, columns: Int) -> Mat
   Matrix { ..self, layout: @layout.block(row, column, rows, columns) }
 }
 
-pub fn Matrix.row(self, row: Int) -> Matrix<T> fails Error { @block(row, 0, 1, @columns()) }
+pub fn Matrix.row(self, row: Int) -> Matrix<T> fails Error {
+  claim cost.steps() == 0
 
-pub fn Matrix.column(self, column: Int) -> Matrix<T> fails Error { @block(0, column, @rows(), 1) }
+  @block(row, 0, 1, @columns())
+}
+
+pub fn Matrix.column(self, column: Int) -> Matrix<T> fails Error {
+  claim cost.steps() == 0
+
+  @block(0, column, @rows(), 1)
+}
 
 // Every `row_step`th row and every `column_step`th column, starting with the first of each.
 pub fn Matrix.strided(self, row_step: Step, column_step: Step) -> Matrix<T> {
