@@ -38,7 +38,8 @@ internal inline fn Band.diagonalize(edit self, max_sweeps: Size?, sweep: fn(edit
 }
 
 fn Band.last_run(edit self, noise: F64) -> Run? {
-  claim if result is some(run) { run.last < @diagonal.size } else { @is_diagonal() }
+  claim if result is some(run) { run.last < @diagonal.size }
+  claim if result is none { @is_diagonal() }
   claim cost.steps() <= 3 * @diagonal.size + 3
 
   for i in 0..@beside.size {
