@@ -1,0 +1,49 @@
+#!/usr/bin/env python3
+# Fails if a job's work grows faster than README.md says when one of its sizes is doubled. The work
+# is counted by `stet eval --cost`, and not timed, so a busy machine can't change the answer.
+import json
+import subprocess
+import sys
+
+# Lower-order terms only make a ratio smaller. This allows for the number of sweeps varying.
+SLACK = 1.05
+
+# Each is a job in tests/growth.tests, the size that's then doubled, and the power of it that's allowed.
+JOBS = [
+    *[(f"factor(:{job}, SIZE", 128, 3) for job in
+      ["lu", "cholesky", "qr", "eigen", "eigenvalues", "svd", "singular_values", "product"]],
+    *[(f"solve(:{solver}, SIZE, 1", 96, 2) for solver in ["lu", "cholesky", "qr", "svd"]],
+    *[(f"solve(:{solver}, 8, SIZE", 500, 1) for solver in ["lu", "cholesky", "qr", "svd"]],
+    ("fit_tall(SIZE", 2000, 1),
+    ("view(SIZE", 100, 0),
+]
+
+
+def count_work(lines):
+    command = ["stet", "eval", "tests/growth.tests", "--cost", "--json", "--for", "10m", *lines]
+    report = json.loads(subprocess.run(command, stdout=subprocess.PIPE).stdout)
+    if not report["ok"] or len(report["lines"]) != len(lines):
+        sys.exit(f"couldn't count the work: {report}")
+
+    for line in report["lines"]:
+        [case] = line["cases"]
+        if case["ending"] != "finished" or case["results"]:
+            sys.exit(f"{line['text']} didn't succeed: {case}")
+        yield case["work"]
+
+
+is_ok = True
+for unit in ["0.0", "imaginary_unit"]:
+    counts = count_work([
+        f"{job.replace('SIZE', str(size))}, {unit}, {is_run})"
+        for job, small, _ in JOBS for size in [small, 2 * small] for is_run in ["true", "false"]
+    ])
+
+    for job, _, power in JOBS:
+        small, large = (next(counts) - next(counts) for _ in range(2))
+        ratio, limit = large / small, SLACK * 2**power
+        is_within = small > 0 and ratio <= limit
+        print(f"{job}, {unit}): x{ratio:.2f}, {'within' if is_within else 'OVER'} x{limit:.2f}")
+        is_ok = is_ok and is_within
+
+sys.exit(0 if is_ok else 1)

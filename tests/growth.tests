@@ -1,0 +1,82 @@
+// The jobs whose work test/growth.py counts. Each function sets its job up, and then runs it only
+// if `is_run`, so the difference between two calls is the job's own work.
+import linalg { Cholesky, Complex, Eigen, Lu, Matrix, Qr, Scalar, Svd }
+import ./samples { dense, imaginary_unit }
+
+type Factoring = lu | cholesky | qr | eigen | eigenvalues | svd | singular_values | product
+type Solver = lu | cholesky | qr | svd
+
+// A positive definite matrix, which every factorisation accepts.
+fn square<T: Scalar>(size: Size, unit: T) -> Matrix<T> {
+  a = dense(size, size, unit, 1)
+  a.plus(a.adjoint()).plus(Matrix<T>.identity(size).scaled(T(4 * size)))
+}
+
+// This asks for the factors too, since some are only multiplied out then.
+fn factor<T: Scalar>(job: Factoring, size: Size, unit: T, is_run: Bool) {
+  a = square(size, unit)
+  if not is_run { return }
+
+  match job {
+    :lu => {
+      lu = Lu(a)
+      _ = (lu.permutation(), lu.lower(), lu.upper(), lu.growth())
+    }
+    :cholesky => _ = Cholesky(a).lower()
+    :qr => {
+      qr = Qr(a)
+      _ = (qr.permutation(), qr.q(), qr.r())
+    }
+    :eigen => _ = Eigen(a)
+    :eigenvalues => _ = linalg.eigenvalues(a)
+    :svd => {
+      svd = Svd(a)
+      _ = (svd.u(), svd.values(), svd.v())
+    }
+    :singular_values => _ = linalg.singular_values(a)
+    :product => _ = a.times(a)
+  }
+}
+
+fn solve<T: Scalar>(solver: Solver, size: Size, columns: Size, unit: T, is_run: Bool) {
+  (a, b) = (square(size, unit), dense(size, columns, unit, 2))
+  match solver {
+    :lu => {
+      lu = Lu(a)
+      if is_run { _ = lu.solve(b) }
+    }
+    :cholesky => {
+      cholesky = Cholesky(a)
+      if is_run { _ = cholesky.solve(b) }
+    }
+    :qr => {
+      qr = Qr(a)
+      if is_run { _ = qr.solve(b) }
+    }
+    :svd => {
+      svd = Svd(a)
+      if is_run { _ = svd.solve(b) }
+    }
+  }
+}
+
+fn fit_tall<T: Scalar>(rows: Size, unit: T, is_run: Bool) {
+  (a, b) = (dense(rows, 5, unit, 1), dense(rows, 1, unit, 2))
+  if is_run { _ = (linalg.least_squares(a, b), Svd(a).solve(b)) }
+}
+
+fn view<T: Scalar>(size: Size, unit: T, is_run: Bool) {
+  a = dense(size, size, unit, 1)
+  if is_run {
+    _ = (a.transpose(), a.conjugate(), a.adjoint(), a.strided(2, 3), a.diagonal())
+    _ = (a.block(1, 1, size - 1, size - 1), a.row(0), a.column(0))
+  }
+}
+
+test "each job that's counted succeeds" {
+  unit = each(Complex(0), imaginary_unit)
+  expect factor(each(Factoring.all), 5, unit, true) succeeds
+  expect solve(each(Solver.all), 5, 2, unit, true) succeeds
+  expect fit_tall(9, unit, true) succeeds
+  expect view(5, unit, true) succeeds
+}
