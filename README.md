@@ -118,11 +118,6 @@ have that many fails with `:too_large`. A smaller one can still run out of memor
 - **A report covers every column.** Its backward error, and a fit's forward error, is never below the
   one that's worked out for any column of the x that you get. Its condition and rank are the
   factorisation's. That a column's own errors are right is only tested.
-- **Factoring is cubic, and a solve with kept factors is quadratic for each column.** For an m by n
-  matrix with any entries, factoring takes at most a constant times mn × min(m, n) steps, and solving
-  a constant times mn for each column of b. For eigenvalues and the SVD that's with the default `max_sweeps`, and
-  giving up counts as finishing. A product is cubic too, and a view takes no steps. A step is about one
-  pass of a loop, in Stet's model, and the constants are loose, so this limits growth and not seconds.
 - The arithmetic, the factorisations and the solvers never loop forever.
 - The iterations only succeed once every entry beside the diagonal has been set to zero. That those
   were small enough to drop is only tested.
@@ -142,5 +137,8 @@ matrix gets past that with a NaN or an infinity.
 - The tolerances for the rank and for asymmetry are tried from both sides.
 - Every call, `times` included, gives generated views of views exactly the results of a copy.
 - The iterations converge, and no report holds a NaN, with entries from 5e-324 to 1.7e308.
+- Factoring and products are cubic, a solve with kept factors is quadratic for each column, a tall fit
+  is linear in its rows, and a view takes constant work. [test/growth.py](test/growth.py) counts each
+  one's work on a random matrix, and on one twice the size.
 
 Times in seconds are measured by hand.

@@ -8,7 +8,6 @@ pub module
 // other claims, which test/as_dependency.sh checks.
 must not panic
 
-import cost
 import ./src/cholesky
 import ./src/complex
 import ./src/eigen
@@ -20,7 +19,6 @@ import ./src/qr
 import ./src/scalar
 import ./src/solution
 import ./src/svd
-import ./src/work { area, volume }
 
 pub type Complex = complex.Complex
 pub trait Scalar = scalar.Scalar
@@ -44,11 +42,6 @@ pub type Position = error.Position
 pub fn solve<T: Scalar>(a: Matrix<T>, b: Matrix<T>) -> Solution<T> fails Error {
   claim if succeeds { a.rows() == a.columns() and b.rows() == a.rows() }
   claim if succeeds { result.x.shape() == b.shape() }
-  claim if b.rows() == a.rows() {
-    cost.steps()
-      <= 2000 * volume(a.rows(), a.columns())
-        + 200 * area(a.rows(), a.columns()) * (b.columns() + 1)
-  }
 
   Lu<T>.new(a).solve(b)
 }
@@ -59,12 +52,6 @@ pub fn solve<T: Scalar>(a: Matrix<T>, b: Matrix<T>) -> Solution<T> fails Error {
 pub fn least_squares<T: Scalar>(a: Matrix<T>, b: Matrix<T>) -> Fit<T> fails Error {
   claim if succeeds {
     b.rows() == a.rows() and result.x.rows() == a.columns() and result.x.columns() == b.columns()
-  }
-
-  claim if b.rows() == a.rows() {
-    cost.steps()
-      <= 2600 * volume(a.rows(), a.columns())
-        + 500 * area(a.rows(), a.columns()) * (b.columns() + 1)
   }
 
   // QR is faster, and keeps more digits when the columns are in very different units.

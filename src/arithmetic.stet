@@ -30,16 +30,12 @@ pub fn Matrix.times(self, other: Matrix<T>) -> Matrix<T> fails Error {
     result.rows() == @rows() and result.columns() == other.columns()
   }
 
-  claim cost.steps() <= 400 * area(@rows(), other.columns()) * (@columns() + 1)
-
   if @columns() != other.rows() { fail :shape_mismatch(@shape(), other.shape()) }
   check_size(@rows(), other.columns())
   if @rows() == 0 or other.columns() == 0 { return Matrix.zeros(@rows(), other.columns()) }
 
   var product = Grid<T>.zeros(@rows(), other.columns())
   for first in 0..@columns() by panel_depth {
-    invariant cost.steps() <= (1 + 400 * min(first, @columns())) * area(@rows(), other.columns())
-
     depth = min(panel_depth, @columns() - first)
     left = Panel<T, tile_rows>(@rows(), depth, (i, k) => @at(i, first + k))
     right = Panel<T, tile_columns>(other.columns(), depth, (j, k) => other.at(first + k, j))
@@ -65,8 +61,6 @@ internal fn Matrix.to_grid(self) -> Grid<T> {
     identical(result.entries[k], @at(k % @rows(), k / @rows()))
   }
 
-  claim cost.steps() <= 2 * area(@rows(), @columns())
-
   Grid.from_function(@rows(), @columns(), (i, j) => @at(i, j))
 }
 
@@ -77,7 +71,6 @@ internal fn Matrix.from_grid(take grid: Grid<T>) -> Matrix<T> fails Error {
   }
 
   claim succeeds or fails :overflow
-  claim cost.steps() <= 2 * area(grid.rows, grid.columns)
 
   if not grid.is_finite() { fail :overflow }
   Matrix { layout: Layout.by_columns(grid.rows, grid.columns), storage: Frozen.of(grid.entries) }

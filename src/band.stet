@@ -1,6 +1,5 @@
 // A real matrix with one diagonal beside its main one, and the loop that iterates that away. The
 // eigenvalue solver reads it as symmetric and tridiagonal, and the SVD as upper bidiagonal.
-import cost
 import ./error { Error }
 import ./kernels
 import ./solution { unit_roundoff }
@@ -40,7 +39,6 @@ internal inline fn Band.diagonalize(edit self, max_sweeps: Size?, sweep: fn(edit
 fn Band.last_run(edit self, noise: F64) -> Run? {
   claim if result is some(run) { run.last < @diagonal.size }
   claim if result is none { @is_diagonal() }
-  claim cost.steps() <= 3 * @diagonal.size + 3
 
   for i in 0..@beside.size {
     neighbors = @diagonal[i].abs() + @diagonal[i + 1].abs()

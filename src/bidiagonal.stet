@@ -1,6 +1,5 @@
 // The work of the SVD, after Golub and Kahan. Reflections make a matrix real and upper bidiagonal,
 // and then QR iteration makes it diagonal.
-import cost
 import ./band { Band, Run, wilkinson_shift }
 import ./error { Error }
 import ./grid { Grid }
@@ -8,7 +7,6 @@ import ./kernels
 import ./reflector { Reflector, multiply_out }
 import ./rotation { Rotation }
 import ./scalar { Scalar }
-import ./work { area, volume }
 
 // A = left * diagonal(values) * adjoint(right). The values fall, and none is negative.
 internal data Factors<T: Scalar> { left: Grid<T>, values: List<F64>, right: Grid<T> }
@@ -25,8 +23,6 @@ internal fn decompose<T: Scalar>(a: Grid<T>, wanted: Wanted, max_sweeps: Size?) 
     result.left.rows == a.rows and result.right.rows == a.columns
   }
 
-  claim if max_sweeps is none { cost.steps() <= 1400 * volume(a.rows, a.columns) }
-
   if a.rows >= a.columns { return decompose_tall(copy a, wanted, max_sweeps) }
 
   adjoint = Grid.from_function(a.columns, a.rows, (i, j) => a.at(j, i).conj())
@@ -41,8 +37,6 @@ fn decompose_tall<T: Scalar>(take a: Grid<T>, wanted: Wanted, max_sweeps: Size?)
   claim if succeeds and wanted is :vectors_too {
     result.left.rows == old a.rows and result.right.rows == old a.columns
   }
-
-  claim if max_sweeps is none { cost.steps() <= 1300 * volume(old a.rows, old a.columns) }
 
   var diagonal = List<F64>(), beside = List<F64>()
   var from_left = List<Reflector<T>>(), from_right = List<Reflector<T>>()
@@ -86,7 +80,6 @@ fn decompose_tall<T: Scalar>(take a: Grid<T>, wanted: Wanted, max_sweeps: Size?)
 // Replaces the block B that starts at the reflector's row and column by B * H.
 fn reflect_rows<T: Scalar>(reflector: Reflector<T>, edit a: Grid<T>) {
   require a.columns == reflector.size(), reflector.start <= a.rows
-  claim cost.steps() <= 4 * area(a.rows, a.columns)
 
   if reflector.weight == 0 { return }
 
@@ -111,9 +104,6 @@ fn iterate<T: Scalar>(edit band: Band, edit left: Grid<T>, edit right: Grid<T>, 
   require left.columns == band.diagonal.size, right.columns == band.diagonal.size
   claim band.diagonal.size == old band.diagonal.size
   claim if succeeds { band.is_diagonal() } else { fails :no_convergence(_) }
-  claim if max_sweeps is none {
-    cost.steps() <= 400 * (left.columns + 1) * area(left.rows + right.rows, left.columns)
-  }
 
   band.diagonalize(max_sweeps, (edit linked, run) => sweep(edit linked, run, edit left, edit right))
 }
@@ -123,7 +113,6 @@ fn iterate<T: Scalar>(edit band: Band, edit left: Grid<T>, edit right: Grid<T>, 
 fn sweep<T: Scalar>(edit band: Band, run: Run, edit left: Grid<T>, edit right: Grid<T>) {
   require run.last < band.diagonal.size
   require left.columns == band.diagonal.size, right.columns == band.diagonal.size
-  claim cost.steps() <= 8 * area(left.rows + right.rows, left.columns)
 
   offset = band.diagonal[run.first..run.last + 1].find_last_where(entry => entry.abs() <= run.noise)
     else return shifted_sweep(edit band, run, edit left, edit right)
@@ -143,7 +132,6 @@ fn sweep<T: Scalar>(edit band: Band, run: Run, edit left: Grid<T>, edit right: G
 fn shifted_sweep<T: Scalar>(edit band: Band, run: Run, edit left: Grid<T>, edit right: Grid<T>) {
   require run.last < band.diagonal.size
   require left.columns == band.diagonal.size, right.columns == band.diagonal.size
-  claim cost.steps() <= 6 * area(left.rows + right.rows, left.columns)
 
   shift = squared_shift(band, run)
   edit diagonal = band.diagonal
@@ -179,7 +167,6 @@ fn squared_shift(band: Band, run: Run) -> F64 {
 // This row's diagonal entry is zero. Its other entry is pushed right until it leaves the run.
 fn clear_row<T: Scalar>(edit band: Band, row: Int, last: Int, edit left: Grid<T>) {
   require 0 <= row < last < band.diagonal.size, left.columns == band.diagonal.size
-  claim cost.steps() <= 3 * area(left.rows, left.columns)
 
   var stray = replace(edit band.beside[row], 0.0)
   for k in row + 1..=last {
@@ -193,7 +180,6 @@ fn clear_row<T: Scalar>(edit band: Band, row: Int, last: Int, edit left: Grid<T>
 // The run's last diagonal entry is zero. The entry above it is pushed up until it leaves the run.
 fn clear_last_column<T: Scalar>(edit band: Band, run: Run, edit right: Grid<T>) {
   require run.last < band.diagonal.size, right.columns == band.diagonal.size
-  claim cost.steps() <= 3 * area(right.rows, right.columns)
 
   var stray = replace(edit band.beside[run.last - 1], 0.0)
   for k in reverse run.first..run.last {

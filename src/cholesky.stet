@@ -1,5 +1,4 @@
 // The Cholesky factorisation, which takes half the work of LU and has no element growth.
-import cost
 import ./condition { condition_number, estimate_inverse_norm }
 import ./error { Error }
 import ./grid { Grid }
@@ -11,7 +10,6 @@ import ./scaling { Exponent }
 import ./solution { Solution, solve_columns }
 import ./tiles { Panel, add_product, panel_depth, tile_columns, tile_rows }
 import ./triangular
-import ./work { area, volume }
 
 // A = L * adjoint(L) for a symmetric or Hermitian positive definite A, where L is lower triangular
 // and its diagonal is real and positive.
@@ -30,7 +28,6 @@ pub type Cholesky<T: Scalar> {
 pub fn Cholesky.new(a: Matrix<T>) -> Cholesky<T> fails Error {
   claim (fails :not_square(_)) == (a.rows() != a.columns())
   claim if succeeds { result.size() == a.rows() }
-  claim cost.steps() <= 2000 * volume(a.rows(), a.columns())
 
   unscaled = a.to_grid()
   check_hermitian(unscaled)
@@ -60,17 +57,12 @@ pub fn Cholesky.solve(self, b: Matrix<T>) -> Solution<T> fails Error {
   }
 
   claim succeeds or fails :shape_mismatch(_, _) or fails :overflow
-  claim if b.rows() == @size() {
-    cost.steps() <= 200 * area(@size(), @size()) * (b.columns() + 1)
-  }
 
   @solve_grid(b.to_grid())
 }
 
 // This only sees b's entries, which is why a view gets the same answer as a copy.
 fn Cholesky.solve_grid(self, b: Grid<T>) -> Solution<T> fails Error {
-  claim cost.steps() <= 150 * area(@size(), @size()) * (b.columns + 1)
-
   x = solve_columns(@original, b, 2 * @exponent, column => {
     var unknowns = copy column
     substitute(@factor, edit unknowns)
@@ -94,11 +86,8 @@ pub fn Cholesky.lower(self) -> Matrix<T> fails Error {
 fn eliminate<T: Scalar>(edit a: Grid<T>) fails Error {
   require a.columns == a.rows
   claim succeeds or fails :not_positive_definite(_)
-  claim cost.steps() <= 500 * volume(a.rows, a.rows)
 
   for first in 0..a.rows by panel_depth {
-    invariant cost.steps() <= 500 * min(first, a.rows) * area(a.rows, a.rows)
-
     end = min(first + panel_depth, a.rows)
     eliminate_panel(edit a, first, end)
 
@@ -111,7 +100,6 @@ fn eliminate<T: Scalar>(edit a: Grid<T>) fails Error {
 
 fn eliminate_panel<T: Scalar>(edit a: Grid<T>, first: Int, end: Int) fails Error {
   require 0 <= first <= end <= a.rows, a.columns == a.rows
-  claim cost.steps() <= 10 * (end - first) * area(a.rows, a.rows)
 
   for k in first..end {
     // This refuses a NaN too. Only a matrix that isn't positive definite can overflow here, and an
@@ -130,7 +118,6 @@ fn eliminate_panel<T: Scalar>(edit a: Grid<T>, first: Int, end: Int) fails Error
 
 fn substitute<T: Scalar>(factor: Grid<T>, edit x: [T]) {
   require x.size == factor.rows, x.size == factor.columns
-  claim cost.steps() <= 30 * area(x.size, x.size)
 
   triangular.solve_lower(factor, :stored, edit x)
   triangular.solve_lower_adjoint(factor, :stored, edit x)

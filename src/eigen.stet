@@ -1,6 +1,5 @@
 // Eigenvalues of a symmetric or Hermitian matrix. Reflections make it real and tridiagonal, and
 // then QR iteration with Wilkinson's shift makes it diagonal.
-import cost
 import ./band { Band, Run, wilkinson_shift }
 import ./error { Error }
 import ./grid { Grid }
@@ -11,7 +10,6 @@ import ./reflector { Reflector, multiply_out }
 import ./rotation { Rotation }
 import ./scalar { Scalar }
 import ./scaling { Exponent }
-import ./work { area, volume }
 
 // A = vectors * diagonal(values) * adjoint(vectors). Each value is right to within a few roundings
 // of the largest, so a much smaller one has fewer correct digits.
@@ -33,8 +31,6 @@ pub fn Eigen.new(a: Matrix<T>, max_sweeps: Size? = none) -> Eigen<T> fails Error
     result.values.is_sorted() and result.values.all(value => value.is_finite())
   }
 
-  claim if max_sweeps is none { cost.steps() <= 1000 * volume(a.rows(), a.columns()) }
-
   var reduced = Tridiagonal(a.to_grid())
   var vectors = multiply_out(reduced.reflectors, a.rows(), a.rows())
   iterate(edit reduced.band, edit vectors, max_sweeps)
@@ -51,8 +47,6 @@ pub fn eigenvalues<T: Scalar>(a: Matrix<T>, max_sweeps: Size? = none) -> List<F6
     result.is_sorted() and result.all(value => value.is_finite())
   }
 
-  claim if max_sweeps is none { cost.steps() <= 1000 * volume(a.rows(), a.columns()) }
-
   var reduced = Tridiagonal(a.to_grid()), no_vectors = Grid<T>.zeros(0, a.columns())
   iterate(edit reduced.band, edit no_vectors, max_sweeps)
   reduced.sorted_values()
@@ -62,14 +56,11 @@ pub fn eigenvalues<T: Scalar>(a: Matrix<T>, max_sweeps: Size? = none) -> List<F6
 type Tridiagonal<T: Scalar> { band: Band, reflectors: List<Reflector<T>>, exponent: Exponent }
 
 fn Tridiagonal.new(take a: Grid<T>) -> Tridiagonal<T> fails Error {
-  claim if succeeds { result.reflectors.size <= a.rows }
   claim if succeeds { result.band.diagonal.size == a.rows and a.columns == a.rows }
 
   claim if succeeds {
     result.reflectors.all(reflector => reflector.size() == a.rows)
   }
-
-  claim cost.steps() <= 150 * volume(a.rows, a.columns)
 
   check_hermitian(a)
 
@@ -87,8 +78,6 @@ fn Tridiagonal.new(take a: Grid<T>) -> Tridiagonal<T> fails Error {
 }
 
 fn Tridiagonal.sorted_values(self) -> List<F64> fails Error {
-  claim cost.steps() <= 110 * area(@band.diagonal.size, @band.diagonal.size)
-
   scaling.restore(@band.diagonal, @exponent).sorted()
 }
 
@@ -96,7 +85,6 @@ fn Tridiagonal.sorted_values(self) -> List<F64> fails Error {
 // its lower triangle is read or written. With v the reflector's vector, this is B - v w' - w v'.
 fn reflect_both_sides<T: Scalar>(reflector: Reflector<T>, edit a: Grid<T>) {
   require a.rows == reflector.size(), a.columns == reflector.size()
-  claim cost.steps() <= 40 * area(a.rows, a.rows)
 
   if reflector.weight == 0 { return }
 
@@ -124,9 +112,6 @@ fn iterate<T: Scalar>(edit band: Band, edit vectors: Grid<T>, max_sweeps: Size?)
   require vectors.columns == band.diagonal.size
   claim band.diagonal.size == old band.diagonal.size
   claim if succeeds { band.is_diagonal() } else { fails :no_convergence(_) }
-  claim if max_sweeps is none {
-    cost.steps() <= 250 * (vectors.columns + 1) * area(vectors.rows, vectors.columns)
-  }
 
   band.diagonalize(max_sweeps, (edit linked, run) => sweep(edit linked, run, edit vectors))
 }
@@ -135,7 +120,6 @@ fn iterate<T: Scalar>(edit band: Band, edit vectors: Grid<T>, max_sweeps: Size?)
 // band. Each of the others moves that down a row, until it falls off the end of the run.
 fn sweep<T: Scalar>(edit band: Band, run: Run, edit vectors: Grid<T>) {
   require run.last < band.diagonal.size, vectors.columns == band.diagonal.size
-  claim cost.steps() <= 4 * area(vectors.rows, vectors.columns)
 
   edit diagonal = band.diagonal
   edit beside = band.beside

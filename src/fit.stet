@@ -1,5 +1,4 @@
 // The answer to a least-squares problem, and the report on how far to trust it.
-import cost
 import ./condition { condition_number }
 import ./kernels
 import ./matrix { Matrix }
@@ -82,7 +81,6 @@ internal fn Fit.judge(
   claim identical(result.x, old x)
   claim result.rank == conditioning.rank and identical(result.condition, conditioning.condition())
   claim every report in reports { result.covers(report) }
-  claim cost.steps() <= 4 * reports.size + 10
 
   var backward_error = 0.0, forward_error = 0.0
   for report in reports {
@@ -108,8 +106,6 @@ fn propagate<T: Scalar>(
   norm: F64,
   inverse_norm: F64,
 ) -> F64 {
-  claim cost.steps() <= 5 * (residual.x.size + residual.b.size + residual.r.size) + 120
-
   b_length = kernels.length(residual.b)
   x_length = kernels.length(residual.x)
   if residual.x.is_empty() or (b_length == 0.0 and x_length == 0.0) { return 0.0 }

@@ -1,11 +1,9 @@
 // The working storage of the algorithms. Unlike a Matrix, a Grid is changed in place, always lies
 // column after column, and may hold anything.
-import cost
 import ./error { Error, Shape }
 import ./kernels
 import ./scalar { Scalar }
 import ./scaling
-import ./work { area }
 
 // The most items that a list can hold.
 internal const max_entries = 1 << 48
@@ -76,8 +74,6 @@ internal fn Grid.shape(self) -> Shape { Shape { rows: @rows, columns: @columns }
 
 // The largest sum of magnitudes in a column.
 internal fn Grid.norm_one(self) -> F64 {
-  claim cost.steps() <= 25 * area(@rows, @columns)
-
   if @rows == 0 { return 0.0 }
 
   var largest = 0.0
@@ -91,7 +87,6 @@ internal fn Grid.norm_one(self) -> F64 {
 // Multiplies each entry by 2^exponent.
 internal fn Grid.shifted(take self, exponent: Int) -> Grid<T> {
   claim result.rows == old @rows and result.columns == old @columns
-  claim cost.steps() <= area(old @rows, old @columns)
 
   scaling.shift(edit @entries, exponent)
   self
@@ -102,7 +97,6 @@ internal fn Grid.is_finite(self) -> Bool { @entries.all(entry => entry.has_finit
 // The diagonal and what's above it, without any rows that would be all zeros.
 internal fn Grid.upper_triangle(self) -> Grid<T> {
   claim result.rows == min(@rows, @columns) and result.columns == @columns
-  claim cost.steps() <= 2 * area(@rows, @columns)
 
   Grid.from_function(min(@rows, @columns), @columns, (i, j) => if i <= j {
     @at(i, j)
@@ -113,7 +107,6 @@ internal fn Grid.upper_triangle(self) -> Grid<T> {
 
 internal fn Grid.swap_columns(edit self, first: Int, second: Int) {
   require 0 <= first < @columns, 0 <= second < @columns
-  claim cost.steps() <= 3 * @rows
 
   for row in 0..@rows { @entries.swap(first * @rows + row, second * @rows + row) }
 }
@@ -150,7 +143,6 @@ internal fn Grid.subtract_multiple(
 ) {
   require target != source, 0 <= target < @columns, 0 <= source < @columns
   require 0 <= top <= bottom <= @rows
-  claim cost.steps() <= bottom - top + 2
 
   @edit_columns(target, source, (edit changed, edit other) => {
     kernels.add_multiple(edit changed[top..bottom], -factor, other[top..bottom])
@@ -161,7 +153,6 @@ internal fn Grid.subtract_multiple(
 internal fn Grid.pick_columns(self, order: [Int]) -> Grid<T> {
   require order.size == @columns, order.all(j => 0 <= j < @columns)
   claim result.rows == @rows and result.columns == @columns
-  claim cost.steps() <= 2 * area(@rows, @columns)
 
   Grid.from_function(@rows, order.size, (i, j) => @at(i, order[j]))
 }

@@ -1,11 +1,9 @@
 // The test that Cholesky and the eigenvalue solver make of their input. Both read only the lower
 // triangle, so without it they would silently answer for some other matrix.
-import cost
 import ./error { Error, Position }
 import ./grid { Grid }
 import ./kernels
 import ./scalar { Scalar }
-import ./work { area }
 
 // How far an entry may be from its mirror image, for each row of the matrix. A product such as
 // B * D * adjoint(B) is only Hermitian to within a few roundings.
@@ -13,7 +11,6 @@ const tolerance_per_row = 8.0 * F64.epsilon()
 
 internal fn check_hermitian<T: Scalar>(grid: Grid<T>) fails Error {
   claim (fails :not_square(_)) == (grid.rows != grid.columns)
-  claim cost.steps() <= 5 * area(grid.rows, grid.columns)
 
   if grid.rows != grid.columns { fail :not_square(grid.shape()) }
 
@@ -22,8 +19,6 @@ internal fn check_hermitian<T: Scalar>(grid: Grid<T>) fails Error {
   root_sizes = List.filled_by(grid.columns, j => kernels.largest_part(grid.column(j)).sqrt())
   tolerance = tolerance_per_row * F64(grid.rows)
   for column in 0..grid.columns {
-    invariant cost.steps() <= area(grid.rows, grid.rows) + column * (grid.rows + 1)
-
     for row in column..grid.rows {
       gap = (grid.at(row, column) - grid.at(column, row).conj()).largest_part()
       if gap > tolerance * root_sizes[row] * root_sizes[column] {

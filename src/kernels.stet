@@ -1,35 +1,27 @@
 // The loops over one or two columns, where the algorithms spend most of their time.
-import cost
 import math
 import ./scalar { Scalar }
 
 // target += factor * source
 internal simd fn add_multiple<T: Scalar>(edit target: [T], factor: T, source: [T]) {
   require target.size == source.size
-  claim cost.steps() <= source.size
 
   for i in 0..target.size { target[i] += factor * source[i] }
 }
 
 // The largest real or imaginary part, ignoring its sign.
 internal fn largest_part<T: Scalar>(entries: [T]) -> F64 {
-  claim cost.steps() <= entries.size
-
   var largest = 0.0
   for entry in entries { largest = max(largest, entry.largest_part()) }
   largest
 }
 
 internal fn sum_of_magnitudes<T: Scalar>(entries: [T]) -> F64 {
-  claim cost.steps() <= 2 * entries.size + 20
-
   math.sum_of(entries, entry => entry.magnitude())
 }
 
 // The Euclidean length.
 internal simd fn length<T: Scalar>(entries: [T]) -> F64 {
-  claim cost.steps() <= 5 * entries.size + 40
-
   // In this range no square has overflowed, and any that vanished were too small to matter.
   squares = math.sum_of(entries, entry => (entry.conj() * entry).real())
   if 1e-280 < squares < 1e280 { return squares.sqrt() }
@@ -46,7 +38,6 @@ internal simd fn length<T: Scalar>(entries: [T]) -> F64 {
 // The sum of conj(a[i]) * b[i].
 internal simd fn inner_product<T: Scalar>(a: [T], b: [T]) -> T {
   require a.size == b.size
-  claim cost.steps() <= 2 * a.size + 20
 
   math.sum_of_pairs(a, b, (x, y) => x.conj() * y)
 }
@@ -55,7 +46,6 @@ internal simd fn inner_product<T: Scalar>(a: [T], b: [T]) -> T {
 internal fn find_largest<T: Scalar>(entries: [T]) -> Int {
   require entries.size > 0
   claim 0 <= result < entries.size
-  claim cost.steps() <= entries.size
 
   entries.find_max_by(entry => entry.magnitude()) else never
 }

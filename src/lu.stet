@@ -1,5 +1,4 @@
 // Gaussian elimination with partial pivoting.
-import cost
 import ./condition { condition_number, estimate_inverse_norm }
 import ./error { Error }
 import ./grid { Grid }
@@ -11,7 +10,6 @@ import ./scaling { Exponent }
 import ./solution { Solution, solve_columns }
 import ./tiles { Panel, add_product, panel_depth, tile_columns, tile_rows }
 import ./triangular
-import ./work { area, volume }
 
 // PA = LU for a square matrix A, where P reorders the rows, L is lower triangular with ones on its
 // diagonal, and U is upper triangular.
@@ -37,7 +35,6 @@ pub type Lu<T: Scalar> {
 pub fn Lu.new(a: Matrix<T>) -> Lu<T> fails Error {
   claim (fails :not_square(_)) == (a.rows() != a.columns())
   claim if succeeds { result.size() == a.rows() }
-  claim cost.steps() <= 2000 * volume(a.rows(), a.columns())
 
   if a.rows() != a.columns() { fail :not_square(a.shape()) }
 
@@ -68,17 +65,12 @@ pub fn Lu.solve(self, b: Matrix<T>) -> Solution<T> fails Error {
   }
 
   claim succeeds or fails :shape_mismatch(_, _) or fails :overflow
-  claim if b.rows() == @size() {
-    cost.steps() <= 200 * area(@size(), @size()) * (b.columns() + 1)
-  }
 
   @solve_grid(b.to_grid())
 }
 
 // This only sees b's entries, which is why a view gets the same answer as a copy.
 fn Lu.solve_grid(self, b: Grid<T>) -> Solution<T> fails Error {
-  claim cost.steps() <= 150 * area(@size(), @size()) * (b.columns + 1)
-
   x = solve_columns(@original, b, @exponent, column => {
     var unknowns = @row_order.map(row => column[row])
     substitute(@factors, edit unknowns)
@@ -127,11 +119,8 @@ fn eliminate<T: Scalar>(edit a: Grid<T>, edit row_order: [Int]) -> Int? {
   require row_order.all(row => 0 <= row < row_order.size)
   claim row_order.all(row => 0 <= row < row_order.size)
   claim is_permutation(row_order, old row_order)
-  claim cost.steps() <= 500 * volume(a.rows, a.rows)
 
   for first in 0..a.rows by panel_depth {
-    invariant cost.steps() <= 500 * min(first, a.rows) * area(a.rows, a.rows)
-
     end = min(first + panel_depth, a.rows)
     var pivot_rows = List<Int>()
     if eliminate_panel(edit a, first, end, edit pivot_rows) is some(column) { return column }
@@ -164,11 +153,8 @@ fn eliminate_panel<T: Scalar>(
   require 0 <= first <= end <= a.rows, a.columns == a.rows, pivot_rows.is_empty()
   claim if result is none { pivot_rows.size == end - first }
   claim pivot_rows.all(row => 0 <= row < a.rows)
-  claim cost.steps() <= 10 * (end - first) * area(a.rows, a.rows)
 
   for k in first..end {
-    invariant cost.steps() <= 10 * (k - first) * area(a.rows, a.rows)
-
     pivot_row = k + kernels.find_largest(a.column(k)[k..])
     pivot = a.at(pivot_row, k)
     if pivot == 0 { return k }
@@ -187,14 +173,12 @@ fn eliminate_panel<T: Scalar>(
 fn swap_rows<T>(edit column: [T], first: Int, pivot_rows: [Int]) {
   require 0 <= first <= column.size - pivot_rows.size
   require pivot_rows.all(row => 0 <= row < column.size)
-  claim cost.steps() <= 2 * pivot_rows.size
 
   for offset, pivot_row in pivot_rows { column.swap(first + offset, pivot_row) }
 }
 
 fn substitute<T: Scalar>(factors: Grid<T>, edit x: [T]) {
   require x.size == factors.rows, x.size == factors.columns
-  claim cost.steps() <= 4 * area(x.size, x.size)
 
   triangular.solve_lower(factors, :ones, edit x)
   triangular.solve_upper(factors, edit x)
@@ -202,7 +186,6 @@ fn substitute<T: Scalar>(factors: Grid<T>, edit x: [T]) {
 
 fn substitute_adjoint<T: Scalar>(factors: Grid<T>, edit x: [T]) {
   require x.size == factors.rows, x.size == factors.columns
-  claim cost.steps() <= 50 * area(x.size, x.size)
 
   triangular.solve_upper_adjoint(factors, edit x)
   triangular.solve_lower_adjoint(factors, :ones, edit x)

@@ -1,14 +1,12 @@
 // The matrix type. Its entries are always finite, since they're checked on the way in.
 part arithmetic, same_entries, views
 
-import cost
 import ./error { Error, Position, Shape }
 import ./grid { Grid, check_size, max_entries }
 import ./kernels
 import ./layout { Layout }
 import ./scalar { Scalar }
 import ./tiles { Panel, add_product, panel_depth, tile_columns, tile_rows }
-import ./work { area }
 
 // A matrix is a value, so changing one never changes another. Copies and views share their storage
 // until one of them is changed.

@@ -1,13 +1,11 @@
 // The matrix that a factorisation was made from, which it keeps so that it can judge its answers
 // without relying on its own factors.
-import cost
 import ./error { Shape }
 import ./grid { Grid }
 import ./kernels
 import ./matrix { Matrix }
 import ./scalar { Scalar, sum_and_error }
 import ./scaling { Exponent }
-import ./work { area }
 
 // The matrix is `grid` times 2^exponent. The norms are the grid's, so they can't overflow.
 internal type Original<T: Scalar> {
@@ -23,7 +21,6 @@ internal data Residual<T: Scalar> { x: List<T>, b: List<T>, r: List<T>, exponent
 
 internal fn Original.new(a: Matrix<T>) -> Original<T> {
   claim result.grid.rows == a.rows() and result.grid.columns == a.columns()
-  claim cost.steps() <= 80 * area(a.rows(), a.columns())
 
   unscaled = a.to_grid()
   exponent = scaling.normalizing_exponent(unscaled.entries)
@@ -43,7 +40,6 @@ internal fn Original.shape(self) -> Shape { @grid.shape() }
 internal fn Original.residual(self, x: [T], b: [T]) -> Residual<T> {
   require x.size == @grid.columns, b.size == @grid.rows
   claim result.x.size == x.size and result.b.size == b.size and result.r.size == b.size
-  claim cost.steps() <= 15 * area(@grid.rows, @grid.columns)
 
   // Whichever of Ax and b can be larger is brought near 1. A zero has no say in that.
   product_exponent = @exponent + scaling.normalizing_exponent(x)

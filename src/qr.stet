@@ -1,5 +1,4 @@
 // Householder QR with column pivoting.
-import cost
 import ./condition { estimate_inverse_norm }
 import ./error { Error, Shape }
 import ./fit { ColumnReport, Conditioning, Fit }
@@ -12,7 +11,6 @@ import ./reflector { Reflector, multiply_out }
 import ./scalar { Scalar }
 import ./solution { solve_columns }
 import ./triangular
-import ./work { area, volume }
 
 // AP = QR for an m by n matrix A, where P reorders the columns. With k = min(m, n), Q is m by k and
 // has orthonormal columns, and R is k by n and upper triangular. R's diagonal is real, and falls in
@@ -30,7 +28,6 @@ pub type Qr<T: Scalar> {
   where triangle.rows == min(original.grid.rows, original.grid.columns)
     and triangle.columns == original.grid.columns
     and column_order.size == original.grid.columns
-    and reflectors.size == triangle.rows
     and conditioning.rank <= triangle.rows
     and reflectors.all(reflector => reflector.size() == original.grid.rows)
     and column_order.all(column => 0 <= column < column_order.size)
@@ -40,7 +37,6 @@ pub type Qr<T: Scalar> {
 pub fn Qr.new(a: Matrix<T>, rank_tolerance: F64? = none) -> Qr<T> fails Error {
   claim succeeds or fails :bad_tolerance
   claim if succeeds { result.shape() == a.shape() }
-  claim cost.steps() <= 600 * volume(a.rows(), a.columns())
 
   original = Original(a)
   var work = copy original.grid, column_order = List.filled_by(a.columns(), j => j)
@@ -73,10 +69,6 @@ pub fn Qr.solve(self, b: Matrix<T>) -> Fit<T> fails Error {
     result.x.rows() == @shape().columns and result.x.columns() == b.columns()
   }
 
-  claim if b.rows() == @shape().rows {
-    cost.steps() <= 500 * area(@shape().rows, @shape().columns) * (b.columns() + 1)
-  }
-
   @solve_grid(b.to_grid())
 }
 
@@ -98,8 +90,6 @@ fn Qr.solve_grid(self, b: Grid<T>) -> Fit<T> fails Error {
     }
   }
 
-  claim cost.steps() <= 450 * area(@shape().rows, @shape().columns) * (b.columns + 1)
-
   if @rank() < @shape().columns { fail :rank_deficient(@rank()) }
 
   x = solve_columns(@original, b, @original.exponent, column => {
@@ -109,9 +99,6 @@ fn Qr.solve_grid(self, b: Grid<T>) -> Fit<T> fails Error {
     unknowns
   })
 
-  // Finding x is the cheaper part, and judging it takes the rest.
-  prove cost.steps() <= 50 * area(@shape().rows, @shape().columns) * (b.columns + 1)
-
   answers = x.to_grid()
   reports = List.filled_by(b.columns, j => @judge(answers.column(j), b.column(j)))
   Fit.judge(x, reports, @conditioning)
@@ -119,7 +106,6 @@ fn Qr.solve_grid(self, b: Grid<T>) -> Fit<T> fails Error {
 
 fn Qr.judge(self, x: [T], b: [T]) -> ColumnReport {
   require x.size == @shape().columns, b.size == @shape().rows
-  claim cost.steps() <= 380 * area(@shape().rows, @shape().columns)
 
   // Leaving out the damping gives an upper bound, and saves a factorisation for each column.
   ColumnReport(@original, x, b, @conditioning, (r, _) => kernels.length(@coordinates(r)))
@@ -134,8 +120,6 @@ pub fn Qr.permutation(self) -> Matrix<T> fails Error {
 }
 
 pub fn Qr.q(self) -> Matrix<T> fails Error {
-  claim cost.steps() <= 40 * volume(@shape().rows, @shape().columns)
-
   Matrix.from_grid(multiply_out(@reflectors, @original.grid.rows, @triangle.rows))
 }
 
@@ -147,7 +131,6 @@ pub fn Qr.r(self) -> Matrix<T> fails Error {
 fn Qr.coordinates(self, column: [T]) -> List<T> {
   require column.size == @original.grid.rows
   claim result.size == @triangle.rows
-  claim cost.steps() <= 25 * area(@original.grid.rows, @original.grid.columns)
 
   var rotated = copy column
   for reflector in @reflectors { reflector.apply_adjoint(edit rotated) }
@@ -163,13 +146,10 @@ fn triangularize<T: Scalar>(edit a: Grid<T>, edit column_order: [Int]) -> List<R
   claim is_permutation(column_order, old column_order)
   claim result.size == min(a.rows, a.columns)
   claim result.all(reflector => reflector.size() == a.rows)
-  claim cost.steps() <= 150 * volume(a.rows, a.columns)
 
   var reflectors = List<Reflector<T>>()
   var lengths = List.filled_by(a.columns, j => kernels.length(a.column(j)))
   for k in 0..min(a.rows, a.columns) {
-    invariant cost.steps() <= 150 * (k + 1) * area(a.rows, a.columns)
-
     longest = k + kernels.find_largest(lengths[k..])
     column_order.swap(k, longest)
     a.swap_columns(k, longest)

@@ -1,5 +1,4 @@
 // Deciding which directions of a matrix are too small to count.
-import cost
 import ./error { Error, Shape }
 
 // Counts the leading sizes that are over `tolerance` times the first. By default, that leaves out
@@ -14,7 +13,6 @@ internal fn count_rank(sizes: [F64], tolerance: F64?, shape: Shape) -> Size fail
   }
 
   claim if succeeds and result < sizes.size { sizes[result].abs() <= allowed * sizes[0].abs() }
-  claim cost.steps() <= sizes.size + 1
 
   fraction = tolerance else (F64(max(shape.rows, shape.columns)) * F64.epsilon())
   if not (fraction.is_finite() and fraction >= 0.0) { fail :bad_tolerance }

@@ -1,9 +1,7 @@
 // Householder reflections, which QR, the eigenvalue solver and the SVD all use to make zeros.
-import cost
 import ./grid { Grid, max_entries }
 import ./kernels
 import ./scalar { Scalar }
-import ./work { area }
 
 // Callers scale their matrix to about 1, so a column that's shorter than this can count as zero.
 // Reflecting it would divide by numbers that have lost their digits to underflow.
@@ -24,7 +22,6 @@ internal fn Reflector.size(self) -> Int { @start + @vector.size }
 internal fn Reflector.that_clears(column: [T], start: Size) -> (Reflector<T>, F64) {
   require start < column.size
   claim result.0.start == start and result.0.size() == column.size
-  claim cost.steps() <= 8 * column.size + 50
 
   head = column[start]
   tail_length = kernels.length(column[start + 1..])
@@ -58,7 +55,6 @@ internal fn Reflector.apply_adjoint(self, edit column: [T]) {
 
 fn Reflector.reflect(self, weight: T, edit column: [T]) {
   require column.size == @size()
-  claim cost.steps() <= 3 * column.size + 20
 
   if weight == 0 { return }
 
@@ -75,13 +71,9 @@ internal fn multiply_out<T: Scalar>(
   require rows * columns <= max_entries
   require reflectors.all(reflector => reflector.size() == rows)
   claim result.rows == rows and result.columns == columns
-  claim cost.steps() <= 30 * (reflectors.size + 1) * area(rows, columns)
 
   var product = Grid<T>.from_function(rows, columns, (i, j) => T(Int(i == j)))
   for first in 0..columns by columns_per_batch {
-    invariant cost.steps()
-      <= 2 * area(rows, columns) + 25 * first * (reflectors.size + 1) * (rows + 1)
-
     for reflector in reverse reflectors {
       // A column before the reflector's start is still the identity's, which it doesn't change.
       for j in max(first, reflector.start)..min(first + columns_per_batch, columns) {

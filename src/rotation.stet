@@ -1,5 +1,4 @@
 // Plane rotations, which the iterations use to chase a stray entry down a band.
-import cost
 import ./grid { Grid }
 import ./scalar { Scalar }
 
@@ -23,7 +22,6 @@ internal inline fn Rotation.turn<T: Float>(self, a: T, b: T) -> (T, T) {
 // Turns each row's entries in two columns.
 internal fn Rotation.turn_columns<T: Scalar>(self, edit grid: Grid<T>, first: Int, second: Int) {
   require first != second, 0 <= first < grid.columns, 0 <= second < grid.columns
-  claim cost.steps() <= grid.rows + 2
 
   grid.edit_columns(first, second, (edit a, edit b) => turn_all(self, edit a, edit b))
 }

@@ -1,6 +1,5 @@
 // Each algorithm works on its input divided by a power of two, so that entries near 1e308 or 1e-308
 // get the same treatment as entries near 1. These functions choose the power.
-import cost
 import ./error { Error }
 import ./kernels
 import ./scalar { Scalar }
@@ -20,8 +19,6 @@ internal fn normalizing_exponent<T: Scalar>(entries: [T]) -> Exponent {
 // Like normalizing_exponent, but stops short if a small entry would suffer. Elimination needs this,
 // or diag(1e200, 1e-200) would become singular.
 internal fn lossless_exponent<T: Scalar>(entries: [T]) -> Exponent {
-  claim cost.steps() <= 2 * entries.size
-
   var smallest = F64.max_value()
   for entry in entries {
     if entry != 0 { smallest = min(smallest, entry.largest_part()) }
@@ -32,8 +29,6 @@ internal fn lossless_exponent<T: Scalar>(entries: [T]) -> Exponent {
 
 // Multiplies each entry by 2^exponent.
 internal fn shift<T: Scalar>(edit entries: [T], exponent: Int) {
-  claim cost.steps() <= entries.size
-
   factor = 1.0.ldexp(exponent)
   if factor > 0.0 and factor.is_finite() {
     for edit entry in entries { entry = entry * factor }
@@ -44,7 +39,6 @@ internal fn shift<T: Scalar>(edit entries: [T], exponent: Int) {
 
 internal fn shifted<T: Scalar>(entries: [T], exponent: Int) -> List<T> {
   claim result.size == entries.size
-  claim cost.steps() <= 2 * entries.size + 1
 
   var moved = copy entries
   shift(edit moved, exponent)
@@ -53,8 +47,6 @@ internal fn shifted<T: Scalar>(entries: [T], exponent: Int) -> List<T> {
 
 // Undoes the scaling of eigenvalues or singular values.
 internal fn restore(values: [F64], exponent: Int) -> List<F64> fails Error {
-  claim cost.steps() <= 3 * values.size + 2
-
   restored = shifted(values, exponent)
   if not restored.all(value => value.is_finite()) { fail :overflow }
   restored

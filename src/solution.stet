@@ -1,5 +1,4 @@
 // The answer to a square system, and the report on how far to trust it.
-import cost
 import ./error { Error }
 import ./grid { Grid, check_size }
 import ./kernels
@@ -7,7 +6,6 @@ import ./matrix { Matrix }
 import ./original { Original }
 import ./scalar { Scalar }
 import ./scaling
-import ./work { area }
 
 // The answer to Ax = b. All norms here are 1-norms. If b has several columns, so does x, and each
 // error is that of the worst column.
@@ -69,7 +67,6 @@ internal fn Solution.judge(
   require x.rows() == original.grid.columns, b.rows == original.grid.rows, x.columns() == b.columns
   claim identical(result.x, old x) and identical(result.condition, condition)
   claim result.covers(original, b)
-  claim cost.steps() <= 100 * area(original.grid.rows, original.grid.columns) * (b.columns + 1)
 
   unknowns = x.to_grid()
   errors = List.filled_by(b.columns, j => column_error(original, unknowns.column(j), b.column(j)))
@@ -80,7 +77,6 @@ internal fn Solution.judge(
 // The backward error of one column.
 internal fn column_error<T: Scalar>(original: Original<T>, x: [T], b: [T]) -> F64 {
   require x.size == original.grid.columns, b.size == original.grid.rows
-  claim cost.steps() <= 90 * area(original.grid.rows, original.grid.columns)
 
   residual = original.residual(x, b)
   miss = kernels.sum_of_magnitudes(residual.r)

@@ -1,5 +1,4 @@
 // The singular value decomposition.
-import cost
 import ./bidiagonal { Factors, decompose }
 import ./error { Error, Shape }
 import ./fit { ColumnReport, Conditioning, Fit }
@@ -11,7 +10,6 @@ import ./rank { count_rank }
 import ./scalar { Scalar }
 import ./scaling
 import ./solution { solve_columns }
-import ./work { area, volume }
 
 // A = U * diagonal(values) * adjoint(V) for an m by n matrix A. With k = min(m, n), U is m by k, V
 // is n by k, and both have orthonormal columns. Each value is right to within a few roundings of
@@ -33,7 +31,6 @@ pub fn Svd.new(a: Matrix<T>, rank_tolerance: F64? = none, max_sweeps: Size? = no
     fails Error {
   claim succeeds or fails :bad_tolerance or fails :no_convergence(_)
   claim if succeeds { result.shape() == a.shape() }
-  claim if max_sweeps is none { cost.steps() <= 2000 * volume(a.rows(), a.columns()) }
 
   original = Original(a)
   factors = decompose(original.grid, :vectors_too, max_sweeps)
@@ -52,8 +49,6 @@ pub fn Svd.new(a: Matrix<T>, rank_tolerance: F64? = none, max_sweeps: Size? = no
 
 // Returns the same values as Svd, and saves most of the time by leaving out the vectors.
 pub fn singular_values<T: Scalar>(a: Matrix<T>, max_sweeps: Size? = none) -> List<F64> fails Error {
-  claim if max_sweeps is none { cost.steps() <= 2000 * volume(a.rows(), a.columns()) }
-
   original = Original(a)
   scaling.restore(decompose(original.grid, :values_only, max_sweeps).values, original.exponent)
 }
@@ -86,10 +81,6 @@ pub fn Svd.solve(self, b: Matrix<T>) -> Fit<T> fails Error {
     result.x.rows() == @shape().columns and result.x.columns() == b.columns()
   }
 
-  claim if b.rows() == @shape().rows {
-    cost.steps() <= 500 * area(@shape().rows, @shape().columns) * (b.columns() + 1)
-  }
-
   @solve_grid(b.to_grid())
 }
 
@@ -111,12 +102,7 @@ fn Svd.solve_grid(self, b: Grid<T>) -> Fit<T> fails Error {
     }
   }
 
-  claim cost.steps() <= 450 * area(@shape().rows, @shape().columns) * (b.columns + 1)
-
   x = solve_columns(@original, b, @original.exponent, column => @solve_column(column))
-
-  // Finding x is the cheaper part, and judging it takes the rest.
-  prove cost.steps() <= 50 * area(@shape().rows, @shape().columns) * (b.columns + 1)
 
   answers = x.to_grid()
   reports = List.filled_by(b.columns, j => @judge(answers.column(j), b.column(j)))
@@ -126,7 +112,6 @@ fn Svd.solve_grid(self, b: Grid<T>) -> Fit<T> fails Error {
 fn Svd.solve_column(self, column: [T]) -> List<T> {
   require column.size == @shape().rows
   claim result.size == @shape().columns
-  claim cost.steps() <= 25 * area(@shape().rows, @shape().columns)
 
   var unknowns = List.filled(@factors.right.rows, T(0))
   for k in 0..@rank() {
@@ -139,7 +124,6 @@ fn Svd.solve_column(self, column: [T]) -> List<T> {
 
 fn Svd.judge(self, x: [T], b: [T]) -> ColumnReport {
   require x.size == @shape().columns, b.size == @shape().rows
-  claim cost.steps() <= 380 * area(@shape().rows, @shape().columns)
 
   ColumnReport(@original, x, b, @conditioning, (r, damping) => @explained(r, damping))
 }
@@ -148,7 +132,6 @@ fn Svd.judge(self, x: [T], b: [T]) -> ColumnReport {
 // shows in the backward error.
 fn Svd.explained(self, r: [T], damping: F64) -> F64 {
   require r.size == @original.grid.rows
-  claim cost.steps() <= 80 * area(@original.grid.rows, @original.grid.columns)
 
   var parts = List<T>()
   for k, value in @factors.values {

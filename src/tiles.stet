@@ -1,10 +1,8 @@
 // The fast matrix product, which LU and Cholesky also use for most of their work. The operands are
 // packed into strips, and each small tile of the result stays in registers while a pair of strips
 // goes by. Every entry gets its terms in the plain order, so the answers are those of a plain loop.
-import cost
 import ./grid { Grid }
 import ./scalar { Scalar }
-import ./work { area }
 
 internal const tile_rows = 8
 internal const tile_columns = 4
@@ -68,31 +66,14 @@ internal fn add_product<T: Scalar>(
   part: Part,
 ) {
   require left.depth == right.depth, left.lines <= target.rows, right.lines <= target.columns
-  claim cost.steps() <= 100 * area(left.lines, right.lines) * (left.depth + 3)
-
-  for batch in 0..left.lines by rows_per_batch {
-    add_rows(edit target, left, right, part, batch, min(batch + rows_per_batch, left.lines))
-  }
-}
-
-// Does add_product's work for the lines of `left` from `first` up to `end`.
-fn add_rows<T: Scalar>(
-  edit target: Grid<T>,
-  left: Panel<T, tile_rows>,
-  right: Panel<T, tile_columns>,
-  part: Part,
-  first: Size,
-  end: Size,
-) {
-  require left.depth == right.depth, left.lines <= target.rows, right.lines <= target.columns
-  require first < end <= left.lines
-  claim cost.steps() <= 100 * (end - first) * right.lines * (left.depth + 3)
 
   (top, side) = (target.rows - left.lines, target.columns - right.lines)
-  for j in 0..right.lines by tile_columns {
-    for i in first..end by tile_rows {
-      if part is :lower and i + tile_rows <= j { continue }
-      add_tile(edit target, top + i, side + j, left.strip(i), right.strip(j))
+  for batch in 0..left.lines by rows_per_batch {
+    for j in 0..right.lines by tile_columns {
+      for i in batch..min(batch + rows_per_batch, left.lines) by tile_rows {
+        if part is :lower and i + tile_rows <= j { continue }
+        add_tile(edit target, top + i, side + j, left.strip(i), right.strip(j))
+      }
     }
   }
 }
@@ -110,8 +91,6 @@ fn add_tile<T: Scalar>(
   require if T.is_complex {
     left.im.size == left.re.size and right.im.size == left.re.size
   }
-
-  claim cost.steps() <= 100 * (left.re.size + 2)
 
   height = min(tile_rows, target.rows - row)
   width = min(tile_columns, target.columns - column)

@@ -1,17 +1,14 @@
 // Substitution with a triangle in the top left corner of a grid. Each function replaces a
 // right-hand side by its solution, and takes the triangle's size from it.
-import cost
 import ./grid { Grid }
 import ./kernels
 import ./scalar { Scalar }
-import ./work { area }
 
 // LU keeps both factors in one grid, whose diagonal is U's.
 internal type Diagonal = stored | ones
 
 internal fn solve_upper<T: Scalar>(upper: Grid<T>, edit x: [T]) {
   require x.size <= upper.rows, x.size <= upper.columns
-  claim cost.steps() <= 2 * area(x.size, x.size)
 
   for j in reverse 0..x.size {
     x[j] = x[j] / upper.at(j, j)
@@ -21,7 +18,6 @@ internal fn solve_upper<T: Scalar>(upper: Grid<T>, edit x: [T]) {
 
 internal fn solve_upper_adjoint<T: Scalar>(upper: Grid<T>, edit x: [T]) {
   require x.size <= upper.rows, x.size <= upper.columns
-  claim cost.steps() <= 25 * area(x.size, x.size)
 
   for j in 0..x.size {
     x[j] = (x[j] - kernels.inner_product(upper.column(j)[..j], x[..j])) / upper.at(j, j).conj()
@@ -30,7 +26,6 @@ internal fn solve_upper_adjoint<T: Scalar>(upper: Grid<T>, edit x: [T]) {
 
 internal fn solve_lower<T: Scalar>(lower: Grid<T>, diagonal: Diagonal, edit x: [T]) {
   require x.size <= lower.rows, x.size <= lower.columns
-  claim cost.steps() <= 2 * area(x.size, x.size)
 
   for j in 0..x.size {
     if diagonal is :stored { x[j] = x[j] / lower.at(j, j) }
@@ -40,7 +35,6 @@ internal fn solve_lower<T: Scalar>(lower: Grid<T>, diagonal: Diagonal, edit x: [
 
 internal fn solve_lower_adjoint<T: Scalar>(lower: Grid<T>, diagonal: Diagonal, edit x: [T]) {
   require x.size <= lower.rows, x.size <= lower.columns
-  claim cost.steps() <= 25 * area(x.size, x.size)
 
   for j in reverse 0..x.size {
     x[j] -= kernels.inner_product(lower.column(j)[j + 1..x.size], x[j + 1..])

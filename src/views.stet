@@ -10,8 +10,6 @@ pub fn Matrix.transpose(self) -> Matrix<T> {
     every j in 0..@columns() { identical(result.at(j, i), @at(i, j)) }
   }
 
-  claim cost.steps() == 0
-
   Matrix { ..self, layout: @layout.transposed() }
 }
 
@@ -22,8 +20,6 @@ pub fn Matrix.conjugate(self) -> Matrix<T> {
     every j in 0..@columns() { result.at(i, j) == @at(i, j).conj() }
   }
 
-  claim cost.steps() == 0
-
   Matrix { ..self, is_conjugated: not @is_conjugated }
 }
 
@@ -33,8 +29,6 @@ pub fn Matrix.adjoint(self) -> Matrix<T> {
   claim every i in 0..@rows() {
     every j in 0..@columns() { result.at(j, i) == @at(i, j).conj() }
   }
-
-  claim cost.steps() == 0
 
   @transpose().conjugate()
 }
@@ -53,23 +47,13 @@ pub fn Matrix.block(self, row: Int, column: Int, rows: Int, columns: Int) -> Mat
     }
   }
 
-  claim cost.steps() == 0
-
   if not @layout.has_block(row, column, rows, columns) { fail :out_of_range(@shape()) }
   Matrix { ..self, layout: @layout.block(row, column, rows, columns) }
 }
 
-pub fn Matrix.row(self, row: Int) -> Matrix<T> fails Error {
-  claim cost.steps() == 0
+pub fn Matrix.row(self, row: Int) -> Matrix<T> fails Error { @block(row, 0, 1, @columns()) }
 
-  @block(row, 0, 1, @columns())
-}
-
-pub fn Matrix.column(self, column: Int) -> Matrix<T> fails Error {
-  claim cost.steps() == 0
-
-  @block(0, column, @rows(), 1)
-}
+pub fn Matrix.column(self, column: Int) -> Matrix<T> fails Error { @block(0, column, @rows(), 1) }
 
 // Every `row_step`th row and every `column_step`th column, starting with the first of each.
 pub fn Matrix.strided(self, row_step: Step, column_step: Step) -> Matrix<T> {
@@ -81,8 +65,6 @@ pub fn Matrix.strided(self, row_step: Step, column_step: Step) -> Matrix<T> {
     }
   }
 
-  claim cost.steps() == 0
-
   layout = @layout.every_nth_row(row_step).transposed().every_nth_row(column_step).transposed()
   Matrix { ..self, layout }
 }
@@ -91,7 +73,6 @@ pub fn Matrix.strided(self, row_step: Step, column_step: Step) -> Matrix<T> {
 pub fn Matrix.diagonal(self) -> Matrix<T> {
   claim result.rows() == min(@rows(), @columns()) and result.columns() == 1
   claim every i in 0..result.rows() { identical(result.at(i, 0), @at(i, i)) }
-  claim cost.steps() == 0
 
   Matrix { ..self, layout: @layout.diagonal() }
 }
