@@ -31,6 +31,8 @@ pub fn Svd.new(a: Matrix<T>, rank_tolerance: F64? = none, max_sweeps: Size? = no
     fails Error {
   claim succeeds or fails :bad_tolerance or fails :no_convergence(_)
   claim if succeeds { result.shape() == a.shape() }
+  claim never panics
+  claim terminates
 
   original = Original(a)
   factors = decompose(original.grid, :vectors_too, max_sweeps)
