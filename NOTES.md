@@ -36,7 +36,8 @@
   nearly singular system still isn't called trustworthy.
 - A matrix with no entries has condition 1, and a zero matrix has an infinite one.
 - A matrix with no entries is added, multiplied, measured or given to `Svd` at once, however long its
-  other side is. But `Qr` lists its columns, `to_rows` lists its rows, and a solve visits each of b's columns.
+  other side is. But `Qr` lists its columns, `to_rows` lists its rows, and a solve visits each of
+  b's columns.
 - `Qr.solve` reports `:rank_deficient` before it looks at b's shape, and `linalg.solve` reports a
   breakdown before it does.
 - A factorisation keeps a copy of its matrix for the reports, so it takes about twice the memory of

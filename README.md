@@ -128,12 +128,12 @@ have that many fails with `:too_large`. A smaller one can still run out of memor
 **Checked on every call:** entries are tested as a matrix is made or changed. It's proved that no
 matrix gets past that with a NaN or an infinity.
 
-**Only tested:** all of the numerical results.
+**Only tested:** all of the numerical results, and how the time grows.
 - Factors multiply back to their matrix, for generated dense, sparse, graded, low-rank, huge and tiny ones.
 - Backward errors match an exactly summed residual. A fit's is compared with the optimal backward error,
   and its forward error with its formula and the real error, on answers that are really wrong.
-- Each condition estimate is the one that the written-out inverse gives. Conditions and answers match
-  known ones, such as the Hilbert matrix's and NIST's Longley regression.
+- LU's, Cholesky's and QR's condition estimates are those that the written-out inverse gives.
+  Conditions and answers match known ones, such as the Hilbert matrix's and NIST's Longley regression.
 - The tolerances for the rank and for asymmetry are tried from both sides.
 - Every call, `times` included, gives generated views of views exactly the results of a copy.
 - The iterations converge, and no report holds a NaN, with entries from 5e-324 to 1.7e308.
