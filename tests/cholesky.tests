@@ -99,3 +99,21 @@ test "a solution carries the factorisation's condition" {
   cholesky = Cholesky(Matrix.from_diagonal([16.0, 1.0]))
   expect cholesky.condition == 16.0 and cholesky.solve(Matrix.zeros(2, 1)).condition == 16.0
 }
+
+test "a repeated variable shows in the condition, and the forward error covers the real one" {
+  a = Matrix.from_function(200, 200, (i, j) => {
+    if i == j {
+      1.0 + 2.0.powi(-40)
+    } else if min(i, j) == 3 and max(i, j) == 5 {
+      1.0
+    } else {
+      0.25
+    }
+  })
+
+  exact = Matrix.from_function(200, 1, (i, _) => F64(Int(i == 3) - Int(i == 7)))
+  for solution in [Cholesky(a).solve(a.times(exact)), Lu(a).solve(a.times(exact))] {
+    expect (solution.condition / 5.66e13 - 1.0).abs() < 0.01
+    expect solution.x.minus(exact).norm_one() / exact.norm_one() <= solution.forward_error
+  }
+}
