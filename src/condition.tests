@@ -1,3 +1,5 @@
+import math
+import random
 import /tests/samples { dense, imaginary_unit, plain_product }
 import ./cholesky { Cholesky }
 import ./lu { Lu }
@@ -73,4 +75,53 @@ test "each factorisation gives the estimator its inverse, and the adjoint of tha
   seed = each(0..10)
   check_factorisations(size, 0.0, seed)
   check_factorisations(size, imaginary_unit, seed)
+}
+
+type Variables = Int where 4 <= it <= 30
+
+// The ways that one variable commonly repeats up to three others.
+table Repeat | weights: [F64; 3] {
+  same       | [1.0, 0.0, 0.0]
+  negated    | [-1.0, 0.0, 0.0]
+  mean       | [0.5, 0.5, 0.0]
+  total      | [1.0, 1.0, 0.0]
+  balance    | [1.0, 1.0, -1.0]
+}
+
+// The matrix of a ridge regression in which one variable repeats others, all evenly spaced. It has
+// one weak direction, which is at right angles to most regular patterns.
+fn with_a_repeat<T: Scalar>(size: Variables, repeat: Repeat, unit: T, seed: u32) -> Matrix<T> {
+  var rng = random.new(seed)
+  step = 1 + rng.below((size - 1) / 3)
+  first = rng.below(size - 3 * step)
+  var places = List.filled_by(4, k => first + k * step)
+  rng.shuffle(edit places)
+
+  free = dense(2 * size, size, unit, seed)
+  observed = Matrix.from_function(2 * size, size, (i, j) => {
+    if j != places[3] { return free.at(i, j) }
+    math.sum_of_pairs(places[..3], repeat.weights, (place, weight) => free.at(i, place) * weight)
+  })
+
+  observed.adjoint().times(observed).plus(Matrix<T>.identity(size).scaled(T(1e-8)))
+}
+
+fn check_is_near_true<T: Scalar>(condition: F64, a: Matrix<T>) {
+  exact = a.norm_one() * Lu(a).solve(Matrix<T>.identity(a.rows())).x.norm_one()
+  expect exact / 3.0 <= condition <= exact * 1.01
+}
+
+fn check_repeat<T: Scalar>(a: Matrix<T>) {
+  check_is_near_true(Lu(a).condition, a)
+  check_is_near_true(Cholesky(a).condition, a)
+  check_is_near_true(Qr(a).condition(), Qr(a).r())
+}
+
+test "a variable that repeats others is noticed, wherever they are" (
+  size: Variables,
+  repeat: Repeat,
+  seed: u32,
+) {
+  check_repeat(with_a_repeat(size, repeat, 0.0, seed))
+  check_repeat(with_a_repeat(size, repeat, imaginary_unit, seed))
 }
