@@ -72,7 +72,7 @@ On one core of a recent Xeon, a real 1000×1000 matrix takes about 0.04 s for LU
 | Field | In a `Solution`, in the 1-norm | In a `Fit` |
 |-|-|-|
 | `backward_error`: how much A and b would have to change for x to be exact. Near 1e-16 is ideal | ‖b − Ax‖ / (‖A‖‖x‖ + ‖b‖) | An **estimate**, in the Frobenius norm: Karlson and Waldén's from the SVD, and an upper bound on that from QR. It's uncertain by a few times 1e-16 |
-| `condition`: how much A can magnify such a change | Hager and Higham's estimate | The same estimate for R, or the largest singular value over the smallest |
+| `condition`: how much A can magnify such a change | Hager's estimate, from two starting points | The same estimate for R, or the largest singular value over the smallest |
 | `forward_error`: an estimate of x's relative error, or infinity if no digit can be trusted | About 2 × condition × backward error | Also grows with condition² × residual |
 
 Residuals come from the original A and b, in twice the usual precision. With several columns in b,

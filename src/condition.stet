@@ -5,7 +5,7 @@ import ./scalar { Scalar, direction }
 // More rounds seldom raise the estimate (Higham, ACM TOMS 14, 1988).
 const max_rounds = 5
 
-// Estimates the 1-norm of the inverse of a matrix, by Hager's method with Higham's safeguard.
+// Estimates the 1-norm of the inverse of a matrix, by Hager's method from two starting points.
 // Each guess is |inverse * x| for some x of norm 1, so the estimate can run low and not high. It's
 // infinity if a solve overflows.
 internal inline fn estimate_inverse_norm<T: Scalar>(
@@ -15,7 +15,19 @@ internal inline fn estimate_inverse_norm<T: Scalar>(
 ) -> F64 {
   if size == 0 { return 0.0 }
 
-  var x = List.filled(size, T(1.0 / F64(size))), climbed = 0.0
+  // A climb can miss a weak direction that's at right angles to its start. When one variable
+  // repeats others, that's so of any regular pattern, so the second start has none.
+  flat = List.filled(size, T(1))
+  irregular = List.filled_by(size, i => T(F64(i + 1).powi(2).sin()))
+  max(climb(flat, solve, solve_adjoint), climb(irregular, solve, solve_adjoint))
+}
+
+// Moves from `start` to ever larger columns of the inverse, and returns the best guess on the way.
+inline fn climb<T: Scalar>(start: [T], solve: fn(edit [T]), solve_adjoint: fn(edit [T])) -> F64 {
+  require start.size > 0
+
+  start_norm = kernels.sum_of_magnitudes(start)
+  var x = start.map(entry => entry / start_norm), climbed = 0.0
   for _ in 0..max_rounds {
     solve(edit x)
     guess = norm_or_infinity(x)
@@ -31,12 +43,7 @@ internal inline fn estimate_inverse_norm<T: Scalar>(
     x[column] = T(1)
   }
 
-  // This vector catches the common matrices on which the climb stalls early.
-  var zigzag =
-    List.filled_by(size, i => T(F64(if i % 2 == 0 { size + i } else { -size - i }) / F64(size)))
-  zigzag_norm = kernels.sum_of_magnitudes(zigzag)
-  solve(edit zigzag)
-  max(climbed, norm_or_infinity(zigzag) / zigzag_norm)
+  climbed
 }
 
 // No condition number is under 1, though an estimate or an empty matrix could make it seem so. A

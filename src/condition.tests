@@ -35,9 +35,9 @@ test "the climb finds a large column that the first guess cancels" {
   expect estimate(Matrix<F64>.from_rows([[1, 0, 0], [0, 90, -89], [0, 0, 1]])) == 90.0
 }
 
-test "the zigzag notices columns that the climb can't see" {
+test "the second climb finds columns that the first can't see" {
   inverse = Matrix<F64>.from_rows([[2, 0, 0], [0, 101, -100], [0, -100, 101]])
-  expect 150.0 < estimate(inverse) < inverse.norm_one()
+  expect estimate(inverse) == inverse.norm_one()
 }
 
 test "a solve that overflows makes the estimate infinite" {
