@@ -165,3 +165,10 @@ fn check_estimate<T: Scalar>(unit: T, seed: u32) {
 test "the estimated backward error is within a factor of root 2 of the true one" (seed: u32) {
   if each(true, false) { check_estimate(0.0, seed) } else { check_estimate(imaginary_unit, seed) }
 }
+
+test "dependent columns get the shortest answer, even if rounding hides them from QR" {
+  a = Matrix<F64>.from_rows([[2, -1, -4], [-34, -37, -12], [4, 25, 32]])
+  shortest = a.row(0).transpose()  // It's at right angles to every x with Ax = 0.
+  fit = linalg.least_squares(a, a.times(shortest))
+  expect fit.rank == 2 and is_close(fit.x, shortest, 40.0)
+}
