@@ -1,6 +1,7 @@
 import linalg { Fit, Matrix, Qr, Scalar, Shape, Svd }
 import ./samples {
-  Sample, dense, imaginary_unit, is_close, largest, optimal_backward_error, plain_product, shifted,
+  Sample, dense, imaginary_unit, is_close, kahan, largest, optimal_backward_error, plain_product,
+  shifted,
 }
 
 type Method = qr | svd
@@ -171,4 +172,46 @@ test "dependent columns get the shortest answer, even if rounding hides them fro
   shortest = a.row(0).transpose()  // It's at right angles to every x with Ax = 0.
   fit = linalg.least_squares(a, a.times(shortest))
   expect fit.rank == 2 and is_close(fit.x, shortest, 40.0)
+}
+
+type Columns = Int where 2 <= it <= 12
+
+// One direction is `share` times the rank's tolerance, and the others are 1.
+fn nearly_dependent<T: Scalar>(
+  rows: Size,
+  columns: Columns,
+  share: F64,
+  unit: T,
+  seed: u32,
+) -> Matrix<T> {
+  small = share * F64(rows) * F64.epsilon()
+  sizes = Matrix.from_diagonal(List.filled_by(columns, k => T(if k == 0 { small } else { 1.0 })))
+  left = Qr(dense(rows, columns, unit, seed)).q()
+  right = Qr(dense(columns, columns, unit, Int(seed) + 1)).q()
+  left.times(sizes).times(right.adjoint())
+}
+
+fn check_rank<T: Scalar>(a: Matrix<T>, b: Matrix<T>) {
+  (fit, svd) = (linalg.least_squares(a, b), Svd(a))
+  expect fit.rank == svd.rank()
+
+  // No direction that's too small to count was divided by.
+  expect fit.x.norm_frobenius() <= 2.0 * b.norm_frobenius() / svd.values()[svd.rank() - 1]
+}
+
+test "least_squares counts just the directions that the SVD does" (columns: Columns, seed: u32) {
+  rows = columns + each(0, 1, 20)
+  b = dense(rows, 1, 0.0, 5)
+  complex_b = dense(rows, 1, imaginary_unit, 5)
+  for share in [0.0, 0.5, 0.9, 1.1, 2.0, 100.0] {
+    check_rank(nearly_dependent(rows, columns, share, 0.0, seed), b)
+    check_rank(nearly_dependent(rows, columns, share, imaginary_unit, seed), complex_b)
+  }
+}
+
+test "no fit is worse than zero, even for Kahan's matrix, whose R looks far from singular" {
+  size = each(100, 130, 160)
+  b = Matrix.from_column(List.filled(size, 1.0))
+  check_rank(kahan(size), b)
+  expect linalg.least_squares(kahan(size), b).residual_norms[0] <= b.norm_frobenius()
 }

@@ -1,6 +1,6 @@
 import linalg { Matrix, Qr, Scalar }
 import ./samples {
-  Sample, has_orthonormal_columns, is_close, is_upper_triangular, largest, plain_product,
+  Sample, has_orthonormal_columns, is_close, is_upper_triangular, kahan, largest, plain_product,
 }
 
 test "the longest column comes first" {
@@ -53,11 +53,7 @@ test "the condition is R's, and is infinite if a column is zero" {
 }
 
 test "the condition of Kahan's matrix is found, though its diagonal doesn't show it" {
-  // Each column is a little shorter than the last, so none is moved.
-  a = Matrix.from_function(40, 40, (i, j) => {
-    0.96.powi(i) * 0.999.powi(j) * if i == j { 1.0 } else if i < j { -0.28 } else { 0.0 }
-  })
-
+  a = kahan(40)
   exact = a.norm_one() * linalg.solve(a, Matrix<F64>.identity(40)).x.norm_one()
   expect Qr(a).column_order.is_sorted() and exact > 1e5
   expect (Qr(a).condition() / exact - 1.0).abs() < 1e-9

@@ -112,6 +112,14 @@ pub fn hilbert(size: Size) -> Matrix<F64> {
   Matrix.from_function(size, size, (i, j) => 232_792_560.0 / F64(i + j + 1))
 }
 
+// Kahan's matrix is much nearer to singular than its diagonal shows. Each column is a little
+// shorter than the last, so QR moves none.
+pub fn kahan(size: Size) -> Matrix<F64> {
+  Matrix.from_function(size, size, (i, j) => {
+    0.96.powi(i) * 0.999.powi(j) * if i == j { 1.0 } else if i < j { -0.28 } else { 0.0 }
+  })
+}
+
 // The backward error by its definition, with each entry of the residual summed exactly.
 pub fn plain_backward_error<T: Scalar>(
   given_a: Matrix<T>,
