@@ -59,10 +59,12 @@ report included.
 | `Eigen(a)` | Symmetric or Hermitian | A = `vectors` diag(`values`) `vectors`ᴴ | |
 
 `linalg.solve(a, b)` uses LU. `linalg.least_squares(a, b)` uses QR if the columns are independent,
-and the SVD if not. `linalg.eigenvalues(a)` and `linalg.singular_values(a)` skip the vectors. `Qr` and
-`Svd` are thin, and have a `rank()` whose tolerance you can set with `rank_tolerance`. By default it's
-max(m, n) × 2.2e-16 of the largest direction, so put columns in comparable units if they'd differ by
-anything like that much.
+and the SVD if not. When that's close, it takes the time to ask the SVD, since `Qr`'s own rank can be
+too high. `linalg.eigenvalues(a)` and `linalg.singular_values(a)` skip the vectors.
+
+`Qr` and `Svd` are thin, and have a `rank()` whose tolerance you can set with `rank_tolerance`. By
+default it's max(m, n) × 2.2e-16 of the largest direction, so put columns in comparable units, and
+subtract any large offset. A column of ones beside a day of Unix times, one a second, has rank 1.
 
 On one core of a recent Xeon, a real 1000×1000 matrix takes about 0.04 s for LU, 0.08 s for a product,
 0.2 s for QR, 0.6 s for `Eigen` and 1.2 s for `Svd`. A complex one takes two or three times as long.

@@ -13,6 +13,7 @@ import ./src/complex
 import ./src/eigen
 import ./src/error
 import ./src/fit
+import ./src/least_squares as fitting
 import ./src/lu
 import ./src/matrix
 import ./src/qr
@@ -54,13 +55,7 @@ pub fn least_squares<T: Scalar>(a: Matrix<T>, b: Matrix<T>) -> Fit<T> fails Erro
     b.rows() == a.rows() and result.x.rows() == a.columns() and result.x.columns() == b.columns()
   }
 
-  // QR is faster, and keeps more digits when the columns are in very different units.
-  if a.rows() >= a.columns() {
-    factors = Qr<T>.new(a)
-    if factors.rank() == a.columns() { return factors.solve(b) }
-  }
-
-  Svd<T>.new(a).solve(b)
+  fitting.least_squares(a, b)
 }
 
 // The eigenvalues of a symmetric or Hermitian matrix, from lowest to highest. `Eigen(a)` has the

@@ -1,8 +1,12 @@
 // Deciding which directions of a matrix are too small to count.
 import ./error { Error, Shape }
 
-// Counts the leading sizes that are over `tolerance` times the first. By default, that leaves out
-// the ones that rounding alone could have made.
+// Rounding alone could make a direction that's this fraction of the largest.
+internal fn default_tolerance(shape: Shape) -> F64 {
+  F64(max(shape.rows, shape.columns)) * F64.epsilon()
+}
+
+// Counts the leading sizes that are over `tolerance` times the first.
 internal fn count_rank(sizes: [F64], tolerance: F64?, shape: Shape) -> Size fails Error {
   spec allowed = tolerance else (F64(max(shape.rows, shape.columns)) * 2.220446049250313e-16)
 
@@ -14,7 +18,7 @@ internal fn count_rank(sizes: [F64], tolerance: F64?, shape: Shape) -> Size fail
 
   claim if succeeds and result < sizes.size { sizes[result].abs() <= allowed * sizes[0].abs() }
 
-  fraction = tolerance else (F64(max(shape.rows, shape.columns)) * F64.epsilon())
+  fraction = tolerance else default_tolerance(shape)
   if not (fraction.is_finite() and fraction >= 0.0) { fail :bad_tolerance }
   sizes.find_where(size => size.abs() <= fraction * sizes[0].abs()) else sizes.size
 }

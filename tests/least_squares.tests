@@ -215,3 +215,9 @@ test "no fit is worse than zero, even for Kahan's matrix, whose R looks far from
   check_rank(kahan(size), b)
   expect linalg.least_squares(kahan(size), b).residual_norms[0] <= b.norm_frobenius()
 }
+
+test "columns that are only just independent still get QR's answer, with all its digits" {
+  a = dense(9, 3, 0.0, 1).times(Matrix.from_diagonal([1e-13, 1.0, 1e-7]))
+  b = dense(9, 1, 0.0, 2)
+  expect linalg.least_squares(a, b) == Qr(a).solve(b)
+}
