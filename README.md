@@ -67,7 +67,7 @@ default it's max(m, n) × 2.2e-16 of the largest direction, so put columns in co
 subtract any large offset. A column of ones beside a day of Unix times, one a second, has rank 1.
 
 On one core of a recent Xeon, a real 1000×1000 matrix takes about 0.04 s for LU, 0.08 s for a product,
-0.2 s for QR, 0.6 s for `Eigen` and 1.2 s for `Svd`. A complex one takes two or three times as long.
+0.2 s for QR, 0.6 s for `Eigen` and 1.2 s for `Svd`. A complex one takes about three times as long.
 [test/large.stet](test/large.stet) times any size.
 
 ## How far to trust an answer

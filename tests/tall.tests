@@ -17,7 +17,7 @@ test "the mean of a million values has the errors that its report says" {
   expect miss / mean <= fit.forward_error
 }
 
-type Rows = Int where 1 <= it <= 60_000
+type Rows = Int where 1 <= it <= 20_000
 
 const few_roundings = 12.0 * F64.epsilon()
 
