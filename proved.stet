@@ -6,41 +6,74 @@ part laws/views
 import ./linalg { Cholesky, Complex, Eigen, Error, Lu, Matrix, Qr, Scalar, Svd }
 import ./src/matrix { have_same_entries, storage_is_forgotten }
 
-pub fn with_real_entries(a: Matrix<F64>, b: Matrix<F64>) fails Error {
+// The choices that a caller can make, beside the matrices.
+pub data Options { tolerance: F64? = none, sweeps: Size? = none }
+
+pub fn with_real_entries(a: Matrix<F64>, b: Matrix<F64>, factor: F64, options: Options) {
   claim terminates
 
-  call_everything(a, b)
+  call_everything(a, b, factor, options)
 }
 
-pub fn with_complex_entries(a: Matrix<Complex>, b: Matrix<Complex>) fails Error {
+pub fn with_complex_entries(
+  a: Matrix<Complex>,
+  b: Matrix<Complex>,
+  factor: Complex,
+  options: Options,
+) {
   claim terminates
 
-  call_everything(a, b)
+  call_everything(a, b, factor, options)
 }
 
-fn call_everything<T: Scalar>(a: Matrix<T>, b: Matrix<T>) fails Error {
-  _ = (
-    Matrix.from_rows(a.to_rows()),
-    Matrix.from_column(a.entries()),
-    Matrix.from_diagonal(a.entries()),
-  )
+// A claim only covers the calls that are reached. If one failure ended this function, the later
+// calls would only be proved for matrices that don't fail, such as square ones. So each is tried on
+// its own.
+fn call_everything<T: Scalar>(a: Matrix<T>, b: Matrix<T>, factor: T, options: Options) {
   _ = (Matrix<T>.zeros(2, 3), Matrix<T>.identity(2), a.get(0, 0), a.compact())
-  _ = (a.adjoint(), a.row(0), a.column(0), a.strided(2, 3), a.diagonal())
-  _ = (a.plus(b), a.minus(b), a.scaled(T(2)), a.times(b), a.norm_infinity(), a.norm_frobenius())
+  _ = (a.adjoint(), a.strided(2, 3), a.diagonal(), a.norm_infinity(), a.norm_frobenius())
+  attempt(() => Matrix.from_rows(a.to_rows()))
+  attempt(() => Matrix.from_column(a.entries()))
+  attempt(() => Matrix.from_diagonal(a.entries()))
+  attempt(() => a.row(0))
+  attempt(() => a.column(0))
+  attempt(() => a.plus(b))
+  attempt(() => a.minus(b))
+  attempt(() => a.scaled(factor))
+  attempt(() => a.times(b))
 
   var changed = copy a
-  changed.set(0, 0, T(1))
+  changed.set(0, 0, factor) catch _ {}
 
-  lu = Lu(a)
-  _ = (lu.permutation(), lu.lower(), lu.upper(), lu.growth(), linalg.solve(a, b))
+  attempt(() => Lu(a).permutation())
+  attempt(() => Lu(a).lower())
+  attempt(() => Lu(a).upper())
+  attempt(() => Lu(a).growth())
+  attempt(() => Lu(a).solve(b))
 
-  cholesky = Cholesky(a)
-  _ = (cholesky.lower(), cholesky.solve(b))
+  attempt(() => Cholesky(a).lower())
+  attempt(() => Cholesky(a).solve(b))
 
-  qr = Qr(a)
-  _ = (qr.permutation(), qr.q(), qr.r(), qr.condition(), linalg.least_squares(a, b))
+  Options { tolerance, sweeps } = options
+  attempt(() => Qr(a, tolerance).permutation())
+  attempt(() => Qr(a, tolerance).q())
+  attempt(() => Qr(a, tolerance).r())
+  attempt(() => Qr(a, tolerance).condition())
+  attempt(() => Qr(a, tolerance).solve(b))
 
-  svd = Svd(a)
-  _ = (svd.u(), svd.values(), svd.v(), svd.condition(), linalg.singular_values(a))
-  _ = (Eigen(a), linalg.eigenvalues(a))
+  attempt(() => Svd(a, tolerance, sweeps).u())
+  attempt(() => Svd(a, tolerance, sweeps).values())
+  attempt(() => Svd(a, tolerance, sweeps).v())
+  attempt(() => Svd(a, tolerance, sweeps).condition())
+  attempt(() => Svd(a, tolerance, sweeps).solve(b))
+
+  attempt(() => Eigen(a, sweeps))
+  attempt(() => linalg.eigenvalues(a, sweeps))
+  attempt(() => linalg.singular_values(a, sweeps))
+  attempt(() => linalg.solve(a, b))
+  attempt(() => linalg.least_squares(a, b))
+}
+
+inline fn attempt<R: Owned>(call: fn() -> R fails Error) {
+  _ = call() catch _ { return }
 }

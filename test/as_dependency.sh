@@ -20,8 +20,8 @@ if grep -i -E 'panic|unproved|not proved' added.txt; then exit 1; fi
   sed -e 's|^import \./linalg|import local/linalg|' -e '/^part /d' -e '/^import \.\/src/d' \
     "$package/proved.stet"
   echo 'fn main() {'
-  echo '  with_real_entries(Matrix.identity(3), Matrix.identity(3))'
-  echo '  with_complex_entries(Matrix.identity(3), Matrix.identity(3))'
+  echo '  with_real_entries(Matrix.identity(3), Matrix.identity(3), 2.0, Options {})'
+  echo '  with_complex_entries(Matrix.identity(3), Matrix.identity(3), Complex(2), Options {})'
   echo '}'
 } > src/main.stet
 
