@@ -7,6 +7,8 @@ none of them slow; fits of up to 10 million rows with known answers; repeated va
 ends of the range; and each gap that README.md and NOTES.md name.
 
 ### Bugs, worst first
+All three were fixed after this review, and the weak claim below was strengthened.
+
 1. **A repeated variable hides a nearly singular matrix.** Take the 200×200 matrix with 1 + 2^-40 on
    its diagonal, 1 at (3, 5) and (5, 3), and 0.25 elsewhere, and b = column 3 − column 7. Its condition
    is 5.7e13, by its inverse. `Cholesky` and `Lu` say 1.9e9, and `forward_error` is 4e-7 for an x that's
