@@ -102,8 +102,9 @@ Calls fail with a `linalg.Error`, which prints as a sentence. [src/error.stet](s
 | Iteration | `:no_convergence`, after `max_sweeps`, which is 30 for each value by default |
 
 As with a list, `at` panics outside the matrix, where `get` returns none. So does a negative size, a
-step under 1, or `zeros` or `identity` with more than 2^48 entries. Any other call whose result would
-have that many fails with `:too_large`. A smaller one can still run out of memory.
+step under 1, or `zeros` or `identity` with more than 2^48 entries. Any other call that would make
+such a matrix fails with `:too_large`. Running out of memory ends the program, so limit any shape that
+comes from outside, even one with no rows or no columns.
 
 ## What's proved, and what's only tested
 **Proved,** for `F64` and `Complex` entries:
@@ -117,26 +118,31 @@ have that many fails with `:too_large`. A smaller one can still run out of memor
 - `plus`, `minus`, `times`, and `solve` on `Lu`, `Cholesky` and `Svd`, report mismatched shapes exactly
   when they are. `Qr.solve` never accepts them. `Lu`, `Cholesky` and `Eigen` report `:not_square`
   exactly when that's so. Sums, products and solutions have the right shapes.
-- **A report covers every column.** Its backward error, and a fit's forward error, is never below the
-  one that's worked out for any column of the x that you get. Its condition and rank are the
-  factorisation's. That a column's own errors are right is only tested.
-- The arithmetic, the factorisations and the solvers never loop forever.
-- The iterations only succeed once every entry beside the diagonal has been set to zero. That those
-  were small enough to drop is only tested.
-- Eigenvalues come in rising order. `row_order` and `column_order` have each index once.
-- The rank counts the leading directions that are over the tolerance, which by default is max(m, n) ×
-  epsilon. That `Qr` and `Svd` give that rule the right sizes and shape is only tested.
+- **A report covers every column.** When you call a factorisation's `solve`, no column of x has a larger
+  backward error than the one reported, or in a fit, a larger forward error. The condition and rank are
+  the factorisation's own. That each column's errors are measured correctly is only tested.
+- **No call loops forever,** for any matrix. That covers the arithmetic, the factorisations and the solvers.
+- The iteration in `Eigen` and `Svd` either makes its matrix diagonal or fails with `:no_convergence`.
+  That it only drops entries that are too small to matter is only tested.
+- Eigenvalues come in rising order. That the vectors match them, and that singular values fall, is only
+  tested. `row_order` and `column_order` have each index once.
+- The rank is the number of leading directions that are over the tolerance. That `Qr` and `Svd` find the
+  right sizes for those directions, and pass on the right tolerance, is only tested.
 
 **Checked on every call:** entries are tested as a matrix is made or changed. It's proved that no
 matrix gets past that with a NaN or an infinity.
 
-**Only tested:** all of the numerical results, and how the time grows.
+**Only tested:** all of the numerical results, that a solvable problem isn't refused, and how the time grows.
 - Factors multiply back to their matrix, for generated dense, sparse, graded, low-rank, huge and tiny ones.
 - Backward errors match an exactly summed residual. A fit's is compared with the optimal backward error,
   and its forward error with its formula and the real error, on answers that are really wrong.
-- LU's, Cholesky's and QR's condition estimates are those that the written-out inverse gives.
+- Norms and factors stay within a few roundings for tall matrices of repeated values, and a fit's report
+  matches its real errors at a million rows.
+- LU's, Cholesky's and QR's condition estimates are those that the written-out inverse gives, and are
+  within a factor of 3 of the true condition when one variable repeats others.
   Conditions and answers match known ones, such as the Hilbert matrix's and NIST's Longley regression.
-- The tolerances for the rank and for asymmetry are tried from both sides.
+- The tolerances for the rank and for asymmetry are tried from both sides, and `least_squares` finds the
+  SVD's rank.
 - Every call, `times` included, gives generated views of views exactly the results of a copy.
 - The iterations converge, and no report holds a NaN, with entries from 5e-324 to 1.7e308.
 - Factoring and products are cubic, a solve with kept factors is quadratic for each column, a tall fit
