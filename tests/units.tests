@@ -1,6 +1,7 @@
 // A fit doesn't depend on the units of its columns.
 import linalg { Complex, Fit, Matrix, Qr, Scalar, Svd }
-import ./samples { imaginary_unit }
+import random
+import ./samples { Kind, Sample, Side, dense, imaginary_unit, plain_product }
 
 // Multiplies each column by 2 to its own exponent.
 fn in_units<T: Scalar>(a: Matrix<T>, exponents: [Int]) -> Matrix<T> {
@@ -80,4 +81,120 @@ test "comparable columns get the shortest x, and a column of zeros never counts"
   fit = linalg.least_squares(a, b)
   expect fit.rank == 1 and has_answer(fit, [2.0, 0.0]) and agrees(fit.residual_norms[0], 2.0.sqrt())
   expect Qr(a).solve(b) fails :rank_deficient(1)
+}
+
+// How many powers of two a column may be multiplied or divided by.
+table Spread | reach: Int {
+  slight     | 1
+  moderate   | 5
+  wide       | 20
+  extreme    | 300
+}
+
+// Half of the exponents are at the ends of their range.
+fn draw_exponents(count: Size, spread: Spread, seed: u32) -> List<Int> {
+  var rng = random.new(seed)
+  reach = spread.reach
+  List.filled_by(count, _ => (rng.below(4 * reach + 1) - 2 * reach).clamp(-reach, reach))
+}
+
+// The sizes of b and of each term of Ax, added up. Rounding is relative to this, in any units.
+fn size_of_terms<T: Scalar>(a: Matrix<T>, x: Matrix<T>, b: Matrix<T>) -> F64 {
+  terms = List.filled_by(a.columns(), j => a.column(j).norm_frobenius() * x.at(j, 0).magnitude())
+  b.norm_frobenius() + terms.sum()
+}
+
+fn check_other_units<T: Scalar>(a: Matrix<T>, b: Matrix<T>, exponents: [Int]) {
+  other = in_units(a, exponents)
+  for tolerance in [none, some(0.0), some(1e-6), some(0.5)] {
+    expect Qr(other, tolerance).rank() == Qr(a, tolerance).rank()
+  }
+
+  (fit, other_fit) = (linalg.least_squares(a, b), linalg.least_squares(other, b))
+  expect other_fit.rank == fit.rank
+
+  rounding =
+    8.0 * F64.epsilon() * (size_of_terms(a, fit.x, b) + size_of_terms(other, other_fit.x, b))
+  expect other_fit.residual_norms[0].is_near(fit.residual_norms[0], rounding)
+  expect other_fit.residual_norms[0].is_near(
+    b.minus(plain_product(other, other_fit.x)).norm_frobenius(),
+    rounding,
+  )
+
+  expect other_fit.backward_error <= 40.0 * F64.epsilon()
+  if fit.rank < a.columns() { return }
+
+  expect in_units(other_fit.x.transpose(), exponents) == fit.x.transpose()
+  expect Qr(other).solve(b) == other_fit
+}
+
+test "other units change only the coefficients, each by its column's factor" (
+  kind: Kind,
+  rows: Side,
+  columns: Side,
+  spread: Spread,
+  seed: u32,
+) {
+  // Its entries aren't ordinary numbers, and would underflow in other units.
+  if kind is :scattered { return }
+
+  sample = Sample { kind, rows, columns, scale: :ordinary, seed }
+  exponents = draw_exponents(columns, spread, seed)
+  check_other_units(sample.real(), dense(rows, 1, 0.0, 5), exponents)
+  check_other_units(sample.complex(), dense(rows, 1, imaginary_unit, 5), exponents)
+}
+
+type Few = Int where 0 <= it <= 5
+
+// Columns of whole numbers, which a heavy diagonal makes independent.
+fn independent<T: Scalar>(rows: Size, columns: Size, unit: T, seed: u32) -> Matrix<T> {
+  var rng = random.new(seed)
+  Matrix.from_function(rows, columns, (i, j) => {
+    T(rng.below(9) - 4 + 30 * Int(i == j)) + unit * F64(rng.below(9) - 4)
+  })
+}
+
+// The columns of `basis` and `extra` exact combinations of them, in any order.
+fn with_combinations<T: Scalar>(basis: Matrix<T>, extra: Size, unit: T, seed: u32) -> Matrix<T> {
+  var rng = random.new(seed), order = List.filled_by(basis.columns() + extra, j => j)
+  rng.shuffle(edit order)
+  weights = Matrix.from_function(basis.columns(), order.size, (i, j) => {
+    if order[j] < basis.columns() { return T(Int(order[j] == i)) }
+    if rng.chance(0.5) { T(0) } else { T(rng.below(7) - 3) + unit * F64(rng.below(2)) }
+  })
+
+  plain_product(basis, weights)
+}
+
+fn check_known_rank<T: Scalar>(basis: Matrix<T>, extra: Size, spread: Spread, unit: T, seed: u32) {
+  exponents = draw_exponents(basis.columns() + extra, spread, seed)
+  a = in_units(with_combinations(basis, extra, unit, seed), exponents)
+  b = dense(a.rows(), 1, unit, seed)
+  fit = linalg.least_squares(a, b)
+  expect fit.rank == basis.columns()
+
+  best = plain_product(basis, Svd(basis).solve(b).x)
+  expect plain_product(a, fit.x).minus(best).norm_frobenius() <= 1e-11 * b.norm_frobenius()
+  if spread is :slight {
+    shortest = Svd(a, rank_tolerance: 1e-10).solve(b).x
+    expect fit.x.minus(shortest).norm_frobenius() <= 1e-12 * shortest.norm_frobenius()
+  }
+
+  // Qr may miss that columns are dependent, but then its report has to warn of it.
+  by_qr = Qr(a).solve(b) catch :rank_deficient(_) { return }
+  expect extra == 0 or by_qr.forward_error > 0.1
+}
+
+test "columns of a known rank get that rank and the best fit, in any units" (
+  rank: Few,
+  extra_rows: Few,
+  extra_columns: Few,
+  spread: Spread,
+  seed: u32,
+) {
+  rows = rank + extra_rows
+  check_known_rank(independent(rows, rank, 0.0, seed), extra_columns, spread, 0.0, seed)
+
+  unit = imaginary_unit
+  check_known_rank(independent(rows, rank, unit, seed), extra_columns, spread, unit, seed)
 }
