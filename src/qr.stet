@@ -9,12 +9,15 @@ import ./original { Original }
 import ./rank { count_rank }
 import ./reflector { Reflector, multiply_out }
 import ./scalar { Scalar }
+import ./scaling
 import ./solution { solve_columns }
 import ./triangular
+import ./units { Unit }
 
 // AP = QR for an m by n matrix A, where P reorders the columns. With k = min(m, n), Q is m by k and
-// has orthonormal columns, and R is k by n and upper triangular. R's diagonal is real, and falls in
-// magnitude, up to rounding.
+// has orthonormal columns, and R is k by n and upper triangular. R's diagonal is real. Each entry
+// of it, as a fraction of its own column's length, falls in magnitude, up to rounding. That's the
+// sine of the angle between the column and those before it, so it's the same in any units.
 pub type Qr<T: Scalar> {
   original: Original<T>,
   // Q is the start of their product.
@@ -33,17 +36,29 @@ pub type Qr<T: Scalar> {
     and column_order.all(column => 0 <= column < column_order.size)
   claim @column_order.all_distinct(column => column)
 
-// `rank_tolerance` is a fraction of the first entry of R. By default it's max(m, n) * epsilon.
+// `rank_tolerance` is a fraction of each column's length. By default it's max(m, n) * epsilon.
 pub fn Qr.new(a: Matrix<T>, rank_tolerance: F64? = none) -> Qr<T> fails Error {
   claim succeeds or fails :bad_tolerance
   claim if succeeds { result.shape() == a.shape() }
 
-  original = Original(a)
-  var work = copy original.grid, column_order = List.filled_by(a.columns(), j => j)
-  reflectors = triangularize(edit work, edit column_order)
-  triangle = work.upper_triangle()
-  diagonal = List.filled_by(triangle.rows, k => triangle.at(k, k).real())
-  rank = count_rank(diagonal, rank_tolerance, a.shape())
+  Qr.of(Original(a), rank_tolerance)
+}
+
+// This only sees A's entries, which is why a view gets the same factors as a copy.
+internal fn Qr.of(take original: Original<T>, rank_tolerance: F64?) -> Qr<T> fails Error {
+  claim succeeds or fails :bad_tolerance
+  claim if succeeds { result.shape() == (old original).shape() }
+
+  var work = copy original.grid, column_order = List.filled_by(work.columns, j => j)
+  var units = List<Unit>()
+  for j in 0..work.columns { units.push(Unit.take_out(edit work.column(j))) }
+  reflectors = triangularize(edit work, edit column_order, edit units)
+
+  var triangle = work.upper_triangle()
+  sines = List.filled_by(triangle.rows, k => triangle.at(k, k).real() / units[k].length)
+  rank = count_rank(sines, rank_tolerance, original.shape())
+  for j, unit in units { scaling.shift(edit triangle.column(j), unit.exponent) }
+
   inverse_norm = estimate_inverse_norm<T>(
     triangle.rows,
     (edit x) => triangular.solve_upper(triangle, edit x),
@@ -53,8 +68,8 @@ pub fn Qr.new(a: Matrix<T>, rank_tolerance: F64? = none) -> Qr<T> fails Error {
   Qr { original, reflectors, triangle, column_order, conditioning }
 }
 
-// How many entries of R's diagonal are over the tolerance. Unlike the SVD's, this rank can miss a
-// matrix that's nearly singular.
+// How many entries of R's diagonal are over the tolerance, each as a fraction of its column's
+// length. Unlike the rank from least_squares, this one can miss a matrix that's nearly singular.
 pub fn Qr.rank(self) -> Size { @conditioning.rank }
 
 // An estimate of R's condition number in the 1-norm. It can run low. In the 2-norm, R's and A's are
@@ -62,7 +77,8 @@ pub fn Qr.rank(self) -> Size { @conditioning.rank }
 pub fn Qr.condition(self) -> F64 { @conditioning.condition() }
 
 // Finds the x that makes b - Ax shortest, for each column of b. That has to be the only such x, so
-// this fails with :rank_deficient if A is wide or its columns are dependent. Svd handles those.
+// this fails with :rank_deficient if A is wide or its columns are dependent. least_squares handles
+// those.
 pub fn Qr.solve(self, b: Matrix<T>) -> Fit<T> fails Error {
   claim if succeeds { b.rows() == @shape().rows and @rank() >= @shape().columns }
   claim if succeeds {
@@ -138,9 +154,14 @@ fn Qr.coordinates(self, column: [T]) -> List<T> {
   rotated
 }
 
-// Leaves R in the upper triangle of `a`, and returns the reflectors that made it.
-fn triangularize<T: Scalar>(edit a: Grid<T>, edit column_order: [Int]) -> List<Reflector<T>> {
-  require column_order.size == a.columns
+// Leaves R in the upper triangle of `a`, and returns the reflectors that made it. Each step takes
+// the column that has the largest share of its length left.
+fn triangularize<T: Scalar>(
+  edit a: Grid<T>,
+  edit column_order: [Int],
+  edit units: [Unit],
+) -> List<Reflector<T>> {
+  require column_order.size == a.columns, units.size == a.columns
   require column_order.all(column => 0 <= column < column_order.size)
   claim column_order.all(column => 0 <= column < column_order.size)
   claim is_permutation(column_order, old column_order)
@@ -148,11 +169,12 @@ fn triangularize<T: Scalar>(edit a: Grid<T>, edit column_order: [Int]) -> List<R
   claim result.all(reflector => reflector.size() == a.rows)
 
   var reflectors = List<Reflector<T>>()
-  var lengths = List.filled_by(a.columns, j => kernels.length(a.column(j)))
+  var shares = List.filled_by(a.columns, j => kernels.length(a.column(j)) / units[j].length)
   for k in 0..min(a.rows, a.columns) {
-    longest = k + kernels.find_largest(lengths[k..])
-    column_order.swap(k, longest)
-    a.swap_columns(k, longest)
+    pivot = k + kernels.find_largest(shares[k..])
+    column_order.swap(k, pivot)
+    units.swap(k, pivot)
+    a.swap_columns(k, pivot)
 
     (reflector, image) = Reflector.that_clears(a.column(k), k)
     a.at(k, k) = T(image)
@@ -161,7 +183,7 @@ fn triangularize<T: Scalar>(edit a: Grid<T>, edit column_order: [Int]) -> List<R
     // be cheaper, but cancels for the very columns that decide the rank.
     for j in k + 1..a.columns {
       reflector.apply_adjoint(edit a.column(j))
-      lengths[j] = kernels.length(a.column(j)[k + 1..])
+      shares[j] = kernels.length(a.column(j)[k + 1..]) / units[j].length
     }
 
     reflectors.push(reflector)

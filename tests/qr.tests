@@ -3,10 +3,10 @@ import ./samples {
   Sample, has_orthonormal_columns, is_close, is_upper_triangular, kahan, largest, plain_product,
 }
 
-test "the longest column comes first" {
-  qr = Qr(Matrix<F64>.from_rows([[1, 3], [0, 4], [0, 0]]))
-  expect qr.column_order == [1, 0] and qr.rank() == 2
-  expect is_close(qr.r(), Matrix.from_rows([[-5.0, -0.6], [0.0, -0.8]]), 2.0)
+test "the column at the widest angle to those before it comes next, however short it is" {
+  qr = Qr(Matrix<F64>.from_rows([[0, 1, 30, 0], [0, 0, 40, 2], [0, 0, 0, 0]]))
+  expect qr.column_order == [1, 3, 2, 0] and qr.rank() == 2
+  expect qr.r() == Matrix.from_rows([[1, 0, 30, 0], [0, 2, 40, 0], [0, 0, 0, 0]])
 }
 
 fn check_qr<T: Scalar>(a: Matrix<T>) {
@@ -17,13 +17,23 @@ fn check_qr<T: Scalar>(a: Matrix<T>) {
   expect is_close(plain_product(q, r), plain_product(a, qr.permutation()), 40.0)
   expect qr.column_order.sorted() == List.filled_by(a.columns(), j => j)
 
-  diagonal = r.diagonal().entries().map(entry => entry.real().abs())
-  for k in 1..diagonal.size {
-    expect diagonal[k] <= diagonal[k - 1] + 8.0 * F64.epsilon() * largest(r)
+  // Each column comes back to within a few roundings of its own size, unless it's negligible.
+  var last_sine = 1.0
+  for k, j in qr.column_order {
+    length = a.column(j).norm_frobenius()
+    if length <= 1e-278 * largest(a) { continue }
+    expect is_close(plain_product(q, r.column(k)), a.column(j), 40.0)
+    if k >= r.rows() or length < 1e-290 { continue }
+
+    sine = r.at(k, k).real().abs() / length
+    expect r.at(k, k).imaginary() == 0.0 and sine <= last_sine + 8.0 * F64.epsilon()
+    last_sine = sine
   }
 }
 
-test "the factors give back the matrix" (sample: Sample) {
+test "the factors give back the matrix, and R's diagonal falls as a share of its columns" (
+  sample: Sample,
+) {
   check_qr(sample.real())
   check_qr(sample.complex())
 }
@@ -42,7 +52,7 @@ test "the rank leaves out what rounding made" {
 }
 
 test "the caller can choose the rank's tolerance" {
-  a = Matrix.from_diagonal([1e-3, 1.0, 1e-20])
+  a = Matrix.from_rows([[1.0, 1e-9, 1e9], [0.0, 1e-12, 0.0], [0.0, 0.0, 1e-11]])
   expect Qr(a).rank() == 2 and Qr(a, 0.01).rank() == 1 and Qr(a, 0.0).rank() == 3
   expect Qr(a, each(-1.0, F64.nan(), F64.infinity())) fails :bad_tolerance
 }

@@ -112,11 +112,11 @@ pub fn hilbert(size: Size) -> Matrix<F64> {
   Matrix.from_function(size, size, (i, j) => 232_792_560.0 / F64(i + j + 1))
 }
 
-// Kahan's matrix is much nearer to singular than its diagonal shows. Each column is a little
-// shorter than the last, so QR moves none.
+// Kahan's matrix is much nearer to singular than its diagonal shows. Its columns would all
+// tie as pivots, so the diagonal is a little larger than his, and QR moves none.
 pub fn kahan(size: Size) -> Matrix<F64> {
   Matrix.from_function(size, size, (i, j) => {
-    0.96.powi(i) * 0.999.powi(j) * if i == j { 1.0 } else if i < j { -0.28 } else { 0.0 }
+    0.96.powi(i) * if i == j { 1.001 } else if i < j { -0.28 } else { 0.0 }
   })
 }
 

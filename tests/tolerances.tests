@@ -9,25 +9,41 @@ fn two_directions(rows: Size, columns: Size, small: F64, exponent: Int) -> Matri
   })
 }
 
+// A matrix with two columns at an angle that has this sine, the second in units of 2^exponent.
+fn two_columns(rows: Size, columns: Size, sine: F64, exponent: Int) -> Matrix<F64> {
+  corner = [[1.0, (1.0 - sine * sine).sqrt()], [0.0, sine]]
+  Matrix.from_function(rows, columns, (i, j) => {
+    if i < 2 and j < 2 { corner[i][j].ldexp(j * exponent) } else { 0.0 }
+  })
+}
+
 test "the default rank tolerance is epsilon times the longer side" {
   (rows, columns) = each((40, 2), (2, 40), (40, 40), (3, 7))
   exponent = each(0, 600, -600)
   limit = F64(max(rows, columns)) * F64.epsilon()
 
   at_limit = two_directions(rows, columns, limit, exponent)
-  expect Qr(at_limit).rank() == 1 and Svd(at_limit).rank() == 1
+  expect Svd(at_limit).rank() == 1 and Qr(two_columns(rows, columns, limit, exponent)).rank() == 1
   expect linalg.least_squares(at_limit, Matrix<F64>.zeros(rows, 1)).rank == 1
 
   over = two_directions(rows, columns, 1.001 * limit, exponent)
-  expect Qr(over).rank() == 2 and Svd(over).rank() == 2
+  expect Svd(over).rank() == 2
+  expect Qr(two_columns(rows, columns, 1.001 * limit, exponent)).rank() == 2
   expect linalg.least_squares(over, Matrix<F64>.zeros(rows, 1)).rank == 2
 }
 
-test "a chosen rank tolerance is a fraction of the largest direction, whatever the shape" {
+test "Svd's chosen tolerance is a fraction of the largest direction, whatever the shape" {
   a = two_directions(40, 2, 0.25, each(0, 600, -600))
-  expect Qr(a, 0.25).rank() == 1 and Svd(a, 0.25).rank() == 1
-  expect Qr(a, 0.249).rank() == 2 and Svd(a, 0.249).rank() == 2
-  expect Qr(a, 1.0).rank() == 0 and Svd(a, 1.0).rank() == 0
+  expect Svd(a, 0.25).rank() == 1 and Svd(a, 0.249).rank() == 2 and Svd(a, 1.0).rank() == 0
+}
+
+test "Qr's chosen tolerance is a fraction of each column's length, in any units" {
+  a = two_columns(40, 2, 0.25, each(0, 600, -600))
+  expect Qr(a, 0.25).rank() == 1 and Qr(a, 0.249).rank() == 2 and Qr(a, 1.0).rank() == 0
+
+  // These units aren't a power of two apart.
+  other = a.times(Matrix.from_diagonal([each(1.0, 0.7, 3.0), each(0.7, 1e9)]))
+  expect Qr(other, 0.251).rank() == 1 and Qr(other, 0.249).rank() == 2
 }
 
 // A diagonal matrix whose columns have very different sizes, with `share` times the allowed
