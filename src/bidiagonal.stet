@@ -12,6 +12,28 @@ import ./scalar { Scalar }
 internal data Factors<T: Scalar> { left: Grid<T>, values: List<F64>, right: Grid<T> }
   where left.columns == values.size and right.columns == values.size
 
+// How much of each of the first `rank` columns of `right` is in the shortest x that best fits b.
+internal fn Factors.amounts(self, b: [T], rank: Size) -> List<T> {
+  require b.size == @left.rows, rank <= @values.size
+  claim result.size == rank
+
+  List.filled_by(rank, k => kernels.inner_product(@left.column(k), b) / @values[k])
+}
+
+// The length that ColumnReport asks for. It counts every value, so leaving out one that mattered
+// shows in the backward error.
+internal fn Factors.explained(self, r: [T], damping: F64) -> F64 {
+  require r.size == @left.rows
+
+  var parts = List<T>()
+  for k, value in @values {
+    if value == 0.0 { break }
+    parts.push(kernels.inner_product(@left.column(k), r) * (value / value.hypot(damping)))
+  }
+
+  kernels.length(parts)
+}
+
 // Without the vectors, `left` and `right` have no rows, so rotating them costs nothing.
 internal type Wanted = values_only | vectors_too
 

@@ -1,10 +1,12 @@
 // The answer to a least-squares problem, and the report on how far to trust it.
-import ./condition { condition_number }
+import ./condition { condition_number, estimate_inverse_norm }
+import ./grid { Grid }
 import ./kernels
 import ./matrix { Matrix }
 import ./original { Original, Residual }
 import ./scalar { Scalar }
 import ./solution { unit_roundoff }
+import ./triangular
 
 // The x that makes b - Ax shortest. If b has several columns, so does x, and each error is that of
 // the worst column.
@@ -29,6 +31,27 @@ pub data Fit<T: Scalar> {
 
 // What a factorisation found out about Original.grid.
 internal data Conditioning { rank: Size, norm: F64, inverse_norm: F64 }
+
+// The values have to fall.
+internal fn Conditioning.from_singular_values(values: [F64], rank: Size) -> Conditioning {
+  claim result.rank == rank
+
+  if values.is_empty() { return Conditioning { rank, norm: 0.0, inverse_norm: 0.0 } }
+  Conditioning { rank, norm: values[0], inverse_norm: 1.0 / values[values.size - 1] }
+}
+
+// Estimates the 1-norms of the upper triangle that starts this grid.
+internal fn Conditioning.from_triangle<T: Scalar>(triangle: Grid<T>, rank: Size) -> Conditioning {
+  require triangle.rows <= triangle.columns
+  claim result.rank == rank
+
+  inverse_norm = estimate_inverse_norm<T>(
+    triangle.rows,
+    (edit x) => triangular.solve_upper(triangle, edit x),
+    (edit x) => triangular.solve_upper_adjoint(triangle, edit x),
+  )
+  Conditioning { rank, norm: triangle.norm_one(), inverse_norm }
+}
 
 internal fn Conditioning.condition(self) -> F64 { condition_number(@norm, @inverse_norm) }
 

@@ -1,5 +1,4 @@
 // Householder QR with column pivoting.
-import ./condition { estimate_inverse_norm }
 import ./error { Error, Shape }
 import ./fit { ColumnReport, Conditioning, Fit }
 import ./grid { Grid }
@@ -59,12 +58,7 @@ internal fn Qr.of(take original: Original<T>, rank_tolerance: F64?) -> Qr<T> fai
   rank = count_rank(sines, rank_tolerance, original.shape())
   for j, unit in units { scaling.shift(edit triangle.column(j), unit.exponent) }
 
-  inverse_norm = estimate_inverse_norm<T>(
-    triangle.rows,
-    (edit x) => triangular.solve_upper(triangle, edit x),
-    (edit x) => triangular.solve_upper_adjoint(triangle, edit x),
-  )
-  conditioning = Conditioning { rank, norm: triangle.norm_one(), inverse_norm }
+  conditioning = Conditioning.from_triangle(triangle, rank)
   Qr { original, reflectors, triangle, column_order, conditioning }
 }
 

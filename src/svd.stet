@@ -34,18 +34,18 @@ pub fn Svd.new(a: Matrix<T>, rank_tolerance: F64? = none, max_sweeps: Size? = no
   claim never panics
   claim terminates
 
-  original = Original(a)
-  factors = decompose(original.grid, :vectors_too, max_sweeps)
-  rank = count_rank(factors.values, rank_tolerance, a.shape())
-  conditioning = match factors.values {
-    [] => Conditioning { rank, norm: 0.0, inverse_norm: 0.0 }
-    [largest, ..] => Conditioning {
-      rank,
-      norm: largest,
-      inverse_norm: 1.0 / factors.values[factors.values.size - 1],
-    }
-  }
+  Svd.of(Original(a), rank_tolerance, max_sweeps)
+}
 
+// This only sees A's entries, which is why a view gets the same factors as a copy.
+internal fn Svd.of(take original: Original<T>, rank_tolerance: F64?, max_sweeps: Size?) -> Svd<T>
+    fails Error {
+  claim succeeds or fails :bad_tolerance or fails :no_convergence(_)
+  claim if succeeds { result.shape() == (old original).shape() }
+
+  factors = decompose(original.grid, :vectors_too, max_sweeps)
+  rank = count_rank(factors.values, rank_tolerance, original.shape())
+  conditioning = Conditioning.from_singular_values(factors.values, rank)
   Svd { original, factors, conditioning }
 }
 
@@ -87,7 +87,7 @@ pub fn Svd.solve(self, b: Matrix<T>) -> Fit<T> fails Error {
 }
 
 // This only sees b's entries, which is why a view gets the same answer as a copy.
-fn Svd.solve_grid(self, b: Grid<T>) -> Fit<T> fails Error {
+internal fn Svd.solve_grid(self, b: Grid<T>) -> Fit<T> fails Error {
   claim if succeeds {
     result.x.rows() == @shape().columns
       and result.x.columns() == b.columns
@@ -116,8 +116,7 @@ fn Svd.solve_column(self, column: [T]) -> List<T> {
   claim result.size == @shape().columns
 
   var unknowns = List.filled(@factors.right.rows, T(0))
-  for k in 0..@rank() {
-    amount = kernels.inner_product(@factors.left.column(k), column) / @factors.values[k]
+  for k, amount in @factors.amounts(column, @rank()) {
     kernels.add_multiple(edit unknowns, amount, @factors.right.column(k))
   }
 
@@ -127,19 +126,5 @@ fn Svd.solve_column(self, column: [T]) -> List<T> {
 fn Svd.judge(self, x: [T], b: [T]) -> ColumnReport {
   require x.size == @shape().columns, b.size == @shape().rows
 
-  ColumnReport(@original, x, b, @conditioning, (r, damping) => @explained(r, damping))
-}
-
-// The length that ColumnReport asks for. It counts every value, so leaving out one that mattered
-// shows in the backward error.
-fn Svd.explained(self, r: [T], damping: F64) -> F64 {
-  require r.size == @original.grid.rows
-
-  var parts = List<T>()
-  for k, value in @factors.values {
-    if value == 0.0 { break }
-    parts.push(kernels.inner_product(@factors.left.column(k), r) * (value / value.hypot(damping)))
-  }
-
-  kernels.length(parts)
+  ColumnReport(@original, x, b, @conditioning, (r, damping) => @factors.explained(r, damping))
 }
