@@ -1,34 +1,75 @@
-// Choosing between QR and the SVD, for a least-squares problem of any shape and rank.
-import ./error { Error }
-import ./fit { Fit }
+// Choosing a method for a least-squares problem of any shape and rank. The rank is that of the
+// balanced matrix, which is A with each column divided by its length.
+import ./bidiagonal { decompose }
+import ./dependent { solve_dependent }
+import ./error { Error, Shape }
+import ./fit { Conditioning, Fit }
+import ./grid { Grid }
 import ./matrix { Matrix }
+import ./original { Original }
 import ./qr { Qr }
-import ./rank { default_tolerance }
+import ./rank { count_rank, default_tolerance }
 import ./scalar { Scalar }
 import ./svd { Svd }
+import ./units { length_ratio }
 
 // How far a condition estimate is allowed to have run low.
 const estimate_margin = 10.0
+
+// A matrix is as good as balanced if its longest column is at most this times its shortest.
+const balanced_ratio = 4.0
 
 pub fn least_squares<T: Scalar>(a: Matrix<T>, b: Matrix<T>) -> Fit<T> fails Error {
   claim if succeeds {
     b.rows() == a.rows() and result.x.rows() == a.columns() and result.x.columns() == b.columns()
   }
 
-  if a.rows() < a.columns() { return Svd<T>.new(a).solve(b) }
-
-  // QR is faster, and keeps more digits when the columns are in very different units. But its rank
-  // can be too high, so the SVD decides whenever that's in doubt.
-  by_qr = Qr<T>.new(a)
-  looks_independent = by_qr.rank() == a.columns()
-  if looks_independent and is_well_conditioned(by_qr) { return by_qr.solve(b) }
-
-  by_svd = Svd<T>.new(a)
-  if looks_independent and by_svd.rank() == a.columns() { by_qr.solve(b) } else { by_svd.solve(b) }
+  solve(Original(a), b.to_grid())
 }
 
-// Whether R's condition puts every singular value well over the default tolerance. The condition in
-// the 2-norm is at most the number of columns times that in the 1-norm.
-fn is_well_conditioned<T: Scalar>(qr: Qr<T>) -> Bool {
-  qr.condition() * estimate_margin * F64(qr.shape().columns) * default_tolerance(qr.shape()) < 1.0
+// This only sees the entries, which is why views get the same answer as copies.
+fn solve<T: Scalar>(take a: Original<T>, b: Grid<T>) -> Fit<T> fails Error {
+  spec shape = (old a).shape()
+
+  claim if succeeds {
+    b.rows == shape.rows and result.x.rows() == shape.columns and result.x.columns() == b.columns
+  }
+
+  // Qr would list these columns, and there can be more than memory holds.
+  if a.grid.rows == 0 and a.grid.columns > 0 { return Svd.of(a, none, none).solve_grid(b) }
+
+  // Most wide matrices need just their own SVD. Balancing multiplies the condition by no more than
+  // the columns' ratio.
+  if a.grid.rows < a.grid.columns and length_ratio(a.grid) <= balanced_ratio {
+    svd = Svd.of(a, none, none)
+    if has_full_rank(svd.condition() * balanced_ratio, svd.shape()) { return svd.solve_grid(b) }
+  }
+
+  // QR is faster, but its rank can be too high, so an SVD decides whenever that's in doubt.
+  qr = Qr.of(a, none)
+  columns = qr.shape().columns
+  balanced = qr.balanced_triangle()
+  looks_independent = qr.rank() == columns
+  if looks_independent and has_full_rank(condition_bound(balanced), qr.shape()) {
+    return qr.solve_grid(b)
+  }
+
+  factors = decompose(balanced, :vectors_too, none)
+  rank = count_rank(factors.values, none, qr.shape())
+  if looks_independent and rank == columns { return qr.solve_grid(b) }
+
+  // Rounding can make the two disagree at the tolerance, and then the columns count as dependent.
+  solve_dependent(qr, factors, min(rank, columns - 1), b)
+}
+
+// Whether this condition in the 2-norm puts every singular value well over the default tolerance.
+fn has_full_rank(condition: F64, shape: Shape) -> Bool {
+  condition * estimate_margin * default_tolerance(shape) < 1.0
+}
+
+// A triangle's condition in the 2-norm is at most the number of columns times that in the 1-norm.
+fn condition_bound<T: Scalar>(triangle: Grid<T>) -> F64 {
+  require triangle.rows == triangle.columns
+
+  Conditioning.from_triangle(triangle, triangle.columns).condition() * F64(triangle.columns)
 }

@@ -18,17 +18,20 @@ import ./units { Unit }
 // of it, as a fraction of its own column's length, falls in magnitude, up to rounding. That's the
 // sine of the angle between the column and those before it, so it's the same in any units.
 pub type Qr<T: Scalar> {
-  original: Original<T>,
+  internal readonly original: Original<T>,
   // Q is the start of their product.
   reflectors: List<Reflector<T>>,
   // This is R, at the scale of original.grid.
-  triangle: Grid<T>,
+  internal readonly triangle: Grid<T>,
+  // The length of each of the triangle's columns, or 1 for one that's zero or negligible.
+  internal readonly lengths: List<F64>,
   // Column j of QR is column column_order[j] of A.
   pub readonly column_order: List<Int>,
   conditioning: Conditioning,
 }
   where triangle.rows == min(original.grid.rows, original.grid.columns)
     and triangle.columns == original.grid.columns
+    and lengths.size == original.grid.columns
     and column_order.size == original.grid.columns
     and conditioning.rank <= triangle.rows
     and reflectors.all(reflector => reflector.size() == original.grid.rows)
@@ -59,7 +62,8 @@ internal fn Qr.of(take original: Original<T>, rank_tolerance: F64?) -> Qr<T> fai
   for j, unit in units { scaling.shift(edit triangle.column(j), unit.exponent) }
 
   conditioning = Conditioning.from_triangle(triangle, rank)
-  Qr { original, reflectors, triangle, column_order, conditioning }
+  lengths = units.map(unit => unit.length.ldexp(unit.exponent))
+  Qr { original, reflectors, triangle, lengths, column_order, conditioning }
 }
 
 // How many entries of R's diagonal are over the tolerance, each as a fraction of its column's
@@ -83,7 +87,7 @@ pub fn Qr.solve(self, b: Matrix<T>) -> Fit<T> fails Error {
 }
 
 // This only sees b's entries, which is why a view gets the same answer as a copy.
-fn Qr.solve_grid(self, b: Grid<T>) -> Fit<T> fails Error {
+internal fn Qr.solve_grid(self, b: Grid<T>) -> Fit<T> fails Error {
   claim if succeeds {
     result.x.rows() == @shape().columns
       and result.x.columns() == b.columns
@@ -103,10 +107,9 @@ fn Qr.solve_grid(self, b: Grid<T>) -> Fit<T> fails Error {
   if @rank() < @shape().columns { fail :rank_deficient(@rank()) }
 
   x = solve_columns(@original, b, @original.exponent, column => {
-    var reordered = @coordinates(column), unknowns = List.filled(@column_order.size, T(0))
-    triangular.solve_upper(@triangle, edit reordered)
-    for j, original_j in @column_order { unknowns[original_j] = reordered[j] }
-    unknowns
+    var unknowns = @coordinates(column)
+    triangular.solve_upper(@triangle, edit unknowns)
+    @in_given_order(unknowns)
   })
 
   answers = x.to_grid()
@@ -137,8 +140,37 @@ pub fn Qr.r(self) -> Matrix<T> fails Error {
   Matrix.from_grid(@triangle.shifted(@original.exponent))
 }
 
+// R with each column divided by its length. It's the same in any units.
+internal fn Qr.balanced_triangle(self) -> Grid<T> {
+  claim result.rows == @triangle.rows and result.columns == @triangle.columns
+
+  Grid.from_function(@triangle.rows, @triangle.columns, (i, j) => @triangle.at(i, j) / @lengths[j])
+}
+
+// The shortest x for which adjoint(A) * x = b. A's columns have to be independent.
+internal fn Qr.solve_adjoint(self, b: [T]) -> List<T> {
+  require b.size == @shape().columns, b.size <= @shape().rows
+  claim result.size == @shape().rows
+
+  var x = List.filled(@original.grid.rows, T(0))
+  for j, given_j in @column_order { x[j] = b[given_j] }
+  triangular.solve_upper_adjoint(@triangle, edit x[..b.size])
+  for reflector in reverse @reflectors { reflector.apply(edit x) }
+  scaling.shifted(x, -@original.exponent)
+}
+
+// P * unknowns
+internal fn Qr.in_given_order(self, unknowns: [T]) -> List<T> {
+  require unknowns.size == @shape().columns
+  claim result.size == unknowns.size
+
+  var moved = List.filled(unknowns.size, T(0))
+  for j, given_j in @column_order { moved[given_j] = unknowns[j] }
+  moved
+}
+
 // adjoint(Q) * column
-fn Qr.coordinates(self, column: [T]) -> List<T> {
+internal fn Qr.coordinates(self, column: [T]) -> List<T> {
   require column.size == @original.grid.rows
   claim result.size == @triangle.rows
 

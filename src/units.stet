@@ -1,4 +1,5 @@
 // The sizes of a matrix's columns, which say what units they're in and nothing about their rank.
+import ./grid { Grid }
 import ./kernels
 import ./reflector { negligible }
 import ./scalar { Scalar }
@@ -18,4 +19,19 @@ internal fn Unit.take_out<T: Scalar>(edit column: [T]) -> Unit {
   exponent = largest.frexp().1
   scaling.shift(edit column, -exponent)
   Unit { length: kernels.length(column), exponent }
+}
+
+// The longest column's length over the shortest's, leaving out any that's zero or negligible. The
+// matrix has to be scaled to about 1.
+internal fn length_ratio<T: Scalar>(a: Grid<T>) -> F64 {
+  var ratio = 1.0, shortest = F64.infinity(), longest = 0.0
+  for j in 0..a.columns {
+    if kernels.largest_part(a.column(j)) < negligible { continue }
+    length = kernels.length(a.column(j))
+    shortest = min(shortest, length)
+    longest = max(longest, length)
+    ratio = longest / shortest
+  }
+
+  ratio
 }

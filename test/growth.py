@@ -15,6 +15,8 @@ JOBS = [
     *[(f"solve(:{solver}, SIZE, 1", 96, 2) for solver in ["lu", "cholesky", "qr", "svd"]],
     *[(f"solve(:{solver}, 8, SIZE", 500, 1) for solver in ["lu", "cholesky", "qr", "svd"]],
     ("fit_tall(SIZE", 2000, 1),
+    *[(f"fit_dependent(SIZE, 5, {factor}", 2000, 1) for factor in ["1.0", "1e9"]],
+    *[(f"fit_dependent(SIZE, SIZE, {factor}", 64, 3) for factor in ["1.0", "1e9"]],
     ("view(SIZE", 100, 0),
 ]
 

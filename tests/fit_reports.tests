@@ -62,6 +62,33 @@ test "a wrong fit's report matches its definition, and covers the real errors" (
   }
 }
 
+// The columns are in different units, and the matrix is wide or has a repeated column.
+fn check_spoiled_dependent_fit<T: Scalar>(unit: T, seed: u32) {
+  (rows, step) = (each(2, 7), each(2, 6))
+  free = dense(rows, 3, unit, seed)
+  a = Matrix.from_function(rows, 4, (i, j) => free.at(i, j % 3).times_power_of_two(-step * j))
+  b = dense(rows, 1, unit, Int(seed) + 1)
+  fit = linalg.least_squares(shifted(a, 600), shifted(b, 8 - 474))
+  expect fit.rank == min(rows, 3)
+  expect if rows == 2 { is_about(fit.condition, Svd(a).condition()) } else { fit.condition > 1e14 }
+
+  x = shifted(fit.x, 1074 - 8)
+  expect is_about(
+    fit.residual_norms[0].ldexp(474 - 8),
+    b.minus(plain_product(a, x)).norm_frobenius(),
+  )
+  optimal = optimal_backward_error(a, x, b)
+  expect fit.backward_error - 1e-14 <= optimal <= fit.backward_error * 2.0.sqrt() + 1e-14
+}
+
+test "a wrong fit of dependent columns is judged against the matrix as it was given" (seed: u32) {
+  if each(true, false) {
+    check_spoiled_dependent_fit(0.0, seed)
+  } else {
+    check_spoiled_dependent_fit(imaginary_unit, seed)
+  }
+}
+
 test "leaving out a small singular value that mattered shows in the backward error" {
   small = 10.0.powi(-each(3, 8, 12))
   a = Matrix.from_diagonal([1.0, small])

@@ -65,6 +65,16 @@ fn fit_tall<T: Scalar>(rows: Size, unit: T, is_run: Bool) {
   if is_run { _ = (linalg.least_squares(a, b), Svd(a).solve(b)) }
 }
 
+// The first column is repeated, in units of `factor`.
+fn fit_dependent<T: Scalar>(rows: Size, columns: Size, factor: F64, unit: T, is_run: Bool) {
+  (free, b) = (dense(rows, columns, unit, 1), dense(rows, 1, unit, 2))
+  a = Matrix.from_function(rows, columns, (i, j) => {
+    if j == 1 { free.at(i, 0) * factor } else { free.at(i, j) }
+  })
+
+  if is_run { _ = linalg.least_squares(a, b) }
+}
+
 fn view<T: Scalar>(size: Size, unit: T, is_run: Bool) {
   a = dense(size, size, unit, 1)
   if is_run {
@@ -78,5 +88,6 @@ test "each job that's counted succeeds" {
   expect factor(each(Factoring.all), 5, unit, true) succeeds
   expect solve(each(Solver.all), 5, 2, unit, true) succeeds
   expect fit_tall(9, unit, true) succeeds
+  expect fit_dependent(9, 5, each(1.0, 1e9), unit, true) succeeds
   expect view(5, unit, true) succeeds
 }

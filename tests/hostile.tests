@@ -42,6 +42,7 @@ fn check_fit<T: Scalar>(solve: fn() -> Fit<T> fails Error) {
 
 fn check_all<T: Scalar>(a: Matrix<T>, b: Matrix<T>) {
   check_solution(() => Lu(a).solve(b))
+  check_fit(() => linalg.least_squares(a, b))
   tolerance: F64? = each(none, 0.0)
   check_fit(() => Qr(a, tolerance).solve(b))
   check_fit(() => Svd(a, tolerance).solve(b))
@@ -77,6 +78,7 @@ test "a result with more entries than any list can hold is an error" {
   (tall, wide) = (Matrix<F64>.zeros(side, 0), Matrix<F64>.zeros(0, side))
   expect tall.times(wide) fails :too_large(shape) and shape == Shape { rows: side, columns: side }
   expect Svd(wide).solve(wide) fails :too_large(_)
+  expect linalg.least_squares(wide, wide) fails :too_large(_)
   expect Matrix.from_function(side, side, (_, _) => 0.0) fails :too_large(_)
 }
 

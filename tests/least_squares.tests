@@ -191,16 +191,28 @@ fn nearly_dependent<T: Scalar>(
   left.times(sizes).times(right.adjoint())
 }
 
+// The rank is the SVD's, once each column has length 1. Dividing by the lengths rounds, so a value
+// within one rounding of the tolerance may fall on either side of it.
 fn check_rank<T: Scalar>(a: Matrix<T>, b: Matrix<T>) {
-  (fit, svd) = (linalg.least_squares(a, b), Svd(a))
-  expect fit.rank == svd.rank()
+  lengths = List.filled_by(a.columns(), j => a.column(j).norm_frobenius())
+  balanced = Matrix.from_function(a.rows(), a.columns(), (i, j) => a.at(i, j) / lengths[j])
+  fit = linalg.least_squares(a, b)
+  expect Svd(balanced, F64(a.rows() + 1) * F64.epsilon()).rank() <= fit.rank
+  expect fit.rank <= Svd(balanced, F64(a.rows() - 1) * F64.epsilon()).rank()
 
   // No direction that's too small to count was divided by.
-  expect fit.x.norm_frobenius() <= 2.0 * b.norm_frobenius() / svd.values()[svd.rank() - 1]
+  terms = Matrix.from_function(a.columns(), 1, (j, _) => fit.x.at(j, 0) * lengths[j])
+  smallest = max(linalg.singular_values(balanced)[fit.rank - 1], F64(a.rows()) * F64.epsilon())
+  expect terms.norm_frobenius() <= 2.0 * b.norm_frobenius() / smallest
+
+  if fit.rank == a.columns() { expect Qr(a).solve(b) == fit }
 }
 
-test "least_squares counts just the directions that the SVD does" (columns: Columns, seed: u32) {
-  rows = columns + each(0, 1, 20)
+test "least_squares counts the directions that the SVD does, for columns of length 1" (
+  columns: Columns,
+  seed: u32,
+) {
+  rows = columns + each(0, 1, 20, 100)
   b = dense(rows, 1, 0.0, 5)
   complex_b = dense(rows, 1, imaginary_unit, 5)
   for share in [0.0, 0.5, 0.9, 1.1, 2.0, 100.0] {
@@ -217,7 +229,10 @@ test "no fit is worse than zero, even for Kahan's matrix, whose R looks far from
 }
 
 test "columns that are only just independent still get QR's answer, with all its digits" {
-  a = dense(9, 3, 0.0, 1).times(Matrix.from_diagonal([1e-13, 1.0, 1e-7]))
+  a = each(
+    dense(9, 3, 0.0, 1).times(Matrix.from_diagonal([1e-13, 1.0, 1e-7])),
+    nearly_dependent(9, 3, 5.0, 0.0, 1),
+  )
   b = dense(9, 1, 0.0, 2)
   expect linalg.least_squares(a, b) == Qr(a).solve(b)
 }

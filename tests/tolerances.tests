@@ -24,12 +24,15 @@ test "the default rank tolerance is epsilon times the longer side" {
 
   at_limit = two_directions(rows, columns, limit, exponent)
   expect Svd(at_limit).rank() == 1 and Qr(two_columns(rows, columns, limit, exponent)).rank() == 1
-  expect linalg.least_squares(at_limit, Matrix<F64>.zeros(rows, 1)).rank == 1
 
   over = two_directions(rows, columns, 1.001 * limit, exponent)
   expect Svd(over).rank() == 2
   expect Qr(two_columns(rows, columns, 1.001 * limit, exponent)).rank() == 2
-  expect linalg.least_squares(over, Matrix<F64>.zeros(rows, 1)).rank == 2
+
+  // Of two columns of length 1, the smaller singular value is half their angle times the larger.
+  b = Matrix<F64>.zeros(rows, 1)
+  expect linalg.least_squares(two_columns(rows, columns, 1.999 * limit, exponent), b).rank == 1
+  expect linalg.least_squares(two_columns(rows, columns, 2.001 * limit, exponent), b).rank == 2
 }
 
 test "Svd's chosen tolerance is a fraction of the largest direction, whatever the shape" {
@@ -44,6 +47,26 @@ test "Qr's chosen tolerance is a fraction of each column's length, in any units"
   // These units aren't a power of two apart.
   other = a.times(Matrix.from_diagonal([each(1.0, 0.7, 3.0), each(0.7, 1e9)]))
   expect Qr(other, 0.251).rank() == 1 and Qr(other, 0.249).rank() == 2
+}
+
+test "x is the shortest for columns up to 1,024 times apart, and then has the smallest terms" {
+  (rows, ratio) = (each(1, 4), each(1.0, 4.0, 5.0, 1024.0, 1025.0, 1e100))
+  a = Matrix.from_function(rows, 3, (_, j) => [1.0, 0.0, ratio][j])
+  x = linalg.least_squares(a, a.column(0)).x.entries()
+
+  // These are the shares of b that the two columns make up.
+  share = if ratio <= 1024.0 { 1.0 / (1.0 + ratio * ratio) } else { 0.5 }
+  expect x[0].is_near(share, 1e-12 * share) and (x[2] * ratio).is_near(1.0 - share, 1e-15)
+  expect x[1] == 0.0
+}
+
+test "a column counts down to 1e-280 of the largest entry, and the residual is right either way" {
+  (size, small) = (each(1e-20, 1.0, 1e280), each(3e-280, 9e-281, 1e-288))
+  a = Matrix.from_function(4, 2, (i, j) => if j == 0 { size } else { size * small * F64(i) / 3.0 })
+  fit = linalg.least_squares(a, Matrix.from_column([6.0, 5.0, 7.0, 10.0]))
+  (rank, squares) = if small > 1e-280 { (2, 4.2) } else { (1, 14.0) }
+  expect fit.rank == rank and Qr(a).rank() == rank
+  expect fit.residual_norms[0].is_near(squares.sqrt(), 1e-14) and fit.backward_error < 1e-15
 }
 
 // A diagonal matrix whose columns have very different sizes, with `share` times the allowed
