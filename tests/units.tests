@@ -198,3 +198,16 @@ test "columns of a known rank get that rank and the best fit, in any units" (
   unit = imaginary_unit
   check_known_rank(independent(rows, rank, unit, seed), extra_columns, spread, unit, seed)
 }
+
+// The second column is a multiple of the first. Each list has the real or the imaginary parts.
+const hidden_multiples: List<(List<F64>, List<F64>)> = [
+  ([-1, 14, -17, 64], [7, -38, -26, 166]),
+  ([-1129, -190, 5523, 8379], [-57, -855, -9695, 2128]),
+  ([-1108, 2294, -6870, -7270], [-3617, -1945, 7000, -2820]),
+]
+
+test "dependent columns are found even if factoring them rounds by more than the tolerance" {
+  (re, im) = each(hidden_multiples)
+  a = Matrix.from_function(2, 2, (i, j) => Complex { re: re[2 * i + j], im: im[2 * i + j] })
+  expect linalg.least_squares(in_units(a, [0, each(0, 300)]), a.column(0)).rank == 1
+}
