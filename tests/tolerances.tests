@@ -1,5 +1,6 @@
 // Each tolerance that the documentation gives is tried from both sides.
 import linalg { Cholesky, Complex, Eigen, Matrix, Position, Qr, Scalar, Svd }
+import random
 import ./samples { dense, imaginary_unit }
 
 // A matrix whose two directions have the sizes 1 and `small`, times a power of two.
@@ -115,4 +116,21 @@ test "it's the lower triangle that's factored" {
   nudged = Matrix.from_function(6, 6, (i, j) => a.at(i, j) * if i < j { 1.0 + 1e-15 } else { 1.0 })
   expect nudged != a
   expect Cholesky(nudged).lower() == Cholesky(a).lower() and Eigen(nudged) == Eigen(a)
+}
+
+// The determinant of this matrix of whole numbers is known exactly, and is near the tolerance.
+test "least_squares only calls columns independent if they really are" (seed: u32) {
+  var rng = random.new(seed)
+  parts = List.filled_by(4, _ => Complex {
+    re: F64(rng.below(1 << 26) - (1 << 25)),
+    im: F64(rng.below(1 << 26) - (1 << 25)),
+  })
+
+  nudge = Complex { re: F64(rng.below(3)), im: F64(rng.below(3)) }
+  a = Matrix.from_function(2, 2, (i, j) => parts[i] * parts[2 + j] + nudge * F64(i * j))
+  lengths = a.column(0).norm_frobenius() * a.column(1).norm_frobenius()
+  sine = (a.at(0, 0) * nudge).abs() / lengths
+  if sine / 2.0 < 0.999 * 2.0 * F64.epsilon() {
+    expect linalg.least_squares(a, a.column(0)).rank < 2
+  }
 }
