@@ -62,12 +62,12 @@ fn x_with_smallest_terms<T: Scalar>(
   require rank <= balanced.values.size
 
   solve_columns(qr.original, b, qr.original.exponent, column => {
-    var x = List.filled(qr.lengths.size, T(0))
+    var terms = List.filled(qr.lengths.size, T(0))
     for k, amount in balanced.amounts(qr.coordinates(column), rank) {
-      kernels.add_multiple(edit x, amount, balanced.right.column(k))
+      kernels.add_multiple(edit terms, amount, balanced.right.column(k))
     }
 
-    qr.in_given_order(List.filled_by(x.size, j => x[j] / qr.lengths[j]))
+    qr.unbalanced(terms)
   })
 }
 

@@ -1,10 +1,11 @@
 // Choosing a method for a least-squares problem of any shape and rank. The rank is that of the
 // balanced matrix, which is A with each column divided by its length.
-import ./bidiagonal { decompose }
+import ./bidiagonal { Factors, decompose }
 import ./dependent { solve_dependent }
 import ./error { Error, Shape }
 import ./fit { Conditioning, Fit }
 import ./grid { Grid }
+import ./kernels
 import ./matrix { Matrix }
 import ./original { Original }
 import ./qr { Qr }
@@ -35,8 +36,8 @@ fn solve<T: Scalar>(take a: Original<T>, b: Grid<T>) -> Fit<T> fails Error {
     b.rows == shape.rows and result.x.rows() == shape.columns and result.x.columns() == b.columns
   }
 
-  // Qr would list these columns, and there can be more than memory holds.
-  if a.grid.rows == 0 and a.grid.columns > 0 { return Svd.of(a, none, none).solve_grid(b) }
+  // Qr lists its columns, and an empty matrix can have more than memory holds.
+  if a.grid.rows == 0 or a.grid.columns == 0 { return Svd.of(a, none, none).solve_grid(b) }
 
   // Most wide matrices need just their own SVD. Balancing multiplies the condition by no more than
   // the columns' ratio.
@@ -47,7 +48,7 @@ fn solve<T: Scalar>(take a: Original<T>, b: Grid<T>) -> Fit<T> fails Error {
 
   // QR is faster, but its rank can be too high, so an SVD decides whenever that's in doubt.
   qr = Qr.of(a, none)
-  columns = qr.shape().columns
+  (columns, tolerance) = (qr.shape().columns, default_tolerance(qr.shape()))
   balanced = qr.balanced_triangle()
   looks_independent = qr.rank() == columns
   if looks_independent and has_full_rank(condition_bound(balanced), qr.shape()) {
@@ -56,9 +57,13 @@ fn solve<T: Scalar>(take a: Original<T>, b: Grid<T>) -> Fit<T> fails Error {
 
   factors = decompose(balanced, :vectors_too, none)
   rank = count_rank(factors.values, none, qr.shape())
-  if looks_independent and rank == columns { return qr.solve_grid(b) }
+  if looks_independent
+      and rank == columns
+      and smallest_value(qr, factors) > tolerance * factors.values[0] {
+    return qr.solve_grid(b)
+  }
 
-  // Rounding can make the two disagree at the tolerance, and then the columns count as dependent.
+  // Rounding can make those disagree at the tolerance, and then the columns count as dependent.
   solve_dependent(qr, factors, min(rank, columns - 1), b)
 }
 
@@ -72,4 +77,17 @@ fn condition_bound<T: Scalar>(triangle: Grid<T>) -> F64 {
   require triangle.rows == triangle.columns
 
   Conditioning.from_triangle(triangle, triangle.columns).condition() * F64(triangle.columns)
+}
+
+// Measures the balanced matrix's last singular value again, from A itself and in twice the usual
+// precision. With few rows, the rounding in the factors can be more than the tolerance.
+fn smallest_value<T: Scalar>(qr: Qr<T>, balanced: Factors<T>) -> F64 {
+  require balanced.left.rows == qr.triangle.rows, balanced.right.rows == qr.triangle.columns
+  require balanced.values.size > 0
+
+  last = balanced.values.size - 1
+  x = qr.unbalanced(balanced.right.column(last))
+  image = qr.original.residual(x, List.filled(qr.shape().rows, T(0)))
+  value = kernels.inner_product(balanced.left.column(last), qr.coordinates(image.r)).magnitude()
+  value.ldexp(image.exponent - qr.original.exponent)
 }

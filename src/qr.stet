@@ -147,6 +147,14 @@ internal fn Qr.balanced_triangle(self) -> Grid<T> {
   Grid.from_function(@triangle.rows, @triangle.columns, (i, j) => @triangle.at(i, j) / @lengths[j])
 }
 
+// Turns unknowns for the balanced triangle into those for original.grid.
+internal fn Qr.unbalanced(self, unknowns: [T]) -> List<T> {
+  require unknowns.size == @shape().columns
+  claim result.size == unknowns.size
+
+  @in_given_order(List.filled_by(unknowns.size, j => unknowns[j] / @lengths[j]))
+}
+
 // The shortest x for which adjoint(A) * x = b. A's columns have to be independent.
 internal fn Qr.solve_adjoint(self, b: [T]) -> List<T> {
   require b.size == @shape().columns, b.size <= @shape().rows
