@@ -12,7 +12,17 @@ import ./scalar { Scalar }
 internal data Factors<T: Scalar> { left: Grid<T>, values: List<F64>, right: Grid<T> }
   where left.columns == values.size and right.columns == values.size
 
-// How much of each of the first `rank` columns of `right` is in the shortest x that best fits b.
+// The shortest x that best fits b, if only the first `rank` values count.
+internal fn Factors.solve(self, b: [T], rank: Size) -> List<T> {
+  require b.size == @left.rows, rank <= @values.size
+  claim result.size == @right.rows
+
+  var x = List.filled(@right.rows, T(0))
+  for k, amount in @amounts(b, rank) { kernels.add_multiple(edit x, amount, @right.column(k)) }
+  x
+}
+
+// How much of each column of `right` is in that x.
 internal fn Factors.amounts(self, b: [T], rank: Size) -> List<T> {
   require b.size == @left.rows, rank <= @values.size
   claim result.size == rank

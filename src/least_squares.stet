@@ -1,15 +1,13 @@
 // Choosing a method for a least-squares problem of any shape and rank. The rank is that of the
 // balanced matrix, which is A with each column divided by its length.
-import ./bidiagonal { Factors, decompose }
-import ./dependent { solve_dependent }
+import ./balanced { Balanced }
 import ./error { Error, Shape }
 import ./fit { Conditioning, Fit }
 import ./grid { Grid }
-import ./kernels
 import ./matrix { Matrix }
 import ./original { Original }
 import ./qr { Qr }
-import ./rank { count_rank, default_tolerance }
+import ./rank { default_tolerance }
 import ./scalar { Scalar }
 import ./svd { Svd }
 import ./units { length_ratio }
@@ -48,23 +46,14 @@ fn solve<T: Scalar>(take a: Original<T>, b: Grid<T>) -> Fit<T> fails Error {
 
   // QR is faster, but its rank can be too high, so an SVD decides whenever that's in doubt.
   qr = Qr.of(a, none)
-  (columns, tolerance) = (qr.shape().columns, default_tolerance(qr.shape()))
-  balanced = qr.balanced_triangle()
-  looks_independent = qr.rank() == columns
-  if looks_independent and has_full_rank(condition_bound(balanced), qr.shape()) {
+  columns = qr.shape().columns
+  if qr.rank() == columns and has_full_rank(condition_bound(qr.balanced_triangle()), qr.shape()) {
     return qr.solve_grid(b)
   }
 
-  factors = decompose(balanced, :vectors_too, none)
-  rank = count_rank(factors.values, none, qr.shape())
-  if looks_independent
-      and rank == columns
-      and smallest_value(qr, factors) > tolerance * factors.values[0] {
-    return qr.solve_grid(b)
-  }
-
-  // Rounding can make those disagree at the tolerance, and then the columns count as dependent.
-  solve_dependent(qr, factors, min(rank, columns - 1), b)
+  balanced = Balanced(qr)
+  rank = balanced.rank()
+  if rank == columns { balanced.qr.solve_grid(b) } else { balanced.solve(b, rank) }
 }
 
 // Whether this condition in the 2-norm puts every singular value well over the default tolerance.
@@ -77,17 +66,4 @@ fn condition_bound<T: Scalar>(triangle: Grid<T>) -> F64 {
   require triangle.rows == triangle.columns
 
   Conditioning.from_triangle(triangle, triangle.columns).condition() * F64(triangle.columns)
-}
-
-// Measures the balanced matrix's last singular value again, from A itself and in twice the usual
-// precision. With few rows, the rounding in the factors can be more than the tolerance.
-fn smallest_value<T: Scalar>(qr: Qr<T>, balanced: Factors<T>) -> F64 {
-  require balanced.left.rows == qr.triangle.rows, balanced.right.rows == qr.triangle.columns
-  require balanced.values.size > 0
-
-  last = balanced.values.size - 1
-  x = qr.unbalanced(balanced.right.column(last))
-  image = qr.original.residual(x, List.filled(qr.shape().rows, T(0)))
-  value = kernels.inner_product(balanced.left.column(last), qr.coordinates(image.r)).magnitude()
-  value.ldexp(image.exponent - qr.original.exponent)
 }

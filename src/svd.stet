@@ -3,7 +3,6 @@ import ./bidiagonal { Factors, decompose }
 import ./error { Error, Shape }
 import ./fit { ColumnReport, Conditioning, Fit }
 import ./grid { Grid }
-import ./kernels
 import ./matrix { Matrix }
 import ./original { Original }
 import ./rank { count_rank }
@@ -104,23 +103,11 @@ internal fn Svd.solve_grid(self, b: Grid<T>) -> Fit<T> fails Error {
     }
   }
 
-  x = solve_columns(@original, b, @original.exponent, column => @solve_column(column))
+  x = solve_columns(@original, b, @original.exponent, column => @factors.solve(column, @rank()))
 
   answers = x.to_grid()
   reports = List.filled_by(b.columns, j => @judge(answers.column(j), b.column(j)))
   Fit.judge(x, reports, @conditioning)
-}
-
-fn Svd.solve_column(self, column: [T]) -> List<T> {
-  require column.size == @shape().rows
-  claim result.size == @shape().columns
-
-  var unknowns = List.filled(@factors.right.rows, T(0))
-  for k, amount in @factors.amounts(column, @rank()) {
-    kernels.add_multiple(edit unknowns, amount, @factors.right.column(k))
-  }
-
-  unknowns
 }
 
 fn Svd.judge(self, x: [T], b: [T]) -> ColumnReport {
