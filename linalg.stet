@@ -47,12 +47,19 @@ pub fn solve<T: Scalar>(a: Matrix<T>, b: Matrix<T>) -> Solution<T> fails Error {
   Lu<T>.new(a).solve(b)
 }
 
-// Finds the shortest x among those that make b - Ax shortest, for an A of any shape and rank. Check
-// the result's `rank` if you expect just one answer. To reuse the work, or to choose the rank's
-// tolerance, use Qr or Svd.
+// Finds an x that makes b - Ax shortest, for an A of any shape and rank. The rank ignores the
+// columns' units, and you should check it if you expect just one answer. Of many answers, this
+// gives the shortest, unless one column is over 1,024 times as long as another. Then each entry of
+// x is weighed by its column's length. To reuse the work, or to choose the rank's tolerance, use
+// Qr. To have small columns dropped, use Svd.
 pub fn least_squares<T: Scalar>(a: Matrix<T>, b: Matrix<T>) -> Fit<T> fails Error {
   claim if succeeds {
     b.rows() == a.rows() and result.x.rows() == a.columns() and result.x.columns() == b.columns()
+  }
+
+  // If the columns are called independent, a kept Qr agrees.
+  claim if succeeds and result.rank == a.columns() {
+    if Qr<T>.new(a) returns qr { qr.rank() == a.columns() }
   }
 
   fitting.least_squares(a, b)

@@ -15,7 +15,7 @@ pub data Fit<T: Scalar> {
   // The length of b - Ax, for each column of b.
   residual_norms: List<F64>,
   // How many independent columns A was taken to have. If that's not all of them, many x fit
-  // equally well, and this is the shortest.
+  // equally well, and least_squares and Svd.solve each say which they choose.
   rank: Size,
   // An estimate of the smallest relative change to A and b, in the Frobenius norm, that would make
   // x an exact least-squares solution. It's worked out from the residual of the original A and b,

@@ -23,6 +23,10 @@ pub fn least_squares<T: Scalar>(a: Matrix<T>, b: Matrix<T>) -> Fit<T> fails Erro
     b.rows() == a.rows() and result.x.rows() == a.columns() and result.x.columns() == b.columns()
   }
 
+  claim if succeeds and result.rank == a.columns() {
+    if Qr<T>.new(a) returns qr { qr.rank() == a.columns() }
+  }
+
   solve(Original(a), b.to_grid())
 }
 
@@ -32,6 +36,10 @@ fn solve<T: Scalar>(take a: Original<T>, b: Grid<T>) -> Fit<T> fails Error {
 
   claim if succeeds {
     b.rows == shape.rows and result.x.rows() == shape.columns and result.x.columns() == b.columns
+  }
+
+  claim if succeeds and result.rank == shape.columns {
+    if Qr.of(old a, none) returns qr { qr.rank() == shape.columns }
   }
 
   // Qr lists its columns, and an empty matrix can have more than memory holds.

@@ -42,6 +42,7 @@ pub type Qr<T: Scalar> {
 pub fn Qr.new(a: Matrix<T>, rank_tolerance: F64? = none) -> Qr<T> fails Error {
   claim succeeds or fails :bad_tolerance
   claim if succeeds { result.shape() == a.shape() }
+  claim if succeeds { identical(result, Qr.of(Original(a), rank_tolerance)) }
 
   Qr.of(Original(a), rank_tolerance)
 }
@@ -50,6 +51,8 @@ pub fn Qr.new(a: Matrix<T>, rank_tolerance: F64? = none) -> Qr<T> fails Error {
 internal fn Qr.of(take original: Original<T>, rank_tolerance: F64?) -> Qr<T> fails Error {
   claim succeeds or fails :bad_tolerance
   claim if succeeds { result.shape() == (old original).shape() }
+  claim never panics
+  claim terminates
 
   var work = copy original.grid, column_order = List.filled_by(work.columns, j => j)
   var units = List<Unit>()
@@ -78,6 +81,7 @@ pub fn Qr.condition(self) -> F64 { @conditioning.condition() }
 // this fails with :rank_deficient if A is wide or its columns are dependent. least_squares handles
 // those.
 pub fn Qr.solve(self, b: Matrix<T>) -> Fit<T> fails Error {
+  claim (fails :rank_deficient(_)) == (@rank() < @shape().columns)
   claim if succeeds { b.rows() == @shape().rows and @rank() >= @shape().columns }
   claim if succeeds {
     result.x.rows() == @shape().columns and result.x.columns() == b.columns()
