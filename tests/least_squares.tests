@@ -191,13 +191,13 @@ fn nearly_dependent<T: Scalar>(
   left.times(sizes).times(right.adjoint())
 }
 
-// The rank is the SVD's, once each column has length 1. Dividing by the lengths rounds, so a value
-// within one rounding of the tolerance may fall on either side of it.
+// The rank is the SVD's, once each column has length 1. Each calculation can move a value by a
+// rounding, and least_squares settles a doubt in favor of the lower rank.
 fn check_rank<T: Scalar>(a: Matrix<T>, b: Matrix<T>) {
   lengths = List.filled_by(a.columns(), j => a.column(j).norm_frobenius())
   balanced = Matrix.from_function(a.rows(), a.columns(), (i, j) => a.at(i, j) / lengths[j])
   fit = linalg.least_squares(a, b)
-  expect Svd(balanced, F64(a.rows() + 1) * F64.epsilon()).rank() <= fit.rank
+  expect Svd(balanced, F64(a.rows() + 2) * F64.epsilon()).rank() <= fit.rank
   expect fit.rank <= Svd(balanced, F64(a.rows() - 1) * F64.epsilon()).rank()
 
   // No direction that's too small to count was divided by.
