@@ -59,6 +59,18 @@ fn run<T: Scalar>(size: Size, unit: T) {
     "least squares",
     timed("fit {tall.shape()}", () => linalg.least_squares(tall, observed)).backward_error,
   )
+
+  // Most columns are there twice, in units up to 2^570 apart.
+  repeated = Matrix.from_function(tall.rows(), 20, (i, j) => {
+    tall.at(i, (j + 1) / 2).times_power_of_two(30 * j - 285)
+  })
+
+  fit = timed("fit, dependent columns", () => linalg.least_squares(repeated, observed))
+  best = linalg.least_squares(tall.block(0, 0, tall.rows(), 11), observed).residual_norms[0]
+  check(
+    "dependent columns",
+    (fit.residual_norms[0] / best - 1.0).abs() + F64((fit.rank - 11).abs()),
+  )
 }
 
 fn main() -> u8 {

@@ -20,7 +20,7 @@ fn two_columns(rows: Size, columns: Size, sine: F64, exponent: Int) -> Matrix<F6
 
 test "the default rank tolerance is epsilon times the longer side" {
   (rows, columns) = each((40, 2), (2, 40), (40, 40), (3, 7))
-  exponent = each(0, 600, -600)
+  exponent = each(0, 1, 600, -600)
   limit = F64(max(rows, columns)) * F64.epsilon()
 
   at_limit = two_directions(rows, columns, limit, exponent)
