@@ -1,15 +1,7 @@
 # Notes
 
 ## Open questions about the spec
-- **Which floats?** The spec says "real or complex floating-point entries". Entries are `F64`, or a
-  `Complex` made of two. There's no single precision.
-- **Is a nearly singular matrix a breakdown?** Taken as no. LU fails only on a pivot that is exactly
-  zero, and otherwise answers with a huge condition estimate.
-- **Is a matrix that's too large a wrong shape?** Taken as yes if no list could hold it, which is over
-  2^48 entries, and that's `:too_large`. One that only exceeds this machine's memory ends the program.
-- **Should the rank ignore the columns' units?** Taken as no, so `least_squares` can drop a column
-  that only has a large offset, such as Unix times. REVIEWS.md has an example, and the smaller questions
-  from that review.
+None.
 
 ## What must always hold
 1. Multiplying the factors back together gives my matrix, up to rounding (times the growth, in LU).
@@ -21,8 +13,17 @@
    as a crash, a hang or a matrix of nonsense.
 6. Factoring a square matrix takes cubic time, and I can reuse the factors for as many right-hand
    sides as I like, in quadratic time for each.
+7. Multiplying columns by powers of two, from 2^-300 to 2^300, doesn't change the rank that
+   `least_squares` or `Qr` finds for a matrix of ordinary numbers. Beyond rounding, it doesn't change
+   the residual, and for independent columns it only divides each coefficient by its column's factor.
+8. `least_squares` finds columns that really are dependent, in any such units.
+9. I can keep a `Qr`, and solve with it, for any matrix whose columns `least_squares` calls independent.
 
 ## Other rules that a user would notice
+- Entries are in double precision alone: `F64`, or a `Complex` made of two.
+- A nearly singular matrix gets an answer with its report, and no error. LU fails only on a pivot that
+  is exactly zero.
+- `:too_large` is for over 2^48 entries. Below that, running out of memory may end the program.
 - Cholesky and Eigen accept an entry that differs from its mirror image's conjugate by up to
   8 × n × epsilon, relative to the geometric mean of the largest entries in their two columns. They
   then factor the lower triangle, but the backward error is against the whole matrix. For this, a
@@ -35,16 +36,24 @@
 - A factorisation can solve even if a factor or a singular value is too large for floats. Only asking
   for that factor fails.
 - A norm, a residual norm or a condition that's too large for floats is infinity, and not an error.
-- QR, Eigen and the SVD may treat what's under 1e-280 of the largest entry as zero.
+- QR, Eigen and the SVD may treat what's under 1e-280 of the largest entry as zero. That's also how
+  far apart the columns' units may be.
 - A fit's condition counts the directions that its rank left out, so it's huge or infinite for a
-  rank-deficient matrix, though x is still the shortest answer at that rank.
-- `least_squares` reports the rank that `Svd` would, unless QR's condition estimate runs very low.
+  rank-deficient matrix, though x still fits as well as any can at that rank.
+- `least_squares` reports the rank that `Svd` would if each column had length 1, unless QR's condition
+  estimate runs very low. Within a rounding or two of the tolerance, it may take the lower rank.
+- `Qr`'s own rank may be too high, so long as its report warns of it with a large `forward_error`.
+- The shortest x for dependent columns of unequal lengths can have terms that cancel, which can cost the
+  fit up to three digits.
+- For a wide matrix whose columns are over 1,024 times apart, `forward_error` is about the distance to
+  the nearest x that fits best, which needn't be the one that README.md's rule picks.
 - `forward_error` takes the backward error to be at least one rounding, so an exact answer to a
   nearly singular system still isn't called trustworthy.
 - A matrix with no entries has condition 1, and a zero matrix has an infinite one.
 - A matrix with no entries is added, multiplied, measured or given to `Svd` at once, however long its
-  other side is. But `Qr` lists its columns, `to_rows` lists its rows, and a solve visits each of
-  b's columns, so a huge side can still exhaust memory or time in those.
+  other side is. That side has no limit of its own. But `Qr` lists its columns, `to_rows` lists its
+  rows, and a solve visits each of b's columns, so a huge side can still exhaust memory or time in
+  those.
 - `Qr.solve` reports `:rank_deficient` before it looks at b's shape, and `linalg.solve` reports a
   breakdown before it does.
 - A factorisation keeps a copy of its matrix for the reports, so it takes about twice the memory of

@@ -59,16 +59,41 @@ report included.
 | `Eigen(a)` | Symmetric or Hermitian | A = `vectors` diag(`values`) `vectors`ᴴ | |
 
 `linalg.solve(a, b)` uses LU. `linalg.least_squares(a, b)` uses QR if the columns are independent,
-and the SVD if not. When that's close, it takes the time to ask the SVD, since `Qr`'s own rank can be
-too high. `linalg.eigenvalues(a)` and `linalg.singular_values(a)` skip the vectors.
-
-`Qr` and `Svd` are thin, and have a `rank()` whose tolerance you can set with `rank_tolerance`. By
-default it's max(m, n) × 2.2e-16 of the largest direction, so put columns in comparable units, and
-subtract any large offset. A column of ones beside a day of Unix times, one a second, has rank 1.
+and an SVD if not. When that's close, it takes the time to ask the SVD, since `Qr`'s own rank can be
+too high. `linalg.eigenvalues(a)` and `linalg.singular_values(a)` skip the vectors. `Qr` and `Svd` are
+thin.
 
 On one core of a recent Xeon, a real 1000×1000 matrix takes about 0.04 s for LU, 0.08 s for a product,
 0.2 s for QR, 0.6 s for `Eigen` and 1.2 s for `Svd`. A complex one takes about three times as long.
-[test/large.stet](test/large.stet) times any size.
+`least_squares` can take two or three times as long as `Svd` for a square matrix with dependent
+columns, or a wide one with unequal columns. [test/large.stet](test/large.stet) times any size.
+
+## Rank and units
+**`least_squares` and `Qr` ignore the columns' units.** They judge the rank as if each column had
+length 1, so a column of ones can sit beside Unix times, or dollars beside a rate. x is in your own
+units. **`Svd` doesn't:** its rank counts the singular values of the matrix as given.
+
+| The rank from | Counts |
+|-|-|
+| `least_squares` | Singular values over the tolerance times the largest, once each column has length 1 |
+| `Qr` | Entries of R's diagonal over the tolerance times their own column's length |
+| `Svd` | Singular values over the tolerance times the largest |
+
+The tolerance is max(m, n) × 2.2e-16, and `Qr` and `Svd` take another as `rank_tolerance`. R's diagonal
+doesn't simply fall. It falls as a fraction of each column's length, which is the sine of the angle
+between that column and those before it.
+
+- **If the columns are dependent,** many x fit equally well. `least_squares` gives the shortest if no
+  column is over 1,024 times as long as another, apart from columns of zeros. Otherwise it gives the one
+  that's shortest once each entry is multiplied by its column's length, since the plain shortest x could
+  spoil the fit.
+- **A column of zeros never counts, but a column of rounding noise does.** Nothing in the numbers can
+  tell it from a real column in tiny units, and it may get a huge coefficient. If you want small columns
+  dropped, use `Svd`.
+- **Units may be up to about 1e280 apart.** A column whose entries are all under about 1e-280 of the
+  matrix's largest is judged at its given size, and so doesn't count at the default tolerance.
+- **The report is on the A and b that you gave.** Units that are far apart make the condition huge, so
+  `forward_error` can be infinite for a good fit. For a sharper report, use comparable units.
 
 ## How far to trust an answer
 | Field | In a `Solution`, in the 1-norm | In a `Fit` |
@@ -126,8 +151,10 @@ comes from outside, even one with no rows or no columns.
   That it only drops entries that are too small to matter is only tested.
 - Eigenvalues come in rising order. That the vectors match them, and that singular values fall, is only
   tested. `row_order` and `column_order` have each index once.
-- The rank is the number of leading directions that are over the tolerance. That `Qr` and `Svd` find the
-  right sizes for those directions, and pass on the right tolerance, is only tested.
+- `Qr`'s or `Svd`'s rank is the number of leading directions that are over the tolerance. That they find
+  the right sizes for those directions, and pass on the right tolerance, is only tested.
+- If `least_squares` calls the columns independent, so does `Qr(a)`, and `Qr.solve` reports
+  `:rank_deficient` exactly when its rank is too low. That the ranks ignore units is only tested.
 
 **Checked on every call:** entries are tested as a matrix is made or changed. It's proved that no
 matrix gets past that with a NaN or an infinity.
@@ -142,7 +169,9 @@ matrix gets past that with a NaN or an infinity.
   within a factor of 3 of the true condition when one variable repeats others.
   Conditions and answers match known ones, such as the Hilbert matrix's and NIST's Longley regression.
 - The tolerances for the rank and for asymmetry are tried from both sides, and `least_squares` finds the
-  SVD's rank.
+  rank that the SVD does for columns of length 1.
+- Multiplying columns by powers of two, up to 2^300 either way, changes no rank from `least_squares` or
+  `Qr`, and no residual beyond rounding. Matrices of a known rank get it, and the best fit, in such units.
 - Every call, `times` included, gives generated views of views exactly the results of a copy.
 - The iterations converge, and no report holds a NaN, with entries from 5e-324 to 1.7e308.
 - Factoring and products are cubic, a solve with kept factors is quadratic for each column, a tall fit

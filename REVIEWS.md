@@ -30,6 +30,9 @@ All three were fixed after this review, and the weak claim below was strengthene
 proved.stet, which are square. With an endless loop for tall matrices put in `Qr.q`, `stet prove` passes.
 
 ### For the owner to decide
+The owner has since settled these. The rank now ignores the columns' units, and the rest stay as they
+are, as rules in NOTES.md.
+
 - **Should the rank ignore the columns' units?** A line through a day of readings, one a second, with
   columns 1 and the Unix time, gets rank 1 from `least_squares`, and a flat line. Its `forward_error` is
   infinite, and `Qr(a, 0.0)` finds the right line. Scaling the columns first would mend it, but would
