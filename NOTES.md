@@ -1,7 +1,9 @@
 # Notes
 
 ## Open questions about the spec
-None.
+- **Should a regression count a column that's under 1e-280 of the largest?** Its rank has to be
+  `least_squares`'s, which drops such a column, but rule 12 has no limit. For now the rank wins: that
+  coefficient isn't determined, and the other results are those of a fit without the column.
 
 ## What must always hold
 1. Multiplying the factors back together gives my matrix, up to rounding (times the growth, in LU).
@@ -18,6 +20,11 @@ None.
    the residual, and for independent columns it only divides each coefficient by its column's factor.
 8. `least_squares` finds columns that really are dependent, in any such units.
 9. I can keep a `Qr`, and solve with it, for any matrix whose columns `least_squares` calls independent.
+10. A coefficient or prediction that the data don't determine never comes with a standard error.
+11. In a regression, a row of weight 0 changes no other result, whatever finite numbers it holds.
+12. Multiplying a column by a power of two, from 2^-300 to 2^300, doesn't change what a regression
+    calls determined. Beyond rounding, determined coefficients and their errors only change to match
+    the units.
 
 ## Other rules that a user would notice
 - Entries are in double precision alone: `F64`, or a `Complex` made of two.
@@ -28,8 +35,8 @@ None.
   8 × n × epsilon, relative to the geometric mean of the largest entries in their two columns. They
   then factor the lower triangle, but the backward error is against the whole matrix. For this, a
   complex number's size is the larger of its two parts.
-- An answer that's too large for floats is `:overflow`. One that's too small becomes zero, and its
-  backward error says so. With entries at the very ends of the range, a step on the way can be
+- A solver's answer that's too large for floats is `:overflow`. One that's too small becomes zero, and
+  its backward error says so. With entries at the very ends of the range, a step on the way can be
   `:overflow` though the answer would fit.
 - Norms, factors and reports don't lose accuracy as rows are added. But `times` adds its terms in the
   plain order, so its error can grow with their number.
@@ -58,3 +65,9 @@ None.
   breakdown before it does.
 - A factorisation keeps a copy of its matrix for the reports, so it takes about twice the memory of
   its factors.
+- A regression's fit is `least_squares`'s for √W A and √W b, without the rows of weight 0. Those two
+  needn't fit in floats themselves.
+- A regression's result that's too large for floats is infinity, and costs no other. A `Fit` can't hold
+  one, so only asking for that fit fails, with `:overflow`.
+- With no degrees of freedom, a regression has no noise level, covariance or standard error.
+- A negative or non-finite weight is an error that names the first such row. A weight of −0 is 0.
