@@ -3,7 +3,7 @@
 // adjoint(Q) * b, so the SVD is of R, however tall A is.
 import ./bidiagonal { Factors, decompose }
 import ./error { Error }
-import ./fit { ColumnReport, Conditioning, Fit }
+import ./fit { ColumnReport, Conditioning, Report }
 import ./grid { Grid }
 import ./kernels
 import ./matrix { Matrix }
@@ -58,34 +58,39 @@ fn Balanced.measure_again(self, k: Int) -> F64 {
 }
 
 // Fits with just the first `rank` directions, so that many x fit equally well.
-internal fn Balanced.solve(self, b: Grid<T>, rank: Size) -> Fit<T> fails Error {
+internal fn Balanced.find_x(self, b: Grid<T>, rank: Size) -> Matrix<T> fails Error {
   require rank <= @qr.triangle.rows
   claim if succeeds {
-    result.x.rows() == @qr.shape().columns
-      and result.x.columns() == b.columns
+    result.rows() == @qr.shape().columns
+      and result.columns() == b.columns
       and b.rows == @qr.shape().rows
-      and result.rank == rank
   }
 
   // Where the columns' lengths are far apart, the shortest x can have huge terms that cancel, and
   // spoil the fit. So there it's the terms that are kept small.
-  x = if length_ratio(@qr.original.grid) <= comparable_ratio {
+  if length_ratio(@qr.original.grid) <= comparable_ratio {
     @shortest_x(b, rank)
   } else {
     @x_with_smallest_terms(b, rank)
   }
+}
 
-  // The report is on A as it was given.
+// The report is on A as it was given.
+internal fn Balanced.judge(self, x: Grid<T>, b: Grid<T>, rank: Size) -> Report fails Error {
+  require x.rows == @qr.shape().columns, b.rows == @qr.shape().rows, x.columns == b.columns
+  claim if succeeds {
+    result.conditioning.rank == rank and result.columns.size == b.columns
+  }
+
   given = decompose(@qr.triangle, :vectors_too, none)
   conditioning = Conditioning.from_singular_values(given.values, rank)
-  answers = x.to_grid()
-  reports = List.filled_by(b.columns, j => {
-    ColumnReport(@qr.original, answers.column(j), b.column(j), conditioning, (r, damping) => {
+  columns = List.filled_by(b.columns, j => {
+    ColumnReport(@qr.original, x.column(j), b.column(j), conditioning, (r, damping) => {
       given.explained(@qr.coordinates(r), damping)
     })
   })
 
-  Fit.judge(x, reports, conditioning)
+  Report { columns, conditioning }
 }
 
 // The best fit that's shortest once each entry is multiplied by its column's length.

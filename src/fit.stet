@@ -57,6 +57,9 @@ internal fn Conditioning.condition(self) -> F64 { condition_number(@norm, @inver
 
 internal data ColumnReport { residual_norm: F64, backward_error: F64, forward_error: F64 }
 
+// What's known about a fit before its worst column is picked.
+internal data Report { columns: List<ColumnReport>, conditioning: Conditioning }
+
 // Judges one column of x. The backward error is Karlson and Walden's estimate, which is within a
 // factor of sqrt(2) of the true one. It needs the part of the residual that A could have explained,
 // so `explained(r, damping)` has to return this length, or an upper bound on it:

@@ -2,7 +2,7 @@
 // balanced matrix, which is A with each column divided by its length.
 import ./balanced { Balanced }
 import ./error { Error, Shape }
-import ./fit { Conditioning, Fit }
+import ./fit { Conditioning, Fit, Report }
 import ./grid { Grid }
 import ./matrix { Matrix }
 import ./original { Original }
@@ -42,26 +42,97 @@ fn solve<T: Scalar>(take a: Original<T>, b: Grid<T>) -> Fit<T> fails Error {
     if Qr.of(old a, none) returns qr { qr.rank() == shape.columns }
   }
 
+  solver = Solver(a)
+  x = solver.find_x(b)
+  report = solver.judge(x.to_grid(), b)
+  Fit.judge(x, report.columns, report.conditioning)
+}
+
+internal type Method<T: Scalar> =
+  // A is empty, or is wide and has independent rows.
+  | svd(Svd<T>)
+  // The columns are independent.
+  | qr(Qr<T>)
+  | balanced(Balanced<T>)
+
+// The factors that suit a matrix, and its rank.
+internal type Solver<T: Scalar> { pub readonly method: Method<T>, pub readonly rank: Size }
+  where match method {
+    :svd(svd) => rank == svd.rank()
+    :qr(qr) => rank == qr.rank() and rank == qr.shape().columns
+    :balanced(balanced) => rank <= balanced.qr.triangle.rows
+  }
+
+internal fn Solver.new(take a: Original<T>) -> Solver<T> fails Error {
+  spec shape = (old a).shape()
+
+  claim if succeeds { result.shape() == shape }
+  claim if succeeds and result.rank == shape.columns {
+    if Qr.of(old a, none) returns qr { qr.rank() == shape.columns }
+  }
+
   // Qr lists its columns, and an empty matrix can have more than memory holds.
-  if a.grid.rows == 0 or a.grid.columns == 0 { return Svd.of(a, none, none).solve_grid(b) }
+  if a.grid.rows == 0 or a.grid.columns == 0 { return Solver.by_svd(Svd.of(a, none, none)) }
 
   // Most wide matrices need just their own SVD. Balancing multiplies the condition by no more than
   // the columns' ratio.
   if a.grid.rows < a.grid.columns and length_ratio(a.grid) <= balanced_ratio {
     svd = Svd.of(a, none, none)
-    if has_full_rank(svd.condition() * balanced_ratio, svd.shape()) { return svd.solve_grid(b) }
+    if has_full_rank(svd.condition() * balanced_ratio, svd.shape()) { return Solver.by_svd(svd) }
   }
 
   // QR is faster, but its rank can be too high, so an SVD decides whenever that's in doubt.
   qr = Qr.of(a, none)
   columns = qr.shape().columns
   if qr.rank() == columns and has_full_rank(condition_bound(qr.balanced_triangle()), qr.shape()) {
-    return qr.solve_grid(b)
+    return Solver { rank: columns, method: :qr(qr) }
   }
 
   balanced = Balanced(qr)
   rank = balanced.rank()
-  if rank == columns { balanced.qr.solve_grid(b) } else { balanced.solve(b, rank) }
+  Solver { rank, method: if rank == columns { :qr(balanced.qr) } else { :balanced(balanced) } }
+}
+
+fn Solver.by_svd(take svd: Svd<T>) -> Solver<T> { Solver { rank: svd.rank(), method: :svd(svd) } }
+
+// The shape of A.
+internal fn Solver.shape(self) -> Shape {
+  match @method {
+    :svd(svd) => svd.shape()
+    :qr(qr) => qr.shape()
+    :balanced(balanced) => balanced.qr.shape()
+  }
+}
+
+internal fn Solver.find_x(self, b: Grid<T>) -> Matrix<T> fails Error {
+  claim if succeeds {
+    result.rows() == @shape().columns and result.columns() == b.columns and b.rows == @shape().rows
+  }
+
+  match @method {
+    :svd(svd) => svd.find_x(b)
+    :qr(qr) => qr.find_x(b)
+    :balanced(balanced) => balanced.find_x(b, @rank)
+  }
+}
+
+internal fn Solver.judge(self, x: Grid<T>, b: Grid<T>) -> Report fails Error {
+  require x.rows == @shape().columns, b.rows == @shape().rows, x.columns == b.columns
+  claim if succeeds {
+    result.conditioning.rank == @rank and result.columns.size == b.columns
+  }
+
+  match @method {
+    :svd(svd) => Report {
+      columns: List.filled_by(b.columns, j => svd.judge(x.column(j), b.column(j))),
+      conditioning: svd.conditioning,
+    }
+    :qr(qr) => Report {
+      columns: List.filled_by(b.columns, j => qr.judge(x.column(j), b.column(j))),
+      conditioning: qr.conditioning,
+    }
+    :balanced(balanced) => balanced.judge(x, b, @rank)
+  }
 }
 
 // Whether this condition in the 2-norm puts every singular value well over the default tolerance.

@@ -27,7 +27,7 @@ pub type Qr<T: Scalar> {
   internal readonly lengths: List<F64>,
   // Column j of QR is column column_order[j] of A.
   pub readonly column_order: List<Int>,
-  conditioning: Conditioning,
+  internal readonly conditioning: Conditioning,
 }
   where triangle.rows == min(original.grid.rows, original.grid.columns)
     and triangle.columns == original.grid.columns
@@ -110,18 +110,23 @@ internal fn Qr.solve_grid(self, b: Grid<T>) -> Fit<T> fails Error {
 
   if @rank() < @shape().columns { fail :rank_deficient(@rank()) }
 
-  x = solve_columns(@original, b, @original.exponent, column => {
-    var unknowns = @coordinates(column)
-    triangular.solve_upper(@triangle, edit unknowns)
-    @in_given_order(unknowns)
-  })
-
+  x = @find_x(b)
   answers = x.to_grid()
   reports = List.filled_by(b.columns, j => @judge(answers.column(j), b.column(j)))
   Fit.judge(x, reports, @conditioning)
 }
 
-fn Qr.judge(self, x: [T], b: [T]) -> ColumnReport {
+internal fn Qr.find_x(self, b: Grid<T>) -> Matrix<T> fails Error {
+  require @rank() >= @shape().columns
+
+  solve_columns(@original, b, @original.exponent, column => {
+    var unknowns = @coordinates(column)
+    triangular.solve_upper(@triangle, edit unknowns)
+    @in_given_order(unknowns)
+  })
+}
+
+internal fn Qr.judge(self, x: [T], b: [T]) -> ColumnReport {
   require x.size == @shape().columns, b.size == @shape().rows
 
   // Leaving out the damping gives an upper bound, and saves a factorisation for each column.

@@ -17,7 +17,7 @@ pub type Svd<T: Scalar> {
   original: Original<T>,
   // These are the factors of original.grid.
   factors: Factors<T>,
-  conditioning: Conditioning,
+  internal readonly conditioning: Conditioning,
 }
   where factors.left.rows == original.grid.rows
     and factors.right.rows == original.grid.columns
@@ -103,14 +103,17 @@ internal fn Svd.solve_grid(self, b: Grid<T>) -> Fit<T> fails Error {
     }
   }
 
-  x = solve_columns(@original, b, @original.exponent, column => @factors.solve(column, @rank()))
-
+  x = @find_x(b)
   answers = x.to_grid()
   reports = List.filled_by(b.columns, j => @judge(answers.column(j), b.column(j)))
   Fit.judge(x, reports, @conditioning)
 }
 
-fn Svd.judge(self, x: [T], b: [T]) -> ColumnReport {
+internal fn Svd.find_x(self, b: Grid<T>) -> Matrix<T> fails Error {
+  solve_columns(@original, b, @original.exponent, column => @factors.solve(column, @rank()))
+}
+
+internal fn Svd.judge(self, x: [T], b: [T]) -> ColumnReport {
   require x.size == @shape().columns, b.size == @shape().rows
 
   ColumnReport(@original, x, b, @conditioning, (r, damping) => @factors.explained(r, damping))
