@@ -17,6 +17,7 @@ import ./src/least_squares as fitting
 import ./src/lu
 import ./src/matrix
 import ./src/qr
+import ./src/regression
 import ./src/scalar
 import ./src/solution
 import ./src/svd
@@ -34,6 +35,8 @@ pub type Svd<T: Scalar> = svd.Svd<T>
 
 pub type Solution<T: Scalar> = solution.Solution<T>
 pub type Fit<T: Scalar> = fit.Fit<T>
+
+pub type Regression<T: Scalar> = regression.Regression<T>
 
 pub type Error = error.Error
 pub type Shape = error.Shape

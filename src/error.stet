@@ -43,6 +43,8 @@ pub type Error =
   | rank_deficient(Int)
   // The iteration for eigenvalues or singular values hadn't finished after this many sweeps.
   | no_convergence(Int)
+  // This row's weight is negative, or isn't finite.
+  | bad_weight(Int)
 
 pub Error is Shown {
   fn text(self) -> Text {
@@ -64,6 +66,7 @@ pub Error is Shown {
       :rank_deficient(rank) => "the columns aren't independent: the rank is {rank}"
       :no_convergence(sweeps) =>
         "the iteration didn't converge in {sweeps.with_noun("sweep", "sweeps")}"
+      :bad_weight(row) => "the weight of row {row} has to be finite and at least 0"
     }
   }
 }

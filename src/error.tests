@@ -15,4 +15,5 @@ test message {
   :not_hermitian(corner)                               => "the matrix isn't symmetric or Hermitian at row 1, column 0"
   :rank_deficient(1)                                   => "the columns aren't independent: the rank is 1"
   :no_convergence(60)                                  => "the iteration didn't converge in 60 sweeps"
+  :bad_weight(2)                                       => "the weight of row 2 has to be finite and at least 0"
 }

@@ -156,3 +156,11 @@ internal fn Grid.pick_columns(self, order: [Int]) -> Grid<T> {
 
   Grid.from_function(@rows, order.size, (i, j) => @at(i, order[j]))
 }
+
+// A grid of just these rows, in this order.
+internal fn Grid.pick_rows(self, picked: [Int]) -> Grid<T> {
+  require picked.size <= @rows, picked.all(i => 0 <= i < @rows)
+  claim result.rows == picked.size and result.columns == @columns
+
+  Grid.from_function(picked.size, @columns, (i, j) => @at(picked[i], j))
+}

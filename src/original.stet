@@ -22,7 +22,12 @@ internal data Residual<T: Scalar> { x: List<T>, b: List<T>, r: List<T>, exponent
 internal fn Original.new(a: Matrix<T>) -> Original<T> {
   claim result.grid.rows == a.rows() and result.grid.columns == a.columns()
 
-  unscaled = a.to_grid()
+  Original.of(a.to_grid())
+}
+
+internal fn Original.of(take unscaled: Grid<T>) -> Original<T> {
+  claim result.grid.rows == old unscaled.rows and result.grid.columns == old unscaled.columns
+
   exponent = scaling.normalizing_exponent(unscaled.entries)
   grid = unscaled.shifted(-exponent)
   Original {

@@ -10,6 +10,18 @@ const smallest_kept_exponent = -900
 // A range that holds the exponent of every float.
 internal type Exponent = Int where -1100 <= it <= 1100
 
+// A range for scales that come from a few floats, such as an entry and its weight.
+internal type WideExponent = Int where -3300 <= it <= 3300
+
+// A number as `fraction` times 2^exponent. Fractions are near 1 or are zero, so their products
+// can't overflow or vanish.
+internal data Split<T: Scalar> { fraction: T, exponent: Exponent }
+
+internal inline fn Split.new(number: T) -> Split<T> {
+  exponent = number.largest_part().frexp().1
+  Split { fraction: number.times_power_of_two(-exponent), exponent }
+}
+
 // Dividing by 2^result brings the largest part between 1/2 and 1. An entry that's under 1e-308 of
 // the largest loses digits, which no norm can notice.
 internal fn normalizing_exponent<T: Scalar>(entries: [T]) -> Exponent {

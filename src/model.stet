@@ -1,0 +1,83 @@
+// All that a regression learns from its rows of positive weight. It never sees the others, so they
+// can't change it. The work is done at a scale where nothing overflows, and each result is scaled
+// back on its own, so one that's too large for floats costs no other.
+import ./error { Error, Shape }
+import ./fit { ColumnReport, Conditioning }
+import ./grid { Grid }
+import ./least_squares { Solver }
+import ./original { Original }
+import ./scalar { Scalar }
+import ./scaling { WideExponent }
+import ./weights { ScaledColumns, Weights }
+
+internal type Model<T: Scalar> {
+  pub readonly rows: Size,
+  pub readonly columns: Size,
+  pub readonly conditioning: Conditioning,
+  // There's one for each column of b.
+  pub readonly responses: List<Response<T>>,
+}
+  where conditioning.rank <= min(rows, columns)
+    and responses.all(response => response.x.size == columns)
+
+// The results for one column of b.
+internal data Response<T: Scalar> {
+  // A coefficient that's too large is infinite here.
+  x: List<T>,
+  report: ColumnReport,
+}
+
+internal fn Model.new(a: Grid<T>, b: Grid<T>, given_weights: [F64]) -> Model<T> fails Error {
+  require a.rows == given_weights.size, b.rows == given_weights.size
+  claim if succeeds {
+    result.rows == a.rows and result.columns == a.columns and result.responses.size == b.columns
+  }
+
+  weights = Weights(given_weights)
+  (weighted_a, a_exponent) = weights.weigh_matrix(a)
+  solver = Solver(Original.of(weighted_a))
+
+  // The first scale is least_squares's own, and so gives its very answer. The second can't
+  // overflow.
+  var weighted_b = weights.weigh_columns(b, :lossless)
+  x = solver.find_x(weighted_b.grid).to_grid() catch :overflow {
+    weighted_b = weights.weigh_columns(b, :near_one)
+    solver.find_x(weighted_b.grid).to_grid()
+  }
+
+  report = solver.judge(as_handed_over(x, weighted_b.exponents, a_exponent), weighted_b.grid)
+  responses = List.filled_by(b.columns, j => {
+    (column, b_exponent) = (report.columns[j], weighted_b.exponents[j])
+    Response {
+      x: scaling.shifted(x.column(j), b_exponent - a_exponent),
+      report: ColumnReport { ..column, residual_norm: column.residual_norm.ldexp(b_exponent) },
+    }
+  })
+
+  Model { rows: a.rows, columns: a.columns, conditioning: report.conditioning, responses }
+}
+
+// The report has to be on the x that the caller gets, so this loses what will underflow in it. An
+// x that will overflow is never handed over.
+fn as_handed_over<T: Scalar>(
+  x: Grid<T>,
+  b_exponents: [WideExponent],
+  a_exponent: WideExponent,
+) -> Grid<T> {
+  require b_exponents.size == x.columns
+  claim result.rows == x.rows and result.columns == x.columns
+
+  Grid.from_function(x.rows, x.columns, (i, j) => {
+    exponent = min(b_exponents[j] - a_exponent, 0)
+    x.at(i, j).times_power_of_two(exponent).times_power_of_two(-exponent)
+  })
+}
+
+// The shape of x.
+internal fn Model.shape(self) -> Shape { Shape { rows: @columns, columns: @responses.size } }
+
+internal fn Model.response(self, column: Int) -> read Response<T> fails Error {
+  claim succeeds == (0 <= column < @responses.size)
+
+  @responses.get(column) else fail :out_of_range(@shape())
+}

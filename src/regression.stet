@@ -1,0 +1,66 @@
+// Weighted least squares, with the statistics of its coefficients.
+import ./error { Error, Shape }
+import ./fit { Fit }
+import ./grid { Grid, check_size }
+import ./matrix { Matrix }
+import ./model { Model, Response }
+import ./scalar { Scalar }
+
+// A fit that makes the sum of weight * |residual|^2 least. A method that takes a `column` answers
+// for that column of b. It fails with :out_of_range if there's no such column or coefficient. A
+// number that's too large for floats is infinity, and costs no other.
+pub type Regression<T: Scalar> { internal readonly model: Model<T> }
+
+// A may have any shape and rank, and no intercept is added. There's one weight for each row, and by
+// default they're all 1. Fails with :bad_weight if one is negative or isn't finite.
+pub fn Regression.new(a: Matrix<T>, b: Matrix<T>, weights: [F64]? = none) -> Regression<T>
+    fails Error {
+  Regression.of(a.to_grid(), b.to_grid(), weights)
+}
+
+// This only sees the entries, which is why views get the same results as copies.
+fn Regression.of(a: Grid<T>, b: Grid<T>, given_weights: [F64]?) -> Regression<T> fails Error {
+  if b.rows != a.rows { fail :shape_mismatch(a.shape(), b.shape()) }
+  check_size(a.rows, 1)
+  check_size(a.columns, max(b.columns, 1))
+  check_size(1, b.columns)
+
+  weights = if given_weights is some(given) { copy given } else { List.filled(a.rows, 1.0) }
+  if weights.size != a.rows {
+    fail :shape_mismatch(a.shape(), Shape { rows: weights.size, columns: 1 })
+  }
+
+  if weights.find_where(weight => not (weight.is_finite() and weight >= 0.0)) is some(row) {
+    fail :bad_weight(row)
+  }
+
+  counted = List.filled_by(a.rows, row => row).filter(row => weights[row] > 0.0)
+  model = Model(a.pick_rows(counted), b.pick_rows(counted), counted.map(row => weights[row]))
+  Regression { model }
+}
+
+// What least_squares gives once each row of A and b is multiplied by the square root of its weight,
+// and the rows of weight 0 are left out. Fails with :overflow if a coefficient is too large.
+pub fn Regression.fit(self) -> Fit<T> fails Error { @fit_of(@model.responses) }
+
+// The same for just one column of b, with that column's own errors.
+pub fn Regression.column_fit(self, column: Int) -> Fit<T> fails Error {
+  @fit_of([@model.response(column)])
+}
+
+fn Regression.fit_of(self, responses: [Response<T>]) -> Fit<T> fails Error {
+  require responses.all(response => response.x.size == @model.columns)
+
+  check_size(@model.columns, responses.size)
+  x = Grid.from_function(@model.columns, responses.size, (i, j) => responses[j].x[i])
+  Fit.judge(Matrix.from_grid(x), responses.map(response => response.report), @model.conditioning)
+}
+
+// The fit's rank, which ignores the columns' units.
+pub fn Regression.rank(self) -> Size { @model.conditioning.rank }
+
+// The fit's estimate of the weighted A's condition number. It can run low.
+pub fn Regression.condition(self) -> F64 { @model.conditioning.condition() }
+
+// The number of rows with a positive weight, less the rank.
+pub fn Regression.degrees_of_freedom(self) -> Size { @model.rows - @rank() }

@@ -1,0 +1,129 @@
+// The worked cases of a regression, and its errors.
+import linalg { Complex, Matrix, Regression, Scalar }
+import ./samples { imaginary_unit }
+
+fn agrees<T: Scalar>(actual: T, expected: T, digits: Int = 9) -> Bool {
+  (actual - expected).magnitude() <= 10.0.powi(-digits) * expected.magnitude()
+}
+
+fn all_agree<T: Scalar>(actual: [T], expected: [T], digits: Int = 9) -> Bool {
+  actual.size == expected.size
+    and List.filled_by(actual.size, i => i).all(i => agrees(actual[i], expected[i], digits))
+}
+
+// The rows (1, 1), (1, 2) and so on.
+fn line(rows: Size) -> Matrix<F64> { Matrix.from_function(rows, 2, (i, j) => F64(1 + i * j)) }
+
+const readings = [6.0, 5.0, 7.0, 10.0]
+
+test "a line is fitted to each column of b" {
+  b = Matrix.from_function(4, 2, (i, j) => readings[i] * [1.0, 10.0][j])
+  regression = Regression(line(4), b)
+  expect regression.rank() == 2 and regression.degrees_of_freedom() == 2
+
+  (column, size) = each((0, 1.0), (1, 10.0))
+  expect all_agree(regression.fit().x.column(column).entries(), [3.5 * size, 1.4 * size])
+}
+
+test "weights count in proportion, and a row of weight 0 doesn't count" {
+  size = each(1.0, 100.0)
+  b = Matrix.from_column([6.0, 5.0, 7.0, 10.0, 1e6])
+  regression = Regression(line(5), b, [1.0, 2.0, 3.0, 4.0, 0.0].map(weight => weight * size))
+  expect all_agree(regression.fit().x.entries(), [2.3, 1.8])
+  expect regression.degrees_of_freedom() == 2
+}
+
+test "a complex line is fitted" {
+  i = imaginary_unit
+  a = Matrix.from_function(3, 2, (row, j) => [Complex(1), i * F64(row)][j])
+  regression = Regression(a, Matrix.from_column([Complex(1), i + 2.0, Complex(6)]))
+  expect all_agree(regression.fit().x.entries(), [i / 3.0 + 0.5, i * -2.5])
+  expect regression.degrees_of_freedom() == 1
+}
+
+fn two_groups() -> Matrix<F64> {
+  Matrix<F64>.from_rows([[1, 1, 0, 1e18], [1, 0, 1, 2e18], [1, 1, 0, 3e18], [1, 0, 1, 4e18]])
+}
+
+test "dependent columns don't cost the results for a huge one" {
+  regression = Regression(two_groups(), Matrix.from_column(readings))
+  expect regression.rank() == 3 and regression.degrees_of_freedom() == 1
+}
+
+test "a cubic in the year keeps its digits" {
+  a = Matrix.from_function(75, 4, (i, j) => F64((1950 + i).pow(j)))
+  b = Matrix.from_function(75, 1, (i, _) => F64((1950 + i - 1987).pow(3) + [1000, -1000][i % 2]))
+  regression = Regression(a, b)
+  x = regression.fit().x.entries()
+  expect all_agree(x, [-7844730864.54, 11844224.2033, -5960.92883829, 1.0], digits: 6)
+}
+
+test "a row of weight 0 determines nothing" {
+  a = Matrix<F64>.from_rows([[1, 0], [1, 0], [1, 1]])
+  regression = Regression(a, Matrix.from_column([1.0, 3.0, 9.0]), [1.0, 1.0, 0.0])
+  expect regression.rank() == 1 and all_agree(regression.fit().x.entries(), [2.0, 0.0])
+}
+
+test "with no degrees of freedom, only the noise is unknown" {
+  regression = Regression(line(2), Matrix.from_column([3.0, 5.0]))
+  expect all_agree(regression.fit().x.entries(), [1.0, 2.0])
+  expect regression.degrees_of_freedom() == 0
+}
+
+test "with no positive weight, nothing is known" {
+  regression = Regression(line(2), Matrix.from_column([3.0, 5.0]), [0.0, each(0.0, -0.0)])
+  expect regression.rank() == 0 and regression.degrees_of_freedom() == 0
+  expect regression.fit().x.entries() == [0.0, 0.0]
+}
+
+test "a bad weight is an error that names its row" {
+  (a, b) = (line(4), Matrix.from_column(readings))
+  expect Regression(a, b, [1.0, 1.0, -1.0, 1.0]) fails :bad_weight(2)
+  expect Regression(a, b, [1.0, F64.nan(), 1.0, 1.0]) fails :bad_weight(1)
+  expect Regression(a, b, [F64.infinity(), 1.0, 1.0, -5e-324]) fails :bad_weight(0)
+}
+
+test "mismatched sizes are errors" {
+  (a, b) = (line(4), Matrix.from_column(readings))
+  expect Regression(a, b, [1.0, 1.0, 1.0]) fails :shape_mismatch(_, _)
+  expect Regression(a, b, [1.0, 1.0, 1.0, 1.0, 0.0]) fails :shape_mismatch(_, _)
+  expect Regression(line(5), b) fails :shape_mismatch(_, _)
+}
+
+test "asking about a column or a coefficient that isn't there is an error" {
+  regression = Regression(line(4), Matrix.from_column(readings))
+  column = each(-1, 1)
+  expect regression.column_fit(column) fails :out_of_range(_)
+}
+
+test "the weighted problem needn't fit in floats" {
+  (size, weight) = each((1e300, 1e300), (1e-300, 1e-300), (1e300, 5e-324), (1e-300, 1.7e308))
+  (a, b) = (line(4).scaled(size), Matrix.from_column(readings).scaled(size))
+  regression = Regression(a, b, List.filled(4, weight))
+  expect all_agree(regression.fit().x.entries(), [3.5, 1.4])
+}
+
+test "a coefficient that's too large costs no other result" {
+  a = Matrix.from_function(4, 2, (i, j) => [1.0, F64(i + 1) * 1e-100][j])
+  b = Matrix.from_function(4, 2, (i, j) => readings[i] * [1e250, 1.0][j])
+  regression = Regression(a, b)
+  expect regression.fit() fails :overflow
+  expect regression.column_fit(0) fails :overflow
+  expect regression.column_fit(1) == linalg.least_squares(a, b.column(1))
+  expect regression.condition() == regression.column_fit(1).condition
+}
+
+test "a coefficient that's too small shows in the backward error" {
+  (a, b) = (Matrix.from_column([1e300]), Matrix.from_column([1e-300]))
+  fit = Regression(a, b).fit()
+  expect fit == linalg.least_squares(a, b) and fit.backward_error > 0.5
+}
+
+test "b may span the whole range of floats" {
+  b = Matrix.from_column([1e300, 1e-300])
+  expect Regression(Matrix<F64>.identity(2), b).fit().x == b
+
+  // least_squares overflows on the way to this answer.
+  x = Regression(Matrix.from_diagonal([1e290, 1e300]), b).fit().x
+  expect all_agree(x.entries(), [1e10, 0.0])
+}
