@@ -1,6 +1,7 @@
 // All that a regression learns from its rows of positive weight. It never sees the others, so they
 // can't change it. The work is done at a scale where nothing overflows, and each result is scaled
 // back on its own, so one that's too large for floats costs no other.
+import ./coefficients { Coefficients }
 import ./error { Error, Shape }
 import ./fit { ColumnReport, Conditioning }
 import ./grid { Grid }
@@ -18,14 +19,10 @@ internal type Model<T: Scalar> {
   pub readonly responses: List<Response<T>>,
 }
   where conditioning.rank <= min(rows, columns)
-    and responses.all(response => response.x.size == columns)
+    and responses.all(response => response.x.size() == columns)
 
 // The results for one column of b.
-internal data Response<T: Scalar> {
-  // A coefficient that's too large is infinite here.
-  x: List<T>,
-  report: ColumnReport,
-}
+internal data Response<T: Scalar> { x: Coefficients<T>, report: ColumnReport }
 
 internal fn Model.new(a: Grid<T>, b: Grid<T>, given_weights: [F64]) -> Model<T> fails Error {
   require a.rows == given_weights.size, b.rows == given_weights.size
@@ -49,7 +46,7 @@ internal fn Model.new(a: Grid<T>, b: Grid<T>, given_weights: [F64]) -> Model<T> 
   responses = List.filled_by(b.columns, j => {
     (column, b_exponent) = (report.columns[j], weighted_b.exponents[j])
     Response {
-      x: scaling.shifted(x.column(j), b_exponent - a_exponent),
+      x: Coefficients(x.column(j), a_exponent, b_exponent),
       report: ColumnReport { ..column, residual_norm: column.residual_norm.ldexp(b_exponent) },
     }
   })

@@ -5,11 +5,16 @@ import ./grid { Grid, check_size }
 import ./matrix { Matrix }
 import ./model { Model, Response }
 import ./scalar { Scalar }
+import ./scaling { Split }
 
 // A fit that makes the sum of weight * |residual|^2 least. A method that takes a `column` answers
 // for that column of b. It fails with :out_of_range if there's no such column or coefficient. A
 // number that's too large for floats is infinity, and costs no other.
-pub type Regression<T: Scalar> { internal readonly model: Model<T> }
+pub type Regression<T: Scalar> {
+  internal readonly model: Model<T>,
+  // This has b's shape.
+  misses: Grid<T>,
+} where misses.columns == model.responses.size
 
 // A may have any shape and rank, and no intercept is added. There's one weight for each row, and by
 // default they're all 1. Fails with :bad_weight if one is negative or isn't finite.
@@ -36,7 +41,20 @@ fn Regression.of(a: Grid<T>, b: Grid<T>, given_weights: [F64]?) -> Regression<T>
 
   counted = List.filled_by(a.rows, row => row).filter(row => weights[row] > 0.0)
   model = Model(a.pick_rows(counted), b.pick_rows(counted), counted.map(row => weights[row]))
-  Regression { model }
+  Regression { misses: residuals_of(model, a, b), model }
+}
+
+// Each row is worked out at its own scale, so that no other can disturb it.
+fn residuals_of<T: Scalar>(model: Model<T>, a: Grid<T>, take b: Grid<T>) -> Grid<T> {
+  require a.rows == b.rows, a.columns == model.columns, b.columns == model.responses.size
+  claim result.rows == old b.rows and result.columns == old b.columns
+
+  for i in 0..a.rows {
+    row = List.filled_by(a.columns, j => Split(a.at(i, j)))
+    for j, response in model.responses { b.at(i, j) = response.x.miss(row, b.at(i, j)) }
+  }
+
+  b
 }
 
 // What least_squares gives once each row of A and b is multiplied by the square root of its weight,
@@ -49,10 +67,10 @@ pub fn Regression.column_fit(self, column: Int) -> Fit<T> fails Error {
 }
 
 fn Regression.fit_of(self, responses: [Response<T>]) -> Fit<T> fails Error {
-  require responses.all(response => response.x.size == @model.columns)
+  require responses.all(response => response.x.size() == @model.columns)
 
   check_size(@model.columns, responses.size)
-  x = Grid.from_function(@model.columns, responses.size, (i, j) => responses[j].x[i])
+  x = Grid.from_function(@model.columns, responses.size, (i, j) => responses[j].x.at(i))
   Fit.judge(Matrix.from_grid(x), responses.map(response => response.report), @model.conditioning)
 }
 
@@ -64,3 +82,9 @@ pub fn Regression.condition(self) -> F64 { @model.conditioning.condition() }
 
 // The number of rows with a positive weight, less the rank.
 pub fn Regression.degrees_of_freedom(self) -> Size { @model.rows - @rank() }
+
+// b - Ax for every row, without its weight, even where that's 0.
+pub fn Regression.residuals(self, column: Int = 0) -> List<T> fails Error {
+  _ = @model.response(column)
+  copy @misses.column(column)
+}

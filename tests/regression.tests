@@ -23,6 +23,7 @@ test "a line is fitted to each column of b" {
 
   (column, size) = each((0, 1.0), (1, 10.0))
   expect all_agree(regression.fit().x.column(column).entries(), [3.5 * size, 1.4 * size])
+  expect all_agree(regression.residuals(column), [1.1, -1.3, -0.7, 0.9].map(miss => miss * size))
 }
 
 test "weights count in proportion, and a row of weight 0 doesn't count" {
@@ -30,6 +31,7 @@ test "weights count in proportion, and a row of weight 0 doesn't count" {
   b = Matrix.from_column([6.0, 5.0, 7.0, 10.0, 1e6])
   regression = Regression(line(5), b, [1.0, 2.0, 3.0, 4.0, 0.0].map(weight => weight * size))
   expect all_agree(regression.fit().x.entries(), [2.3, 1.8])
+  expect all_agree(regression.residuals(), [1.9, -0.9, -0.7, 0.5, 999988.7])
   expect regression.degrees_of_freedom() == 2
 }
 
@@ -62,6 +64,7 @@ test "a row of weight 0 determines nothing" {
   a = Matrix<F64>.from_rows([[1, 0], [1, 0], [1, 1]])
   regression = Regression(a, Matrix.from_column([1.0, 3.0, 9.0]), [1.0, 1.0, 0.0])
   expect regression.rank() == 1 and all_agree(regression.fit().x.entries(), [2.0, 0.0])
+  expect all_agree(regression.residuals(), [-1.0, 1.0, 7.0])
 }
 
 test "with no degrees of freedom, only the noise is unknown" {
@@ -73,7 +76,7 @@ test "with no degrees of freedom, only the noise is unknown" {
 test "with no positive weight, nothing is known" {
   regression = Regression(line(2), Matrix.from_column([3.0, 5.0]), [0.0, each(0.0, -0.0)])
   expect regression.rank() == 0 and regression.degrees_of_freedom() == 0
-  expect regression.fit().x.entries() == [0.0, 0.0]
+  expect regression.fit().x.entries() == [0.0, 0.0] and regression.residuals() == [3.0, 5.0]
 }
 
 test "a bad weight is an error that names its row" {
@@ -94,6 +97,7 @@ test "asking about a column or a coefficient that isn't there is an error" {
   regression = Regression(line(4), Matrix.from_column(readings))
   column = each(-1, 1)
   expect regression.column_fit(column) fails :out_of_range(_)
+  expect regression.residuals(column) fails :out_of_range(_)
 }
 
 test "the weighted problem needn't fit in floats" {
@@ -101,6 +105,7 @@ test "the weighted problem needn't fit in floats" {
   (a, b) = (line(4).scaled(size), Matrix.from_column(readings).scaled(size))
   regression = Regression(a, b, List.filled(4, weight))
   expect all_agree(regression.fit().x.entries(), [3.5, 1.4])
+  expect agrees(regression.residuals()[0], 1.1 * size)
 }
 
 test "a coefficient that's too large costs no other result" {
@@ -111,6 +116,7 @@ test "a coefficient that's too large costs no other result" {
   expect regression.column_fit(0) fails :overflow
   expect regression.column_fit(1) == linalg.least_squares(a, b.column(1))
   expect regression.condition() == regression.column_fit(1).condition
+  expect all_agree(regression.residuals(0), [1.1e250, -1.3e250, -0.7e250, 0.9e250])
 }
 
 test "a coefficient that's too small shows in the backward error" {
@@ -126,4 +132,17 @@ test "b may span the whole range of floats" {
   // least_squares overflows on the way to this answer.
   x = Regression(Matrix.from_diagonal([1e290, 1e300]), b).fit().x
   expect all_agree(x.entries(), [1e10, 0.0])
+}
+
+test "each row of weight 0 gets its own residual, however large or small" {
+  a = Matrix<F64>.from_rows([
+    [1, 0, 0],
+    [0, 1, 0],
+    [1e308, 1e308, 0],
+    [1e308, -1e308, 0],
+    [1e-300, 0, 1e308],
+  ])
+  b = Matrix.from_column([4.0, 4.0, 0.0, 0.0, 5e-300])
+  residuals = Regression(a, b, [1.0, 1.0, 0.0, 0.0, 0.0]).residuals()
+  expect residuals[..4] == [0.0, 0.0, -F64.infinity(), 0.0] and agrees(residuals[4], 1e-300)
 }

@@ -38,13 +38,22 @@ fn check_fit<T: Scalar>(sample: Sample, unit: T, weights: [F64]) {
   expect regression.column_fit(1) == linalg.least_squares(weighted_a, weighted_b.column(1))
   expect regression.rank() == fit.rank and regression.condition() == fit.condition
   expect regression.degrees_of_freedom() == weights.count(weight => weight > 0.0) - fit.rank
+
+  for i, miss in regression.residuals(1) {
+    terms = List.filled_by(a.columns(), j => a.at(i, j) * fit.x.at(j, 1))
+    var plain = b.at(i, 1), size = b.at(i, 1).magnitude()
+    for term in terms { (plain, size) = (plain - term, size + term.magnitude()) }
+    expect (miss - plain).magnitude() <= 16.0 * F64.epsilon() * size
+  }
 }
 
-test "the fit is that of least_squares for the weighted problem" (
+test "the fit is least_squares's for the weighted problem, and has these residuals" (
   sample: Sample,
   unevenness: Unevenness,
 ) {
-  weights = draw_weights(sample.rows, unevenness, sample.seed)
+  // A tiny matrix gets large weights, or this test's own products would lose digits to underflow.
+  lift = if sample.scale is :tiny { 200 } else { 0 }
+  weights = draw_weights(sample.rows, unevenness, sample.seed).map(weight => weight.ldexp(lift))
   check_fit(sample, 0.0, weights)
   check_fit(sample, imaginary_unit, weights)
 }

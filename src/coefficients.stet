@@ -1,0 +1,53 @@
+// One column of x, kept so that a row can be multiplied by it even if some coefficient or term is
+// too large or too small for floats.
+import ./scalar { Scalar, sum_and_error }
+import ./scaling { Split, WideExponent }
+
+// Each coefficient is its part times 2^exponent.
+internal type Coefficients<T: Scalar> { parts: List<Split<T>>, exponent: Int }
+  where -6600 <= exponent <= 6600
+
+// Takes the x that fits A divided by 2^a_exponent to b divided by 2^b_exponent.
+internal fn Coefficients.new(
+  x: [T],
+  a_exponent: WideExponent,
+  b_exponent: WideExponent,
+) -> Coefficients<T> {
+  claim result.size() == x.size
+
+  Coefficients { parts: x.map(entry => Split(entry)), exponent: b_exponent - a_exponent }
+}
+
+internal fn Coefficients.size(self) -> Size { @parts.size }
+
+// It's infinite if it's too large.
+internal fn Coefficients.at(self, index: Int) -> T {
+  require 0 <= index < @size()
+
+  @parts[index].fraction.times_power_of_two(@parts[index].exponent + @exponent)
+}
+
+// Works out target - row * x in twice the usual precision, at the scale of its largest term.
+internal fn Coefficients.miss(self, row: [Split<T>], target: T) -> T {
+  require row.size == @size()
+
+  var largest: Int? = if target == 0 { none } else { Split(target).exponent }
+  for j, part in @parts {
+    if part.fraction == 0 or row[j].fraction == 0 { continue }
+    exponent = row[j].exponent + part.exponent + @exponent
+    largest = max(largest else exponent, exponent)
+  }
+
+  top = largest else return T(0)
+  var sum = target.times_power_of_two(-top), lost = T(0)
+  for j, part in @parts {
+    if part.fraction == 0 { continue }
+    entry = row[j].fraction.times_power_of_two(row[j].exponent + part.exponent + @exponent - top)
+    (product, product_error) = entry.product_and_error(-part.fraction)
+    (rounded, sum_error) = sum_and_error(sum, product)
+    sum = rounded
+    lost += product_error + sum_error
+  }
+
+  (sum + lost).times_power_of_two(top)
+}
