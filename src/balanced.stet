@@ -20,7 +20,7 @@ const comparable_ratio = 1024.0
 internal type Balanced<T: Scalar> {
   pub readonly qr: Qr<T>,
   // These are the factors of qr.balanced_triangle().
-  factors: Factors<T>,
+  pub readonly factors: Factors<T>,
 }
   where factors.left.rows == qr.triangle.rows
     and factors.right.rows == qr.triangle.columns

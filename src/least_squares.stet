@@ -56,7 +56,7 @@ internal type Method<T: Scalar> =
   | balanced(Balanced<T>)
 
 // The factors that suit a matrix, and its rank.
-internal type Solver<T: Scalar> { pub readonly method: Method<T>, pub readonly rank: Size }
+internal data Solver<T: Scalar> { method: Method<T>, rank: Size }
   where match method {
     :svd(svd) => rank == svd.rank()
     :qr(qr) => rank == qr.rank() and rank == qr.shape().columns

@@ -1,6 +1,7 @@
 // All that a regression learns from its rows of positive weight. It never sees the others, so they
 // can't change it. The work is done at a scale where nothing overflows, and each result is scaled
 // back on its own, so one that's too large for floats costs no other.
+import ./basis { Basis }
 import ./coefficients { Coefficients }
 import ./error { Error, Shape }
 import ./fit { ColumnReport, Conditioning }
@@ -8,21 +9,31 @@ import ./grid { Grid }
 import ./least_squares { Solver }
 import ./original { Original }
 import ./scalar { Scalar }
-import ./scaling { WideExponent }
+import ./scaling { Split, WideExponent }
 import ./weights { ScaledColumns, Weights }
 
 internal type Model<T: Scalar> {
   pub readonly rows: Size,
   pub readonly columns: Size,
   pub readonly conditioning: Conditioning,
+  pub readonly leverages: List<F64>,
   // There's one for each column of b.
   pub readonly responses: List<Response<T>>,
 }
   where conditioning.rank <= min(rows, columns)
+    and leverages.size == rows
     and responses.all(response => response.x.size() == columns)
 
 // The results for one column of b.
-internal data Response<T: Scalar> { x: Coefficients<T>, report: ColumnReport }
+internal data Response<T: Scalar> {
+  x: Coefficients<T>,
+  report: ColumnReport,
+  // It's none if there are no degrees of freedom.
+  noise: Noise?,
+}
+
+// The noise level is `level` times 2^exponent.
+internal data Noise { level: Split<F64>, exponent: Int } where -6600 <= exponent <= 6600
 
 internal fn Model.new(a: Grid<T>, b: Grid<T>, given_weights: [F64]) -> Model<T> fails Error {
   require a.rows == given_weights.size, b.rows == given_weights.size
@@ -43,15 +54,35 @@ internal fn Model.new(a: Grid<T>, b: Grid<T>, given_weights: [F64]) -> Model<T> 
   }
 
   report = solver.judge(as_handed_over(x, weighted_b.exponents, a_exponent), weighted_b.grid)
+  basis = Basis(solver)
+  freedom = a.rows - basis.rank
   responses = List.filled_by(b.columns, j => {
     (column, b_exponent) = (report.columns[j], weighted_b.exponents[j])
+    residual = basis.qr.original.residual(x.column(j), weighted_b.grid.column(j))
+
+    // What's inside the basis comes from x's rounding, so the least sum has only what's outside.
+    projection = basis.project(residual.r)
+    noise: Noise? = if freedom == 0 {
+      none
+    } else {
+      level = Split(projection.outside / F64(freedom).sqrt())
+      Noise { level, exponent: residual.exponent + b_exponent }
+    }
+
     Response {
       x: Coefficients(x.column(j), a_exponent, b_exponent),
       report: ColumnReport { ..column, residual_norm: column.residual_norm.ldexp(b_exponent) },
+      noise,
     }
   })
 
-  Model { rows: a.rows, columns: a.columns, conditioning: report.conditioning, responses }
+  Model {
+    rows: a.rows,
+    columns: a.columns,
+    conditioning: report.conditioning,
+    leverages: basis.leverages(),
+    responses,
+  }
 }
 
 // The report has to be on the x that the caller gets, so this loses what will underflow in it. An
@@ -77,4 +108,9 @@ internal fn Model.response(self, column: Int) -> read Response<T> fails Error {
   claim succeeds == (0 <= column < @responses.size)
 
   @responses.get(column) else fail :out_of_range(@shape())
+}
+
+// The noise level times `factor` and 2^exponent.
+internal fn Noise.times(self, factor: F64, exponent: WideExponent) -> F64 {
+  (@level.fraction * factor).ldexp(@level.exponent + @exponent + exponent)
 }

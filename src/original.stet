@@ -45,6 +45,7 @@ internal fn Original.shape(self) -> Shape { @grid.shape() }
 internal fn Original.residual(self, x: [T], b: [T]) -> Residual<T> {
   require x.size == @grid.columns, b.size == @grid.rows
   claim result.x.size == x.size and result.b.size == b.size and result.r.size == b.size
+  claim -2200 <= result.exponent <= 2200
 
   // Whichever of Ax and b can be larger is brought near 1. A zero has no say in that.
   product_exponent = @exponent + scaling.normalizing_exponent(x)

@@ -141,8 +141,12 @@ pub fn Qr.permutation(self) -> Matrix<T> fails Error {
   Matrix.from_function(size, size, (i, j) => T(Int(@column_order[j] == i)))
 }
 
-pub fn Qr.q(self) -> Matrix<T> fails Error {
-  Matrix.from_grid(multiply_out(@reflectors, @original.grid.rows, @triangle.rows))
+pub fn Qr.q(self) -> Matrix<T> fails Error { Matrix.from_grid(@q_grid()) }
+
+internal fn Qr.q_grid(self) -> Grid<T> {
+  claim result.rows == @shape().rows and result.columns == @triangle.rows
+
+  multiply_out(@reflectors, @original.grid.rows, @triangle.rows)
 }
 
 pub fn Qr.r(self) -> Matrix<T> fails Error {
@@ -191,9 +195,18 @@ internal fn Qr.coordinates(self, column: [T]) -> List<T> {
   require column.size == @original.grid.rows
   claim result.size == @triangle.rows
 
+  var rotated = @rotated(column)
+  rotated.truncate(@triangle.rows)
+  rotated
+}
+
+// The column's coordinates, followed by those of the part that Q's columns leave out.
+internal fn Qr.rotated(self, column: [T]) -> List<T> {
+  require column.size == @original.grid.rows
+  claim result.size == column.size
+
   var rotated = copy column
   for reflector in @reflectors { reflector.apply_adjoint(edit rotated) }
-  rotated.truncate(@triangle.rows)
   rotated
 }
 

@@ -14,6 +14,7 @@ pub type Regression<T: Scalar> {
   internal readonly model: Model<T>,
   // This has b's shape.
   misses: Grid<T>,
+  row_leverages: List<F64>,
 } where misses.columns == model.responses.size
 
 // A may have any shape and rank, and no intercept is added. There's one weight for each row, and by
@@ -41,7 +42,10 @@ fn Regression.of(a: Grid<T>, b: Grid<T>, given_weights: [F64]?) -> Regression<T>
 
   counted = List.filled_by(a.rows, row => row).filter(row => weights[row] > 0.0)
   model = Model(a.pick_rows(counted), b.pick_rows(counted), counted.map(row => weights[row]))
-  Regression { misses: residuals_of(model, a, b), model }
+
+  var row_leverages = List.filled(a.rows, 0.0)
+  for k, row in counted { row_leverages[row] = model.leverages[k] }
+  Regression { misses: residuals_of(model, a, b), row_leverages, model }
 }
 
 // Each row is worked out at its own scale, so that no other can disturb it.
@@ -88,3 +92,11 @@ pub fn Regression.residuals(self, column: Int = 0) -> List<T> fails Error {
   _ = @model.response(column)
   copy @misses.column(column)
 }
+
+// The square root of the least sum over the degrees of freedom, or none if there are none.
+pub fn Regression.noise_level(self, column: Int = 0) -> F64? fails Error {
+  @model.response(column).noise?.times(1.0, 0)
+}
+
+// How much each row of b sways its own fitted value, from 0 to 1. They add up to the rank.
+pub fn Regression.leverages(self) -> List<F64> { @row_leverages }

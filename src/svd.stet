@@ -14,7 +14,7 @@ import ./solution { solve_columns }
 // is n by k, and both have orthonormal columns. Each value is right to within a few roundings of
 // the largest, so a much smaller one has fewer correct digits.
 pub type Svd<T: Scalar> {
-  original: Original<T>,
+  internal readonly original: Original<T>,
   // These are the factors of original.grid.
   factors: Factors<T>,
   internal readonly conditioning: Conditioning,

@@ -11,6 +11,10 @@ fn all_agree<T: Scalar>(actual: [T], expected: [T], digits: Int = 9) -> Bool {
     and List.filled_by(actual.size, i => i).all(i => agrees(actual[i], expected[i], digits))
 }
 
+fn has<T: Scalar>(actual: T?, expected: T, digits: Int = 9) -> Bool {
+  actual is some(number) and agrees(number, expected, digits)
+}
+
 // The rows (1, 1), (1, 2) and so on.
 fn line(rows: Size) -> Matrix<F64> { Matrix.from_function(rows, 2, (i, j) => F64(1 + i * j)) }
 
@@ -20,10 +24,12 @@ test "a line is fitted to each column of b" {
   b = Matrix.from_function(4, 2, (i, j) => readings[i] * [1.0, 10.0][j])
   regression = Regression(line(4), b)
   expect regression.rank() == 2 and regression.degrees_of_freedom() == 2
+  expect all_agree(regression.leverages(), [0.7, 0.3, 0.3, 0.7])
 
   (column, size) = each((0, 1.0), (1, 10.0))
   expect all_agree(regression.fit().x.column(column).entries(), [3.5 * size, 1.4 * size])
   expect all_agree(regression.residuals(column), [1.1, -1.3, -0.7, 0.9].map(miss => miss * size))
+  expect has(regression.noise_level(column), 2.1.sqrt() * size)
 }
 
 test "weights count in proportion, and a row of weight 0 doesn't count" {
@@ -33,6 +39,8 @@ test "weights count in proportion, and a row of weight 0 doesn't count" {
   expect all_agree(regression.fit().x.entries(), [2.3, 1.8])
   expect all_agree(regression.residuals(), [1.9, -0.9, -0.7, 0.5, 999988.7])
   expect regression.degrees_of_freedom() == 2
+    and has(regression.noise_level(), (3.85 * size).sqrt())
+  expect all_agree(regression.leverages(), [0.5, 0.4, 0.3, 0.8, 0.0])
 }
 
 test "a complex line is fitted" {
@@ -40,7 +48,8 @@ test "a complex line is fitted" {
   a = Matrix.from_function(3, 2, (row, j) => [Complex(1), i * F64(row)][j])
   regression = Regression(a, Matrix.from_column([Complex(1), i + 2.0, Complex(6)]))
   expect all_agree(regression.fit().x.entries(), [i / 3.0 + 0.5, i * -2.5])
-  expect regression.degrees_of_freedom() == 1
+  expect regression.degrees_of_freedom() == 1 and has(regression.noise_level(), (13.0 / 6.0).sqrt())
+  expect all_agree(regression.leverages(), [5.0 / 6.0, 1.0 / 3.0, 5.0 / 6.0])
 }
 
 fn two_groups() -> Matrix<F64> {
@@ -50,6 +59,7 @@ fn two_groups() -> Matrix<F64> {
 test "dependent columns don't cost the results for a huge one" {
   regression = Regression(two_groups(), Matrix.from_column(readings))
   expect regression.rank() == 3 and regression.degrees_of_freedom() == 1
+  expect has(regression.noise_level(), 2.0) and all_agree(regression.leverages(), [0.75; 4])
 }
 
 test "a cubic in the year keeps its digits" {
@@ -58,6 +68,7 @@ test "a cubic in the year keeps its digits" {
   regression = Regression(a, b)
   x = regression.fit().x.entries()
   expect all_agree(x, [-7844730864.54, 11844224.2033, -5960.92883829, 1.0], digits: 6)
+  expect has(regression.noise_level(), 1027.23452, digits: 6)
 }
 
 test "a row of weight 0 determines nothing" {
@@ -65,18 +76,21 @@ test "a row of weight 0 determines nothing" {
   regression = Regression(a, Matrix.from_column([1.0, 3.0, 9.0]), [1.0, 1.0, 0.0])
   expect regression.rank() == 1 and all_agree(regression.fit().x.entries(), [2.0, 0.0])
   expect all_agree(regression.residuals(), [-1.0, 1.0, 7.0])
+  expect all_agree(regression.leverages(), [0.5, 0.5, 0.0])
 }
 
 test "with no degrees of freedom, only the noise is unknown" {
   regression = Regression(line(2), Matrix.from_column([3.0, 5.0]))
   expect all_agree(regression.fit().x.entries(), [1.0, 2.0])
-  expect regression.degrees_of_freedom() == 0
+  expect all_agree(regression.leverages(), [1.0, 1.0])
+  expect regression.degrees_of_freedom() == 0 and regression.noise_level() is none
 }
 
 test "with no positive weight, nothing is known" {
   regression = Regression(line(2), Matrix.from_column([3.0, 5.0]), [0.0, each(0.0, -0.0)])
   expect regression.rank() == 0 and regression.degrees_of_freedom() == 0
   expect regression.fit().x.entries() == [0.0, 0.0] and regression.residuals() == [3.0, 5.0]
+  expect regression.noise_level() is none and regression.leverages() == [0.0, 0.0]
 }
 
 test "a bad weight is an error that names its row" {
@@ -98,6 +112,7 @@ test "asking about a column or a coefficient that isn't there is an error" {
   column = each(-1, 1)
   expect regression.column_fit(column) fails :out_of_range(_)
   expect regression.residuals(column) fails :out_of_range(_)
+  expect regression.noise_level(column) fails :out_of_range(_)
 }
 
 test "the weighted problem needn't fit in floats" {
@@ -117,6 +132,7 @@ test "a coefficient that's too large costs no other result" {
   expect regression.column_fit(1) == linalg.least_squares(a, b.column(1))
   expect regression.condition() == regression.column_fit(1).condition
   expect all_agree(regression.residuals(0), [1.1e250, -1.3e250, -0.7e250, 0.9e250])
+  expect has(regression.noise_level(0), 2.1.sqrt() * 1e250)
 }
 
 test "a coefficient that's too small shows in the backward error" {
@@ -145,4 +161,10 @@ test "each row of weight 0 gets its own residual, however large or small" {
   b = Matrix.from_column([4.0, 4.0, 0.0, 0.0, 5e-300])
   residuals = Regression(a, b, [1.0, 1.0, 0.0, 0.0, 0.0]).residuals()
   expect residuals[..4] == [0.0, 0.0, -F64.infinity(), 0.0] and agrees(residuals[4], 1e-300)
+}
+
+test "the rounding in a very heavy row's residual isn't taken for noise" {
+  // The first row fixes x at a third, which no float is.
+  (a, b) = (Matrix.from_column([3.0, 3.0, 3.0]), Matrix.from_column([1.0, 0.0, 2.0]))
+  expect has(Regression(a, b, [2.0.powi(120), 1.0, 1.0]).noise_level(), 1.0)
 }

@@ -1,0 +1,78 @@
+// An orthonormal basis for the columns of a fitted matrix, at the fit's rank. It's the same in any
+// units, since it comes from the balanced matrix, which has each column divided by its length.
+import ./balanced { Balanced }
+import ./error { Error }
+import ./grid { Grid }
+import ./kernels
+import ./least_squares { Solver }
+import ./qr { Qr }
+import ./scalar { Scalar }
+
+// The basis is the first `rank` columns of Q * left.
+internal type Basis<T: Scalar> {
+  pub readonly qr: Qr<T>,
+  pub readonly rank: Size,
+  // This is unitary.
+  left: Grid<T>,
+} where left.rows == qr.triangle.rows and left.columns == left.rows and rank <= left.rows
+
+// A vector's coordinates in the basis, and the length of what they leave out.
+internal data Projection<T: Scalar> { inside: List<T>, outside: F64 }
+
+internal fn Basis.new(take solver: Solver<T>) -> Basis<T> fails Error {
+  claim if succeeds {
+    result.qr.shape() == (old solver).shape() and result.rank == old solver.rank
+  }
+
+  rank = solver.rank
+  match take solver.method {
+    :qr(qr) => Basis.of_independent(qr)
+    :balanced(balanced) => Basis.of_dependent(balanced, rank)
+    :svd(svd) => Basis.of_dependent(Balanced(Qr.of(svd.original, none)), rank)
+  }
+}
+
+fn Basis.of_independent(take qr: Qr<T>) -> Basis<T> {
+  require qr.triangle.rows == qr.triangle.columns
+
+  rank = qr.triangle.rows
+  Basis { qr, rank, left: Grid.from_function(rank, rank, (i, j) => T(Int(i == j))) }
+}
+
+fn Basis.of_dependent(take balanced: Balanced<T>, rank: Size) -> Basis<T> {
+  require rank <= balanced.qr.triangle.rows
+
+  Basis { left: balanced.factors.left, qr: balanced.qr, rank }
+}
+
+internal fn Basis.project(self, column: [T]) -> Projection<T> {
+  require column.size == @qr.shape().rows
+  claim result.inside.size == @rank
+
+  var rotated = @qr.rotated(column)
+  turned = List.filled_by(@left.columns, k => {
+    kernels.inner_product(@left.column(k), rotated[..@left.rows])
+  })
+
+  rotated[..@left.rows].copy_from(turned)
+  Projection { inside: copy rotated[..@rank], outside: kernels.length(rotated[@rank..]) }
+}
+
+// The diagonal of the projection, which is the squared length of each of the basis's rows.
+internal fn Basis.leverages(self) -> List<F64> {
+  claim result.size == @qr.shape().rows
+
+  q = @qr.q_grid()
+  var sums = List.filled(q.rows, 0.0), direction = List.filled(q.rows, T(0))
+  for k in 0..@rank {
+    direction.fill(T(0))
+    for j, amount in @left.column(k) {
+      if amount != 0 { kernels.add_multiple(edit direction, amount, q.column(j)) }
+    }
+
+    for i, entry in direction { sums[i] += (entry.conj() * entry).real() }
+  }
+
+  // Rounding can pass 1, and callers take the square root of 1 less a leverage.
+  sums.map(sum => min(sum, 1.0))
+}
