@@ -2,8 +2,8 @@
 
 ## Open questions about the spec
 - **Should a regression count a column that's under 1e-280 of the largest?** Its rank has to be
-  `least_squares`'s, which drops such a column, but rule 12 has no limit. For now the rank wins: that
-  coefficient isn't determined, and the other results are those of a fit without the column.
+  `least_squares`'s, which drops such a column, but rule 12 has no limit. For now the rank wins. Unless the
+  column depends on the others, the fit has then left out something real, so nothing is determined.
 
 ## What must always hold
 1. Multiplying the factors back together gives my matrix, up to rounding (times the growth, in LU).

@@ -6,7 +6,9 @@ import ./grid { Grid }
 import ./kernels
 import ./least_squares { Solver }
 import ./qr { Qr }
+import ./row_space { RowSpace }
 import ./scalar { Scalar }
+import ./scaling { Exponent }
 
 // The basis is the first `rank` columns of Q * left.
 internal type Basis<T: Scalar> {
@@ -14,7 +16,13 @@ internal type Basis<T: Scalar> {
   pub readonly rank: Size,
   // This is unitary.
   left: Grid<T>,
-} where left.rows == qr.triangle.rows and left.columns == left.rows and rank <= left.rows
+  // It's none if the columns are independent.
+  pub readonly row_space: RowSpace<T>?,
+}
+  where left.rows == qr.triangle.rows
+    and left.columns == left.rows
+    and rank <= left.rows
+    and if row_space is some(space) { space.directions.rows == qr.triangle.columns }
 
 // A vector's coordinates in the basis, and the length of what they leave out.
 internal data Projection<T: Scalar> { inside: List<T>, outside: F64 }
@@ -36,13 +44,19 @@ fn Basis.of_independent(take qr: Qr<T>) -> Basis<T> {
   require qr.triangle.rows == qr.triangle.columns
 
   rank = qr.triangle.rows
-  Basis { qr, rank, left: Grid.from_function(rank, rank, (i, j) => T(Int(i == j))) }
+  Basis {
+    qr,
+    rank,
+    left: Grid.from_function(rank, rank, (i, j) => T(Int(i == j))),
+    row_space: none,
+  }
 }
 
 fn Basis.of_dependent(take balanced: Balanced<T>, rank: Size) -> Basis<T> {
   require rank <= balanced.qr.triangle.rows
 
-  Basis { left: balanced.factors.left, qr: balanced.qr, rank }
+  row_space = RowSpace(balanced, rank, List<Exponent>.filled(balanced.qr.shape().columns, 0))
+  Basis { left: balanced.factors.left, qr: balanced.qr, rank, row_space }
 }
 
 internal fn Basis.project(self, column: [T]) -> Projection<T> {

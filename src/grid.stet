@@ -164,3 +164,11 @@ internal fn Grid.pick_rows(self, picked: [Int]) -> Grid<T> {
 
   Grid.from_function(picked.size, @columns, (i, j) => @at(picked[i], j))
 }
+
+// A copy of one row.
+internal fn Grid.row(self, row: Int) -> List<T> {
+  require 0 <= row < @rows
+  claim result.size == @columns
+
+  List.filled_by(@columns, column => @at(row, column))
+}

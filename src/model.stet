@@ -3,6 +3,7 @@
 // back on its own, so one that's too large for floats costs no other.
 import ./basis { Basis }
 import ./coefficients { Coefficients }
+import ./determined { Determined }
 import ./error { Error, Shape }
 import ./fit { ColumnReport, Conditioning }
 import ./grid { Grid }
@@ -16,11 +17,13 @@ internal type Model<T: Scalar> {
   pub readonly rows: Size,
   pub readonly columns: Size,
   pub readonly conditioning: Conditioning,
+  pub readonly determined: Determined<T>,
   pub readonly leverages: List<F64>,
   // There's one for each column of b.
   pub readonly responses: List<Response<T>>,
 }
   where conditioning.rank <= min(rows, columns)
+    and determined.coefficients.size == columns
     and leverages.size == rows
     and responses.all(response => response.x.size() == columns)
 
@@ -55,6 +58,12 @@ internal fn Model.new(a: Grid<T>, b: Grid<T>, given_weights: [F64]) -> Model<T> 
 
   report = solver.judge(as_handed_over(x, weighted_b.exponents, a_exponent), weighted_b.grid)
   basis = Basis(solver)
+  determined = if basis.row_space is some(space) {
+    Determined(space, a, given_weights)
+  } else {
+    Determined<T>.all_or_nothing(a.columns, true)
+  }
+
   freedom = a.rows - basis.rank
   responses = List.filled_by(b.columns, j => {
     (column, b_exponent) = (report.columns[j], weighted_b.exponents[j])
@@ -80,6 +89,7 @@ internal fn Model.new(a: Grid<T>, b: Grid<T>, given_weights: [F64]) -> Model<T> 
     rows: a.rows,
     columns: a.columns,
     conditioning: report.conditioning,
+    determined,
     leverages: basis.leverages(),
     responses,
   }

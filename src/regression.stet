@@ -100,3 +100,9 @@ pub fn Regression.noise_level(self, column: Int = 0) -> F64? fails Error {
 
 // How much each row of b sways its own fitted value, from 0 to 1. They add up to the rank.
 pub fn Regression.leverages(self) -> List<F64> { @row_leverages }
+
+// Whether every best fit gives this coefficient the same value. README.md has the rule for when
+// rounding leaves that unclear.
+pub fn Regression.is_determined(self, coefficient: Int) -> Bool fails Error {
+  @model.determined.coefficients.get(coefficient) else fail :out_of_range(@model.shape())
+}

@@ -15,6 +15,10 @@ fn has<T: Scalar>(actual: T?, expected: T, digits: Int = 9) -> Bool {
   actual is some(number) and agrees(number, expected, digits)
 }
 
+fn determined<T: Scalar>(regression: Regression<T>, columns: Size) -> List<Bool> {
+  List.filled_by(columns, j => regression.is_determined(j))
+}
+
 // The rows (1, 1), (1, 2) and so on.
 fn line(rows: Size) -> Matrix<F64> { Matrix.from_function(rows, 2, (i, j) => F64(1 + i * j)) }
 
@@ -60,6 +64,7 @@ test "dependent columns don't cost the results for a huge one" {
   regression = Regression(two_groups(), Matrix.from_column(readings))
   expect regression.rank() == 3 and regression.degrees_of_freedom() == 1
   expect has(regression.noise_level(), 2.0) and all_agree(regression.leverages(), [0.75; 4])
+  expect determined(regression, 4) == [false, false, false, true]
 }
 
 test "a cubic in the year keeps its digits" {
@@ -77,12 +82,14 @@ test "a row of weight 0 determines nothing" {
   expect regression.rank() == 1 and all_agree(regression.fit().x.entries(), [2.0, 0.0])
   expect all_agree(regression.residuals(), [-1.0, 1.0, 7.0])
   expect all_agree(regression.leverages(), [0.5, 0.5, 0.0])
+  expect determined(regression, 2) == [true, false]
 }
 
 test "with no degrees of freedom, only the noise is unknown" {
   regression = Regression(line(2), Matrix.from_column([3.0, 5.0]))
   expect all_agree(regression.fit().x.entries(), [1.0, 2.0])
   expect all_agree(regression.leverages(), [1.0, 1.0])
+  expect determined(regression, 2) == [true, true]
   expect regression.degrees_of_freedom() == 0 and regression.noise_level() is none
 }
 
@@ -91,6 +98,7 @@ test "with no positive weight, nothing is known" {
   expect regression.rank() == 0 and regression.degrees_of_freedom() == 0
   expect regression.fit().x.entries() == [0.0, 0.0] and regression.residuals() == [3.0, 5.0]
   expect regression.noise_level() is none and regression.leverages() == [0.0, 0.0]
+  expect determined(regression, 2) == [false, false]
 }
 
 test "a bad weight is an error that names its row" {
@@ -113,6 +121,9 @@ test "asking about a column or a coefficient that isn't there is an error" {
   expect regression.column_fit(column) fails :out_of_range(_)
   expect regression.residuals(column) fails :out_of_range(_)
   expect regression.noise_level(column) fails :out_of_range(_)
+
+  coefficient = each(-1, 2)
+  expect regression.is_determined(coefficient) fails :out_of_range(_)
 }
 
 test "the weighted problem needn't fit in floats" {

@@ -1,0 +1,57 @@
+// The lengths of a factored matrix's columns, which take a row out of the caller's units.
+import ./kernels
+import ./qr { Qr }
+import ./scalar { Scalar }
+import ./scaling { Exponent, Split, WideExponent }
+
+// It's `fraction` times 2^exponent.
+internal data Length { fraction: F64, exponent: WideExponent }
+
+// They're in the given order. A column that's zero or negligible has none.
+internal data Lengths { of_columns: List<Length?> }
+
+// The conjugate of a row that has had each entry divided by its column's length. It's `entries`
+// times 2^exponent, and the largest of those is near 1.
+internal data BalancedRow<T: Scalar> { entries: List<T>, exponent: Int }
+  where -4400 <= exponent <= 4400
+
+// Column j was divided by 2^shifts[j] before it was factored.
+internal fn Lengths.new<T: Scalar>(qr: Qr<T>, shifts: [Exponent]) -> Lengths {
+  require shifts.size == qr.shape().columns
+  claim result.of_columns.size == shifts.size
+
+  var of_columns = List<Length?>.filled(shifts.size, none)
+  for j, given_j in qr.column_order {
+    // Qr gives such a column a length of 1, which is far more than it has.
+    if kernels.length(qr.triangle.column(j)) < qr.lengths[j] / 2.0 { continue }
+    Split { fraction, exponent } = Split(qr.lengths[j])
+    of_columns[given_j] = Length {
+      fraction,
+      exponent: exponent + qr.original.exponent + shifts[given_j],
+    }
+  }
+
+  Lengths { of_columns }
+}
+
+// It's none if the row has anything, however small, in a column with no length.
+internal fn Lengths.balance<T: Scalar>(self, row: [Split<T>]) -> BalancedRow<T>? {
+  require row.size == @of_columns.size
+  claim if result is some(balanced) { balanced.entries.size == row.size }
+
+  var largest: Int? = none
+  for j, entry in row {
+    if entry.fraction == 0 { continue }
+    exponent = entry.exponent - (try @of_columns[j]).exponent
+    largest = max(largest else exponent, exponent)
+  }
+
+  top = largest else 0
+  entries = List.filled_by(row.size, j => {
+    length = @of_columns[j] else return T(0)
+    quotient = row[j].fraction.conj() / length.fraction
+    quotient.times_power_of_two(row[j].exponent - length.exponent - top)
+  })
+
+  BalancedRow { entries, exponent: top }
+}

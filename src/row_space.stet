@@ -1,0 +1,61 @@
+// The rows that are combinations of a matrix's own. Every best fit gives such a row the same value,
+// and no other. They're judged with each column at length 1, so units don't matter.
+import ./balanced { Balanced }
+import ./grid { Grid }
+import ./kernels
+import ./lengths { Lengths }
+import ./scalar { Scalar }
+import ./scaling { Exponent, Split }
+
+// How many roundings the factors may be from the balanced matrix, beyond one for each column. This
+// doesn't grow with the rows, as the rank's tolerance does, since the factors' errors don't.
+const roundings = 16.0
+
+internal type RowSpace<T: Scalar> {
+  pub readonly lengths: Lengths,
+  // The right singular vectors that the rank counts, with their entries in the given order.
+  pub readonly directions: Grid<T>,
+  pub readonly values: List<F64>,
+  // How far the balanced matrix may be from the one that those make.
+  blur: F64,
+} where directions.rows == lengths.of_columns.size and directions.columns == values.size
+
+// Column j was divided by 2^shifts[j] before it was factored.
+internal fn RowSpace.new(balanced: Balanced<T>, rank: Size, shifts: [Exponent]) -> RowSpace<T> {
+  require rank <= balanced.qr.triangle.rows, shifts.size == balanced.qr.shape().columns
+  claim result.directions.rows == shifts.size and result.values.size == rank
+
+  var directions = Grid<T>.zeros(shifts.size, rank)
+  for k in 0..rank {
+    directions.column(k).copy_from(balanced.qr.in_given_order(balanced.factors.right.column(k)))
+  }
+
+  values = balanced.factors.values
+  rounding = (roundings + F64(shifts.size)) * F64.epsilon() * (values.first() else 0.0)
+  RowSpace {
+    lengths: Lengths(balanced.qr, shifts),
+    directions,
+    values: copy values[..rank],
+    blur: rounding + 2.0 * (values.get(rank) else 0.0),
+  }
+}
+
+internal fn RowSpace.rank(self) -> Size { @values.size }
+
+// The nearest combination of the matrix's rows is y times the matrix, for some y. If it were exact,
+// the blur could still make it miss by blur * |y|, so that much is forgiven, but no more than
+// `max_miss` of the row's length.
+internal fn RowSpace.has(self, row: [Split<T>], max_miss: F64) -> Bool {
+  require row.size == @directions.rows
+
+  balanced = @lengths.balance(row) else return false
+  var miss = copy balanced.entries, y = List<T>()
+  for k, value in @values {
+    amount = kernels.inner_product(@directions.column(k), miss)
+    kernels.add_multiple(edit miss, -amount, @directions.column(k))
+    y.push(amount / value)
+  }
+
+  kernels.length(miss)
+    <= min(@blur * kernels.length(y), max_miss * kernels.length(balanced.entries))
+}
