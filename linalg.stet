@@ -37,6 +37,7 @@ pub type Solution<T: Scalar> = solution.Solution<T>
 pub type Fit<T: Scalar> = fit.Fit<T>
 
 pub type Regression<T: Scalar> = regression.Regression<T>
+pub type Estimate<T: Scalar> = regression.Estimate<T>
 
 pub type Error = error.Error
 pub type Shape = error.Shape

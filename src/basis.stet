@@ -9,6 +9,7 @@ import ./qr { Qr }
 import ./row_space { RowSpace }
 import ./scalar { Scalar }
 import ./scaling { Exponent }
+import ./spread { Spread }
 
 // The basis is the first `rank` columns of Q * left.
 internal type Basis<T: Scalar> {
@@ -22,7 +23,11 @@ internal type Basis<T: Scalar> {
   where left.rows == qr.triangle.rows
     and left.columns == left.rows
     and rank <= left.rows
-    and if row_space is some(space) { space.directions.rows == qr.triangle.columns }
+    and if row_space is some(space) {
+      space.directions.rows == qr.triangle.columns and space.directions.columns == rank
+    } else {
+      rank == qr.triangle.columns
+    }
 
 // A vector's coordinates in the basis, and the length of what they leave out.
 internal data Projection<T: Scalar> { inside: List<T>, outside: F64 }
@@ -57,6 +62,12 @@ fn Basis.of_dependent(take balanced: Balanced<T>, rank: Size) -> Basis<T> {
 
   row_space = RowSpace(balanced, rank, List<Exponent>.filled(balanced.qr.shape().columns, 0))
   Basis { left: balanced.factors.left, qr: balanced.qr, rank, row_space }
+}
+
+internal fn Basis.spread(self) -> Spread<T> {
+  claim result.inverse.rows == @qr.shape().columns and result.inverse.columns == @rank
+
+  if @row_space is some(space) { Spread.of_dependent(space) } else { Spread.of_independent(@qr) }
 }
 
 internal fn Basis.project(self, column: [T]) -> Projection<T> {

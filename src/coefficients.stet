@@ -1,11 +1,10 @@
 // One column of x, kept so that a row can be multiplied by it even if some coefficient or term is
 // too large or too small for floats.
 import ./scalar { Scalar, sum_and_error }
-import ./scaling { Split, WideExponent }
+import ./scaling { ResultExponent, Split, WideExponent }
 
 // Each coefficient is its part times 2^exponent.
-internal type Coefficients<T: Scalar> { parts: List<Split<T>>, exponent: Int }
-  where -6600 <= exponent <= 6600
+internal type Coefficients<T: Scalar> { parts: List<Split<T>>, exponent: ResultExponent }
 
 // Takes the x that fits A divided by 2^a_exponent to b divided by 2^b_exponent.
 internal fn Coefficients.new(

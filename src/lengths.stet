@@ -2,7 +2,7 @@
 import ./kernels
 import ./qr { Qr }
 import ./scalar { Scalar }
-import ./scaling { Exponent, Split, WideExponent }
+import ./scaling { Exponent, ResultExponent, Split, WideExponent }
 
 // It's `fraction` times 2^exponent.
 internal data Length { fraction: F64, exponent: WideExponent }
@@ -12,8 +12,7 @@ internal data Lengths { of_columns: List<Length?> }
 
 // The conjugate of a row that has had each entry divided by its column's length. It's `entries`
 // times 2^exponent, and the largest of those is near 1.
-internal data BalancedRow<T: Scalar> { entries: List<T>, exponent: Int }
-  where -4400 <= exponent <= 4400
+internal data BalancedRow<T: Scalar> { entries: List<T>, exponent: ResultExponent }
 
 // Column j was divided by 2^shifts[j] before it was factored.
 internal fn Lengths.new<T: Scalar>(qr: Qr<T>, shifts: [Exponent]) -> Lengths {

@@ -8,9 +8,11 @@ import ./error { Error, Shape }
 import ./fit { ColumnReport, Conditioning }
 import ./grid { Grid }
 import ./least_squares { Solver }
+import ./noise { Noise }
 import ./original { Original }
 import ./scalar { Scalar }
-import ./scaling { Split, WideExponent }
+import ./scaling { Scaled, WideExponent }
+import ./spread { Spread }
 import ./weights { ScaledColumns, Weights }
 
 internal type Model<T: Scalar> {
@@ -18,12 +20,14 @@ internal type Model<T: Scalar> {
   pub readonly columns: Size,
   pub readonly conditioning: Conditioning,
   pub readonly determined: Determined<T>,
+  pub readonly spread: Spread<T>,
   pub readonly leverages: List<F64>,
   // There's one for each column of b.
   pub readonly responses: List<Response<T>>,
 }
   where conditioning.rank <= min(rows, columns)
     and determined.coefficients.size == columns
+    and spread.inverse.rows == columns
     and leverages.size == rows
     and responses.all(response => response.x.size() == columns)
 
@@ -34,9 +38,6 @@ internal data Response<T: Scalar> {
   // It's none if there are no degrees of freedom.
   noise: Noise?,
 }
-
-// The noise level is `level` times 2^exponent.
-internal data Noise { level: Split<F64>, exponent: Int } where -6600 <= exponent <= 6600
 
 internal fn Model.new(a: Grid<T>, b: Grid<T>, given_weights: [F64]) -> Model<T> fails Error {
   require a.rows == given_weights.size, b.rows == given_weights.size
@@ -71,17 +72,12 @@ internal fn Model.new(a: Grid<T>, b: Grid<T>, given_weights: [F64]) -> Model<T> 
 
     // What's inside the basis comes from x's rounding, so the least sum has only what's outside.
     projection = basis.project(residual.r)
-    noise: Noise? = if freedom == 0 {
-      none
-    } else {
-      level = Split(projection.outside / F64(freedom).sqrt())
-      Noise { level, exponent: residual.exponent + b_exponent }
-    }
+    miss = Scaled { number: projection.outside, exponent: residual.exponent + b_exponent }
 
     Response {
       x: Coefficients(x.column(j), a_exponent, b_exponent),
       report: ColumnReport { ..column, residual_norm: column.residual_norm.ldexp(b_exponent) },
-      noise,
+      noise: Noise.measure(miss, freedom, a_exponent),
     }
   })
 
@@ -90,6 +86,7 @@ internal fn Model.new(a: Grid<T>, b: Grid<T>, given_weights: [F64]) -> Model<T> 
     columns: a.columns,
     conditioning: report.conditioning,
     determined,
+    spread: basis.spread(),
     leverages: basis.leverages(),
     responses,
   }
@@ -118,9 +115,4 @@ internal fn Model.response(self, column: Int) -> read Response<T> fails Error {
   claim succeeds == (0 <= column < @responses.size)
 
   @responses.get(column) else fail :out_of_range(@shape())
-}
-
-// The noise level times `factor` and 2^exponent.
-internal fn Noise.times(self, factor: F64, exponent: WideExponent) -> F64 {
-  (@level.fraction * factor).ldexp(@level.exponent + @exponent + exponent)
 }

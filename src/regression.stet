@@ -17,6 +17,9 @@ pub type Regression<T: Scalar> {
   row_leverages: List<F64>,
 } where misses.columns == model.responses.size
 
+// A coefficient or a prediction. With no degrees of freedom, it has no standard error.
+pub data Estimate<T: Scalar> { value: T, standard_error: F64? }
+
 // A may have any shape and rank, and no intercept is added. There's one weight for each row, and by
 // default they're all 1. Fails with :bad_weight if one is negative or isn't finite.
 pub fn Regression.new(a: Matrix<T>, b: Matrix<T>, weights: [F64]? = none) -> Regression<T>
@@ -95,7 +98,7 @@ pub fn Regression.residuals(self, column: Int = 0) -> List<T> fails Error {
 
 // The square root of the least sum over the degrees of freedom, or none if there are none.
 pub fn Regression.noise_level(self, column: Int = 0) -> F64? fails Error {
-  @model.response(column).noise?.times(1.0, 0)
+  @model.response(column).noise?.true_level()
 }
 
 // How much each row of b sways its own fitted value, from 0 to 1. They add up to the rank.
@@ -105,4 +108,23 @@ pub fn Regression.leverages(self) -> List<F64> { @row_leverages }
 // rounding leaves that unclear.
 pub fn Regression.is_determined(self, coefficient: Int) -> Bool fails Error {
   @model.determined.coefficients.get(coefficient) else fail :out_of_range(@model.shape())
+}
+
+// One coefficient and its standard error, or none if it isn't determined.
+pub fn Regression.coefficient(self, index: Int, column: Int = 0) -> Estimate<T>? fails Error {
+  response = @model.response(column)
+  if not @is_determined(index) { return none }
+
+  spread = try @model.spread.standard_error(index)
+  Estimate { value: response.x.at(index), standard_error: response.noise?.standard_error(spread) }
+}
+
+// An entry of noise_level^2 times the inverse of adjoint(A) W A. It's none unless both coefficients
+// are determined, and there are degrees of freedom.
+pub fn Regression.covariance(self, first: Int, second: Int, column: Int = 0) -> T? fails Error {
+  response = @model.response(column)
+  are_determined = [@is_determined(first), @is_determined(second)]
+  if are_determined.has(false) { return none }
+
+  response.noise?.covariance(try @model.spread.covariance(first, second))
 }

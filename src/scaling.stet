@@ -13,6 +13,9 @@ internal type Exponent = Int where -1100 <= it <= 1100
 // A range for scales that come from a few floats, such as an entry and its weight.
 internal type WideExponent = Int where -3300 <= it <= 3300
 
+// A range for the scale of a result, which comes from two of those.
+internal type ResultExponent = Int where -6600 <= it <= 6600
+
 // A number as `fraction` times 2^exponent. Fractions are near 1 or are zero, so their products
 // can't overflow or vanish.
 internal data Split<T: Scalar> { fraction: T, exponent: Exponent }
@@ -21,6 +24,9 @@ internal inline fn Split.new(number: T) -> Split<T> {
   exponent = number.largest_part().frexp().1
   Split { fraction: number.times_power_of_two(-exponent), exponent }
 }
+
+// It's `number` times 2^exponent, which needn't fit in a float.
+internal data Scaled<T: Scalar> { number: T, exponent: ResultExponent }
 
 // Dividing by 2^result brings the largest part between 1/2 and 1. An entry that's under 1e-308 of
 // the largest loses digits, which no norm can notice.

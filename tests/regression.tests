@@ -1,5 +1,5 @@
 // The worked cases of a regression, and its errors.
-import linalg { Complex, Matrix, Regression, Scalar }
+import linalg { Complex, Estimate, Matrix, Regression, Scalar }
 import ./samples { imaginary_unit }
 
 fn agrees<T: Scalar>(actual: T, expected: T, digits: Int = 9) -> Bool {
@@ -13,6 +13,15 @@ fn all_agree<T: Scalar>(actual: [T], expected: [T], digits: Int = 9) -> Bool {
 
 fn has<T: Scalar>(actual: T?, expected: T, digits: Int = 9) -> Bool {
   actual is some(number) and agrees(number, expected, digits)
+}
+
+fn is_about<T: Scalar>(actual: Estimate<T>?, value: T, error: F64, digits: Int = 9) -> Bool {
+  has(actual?.value, value, digits) and has(actual?.standard_error, error, digits)
+}
+
+// The covariances of two coefficients, row after row, leaving out any that's absent.
+fn covariances<T: Scalar>(regression: Regression<T>, column: Int = 0) -> List<T> {
+  [(0, 0), (0, 1), (1, 0), (1, 1)].filter_map(((i, j)) => regression.covariance(i, j, column))
 }
 
 fn determined<T: Scalar>(regression: Regression<T>, columns: Size) -> List<Bool> {
@@ -34,6 +43,11 @@ test "a line is fitted to each column of b" {
   expect all_agree(regression.fit().x.column(column).entries(), [3.5 * size, 1.4 * size])
   expect all_agree(regression.residuals(column), [1.1, -1.3, -0.7, 0.9].map(miss => miss * size))
   expect has(regression.noise_level(column), 2.1.sqrt() * size)
+  expect is_about(regression.coefficient(0, column), 3.5 * size, 3.15.sqrt() * size)
+  expect is_about(regression.coefficient(1, column), 1.4 * size, 0.42.sqrt() * size)
+
+  expected = [3.15, -1.05, -1.05, 0.42].map(entry => entry * size * size)
+  expect all_agree(covariances(regression, column), expected)
 }
 
 test "weights count in proportion, and a row of weight 0 doesn't count" {
@@ -45,6 +59,7 @@ test "weights count in proportion, and a row of weight 0 doesn't count" {
   expect regression.degrees_of_freedom() == 2
     and has(regression.noise_level(), (3.85 * size).sqrt())
   expect all_agree(regression.leverages(), [0.5, 0.4, 0.3, 0.8, 0.0])
+  expect all_agree(covariances(regression), [3.85, -1.155, -1.155, 0.385])
 }
 
 test "a complex line is fitted" {
@@ -54,6 +69,9 @@ test "a complex line is fitted" {
   expect all_agree(regression.fit().x.entries(), [i / 3.0 + 0.5, i * -2.5])
   expect regression.degrees_of_freedom() == 1 and has(regression.noise_level(), (13.0 / 6.0).sqrt())
   expect all_agree(regression.leverages(), [5.0 / 6.0, 1.0 / 3.0, 5.0 / 6.0])
+
+  expected = [Complex(65.0 / 36.0), i * -13.0 / 12.0, i * 13.0 / 12.0, Complex(13.0 / 12.0)]
+  expect all_agree(covariances(regression), expected)
 }
 
 fn two_groups() -> Matrix<F64> {
@@ -65,6 +83,12 @@ test "dependent columns don't cost the results for a huge one" {
   expect regression.rank() == 3 and regression.degrees_of_freedom() == 1
   expect has(regression.noise_level(), 2.0) and all_agree(regression.leverages(), [0.75; 4])
   expect determined(regression, 4) == [false, false, false, true]
+  expect is_about(regression.coefficient(3), 1.5e-18, 1e-18)
+    and has(regression.covariance(3, 3), 1e-36)
+
+  other = each(0..3)
+  expect regression.coefficient(other) is none
+  expect regression.covariance(other, 3) is none and regression.covariance(3, other) is none
 }
 
 test "a cubic in the year keeps its digits" {
@@ -74,6 +98,9 @@ test "a cubic in the year keeps its digits" {
   x = regression.fit().x.entries()
   expect all_agree(x, [-7844730864.54, 11844224.2033, -5960.92883829, 1.0], digits: 6)
   expect has(regression.noise_level(), 1027.23452, digits: 6)
+  for j, error in [116841109.0, 176428.963, 88.7965967, 0.0148961828] {
+    expect is_about(regression.coefficient(j), x[j], error, digits: 6)
+  }
 }
 
 test "a row of weight 0 determines nothing" {
@@ -83,6 +110,7 @@ test "a row of weight 0 determines nothing" {
   expect all_agree(regression.residuals(), [-1.0, 1.0, 7.0])
   expect all_agree(regression.leverages(), [0.5, 0.5, 0.0])
   expect determined(regression, 2) == [true, false]
+  expect is_about(regression.coefficient(0), 2.0, 1.0) and regression.coefficient(1) is none
 }
 
 test "with no degrees of freedom, only the noise is unknown" {
@@ -91,6 +119,10 @@ test "with no degrees of freedom, only the noise is unknown" {
   expect all_agree(regression.leverages(), [1.0, 1.0])
   expect determined(regression, 2) == [true, true]
   expect regression.degrees_of_freedom() == 0 and regression.noise_level() is none
+  expect covariances(regression).is_empty()
+
+  slope = regression.coefficient(1)
+  expect has(slope?.value, 2.0) and slope?.standard_error is none
 }
 
 test "with no positive weight, nothing is known" {
@@ -121,9 +153,14 @@ test "asking about a column or a coefficient that isn't there is an error" {
   expect regression.column_fit(column) fails :out_of_range(_)
   expect regression.residuals(column) fails :out_of_range(_)
   expect regression.noise_level(column) fails :out_of_range(_)
+  expect regression.coefficient(0, column) fails :out_of_range(_)
+  expect regression.covariance(0, 0, column) fails :out_of_range(_)
 
   coefficient = each(-1, 2)
   expect regression.is_determined(coefficient) fails :out_of_range(_)
+  expect regression.coefficient(coefficient) fails :out_of_range(_)
+  expect regression.covariance(coefficient, 0) fails :out_of_range(_)
+  expect regression.covariance(0, coefficient) fails :out_of_range(_)
 }
 
 test "the weighted problem needn't fit in floats" {
@@ -132,6 +169,7 @@ test "the weighted problem needn't fit in floats" {
   regression = Regression(a, b, List.filled(4, weight))
   expect all_agree(regression.fit().x.entries(), [3.5, 1.4])
   expect agrees(regression.residuals()[0], 1.1 * size)
+  expect all_agree(covariances(regression), [3.15, -1.05, -1.05, 0.42])
 }
 
 test "a coefficient that's too large costs no other result" {
@@ -144,6 +182,9 @@ test "a coefficient that's too large costs no other result" {
   expect regression.condition() == regression.column_fit(1).condition
   expect all_agree(regression.residuals(0), [1.1e250, -1.3e250, -0.7e250, 0.9e250])
   expect has(regression.noise_level(0), 2.1.sqrt() * 1e250)
+  expect is_about(regression.coefficient(0, 0), 3.5e250, 3.15.sqrt() * 1e250)
+  expect regression.coefficient(1, 0)?.value == F64.infinity()
+  expect regression.covariance(0, 1, 0) == -F64.infinity()
 }
 
 test "a coefficient that's too small shows in the backward error" {
