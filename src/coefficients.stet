@@ -26,6 +26,13 @@ internal fn Coefficients.at(self, index: Int) -> T {
   @parts[index].fraction.times_power_of_two(@parts[index].exponent + @exponent)
 }
 
+// Subtracting from zero, unlike negating, never makes -0.
+internal fn Coefficients.times(self, row: [Split<T>]) -> T {
+  require row.size == @size()
+
+  T(0) - @miss(row, T(0))
+}
+
 // Works out target - row * x in twice the usual precision, at the scale of its largest term.
 internal fn Coefficients.miss(self, row: [Split<T>], target: T) -> T {
   require row.size == @size()

@@ -54,6 +54,15 @@ internal fn Determined.new(take weighted: RowSpace<T>, a: Grid<T>, weights: [F64
   Determined { coefficients, spaces }
 }
 
+// What a row has in the columns of determined coefficients makes no difference. That's left out, so
+// that however large it is, it can't hide a miss in the rest.
+internal fn Determined.has_row(self, row: [Split<T>]) -> Bool {
+  require row.size == @coefficients.size
+
+  rest = List.filled_by(row.size, j => if @coefficients[j] { Split(T(0)) } else { row[j] })
+  rest.all(entry => entry.fraction == 0) or (@spaces?.has(rest) else false)
+}
+
 // Each column is brought near 1 first, so that none is negligible.
 fn given_space<T: Scalar>(take a: Grid<T>) -> RowSpace<T> fails Error {
   claim if succeeds { result.directions.rows == old a.columns }

@@ -57,7 +57,7 @@ fn residuals_of<T: Scalar>(model: Model<T>, a: Grid<T>, take b: Grid<T>) -> Grid
   claim result.rows == old b.rows and result.columns == old b.columns
 
   for i in 0..a.rows {
-    row = List.filled_by(a.columns, j => Split(a.at(i, j)))
+    row = split_row(a, i)
     for j, response in model.responses { b.at(i, j) = response.x.miss(row, b.at(i, j)) }
   }
 
@@ -127,4 +127,35 @@ pub fn Regression.covariance(self, first: Int, second: Int, column: Int = 0) -> 
   if are_determined.has(false) { return none }
 
   response.noise?.covariance(try @model.spread.covariance(first, second))
+}
+
+// The fitted value for each new row, and its standard error, which adds no new noise. It's none for
+// a row that isn't determined. The time doesn't depend on how many rows were fitted.
+pub fn Regression.predict(self, rows: Matrix<T>, column: Int = 0) -> List<Estimate<T>?>
+    fails Error {
+  @predict_grid(rows.to_grid(), column)
+}
+
+// This only sees the entries, which is why a view gets the same predictions as a copy.
+fn Regression.predict_grid(self, rows: Grid<T>, column: Int) -> List<Estimate<T>?> fails Error {
+  if rows.columns != @model.columns { fail :shape_mismatch(rows.shape(), @model.shape()) }
+  response = @model.response(column)
+  check_size(rows.rows, 1)
+  List.filled_by(rows.rows, i => @prediction(split_row(rows, i), response))
+}
+
+fn Regression.prediction(self, row: [Split<T>], response: Response<T>) -> Estimate<T>? {
+  require row.size == @model.columns, response.x.size() == row.size
+
+  if not @model.determined.has_row(row) { return none }
+
+  spread = try @model.spread.of_row(row)
+  Estimate { value: response.x.times(row), standard_error: response.noise?.standard_error(spread) }
+}
+
+fn split_row<T: Scalar>(a: Grid<T>, row: Int) -> List<Split<T>> {
+  require 0 <= row < a.rows
+  claim result.size == a.columns
+
+  List.filled_by(a.columns, j => Split(a.at(row, j)))
 }

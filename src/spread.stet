@@ -6,7 +6,7 @@ import ./lengths { Lengths }
 import ./qr { Qr }
 import ./row_space { RowSpace }
 import ./scalar { Scalar }
-import ./scaling { Exponent, Scaled }
+import ./scaling { Exponent, Scaled, Split }
 import ./triangular
 
 // `inverse` turns coordinates in the Basis into coefficients of the balanced matrix B. So
@@ -60,4 +60,16 @@ internal fn Spread.covariance(self, first: Int, second: Int) -> Scaled<T>? {
     number: overlap / (one.fraction * other.fraction),
     exponent: -one.exponent - other.exponent,
   }
+}
+
+// The standard error of row * x.
+internal fn Spread.of_row(self, row: [Split<T>]) -> Scaled<F64>? {
+  require row.size == @inverse.rows
+
+  balanced = try @lengths.balance(row)
+  parts = List.filled_by(
+    @inverse.columns,
+    k => kernels.inner_product(balanced.entries, @inverse.column(k)),
+  )
+  Scaled { number: kernels.length(parts), exponent: balanced.exponent }
 }

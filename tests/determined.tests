@@ -70,3 +70,11 @@ test "nothing is determined if the fit has left out something real" {
   negligible = a.times(Matrix.from_diagonal([1.0, 1e-290, 1.0]))
   expect determined(negligible) == [false, false, false]
 }
+
+test "a huge entry for a determined coefficient doesn't hide that a row isn't determined" {
+  slope = each(5.0, 1e20, 1e300)
+  rows =
+    Matrix.from_rows([[1.0, 1.0, 0.0, slope], [1.0, 0.0, 0.0, slope], [1.0, 1.0, 1e-12, slope]])
+  predictions = Regression(two_groups(), Matrix<F64>.zeros(4, 1)).predict(rows)
+  expect predictions.map(prediction => prediction is not none) == [true, false, false]
+}

@@ -24,6 +24,10 @@ fn covariances<T: Scalar>(regression: Regression<T>, column: Int = 0) -> List<T>
   [(0, 0), (0, 1), (1, 0), (1, 1)].filter_map(((i, j)) => regression.covariance(i, j, column))
 }
 
+fn predicted<T: Scalar>(regression: Regression<T>, row: [T], column: Int = 0) -> Estimate<T>? {
+  regression.predict(Matrix.from_column(row).transpose(), column)[0]
+}
+
 fn determined<T: Scalar>(regression: Regression<T>, columns: Size) -> List<Bool> {
   List.filled_by(columns, j => regression.is_determined(j))
 }
@@ -45,6 +49,7 @@ test "a line is fitted to each column of b" {
   expect has(regression.noise_level(column), 2.1.sqrt() * size)
   expect is_about(regression.coefficient(0, column), 3.5 * size, 3.15.sqrt() * size)
   expect is_about(regression.coefficient(1, column), 1.4 * size, 0.42.sqrt() * size)
+  expect is_about(predicted(regression, [1.0, 5.0], column), 10.5 * size, 3.15.sqrt() * size)
 
   expected = [3.15, -1.05, -1.05, 0.42].map(entry => entry * size * size)
   expect all_agree(covariances(regression, column), expected)
@@ -60,6 +65,7 @@ test "weights count in proportion, and a row of weight 0 doesn't count" {
     and has(regression.noise_level(), (3.85 * size).sqrt())
   expect all_agree(regression.leverages(), [0.5, 0.4, 0.3, 0.8, 0.0])
   expect all_agree(covariances(regression), [3.85, -1.155, -1.155, 0.385])
+  expect is_about(predicted(regression, [1.0, 5.0]), 11.3, 1.925.sqrt())
 }
 
 test "a complex line is fitted" {
@@ -72,6 +78,7 @@ test "a complex line is fitted" {
 
   expected = [Complex(65.0 / 36.0), i * -13.0 / 12.0, i * 13.0 / 12.0, Complex(13.0 / 12.0)]
   expect all_agree(covariances(regression), expected)
+  expect is_about(predicted(regression, [Complex(1), i * 3.0]), i / 3.0 + 8.0, (91.0 / 18.0).sqrt())
 }
 
 fn two_groups() -> Matrix<F64> {
@@ -85,6 +92,9 @@ test "dependent columns don't cost the results for a huge one" {
   expect determined(regression, 4) == [false, false, false, true]
   expect is_about(regression.coefficient(3), 1.5e-18, 1e-18)
     and has(regression.covariance(3, 3), 1e-36)
+
+  predictions = regression.predict(Matrix<F64>.from_rows([[1, 1, 0, 5e18], [1, 0, 0, 5e18]]))
+  expect is_about(predictions[0], 11.0, 11.0.sqrt()) and predictions[1] is none
 
   other = each(0..3)
   expect regression.coefficient(other) is none
@@ -101,6 +111,9 @@ test "a cubic in the year keeps its digits" {
   for j, error in [116841109.0, 176428.963, 88.7965967, 0.0148961828] {
     expect is_about(regression.coefficient(j), x[j], error, digits: 6)
   }
+
+  next_year = predicted(regression, [0, 1, 2, 3].map(power => 2025.0.powi(power)))
+  expect is_about(next_year, 54954.7397, 499.206912, digits: 6)
 }
 
 test "a row of weight 0 determines nothing" {
@@ -111,6 +124,8 @@ test "a row of weight 0 determines nothing" {
   expect all_agree(regression.leverages(), [0.5, 0.5, 0.0])
   expect determined(regression, 2) == [true, false]
   expect is_about(regression.coefficient(0), 2.0, 1.0) and regression.coefficient(1) is none
+  expect is_about(predicted(regression, [1.0, 0.0]), 2.0, 1.0)
+  expect predicted(regression, [1.0, each(1.0, 5e-324)]) is none
 }
 
 test "with no degrees of freedom, only the noise is unknown" {
@@ -123,6 +138,9 @@ test "with no degrees of freedom, only the noise is unknown" {
 
   slope = regression.coefficient(1)
   expect has(slope?.value, 2.0) and slope?.standard_error is none
+
+  next = predicted(regression, [1.0, 3.0])
+  expect has(next?.value, 7.0) and next?.standard_error is none
 }
 
 test "with no positive weight, nothing is known" {
@@ -131,6 +149,8 @@ test "with no positive weight, nothing is known" {
   expect regression.fit().x.entries() == [0.0, 0.0] and regression.residuals() == [3.0, 5.0]
   expect regression.noise_level() is none and regression.leverages() == [0.0, 0.0]
   expect determined(regression, 2) == [false, false]
+  expect predicted(regression, [1.0, 1.0]) is none
+    and predicted(regression, [0.0, 0.0])?.value == 0.0
 }
 
 test "a bad weight is an error that names its row" {
@@ -145,6 +165,7 @@ test "mismatched sizes are errors" {
   expect Regression(a, b, [1.0, 1.0, 1.0]) fails :shape_mismatch(_, _)
   expect Regression(a, b, [1.0, 1.0, 1.0, 1.0, 0.0]) fails :shape_mismatch(_, _)
   expect Regression(line(5), b) fails :shape_mismatch(_, _)
+  expect predicted(Regression(a, b), [1.0, 5.0, 0.0]) fails :shape_mismatch(_, _)
 }
 
 test "asking about a column or a coefficient that isn't there is an error" {
@@ -155,6 +176,7 @@ test "asking about a column or a coefficient that isn't there is an error" {
   expect regression.noise_level(column) fails :out_of_range(_)
   expect regression.coefficient(0, column) fails :out_of_range(_)
   expect regression.covariance(0, 0, column) fails :out_of_range(_)
+  expect regression.predict(line(1), column) fails :out_of_range(_)
 
   coefficient = each(-1, 2)
   expect regression.is_determined(coefficient) fails :out_of_range(_)
@@ -185,6 +207,10 @@ test "a coefficient that's too large costs no other result" {
   expect is_about(regression.coefficient(0, 0), 3.5e250, 3.15.sqrt() * 1e250)
   expect regression.coefficient(1, 0)?.value == F64.infinity()
   expect regression.covariance(0, 1, 0) == -F64.infinity()
+
+  predictions = regression.predict(Matrix.from_rows([[1.0, 1.0], [1.0, 5e-100]]), 0)
+  expect predictions[0]?.value == F64.infinity()
+  expect is_about(predictions[1], 10.5e250, 3.15.sqrt() * 1e250)
 }
 
 test "a coefficient that's too small shows in the backward error" {
