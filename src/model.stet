@@ -1,7 +1,7 @@
 // All that a regression learns from its rows of positive weight. It never sees the others, so they
 // can't change it. The work is done at a scale where nothing overflows, and each result is scaled
 // back on its own, so one that's too large for floats costs no other.
-import ./basis { Basis }
+import ./basis { Basis, Projection }
 import ./coefficients { Coefficients }
 import ./determined { Determined }
 import ./error { Error, Shape }
@@ -10,6 +10,7 @@ import ./grid { Grid }
 import ./least_squares { Solver }
 import ./noise { Noise }
 import ./original { Original }
+import ./rounding { Evidence, Sensitivity }
 import ./scalar { Scalar }
 import ./scaling { Scaled, WideExponent }
 import ./spread { Spread }
@@ -37,7 +38,9 @@ internal data Response<T: Scalar> {
   report: ColumnReport,
   // It's none if there are no degrees of freedom.
   noise: Noise?,
-}
+  // A coefficient that isn't determined has none.
+  rounding_errors: List<F64?>,
+} where rounding_errors.size == x.size()
 
 internal fn Model.new(a: Grid<T>, b: Grid<T>, given_weights: [F64]) -> Model<T> fails Error {
   require a.rows == given_weights.size, b.rows == given_weights.size
@@ -65,19 +68,28 @@ internal fn Model.new(a: Grid<T>, b: Grid<T>, given_weights: [F64]) -> Model<T> 
     Determined<T>.all_or_nothing(a.columns, true)
   }
 
-  freedom = a.rows - basis.rank
-  responses = List.filled_by(b.columns, j => {
-    (column, b_exponent) = (report.columns[j], weighted_b.exponents[j])
-    residual = basis.qr.original.residual(x.column(j), weighted_b.grid.column(j))
+  spread = basis.spread()
+  sensitivities = List.filled_by(a.columns, j => {
+    if determined.coefficients[j] { some(Sensitivity(spread, j)) } else { none }
+  })
+
+  responses = List.filled_by(b.columns, k => {
+    (column, b_exponent) = (report.columns[k], weighted_b.exponents[k])
+    residual = basis.qr.original.residual(x.column(k), weighted_b.grid.column(k))
+    exponent = residual.exponent + b_exponent
 
     // What's inside the basis comes from x's rounding, so the least sum has only what's outside.
-    projection = basis.project(residual.r)
-    miss = Scaled { number: projection.outside, exponent: residual.exponent + b_exponent }
-
+    Projection { inside, outside } = basis.project(residual.r)
+    evidence = Evidence(basis, spread, residual, inside)
     Response {
-      x: Coefficients(x.column(j), a_exponent, b_exponent),
+      x: Coefficients(x.column(k), a_exponent, b_exponent),
       report: ColumnReport { ..column, residual_norm: column.residual_norm.ldexp(b_exponent) },
-      noise: Noise.measure(miss, freedom, a_exponent),
+      noise: Noise.measure(Scaled { number: outside, exponent }, a.rows - basis.rank, a_exponent),
+      rounding_errors: List.filled_by(a.columns, j => {
+        (error, length) =
+          (evidence.error(j, try sensitivities[j]), try spread.lengths.of_columns[j])
+        (error / length.fraction).ldexp(exponent - length.exponent - a_exponent)
+      }),
     }
   })
 
@@ -86,7 +98,7 @@ internal fn Model.new(a: Grid<T>, b: Grid<T>, given_weights: [F64]) -> Model<T> 
     columns: a.columns,
     conditioning: report.conditioning,
     determined,
-    spread: basis.spread(),
+    spread,
     leverages: basis.leverages(),
     responses,
   }

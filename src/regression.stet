@@ -119,6 +119,14 @@ pub fn Regression.coefficient(self, index: Int, column: Int = 0) -> Estimate<T>?
   Estimate { value: response.x.at(index), standard_error: response.noise?.standard_error(spread) }
 }
 
+// An estimate of how far a coefficient is from the exact answer, in its own units. It can run low.
+// It's none if the coefficient isn't determined.
+pub fn Regression.rounding_error(self, index: Int, column: Int = 0) -> F64? fails Error {
+  estimate = try @coefficient(index, column)
+  if not estimate.value.has_finite_parts() { return F64.infinity() }
+  @model.response(column).rounding_errors[index]
+}
+
 // An entry of noise_level^2 times the inverse of adjoint(A) W A. It's none unless both coefficients
 // are determined, and there are degrees of freedom.
 pub fn Regression.covariance(self, first: Int, second: Int, column: Int = 0) -> T? fails Error {

@@ -97,7 +97,8 @@ test "dependent columns don't cost the results for a huge one" {
   expect is_about(predictions[0], 11.0, 11.0.sqrt()) and predictions[1] is none
 
   other = each(0..3)
-  expect regression.coefficient(other) is none
+  expect regression.coefficient(other) is none and regression.rounding_error(other) is none
+  expect regression.rounding_error(3) is some(error) and error < 1e-13 * 1.5e-18
   expect regression.covariance(other, 3) is none and regression.covariance(3, other) is none
 }
 
@@ -114,6 +115,12 @@ test "a cubic in the year keeps its digits" {
 
   next_year = predicted(regression, [0, 1, 2, 3].map(power => 2025.0.powi(power)))
   expect is_about(next_year, 54954.7397, 499.206912, digits: 6)
+
+  // These are the nearest floats to the exact fractions.
+  for j, exact in [-7844730864.540651, 11844224.2033446, -5960.928838285003, 1.0] {
+    expect regression.rounding_error(j) is some(error)
+      and (x[j] - exact).abs() <= error < 1e-5 * exact.abs()
+  }
 }
 
 test "a row of weight 0 determines nothing" {
@@ -176,11 +183,13 @@ test "asking about a column or a coefficient that isn't there is an error" {
   expect regression.noise_level(column) fails :out_of_range(_)
   expect regression.coefficient(0, column) fails :out_of_range(_)
   expect regression.covariance(0, 0, column) fails :out_of_range(_)
+  expect regression.rounding_error(0, column) fails :out_of_range(_)
   expect regression.predict(line(1), column) fails :out_of_range(_)
 
   coefficient = each(-1, 2)
   expect regression.is_determined(coefficient) fails :out_of_range(_)
   expect regression.coefficient(coefficient) fails :out_of_range(_)
+  expect regression.rounding_error(coefficient) fails :out_of_range(_)
   expect regression.covariance(coefficient, 0) fails :out_of_range(_)
   expect regression.covariance(0, coefficient) fails :out_of_range(_)
 }
@@ -206,6 +215,7 @@ test "a coefficient that's too large costs no other result" {
   expect has(regression.noise_level(0), 2.1.sqrt() * 1e250)
   expect is_about(regression.coefficient(0, 0), 3.5e250, 3.15.sqrt() * 1e250)
   expect regression.coefficient(1, 0)?.value == F64.infinity()
+  expect regression.rounding_error(1, 0) == F64.infinity()
   expect regression.covariance(0, 1, 0) == -F64.infinity()
 
   predictions = regression.predict(Matrix.from_rows([[1.0, 1.0], [1.0, 5e-100]]), 0)
