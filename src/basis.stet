@@ -5,6 +5,7 @@ import ./error { Error }
 import ./grid { Grid }
 import ./kernels
 import ./least_squares { Solver }
+import ./original { Residual }
 import ./qr { Qr }
 import ./row_space { RowSpace }
 import ./scalar { Scalar }
@@ -19,15 +20,14 @@ internal type Basis<T: Scalar> {
   left: Grid<T>,
   // It's none if the columns are independent.
   pub readonly row_space: RowSpace<T>?,
+  pub readonly spread: Spread<T>,
 }
   where left.rows == qr.triangle.rows
     and left.columns == left.rows
     and rank <= left.rows
-    and if row_space is some(space) {
-      space.directions.rows == qr.triangle.columns and space.directions.columns == rank
-    } else {
-      rank == qr.triangle.columns
-    }
+    and spread.inverse.rows == qr.triangle.columns
+    and spread.inverse.columns == rank
+    and if row_space is some(space) { space.directions.rows == qr.triangle.columns }
 
 // A vector's coordinates in the basis, and the length of what they leave out.
 internal data Projection<T: Scalar> { inside: List<T>, outside: F64 }
@@ -49,25 +49,16 @@ fn Basis.of_independent(take qr: Qr<T>) -> Basis<T> {
   require qr.triangle.rows == qr.triangle.columns
 
   rank = qr.triangle.rows
-  Basis {
-    qr,
-    rank,
-    left: Grid.from_function(rank, rank, (i, j) => T(Int(i == j))),
-    row_space: none,
-  }
+  left = Grid.from_function(rank, rank, (i, j) => T(Int(i == j)))
+  Basis { spread: Spread.of_independent(qr), qr, rank, left, row_space: none }
 }
 
 fn Basis.of_dependent(take balanced: Balanced<T>, rank: Size) -> Basis<T> {
   require rank <= balanced.qr.triangle.rows
 
   row_space = RowSpace(balanced, rank, List<Exponent>.filled(balanced.qr.shape().columns, 0))
-  Basis { left: balanced.factors.left, qr: balanced.qr, rank, row_space }
-}
-
-internal fn Basis.spread(self) -> Spread<T> {
-  claim result.inverse.rows == @qr.shape().columns and result.inverse.columns == @rank
-
-  if @row_space is some(space) { Spread.of_dependent(space) } else { Spread.of_independent(@qr) }
+  spread = Spread.of_dependent(row_space)
+  Basis { left: balanced.factors.left, qr: balanced.qr, rank, row_space, spread }
 }
 
 internal fn Basis.project(self, column: [T]) -> Projection<T> {
@@ -81,6 +72,24 @@ internal fn Basis.project(self, column: [T]) -> Projection<T> {
 
   rotated[..@left.rows].copy_from(turned)
   Projection { inside: copy rotated[..@rank], outside: kernels.length(rotated[@rank..]) }
+}
+
+// The residual of the best fit whose terms are smallest. That's the same fit in any units, which
+// the shortest x isn't.
+internal fn Basis.balanced_residual(self, b: [T]) -> Residual<T> {
+  require b.size == @qr.shape().rows
+  claim result.r.size == b.size and -3300 <= result.exponent <= 3300
+
+  exponent = scaling.normalizing_exponent(b)
+  near_one = scaling.shifted(b, -exponent)
+  terms = @spread.inverse.times(@project(near_one).inside)
+  x = List.filled_by(terms.size, j => {
+    length = @spread.lengths.of_columns[j] else return T(0)
+    (terms[j] / length.fraction).times_power_of_two(-length.exponent)
+  })
+
+  residual = @qr.original.residual(x, near_one)
+  Residual { ..residual, exponent: residual.exponent + exponent }
 }
 
 // The diagonal of the projection, which is the squared length of each of the basis's rows.

@@ -172,3 +172,13 @@ internal fn Grid.row(self, row: Int) -> List<T> {
 
   List.filled_by(@columns, column => @at(row, column))
 }
+
+// The product with one column.
+internal fn Grid.times(self, x: [T]) -> List<T> {
+  require x.size == @columns, @rows <= max_entries
+  claim result.size == @rows
+
+  var sums = List.filled(@rows, T(0))
+  for k, amount in x { kernels.add_multiple(edit sums, amount, @column(k)) }
+  sums
+}

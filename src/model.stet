@@ -1,20 +1,19 @@
 // All that a regression learns from its rows of positive weight. It never sees the others, so they
 // can't change it. The work is done at a scale where nothing overflows, and each result is scaled
 // back on its own, so one that's too large for floats costs no other.
-import ./basis { Basis, Projection }
-import ./coefficients { Coefficients }
+import ./basis { Basis }
 import ./determined { Determined }
 import ./error { Error, Shape }
-import ./fit { ColumnReport, Conditioning }
+import ./fit { Conditioning }
 import ./grid { Grid }
 import ./least_squares { Solver }
-import ./noise { Noise }
 import ./original { Original }
-import ./rounding { Evidence, Sensitivity }
+import ./response { Column, Response }
+import ./rounding { Sensitivity }
 import ./scalar { Scalar }
-import ./scaling { Scaled, WideExponent }
+import ./scaling { WideExponent }
 import ./spread { Spread }
-import ./weights { ScaledColumns, Weights }
+import ./weights { Weights }
 
 internal type Model<T: Scalar> {
   pub readonly rows: Size,
@@ -31,16 +30,6 @@ internal type Model<T: Scalar> {
     and spread.inverse.rows == columns
     and leverages.size == rows
     and responses.all(response => response.x.size() == columns)
-
-// The results for one column of b.
-internal data Response<T: Scalar> {
-  x: Coefficients<T>,
-  report: ColumnReport,
-  // It's none if there are no degrees of freedom.
-  noise: Noise?,
-  // A coefficient that isn't determined has none.
-  rounding_errors: List<F64?>,
-} where rounding_errors.size == x.size()
 
 internal fn Model.new(a: Grid<T>, b: Grid<T>, given_weights: [F64]) -> Model<T> fails Error {
   require a.rows == given_weights.size, b.rows == given_weights.size
@@ -68,29 +57,19 @@ internal fn Model.new(a: Grid<T>, b: Grid<T>, given_weights: [F64]) -> Model<T> 
     Determined<T>.all_or_nothing(a.columns, true)
   }
 
-  spread = basis.spread()
   sensitivities = List.filled_by(a.columns, j => {
-    if determined.coefficients[j] { some(Sensitivity(spread, j)) } else { none }
+    if determined.coefficients[j] { some(Sensitivity(basis.spread, j)) } else { none }
   })
 
   responses = List.filled_by(b.columns, k => {
-    (column, b_exponent) = (report.columns[k], weighted_b.exponents[k])
-    residual = basis.qr.original.residual(x.column(k), weighted_b.grid.column(k))
-    exponent = residual.exponent + b_exponent
-
-    // What's inside the basis comes from x's rounding, so the least sum has only what's outside.
-    Projection { inside, outside } = basis.project(residual.r)
-    evidence = Evidence(basis, spread, residual, inside)
-    Response {
-      x: Coefficients(x.column(k), a_exponent, b_exponent),
-      report: ColumnReport { ..column, residual_norm: column.residual_norm.ldexp(b_exponent) },
-      noise: Noise.measure(Scaled { number: outside, exponent }, a.rows - basis.rank, a_exponent),
-      rounding_errors: List.filled_by(a.columns, j => {
-        (error, length) =
-          (evidence.error(j, try sensitivities[j]), try spread.lengths.of_columns[j])
-        (error / length.fraction).ldexp(exponent - length.exponent - a_exponent)
-      }),
+    column = Column {
+      x: x.column(k),
+      b: weighted_b.grid.column(k),
+      a_exponent,
+      b_exponent: weighted_b.exponents[k],
     }
+
+    Response(column, report.columns[k], basis, sensitivities)
   })
 
   Model {
@@ -98,8 +77,8 @@ internal fn Model.new(a: Grid<T>, b: Grid<T>, given_weights: [F64]) -> Model<T> 
     columns: a.columns,
     conditioning: report.conditioning,
     determined,
-    spread,
     leverages: basis.leverages(),
+    spread: basis.spread,
     responses,
   }
 }

@@ -3,7 +3,8 @@ import ./error { Error, Shape }
 import ./fit { Fit }
 import ./grid { Grid, check_size }
 import ./matrix { Matrix }
-import ./model { Model, Response }
+import ./model { Model }
+import ./response { Response }
 import ./scalar { Scalar }
 import ./scaling { Split }
 

@@ -1,7 +1,6 @@
 // Estimating how far rounding has moved each coefficient. It's worked out for the balanced matrix
 // B, so the columns' units don't make it cautious.
 import ./basis { Basis }
-import ./grid { Grid }
 import ./kernels
 import ./original { Residual }
 import ./scalar { Scalar }
@@ -22,7 +21,7 @@ internal fn Sensitivity.new<T: Scalar>(spread: Spread<T>, index: Int) -> Sensiti
   require 0 <= index < spread.inverse.rows
 
   row = spread.inverse.row(index)
-  covariances = product(spread.inverse, row.map(entry => entry.conj()))
+  covariances = spread.inverse.times(row.map(entry => entry.conj()))
   Sensitivity { to_terms: kernels.length(row), to_residual: kernels.sum_of_magnitudes(covariances) }
 }
 
@@ -36,14 +35,9 @@ internal data Evidence<T: Scalar> {
 }
 
 // `inside` is the residual's coordinates in the basis.
-internal fn Evidence.new(
-  basis: Basis<T>,
-  spread: Spread<T>,
-  residual: Residual<T>,
-  inside: [T],
-) -> Evidence<T> {
-  require residual.x.size == basis.qr.shape().columns, inside.size == spread.inverse.columns
-  claim result.corrections.size == spread.inverse.rows
+internal fn Evidence.new(basis: Basis<T>, residual: Residual<T>, inside: [T]) -> Evidence<T> {
+  require residual.x.size == basis.qr.shape().columns, inside.size == basis.rank
+  claim result.corrections.size == residual.x.size
 
   var terms = kernels.length(residual.b)
   for j, given_j in basis.qr.column_order {
@@ -51,7 +45,7 @@ internal fn Evidence.new(
   }
 
   Evidence {
-    corrections: product(spread.inverse, inside),
+    corrections: basis.spread.inverse.times(inside),
     terms,
     residual_length: kernels.length(residual.r),
   }
@@ -64,13 +58,4 @@ internal fn Evidence.error(self, index: Int, sensitivity: Sensitivity) -> F64 {
 
   unseen = sensitivity.to_terms * @terms + sensitivity.to_residual * @residual_length
   2.0 * @corrections[index].magnitude() + change * unseen
-}
-
-fn product<T: Scalar>(a: Grid<T>, x: [T]) -> List<T> {
-  require x.size == a.columns, a.rows <= 1 << 48
-  claim result.size == a.rows
-
-  var sums = List.filled(a.rows, T(0))
-  for k, amount in x { kernels.add_multiple(edit sums, amount, a.column(k)) }
-  sums
 }

@@ -1,7 +1,7 @@
 // The rules that a regression keeps for any matrix and weights.
-import linalg { Matrix, Regression, Scalar }
+import linalg { Estimate, Matrix, Regression, Scalar }
 import random
-import ./samples { Sample, dense, imaginary_unit }
+import ./samples { Kind, Sample, Side, dense, imaginary_unit }
 
 // How many powers of two a positive weight may be from 1.
 table Unevenness | reach: Int {
@@ -56,4 +56,117 @@ test "the fit is least_squares's for the weighted problem, and has these residua
   weights = draw_weights(sample.rows, unevenness, sample.seed).map(weight => weight.ldexp(lift))
   check_fit(sample, 0.0, weights)
   check_fit(sample, imaginary_unit, weights)
+}
+
+// Every result that isn't about a single fitted row.
+fn results<T: Scalar + Shown>(regression: Regression<T>, new_rows: Matrix<T>) -> Text {
+  fit = regression_fit_text(regression)
+  var text = "{fit} {regression.degrees_of_freedom()} {regression.noise_level() else -1.0}"
+  for i in 0..new_rows.columns() {
+    text.add(" {estimate_text(regression.coefficient(i))} {regression.rounding_error(i) else -1.0}")
+    for j in 0..new_rows.columns() { text.add(" {regression.covariance(i, j) else T(-1)}") }
+  }
+
+  text + "{regression.predict(new_rows).map(estimate_text)}"
+}
+
+fn regression_fit_text<T: Scalar + Shown>(regression: Regression<T>) -> Text {
+  fit = regression.fit() catch :overflow { return "overflow" }
+  "{fit.x} {fit.residual_norms} {fit.rank} {[fit.backward_error, fit.condition, fit.forward_error]}"
+}
+
+fn estimate_text<T: Scalar + Shown>(estimate: Estimate<T>?) -> Text {
+  known = estimate else return "none"
+  "{known.value} {known.standard_error else -1.0}"
+}
+
+fn check_unused_rows<T: Scalar + Shown>(sample: Sample, unit: T, weights: [F64], filler: F64) {
+  (a, b) = (sample.matrix(sample.rows, sample.columns, unit), dense(sample.rows, 1, unit, 5))
+  rows = List.filled_by(a.rows(), i => i).filter(i => weights[i] > 0.0)
+  without = Regression(
+    Matrix.from_function(rows.size, a.columns(), (i, j) => a.at(rows[i], j)),
+    Matrix.from_function(rows.size, 1, (i, _) => b.at(rows[i], 0)),
+    rows.map(i => weights[i]),
+  )
+
+  beside = Regression(filled_in(a, weights, filler), filled_in(b, weights, -filler), weights)
+  expect results(beside, a) == results(without, a)
+  expect rows.map(i => beside.residuals()[i]) == without.residuals()
+  expect rows.map(i => beside.leverages()[i]) == without.leverages()
+}
+
+fn filled_in<T: Scalar>(a: Matrix<T>, weights: [F64], filler: F64) -> Matrix<T> {
+  Matrix.from_function(a.rows(), a.columns(), (i, j) => {
+    if weights[i] > 0.0 { a.at(i, j) } else { T.from_parts(filler, filler) }
+  })
+}
+
+test "a row of weight 0 changes no other result, whatever it holds" (
+  sample: Sample,
+  unevenness: Unevenness,
+) {
+  weights = draw_weights(sample.rows, unevenness, sample.seed)
+  filler = [1.7e308, 5e-324, 1.0][Int(sample.seed) % 3]
+  check_unused_rows(sample, 0.0, weights, filler)
+  check_unused_rows(sample, imaginary_unit, weights, filler)
+}
+
+fn in_units<T: Scalar>(a: Matrix<T>, exponents: [Int]) -> Matrix<T> {
+  Matrix.from_function(a.rows(), a.columns(), (i, j) => a.at(i, j).times_power_of_two(exponents[j]))
+}
+
+fn check_other_units<T: Scalar>(a: Matrix<T>, unit: T, weights: [F64], exponents: [Int]) {
+  b = dense(a.rows(), 1, unit, 5)
+  (one, other) = (Regression(a, b, weights), Regression(in_units(a, exponents), b, weights))
+  expect other.rank() == one.rank() and other.leverages() == one.leverages()
+  expect other.noise_level() == one.noise_level()
+  for j, exponent in exponents {
+    expect other.is_determined(j) == one.is_determined(j)
+    (some(estimate), some(moved)) = (one.coefficient(j), other.coefficient(j)) else continue
+    expect moved.standard_error.map(error => error.ldexp(exponent)) == estimate.standard_error
+
+    rounding = one.rounding_error(j) else never
+    moved_rounding = (other.rounding_error(j) else never).ldexp(exponent)
+    gap = (moved.value.times_power_of_two(exponent) - estimate.value).magnitude()
+    if one.rank() == a.columns() {
+      expect gap == 0.0 and moved_rounding == rounding
+    } else {
+      // Dependent columns can get another x, whose terms may cost it three digits.
+      expect gap <= rounding + moved_rounding and moved_rounding <= 4096.0 * rounding
+    }
+  }
+
+  rows = each(a, dense(2, a.columns(), unit, 6))
+  moved_predictions = other.predict(in_units(rows, exponents))
+  for i, prediction in one.predict(rows) {
+    expect (moved_predictions[i] is none) == (prediction is none)
+    expect moved_predictions[i]?.standard_error == prediction?.standard_error
+  }
+}
+
+test "the noise level doesn't depend on which x the units pick for dependent columns" {
+  sample = Sample { kind: :graded, rows: 3, columns: 3, scale: :ordinary, seed: 13 }
+  exponents = [each(-300, 0, 300), each(-6, 0, 6), 0]
+  check_other_units(sample.real(), 0.0, draw_weights(3, :great, 13), exponents)
+  check_other_units(sample.complex(), imaginary_unit, draw_weights(3, :great, 13), exponents)
+}
+
+test "other units don't change what's determined, and change the results only to match" (
+  kind: Kind,
+  rows: Side,
+  columns: Side,
+  unevenness: Unevenness,
+  seed: u32,
+) {
+  // Its entries aren't ordinary numbers, and would underflow in other units.
+  if kind is :scattered { return }
+
+  var rng = random.new(seed)
+  reach = [2, 6, 300][rng.below(3)]
+  exponents =
+    List.filled_by(columns, _ => (rng.below(4 * reach + 1) - 2 * reach).clamp(-reach, reach))
+  sample = Sample { kind, rows, columns, scale: :ordinary, seed }
+  weights = draw_weights(rows, unevenness, seed)
+  check_other_units(sample.real(), 0.0, weights, exponents)
+  check_other_units(sample.complex(), imaginary_unit, weights, exponents)
 }
