@@ -17,6 +17,11 @@ JOBS = [
     ("fit_tall(SIZE", 2000, 1),
     *[(f"fit_dependent(SIZE, 5, {factor}", 2000, 1) for factor in ["1.0", "1e9"]],
     *[(f"fit_dependent(SIZE, SIZE, {factor}", 64, 3) for factor in ["1.0", "1e9"]],
+    *[(f"regress(SIZE, 5, {copies}", 2000, 1) for copies in [1, 2]],
+    *[(f"regress(SIZE, SIZE, {copies}", 64, 3) for copies in [1, 2]],
+    # With fewer columns, their lengths are close enough for least_squares to use another method.
+    ("regress(8, SIZE, 2", 1000, 1),
+    ("predict(SIZE", 2000, 0),
     ("view(SIZE", 100, 0),
 ]
 

@@ -1,6 +1,7 @@
 // Times each operation on random real and complex matrices, and fails if an answer is wrong. Its
 // argument is the number of rows, which is small enough by default for every test run.
-import linalg { Cholesky, Complex, Eigen, Lu, Matrix, Qr, Scalar, Svd }
+import linalg { Cholesky, Complex, Eigen, Lu, Matrix, Qr, Regression, Scalar, Svd }
+import math
 import random
 
 data WrongAnswer { operation: Text, error: F64 }
@@ -71,6 +72,22 @@ fn run<T: Scalar>(size: Size, unit: T) {
     "dependent columns",
     (fit.residual_norms[0] / best - 1.0).abs() + F64((fit.rank - 11).abs()),
   )
+
+  weights = List.filled_by(tall.rows(), _ => rng.float())
+  whole = timed("regression", () => Regression(tall, observed, weights))
+  check("leverages", (math.exact_sum(whole.leverages()) / 20.0 - 1.0).abs())
+
+  // Only the first and last columns aren't repeated.
+  dependent = timed("regression, dependent", () => Regression(repeated, observed, weights))
+  expected = Regression(tall.block(0, 0, tall.rows(), 11), observed, weights)
+  for j in 0..20 {
+    error = dependent.coefficient(j)?.standard_error else 0.0
+    wanted = expected.coefficient((j + 1) / 2)?.standard_error else F64.nan()
+    check(
+      "standard errors",
+      (error.ldexp(30 * j - 285) / wanted - F64(Int(j == 0 or j == 19))).abs(),
+    )
+  }
 }
 
 fn main() -> u8 {

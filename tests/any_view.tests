@@ -1,5 +1,5 @@
 // A view gives the same results as a copy of its entries, to the last bit, errors included.
-import linalg { Cholesky, Eigen, Error, Fit, Lu, Matrix, Qr, Scalar, Solution, Svd }
+import linalg { Cholesky, Eigen, Error, Fit, Lu, Matrix, Qr, Regression, Scalar, Solution, Svd }
 import ./samples { Sample, dense, imaginary_unit }
 
 type Few = Int where 0 <= it <= 2
@@ -84,6 +84,7 @@ type Call =
   | eigen
   | solve
   | least_squares
+  | regression
   | eigenvalues
   | singular_values
 
@@ -120,6 +121,12 @@ fn answer<T: Scalar>(call: Call, a: Matrix<T>, b: Matrix<T>) -> Text fails Error
     :eigen => "{Eigen(a).values} {exactly(Eigen(a).vectors)}"
     :solve => solution_text(linalg.solve(a, b))
     :least_squares => fit_text(linalg.least_squares(a, b))
+    :regression => {
+      regression = Regression(a, b, List.filled_by(a.rows(), i => F64(i % 3)))
+      predictions = regression.predict(a).filter_map(prediction => prediction?.value)
+      lists = [regression.residuals(), predictions].map(list => exactly(Matrix.from_column(list)))
+      "{fit_text(regression.fit())} {lists} {regression.leverages()}"
+    }
     :eigenvalues => "{linalg.eigenvalues(a)}"
     :singular_values => "{linalg.singular_values(a)}"
   }

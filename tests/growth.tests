@@ -1,6 +1,6 @@
 // The jobs whose work test/growth.py counts. Each function sets its job up, and then runs it only
 // if `is_run`, so the difference between two calls is the job's own work.
-import linalg { Cholesky, Complex, Eigen, Lu, Matrix, Qr, Scalar, Svd }
+import linalg { Cholesky, Complex, Eigen, Lu, Matrix, Qr, Regression, Scalar, Svd }
 import ./samples { dense, imaginary_unit }
 
 type Factoring = lu | cholesky | qr | eigen | eigenvalues | svd | singular_values | product
@@ -75,6 +75,26 @@ fn fit_dependent<T: Scalar>(rows: Size, columns: Size, factor: F64, unit: T, is_
   if is_run { _ = linalg.least_squares(a, b) }
 }
 
+// The first column is there `copies` times.
+fn regress<T: Scalar>(rows: Size, columns: Size, copies: Size, unit: T, is_run: Bool) {
+  (free, b) = (dense(rows, columns, unit, 1), dense(rows, 1, unit, 2))
+  a = Matrix.from_function(rows, columns, (i, j) => free.at(i, if j < copies { 0 } else { j }))
+  weights = List.filled_by(rows, i => F64(i % 4))
+  if not is_run { return }
+
+  regression = Regression(a, b, weights)
+  _ = (regression.fit(), regression.residuals(), regression.leverages(), regression.predict(a))
+  for j in 0..columns {
+    _ = (regression.coefficient(j), regression.rounding_error(j))
+  }
+}
+
+fn predict<T: Scalar>(fitted_rows: Size, unit: T, is_run: Bool) {
+  regression = Regression(dense(fitted_rows, 5, unit, 1), dense(fitted_rows, 1, unit, 2))
+  rows = dense(3, 5, unit, 3)
+  if is_run { _ = regression.predict(rows) }
+}
+
 fn view<T: Scalar>(size: Size, unit: T, is_run: Bool) {
   a = dense(size, size, unit, 1)
   if is_run {
@@ -89,5 +109,7 @@ test "each job that's counted succeeds" {
   expect solve(each(Solver.all), 5, 2, unit, true) succeeds
   expect fit_tall(9, unit, true) succeeds
   expect fit_dependent(9, 5, each(1.0, 1e9), unit, true) succeeds
+  expect regress(9, 5, each(1, 2), unit, true) succeeds
+  expect predict(9, unit, true) succeeds
   expect view(5, unit, true) succeeds
 }

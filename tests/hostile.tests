@@ -1,5 +1,8 @@
 // Whatever the entries and shapes, a call returns an error or an answer with a usable report.
-import linalg { Cholesky, Complex, Eigen, Error, Fit, Lu, Matrix, Qr, Scalar, Shape, Solution, Svd }
+import linalg {
+  Cholesky, Complex, Eigen, Error, Estimate, Fit, Lu, Matrix, Qr, Regression, Scalar, Shape,
+  Solution, Svd,
+}
 import ./samples { has_orthonormal_columns }
 
 type Few = Int where 0 <= it <= 4
@@ -73,12 +76,63 @@ test "extreme entries cause no crash, stall or NaN" (
   }
 }
 
+fn is_number<T: Scalar>(number: T) -> Bool {
+  not (number.real().is_nan() or number.imaginary().is_nan())
+}
+
+fn is_usable<T: Scalar>(estimate: Estimate<T>?) -> Bool {
+  known = estimate else return true
+  is_number(known.value) and (known.standard_error else 0.0) >= 0.0
+}
+
+// No entries or valid weights make it fail.
+fn check_regression<T: Scalar>(a: Matrix<T>, b: Matrix<T>, weights: [F64]) {
+  regression = Regression(a, b, weights)
+  check_fit(() => regression.fit())
+  expect regression.leverages().all(leverage => 0.0 <= leverage <= 1.0)
+  expect regression.leverages().sum().is_near(F64(regression.rank()), 1e-13)
+  for column in 0..b.columns() {
+    expect regression.residuals(column).all(is_number)
+    expect (regression.noise_level(column) else 0.0) >= 0.0
+    expect regression.predict(a, column).all(is_usable)
+    for i in 0..a.columns() {
+      expect (regression.coefficient(i, column) is not none) == regression.is_determined(i)
+      expect is_usable(regression.coefficient(i, column))
+      expect (regression.rounding_error(i, column) else 0.0) >= 0.0
+      for j in 0..a.columns() {
+        expect is_number(regression.covariance(i, j, column) else T(0))
+      }
+    }
+  }
+}
+
+test "extreme entries and weights give a regression no error or NaN" (
+  rows: Few,
+  columns: Few,
+  first: Entry,
+  rest: List<Entry>,
+) {
+  entries = List.filled(1, first) + rest
+  weights = filled<F64>(rows, 1, entries, 29).entries().map(weight => weight.abs())
+  check_regression(
+    filled<F64>(rows, columns, entries, 0),
+    filled<F64>(rows, 2, entries, 17),
+    weights,
+  )
+  check_regression(
+    filled<Complex>(rows, columns, entries, 0),
+    filled<Complex>(rows, 2, entries, 17),
+    weights,
+  )
+}
+
 test "a result with more entries than any list can hold is an error" {
   side = 1 << each(25, 32, 56)
   (tall, wide) = (Matrix<F64>.zeros(side, 0), Matrix<F64>.zeros(0, side))
   expect tall.times(wide) fails :too_large(shape) and shape == Shape { rows: side, columns: side }
   expect Svd(wide).solve(wide) fails :too_large(_)
   expect linalg.least_squares(wide, wide) fails :too_large(_)
+  expect Regression(wide, wide) fails :too_large(_)
   expect Matrix.from_function(side, side, (_, _) => 0.0) fails :too_large(_)
 }
 
