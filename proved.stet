@@ -3,11 +3,17 @@
 // entry.
 part laws/views
 
-import ./linalg { Cholesky, Complex, Eigen, Error, Lu, Matrix, Qr, Scalar, Svd }
+import ./linalg { Cholesky, Complex, Eigen, Error, Lu, Matrix, Qr, Regression, Scalar, Svd }
 import ./src/matrix { have_same_entries, storage_is_forgotten }
 
 // The choices that a caller can make, beside the matrices.
-pub data Options { tolerance: F64? = none, sweeps: Size? = none }
+pub data Options {
+  tolerance: F64? = none,
+  sweeps: Size? = none,
+  weights: List<F64> = [],
+  index: Int = 0,
+  column: Int = 0,
+}
 
 pub fn with_real_entries(a: Matrix<F64>, b: Matrix<F64>, factor: F64, options: Options) {
   claim terminates
@@ -54,7 +60,7 @@ fn call_everything<T: Scalar>(a: Matrix<T>, b: Matrix<T>, factor: T, options: Op
   attempt(() => Cholesky(a).lower())
   attempt(() => Cholesky(a).solve(b))
 
-  Options { tolerance, sweeps } = options
+  Options { tolerance, sweeps, weights, index, column } = options
   attempt(() => Qr(a, tolerance).permutation())
   attempt(() => Qr(a, tolerance).q())
   attempt(() => Qr(a, tolerance).r())
@@ -72,6 +78,20 @@ fn call_everything<T: Scalar>(a: Matrix<T>, b: Matrix<T>, factor: T, options: Op
   attempt(() => linalg.singular_values(a, sweeps))
   attempt(() => linalg.solve(a, b))
   attempt(() => linalg.least_squares(a, b))
+
+  attempt(() => Regression(a, b))
+  regression = Regression(a, b, weights) catch _ { return }
+  _ = (regression.rank(), regression.condition())
+  _ = (regression.degrees_of_freedom(), regression.leverages())
+  attempt(() => regression.fit())
+  attempt(() => regression.column_fit(column))
+  attempt(() => regression.residuals(column))
+  attempt(() => regression.noise_level(column))
+  attempt(() => regression.is_determined(index))
+  attempt(() => regression.coefficient(index, column))
+  attempt(() => regression.rounding_error(index, column))
+  attempt(() => regression.covariance(index, 0, column))
+  attempt(() => regression.predict(a, column))
 }
 
 inline fn attempt<R: Owned>(call: fn() -> R fails Error) {
