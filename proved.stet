@@ -1,10 +1,11 @@
 // This file is only here for the prover, and the package's users can't import it. A generic
 // function is proved for the types that the package gives it, so this gives each one both kinds of
 // entry.
-part laws/views
+part laws/regression, laws/views
 
 import ./linalg { Cholesky, Complex, Eigen, Error, Lu, Matrix, Qr, Regression, Scalar, Svd }
 import ./src/matrix { have_same_entries, storage_is_forgotten }
+import ./src/regression { agree_but_for_residuals, agree_where_weighted, unused_rows_are_forgotten }
 
 // The choices that a caller can make, beside the matrices.
 pub data Options {

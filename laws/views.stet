@@ -72,6 +72,27 @@ pub proof fn same_solutions<T: Scalar>(a: Matrix<T>, a2: Matrix<T>, b: Matrix<T>
   storage_is_forgotten(b, b2)
 }
 
+pub proof fn same_regression<T: Scalar>(
+  a: Matrix<T>,
+  a2: Matrix<T>,
+  b: Matrix<T>,
+  b2: Matrix<T>,
+  weights: [F64]?,
+  column: Int,
+) {
+  require have_same_entries(a, a2), have_same_entries(b, b2)
+  claim if Regression(a, b, weights) returns x { identical(Regression(a2, b2, weights), x) }
+  claim if Regression(a, b, weights) fails e { Regression(a2, b2, weights) fails e }
+
+  claim every regression: Regression<T> {
+    (if regression.predict(a, column) returns x { identical(regression.predict(a2, column), x) })
+      and (if regression.predict(a, column) fails e { regression.predict(a2, column) fails e })
+  }
+
+  storage_is_forgotten(a, a2)
+  storage_is_forgotten(b, b2)
+}
+
 pub proof fn same_with_kept_factors<T: Scalar>(b: Matrix<T>, b2: Matrix<T>) {
   require have_same_entries(b, b2)
   claim every lu: Lu<T> {
@@ -110,9 +131,10 @@ pub proof fn copies_of_both_kinds(real: Matrix<F64>, complex: Matrix<Complex>) {
 proof fn use_every_law<T: Scalar>(a: Matrix<T>) {
   claim have_same_entries(a, a)
 
-  same_arithmetic(a, a, a, a, T(1))  // Sums and multiples. Products are only tested.
-  same_norms(a, a)                   // All three norms.
-  same_factors(a, a, none, none)     // The factorisations, and the values without vectors.
-  same_solutions(a, a, a, a)         // The calls that factor and solve.
-  same_with_kept_factors(a, a)       // Each factorisation's own solve.
+  same_arithmetic(a, a, a, a, T(1))     // Sums and multiples. Products are only tested.
+  same_norms(a, a)                      // All three norms.
+  same_factors(a, a, none, none)        // The factorisations, and the values without vectors.
+  same_solutions(a, a, a, a)            // The calls that factor and solve.
+  same_regression(a, a, a, a, none, 0)  // A regression and its predictions.
+  same_with_kept_factors(a, a)          // Each factorisation's own solve.
 }

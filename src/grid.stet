@@ -158,9 +158,13 @@ internal fn Grid.pick_columns(self, order: [Int]) -> Grid<T> {
 }
 
 // A grid of just these rows, in this order.
+// allow(slow-guard): it goes through `picked` once for each column anyway
 internal fn Grid.pick_rows(self, picked: [Int]) -> Grid<T> {
   require picked.size <= @rows, picked.all(i => 0 <= i < @rows)
   claim result.rows == picked.size and result.columns == @columns
+  claim every k in 0..picked.size * @columns {
+    identical(result.entries[k], @at(picked[k % picked.size], k / picked.size))
+  }
 
   Grid.from_function(picked.size, @columns, (i, j) => @at(picked[i], j))
 }

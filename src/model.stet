@@ -30,6 +30,7 @@ internal type Model<T: Scalar> {
     and spread.inverse.rows == columns
     and leverages.size == rows
     and responses.all(response => response.x.size() == columns)
+  claim every response in @responses { (response.noise is none) == (@rows == @conditioning.rank) }
 
 internal fn Model.new(a: Grid<T>, b: Grid<T>, given_weights: [F64]) -> Model<T> fails Error {
   require a.rows == given_weights.size, b.rows == given_weights.size

@@ -1,4 +1,6 @@
 // Weighted least squares, with the statistics of its coefficients.
+part unused_rows
+
 import ./error { Error, Shape }
 import ./fit { Fit }
 import ./grid { Grid, check_size }
@@ -12,7 +14,7 @@ import ./scaling { Split }
 // for that column of b. It fails with :out_of_range if there's no such column or coefficient. A
 // number that's too large for floats is infinity, and costs no other.
 pub type Regression<T: Scalar> {
-  internal readonly model: Model<T>,
+  model: Model<T>,
   // This has b's shape.
   misses: Grid<T>,
   row_leverages: List<F64>,
@@ -25,6 +27,11 @@ pub data Estimate<T: Scalar> { value: T, standard_error: F64? }
 // default they're all 1. Fails with :bad_weight if one is negative or isn't finite.
 pub fn Regression.new(a: Matrix<T>, b: Matrix<T>, weights: [F64]? = none) -> Regression<T>
     fails Error {
+  claim if succeeds { b.rows() == a.rows() }
+  claim if succeeds and weights is some(given) {
+    given.size == a.rows() and every weight in given { weight.is_finite() and weight >= 0.0 }
+  }
+
   Regression.of(a.to_grid(), b.to_grid(), weights)
 }
 
@@ -36,20 +43,37 @@ fn Regression.of(a: Grid<T>, b: Grid<T>, given_weights: [F64]?) -> Regression<T>
   check_size(1, b.columns)
 
   weights = if given_weights is some(given) { copy given } else { List.filled(a.rows, 1.0) }
-  if weights.size != a.rows {
-    fail :shape_mismatch(a.shape(), Shape { rows: weights.size, columns: 1 })
-  }
+  check_weights(weights, a.shape())
 
-  if weights.find_where(weight => not (weight.is_finite() and weight >= 0.0)) is some(row) {
-    fail :bad_weight(row)
-  }
-
-  counted = List.filled_by(a.rows, row => row).filter(row => weights[row] > 0.0)
+  counted = counted_rows(weights)
   model = Model(a.pick_rows(counted), b.pick_rows(counted), counted.map(row => weights[row]))
 
   var row_leverages = List.filled(a.rows, 0.0)
   for k, row in counted { row_leverages[row] = model.leverages[k] }
   Regression { misses: residuals_of(model, a, b), row_leverages, model }
+}
+
+fn check_weights(weights: [F64], shape: Shape) fails Error {
+  claim succeeds == (weights.size == shape.rows and weights.all(w => 0.0 <= w < F64.infinity()))
+  claim if fails and weights.size == shape.rows {
+    fails :bad_weight(row)
+      and 0 <= row < weights.size
+      and not (0.0 <= weights[row] < F64.infinity())
+  }
+
+  if weights.size != shape.rows {
+    fail :shape_mismatch(shape, Shape { rows: weights.size, columns: 1 })
+  }
+
+  if weights.find_where(weight => not (weight.is_finite() and weight >= 0.0)) is some(row) {
+    fail :bad_weight(row)
+  }
+}
+
+fn counted_rows(weights: [F64]) -> List<Int> {
+  claim every row in result { 0 <= row < weights.size and weights[row] > 0.0 }
+
+  List.filled_by(weights.size, row => row).filter(row => weights[row] > 0.0)
 }
 
 // Each row is worked out at its own scale, so that no other can disturb it.
@@ -99,6 +123,8 @@ pub fn Regression.residuals(self, column: Int = 0) -> List<T> fails Error {
 
 // The square root of the least sum over the degrees of freedom, or none if there are none.
 pub fn Regression.noise_level(self, column: Int = 0) -> F64? fails Error {
+  claim if succeeds { (result is none) == (@degrees_of_freedom() == 0) }
+
   @model.response(column).noise?.true_level()
 }
 
@@ -111,8 +137,17 @@ pub fn Regression.is_determined(self, coefficient: Int) -> Bool fails Error {
   @model.determined.coefficients.get(coefficient) else fail :out_of_range(@model.shape())
 }
 
+// Whether there's a standard error just when there are degrees of freedom.
+spec fn Regression.suits_freedom(self, estimate: Estimate<T>) -> Bool {
+  (estimate.standard_error is none) == (@degrees_of_freedom() == 0)
+}
+
 // One coefficient and its standard error, or none if it isn't determined.
 pub fn Regression.coefficient(self, index: Int, column: Int = 0) -> Estimate<T>? fails Error {
+  claim if succeeds and result is some(estimate) {
+    @is_determined(index) returns true and @suits_freedom(estimate)
+  }
+
   response = @model.response(column)
   if not @is_determined(index) { return none }
 
@@ -131,6 +166,12 @@ pub fn Regression.rounding_error(self, index: Int, column: Int = 0) -> F64? fail
 // An entry of noise_level^2 times the inverse of adjoint(A) W A. It's none unless both coefficients
 // are determined, and there are degrees of freedom.
 pub fn Regression.covariance(self, first: Int, second: Int, column: Int = 0) -> T? fails Error {
+  claim if succeeds and result is not none {
+    @is_determined(first) returns true
+      and @is_determined(second) returns true
+      and @degrees_of_freedom() > 0
+  }
+
   response = @model.response(column)
   are_determined = [@is_determined(first), @is_determined(second)]
   if are_determined.has(false) { return none }
@@ -142,6 +183,16 @@ pub fn Regression.covariance(self, first: Int, second: Int, column: Int = 0) -> 
 // a row that isn't determined. The time doesn't depend on how many rows were fitted.
 pub fn Regression.predict(self, rows: Matrix<T>, column: Int = 0) -> List<Estimate<T>?>
     fails Error {
+  claim if succeeds {
+    rows.columns() == @model.columns and result.size == rows.rows()
+  }
+
+  claim if succeeds {
+    every prediction in result {
+      if prediction is some(estimate) { @suits_freedom(estimate) }
+    }
+  }
+
   @predict_grid(rows.to_grid(), column)
 }
 
@@ -155,6 +206,7 @@ fn Regression.predict_grid(self, rows: Grid<T>, column: Int) -> List<Estimate<T>
 
 fn Regression.prediction(self, row: [Split<T>], response: Response<T>) -> Estimate<T>? {
   require row.size == @model.columns, response.x.size() == row.size
+  claim if result is not none { @model.determined.has_row(row) }
 
   if not @model.determined.has_row(row) { return none }
 
