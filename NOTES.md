@@ -59,15 +59,18 @@
 - A matrix with no entries has condition 1, and a zero matrix has an infinite one.
 - A matrix with no entries is added, multiplied, measured or given to `Svd` at once, however long its
   other side is. That side has no limit of its own. But `Qr` lists its columns, `to_rows` lists its
-  rows, and a solve visits each of b's columns, so a huge side can still exhaust memory or time in
-  those.
+  rows, a solve visits each of b's columns, and a regression lists both sides, so a huge side can still
+  exhaust memory or time in those.
 - `Qr.solve` reports `:rank_deficient` before it looks at b's shape, and `linalg.solve` reports a
   breakdown before it does.
 - A factorisation keeps a copy of its matrix for the reports, so it takes about twice the memory of
   its factors.
-- A regression's fit is `least_squares`'s for √W A and √W b, without the rows of weight 0. Those two
-  needn't fit in floats themselves.
-- A regression's result that's too large for floats is infinity, and costs no other. A `Fit` can't hold
-  one, so only asking for that fit fails, with `:overflow`.
-- With no degrees of freedom, a regression has no noise level, covariance or standard error.
-- A negative or non-finite weight is an error that names the first such row. A weight of −0 is 0.
+- A regression's weighted problem needn't fit in floats itself. Its `fit()` overflows only if a
+  coefficient does, and not for a step on the way.
+- A regression's residuals and predictions use each coefficient as it was found, even if it's then too
+  large or too small for floats. One that's too large has an infinite rounding estimate.
+- The noise level leaves out what x's own rounding adds to the residual, so for an almost exact fit it
+  can be lower than `residual_norms` suggests.
+- A new row of zeros is always determined, even if no coefficient is.
+- A bad weight's error names the first such row. A weight of −0 is 0. The wrong number of weights is
+  `:shape_mismatch`, and a coefficient or a column of b that isn't there is `:out_of_range`.

@@ -1,6 +1,7 @@
 # linalg
 Real and complex dense matrices for Stet, with strided views, LU, Cholesky, QR, Hermitian eigenvalues,
-the SVD and least squares. Every solution comes with its backward error and a condition estimate.
+the SVD, least squares and weighted regression. Every solution comes with its backward error and a
+condition estimate.
 
 Add it to a project with `stet add PATH/TO/THIS/FOLDER local/linalg`, and then:
 
@@ -95,6 +96,65 @@ between that column and those before it.
 - **The report is on the A and b that you gave.** Units that are far apart make the condition huge, so
   `forward_error` can be infinite for a good fit. For a sharper report, use comparable units.
 
+## Regression
+`Regression(a, b, weights)` makes the sum of weight × |residual|² least, for an A of any shape and rank.
+The weights are optional. It adds no intercept, so give it a column of ones if you want one.
+
+```stet
+a = Matrix<F64>.from_rows([[1, 1], [1, 2], [1, 3], [1, 4]])
+regression = linalg.Regression(a, Matrix.from_column([6.0, 5.0, 7.0, 10.0]), [1.0, 2.0, 3.0, 4.0])
+if regression.coefficient(1) is some(slope) and slope.standard_error is some(error) {
+  Console.print("{slope.value.to_fixed(2)} ± {error.to_fixed(2)}")  // 1.80 ± 0.62
+}
+
+for prediction in regression.predict(Matrix<F64>.from_rows([[1, 5]])) {
+  Console.print(prediction?.value.to_fixed(1) else "not determined")  // 11.3
+}
+```
+
+`column` picks a column of b, and is 0 if it's left out of any call but `column_fit`. "The weighted
+problem" is √W A and √W b, without the rows of weight 0.
+
+| Call | Gives | None if |
+|-|-|-|
+| `fit()`, `column_fit(column)` | `least_squares`'s `Fit` for the weighted problem, or for one column of it | |
+| `rank()`, `condition()` | That fit's | |
+| `residuals(column)` | b − Ax for every row, unweighted | |
+| `leverages()` | Each row's diagonal entry in the projection onto √W A's columns | |
+| `degrees_of_freedom()` | The number of rows with a positive weight, less the rank | |
+| `noise_level(column)` | σ, the square root of the least sum over the degrees of freedom | There are none |
+| `is_determined(j)` | Whether every best fit gives coefficient j the same value | |
+| `coefficient(j, column)` | An `Estimate`, which has a `value` and a `standard_error` | It isn't determined |
+| `rounding_error(j, column)` | How far it may be from the exact answer, in its own units. **This can run low** | It isn't determined |
+| `covariance(i, j, column)` | Their entry of σ²(AᴴWA)⁻¹ | Either isn't, or there's no σ |
+| `predict(rows, column)` | An `Estimate` of ax for each new row a, with no new noise added | That row isn't determined |
+
+An `Estimate`'s `standard_error` is none if there's no σ. A number that's too large for floats is
+infinity, and costs no other. A `Fit` can't hold one, so asking for that fails with `:overflow`.
+
+With a million rows and 20 columns, all of this takes about twice as long as `least_squares`, or three
+to four times if the columns are dependent. A prediction's time doesn't depend on the rows fitted.
+
+**What counts as determined.** With independent columns, everything does. Otherwise a row has to be a
+combination of the fitted rows, and coefficient j is the row with just a 1 at j. With each column
+scaled to length 1, **a row is determined if it misses the nearest combination by no more than rounding
+could explain, and by no more than 1e-4 of its length.**
+- If y holds that combination's multipliers, rounding explains ‖y‖ × ((n + 16) × 2.2e-16 × the largest
+  singular value + twice the largest that the rank left out).
+- A row's entries for determined coefficients are ignored. Anything in a column of zeros is a miss.
+- Columns that are dependent to within the rank's tolerance count as exactly dependent, for
+  `rounding_error` too.
+
+**Very uneven weights cost accuracy, and then rank.** Both are those of √W A, where the light rows can
+be lost in the heavy ones' rounding. That matters when the heavy rows alone don't determine the fit.
+- Weights that are 10^k apart can then cost k/2 digits, in the standard errors too. `rounding_error`
+  grows to match. From about 1e20 apart, what's determined beside dependent columns may be called not.
+- From about 1e31 / m² apart, the rank can fall. If it's lower than that of the same rows without
+  weights, the fit has left out something real, and **no coefficient is determined.** The same goes for
+  an independent column that's dropped for being under 1e-280 of the largest.
+- If the two ranks are equal, a row also has to be within rounding of a combination of the unweighted
+  rows. So a heavy row can't hide a dependence.
+
 ## How far to trust an answer
 | Field | In a `Solution`, in the 1-norm | In a `Fit` |
 |-|-|-|
@@ -122,7 +182,7 @@ Calls fail with a `linalg.Error`, which prints as a sentence. [src/error.stet](s
 | Cause | Cases |
 |-|-|
 | Shapes | `:shape_mismatch`, `:not_square`, `:ragged_row`, `:wrong_entry_count`, `:out_of_range`, `:too_large` |
-| Numbers | `:not_finite`, `:factor_not_finite`, `:bad_tolerance`, `:overflow` |
+| Numbers | `:not_finite`, `:factor_not_finite`, `:bad_tolerance`, `:bad_weight`, `:overflow` |
 | Breakdowns | `:singular`, `:not_hermitian`, `:not_positive_definite`, `:rank_deficient` |
 | Iteration | `:no_convergence`, after `max_sweeps`, which is 30 for each value by default |
 
@@ -136,7 +196,7 @@ comes from outside, even one with no rows or no columns.
 - **No call panics,** apart from the caller's mistakes just above, a panic in the caller's own closure,
   and running out of memory. A program that says `must not panic` can use the package.
 - **A view gives the same results as a copy,** to the last bit, and the same errors. That covers `plus`,
-  `minus`, `scaled`, the norms, every factorisation and every solver. For `times` it's only tested.
+  `minus`, `scaled`, the norms, every factorisation and solver, regressions and predictions. For `times` it's only tested.
 - Each entry of a block, strided view, diagonal, transpose, conjugate or adjoint is the right entry of
   its matrix, and `compact` keeps them all. A block is refused exactly when it doesn't fit.
 - `set` changes one entry and no other, or fails and changes nothing.
@@ -146,7 +206,8 @@ comes from outside, even one with no rows or no columns.
 - **A report covers every column.** When you call a factorisation's `solve`, no column of x has a larger
   backward error than the one reported, or in a fit, a larger forward error. The condition and rank are
   the factorisation's own. That each column's errors are measured correctly is only tested.
-- **No call loops forever,** for any matrix. That covers the arithmetic, the factorisations and the solvers.
+- **No call loops forever,** for any matrix. That covers the arithmetic, the factorisations, the solvers
+  and regressions.
 - The iteration in `Eigen` and `Svd` either makes its matrix diagonal or fails with `:no_convergence`.
   That it only drops entries that are too small to matter is only tested.
 - Eigenvalues come in rising order. That the vectors match them, and that singular values fall, is only
@@ -155,6 +216,13 @@ comes from outside, even one with no rows or no columns.
   the right sizes for those directions, and pass on the right tolerance, is only tested.
 - If `least_squares` calls the columns independent, so does `Qr(a)`, and `Qr.solve` reports
   `:rank_deficient` exactly when its rank is too low. That the ranks ignore units is only tested.
+- **What a regression's row of weight 0 holds changes nothing but residuals,** to the last bit. That the
+  other rows' residuals stay the same, and that the row could as well be left out, is only tested.
+- A regression gives a coefficient or a covariance only for what `is_determined`, and a prediction only
+  for a row that passes its rule. That the rule finds what the data determine is only tested.
+- The noise level is absent exactly when there are no degrees of freedom, and so is an `Estimate`'s
+  standard error. There's then no covariance.
+- A regression never accepts a negative or non-finite weight, or a b or weights of the wrong height.
 
 **Checked on every call:** entries are tested as a matrix is made or changed. It's proved that no
 matrix gets past that with a NaN or an infinity.
@@ -172,10 +240,15 @@ matrix gets past that with a NaN or an infinity.
   rank that the SVD does for columns of length 1.
 - Multiplying columns by powers of two, up to 2^300 either way, changes no rank from `least_squares` or
   `Qr`, and no residual beyond rounding. Matrices of a known rank get it, and the best fit, in such units.
+- A regression's fit is exactly `least_squares`'s for the weighted problem, and its other results match
+  the textbook formulas for columns with known dependences. With weights up to 2^1000 apart, nothing
+  that's undetermined gets a standard error.
+- Units up to 2^300 either way don't change what a regression calls determined, and change its standard
+  errors only by their own factor. Its rounding estimates cover the real errors of exactly known fits.
 - Every call, `times` included, gives generated views of views exactly the results of a copy.
 - The iterations converge, and no report holds a NaN, with entries from 5e-324 to 1.7e308.
-- Factoring and products are cubic, a solve with kept factors is quadratic for each column, a tall fit
-  is linear in its rows, and a view takes constant work. [test/growth.py](test/growth.py) counts each
-  one's work on a random matrix, and on one twice the size.
+- Factoring and products are cubic, a solve with kept factors is quadratic for each column, a tall fit or
+  regression is linear in its rows, and a view or a prediction takes constant work.
+  [test/growth.py](test/growth.py) counts each one's work on a random matrix, and on one twice the size.
 
 Times in seconds are measured by hand.

@@ -1,5 +1,5 @@
-// Real and complex dense matrices, with decompositions and least squares. Every solution comes with
-// its backward error and a condition estimate.
+// Real and complex dense matrices, with decompositions, least squares and regression. Every
+// solution comes with its backward error and a condition estimate.
 
 pub module
 
