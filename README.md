@@ -148,7 +148,8 @@ could explain, and by no more than 1e-4 of its length.**
 **Very uneven weights cost accuracy, and then rank.** Both are those of √W A, where the light rows can
 be lost in the heavy ones' rounding. That matters when the heavy rows alone don't determine the fit.
 - Weights that are 10^k apart can then cost k/2 digits, in the standard errors too. `rounding_error`
-  grows to match. From about 1e20 apart, what's determined beside dependent columns may be called not.
+  grows to match. Beside dependent columns, weights over about 1e20 apart can make a determined
+  coefficient count as undetermined.
 - From about 1e31 / m² apart, the rank can fall. If it's lower than that of the same rows without
   weights, the fit has left out something real, and **no coefficient is determined.** The same goes for
   an independent column that's dropped for being under 1e-280 of the largest.

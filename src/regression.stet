@@ -198,6 +198,13 @@ pub fn Regression.predict(self, rows: Matrix<T>, column: Int = 0) -> List<Estima
 
 // This only sees the entries, which is why a view gets the same predictions as a copy.
 fn Regression.predict_grid(self, rows: Grid<T>, column: Int) -> List<Estimate<T>?> fails Error {
+  claim if succeeds { rows.columns == @model.columns and result.size == rows.rows }
+  claim if succeeds {
+    every i in 0..rows.rows {
+      result[i] is none or @model.determined.has_row(split_row(rows, i))
+    }
+  }
+
   if rows.columns != @model.columns { fail :shape_mismatch(rows.shape(), @model.shape()) }
   response = @model.response(column)
   check_size(rows.rows, 1)
