@@ -1,9 +1,10 @@
 # Notes
 
 ## Open questions about the spec
-- **Should a regression count a column that's under 1e-280 of the largest?** Its rank has to be
-  `least_squares`'s, which drops such a column, but rule 12 has no limit. For now the rank wins. Unless the
-  column depends on the others, the fit has then left out something real, so nothing is determined.
+- **Should a row that the other rows don't determine get a left-out prediction?** The ticket gives every
+  row of positive weight a value and a standard error, but rule 10 forbids that for such a row, like the
+  only one in its group. The rule wins. The other rows' best fits disagree on its value too, so for now
+  it has no result at all, as in `predict`.
 
 ## What must always hold
 1. Multiplying the factors back together gives my matrix, up to rounding (times the growth, in LU).
@@ -25,6 +26,9 @@
 12. Multiplying a column by a power of two, from 2^-300 to 2^300, doesn't change what a regression
     calls determined. Beyond rounding, determined coefficients and their errors only change to match
     the units.
+13. A regression's rank is that of `least_squares`, and its columns' units may be as far apart as they
+    may there, and no further.
+14. Beyond rounding, a row's own entry in b doesn't change its left-out value.
 
 ## Other rules that a user would notice
 - Entries are in double precision alone: `F64`, or a `Complex` made of two.
@@ -72,5 +76,7 @@
 - The noise level leaves out what x's own rounding adds to the residual, so for an almost exact fit it
   can be lower than `residual_norms` suggests.
 - A new row of zeros is always determined, even if no coefficient is.
+- A regression keeps its fitted rows and a basis for their columns, for its left-out predictions, so it
+  holds about twice the memory of A.
 - A bad weight's error names the first such row. A weight of −0 is 0. The wrong number of weights is
   `:shape_mismatch`, and a coefficient or a column of b that isn't there is `:out_of_range`.
