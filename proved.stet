@@ -93,6 +93,7 @@ fn call_everything<T: Scalar>(a: Matrix<T>, b: Matrix<T>, factor: T, options: Op
   attempt(() => regression.rounding_error(index, column))
   attempt(() => regression.covariance(index, 0, column))
   attempt(() => regression.predict(a, column))
+  attempt(() => regression.left_out_predictions(column))
 }
 
 inline fn attempt<R: Owned>(call: fn() -> R fails Error) {

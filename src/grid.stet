@@ -3,7 +3,7 @@
 import ./error { Error, Shape }
 import ./kernels
 import ./scalar { Scalar }
-import ./scaling
+import ./scaling { Split }
 
 // The most items that a list can hold.
 internal const max_entries = 1 << 48
@@ -175,6 +175,14 @@ internal fn Grid.row(self, row: Int) -> List<T> {
   claim result.size == @columns
 
   List.filled_by(@columns, column => @at(row, column))
+}
+
+// The same, with each entry's exponent kept apart.
+internal fn Grid.split_row(self, row: Int) -> List<Split<T>> {
+  require 0 <= row < @rows
+  claim result.size == @columns
+
+  List.filled_by(@columns, column => Split(@at(row, column)))
 }
 
 // The product with one column.

@@ -18,6 +18,12 @@ import ./weights { Weights }
 internal type Model<T: Scalar> {
   pub readonly rows: Size,
   pub readonly columns: Size,
+  // The problem as it was given.
+  pub readonly a: Grid<T>,
+  pub readonly b: Grid<T>,
+  pub readonly weights: List<F64>,
+  // The spread is for the weighted A divided by 2 to this power.
+  pub readonly a_exponent: WideExponent,
   pub readonly conditioning: Conditioning,
   pub readonly determined: Determined<T>,
   pub readonly spread: Spread<T>,
@@ -26,16 +32,24 @@ internal type Model<T: Scalar> {
   pub readonly responses: List<Response<T>>,
 }
   where conditioning.rank <= min(rows, columns)
+    and a.rows == rows
+    and a.columns == columns
+    and b.rows == rows
+    and b.columns == responses.size
+    and weights.size == rows
     and determined.coefficients.size == columns
     and spread.inverse.rows == columns
     and leverages.size == rows
     and responses.all(response => response.x.size() == columns)
   claim every response in @responses { (response.noise is none) == (@rows == @conditioning.rank) }
 
-internal fn Model.new(a: Grid<T>, b: Grid<T>, given_weights: [F64]) -> Model<T> fails Error {
+internal fn Model.new(take a: Grid<T>, take b: Grid<T>, take given_weights: List<F64>) -> Model<T>
+    fails Error {
   require a.rows == given_weights.size, b.rows == given_weights.size
   claim if succeeds {
-    result.rows == a.rows and result.columns == a.columns and result.responses.size == b.columns
+    result.rows == old a.rows
+      and result.columns == old a.columns
+      and result.responses.size == old b.columns
   }
 
   weights = Weights(given_weights)
@@ -76,6 +90,10 @@ internal fn Model.new(a: Grid<T>, b: Grid<T>, given_weights: [F64]) -> Model<T> 
   Model {
     rows: a.rows,
     columns: a.columns,
+    a,
+    b,
+    weights: given_weights,
+    a_exponent,
     conditioning: report.conditioning,
     determined,
     leverages: basis.leverages(),

@@ -15,6 +15,11 @@ internal fn Noise.measure(miss: Scaled<F64>, freedom: Size, a_exponent: WideExpo
 
 internal fn Noise.true_level(self) -> F64 { @level.fraction.ldexp(@level.exponent + @exponent) }
 
+// The same noise, to go with a Spread that's for A divided by another power of two.
+internal fn Noise.for_scale(self, a_exponent: WideExponent) -> Noise {
+  Noise { ..self, a_exponent }
+}
+
 // These take what a Spread gives for a level of 1.
 internal fn Noise.standard_error(self, plain: Scaled<F64>) -> F64 {
   (plain.number * @level.fraction).ldexp(plain.exponent + @shift())

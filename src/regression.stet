@@ -4,6 +4,7 @@ part unused_rows
 import ./error { Error, Shape }
 import ./fit { Fit }
 import ./grid { Grid, check_size }
+import ./left_out
 import ./matrix { Matrix }
 import ./model { Model }
 import ./response { Response }
@@ -18,7 +19,12 @@ pub type Regression<T: Scalar> {
   // This has b's shape.
   misses: Grid<T>,
   row_leverages: List<F64>,
-} where misses.columns == model.responses.size
+  // Which row of A each of the model's is.
+  counted: List<Int>,
+}
+  where misses.columns == model.responses.size
+    and counted.size == model.rows
+    and counted.all(row => 0 <= row < row_leverages.size)
 
 // A coefficient or a prediction. With no degrees of freedom, it has no standard error.
 pub data Estimate<T: Scalar> { value: T, standard_error: F64? }
@@ -50,7 +56,7 @@ fn Regression.of(a: Grid<T>, b: Grid<T>, given_weights: [F64]?) -> Regression<T>
 
   var row_leverages = List.filled(a.rows, 0.0)
   for k, row in counted { row_leverages[row] = model.leverages[k] }
-  Regression { misses: residuals_of(model, a, b), row_leverages, model }
+  Regression { misses: residuals_of(model, a, b), row_leverages, counted, model }
 }
 
 fn check_weights(weights: [F64], shape: Shape) fails Error {
@@ -82,7 +88,7 @@ fn residuals_of<T: Scalar>(model: Model<T>, a: Grid<T>, take b: Grid<T>) -> Grid
   claim result.rows == old b.rows and result.columns == old b.columns
 
   for i in 0..a.rows {
-    row = split_row(a, i)
+    row = a.split_row(i)
     for j, response in model.responses { b.at(i, j) = response.x.miss(row, b.at(i, j)) }
   }
 
@@ -201,14 +207,14 @@ fn Regression.predict_grid(self, rows: Grid<T>, column: Int) -> List<Estimate<T>
   claim if succeeds { rows.columns == @model.columns and result.size == rows.rows }
   claim if succeeds {
     every i in 0..rows.rows {
-      result[i] is none or @model.determined.has_row(split_row(rows, i))
+      result[i] is none or @model.determined.has_row(rows.split_row(i))
     }
   }
 
   if rows.columns != @model.columns { fail :shape_mismatch(rows.shape(), @model.shape()) }
   response = @model.response(column)
   check_size(rows.rows, 1)
-  List.filled_by(rows.rows, i => @prediction(split_row(rows, i), response))
+  List.filled_by(rows.rows, i => @prediction(rows.split_row(i), response))
 }
 
 fn Regression.prediction(self, row: [Split<T>], response: Response<T>) -> Estimate<T>? {
@@ -221,9 +227,12 @@ fn Regression.prediction(self, row: [Split<T>], response: Response<T>) -> Estima
   Estimate { value: response.x.times(row), standard_error: response.noise?.standard_error(spread) }
 }
 
-fn split_row<T: Scalar>(a: Grid<T>, row: Int) -> List<Split<T>> {
-  require 0 <= row < a.rows
-  claim result.size == a.columns
-
-  List.filled_by(a.columns, j => Split(a.at(row, j)))
+// What the other rows predict for each row of A. Its standard error comes from the whole
+// regression's noise level, and adds no new noise. It's none for a row of weight 0, and for one
+// that the other rows don't determine.
+pub fn Regression.left_out_predictions(self, column: Int = 0) -> List<Estimate<T>?> fails Error {
+  predictions = left_out.predictions(@model, column)
+  var placed = List<Estimate<T>?>.filled(@row_leverages.size, none)
+  for k, row in @counted { placed[row] = predictions[k] }
+  placed
 }

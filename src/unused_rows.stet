@@ -14,7 +14,9 @@ pub spec fn agree_where_weighted<T: Scalar>(a: Matrix<T>, b: Matrix<T>, weights:
 
 // Every method but `residuals` reads only these.
 pub spec fn agree_but_for_residuals<T: Scalar>(one: Regression<T>, other: Regression<T>) -> Bool {
-  identical(one.model, other.model) and identical(one.row_leverages, other.row_leverages)
+  identical(one.model, other.model)
+    and identical(one.row_leverages, other.row_leverages)
+    and identical(one.counted, other.counted)
 }
 
 pub proof fn unused_rows_are_forgotten<T: Scalar>(a: Matrix<T>, b: Matrix<T>, weights: [F64]) {

@@ -185,6 +185,7 @@ test "asking about a column or a coefficient that isn't there is an error" {
   expect regression.covariance(0, 0, column) fails :out_of_range(_)
   expect regression.rounding_error(0, column) fails :out_of_range(_)
   expect regression.predict(line(1), column) fails :out_of_range(_)
+  expect regression.left_out_predictions(column) fails :out_of_range(_)
 
   coefficient = each(-1, 2)
   expect regression.is_determined(coefficient) fails :out_of_range(_)

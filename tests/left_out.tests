@@ -1,0 +1,70 @@
+// The worked cases of left-out predictions.
+import linalg { Complex, Estimate, Matrix, Regression, Scalar }
+import ./samples { imaginary_unit }
+
+// Each number has to be right to 9 digits.
+fn is_about<T: Scalar>(actual: Estimate<T>?, value: T, variance: F64) -> Bool {
+  Estimate { value: found, standard_error: some(error) } = actual else return false
+  (found - value).magnitude() <= 1e-9 * value.magnitude()
+    and (error - variance.sqrt()).abs() <= 1e-9 * variance.sqrt()
+}
+
+fn check<T: Scalar>(actual: [Estimate<T>?], values: [T], variances: [F64]) {
+  expect actual.size == values.size
+  for i, estimate in actual { expect is_about(estimate, values[i], variances[i]) }
+}
+
+fn left_out<T: Scalar>(a: Matrix<T>, b: [T], weights: [F64]? = none) -> List<Estimate<T>?> {
+  Regression(a, Matrix.from_column(b), weights).left_out_predictions()
+}
+
+// The rows (1, 1), (1, 2) and so on.
+fn line(rows: Size) -> Matrix<F64> { Matrix.from_function(rows, 2, (i, j) => F64(1 + i * j)) }
+
+test "each row of a line is predicted from the others, for each column of b" {
+  regression = Regression(line(4), Matrix<F64>.from_rows([[6, 6], [5, 5], [7, 70], [10, 10]]))
+  check(regression.left_out_predictions(), [7.0 / 3.0, 48.0 / 7.0, 8.0, 7.0], [4.9, 0.9, 0.9, 4.9])
+  check(
+    regression.left_out_predictions(1),
+    [70.0 / 3.0, 174.0 / 7.0, 8.0, 91.0],
+    [3143.35, 577.35, 577.35, 3143.35],
+  )
+  expect regression.left_out_predictions(2) fails :out_of_range(_)
+}
+
+test "the other rows keep their weights, and a row of weight 0 has no left-out prediction" {
+  size = each(1.0, 100.0)
+  weights = [1.0, 2.0, 3.0, 4.0, 0.0].map(weight => weight * size)
+  predictions = left_out(line(5), [6.0, 5.0, 7.0, 10.0, 1e6], weights)
+  check(predictions[..4], [2.2, 6.5, 8.0, 7.5], [3.85, 77.0 / 60.0, 0.55, 3.85])
+  expect predictions.size == 5 and predictions[4] is none
+}
+
+test "complex rows are predicted from the others" {
+  i = imaginary_unit
+  a = Matrix.from_function(3, 2, (row, j) => [Complex(1), i * F64(row)][j])
+  check(
+    left_out(a, [Complex(1), i + 2.0, Complex(6)]),
+    [i * 2.0 - 2.0, Complex(3.5), i * 2.0 + 3.0],
+    [65.0 / 6.0, 13.0 / 12.0, 65.0 / 6.0],
+  )
+}
+
+test "with dependent columns, each row is predicted from the rest of its group" {
+  a = Matrix<F64>.from_rows([[1, 1, 0], [1, 1, 0], [1, 1, 0], [1, 0, 1], [1, 0, 1]])
+  variances = [11.0, 11.0, 11.0, 22.0, 22.0].map(thirds => thirds / 3.0)
+  check(left_out(a, [1.0, 2.0, 6.0, 10.0, 14.0]), [4.0, 3.5, 1.5, 14.0, 10.0], variances)
+}
+
+test "the only row in its group has no left-out prediction" {
+  (usual, lone) =
+    each(([1.0, 0.0], [1.0, 1.0]), ([1.0, 1.0], [1.0, 0.0]), ([1.0, 1.0], [1.0, 1.0 + 5e-15]))
+  a = Matrix.from_function(3, 2, (i, j) => [usual, usual, lone][i][j])
+  predictions = left_out(a, [1.0, 3.0, 2.0])
+  expect predictions.map(prediction => prediction is none) == [false, false, true]
+}
+
+test "with no degrees of freedom, no row has a left-out prediction" {
+  predictions = left_out(line(2), [3.0, 5.0], [each(0.0, 1.0), each(0.0, 1.0)])
+  expect predictions.map(prediction => prediction is none) == [true, true]
+}
