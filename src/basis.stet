@@ -27,7 +27,11 @@ internal type Basis<T: Scalar> {
     and rank <= left.rows
     and spread.inverse.rows == qr.triangle.columns
     and spread.inverse.columns == rank
-    and if row_space is some(space) { space.directions.rows == qr.triangle.columns }
+    and if row_space is some(space) {
+      space.directions.rows == qr.triangle.columns
+    } else {
+      rank == left.rows
+    }
 
 // A vector's coordinates in the basis, and the length of what they leave out.
 internal data Projection<T: Scalar> { inside: List<T>, outside: F64 }
@@ -92,21 +96,23 @@ internal fn Basis.balanced_residual(self, b: [T]) -> Residual<T> {
   Residual { ..residual, exponent: residual.exponent + exponent }
 }
 
-// The diagonal of the projection, which is the squared length of each of the basis's rows.
-internal fn Basis.leverages(self) -> List<F64> {
-  claim result.size == @qr.shape().rows
+// The basis written out, with a column for each vector.
+internal fn Basis.vectors(self) -> Grid<T> {
+  claim result.rows == @qr.shape().rows and result.columns == @rank
 
   q = @qr.q_grid()
-  var sums = List.filled(q.rows, 0.0), direction = List.filled(q.rows, T(0))
-  for k in 0..@rank {
-    direction.fill(T(0))
-    for j, amount in @left.column(k) {
-      if amount != 0 { kernels.add_multiple(edit direction, amount, q.column(j)) }
-    }
 
-    for i, entry in direction { sums[i] += (entry.conj() * entry).real() }
+  // For independent columns, `left` is the identity.
+  if @row_space is none { return q }
+
+  var vectors = Grid<T>.zeros(q.rows, @rank)
+  for k in 0..@rank {
+    for j, amount in @left.column(k) {
+      if amount != 0 {
+        kernels.add_multiple(edit vectors.column(k), amount, q.column(j))
+      }
+    }
   }
 
-  // Rounding can pass 1, and callers take the square root of 1 less a leverage.
-  sums.map(sum => min(sum, 1.0))
+  vectors
 }

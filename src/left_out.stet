@@ -1,10 +1,26 @@
-// Predicting each of a model's rows from its other rows.
+// Predicting each of a model's rows from its other rows. Let u be the row's entries in the basis, h
+// its leverage, and c the coordinates of the weighted b with a 0 in that row. Then the other rows
+// predict u * c / (1 - h) for the weighted row, with a variance of h / (1 - h) times the noise's.
+// The usual formula, b - residual / (1 - h), would lose that in the rounding of a huge b.
 import ./error { Error }
 import ./grid { Grid }
+import ./kernels
 import ./model { Model }
 import ./noise { Noise }
+import ./other_rows { OtherRows }
 import ./regression { Estimate }
+import ./row_space { factor_rounding }
 import ./scalar { Scalar }
+import ./scaling { Scaled, Split }
+import ./spread { RowCoordinates }
+
+// Dividing by 1 - h costs up to four digits. A row that would lose more gets a fit of its own. The
+// leverages add up to the rank, so few rows can.
+const min_complement = 1e-4
+
+// The basis's entries are only right relative to 1, so a row of less leverage than this may have
+// lost over four digits there.
+const min_leverage = 1e-8
 
 // It's none for a row that the others don't determine.
 internal fn predictions<T: Scalar>(model: Model<T>, column: Int) -> List<Estimate<T>?> fails Error {
@@ -13,9 +29,58 @@ internal fn predictions<T: Scalar>(model: Model<T>, column: Int) -> List<Estimat
   // With no degrees of freedom, no row is a combination of the others.
   noise = model.response(column).noise else return List.filled(model.rows, none)
 
+  others = OtherRows(model.vectors, model.b.column(column), model.weights)
+  doubt = leverage_doubt(model)
   var estimates = List<Estimate<T>?>()
-  for row in 0..model.rows { estimates.push(by_refitting(model, row, column, noise)) }
+  for row, leverage in model.leverages {
+    estimates.push(
+      if 1.0 - leverage < max(min_complement, doubt) {
+        by_refitting(model, row, column, noise)
+      } else {
+        by_formula(model, row, others, noise, doubt)
+      }
+    )
+  }
+
   estimates
+}
+
+// How far rounding may have moved a leverage. It grows as the columns get nearer to dependent.
+fn leverage_doubt<T: Scalar>(model: Model<T>) -> F64 {
+  min(factor_rounding(model.columns) * kernels.length(model.spread.inverse.entries), 0.5)
+}
+
+fn by_formula<T: Scalar>(
+  model: Model<T>,
+  row: Int,
+  others: OtherRows<T>,
+  noise: Noise,
+  doubt: F64,
+) -> Estimate<T>? {
+  require 0 <= row < model.rows, others.coordinates.shape() == model.vectors.shape()
+
+  // Its leverage isn't 1, so the other rows determine all that the whole fit does.
+  entries = model.a.split_row(row)
+  if not model.determined.has_row(entries) { return none }
+
+  // This is u without the row's weight, for A divided by 2^a_exponent.
+  (u, a_exponent) = if model.leverages[row] < max(min_leverage, doubt) {
+    (try model.spread.coordinates(entries), model.a_exponent)
+  } else {
+    root = Split(model.weights[row].sqrt())
+    parts = List.filled_by(model.vectors.columns, k => model.vectors.at(row, k) / root.fraction)
+    (RowCoordinates { parts, exponent: -root.exponent }, 0)
+  }
+
+  var sum = T(0)
+  for k, part in u.parts { sum += part * others.coordinates.at(row, k) }
+
+  (complement, length) = (1.0 - model.leverages[row], u.length())
+  spread = Scaled { ..length, number: length.number / complement.sqrt() }
+  Estimate {
+    value: (sum / complement).times_power_of_two(u.exponent + others.exponent(row) - a_exponent),
+    standard_error: noise.for_scale(a_exponent).standard_error(spread),
+  }
 }
 
 fn by_refitting<T: Scalar>(model: Model<T>, row: Int, column: Int, noise: Noise) -> Estimate<T>?

@@ -5,7 +5,7 @@ import ./basis { Basis }
 import ./determined { Determined }
 import ./error { Error, Shape }
 import ./fit { Conditioning }
-import ./grid { Grid }
+import ./grid { Grid, max_entries }
 import ./least_squares { Solver }
 import ./original { Original }
 import ./response { Column, Response }
@@ -27,6 +27,8 @@ internal type Model<T: Scalar> {
   pub readonly conditioning: Conditioning,
   pub readonly determined: Determined<T>,
   pub readonly spread: Spread<T>,
+  // The Basis, written out.
+  pub readonly vectors: Grid<T>,
   pub readonly leverages: List<F64>,
   // There's one for each column of b.
   pub readonly responses: List<Response<T>>,
@@ -39,6 +41,8 @@ internal type Model<T: Scalar> {
     and weights.size == rows
     and determined.coefficients.size == columns
     and spread.inverse.rows == columns
+    and spread.inverse.columns == vectors.columns
+    and vectors.rows == rows
     and leverages.size == rows
     and responses.all(response => response.x.size() == columns)
   claim every response in @responses { (response.noise is none) == (@rows == @conditioning.rank) }
@@ -87,6 +91,7 @@ internal fn Model.new(take a: Grid<T>, take b: Grid<T>, take given_weights: List
     Response(column, report.columns[k], basis, sensitivities)
   })
 
+  vectors = basis.vectors()
   Model {
     rows: a.rows,
     columns: a.columns,
@@ -96,10 +101,25 @@ internal fn Model.new(take a: Grid<T>, take b: Grid<T>, take given_weights: List
     a_exponent,
     conditioning: report.conditioning,
     determined,
-    leverages: basis.leverages(),
+    leverages: leverages_of(vectors),
+    vectors,
     spread: basis.spread,
     responses,
   }
+}
+
+// The diagonal of the projection, which is the squared length of each of the basis's rows.
+fn leverages_of<T: Scalar>(vectors: Grid<T>) -> List<F64> {
+  require vectors.rows <= max_entries
+  claim result.size == vectors.rows
+
+  var sums = List.filled(vectors.rows, 0.0)
+  for k in 0..vectors.columns {
+    for i, entry in vectors.column(k) { sums[i] += (entry.conj() * entry).real() }
+  }
+
+  // Rounding can pass 1, and callers take the square root of 1 less a leverage.
+  sums.map(sum => min(sum, 1.0))
 }
 
 // The report has to be on the x that the caller gets, so this loses what will underflow in it. An

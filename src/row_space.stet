@@ -11,6 +11,8 @@ import ./scaling { Exponent, Split }
 // doesn't grow with the rows, as the rank's tolerance does, since the factors' errors don't.
 const roundings = 16.0
 
+internal fn factor_rounding(columns: Size) -> F64 { (roundings + F64(columns)) * F64.epsilon() }
+
 internal type RowSpace<T: Scalar> {
   pub readonly lengths: Lengths,
   // The right singular vectors that the rank counts, with their entries in the given order.
@@ -31,7 +33,7 @@ internal fn RowSpace.new(balanced: Balanced<T>, rank: Size, shifts: [Exponent]) 
   }
 
   values = balanced.factors.values
-  rounding = (roundings + F64(shifts.size)) * F64.epsilon() * (values.first() else 0.0)
+  rounding = factor_rounding(shifts.size) * (values.first() else 0.0)
   RowSpace {
     lengths: Lengths(balanced.qr, shifts),
     directions,

@@ -6,7 +6,7 @@ import ./lengths { Lengths }
 import ./qr { Qr }
 import ./row_space { RowSpace }
 import ./scalar { Scalar }
-import ./scaling { Exponent, Scaled, Split }
+import ./scaling { Exponent, ResultExponent, Scaled, Split }
 import ./triangular
 
 // `inverse` turns coordinates in the Basis into coefficients of the balanced matrix B. So
@@ -66,10 +66,24 @@ internal fn Spread.covariance(self, first: Int, second: Int) -> Scaled<T>? {
 internal fn Spread.of_row(self, row: [Split<T>]) -> Scaled<F64>? {
   require row.size == @inverse.rows
 
+  @coordinates(row)?.length()
+}
+
+// A row as the Basis would have it, which is `parts` times 2^exponent.
+internal data RowCoordinates<T: Scalar> { parts: List<T>, exponent: ResultExponent }
+
+internal fn RowCoordinates.length(self) -> Scaled<F64> {
+  Scaled { number: kernels.length(@parts), exponent: @exponent }
+}
+
+internal fn Spread.coordinates(self, row: [Split<T>]) -> RowCoordinates<T>? {
+  require row.size == @inverse.rows
+  claim if result is some(found) { found.parts.size == @inverse.columns }
+
   balanced = try @lengths.balance(row)
   parts = List.filled_by(
     @inverse.columns,
     k => kernels.inner_product(balanced.entries, @inverse.column(k)),
   )
-  Scaled { number: kernels.length(parts), exponent: balanced.exponent }
+  RowCoordinates { parts, exponent: balanced.exponent }
 }

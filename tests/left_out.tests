@@ -56,6 +56,39 @@ test "with dependent columns, each row is predicted from the rest of its group" 
   check(left_out(a, [1.0, 2.0, 6.0, 10.0, 14.0]), [4.0, 3.5, 1.5, 14.0, 10.0], variances)
 }
 
+test "each of 100,000 readings is predicted by the mean of the rest" {
+  b = List.filled_by(100_000, i => [1.0, -1.0][i % 2])
+  predictions = left_out(Matrix.from_column(b.map(_ => 1.0)), b)
+  check(predictions, b.map(entry => -entry / 99_999.0), b.map(_ => 100_000.0 / 99_999.0.powi(2)))
+}
+
+test "a mistyped reading doesn't change its own value, however far off it is" {
+  (size, typo) = (each(1.0, 1e-300), each(0.0, 1e18, -1.7e308))
+  predictions = left_out(line(4), [6.0 * size, 5.0 * size, typo, 10.0 * size])
+  expect predictions[2] is some(estimate) and (estimate.value / size - 8.0).abs() < 1e-14
+}
+
+test "a row's own weight changes its prediction only through the noise level" {
+  weight = each(5e-324, 1e-40, 1e-20, 1e-9, 1e-7, 1e3, 1e5, 1e12, 1e20)
+  b = Matrix.from_column([6.0, 5.0, 7.0, 10.0])
+  regression = Regression(line(4), b, [weight, 1.0, 1.0, 1.0])
+  variance = (regression.noise_level() else never).powi(2) * 7.0 / 3.0
+  expect is_about(regression.left_out_predictions()[0], 7.0 / 3.0, variance)
+}
+
+test "a row that's far from the rest is predicted, even if its leverage rounds to 1" {
+  t = each(1e2, 1e3, 1e6, 1e9, 1e18, 1e100)
+  a = Matrix.from_rows([[1.0, 1.0], [1.0, 2.0], [1.0, 3.0], [1.0, t]])
+  regression = Regression(a, Matrix.from_column([6.0, 5.0, 7.0, 10.0]))
+  variance = (regression.noise_level() else never).powi(2) * (1.0 / 3.0 + (t - 2.0).powi(2) / 2.0)
+  expect is_about(regression.left_out_predictions()[3], 5.0 + t / 2.0, variance)
+}
+
+test "a row that the rank left out isn't predicted, though its leverage is 0" {
+  a = Matrix<F64>.from_rows([[1, 1], [1, 1], [1, 2]])
+  expect left_out(a, [1.0, 3.0, 9.0], [1.0, 1.0, 1e-40])[2] is none
+}
+
 test "the only row in its group has no left-out prediction" {
   (usual, lone) =
     each(([1.0, 0.0], [1.0, 1.0]), ([1.0, 1.0], [1.0, 0.0]), ([1.0, 1.0], [1.0, 1.0 + 5e-15]))
