@@ -87,6 +87,9 @@ fn by_refitting<T: Scalar>(model: Model<T>, row: Int, column: Int, noise: Noise)
     fails Error {
   require 0 <= row < model.rows, 0 <= column < model.b.columns
 
+  // This is the usual reason for a leverage of 1, and needs no fit.
+  if is_alone_in_a_column(model.a, row) { return none }
+
   kept = List.filled_by(model.rows - 1, i => i + Int(i >= row))
   b = Grid.from_function(kept.size, 1, (i, _) => model.b.at(kept[i], column))
   others = Model(model.a.pick_rows(kept), b, kept.map(i => model.weights[i]))
@@ -100,4 +103,14 @@ fn by_refitting<T: Scalar>(model: Model<T>, row: Int, column: Int, noise: Noise)
     value: others.responses[0].x.times(entries),
     standard_error: noise.for_scale(others.a_exponent).standard_error(spread),
   }
+}
+
+fn is_alone_in_a_column<T: Scalar>(a: Grid<T>, row: Int) -> Bool {
+  require 0 <= row < a.rows
+
+  for j in 0..a.columns {
+    if a.at(row, j) != 0 and a.column(j).count(entry => entry != 0) == 1 { return true }
+  }
+
+  false
 }

@@ -22,6 +22,8 @@ JOBS = [
     # With fewer columns, their lengths are close enough for least_squares to use another method.
     ("regress(8, SIZE, 2", 1000, 1),
     ("predict(SIZE", 2000, 0),
+    *[(f"leave_out(SIZE, {copies}", 2000, 1) for copies in [1, 2]],
+    ("leave_out_lone_rows(SIZE", 64, 2),
     ("view(SIZE", 100, 0),
 ]
 

@@ -95,6 +95,28 @@ fn predict<T: Scalar>(fitted_rows: Size, unit: T, is_run: Bool) {
   if is_run { _ = regression.predict(rows) }
 }
 
+// The first column is there `copies` times. One row is far enough out to need a fit of its own.
+fn leave_out<T: Scalar>(rows: Size, copies: Size, unit: T, is_run: Bool) {
+  free = dense(rows, 5, unit, 1)
+  a = Matrix.from_function(rows, 5, (i, j) => {
+    if (i, j) == (7, 4) {
+      T(1e9)
+    } else {
+      free.at(i, if j < copies { 0 } else { j })
+    }
+  })
+
+  regression = Regression(a, dense(rows, 1, unit, 2), List.filled_by(rows, i => F64(i % 4)))
+  if is_run { _ = regression.left_out_predictions() }
+}
+
+// Every group but the first has just one row.
+fn leave_out_lone_rows<T: Scalar>(groups: Size, unit: T, is_run: Bool) {
+  a = Matrix.from_function(groups + 1, groups, (i, j) => T(Int(i % groups == j)))
+  regression = Regression(a, dense(groups + 1, 1, unit, 2))
+  if is_run { _ = regression.left_out_predictions() }
+}
+
 fn view<T: Scalar>(size: Size, unit: T, is_run: Bool) {
   a = dense(size, size, unit, 1)
   if is_run {
@@ -111,5 +133,7 @@ test "each job that's counted succeeds" {
   expect fit_dependent(9, 5, each(1.0, 1e9), unit, true) succeeds
   expect regress(9, 5, each(1, 2), unit, true) succeeds
   expect predict(9, unit, true) succeeds
+  expect leave_out(9, each(1, 2), unit, true) succeeds
+  expect leave_out_lone_rows(5, unit, true) succeeds
   expect view(5, unit, true) succeeds
 }
