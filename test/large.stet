@@ -1,6 +1,6 @@
 // Times each operation on random real and complex matrices, and fails if an answer is wrong. Its
 // argument is the number of rows, which is small enough by default for every test run.
-import linalg { Cholesky, Complex, Eigen, Lu, Matrix, Qr, Regression, Scalar, Svd }
+import linalg { Cholesky, Complex, Eigen, Estimate, Lu, Matrix, Qr, Regression, Scalar, Svd }
 import math
 import random
 
@@ -27,6 +27,15 @@ fn gap<T: Scalar>(actual: Matrix<T>, expected: Matrix<T>) -> F64 {
 // left * diagonal(values) * adjoint(right)
 fn rebuilt<T: Scalar>(left: Matrix<T>, values: [F64], right: Matrix<T>) -> Matrix<T> {
   left.times(Matrix.from_diagonal(values.map(value => T(value)))).times(right.adjoint())
+}
+
+// For ordinary rows, the usual formula is accurate.
+fn check_left_out<T: Scalar>(predictions: [Estimate<T>?], regression: Regression<T>, b: Matrix<T>) {
+  (residuals, leverages) = (regression.residuals(), regression.leverages())
+  for i, prediction in predictions {
+    expected = b.at(i, 0) - residuals[i] / (1.0 - leverages[i])
+    check("left out", ((prediction?.value else T(F64.nan())) - expected).magnitude())
+  }
 }
 
 // `unit` is i for complex matrices, and 0 for real ones.
@@ -76,10 +85,16 @@ fn run<T: Scalar>(size: Size, unit: T) {
   weights = List.filled_by(tall.rows(), _ => rng.float())
   whole = timed("regression", () => Regression(tall, observed, weights))
   check("leverages", (math.exact_sum(whole.leverages()) / 20.0 - 1.0).abs())
+  check_left_out(timed("left out", () => whole.left_out_predictions()), whole, observed)
 
   // Only the first and last columns aren't repeated.
   dependent = timed("regression, dependent", () => Regression(repeated, observed, weights))
   expected = Regression(tall.block(0, 0, tall.rows(), 11), observed, weights)
+  check_left_out(
+    timed("left out, dependent", () => dependent.left_out_predictions()),
+    expected,
+    observed,
+  )
   for j in 0..20 {
     error = dependent.coefficient(j)?.standard_error else 0.0
     wanted = expected.coefficient((j + 1) / 2)?.standard_error else F64.nan()

@@ -124,7 +124,10 @@ fn answer<T: Scalar>(call: Call, a: Matrix<T>, b: Matrix<T>) -> Text fails Error
     :regression => {
       regression = Regression(a, b, List.filled_by(a.rows(), i => F64(i % 3)))
       predictions = regression.predict(a).filter_map(prediction => prediction?.value)
-      lists = [regression.residuals(), predictions].map(list => exactly(Matrix.from_column(list)))
+      left_out = regression.left_out_predictions().filter_map(prediction => prediction?.value)
+      lists = [regression.residuals(), predictions, left_out].map(
+        list => exactly(Matrix.from_column(list))
+      )
       "{fit_text(regression.fit())} {lists} {regression.leverages()}"
     }
     :eigenvalues => "{linalg.eigenvalues(a)}"

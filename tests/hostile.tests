@@ -95,6 +95,7 @@ fn check_regression<T: Scalar>(a: Matrix<T>, b: Matrix<T>, weights: [F64]) {
     expect regression.residuals(column).all(is_number)
     expect (regression.noise_level(column) else 0.0) >= 0.0
     expect regression.predict(a, column).all(is_usable)
+    expect regression.left_out_predictions(column).all(is_usable)
     for i in 0..a.columns() {
       expect (regression.coefficient(i, column) is not none) == regression.is_determined(i)
       expect is_usable(regression.coefficient(i, column))

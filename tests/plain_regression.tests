@@ -153,3 +153,40 @@ test "no weights give a standard error to what the data don't determine" (proble
   check_determined(problem, 0.0, reach)
   check_determined(problem, imaginary_unit, reach)
 }
+
+// Each row is compared with a new regression on the core, in which it has weight 0.
+fn check_left_out<T: Scalar>(problem: Problem, unit: T, reach: Int) {
+  design = problem.design(unit, reach)
+  (core, weights) = (design.core, design.weights)
+  b = dense(core.rows(), 2, unit, problem.seed)
+  regression = Regression(plain_product(core, design.mix), b, weights)
+  predictions = regression.left_out_predictions(1)
+  expect predictions.size == core.rows()
+
+  for i, prediction in predictions {
+    without = List.filled_by(weights.size, k => if k == i { 0.0 } else { weights[k] })
+    evenly = without.map(weight => F64(Int(weight > 0.0)))
+    if weights[i] == 0.0 or Regression(core, b, evenly).rank() < problem.rank {
+      expect prediction is none
+    } else if reach <= 2 {
+      others = Regression(core, b, without)
+      expect is_near(prediction?.value, others.predict(core.row(i), 1)[0]?.value else never)
+
+      pull = plain_product(core.adjoint(), Matrix.from_diagonal(without.map(weight => T(weight))))
+      solved = linalg.solve(plain_product(pull, core), core.row(i).adjoint()).x
+      spread = plain_product(core.row(i), solved).at(0, 0).real().sqrt()
+      error = (regression.noise_level(1) else never) * spread
+      expect prediction?.standard_error is some(found) and (found - error).abs() <= 1e-9 * error
+    } else if reach <= 30 {
+      expect prediction is not none
+    }
+  }
+}
+
+test "a left-out prediction is that of the other rows, and is absent if they don't determine it" (
+  problem: Problem,
+) {
+  reach = each(2, 30, 60, 100, 140, 1000)
+  check_left_out(problem, 0.0, reach)
+  check_left_out(problem, imaginary_unit, reach)
+}

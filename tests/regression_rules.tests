@@ -93,6 +93,9 @@ fn check_unused_rows<T: Scalar + Shown>(sample: Sample, unit: T, weights: [F64],
   expect results(beside, a) == results(without, a)
   expect rows.map(i => beside.residuals()[i]) == without.residuals()
   expect rows.map(i => beside.leverages()[i]) == without.leverages()
+
+  left_out = beside.left_out_predictions()
+  expect rows.map(i => left_out[i]) == without.left_out_predictions()
 }
 
 fn filled_in<T: Scalar>(a: Matrix<T>, weights: [F64], filler: F64) -> Matrix<T> {
@@ -136,6 +139,12 @@ fn check_other_units<T: Scalar>(a: Matrix<T>, unit: T, weights: [F64], exponents
     }
   }
 
+  moved_left_out = other.left_out_predictions()
+  for i, prediction in one.left_out_predictions() {
+    expect moved_left_out[i]?.standard_error == prediction?.standard_error
+    expect one.rank() < a.columns() or moved_left_out[i] == prediction
+  }
+
   rows = each(a, dense(2, a.columns(), unit, 6))
   moved_predictions = other.predict(in_units(rows, exponents))
   for i, prediction in one.predict(rows) {
@@ -169,4 +178,30 @@ test "other units don't change what's determined, and change the results only to
   weights = draw_weights(rows, unevenness, seed)
   check_other_units(sample.real(), 0.0, weights, exponents)
   check_other_units(sample.complex(), imaginary_unit, weights, exponents)
+}
+
+fn check_own_entry<T: Scalar>(sample: Sample, unit: T, weights: [F64], typo: F64) {
+  (a, b) = (sample.matrix(sample.rows, sample.columns, unit), dense(sample.rows, 1, unit, 5))
+  mistyped =
+    Matrix.from_function(b.rows(), b.rows(), (i, j) => if i == j { T(typo) } else { b.at(i, 0) })
+  (one, other) = (Regression(a, b, weights), Regression(a, mistyped, weights))
+  for i, prediction in one.left_out_predictions() {
+    moved = other.left_out_predictions(i)[i]
+    expect (moved is none) == (prediction is none)
+    (some(before), some(after)) = (prediction, moved) else continue
+
+    // The typo has no say in how much rounding is allowed.
+    size = before.value.magnitude() + (before.standard_error else never)
+    expect (after.value - before.value).magnitude() <= 1e-13 * size
+  }
+}
+
+test "a row's own entry in b doesn't change its left-out value" (
+  sample: Sample,
+  unevenness: Unevenness,
+) {
+  weights = draw_weights(sample.rows, unevenness, sample.seed)
+  typo = [0.0, 70.0, 1e18, -1.7e308][Int(sample.seed) % 4]
+  check_own_entry(sample, 0.0, weights, typo)
+  check_own_entry(sample, imaginary_unit, weights, typo)
 }
