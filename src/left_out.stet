@@ -25,6 +25,13 @@ const min_leverage = 1e-8
 // It's none for a row that the others don't determine.
 internal fn predictions<T: Scalar>(model: Model<T>, column: Int) -> List<Estimate<T>?> fails Error {
   claim if succeeds { result.size == model.rows }
+  claim if succeeds {
+    every prediction in result {
+      if prediction is some(estimate) {
+        model.rows > model.conditioning.rank and estimate.standard_error is not none
+      }
+    }
+  }
 
   // With no degrees of freedom, no row is a combination of the others.
   noise = model.response(column).noise else return List.filled(model.rows, none)

@@ -48,16 +48,49 @@ internal fn OtherRows.exponent(self, row: Int) -> WideExponent {
 // to those after it.
 fn products_without_each<T: Scalar>(edit sums: [T], a: [T], b: [T]) {
   require a.size == sums.size, b.size == sums.size
+  claim every i in 0..sums.size {
+    identical(sums[i], total_before(a, b, i).value() + total_from(a, b, i + 1).value())
+  }
 
   var before = Total<T>.zero(), after = Total<T>.zero()
   for i in 0..sums.size {
+    invariant identical(before, total_before(a, b, i))
+    invariant every k in 0..i { identical(sums[k], total_before(a, b, k).value()) }
+
     sums[i] = before.value()
     before = before.plus(a[i].conj() * b[i])
   }
 
   for i in reverse 0..sums.size {
+    invariant identical(after, total_from(a, b, i))
+    invariant every k in 0..i { identical(sums[k], total_before(a, b, k).value()) }
+    invariant every k in i..sums.size {
+      identical(sums[k], total_before(a, b, k).value() + total_from(a, b, k + 1).value())
+    }
+
     sums[i] += after.value()
     after = after.plus(a[i].conj() * b[i])
+  }
+}
+
+spec fn total_before<T: Scalar>(a: [T], b: [T], end: Int) -> Total<T> {
+  require a.size == b.size, 0 <= end <= a.size
+
+  if end == 0 {
+    Total<T>.zero()
+  } else {
+    total_before(a, b, end - 1).plus(a[end - 1].conj() * b[end - 1])
+  }
+}
+
+spec fn total_from<T: Scalar>(a: [T], b: [T], start: Int) -> Total<T> {
+  require a.size == b.size, 0 <= start <= a.size
+  decreases a.size - start
+
+  if start == a.size {
+    Total<T>.zero()
+  } else {
+    total_from(a, b, start + 1).plus(a[start].conj() * b[start])
   }
 }
 

@@ -38,6 +38,11 @@ pub fn Regression.new(a: Matrix<T>, b: Matrix<T>, weights: [F64]? = none) -> Reg
     given.size == a.rows() and every weight in given { weight.is_finite() and weight >= 0.0 }
   }
 
+  claim if succeeds { result.row_leverages.size == a.rows() }
+  claim if succeeds and weights is some(given) {
+    every row in result.counted { given[row] > 0.0 }
+  }
+
   Regression.of(a.to_grid(), b.to_grid(), weights)
 }
 
@@ -231,8 +236,27 @@ fn Regression.prediction(self, row: [Split<T>], response: Response<T>) -> Estima
 // regression's noise level, and adds no new noise. It's none for a row of weight 0, and for one
 // that the other rows don't determine.
 pub fn Regression.left_out_predictions(self, column: Int = 0) -> List<Estimate<T>?> fails Error {
+  claim if not 0 <= column < @model.responses.size { fails :out_of_range(_) }
+  claim if succeeds { result.size == @row_leverages.size }
+  claim if succeeds {
+    every row in 0..result.size {
+      if result[row] is some(estimate) {
+        @counted.has(row) and @degrees_of_freedom() > 0 and estimate.standard_error is not none
+      }
+    }
+  }
+
   predictions = left_out.predictions(@model, column)
   var placed = List<Estimate<T>?>.filled(@row_leverages.size, none)
-  for k, row in @counted { placed[row] = predictions[k] }
+  for k, row in @counted {
+    invariant every i in 0..placed.size {
+      if placed[i] is some(estimate) {
+        @counted.has(i) and @degrees_of_freedom() > 0 and estimate.standard_error is not none
+      }
+    }
+
+    placed[row] = predictions[k]
+  }
+
   placed
 }
