@@ -128,12 +128,24 @@ problem" is √W A and √W b, without the rows of weight 0.
 | `rounding_error(j, column)` | How far it may be from the exact answer, in its own units. **This can run low** | It isn't determined |
 | `covariance(i, j, column)` | Their entry of σ²(AᴴWA)⁻¹ | Either isn't, or there's no σ |
 | `predict(rows, column)` | An `Estimate` of ax for each new row a, with no new noise added | That row isn't determined |
+| `left_out_predictions(column)` | An `Estimate` of ax for each row a of A, where x fits all of the other rows | That row has weight 0, or the others don't determine it |
 
 An `Estimate`'s `standard_error` is none if there's no σ. A number that's too large for floats is
 infinity, and costs no other. A `Fit` can't hold one, so asking for that fails with `:overflow`.
 
-With a million rows and 20 columns, all of this takes about twice as long as `least_squares`, or three
-to four times if the columns are dependent. A prediction's time doesn't depend on the rows fitted.
+With a million rows and 20 columns, a regression takes about twice as long as `least_squares`, or three
+to four times if the columns are dependent. `predict`'s time doesn't depend on the rows fitted.
+
+**Left-out predictions** help to compare two models, or to spot a mistyped reading. A row's own entry in b
+doesn't change its value beyond rounding, however far off it is. Its standard error adds no new noise, and
+uses the whole regression's σ, so that all the rows are on one scale.
+- The other rows don't determine a row that adds to their rank, such as the only one in its group, or one
+  that fails the rule below. With no degrees of freedom, that's every row.
+- Time and memory are linear in the rows. For a million random rows and 20 columns, asking takes about a
+  quarter as long as making the regression, or under half if the columns are dependent.
+- **A row whose leverage is over 0.9999 costs a regression of its own,** unless it has a column's only
+  nonzero entry. Such rows can be about as many as the rank. As the columns come within about 1e-10 of
+  being dependent, that limit falls towards 0.5, and there can be twice as many.
 
 **What counts as determined.** With independent columns, everything does. Otherwise a row has to be a
 combination of the fitted rows, and coefficient j is the row with just a 1 at j. With each column
@@ -223,6 +235,9 @@ comes from outside, even one with no rows or no columns.
   for a row that passes its rule. That the rule finds what the data determine is only tested.
 - The noise level is absent exactly when there are no degrees of freedom, and so is an `Estimate`'s
   standard error. There's then no covariance.
+- Left-out predictions have one place for each row of A. There's no result for a row of weight 0, or with
+  no degrees of freedom, and each result has a standard error. A column that isn't there is
+  `:out_of_range`. That just the determined rows get a result is only tested.
 - A regression never accepts a negative or non-finite weight, or a b or weights of the wrong height.
 
 **Checked on every call:** entries are tested as a matrix is made or changed. It's proved that no
@@ -246,10 +261,13 @@ matrix gets past that with a NaN or an infinity.
   that's undetermined gets a standard error.
 - Units up to 2^300 either way don't change what a regression calls determined, and change its standard
   errors only by their own factor. Its rounding estimates cover the real errors of exactly known fits.
+- Left-out predictions match a new regression for each row. With weights up to 2^1000 apart, a row that
+  the others don't determine gets none. A typo of up to 1.7e308 in b doesn't move its own row's value.
 - Every call, `times` included, gives generated views of views exactly the results of a copy.
 - The iterations converge, and no report holds a NaN, with entries from 5e-324 to 1.7e308.
 - Factoring and products are cubic, a solve with kept factors is quadratic for each column, a tall fit or
-  regression is linear in its rows, and a view or a prediction takes constant work.
+  regression is linear in its rows, as are its left-out predictions, and a view or a prediction for a new
+  row takes constant work.
   [test/growth.py](test/growth.py) counts each one's work on a random matrix, and on one twice the size.
 
 Times in seconds are measured by hand.
