@@ -143,8 +143,8 @@ uses the whole regression's σ, so that all the rows are on one scale.
   that fails the rule below. With no degrees of freedom, that's every row.
 - Time and memory are linear in the rows. For a million random rows and 20 columns, asking takes about a
   quarter as long as making the regression, or under half if the columns are dependent.
-- **A row whose leverage is over 0.9999 costs a regression of its own,** unless it has a column's only
-  nonzero entry. Such rows can be about as many as the rank. As the columns come within about 1e-10 of
+- **A row whose leverage is over 0.999 costs a regression of its own,** unless it has a column's only
+  nonzero entry. Such rows can be about as many as the rank. As the columns come within about 1e-11 of
   being dependent, that limit falls towards 0.5, and there can be twice as many.
 
 **What counts as determined.** With independent columns, everything does. Otherwise a row has to be a

@@ -14,9 +14,9 @@ import ./scalar { Scalar }
 import ./scaling { Scaled, Split }
 import ./spread { RowCoordinates }
 
-// Dividing by 1 - h costs up to four digits. A row that would lose more gets a fit of its own. The
+// Dividing by 1 - h costs up to three digits. A row that would lose more gets a fit of its own. The
 // leverages add up to the rank, so few rows can.
-const min_complement = 1e-4
+const min_complement = 1e-3
 
 // The basis's entries are only right relative to 1, so a row of less leverage than this may have
 // lost over four digits there.

@@ -190,3 +190,8 @@ test "a left-out prediction is that of the other rows, and is absent if they don
   check_left_out(problem, 0.0, reach)
   check_left_out(problem, imaginary_unit, reach)
 }
+
+test "a row with a leverage of 0.99987 keeps the digits of its left-out value" {
+  problem = Problem { rank: 4, extra_rows: 3, extra_columns: 3, unused_rows: 4, seed: 11 }
+  check_left_out(problem, imaginary_unit, 2)
+}
