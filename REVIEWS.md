@@ -49,3 +49,57 @@ are, as rules in NOTES.md.
   off by 1e-10 of the answer.
 - **Should `Qr`'s own rank be as careful as the SVD's?** It reads only R's diagonal, as its comment says,
   so `Qr.solve` accepts bug 2's matrices, with an infinite `forward_error`.
+
+## 2027-01-06: a second review, of regressions
+**Tried,** through a built caller: 40,000 small regressions against exact fractions, with ties, dependent
+columns, far-apart units, uneven rows and weights, and Unix times; 20,000 real and complex ones with a typo
+of up to 1e308 in b, against a refit; rounded copies of columns, in up to 100,000 rows; one model coded
+in two ways; and the gaps that README.md names for regressions. Rule 14 held throughout. Of the 40,000,
+only those with Unix times got the rank or what's determined wrong. LU, Cholesky and `Eigen` were only read.
+
+### Bugs, worst first
+Rows count from 0.
+
+1. **An undetermined coefficient and prediction get standard errors.** Take four one-minute slots, with
+   an intercept and their start and end in Unix seconds. With T = 1,700,000,000, row i is
+   (1, T + 60i, T + 60i + 60), and b is (6, 5, 7, 10). Every entry is exact.
+   - **Right:** no coefficient is determined, since adding any multiple of (60, 1, −1) to x fits just as
+     well. Nor is a two-minute slot, (1, T, T + 120). Rule 10 forbids their standard errors. The row
+     (1, 0, 60) is determined. With T = 0, the program gets all of this right.
+   - **Seen:** the intercept is −39,666,662 ± 18,362,100, with a `rounding_error` of 1.9. The two-minute
+     slot gets 5.6 ± 0.97, and (1, 0, 60) gets none. A whole day of one-second slots gets an intercept too.
+     README.md's allowance for rounding seems to permit this, but rule 10 doesn't.
+2. **Ordinary fitted rows get no prediction, left-out or not, when one column is a rounded copy of
+   another.** Take 1,000 rows of (1, centimetres, inches). Row i has c = i mod 200 + 1, then c / 2.54 to 14
+   significant digits, as a file might hold it, and b = i mod 7. The rank is 2.
+   - **Right:** every row gets both. A fitted row is a combination of the fitted rows, and here it has four
+     exact copies among the others. Row 26, (1, 27, 10.629921259843), has leverage 0.003. Left out, it
+     should get 2.9939 ± 0.1026, as it does without the inches.
+   - **Seen:** it and its copies get none, from `left_out_predictions` and from `predict`. With 12 digits
+     and 10,000 rows, 750 get none. Plain arithmetic does it too: of 10,000 rows (1, d, (i + d) − i), with
+     d = (i mod 97 + 1) / 10, 1,002 get none. Two models would then be compared on different rows.
+3. **Left-out predictions can take over ten minutes where the regression takes seconds.** README.md warns
+   that a row can cost a regression of its own, but a common design has many such rows. Take 20,000 rows in
+   300 groups, where groups 1 to 150 have one row each. The columns are an intercept and groups 1 to 299,
+   in sum coding: a row has 1 in its group's column, and a row of group 0 has −1 in all of them.
+   - **Right:** seconds. With 0 in place of each −1, it's the same model, and asking takes 0.2 s.
+   - **Seen:** 694 s, against 2.6 s to make the regression. A random normal 1001×1000 matrix took 808 s,
+     against 1.0 s. Both were timed beside other work, on four cores.
+
+### Claims that permit too much
+`stet prove` passes with all four of these slips put in at once. README.md now says just what's proved.
+- `Regression.condition` adds in the residuals, so that a row of weight 0 changes it.
+- A regression drops every row whose weight is 0.5 or less.
+- `least_squares` reports on just the first column of b.
+- `Svd` never reports a rank over 1.
+
+### For the owner to decide
+- **Should more rows be able to lower the rank, and leave a confident wrong prediction?** Fit (1, t, t²)
+  to 20,000 readings, with t = T + i and b = ((i − 10,000) / 2,000)². The rank is 2, and the middle reading,
+  which is 0, is predicted as 8.33 ± 0.05. With just every 101st reading, the rank is 3 and it's −0.0002.
+  That follows from rule 13 and a tolerance that grows with the rows, but the `Estimate` gives no warning.
+- **Should a determined coefficient be refused when columns are nearly parallel?** For the six rows
+  (1, i mod 2, 1 − i mod 2, 1000T + i) and b = (6, 5, 7, 10, 3, 6), the slope is −0.25 ± 0.67, but gets none.
+- **Should a heavy row's place matter?** Fit a line to t = (1, 2, 3, 4) and b = (6, 5, 7, 10). With a weight of
+  1e26 on the first row, the slope is right to the last digit. With it on the last, it's 1.7891 for 1.7857.
+  README.md allows that, and `rounding_error` covers it. But predictions are off too, and have no such warning.
