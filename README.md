@@ -216,28 +216,34 @@ comes from outside, even one with no rows or no columns.
 - `plus`, `minus`, `times`, and `solve` on `Lu`, `Cholesky` and `Svd`, report mismatched shapes exactly
   when they are. `Qr.solve` never accepts them. `Lu`, `Cholesky` and `Eigen` report `:not_square`
   exactly when that's so. Sums, products and solutions have the right shapes.
-- **A report covers every column.** When you call a factorisation's `solve`, no column of x has a larger
+- **The report from a factorisation's `solve` covers every column.** No column of x has a larger
   backward error than the one reported, or in a fit, a larger forward error. The condition and rank are
-  the factorisation's own. That each column's errors are measured correctly is only tested.
+  the factorisation's own. That each column's errors are measured correctly is only tested, and so are
+  the reports from `least_squares` and regressions.
 - **No call loops forever,** for any matrix. That covers the arithmetic, the factorisations, the solvers
   and regressions.
 - The iteration in `Eigen` and `Svd` either makes its matrix diagonal or fails with `:no_convergence`.
   That it only drops entries that are too small to matter is only tested.
 - Eigenvalues come in rising order. That the vectors match them, and that singular values fall, is only
   tested. `row_order` and `column_order` have each index once.
-- `Qr`'s or `Svd`'s rank is the number of leading directions that are over the tolerance. That they find
-  the right sizes for those directions, and pass on the right tolerance, is only tested.
+- The count behind a rank stops at the first singular value, or entry of R's diagonal, that isn't over
+  the tolerance. That `Qr` and `Svd` count the right numbers, at the right tolerance, and report that
+  count as their rank, is only tested.
 - If `least_squares` calls the columns independent, so does `Qr(a)`, and `Qr.solve` reports
   `:rank_deficient` exactly when its rank is too low. That the ranks ignore units is only tested.
-- **What a regression's row of weight 0 holds changes nothing but residuals,** to the last bit. That the
-  other rows' residuals stay the same, and that the row could as well be left out, is only tested.
-- A regression gives a coefficient or a covariance only for what `is_determined`, and a prediction only
-  for a row that passes its rule. That the rule finds what the data determine is only tested.
-- The noise level is absent exactly when there are no degrees of freedom, and so is an `Estimate`'s
-  standard error. There's then no covariance.
+- **A row of weight 0 doesn't affect a regression's fit.** Whatever the row holds, all that the regression
+  stores is the same to the last bit, apart from its residuals. That no call's answer changes, except
+  for that row's own residual, and that the row could as well be left out, is only tested.
+- A regression gives no coefficient or covariance, and `predict` gives no result, for what it judges to
+  be undetermined. **That judgement isn't proved, and can be wrong either way** if columns are dependent.
+  With columns of start and end times, an undetermined intercept can get a standard error. With a column
+  that repeats another but for rounding, a fitted row can get no prediction, left-out or not.
+  [REVIEWS.md](REVIEWS.md) has examples.
+- The noise level is absent exactly when `degrees_of_freedom()` is 0, and so is an `Estimate`'s standard
+  error. There's then no covariance. That every row of positive weight is counted is only tested.
 - Left-out predictions have one place for each row of A. There's no result for a row of weight 0, or with
   no degrees of freedom, and each result has a standard error. A column that isn't there is
-  `:out_of_range`. That just the determined rows get a result is only tested.
+  `:out_of_range`. Which of the other rows get a result is only tested.
 - A regression never accepts a negative or non-finite weight, or a b or weights of the wrong height.
 
 **Checked on every call:** entries are tested as a matrix is made or changed. It's proved that no
