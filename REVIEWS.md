@@ -103,3 +103,56 @@ Rows count from 0.
 - **Should a heavy row's place matter?** Fit a line to t = (1, 2, 3, 4) and b = (6, 5, 7, 10). With a weight of
   1e26 on the first row, the slope is right to the last digit. With it on the last, it's 1.7891 for 1.7857.
   README.md allows that, and `rounding_error` covers it. But predictions are off too, and have no such warning.
+
+## 2027-01-06: a third review, of square, complex and wide problems
+**Tried,** through built callers of the added package:
+- 68,000 small real and complex problems for the five decompositions and `least_squares`, a third of them
+  mostly near the ends of the range. Factors were multiplied back, and reports compared with 90-digit answers.
+- 15 million small, exactly rank-deficient matrices, real and complex. None got too high a rank.
+- 11 structured 900×900 matrices, real and complex; a 20×1,000,000 fit and regression; 20,000 columns of b;
+  100,000 calls of `set`; 300 tasks sharing one `Lu`; and a million complex quotients and roots. All were fine.
+- 7,000 regressions against 150-digit answers: complex, wide, two-way, age-period-cohort and spline designs.
+  The rank and what's determined were always right. A few splines missed by over 1e-5, but
+  `rounding_error` covered every coefficient.
+- The gaps that README.md and NOTES.md name for growth, asymmetry, wide fits and high leverage.
+
+The second review's bugs are still open, and weren't tried again.
+
+### Bugs, worst first
+Rows and columns count from 0. Neither bug is likely in everyday use.
+
+1. **Element growth can hide a nearly singular matrix, so a wrong x gets a good report.** Take a 60×60
+   matrix. Its first 58 columns have 1 on the diagonal, −0.9 below it and 0 above it. In row i, the last
+   two hold i + 1 and (i + 1) / 10, which is one variable in two units. b is 57 zeros, and then
+   (10, −9, −8.999999999).
+   - **Right:** an infinite `forward_error`, as `least_squares` gives, since the condition is 5.6e18, by
+     the inverse. In exact fractions of these floats, x ends in (10, 2.8e5, −2.8e6).
+   - **Seen:** `Lu` gives an x that ends in (10, −2e-10, 2e-9), with a condition of 28,304, a backward error
+     of 9e-14 and a `forward_error` of 5e-9, so it passes README.md's own test. With column 0 as b, the
+     errors are 0 and 6e-12, though NOTES.md says that such an answer "still isn't called trustworthy".
+     The spec lets an estimate run low, but this one is 2e14 times too low, and 3e12 times at 50×50.
+     README.md says that growth shows in `backward_error`. Here it shows only in `Lu.growth()`, which is
+     5e14, and which a caller of `linalg.solve` never sees.
+2. **`Qr.condition()` can be too high by any amount for a wide matrix.** Take
+   `[[1, 0, 1e6, 0], [0, 1, 0, 1e6]]`, which is its own R.
+   - **Right:** about 1, as `Svd` and `least_squares` say, since the rows are at right angles and equally
+     long. The method's comment puts it within a factor of n of that, and only warns that it can run low.
+   - **Seen:** 1,000,000. With the two large columns first, it's 1. For `[[1e-20, 1]]` it's 1e20.
+
+### For the owner to decide
+- **Should `linalg.solve` call a well-conditioned matrix singular?** Take the 200×200 identity, as 2×2
+  blocks. Put `[[-1, -0.5], [-0.5, -1]]` in each block just below the diagonal, and an identity in the top
+  right one, as multiple shooting does for a boundary-value problem. Its condition is 5.6, and `Qr` solves
+  it. `linalg.solve` fails with "the matrix is singular: column 199 has no pivot". The spec allows a
+  breakdown, but the message is false, and README.md doesn't say that growth can end this way.
+- **Should a caller be able to loosen the test for symmetry?** Let B be `[[1, 2, -3], [1, -2, 1]]`, and S the
+  correlations `[[1, 0.99, 0.98], [0.99, 1, 0.99], [0.98, 0.99, 1]]`. `Cholesky` and `Eigen` both refuse
+  B S Bᵀ, as `times` makes it, with `:not_hermitian`. Its two entries of −0.04 are 9e-16 apart. That follows
+  NOTES.md, but `Eigen` refused 39 of 81 such covariances of contrasts.
+- **Should a wide fit's report warn of a column of rounding noise?** For the one row (cos 0°, cos 60°, cos 90°)
+  and b = 1, `least_squares` gives (0.33, 0.67, 5.4e15), where `Svd` gives (0.8, 0.4, 0). README.md warns of
+  the huge coefficient, and NOTES.md allows the report: a condition of 1 and a `forward_error` of 2e-16.
+- **Should the ticket's time for left-out predictions hold with outliers in A?** Take a million random normal
+  rows of 20 columns, and mistype one entry of each column as 999,999, each in a different row. Asking takes
+  38 s, against 2.1 s to make the regression. With Cauchy entries and no typos, asking was the slower in two
+  of six draws. README.md names this cost, and it belongs with the second review's bug 3.
