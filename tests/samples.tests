@@ -3,6 +3,7 @@ import math
 import random
 import /src/complex { Complex }
 import /src/matrix { Matrix }
+import /src/regression { Estimate }
 import /src/scalar { Scalar }
 import /src/svd
 
@@ -80,6 +81,21 @@ pub fn plain_product<T: Scalar>(a: Matrix<T>, b: Matrix<T>) -> Matrix<T> {
 
 pub fn shifted<T: Scalar>(a: Matrix<T>, exponent: Int) -> Matrix<T> {
   Matrix.from_entries(a.rows(), a.columns(), a.entries().map(x => x.times_power_of_two(exponent)))
+}
+
+// Makes a real matrix complex, with no rounding, by giving its columns different factors. That
+// changes no prediction. If `unit` is 0, the factors are all 1.
+pub fn turned<T: Scalar>(a: Matrix<F64>, unit: T) -> Matrix<T> {
+  Matrix.from_function(a.rows(), a.columns(), (i, j) => turn(j, unit) * a.at(i, j))
+}
+
+pub fn turn<T: Scalar>(column: Int, unit: T) -> T { T(1) + unit * [0.0, 1.0, -2.0][column % 3] }
+
+// Whether a value and its standard error are both right to five digits.
+pub fn has_five_digits<T: Scalar>(actual: Estimate<T>?, value: T, error: F64) -> Bool {
+  Estimate { value: found, standard_error: some(found_error) } = actual else return false
+  (found - value).magnitude() <= 1e-5 * value.magnitude()
+    and (found_error - error).abs() <= 1e-5 * error
 }
 
 pub fn largest<T: Scalar>(a: Matrix<T>) -> F64 {
