@@ -1,6 +1,7 @@
 // What a regression calls determined beside large offsets, such as Unix times.
 import linalg { Complex, Estimate, Matrix, Regression, Scalar }
-import ./samples { has_five_digits, imaginary_unit, turn, turned }
+import random
+import ./samples { has_five_digits, imaginary_unit, plain_product, turn, turned }
 
 const epoch = 1_700_000_000.0
 const readings = [6.0, 5.0, 7.0, 10.0, 3.0, 6.0]
@@ -91,4 +92,88 @@ fn check_groups<T: Scalar>(unit: T) {
 test "dependent groups don't cost the slope in Unix time" {
   check_groups(0.0)
   check_groups(imaginary_unit)
+}
+
+type Few = Int where 1 <= it <= 3
+
+table Offset   | size: F64 {
+  nothing      | 0.0
+  years        | 2000.0
+  seconds      | 1.7e9
+  milliseconds | 1.7e12
+}
+
+data Problem {
+  offset: Offset,
+  variables: Few,
+  combinations: Few,
+  is_tall: Bool,
+  is_weighted: Bool,
+  // Whether the first variable is there again in other units, which rounds it.
+  has_copy: Bool,
+  seed: u32,
+}
+
+// The core is an intercept and some variables, which are independent. A is the core beside some
+// combinations of its columns, all in whole numbers, so what's determined is known exactly.
+fn check_problem<T: Scalar>(problem: Problem, unit: T) {
+  var rng = random.new(problem.seed)
+  (rank, offset) = (problem.variables + 1, problem.offset.size)
+  rows = rank + rng.below(if problem.is_tall { 200 } else { 3 })
+  offsets = List.filled_by(rank, j => if j == 1 or rng.chance(0.5) { offset } else { 0.0 })
+
+  // The last three rows are new ones, and the very last has no offsets.
+  core = Matrix.from_function(rows + 3, rank, (i, j) => {
+    if j == 0 { return 1.0 }
+    F64(30 * Int(i == j) + rng.below(5)) + if i == rows + 2 { 0.0 } else { offsets[j] }
+  })
+
+  width = rank + problem.combinations
+  mix = Matrix.from_function(rank, width, (i, j) => {
+    if j < rank { return F64(Int(i == j)) }
+    if rng.chance(0.5) { return 0.0 }
+    if i == 0 { [1.0, 60.0, offset][rng.below(3)] } else { [1.0, -1.0, 2.0][rng.below(3)] }
+  })
+
+  exact = plain_product(core, mix)
+  var order = List.filled_by(width + Int(problem.has_copy), j => j)
+  rng.shuffle(edit order)
+  broken_column = rank + rng.below(problem.combinations)
+  [whole, broken] = [0.0, 1.0].map(miss => {
+    turned(
+      Matrix.from_function(rows + 3, order.size, (i, j) => {
+        if order[j] == width { return exact.at(i, 1) / 3600.0 }
+        exact.at(i, order[j]) + miss * F64(Int(order[j] == broken_column))
+      }),
+      unit,
+    )
+  }) else never
+
+  weights = List.filled_by(rows, _ => if problem.is_weighted { 0.1 + rng.float() } else { 3.0 })
+  b = Matrix.from_function(rows, 1, (_, _) => T(rng.normal()))
+  regression = Regression(whole.block(0, 0, rows, order.size), b, weights)
+  expect regression.rank() == rank
+
+  // However small the new rows are, they miss by as much of their size.
+  for size in [1.0, 2.0.powi(-200)] {
+    expect regression.predict(broken.scaled(T(size))).all(prediction => prediction is none)
+  }
+
+  // README.md lets times in milliseconds cost a result.
+  is_clear = problem.offset is not :milliseconds
+  expect not is_clear or regression.predict(whole).all(prediction => prediction is not none)
+  for j, k in order {
+    if k >= rank or mix.row(k).entries().count(entry => entry != 0.0) > 1 {
+      expect regression.coefficient(j) is none
+    } else if is_clear and not problem.has_copy {
+      expect regression.coefficient(j) is not none
+    }
+  }
+}
+
+test "just what the data determine gets a result, whatever offsets the columns have" (
+  problem: Problem,
+) {
+  check_problem(problem, 0.0)
+  check_problem(problem, imaginary_unit)
 }
