@@ -57,8 +57,7 @@ internal fn decompose<T: Scalar>(a: Grid<T>, wanted: Wanted, max_sweeps: Size?) 
 
   if a.rows >= a.columns { return decompose_tall(copy a, wanted, max_sweeps) }
 
-  adjoint = Grid.from_function(a.columns, a.rows, (i, j) => a.at(j, i).conj())
-  Factors { left, values, right } = decompose_tall(adjoint, wanted, max_sweeps)
+  Factors { left, values, right } = decompose_tall(a.adjoint(), wanted, max_sweeps)
   Factors { left: right, values, right: left }
 }
 

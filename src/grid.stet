@@ -105,6 +105,12 @@ internal fn Grid.upper_triangle(self) -> Grid<T> {
   })
 }
 
+internal fn Grid.adjoint(self) -> Grid<T> {
+  claim result.rows == @columns and result.columns == @rows
+
+  Grid.from_function(@columns, @rows, (i, j) => @at(j, i).conj())
+}
+
 internal fn Grid.swap_columns(edit self, first: Int, second: Int) {
   require 0 <= first < @columns, 0 <= second < @columns
 
@@ -149,10 +155,10 @@ internal fn Grid.subtract_multiple(
   })
 }
 
-// A grid of these columns, in this order.
+// A grid of just these columns, in this order.
 internal fn Grid.pick_columns(self, order: [Int]) -> Grid<T> {
-  require order.size == @columns, order.all(j => 0 <= j < @columns)
-  claim result.rows == @rows and result.columns == @columns
+  require order.size <= @columns, order.all(j => 0 <= j < @columns)
+  claim result.rows == @rows and result.columns == order.size
 
   Grid.from_function(@rows, order.size, (i, j) => @at(i, order[j]))
 }

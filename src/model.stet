@@ -71,7 +71,7 @@ internal fn Model.new(take a: Grid<T>, take b: Grid<T>, take given_weights: List
   report = solver.judge(as_handed_over(x, weighted_b.exponents, a_exponent), weighted_b.grid)
   basis = Basis(solver)
   determined = if basis.row_space is some(space) {
-    Determined(space, a, given_weights)
+    Determined(space, basis.qr, a, given_weights)
   } else {
     Determined<T>.all_or_nothing(a.columns, true)
   }

@@ -70,7 +70,12 @@ internal fn Original.residual(self, x: [T], b: [T]) -> Residual<T> {
 }
 
 // Does sums += factor * source, and adds all that rounding took from it to `lost`.
-simd fn add_multiple_exactly<T: Scalar>(edit sums: [T], edit lost: [T], factor: T, source: [T]) {
+internal simd fn add_multiple_exactly<T: Scalar>(
+  edit sums: [T],
+  edit lost: [T],
+  factor: T,
+  source: [T],
+) {
   require sums.size == source.size, lost.size == source.size
 
   for i in 0..source.size {

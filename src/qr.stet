@@ -1,7 +1,7 @@
 // Householder QR with column pivoting.
 import ./error { Error, Shape }
 import ./fit { ColumnReport, Conditioning, Fit }
-import ./grid { Grid }
+import ./grid { Grid, max_entries }
 import ./kernels
 import ./matrix { Matrix }
 import ./original { Original }
@@ -119,11 +119,17 @@ internal fn Qr.solve_grid(self, b: Grid<T>) -> Fit<T> fails Error {
 internal fn Qr.find_x(self, b: Grid<T>) -> Matrix<T> fails Error {
   require @rank() >= @shape().columns
 
-  solve_columns(@original, b, @original.exponent, column => {
-    var unknowns = @coordinates(column)
-    triangular.solve_upper(@triangle, edit unknowns)
-    @in_given_order(unknowns)
-  })
+  solve_columns(@original, b, @original.exponent, column => @solve_column(column))
+}
+
+// The x that best fits original.grid to one column. A's columns have to be independent.
+internal fn Qr.solve_column(self, column: [T]) -> List<T> {
+  require column.size == @shape().rows, @shape().columns <= column.size
+  claim result.size == @shape().columns
+
+  var unknowns = @coordinates(column)
+  triangular.solve_upper(@triangle, edit unknowns)
+  @in_given_order(unknowns)
 }
 
 internal fn Qr.judge(self, x: [T], b: [T]) -> ColumnReport {
@@ -208,6 +214,18 @@ internal fn Qr.rotated(self, column: [T]) -> List<T> {
   var rotated = copy column
   for reflector in @reflectors { reflector.apply_adjoint(edit rotated) }
   rotated
+}
+
+// Leaves R in the upper triangle of `a`, and returns the order of its columns. Unlike Qr, this
+// heeds their sizes: each step takes the column that has the most length left.
+internal fn triangularize_by_length<T: Scalar>(edit a: Grid<T>) -> List<Int> {
+  require a.columns <= max_entries
+  claim result.size == a.columns and result.all(column => 0 <= column < a.columns)
+
+  var order = List.filled_by(a.columns, j => j)
+  var units = List.filled(a.columns, Unit { length: 1.0, exponent: 0 })
+  _ = triangularize(edit a, edit order, edit units)
+  order
 }
 
 // Leaves R in the upper triangle of `a`, and returns the reflectors that made it. Each step takes

@@ -25,6 +25,13 @@ internal fn Weights.new(weights: [F64]) -> Weights {
   Weights { roots: weights.map(weight => Split(weight.sqrt())) }
 }
 
+// Weights within a factor of 4 of these, which multiply an entry without rounding it.
+internal fn Weights.as_powers_of_two(self) -> Weights {
+  claim result.roots.size == @roots.size
+
+  Weights { roots: @roots.map(root => Split { ..root, fraction: 0.5 }) }
+}
+
 // Returns the weighted A, scaled to about 1, and the power of two that it was divided by.
 internal fn Weights.weigh_matrix<T: Scalar>(self, take a: Grid<T>) -> (Grid<T>, WideExponent) {
   require a.rows == @roots.size

@@ -78,3 +78,10 @@ test "a huge entry for a determined coefficient doesn't hide that a row isn't de
   predictions = Regression(two_groups(), Matrix<F64>.zeros(4, 1)).predict(rows)
   expect predictions.map(prediction => prediction is not none) == [true, false, false]
 }
+
+test "a copy in other units doesn't cost the intercept, even with few rows to spare" {
+  var rng = random.new(each(0..50))
+  lengths = List.filled_by(each(4, 6, 20), _ => 100.0 * rng.float())
+  a = Matrix.from_function(lengths.size, 3, (i, j) => [1.0, lengths[i], lengths[i] / 2.54][j])
+  expect determined(a) == [true, false, false]
+}

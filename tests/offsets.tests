@@ -161,7 +161,11 @@ fn check_problem<T: Scalar>(problem: Problem, unit: T) {
 
   // README.md lets times in milliseconds cost a result.
   is_clear = problem.offset is not :milliseconds
-  expect not is_clear or regression.predict(whole).all(prediction => prediction is not none)
+
+  // A few rows can fit a copy's rounding exactly, and then they don't determine a new row's.
+  determined_rows = whole.block(0, 0, if problem.has_copy { rows } else { rows + 3 }, order.size)
+  expect not is_clear
+    or regression.predict(determined_rows).all(prediction => prediction is not none)
   for j, k in order {
     if k >= rank or mix.row(k).entries().count(entry => entry != 0.0) > 1 {
       expect regression.coefficient(j) is none
