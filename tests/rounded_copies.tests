@@ -1,6 +1,8 @@
 // A column that repeats another but for rounding costs the fitted rows no predictions.
 import linalg { Estimate, Matrix, Regression, Scalar }
-import ./samples { has_five_digits, imaginary_unit, turned }
+import math
+import random
+import ./samples { Sample, has_five_digits, imaginary_unit, turned }
 
 // What a file with this many significant digits would hold.
 fn to_digits(number: F64, digits: Int) -> F64 {
@@ -66,4 +68,99 @@ test "10,000 rows get the same predictions with a rounded copy as without it" {
   a = each(lengths(10_000, 12), differences)
   check_last_column_changes_nothing(a)
   check_last_column_changes_nothing(turned(a, imaginary_unit))
+}
+
+type Values = even | normal | skewed | few_levels | wave
+type Rounding = last_bit | digits | places | by_an_offset
+type Company = nothing | intercept | groups | unix_time
+
+data Problem { values: Values, rounding: Rounding, company: Company, is_weighted: Bool, seed: u32 }
+
+// The last column is a rounded copy of the one before it.
+fn Problem.design(self, rows: Size) -> Matrix<F64> {
+  var rng = random.new(@seed)
+  digits = 13 + rng.below(3)
+  Matrix.from_rows(List.filled_by(rows, i => {
+    value = match @values {
+      :even => 100.0 * rng.float()
+      :normal => rng.normal()
+      :skewed => (2.0 * rng.normal()).exp()
+      :few_levels => F64(1 + rng.below(5))
+      // Where this should be zero, it's all rounding. With no company, the limit of 1e-4 applies.
+      :wave => (F64(i) * math.pi / 6.0 + if @company is :nothing { 0.1 } else { 0.0 }).sin()
+    }
+
+    rounded = match @rounding {
+      :last_bit => value / 2.54
+      :digits => to_digits(value / 2.54, digits)
+      :places => (value / 2.54).round_to(digits)
+      :by_an_offset => (F64(i) + value) - F64(i)
+    }
+
+    others: List<F64> = match @company {
+      :nothing => []
+      :intercept => [1.0]
+      :groups => [1.0, F64(i % 2), F64(1 - i % 2)]
+      :unix_time => [1.0, F64(1_700_000_000 + 86_400 * i)]
+    }
+
+    others + [value, rounded]
+  }))
+}
+
+test "a rounded copy that leaves the rank as it was changes no row's predictions" (
+  problem: Problem,
+) {
+  var rng = random.new(problem.seed)
+  a = problem.design([12, 60, 400][rng.below(3)])
+  weights = List.filled_by(a.rows(), _ => if problem.is_weighted { 0.1 + rng.float() } else { 1.0 })
+
+  // The copy's rounding may be coarse enough to count as a column of its own.
+  rank = fitted(a.block(0, 0, a.rows(), a.columns() - 1)).rank()
+  complex = turned(a, imaginary_unit)
+  if fitted(a).rank() == rank and fitted(a, weights).rank() == rank {
+    check_last_column_changes_nothing(a, weights)
+  }
+
+  if fitted(complex).rank() == rank and fitted(complex, weights).rank() == rank {
+    check_last_column_changes_nothing(complex, weights)
+  }
+}
+
+fn check_twins<T: Scalar>(once: Matrix<T>, weights: [F64]) {
+  a = Matrix.from_function(2 * once.rows(), once.columns(), (i, j) => once.at(i / 2, j))
+  regression = fitted(a, weights)
+  expect regression.predict(a).all(prediction => prediction is not none)
+  expect regression.left_out_predictions().all(prediction => prediction is not none)
+}
+
+test "a fitted row gets a prediction, and a left-out one if another equals it" (sample: Sample) {
+  // These have rows that the rank leaves out, which miss by over 1e-4 of their length.
+  if sample.kind is :graded | :scattered { return }
+
+  var rng = random.new(sample.seed)
+  weights = List.filled_by(2 * sample.rows, _ => 2.0.powi(rng.below(21)))
+  check_twins(sample.real(), weights)
+  check_twins(sample.complex(), weights)
+}
+
+// All of the slots are a second long, but for the first few.
+fn check_odd_slots<T: Scalar>(odd: Int, start: Int, unit: T) {
+  slots = Matrix.from_function(20_000, 3, (i, j) => {
+    (time, length) = if i < odd { (start, 2) } else { (i, 1) }
+    [1.0, F64(1_700_000_000 + time), F64(1_700_000_000 + time + length)][j]
+  })
+
+  a = turned(slots, unit)
+  regression = fitted(a)
+  expect regression.rank() == 2 and regression.predict(a).all(prediction => prediction is not none)
+  for i, prediction in regression.left_out_predictions() {
+    expect (prediction is none) == (i == 0 and odd == 1)
+  }
+}
+
+test "a row that alone breaks a dependence is predicted, but not by the other rows" {
+  (odd, start) = (each(1, 2), each(10_000, 3_000_000))
+  check_odd_slots(odd, start, 0.0)
+  check_odd_slots(odd, start, imaginary_unit)
 }
