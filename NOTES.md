@@ -21,7 +21,8 @@
    the residual, and for independent columns it only divides each coefficient by its column's factor.
 8. `least_squares` finds columns that really are dependent, in any such units.
 9. I can keep a `Qr`, and solve with it, for any matrix whose columns `least_squares` calls independent.
-10. A coefficient or prediction that the data don't determine never comes with a standard error.
+10. A coefficient or prediction that the data don't determine never comes with a standard error,
+    even beside large offsets such as Unix times.
 11. In a regression, a row of weight 0 changes no other result, whatever finite numbers it holds.
 12. Multiplying a column by a power of two, from 2^-300 to 2^300, doesn't change what a regression
     calls determined. Beyond rounding, determined coefficients and their errors only change to match
@@ -29,6 +30,8 @@
 13. A regression's rank is that of `least_squares`, and its columns' units may be as far apart as they
     may there, and no further.
 14. Beyond rounding, a row's own entry in b doesn't change its left-out value.
+15. Adding a column that repeats another but for rounding, and leaves the rank as it was, costs no
+    ordinary fitted row its predictions.
 
 ## Other rules that a user would notice
 - Entries are in double precision alone: `F64`, or a `Complex` made of two.

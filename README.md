@@ -140,22 +140,36 @@ to four times if the columns are dependent. `predict`'s time doesn't depend on t
 doesn't change its value beyond rounding, however far off it is. Its standard error adds no new noise, and
 uses the whole regression's σ, so that all the rows are on one scale.
 - The other rows don't determine a row that adds to their rank, such as the only one in its group, or one
-  that fails the rule below. With no degrees of freedom, that's every row.
+  that fails the rule below. If a row misses a rough dependence by 1,000 times as much as all the others
+  together, it's held to that rule for just those others. With no degrees of freedom, that's every row.
 - Time and memory are linear in the rows. For a million random rows and 20 columns, asking takes about a
   quarter as long as making the regression, or under half if the columns are dependent.
 - **A row whose leverage is over 0.999 costs a regression of its own,** unless it has a column's only
   nonzero entry. Such rows can be about as many as the rank. As the columns come within about 1e-11 of
   being dependent, that limit falls towards 0.5, and there can be twice as many.
 
-**What counts as determined.** With independent columns, everything does. Otherwise a row has to be a
-combination of the fitted rows, and coefficient j is the row with just a 1 at j. With each column
-scaled to length 1, **a row is determined if it misses the nearest combination by no more than rounding
-could explain, and by no more than 1e-4 of its length.**
-- If y holds that combination's multipliers, rounding explains ‖y‖ × ((n + 16) × 2.2e-16 × the largest
-  singular value + twice the largest that the rank left out).
-- A row's entries for determined coefficients are ignored. Anything in a column of zeros is a miss.
-- Columns that are dependent to within the rank's tolerance count as exactly dependent, for
-  `rounding_error` too.
+**What counts as determined.** With independent columns, everything does. Otherwise the columns have
+dependences, such as end − start − 60 × intercept = 0, which are found in twice the usual precision. **A
+coefficient is determined if its column has no part in any of them, and a row is if it keeps them all.**
+So large offsets, such as Unix times, don't hide an exact dependence.
+- A row may miss by (k + 16) × 2.2e-16 of its k terms' total size. Beside Unix times, that's about 15
+  microseconds. Its entries for determined coefficients can neither cause a miss nor excuse one.
+- **A dependence can be rough,** as between centimetres and rounded inches, if the rank's tolerance allows
+  it. Then a row may also miss by twice as much as the fitted rows do, both outright and as a share of its
+  terms. So every fitted row gets a prediction, and a left-out one too if another equals it.
+- **Rounding can hide a part in a rough dependence.** Let its blur be twice the length of the fitted rows'
+  misses, or up to one rounding of its terms if that's more. A row that's y times the fitted rows may miss
+  by ‖y‖ × the blur, and a column has no part if its factor is that small, for the row with just a 1 there.
+  So start and end times that were rounded separately can get an intercept, if the slots' length times the
+  time that they span is under about 2,000 s². An exact dependence has a blur of about 1e-29.
+- **No row may miss by over 1e-4 of its length,** with each column scaled to length 1, and not even a
+  fitted one. Anything in a column of zeros, or in one that's under 1e-280 of the largest, is such a miss.
+- **Very nearly parallel columns can cost a determined result.** That starts when they're within about
+  1e-12 of parallel, like an intercept and Unix times in milliseconds that are a few apart. Subtract the
+  starting time.
+- If the other columns fit a copy's rounding exactly, as a line does for two lengths, that's an exact
+  dependence. It can cost the intercept, and rows with other lengths.
+- Columns that are dependent to within the rank's tolerance count as exactly dependent for `rounding_error`.
 
 **Very uneven weights cost accuracy, and then rank.** Both are those of √W A, where the light rows can
 be lost in the heavy ones' rounding. That matters when the heavy rows alone don't determine the fit.
@@ -165,8 +179,8 @@ be lost in the heavy ones' rounding. That matters when the heavy rows alone don'
 - From about 1e31 / m² apart, the rank can fall. If it's lower than that of the same rows without
   weights, the fit has left out something real, and **no coefficient is determined.** The same goes for
   an independent column that's dropped for being under 1e-280 of the largest.
-- If the two ranks are equal, a row also has to be within rounding of a combination of the unweighted
-  rows. So a heavy row can't hide a dependence.
+- If the two ranks are equal, the dependences are those of the unweighted rows. So a heavy row can't hide
+  one.
 
 ## How far to trust an answer
 | Field | In a `Solution`, in the 1-norm | In a `Fit` |
@@ -235,10 +249,7 @@ comes from outside, even one with no rows or no columns.
   stores is the same to the last bit, apart from its residuals. That no call's answer changes, except
   for that row's own residual, and that the row could as well be left out, is only tested.
 - A regression gives no coefficient or covariance, and `predict` gives no result, for what it judges to
-  be undetermined. **That judgement isn't proved, and can be wrong either way** if columns are dependent.
-  With columns of start and end times, an undetermined intercept can get a standard error. With a column
-  that repeats another but for rounding, a fitted row can get no prediction, left-out or not.
-  [REVIEWS.md](REVIEWS.md) has examples.
+  be undetermined. That judgement is only tested.
 - The noise level is absent exactly when `degrees_of_freedom()` is 0, and so is an `Estimate`'s standard
   error. There's then no covariance. That every row of positive weight is counted is only tested.
 - Left-out predictions have one place for each row of A. There's no result for a row of weight 0, or with
@@ -265,6 +276,9 @@ matrix gets past that with a NaN or an infinity.
 - A regression's fit is exactly `least_squares`'s for the weighted problem, and its other results match
   the textbook formulas for columns with known dependences. With weights up to 2^1000 apart, nothing
   that's undetermined gets a standard error.
+- Beside offsets up to Unix times in milliseconds, nothing that exact dependences leave undetermined gets a
+  result. Up to times in seconds, what's determined does. A rounded copy of a column changes no fitted
+  row's prediction, left-out or not.
 - Units up to 2^300 either way don't change what a regression calls determined, and change its standard
   errors only by their own factor. Its rounding estimates cover the real errors of exactly known fits.
 - Left-out predictions match a new regression for each row. With weights up to 2^1000 apart, a row that

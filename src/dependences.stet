@@ -2,63 +2,112 @@
 // A row is a combination of the matrix's rows just if it keeps them all.
 import ./error { Error }
 import ./finder { Dependence, Finder }
-import ./qr { Qr }
-import ./row_space { factor_rounding }
+import ./grid { Grid }
+import ./qr { Qr, triangularize_by_length }
 import ./scalar { Scalar }
 import ./scaling { ResultExponent, Split, WideExponent }
 import ./spread { Spread }
 
+// A row may miss a dependence by this times as much as the fitted rows do.
+const leeway = 2.0
+
 internal type Dependences<T: Scalar> {
+  // Whether each column has no part in any of them. Only the others' entries are looked at.
+  pub readonly is_apart: List<Bool>,
   // The terms are for the columns divided by these powers of two.
   exponents: List<ResultExponent>,
   basic: List<Int>,
   // This is for just the basic columns.
   spread: Spread<T>,
   all: List<Dependence<T>>,
-  // Whether each column has a term that's too large for a blur to explain.
-  pub readonly takes_part: List<Bool>,
+  // The most that the fitted rows miss each one by.
+  worst: List<Miss>,
+  // The fitted rows that miss one by far more than all the others together.
+  pub readonly odd_rows: List<Int>,
 }
-  where takes_part.size == exponents.size
+  where is_apart.size == exponents.size
     and spread.inverse.rows == basic.size
     and basic.all(column => 0 <= column < exponents.size)
     and all.all(dependence => dependence.columns == exponents.size)
+    and worst.size == all.size
 
-// Column j was divided by 2^shifts[j] before it was factored, and no entry was rounded. The basic
-// columns have to be independent, and each free one nearly a combination of them.
+// Either measure alone would forgive too much: `amount` beside a huge row, and `share` of the terms
+// beside a tiny one.
+data Miss { amount: F64, share: F64 }
+
+// `qr` factors a's rows, with no entry rounded and column j divided by 2^shifts[j]. `directions`
+// span them. Only a column that's marked in `is_apart` can be found to be so.
 internal fn Dependences.new(
+  a: Grid<T>,
   qr: Qr<T>,
   shifts: [WideExponent],
-  basic: [Int],
-  free: [Int],
+  directions: Grid<T>,
+  take is_apart: List<Bool>,
 ) -> Dependences<T> fails Error {
-  require shifts.size == qr.shape().columns, basic.size <= qr.triangle.rows
-  require basic.all(j => 0 <= j < shifts.size), free.all(j => 0 <= j < shifts.size)
-  claim if succeeds { result.takes_part.size == shifts.size }
+  require qr.shape() == a.shape(), shifts.size == a.columns, is_apart.size == a.columns
+  require directions.rows == a.columns, directions.columns <= qr.triangle.rows
+  claim if succeeds { result.is_apart.size == a.columns }
 
-  finder = Finder(qr, basic)
-  var takes_part = List.filled(shifts.size, false)
-  all = finder.find_all(free, edit takes_part)
-  exponents = List<ResultExponent>.filled_by(shifts.size, j => shifts[j] + finder.exponents[j])
-  Dependences { exponents, basic, spread: finder.spread, all, takes_part }
+  // The basic columns are far from dependent, and each of the rest is a combination of them.
+  var by_column = directions.adjoint()
+  order = triangularize_by_length(edit by_column)
+  (basic, free) = (order[..directions.columns], order[directions.columns..])
+
+  var finder = Finder(qr, basic)
+  var found = finder.find_all(free)
+  for j, takes_part in found.takes_part {
+    if takes_part { is_apart[j] = false }
+  }
+
+  // Such terms only fit the rounding, but the other terms may be counting on them.
+  if found.all.any(dependence => dependence.terms.any(term => is_apart[term.column])) {
+    finder = Finder(qr, basic.filter(j => not is_apart[j]))
+    found = finder.find_all(free)
+  }
+
+  var dependences = Dependences {
+    is_apart,
+    exponents: List<ResultExponent>.filled_by(a.columns, j => shifts[j] + finder.exponents[j]),
+    odd_rows: finder.odd_rows(found.inexact),
+    basic: finder.basic,
+    spread: finder.spread,
+    worst: List.filled(found.all.size, Miss { amount: 0.0, share: 0.0 }),
+    all: found.all,
+  }
+
+  for i in 0..a.rows { dependences.admit(a.split_row(i)) }
+  dependences
 }
 
-// Whether any of the marked columns has a term at all.
-internal fn Dependences.mention(self, is_marked: [Bool]) -> Bool {
-  require is_marked.size == @takes_part.size
+fn Dependences.admit(edit self, fitted_row: [Split<T>]) {
+  require fitted_row.size == @exponents.size
 
-  @all.any(dependence => dependence.terms.any(term => is_marked[term.column]))
+  (entries, exponent) = @scaled(fitted_row)
+  for k, dependence in @all {
+    (miss, size) = dependence.miss_and_size(entries)
+    if miss <= dependence.rounding() * size { continue }
+    @worst[k] = Miss {
+      amount: max(@worst[k].amount, miss.ldexp(exponent)),
+      share: max(@worst[k].share, miss / size),
+    }
+  }
 }
 
-// A row may miss a dependence by the rounding of its own terms. If it's y times the matrix, it may
-// also miss by |y| times the blur.
+// A row may miss a dependence about as the fitted rows do. Or it may miss by the rounding of its
+// own terms, and if it's y times the matrix, by |y| times the blur.
 internal fn Dependences.are_kept_by(self, row: [Split<T>]) -> Bool {
-  require row.size == @takes_part.size
+  require row.size == @is_apart.size
 
-  entries = @scaled(row)
+  (entries, exponent) = @scaled(row)
   var needed = 0.0
-  for dependence in @all {
-    excess = excess_of(dependence, entries)
-    if not excess <= 0.0 { needed = max(needed, excess / dependence.blur) }
+  for k, dependence in @all {
+    (miss, size) = dependence.miss_and_size(entries)
+    excess = miss - dependence.rounding() * size
+    if excess <= 0.0 { continue }
+
+    Miss { amount, share } = @worst[k]
+    if miss.ldexp(exponent) <= leeway * amount and miss / size <= leeway * share { continue }
+    needed = max(needed, excess / dependence.blur)
   }
 
   if needed == 0.0 { return true }
@@ -66,34 +115,24 @@ internal fn Dependences.are_kept_by(self, row: [Split<T>]) -> Bool {
   needed <= y.number.ldexp(y.exponent)
 }
 
-// The row in the terms' units, divided by a power of two that brings it near 1.
-fn Dependences.scaled(self, row: [Split<T>]) -> List<T> {
+// Returns the row in the terms' units and brought near 1, and the power of two that it was divided
+// by. Columns that are apart get 0, so that however large their entries are, they hide no miss.
+fn Dependences.scaled(self, row: [Split<T>]) -> (List<T>, Int) {
   require row.size == @exponents.size
-  claim result.size == row.size
+  claim result.0.size == row.size
 
   var largest: Int? = none
   for j, entry in row {
-    if entry.fraction == 0 { continue }
+    if @is_apart[j] or entry.fraction == 0 { continue }
     exponent = entry.exponent - @exponents[j]
     largest = max(largest else exponent, exponent)
   }
 
   top = largest else 0
-  List.filled_by(row.size, j => {
+  entries = List.filled_by(row.size, j => {
+    if @is_apart[j] { return T(0) }
     row[j].fraction.times_power_of_two(row[j].exponent - @exponents[j] - top)
   })
-}
 
-// How much more a row misses by than the rounding of its own terms could explain.
-fn excess_of<T: Scalar>(dependence: Dependence<T>, row: [T]) -> F64 {
-  require row.size == dependence.columns
-
-  var sum = T(0), size = 0.0
-  for term in dependence.terms {
-    product = row[term.column] * term.factor
-    sum += product
-    size += product.largest_part()
-  }
-
-  sum.largest_part() - factor_rounding(dependence.terms.size) * size
+  (entries, top)
 }

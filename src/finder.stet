@@ -23,11 +23,31 @@ const max_luck = 1024.0
 // Dependences are combined if that leaves no more than this share of what one misses by.
 const max_share_left = 1.0 / 16.0
 
+// A row is odd if a dependence would be this many times more exact without it.
+const odd_ratio = 1000.0
+
 internal data Term<T: Scalar> { column: Int, factor: T }
 
 // A sum of some of the columns that's zero, or nearly so. As a vector, it's no longer than `blur`.
 internal data Dependence<T: Scalar> { columns: Size, terms: List<Term<T>>, blur: F64 }
   where terms.all(term => 0 <= term.column < columns)
+
+// How much of its terms' size a row may miss by for its own rounding.
+internal fn Dependence.rounding(self) -> F64 { factor_rounding(@terms.size) }
+
+// What the sum comes to for one row, and its terms' sizes added up.
+internal fn Dependence.miss_and_size(self, row: [T]) -> (F64, F64) {
+  require row.size == @columns
+
+  var sum = T(0), size = 0.0
+  for term in @terms {
+    product = row[term.column] * term.factor
+    sum += product
+    size += product.largest_part()
+  }
+
+  (sum.largest_part(), size)
+}
 
 // The terms are for the columns of qr.original.grid, each divided by a power of two that brings its
 // length near 1.
@@ -38,7 +58,7 @@ internal type Finder<T: Scalar> {
   triangle: Grid<T>,
   lengths: List<F64>,
   // The other fields are for just these columns.
-  basic: [Int],
+  pub readonly basic: List<Int>,
   basic_qr: Qr<T>,
   pub readonly spread: Spread<T>,
   // How far a blur of 1 can move each factor.
@@ -77,39 +97,63 @@ internal fn Finder.new(qr: Qr<T>, basic: [Int]) -> Finder<T> fails Error {
   Finder { qr, exponents, triangle, lengths, basic, basic_qr, spread, sensitivities }
 }
 
-// Finds how each free column depends on the basic ones, and marks the columns that take part.
-internal fn Finder.find_all(self, free: [Int], edit takes_part: [Bool]) -> List<Dependence<T>>
-    fails Error {
-  require takes_part.size == @exponents.size, free.all(j => 0 <= j < takes_part.size)
-  claim if succeeds {
-    result.all(dependence => dependence.columns == takes_part.size)
-  }
+internal data Findings<T: Scalar> {
+  all: List<Dependence<T>>,
+  // Those that aren't zero in every row, as far as can be told.
+  inexact: List<Inexact<T>>,
+  // Whether each column has a term that's too large for a blur to explain.
+  takes_part: List<Bool>,
+} where all.all(dependence => dependence.columns == takes_part.size)
 
-  var all = List<Dependence<T>>(), inexact = List<Int>(), misses = List<List<T>>()
-  for column in free {
-    takes_part[column] = true
-    found = @complete([Term { column, factor: T(1) }], edit takes_part)
-    all.push(found.dependence)
-    if found.misses is some(vector) {
-      inexact.push(column)
-      misses.push(vector)
-    }
-  }
+// `misses` has what a free column's dependence comes to in each row.
+internal data Inexact<T: Scalar> { column: Int, dependence: Dependence<T>, misses: List<T> }
+  where 0 <= column < dependence.columns
 
-  for terms in cancelling_sums(inexact, misses, @qr.shape().rows) {
-    all.push(@complete(terms, edit takes_part).dependence)
-  }
-
-  all
+fn Finder.made(self, inexact: [Inexact<T>]) -> Bool {
+  inexact.all(
+    one => one.dependence.columns == @exponents.size and one.misses.size == @qr.shape().rows
+  )
 }
 
-// `misses` has what the sum comes to in each row, unless it's zero as far as can be told.
-data Found<T: Scalar> { dependence: Dependence<T>, misses: List<T>? }
+// Finds how each free column depends on the basic ones.
+internal fn Finder.find_all(self, free: [Int]) -> Findings<T> fails Error {
+  require free.all(j => 0 <= j < @exponents.size)
+  claim if succeeds {
+    result.takes_part.size == @exponents.size and @made(result.inexact)
+  }
+
+  var all = List<Dependence<T>>(), inexact = List<Inexact<T>>()
+  var takes_part = List.filled(@exponents.size, false)
+  for column in free {
+    takes_part[column] = true
+    (dependence, misses) = @complete([Term { column, factor: T(1) }], edit takes_part)
+    if misses is some(vector) { inexact.push(Inexact { column, dependence, misses: vector }) }
+    all.push(dependence)
+  }
+
+  // If a basic column is a rounded copy, several free ones can miss by the same rounding. That
+  // would blur an exact dependence between them, so the sums in which it cancels are added too.
+  misses = Grid.from_function(@qr.shape().rows, inexact.size, (i, k) => inexact[k].misses[i])
+  qr = Qr.of(Original.of(misses), max_share_left)
+  columns = qr.column_order.map(k => inexact[k].column)
+  for k in qr.rank()..columns.size {
+    var amounts = copy qr.triangle.column(k)[..qr.rank()]
+    triangular.solve_upper(qr.triangle, edit amounts)
+    var terms = List.filled_by(amounts.size, j => Term { column: columns[j], factor: -amounts[j] })
+    terms.push(Term { column: columns[k], factor: T(1) })
+    all.push(@complete(terms, edit takes_part).0)
+  }
+
+  Findings { all, inexact, takes_part }
+}
 
 // Adds the basic columns' terms that bring these nearest to zero, and marks those that take part.
-fn Finder.complete(self, given: [Term<T>], edit takes_part: [Bool]) -> Found<T> {
+// It also returns what the sum comes to in each row, unless it's exact.
+fn Finder.complete(self, given: [Term<T>], edit takes_part: [Bool]) -> (Dependence<T>, List<T>?) {
   require takes_part.size == @exponents.size
-  require given.all(term => 0 <= term.column < takes_part.size)
+  require given.all(term => 0 <= term.column < @exponents.size)
+  claim result.0.columns == @exponents.size
+  claim if result.1 is some(misses) { misses.size == @qr.shape().rows }
 
   var coordinates = List.filled(@triangle.rows, T(0))
   for term in given {
@@ -117,25 +161,17 @@ fn Finder.complete(self, given: [Term<T>], edit takes_part: [Bool]) -> Found<T> 
   }
 
   rounding = factor_rounding(@basic.size)
-  var factors = @factors_that_cancel(coordinates), misses = List<T>(), size = 0.0
+  var factors = @factors_that_cancel(coordinates)
+  var (misses, size) = @sum(@terms(factors) + given)
   for _ in 0..max_steps {
-    terms = @terms(factors) + given
-    (misses, size) = (@sum(terms), @size(terms))
     correction = @factors_that_cancel(@qr.coordinates(misses))
     kernels.add_multiple(edit factors, T(1), correction)
-
-    moves = @terms(correction)
-    if @size(moves) <= rounding * size {
-      for move in moves {
-        kernels.add_multiple(
-          edit misses,
-          @plain_factor(move),
-          @qr.original.grid.column(move.column),
-        )
-      }
-
+    if @size(@terms(correction)) <= rounding * size {
+      @add(edit misses, correction)
       break
     }
+
+    (misses, size) = @sum(@terms(factors) + given)
   }
 
   // Even twice the usual precision leaves this much unseen.
@@ -150,8 +186,48 @@ fn Finder.complete(self, given: [Term<T>], edit takes_part: [Bool]) -> Found<T> 
     if magnitude <= 2.0 * unseen * @sensitivities[k] { factors[k] = T(0) }
   }
 
-  dependence = Dependence { columns: takes_part.size, terms: @terms(factors) + given, blur }
-  Found { dependence, misses: if is_exact { none } else { misses } }
+  dependence = Dependence { columns: @exponents.size, terms: @terms(factors) + given, blur }
+  (dependence, if is_exact { none } else { misses })
+}
+
+// The rows that the others would miss by far more than they miss each other, and by more than the
+// row's own rounding. Leaving out a row of leverage h divides its miss by 1 - h, and takes
+// miss^2 / (1 - h) from the sum of squares.
+internal fn Finder.odd_rows(self, inexact: [Inexact<T>]) -> List<Int> {
+  require @made(inexact)
+
+  var odd = List<Int>()
+  if inexact.is_empty() { return odd }
+
+  (a, complements) = (@qr.original.grid, @complements())
+  for one in inexact {
+    length = kernels.length(one.misses)
+    for i, complement in complements {
+      miss = one.misses[i].magnitude()
+      if (miss / length).powi(2) < complement * (1.0 - odd_ratio.powi(-2)) { continue }
+
+      row = List.filled_by(a.columns, j => a.at(i, j).times_power_of_two(-@exponents[j]))
+      size = one.dependence.miss_and_size(row).1
+      if miss > complement * one.dependence.rounding() * size { odd.push_unique(i) }
+    }
+  }
+
+  odd
+}
+
+// For each row, 1 less its leverage among the basic columns, and less what rounding may have added.
+fn Finder.complements(self) -> List<F64> {
+  claim result.size == @qr.shape().rows
+
+  var complements = List.filled(@qr.shape().rows, 1.0 - @spread.leverage_doubt())
+  for k in 0..@spread.inverse.columns {
+    factors = List.filled_by(@basic.size, j => @spread.inverse.at(j, k) / @lengths[@basic[j]])
+    var vector = List.filled(complements.size, T(0))
+    @add(edit vector, factors)
+    for i, entry in vector { complements[i] -= (entry.conj() * entry).real() }
+  }
+
+  complements
 }
 
 // The basic columns' factors that come nearest to cancelling the vector with these coordinates.
@@ -185,39 +261,29 @@ fn Finder.size(self, terms: [Term<T>]) -> F64 {
   size
 }
 
-fn Finder.sum(self, terms: [Term<T>]) -> List<T> {
+// What the terms come to in each row, in twice the usual precision, and their size.
+fn Finder.sum(self, terms: [Term<T>]) -> (List<T>, F64) {
   require terms.all(term => 0 <= term.column < @exponents.size)
-  claim result.size == @qr.shape().rows
+  claim result.0.size == @qr.shape().rows
 
   a = @qr.original.grid
   var sums = List.filled(a.rows, T(0)), lost = List.filled(a.rows, T(0))
   for term in terms {
-    add_multiple_exactly(edit sums, edit lost, @plain_factor(term), a.column(term.column))
+    factor = term.factor.times_power_of_two(-@exponents[term.column])
+    add_multiple_exactly(edit sums, edit lost, factor, a.column(term.column))
   }
 
   kernels.add_multiple(edit sums, T(1), lost)
-  sums
+  (sums, @size(terms))
 }
 
-// The factor for the column of qr.original.grid itself.
-fn Finder.plain_factor(self, term: Term<T>) -> T {
-  require 0 <= term.column < @exponents.size
+// Adds each basic column times its factor, in the usual precision.
+fn Finder.add(self, edit sums: [T], factors: [T]) {
+  require sums.size == @qr.shape().rows, factors.size == @basic.size
 
-  term.factor.times_power_of_two(-@exponents[term.column])
-}
-
-// If a basic column is a rounded copy, several free ones can miss by the same rounding. That would
-// blur an exact dependence between them, so this finds the sums of them in which it cancels.
-fn cancelling_sums<T: Scalar>(columns: [Int], misses: [List<T>], rows: Size) -> List<List<Term<T>>>
-    fails Error {
-  grid = Grid.from_function(rows, columns.size, (i, k) => misses[k][i])
-  qr = Qr.of(Original.of(grid), max_share_left)
-  (rank, order) = (qr.rank(), qr.column_order.map(k => columns[k]))
-  List.filled_by(order.size - rank, extra => {
-    var amounts = copy qr.triangle.column(rank + extra)[..rank]
-    triangular.solve_upper(qr.triangle, edit amounts)
-    var terms = List.filled_by(rank, k => Term { column: order[k], factor: -amounts[k] })
-    terms.push(Term { column: order[rank + extra], factor: T(1) })
-    terms
-  })
+  for k, j in @basic {
+    if factors[k] == 0 { continue }
+    factor = factors[k].times_power_of_two(-@exponents[j])
+    kernels.add_multiple(edit sums, factor, @qr.original.grid.column(j))
+  }
 }

@@ -4,12 +4,10 @@
 // The usual formula, b - residual / (1 - h), would lose that in the rounding of a huge b.
 import ./error { Error }
 import ./grid { Grid }
-import ./kernels
 import ./model { Model }
 import ./noise { Noise }
 import ./other_rows { OtherRows }
 import ./regression { Estimate }
-import ./row_space { factor_rounding }
 import ./scalar { Scalar }
 import ./scaling { Scaled, Split }
 import ./spread { RowCoordinates }
@@ -37,11 +35,11 @@ internal fn predictions<T: Scalar>(model: Model<T>, column: Int) -> List<Estimat
   noise = model.response(column).noise else return List.filled(model.rows, none)
 
   others = OtherRows(model.vectors, model.b.column(column), model.weights)
-  doubt = leverage_doubt(model)
+  doubt = model.spread.leverage_doubt()
   var estimates = List<Estimate<T>?>()
   for row, leverage in model.leverages {
     estimates.push(
-      if 1.0 - leverage < max(min_complement, doubt) {
+      if 1.0 - leverage < max(min_complement, doubt) or model.determined.is_odd(row) {
         by_refitting(model, row, column, noise)
       } else {
         by_formula(model, row, others, noise, doubt)
@@ -50,11 +48,6 @@ internal fn predictions<T: Scalar>(model: Model<T>, column: Int) -> List<Estimat
   }
 
   estimates
-}
-
-// How far rounding may have moved a leverage. It grows as the columns get nearer to dependent.
-fn leverage_doubt<T: Scalar>(model: Model<T>) -> F64 {
-  min(factor_rounding(model.columns) * kernels.length(model.spread.inverse.entries), 0.5)
 }
 
 fn by_formula<T: Scalar>(
@@ -101,8 +94,9 @@ fn by_refitting<T: Scalar>(model: Model<T>, row: Int, column: Int, noise: Noise)
   b = Grid.from_function(kept.size, 1, (i, _) => model.b.at(kept[i], column))
   others = Model(model.a.pick_rows(kept), b, kept.map(i => model.weights[i]))
 
+  // Near the tolerance, the rank can fall even without one of two equal rows.
   entries = model.a.split_row(row)
-  adds_to_rank = others.conditioning.rank < model.conditioning.rank
+  adds_to_rank = others.conditioning.rank < model.conditioning.rank and not has_twin(model.a, row)
   if adds_to_rank or not others.determined.has_row(entries) { return none }
 
   spread = try others.spread.of_row(entries)
@@ -117,6 +111,17 @@ fn is_alone_in_a_column<T: Scalar>(a: Grid<T>, row: Int) -> Bool {
 
   for j in 0..a.columns {
     if a.at(row, j) != 0 and a.column(j).count(entry => entry != 0) == 1 { return true }
+  }
+
+  false
+}
+
+fn has_twin<T: Scalar>(a: Grid<T>, row: Int) -> Bool {
+  require 0 <= row < a.rows
+
+  entries = a.row(row)
+  for i in 0..a.rows {
+    if i != row and a.row(i) == entries { return true }
   }
 
   false

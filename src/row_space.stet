@@ -50,7 +50,23 @@ internal fn RowSpace.rank(self) -> Size { @values.size }
 internal fn RowSpace.has(self, row: [Split<T>], max_miss: F64) -> Bool {
   require row.size == @directions.rows
 
-  balanced = @lengths.balance(row) else return false
+  Nearest { length, miss, y_length } = @nearest(row) else return false
+  miss <= min(@blur * y_length, max_miss * length)
+}
+
+// Whether the row misses by no more than `max_miss` of its length, for whatever reason.
+internal fn RowSpace.is_near(self, row: [Split<T>], max_miss: F64) -> Bool {
+  require row.size == @directions.rows
+
+  @nearest(row) is some(nearest) and nearest.miss <= max_miss * nearest.length
+}
+
+data Nearest { length: F64, miss: F64, y_length: F64 }
+
+fn RowSpace.nearest(self, row: [Split<T>]) -> Nearest? {
+  require row.size == @directions.rows
+
+  balanced = try @lengths.balance(row)
   var miss = copy balanced.entries, y = List<T>()
   for k, value in @values {
     amount = kernels.inner_product(@directions.column(k), miss)
@@ -58,6 +74,9 @@ internal fn RowSpace.has(self, row: [Split<T>], max_miss: F64) -> Bool {
     y.push(amount / value)
   }
 
-  kernels.length(miss)
-    <= min(@blur * kernels.length(y), max_miss * kernels.length(balanced.entries))
+  Nearest {
+    length: kernels.length(balanced.entries),
+    miss: kernels.length(miss),
+    y_length: kernels.length(y),
+  }
 }

@@ -4,7 +4,7 @@ import ./grid { Grid }
 import ./kernels
 import ./lengths { Lengths }
 import ./qr { Qr }
-import ./row_space { RowSpace }
+import ./row_space { RowSpace, factor_rounding }
 import ./scalar { Scalar }
 import ./scaling { Exponent, ResultExponent, Scaled, Split }
 import ./triangular
@@ -37,6 +37,11 @@ internal fn Spread.of_dependent(space: RowSpace<T>) -> Spread<T> {
   })
 
   Spread { lengths: space.lengths, inverse }
+}
+
+// How far rounding may have moved a leverage. It grows as the columns get nearer to dependent.
+internal fn Spread.leverage_doubt(self) -> F64 {
+  min(factor_rounding(@inverse.rows) * kernels.length(@inverse.entries), 0.5)
 }
 
 // These are for a noise level of 1. They only mean something for what's determined, and are none

@@ -85,7 +85,8 @@ fn Problem.design(self, rows: Size) -> Matrix<F64> {
       :even => 100.0 * rng.float()
       :normal => rng.normal()
       :skewed => (2.0 * rng.normal()).exp()
-      :few_levels => F64(1 + rng.below(5))
+      // Each comes at least twice. The other rows may not determine a level that's there just once.
+      :few_levels => F64(1 + i % 5)
       // Where this should be zero, it's all rounding. With no company, the limit of 1e-4 applies.
       :wave => (F64(i) * math.pi / 6.0 + if @company is :nothing { 0.1 } else { 0.0 }).sin()
     }
