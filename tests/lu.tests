@@ -1,7 +1,7 @@
 import linalg { Complex, Lu, Matrix, Scalar, Shape }
 import ./samples {
   Sample, dense, hilbert, imaginary_unit, is_close, is_upper_triangular, largest,
-  plain_backward_error, plain_product,
+  plain_backward_error, plain_product, turned,
 }
 
 test "a zero in the corner is pivoted away" {
@@ -93,6 +93,35 @@ test "element growth shows in the backward error" {
   expect lu.growth() == 2.0.powi(69)
   expect solution.backward_error > 1e-3
   expect solution.backward_error.is_near(plain_backward_error(wilkinson(70), solution.x, b), 1e-12)
+}
+
+// The last two columns are one variable in two units, and both grow during elimination.
+fn hidden_copy() -> Matrix<F64> {
+  Matrix.from_function(60, 60, (i, j) => {
+    if j >= 58 { return F64(i + 1) / [1.0, 10.0][j - 58] }
+    if i == j { 1.0 } else if i > j { -0.9 } else { 0.0 }
+  })
+}
+
+fn check_hidden_copy<T: Scalar>(unit: T) {
+  a = turned(hidden_copy(), unit)
+  ending = Matrix.from_column(List.filled(57, T(0)) + [T(10), T(-9), T(-8.999999999)])
+  for b in [ending, a.column(0)] {
+    for solution in [linalg.solve(a, b), Lu(a).solve(b)] {
+      expect solution.condition >= 1e15 and solution.forward_error >= 1.0
+    }
+  }
+}
+
+test "element growth doesn't hide that a matrix is nearly singular" {
+  check_hidden_copy(0.0)
+  check_hidden_copy(imaginary_unit)
+}
+
+test "element growth doesn't make a well-conditioned matrix seem nearly singular" {
+  real = wilkinson(60)
+  complex = Matrix.from_function(60, 60, (i, j) => imaginary_unit * real.at(i, j))
+  expect 20.0 <= Lu(real).condition <= 180.0 and 20.0 <= Lu(complex).condition <= 180.0
 }
 
 test "a singular matrix is refused, or its answer is reported as worthless" {
