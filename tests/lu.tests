@@ -1,4 +1,5 @@
-import linalg { Complex, Lu, Matrix, Scalar, Shape }
+import linalg { Complex, Lu, Matrix, Qr, Scalar, Shape }
+import random
 import ./samples {
   Sample, dense, hilbert, imaginary_unit, is_close, is_upper_triangular, largest,
   plain_backward_error, plain_product, turned,
@@ -122,6 +123,49 @@ test "element growth doesn't make a well-conditioned matrix seem nearly singular
   real = wilkinson(60)
   complex = Matrix.from_function(60, 60, (i, j) => imaginary_unit * real.at(i, j))
   expect 20.0 <= Lu(real).condition <= 180.0 and 20.0 <= Lu(complex).condition <= 180.0
+}
+
+type GrowingSide = Int where 4 <= it <= 80
+type Digits = Int where 0 <= it <= 18
+
+// Elimination nearly doubles the last three columns at each step. The very last is a multiple of
+// the one before it, apart from a change in about this digit.
+fn check_growing<T: Scalar>(size: GrowingSide, digits: Digits, seed: u32, unit: T) {
+  var rng = random.new(seed)
+  (below, factor) = (-0.5 - 0.5 * rng.float(), T(0.1) + unit * 0.3)
+  free = dense(size, 3, unit, seed)
+  a = Matrix.from_function(size, size, (i, j) => {
+    if j == size - 1 {
+      return free.at(i, 1) * factor + free.at(i, 2) * 10.0.powi(-digits)
+    }
+
+    if j >= size - 3 { return free.at(i, j + 3 - size) }
+    T(if i == j { 1.0 } else if i > j { below } else { 0.0 })
+  })
+
+  lu = Lu(a) catch :singular(_) { return }
+
+  // QR has no growth, and rounding blurs its inverse only above about 1e15.
+  inverse = Qr(a, 0.0).solve(Matrix<T>.identity(size)).x catch :rank_deficient(_) { return }
+  condition = a.norm_one() * inverse.norm_one()
+  expect lu.condition >= min(condition, 1e15) / 10.0
+  if condition > 1e14 { return }
+  expect lu.condition <= 2.0 * condition
+
+  for b in [a.column(0), dense(size, 1, unit, 5)] {
+    (solution, exact) = (lu.solve(b), Qr(a, 0.0).solve(b))
+    error = solution.x.minus(exact.x).norm_one() / exact.x.norm_one()
+    expect error <= 10.0 * solution.forward_error
+  }
+}
+
+test "however large the growth, the report has the true condition and covers the real error" (
+  size: GrowingSide,
+  digits: Digits,
+  seed: u32,
+) {
+  check_growing(size, digits, seed, 0.0)
+  check_growing(size, digits, seed, imaginary_unit)
 }
 
 test "a singular matrix is refused, or its answer is reported as worthless" {
