@@ -32,6 +32,7 @@
 14. Beyond rounding, a row's own entry in b doesn't change its left-out value.
 15. Adding a column that repeats another but for rounding, and leaves the rank as it was, costs no
     ordinary fitted row its predictions.
+16. Element growth never makes a wrong solution look trustworthy.
 
 ## Other rules that a user would notice
 - Entries are in double precision alone: `F64`, or a `Complex` made of two.

@@ -201,7 +201,9 @@ built on them, so it's a guide and not a guarantee.
 singular. So read the report.
 
 **Element growth can spoil LU,** even for a well-conditioned matrix. That's rare, and it shows in
-`backward_error` and in `Lu.growth()`. Use `Qr` if it happens.
+`backward_error` and in `Lu.growth()`. Use `Qr` if it happens. Growth could also hide that a matrix is
+nearly singular. So if it's over 8√n, and large enough to disturb the condition estimate, `Lu` takes that
+estimate from QR's factors, which makes it about six times as slow.
 
 ## Errors
 Calls fail with a `linalg.Error`, which prints as a sentence. [src/error.stet](src/error.stet) describes each case.
@@ -269,6 +271,8 @@ matrix gets past that with a NaN or an infinity.
 - LU's, Cholesky's and QR's condition estimates are those that the written-out inverse gives, and are
   within a factor of 3 of the true condition when one variable repeats others.
   Conditions and answers match known ones, such as the Hilbert matrix's and NIST's Longley regression.
+- With growth of up to 2^77, LU's condition is near that of QR's inverse, and its forward error covers
+  the real one.
 - The tolerances for the rank and for asymmetry are tried from both sides, and `least_squares` finds the
   rank that the SVD does for columns of length 1.
 - Multiplying columns by powers of two, up to 2^300 either way, changes no rank from `least_squares` or

@@ -5,11 +5,18 @@ import ./grid { Grid }
 import ./kernels
 import ./matrix { Matrix }
 import ./original { Original }
+import ./qr { Qr }
 import ./scalar { Scalar }
 import ./scaling { Exponent }
 import ./solution { Solution, solve_columns }
 import ./tiles { Panel, add_product, panel_depth, tile_columns, tile_rows }
 import ./triangular
+
+// Growth up to this times the square root of the size is ordinary.
+const ordinary_growth = 8.0
+
+// Factors give a sound estimate if their errors, times the condition, are under this.
+const max_distortion = 1e-3
 
 // PA = LU for a square matrix A, where P reorders the rows, L is lower triangular with ones on its
 // diagonal, and U is upper triangular.
@@ -53,7 +60,32 @@ pub fn Lu.new(a: Matrix<T>) -> Lu<T> fails Error {
     (edit x) => substitute_adjoint(factors, edit x),
   )
   condition = condition_number(original.norm_one, inverse_norm.ldexp(original.exponent - exponent))
-  Lu { original, factors, exponent, row_order, condition }
+  var lu = Lu { original, factors, exponent, row_order, condition }
+  if lu.may_mislead() { lu.condition = condition_by_qr(lu.original) }
+  lu
+}
+
+// The factors are those of a matrix that's as far from A as growth has made their errors. That one
+// can be well conditioned though A is nearly singular.
+fn Lu.may_mislead(self) -> Bool {
+  (size, growth) = (F64(@size()), @growth())
+  growth > ordinary_growth * size.sqrt()
+    and @condition * growth * size * F64.epsilon() > max_distortion
+}
+
+// The same estimate, from factors that have no growth.
+fn condition_by_qr<T: Scalar>(original: Original<T>) -> F64 fails Error {
+  require original.grid.rows == original.grid.columns
+  claim succeeds or fails :bad_tolerance
+
+  // Original.of leaves this grid as it is, so both solves are at its scale.
+  qr = Qr.of(Original.of(original.grid), none)
+  inverse_norm = estimate_inverse_norm<T>(
+    original.grid.rows,
+    (edit x) => x.copy_from(qr.solve_column(x)),
+    (edit x) => x.copy_from(qr.solve_adjoint(x)),
+  )
+  condition_number(original.norm_one, inverse_norm)
 }
 
 // Solves Ax = b for each column of b.
@@ -105,11 +137,24 @@ pub fn Lu.upper(self) -> Matrix<T> fails Error {
 pub fn Lu.growth(self) -> F64 {
   if @size() == 0 { return 1.0 }
 
-  upper = @factors.upper_triangle().entries
-  entries = @original.grid.entries
-  ratio = upper[kernels.find_largest(upper)].magnitude()
-    / entries[kernels.find_largest(entries)].magnitude()
+  var in_upper = 0.0
+  for j in 0..@size() {
+    in_upper = largest_magnitude(@factors.column(j)[..j + 1], in_upper)
+  }
+
+  ratio = in_upper / largest_magnitude(@original.grid.entries, 0.0)
   ratio.ldexp(@exponent - @original.exponent)
+}
+
+// It's `at_least` if that's larger.
+fn largest_magnitude<T: Scalar>(entries: [T], at_least: F64) -> F64 {
+  var largest = at_least
+  for entry in entries {
+    // This saves working out most complex magnitudes, which would slow every factorisation.
+    if entry.largest_part() * 1.5 > largest { largest = max(largest, entry.magnitude()) }
+  }
+
+  largest
 }
 
 // Replaces a matrix by its factors. If a column has no pivot, it stops and returns that column.
