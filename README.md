@@ -205,6 +205,9 @@ singular. So read the report.
 nearly singular. So if it's over 8√n, and large enough to disturb the condition estimate, `Lu` takes that
 estimate from QR's factors, which makes it about six times as slow.
 
+**`:singular` doesn't prove that a matrix is singular.** Growth can cancel a pivot too, or cause
+`:overflow`, and then QR may work.
+
 ## Errors
 Calls fail with a `linalg.Error`, which prints as a sentence. [src/error.stet](src/error.stet) describes each case.
 

@@ -31,7 +31,8 @@ pub type Error =
   | too_large(Shape)
   // The operation needs a square matrix.
   | not_square(Shape)
-  // Elimination found only zeros to pivot on in this column.
+  // Elimination found only zeros to pivot on in this column. The matrix may be singular, but
+  // element growth can cause this too, and then QR may work.
   | singular(Int)
   // This entry isn't the conjugate of its mirror image. For real entries, read "not symmetric".
   | not_hermitian(Position)
@@ -58,7 +59,7 @@ pub Error is Shown {
       :overflow => "a result is too large for a float"
       :too_large(shape) => "a {shape} matrix has too many entries to store"
       :not_square(shape) => "the {shape} matrix isn't square"
-      :singular(column) => "the matrix is singular: column {column} has no pivot"
+      :singular(column) => "column {column} has no pivot: the matrix may be singular, but element growth can cause this too, and then QR may work"
       :not_hermitian(position) => "the matrix isn't symmetric or Hermitian at {position}"
       :not_positive_definite(column) =>
         "the matrix isn't positive definite, as column {column} shows"

@@ -11,7 +11,7 @@ test message {
   :shape_mismatch(wide, Shape { rows: 4, columns: 1 }) => "a 2x3 matrix doesn't fit with a 4x1 one"
   :not_square(wide)                                    => "the 2x3 matrix isn't square"
   :too_large(wide)                                     => "a 2x3 matrix has too many entries to store"
-  :singular(1)                                         => "the matrix is singular: column 1 has no pivot"
+  :singular(1)                                         => "column 1 has no pivot: the matrix may be singular, but element growth can cause this too, and then QR may work"
   :not_hermitian(corner)                               => "the matrix isn't symmetric or Hermitian at row 1, column 0"
   :rank_deficient(1)                                   => "the columns aren't independent: the rank is 1"
   :no_convergence(60)                                  => "the iteration didn't converge in 60 sweeps"

@@ -38,7 +38,8 @@ pub type Lu<T: Scalar> {
   claim @row_order.all_distinct(row => row)
 
 // Fails with :singular only if a pivot is exactly zero. Rounding usually leaves a singular matrix a
-// tiny pivot instead, and then it's the condition estimate that gives it away.
+// tiny pivot instead, and then it's the condition estimate that gives it away. Element growth can
+// also cancel a pivot of a matrix that's far from singular, and then Qr may work.
 pub fn Lu.new(a: Matrix<T>) -> Lu<T> fails Error {
   claim (fails :not_square(_)) == (a.rows() != a.columns())
   claim if succeeds { result.size() == a.rows() }

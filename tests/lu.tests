@@ -177,6 +177,17 @@ test "a singular matrix is refused, or its answer is reported as worthless" {
   expect solution.condition > 1e16 and solution.forward_error == F64.infinity()
 }
 
+test "growth can cancel a pivot of a well-conditioned matrix, which QR solves" {
+  // Multiple shooting for a boundary-value problem makes such a matrix.
+  a = Matrix.from_function(200, 200, (i, j) => {
+    if i == j or j == i + 198 { return 1.0 }
+    if i / 2 == j / 2 + 1 { [-1.0, -0.5][(i + j) % 2] } else { 0.0 }
+  })
+
+  expect Lu(a) fails :singular(199)
+  expect Qr(a).solve(a.column(0)).forward_error < 1e-12
+}
+
 test "wrong shapes are refused" {
   expect Lu(Matrix<F64>.zeros(2, 3)) fails :not_square(Shape { rows: 2, columns: 3 })
   expect Lu(Matrix<F64>.identity(2)).solve(Matrix.zeros(3, 1)) fails :shape_mismatch(_, _)
