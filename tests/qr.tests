@@ -1,6 +1,7 @@
 import linalg { Matrix, Qr, Scalar }
 import ./samples {
-  Sample, has_orthonormal_columns, is_close, is_upper_triangular, kahan, largest, plain_product,
+  Sample, has_orthonormal_columns, imaginary_unit, is_close, is_upper_triangular, kahan, largest,
+  plain_product, turned,
 }
 
 test "the column at the widest angle to those before it comes next, however short it is" {
@@ -60,6 +61,20 @@ test "the caller can choose the rank's tolerance" {
 test "the condition is R's, and is infinite if a column is zero" {
   expect Qr(Matrix<F64>.from_rows([[0, 8], [2, 0], [0, 0]])).condition() == 4.0
   expect Qr(Matrix<F64>.from_rows([[0, 8], [0, 1], [0, 0]])).condition() == F64.infinity()
+}
+
+fn check_wide<T: Scalar>(unit: T) {
+  even = Matrix<F64>.from_rows([[1, 0, 1e6, 0], [0, 1, 0, 1e6]])
+  expect 1.0 <= Qr(turned(even, unit)).condition() <= 4.0
+  expect 1.0 <= Qr(turned(Matrix.from_rows([[1e-20, 1.0]]), unit)).condition() <= 2.0
+
+  uneven = Matrix<F64>.from_rows([[1, 0, 0], [0, 1e-6, 0]])
+  expect 1e6 / 3.0 <= Qr(turned(uneven, unit)).condition() <= 3e6
+}
+
+test "a wide matrix's condition counts all of its columns" {
+  check_wide(0.0)
+  check_wide(imaginary_unit)
 }
 
 test "the condition of Kahan's matrix is found, though its diagonal doesn't show it" {
