@@ -1,4 +1,5 @@
-import linalg { Matrix, Qr, Scalar }
+import linalg { Matrix, Qr, Scalar, Svd }
+import random
 import ./samples {
   Sample, has_orthonormal_columns, imaginary_unit, is_close, is_upper_triangular, kahan, largest,
   plain_product, turned,
@@ -75,6 +76,28 @@ fn check_wide<T: Scalar>(unit: T) {
 test "a wide matrix's condition counts all of its columns" {
   check_wide(0.0)
   check_wide(imaginary_unit)
+}
+
+fn check_condition<T: Scalar>(given: Matrix<T>, seed: u32) {
+  var rng = random.new(seed)
+  units = List.filled_by(given.columns(), _ => rng.below(2) * rng.below(60))
+  a = Matrix.from_function(given.rows(), given.columns(), (i, j) => {
+    given.at(i, j).times_power_of_two(-units[j])
+  })
+
+  // Above this, rounding decides both numbers.
+  (condition, exact) = (Qr(a).condition(), Svd(a).condition())
+  if exact > 1e12 { return }
+
+  columns = F64(max(a.columns(), 1))
+  expect exact / (3.0 * columns) <= condition <= 1.01 * exact * columns
+}
+
+test "for any shape and units, the condition is within a factor of n of the SVD's" (
+  sample: Sample,
+) {
+  check_condition(sample.real(), sample.seed)
+  check_condition(sample.complex(), sample.seed)
 }
 
 test "the condition of Kahan's matrix is found, though its diagonal doesn't show it" {
