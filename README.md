@@ -197,6 +197,9 @@ fewer correct digits than a large one. A `Fit` also has the `rank` and the `resi
 fool them by any amount, and above about 1e15 they only mean "nearly singular". `forward_error` is
 built on them, so it's a guide and not a guarantee.
 
+For a wide matrix, `Qr.condition()` counts all of the columns, and each call takes about as long as
+factoring did. For any shape, it's at most n times the SVD's condition, beyond rounding.
+
 **A nearly singular matrix isn't an error,** and rounding makes most singular ones look nearly
 singular. So read the report.
 
@@ -273,6 +276,7 @@ matrix gets past that with a NaN or an infinity.
   matches its real errors at a million rows.
 - LU's, Cholesky's and QR's condition estimates are those that the written-out inverse gives, and are
   within a factor of 3 of the true condition when one variable repeats others.
+  For any shape, QR's is near the SVD's, and never over n times it.
   Conditions and answers match known ones, such as the Hilbert matrix's and NIST's Longley regression.
 - With growth of up to 2^77, LU's condition is near that of QR's inverse, and its forward error covers
   the real one.

@@ -27,6 +27,7 @@ pub type Qr<T: Scalar> {
   internal readonly lengths: List<F64>,
   // Column j of QR is column column_order[j] of A.
   pub readonly column_order: List<Int>,
+  // For a wide matrix, only the rank in this means anything.
   internal readonly conditioning: Conditioning,
 }
   where triangle.rows == min(original.grid.rows, original.grid.columns)
@@ -74,8 +75,15 @@ internal fn Qr.of(take original: Original<T>, rank_tolerance: F64?) -> Qr<T> fai
 pub fn Qr.rank(self) -> Size { @conditioning.rank }
 
 // An estimate of R's condition number in the 1-norm. It can run low. In the 2-norm, R's and A's are
-// the same, and within a factor of n of that one.
-pub fn Qr.condition(self) -> F64 { @conditioning.condition() }
+// the same, and within a factor of n of that one. A wide R is first reduced to a square triangle
+// with the same singular values, so each call then takes about as long as factoring did.
+pub fn Qr.condition(self) -> F64 {
+  if @triangle.rows == @triangle.columns { return @conditioning.condition() }
+
+  var tall = @triangle.adjoint()
+  _ = triangularize_by_length(edit tall)
+  Conditioning.from_triangle(tall.upper_triangle(), @rank()).condition()
+}
 
 // Finds the x that makes b - Ax shortest, for each column of b. That has to be the only such x, so
 // this fails with :rank_deficient if A is wide or its columns are dependent. least_squares handles
