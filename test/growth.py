@@ -1,6 +1,7 @@
 #!/usr/bin/env python3
-# Fails if a job's work grows faster than README.md says when one of its sizes is doubled. The work
-# is counted by `stet eval --cost`, and not timed, so a busy machine can't change the answer.
+# Fails if a job's work grows faster than README.md says when one of its sizes is doubled, or if
+# left-out predictions cost over ten regressions. The work is counted by `stet eval --cost`, and not
+# timed, so a busy machine can't change the answer.
 import json
 import subprocess
 import sys
@@ -26,6 +27,15 @@ JOBS = [
     ("leave_out_lone_rows(SIZE", 64, 2),
     ("view(SIZE", 100, 0),
 ]
+
+# Each is a design in tests/growth.tests, and how many times its first column is there.
+HIGH_LEVERAGE = [
+    *[(design, copies) for copies in [1, 2] for design in
+      ["lone_groups", "lone_groups_and_time", "nearly_square", "typos"]],
+    ("huge_typos", 1),
+    ("heavy_rows", 1),
+]
+MAX_REGRESSIONS = 10
 
 
 def count_work(lines):
@@ -53,6 +63,19 @@ for unit in ["0.0", "imaginary_unit"]:
         ratio, limit = large / small, SLACK * 2**power
         is_within = small > 0 and ratio <= limit
         print(f"{job}, {unit}): x{ratio:.2f}, {'within' if is_within else 'OVER'} x{limit:.2f}")
+        is_ok = is_ok and is_within
+
+    counts = count_work([
+        f"high_leverage(:{design}, {copies}, {is_asked}, {unit}, {is_run})"
+        for design, copies in HIGH_LEVERAGE
+        for is_asked in ["false", "true"] for is_run in ["true", "false"]
+    ])
+
+    for design, copies in HIGH_LEVERAGE:
+        making, asking = (next(counts) - next(counts) for _ in range(2))
+        is_within = 0 < asking <= MAX_REGRESSIONS * making
+        verdict = "within" if is_within else "OVER"
+        print(f"{design}, {copies}, {unit}: x{asking / making:.2f}, {verdict} x{MAX_REGRESSIONS}")
         is_ok = is_ok and is_within
 
 sys.exit(0 if is_ok else 1)

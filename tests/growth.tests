@@ -117,6 +117,35 @@ fn leave_out_lone_rows<T: Scalar>(groups: Size, unit: T, is_run: Bool) {
   if is_run { _ = regression.left_out_predictions() }
 }
 
+// Designs in which about as many rows as columns have a leverage near 1.
+type Leverage = lone_groups | lone_groups_and_time | nearly_square | typos | huge_typos | heavy_rows
+
+// This counts making the regression, or asking it. The first column is there `copies` times.
+fn high_leverage<T: Scalar>(design: Leverage, copies: Size, is_asked: Bool, unit: T, is_run: Bool) {
+  columns = 40
+  rows = if design is :nearly_square { columns + 1 } else { 400 }
+  free = dense(rows, columns, unit, 1)
+  a = Matrix.from_function(rows, columns + copies - 1, (i, column) => {
+    j = column % columns
+    group = if i < 30 { i + 2 } else { (32 + i % 9) % columns }
+    coded = T(if j == 0 or j == group { 1 } else if group == 0 { -1 } else { 0 })
+    match design {
+      :lone_groups => coded
+      :lone_groups_and_time => if j == 1 { T(1_700_000_000 + i) } else { coded }
+      :nearly_square => free.at(i, j) * if i == columns { 0.03 } else { 1.0 }
+      :typos => if i == j { T(999) } else { free.at(i, j) }
+      :huge_typos => if i == j { T(1e10) } else { free.at(i, j) }
+      :heavy_rows => free.at(i, j) * if i < 30 { 1000.0 } else { 1.0 }
+    }
+  })
+
+  b = dense(rows, 1, unit, 2)
+  if not (is_asked or is_run) { return }
+
+  regression = Regression(a, b)
+  if is_asked and is_run { _ = regression.left_out_predictions() }
+}
+
 fn view<T: Scalar>(size: Size, unit: T, is_run: Bool) {
   a = dense(size, size, unit, 1)
   if is_run {
@@ -136,4 +165,8 @@ test "each job that's counted succeeds" {
   expect leave_out(9, each(1, 2), unit, true) succeeds
   expect leave_out_lone_rows(5, unit, true) succeeds
   expect view(5, unit, true) succeeds
+}
+
+test "so does each design of high leverage" {
+  expect high_leverage(each(Leverage.all), 1, true, each(Complex(0), imaginary_unit), true) succeeds
 }

@@ -1,6 +1,7 @@
 // The worked cases of left-out predictions.
 import linalg { Complex, Estimate, Matrix, Regression, Scalar }
-import ./samples { imaginary_unit }
+import random
+import ./samples { dense, imaginary_unit }
 
 // Each number has to be right to 9 digits.
 fn is_about<T: Scalar>(actual: Estimate<T>?, value: T, variance: F64) -> Bool {
@@ -100,4 +101,62 @@ test "the only row in its group has no left-out prediction" {
 test "with no degrees of freedom, no row has a left-out prediction" {
   predictions = left_out(line(2), [3.0, 5.0], [each(0.0, 1.0), each(0.0, 1.0)])
   expect predictions.map(prediction => prediction is none) == [true, true]
+}
+
+type Design = lone_groups | nearly_square | typos | heavy_rows
+type Columns = Int where 2 <= it <= 8
+type Digits = Int where 1 <= it <= 16
+
+// Each design has rows whose leverage is near 1, or is 1. `digits` says how far out they are.
+fn check_high_leverage<T: Scalar>(
+  design: Design,
+  columns: Columns,
+  digits: Digits,
+  is_repeated: Bool,
+  seed: u32,
+  unit: T,
+) {
+  var rng = random.new(seed)
+  (rows, far) = (if design is :nearly_square { columns + 1 } else { 24 }, 10.0.powi(digits))
+  free = dense(rows, columns, unit, seed)
+  a = Matrix.from_function(rows, columns + Int(is_repeated), (i, column) => {
+    j = column % columns
+    group = if i < columns - 1 { i + 1 } else { 0 }
+    match design {
+      :lone_groups => free.at(0, j) * if j == 0 or j == group { 1.0 } else { -F64(Int(group == 0)) }
+      :nearly_square => free.at(i, j) * if i == columns { 0.1.powi(digits / 4) } else { 1.0 }
+      :typos => if i == j { T(far) } else { free.at(i, j) }
+      :heavy_rows => free.at(i, j) * if i == 0 { far.sqrt() } else { 1.0 }
+    }
+  })
+
+  (b, weights) = (dense(rows, 1, unit, 5), List.filled_by(rows, _ => 0.5 + rng.float()))
+  regression = Regression(a, b, weights)
+  for i, prediction in regression.left_out_predictions() {
+    if regression.leverages()[i] < 0.999 { continue }
+
+    others = Regression(a, b, List.filled_by(rows, k => if k == i { 0.0 } else { weights[k] }))
+    expected = others.predict(a.row(i))[0]
+    expect (prediction is none) == (expected is none)
+    Estimate { value, standard_error: some(error) } = prediction else continue
+
+    // Without the row, a nearly square matrix is nearly singular, and both answers lose digits.
+    (refitted, level) = (expected else never, regression.noise_level() else never)
+    rounding = 1e-10 + if design is :nearly_square { 1e-13 * error / level } else { 0.0 }
+    expect (value - refitted.value).magnitude() <= rounding * (value.magnitude() + error / level)
+    if (refitted.standard_error, others.noise_level()) is (some(other_error), some(noise)) {
+      expect (error / level * noise / other_error - 1.0).abs() <= rounding
+    }
+  }
+}
+
+test "a row of high leverage gets what a regression on the other rows gives it" (
+  design: Design,
+  columns: Columns,
+  digits: Digits,
+  is_repeated: Bool,
+  seed: u32,
+) {
+  check_high_leverage(design, columns, digits, is_repeated, seed, 0.0)
+  check_high_leverage(design, columns, digits, is_repeated, seed, imaginary_unit)
 }
