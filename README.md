@@ -144,9 +144,19 @@ uses the whole regression's σ, so that all the rows are on one scale.
   together, it's held to that rule for just those others. With no degrees of freedom, that's every row.
 - Time and memory are linear in the rows. For a million random rows and 20 columns, asking takes about a
   quarter as long as making the regression, or under half if the columns are dependent.
-- **A row whose leverage is over 0.999 costs a regression of its own,** unless it has a column's only
-  nonzero entry. Such rows can be about as many as the rank. As the columns come within about 1e-11 of
-  being dependent, that limit falls towards 0.5, and there can be twice as many.
+- A row whose leverage is over 0.999 costs a few passes over A. Such rows can be about as many as the rank,
+  as with groups of one row, a nearly square A, or a typo in every column. Asking then takes up to about
+  five times as long as making the regression. [slow/left_out.stet](slow/left_out.stet) times those.
+- **A few rarer rows each cost a regression of their own,** so at worst asking takes about as many
+  regressions as the rank. For 20 such rows in a million, that's 40 s against 2 s. They are:
+  - A row with an entry that's over 10,000 times as long as the rest of its column, if the columns are also
+    within about 1e-4 of dependent. A weight over 1e8 times all the others together does that.
+  - A row with an entry that far outweighs its column, beside dependent columns. For an exact dependence,
+    that starts at about m times the rest of the column, or 1e7. For a rough one it can start sooner.
+  - A row without which the others are near the rank's tolerance, such as a typo of over 1e15 / √(mn) times
+    the usual entry. As the columns themselves come within about 1e-11 of being dependent, that can be any
+    row whose leverage is over 0.5, and there can be twice as many.
+  - A row that alone misses a rough dependence, as above. With one degree of freedom, that can be any row.
 
 **What counts as determined.** With independent columns, everything does. Otherwise the columns have
 dependences, such as end − start − 60 × intercept = 0, which are found in twice the usual precision. **A
@@ -292,7 +302,7 @@ matrix gets past that with a NaN or an infinity.
   row's prediction, left-out or not.
 - Units up to 2^300 either way don't change what a regression calls determined, and change its standard
   errors only by their own factor. Its rounding estimates cover the real errors of exactly known fits.
-- Left-out predictions match a new regression for each row. With weights up to 2^1000 apart, a row that
+- Left-out predictions match a new regression for each row, even one of very high leverage. With weights up to 2^1000 apart, a row that
   the others don't determine gets none. A typo of up to 1.7e308 in b doesn't move its own row's value.
 - Every call, `times` included, gives generated views of views exactly the results of a copy.
 - The iterations converge, and no report holds a NaN, with entries from 5e-324 to 1.7e308.
@@ -300,5 +310,6 @@ matrix gets past that with a NaN or an infinity.
   regression is linear in its rows, as are its left-out predictions, and a view or a prediction for a new
   row takes constant work.
   [test/growth.py](test/growth.py) counts each one's work on a random matrix, and on one twice the size.
+  It also holds left-out predictions to ten regressions' work, for designs with many rows of high leverage.
 
 Times in seconds are measured by hand.

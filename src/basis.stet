@@ -87,12 +87,7 @@ internal fn Basis.balanced_residual(self, b: [T]) -> Residual<T> {
   exponent = scaling.normalizing_exponent(b)
   near_one = scaling.shifted(b, -exponent)
   terms = @spread.inverse.times(@project(near_one).inside)
-  x = List.filled_by(terms.size, j => {
-    length = @spread.lengths.of_columns[j] else return T(0)
-    (terms[j] / length.fraction).times_power_of_two(-length.exponent)
-  })
-
-  residual = @qr.original.residual(x, near_one)
+  residual = @qr.original.residual(@spread.lengths.unbalanced(terms), near_one)
   Residual { ..residual, exponent: residual.exponent + exponent }
 }
 

@@ -4,6 +4,7 @@
 // The usual formula, b - residual / (1 - h), would lose that in the rounding of a huge b.
 import ./error { Error }
 import ./grid { Grid }
+import ./high_leverage { HighLeverage }
 import ./model { Model }
 import ./noise { Noise }
 import ./other_rows { OtherRows }
@@ -12,8 +13,8 @@ import ./scalar { Scalar }
 import ./scaling { Scaled, Split }
 import ./spread { RowCoordinates }
 
-// Dividing by 1 - h costs up to three digits. A row that would lose more gets a fit of its own. The
-// leverages add up to the rank, so few rows can.
+// Dividing by 1 - h costs up to three digits. A row that would lose more is left to HighLeverage.
+// The leverages add up to the rank, so only about that many rows can.
 const min_complement = 1e-3
 
 // The basis's entries are only right relative to 1, so a row of less leverage than this may have
@@ -36,18 +37,51 @@ internal fn predictions<T: Scalar>(model: Model<T>, column: Int) -> List<Estimat
 
   others = OtherRows(model.vectors, model.b.column(column), model.weights)
   doubt = model.spread.leverage_doubt()
-  var estimates = List<Estimate<T>?>()
+  var estimates = List<Estimate<T>?>(), high_rows = List<Int>()
   for row, leverage in model.leverages {
-    estimates.push(
-      if 1.0 - leverage < max(min_complement, doubt) or model.determined.is_odd(row) {
-        by_refitting(model, row, column, noise)
-      } else {
-        by_formula(model, row, others, noise, doubt)
-      }
-    )
+    if 1.0 - leverage < max(min_complement, doubt) {
+      // Being alone in a column is the usual reason for a leverage of 1, and needs no more work.
+      if not is_alone_in_a_column(model.a, row) { high_rows.push(row) }
+      estimates.push(none)
+    } else if model.determined.is_odd(row) {
+      estimates.push(by_refitting(model, row, column, noise))
+    } else {
+      estimates.push(by_formula(model, row, others, noise, doubt))
+    }
+  }
+
+  if high_rows.is_empty() { return estimates }
+
+  high = HighLeverage(model)
+  for row in high_rows {
+    estimates[row] = of_high_row(model, row, column, noise, high)
   }
 
   estimates
+}
+
+fn of_high_row<T: Scalar>(
+  model: Model<T>,
+  row: Int,
+  column: Int,
+  noise: Noise,
+  high: HighLeverage<T>,
+) -> Estimate<T>? fails Error {
+  require 0 <= row < model.rows, 0 <= column < model.b.columns, high.shape() == model.a.shape()
+
+  match high.judge(row, model.b.column(column)) {
+    // With a lower leverage, the row may have a twin.
+    :adds_to_rank if 1.0 - model.leverages[row] < min_complement => none
+    :predicted(found)
+        if not model.determined.is_odd(row)
+          and model.determined.has_row(model.a.split_row(row)) => {
+      Estimate {
+        value: found.value,
+        standard_error: noise.for_scale(0).standard_error(found.spread),
+      }
+    }
+    else => by_refitting(model, row, column, noise)
+  }
 }
 
 fn by_formula<T: Scalar>(
@@ -86,9 +120,6 @@ fn by_formula<T: Scalar>(
 fn by_refitting<T: Scalar>(model: Model<T>, row: Int, column: Int, noise: Noise) -> Estimate<T>?
     fails Error {
   require 0 <= row < model.rows, 0 <= column < model.b.columns
-
-  // This is the usual reason for a leverage of 1, and needs no fit.
-  if is_alone_in_a_column(model.a, row) { return none }
 
   kept = List.filled_by(model.rows - 1, i => i + Int(i >= row))
   b = Grid.from_function(kept.size, 1, (i, _) => model.b.at(kept[i], column))

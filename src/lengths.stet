@@ -54,3 +54,14 @@ internal fn Lengths.balance<T: Scalar>(self, row: [Split<T>]) -> BalancedRow<T>?
 
   BalancedRow { entries, exponent: top }
 }
+
+// Turns coefficients for columns of length 1 into those for the columns as they are.
+internal fn Lengths.unbalanced<T: Scalar>(self, terms: [T]) -> List<T> {
+  require terms.size == @of_columns.size
+  claim result.size == terms.size
+
+  List.filled_by(terms.size, j => {
+    length = @of_columns[j] else return T(0)
+    (terms[j] / length.fraction).times_power_of_two(-length.exponent)
+  })
+}

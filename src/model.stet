@@ -25,6 +25,8 @@ internal type Model<T: Scalar> {
   // The spread is for the weighted A divided by 2 to this power.
   pub readonly a_exponent: WideExponent,
   pub readonly conditioning: Conditioning,
+  // This is the RowSpace's, or 0 if the columns are independent.
+  pub readonly tolerance_used: F64,
   pub readonly determined: Determined<T>,
   pub readonly spread: Spread<T>,
   // The Basis, written out.
@@ -100,6 +102,7 @@ internal fn Model.new(take a: Grid<T>, take b: Grid<T>, take given_weights: List
     weights: given_weights,
     a_exponent,
     conditioning: report.conditioning,
+    tolerance_used: basis.row_space?.tolerance_used else 0.0,
     determined,
     leverages: leverages_of(vectors),
     vectors,

@@ -4,6 +4,7 @@ import ./balanced { Balanced }
 import ./grid { Grid }
 import ./kernels
 import ./lengths { Lengths }
+import ./rank { default_tolerance }
 import ./scalar { Scalar }
 import ./scaling { Exponent, Split }
 
@@ -20,6 +21,8 @@ internal type RowSpace<T: Scalar> {
   pub readonly values: List<F64>,
   // How far the balanced matrix may be from the one that those make.
   blur: F64,
+  // The largest value that the rank left out, as a share of the most that it could have.
+  pub readonly tolerance_used: F64,
 } where directions.rows == lengths.of_columns.size and directions.columns == values.size
 
 // Column j was divided by 2^shifts[j] before it was factored.
@@ -33,12 +36,14 @@ internal fn RowSpace.new(balanced: Balanced<T>, rank: Size, shifts: [Exponent]) 
   }
 
   values = balanced.factors.values
-  rounding = factor_rounding(shifts.size) * (values.first() else 0.0)
+  (largest, left_out) = (values.first() else 0.0, values.get(rank) else 0.0)
+  limit = default_tolerance(balanced.qr.shape()) * largest
   RowSpace {
     lengths: Lengths(balanced.qr, shifts),
     directions,
     values: copy values[..rank],
-    blur: rounding + 2.0 * (values.get(rank) else 0.0),
+    blur: factor_rounding(shifts.size) * largest + 2.0 * left_out,
+    tolerance_used: if left_out == 0.0 { 0.0 } else { left_out / limit },
   }
 }
 

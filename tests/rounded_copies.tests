@@ -53,9 +53,15 @@ fn check_last_column_changes_nothing<T: Scalar>(a: Matrix<T>, weights: [F64]? = 
   (beside, without) = (fitted(a, weights), fitted(plain, weights))
   expect beside.rank() == without.rank()
 
-  expected = without.predict(plain) + without.left_out_predictions()
-  for i, prediction in beside.predict(a) + beside.left_out_predictions() {
-    expect is_same(prediction, expected[i])
+  (expected, left_out) = (without.predict(plain), without.left_out_predictions())
+  for i, prediction in beside.predict(a) { expect is_same(prediction, expected[i]) }
+  for i, prediction in beside.left_out_predictions() {
+    if is_same(prediction, left_out[i]) { continue }
+
+    // Without a row that's far larger than the rest, the rounding can count as a column of its own.
+    rest =
+      List.filled_by(a.rows(), k => if k == i { 0.0 } else { weights.map(all => all[k]) else 1.0 })
+    expect prediction is not none and fitted(a, rest).rank() > beside.rank()
   }
 }
 

@@ -1,0 +1,113 @@
+// Leaving out a row whose leverage h is near 1, in time that's linear in the size of A. Subtracting
+// h from 1 would lose its digits. But fit A to the b that has just a 1 in that row, and call the
+// residual w. Then 1 - h is |w|^2, and the other rows predict -adjoint(w) * b / (1 - h) for the
+// weighted row, with a 0 for its own entry in b.
+import ./error { Shape }
+import ./grid { Grid }
+import ./kernels
+import ./model { Model }
+import ./original { Original }
+import ./rank { default_tolerance }
+import ./row_space { factor_rounding }
+import ./scalar { Scalar }
+import ./scaling { Scaled }
+import ./weights { Weights }
+
+// How far over the rank's tolerance the other rows have to stay, to be sure of keeping the rank.
+const rank_margin = 4.0
+
+// How many times as much rounding as a fit of the other rows is allowed.
+const max_loss = 1e4
+
+// What the whole fit's factors say about the other rows.
+internal type Verdict<T: Scalar> =
+  | predicted(Prediction<T>)
+  | adds_to_rank
+  // Only a fit of the other rows can tell.
+  | unclear
+
+// The spread is the standard error for a noise level of 1. Both are in the row's own units.
+internal data Prediction<T: Scalar> { value: T, spread: Scaled<F64> }
+
+internal type HighLeverage<T: Scalar> {
+  model: read Model<T>,
+  weights: Weights,
+  // This is the matrix that the model factored.
+  weighted: Original<T>,
+  // An upper bound on its condition, roughly, once each column has length 1.
+  condition: F64,
+} where weights.roots.size == model.rows and weighted.shape() == model.a.shape()
+
+internal fn HighLeverage.new(model: Model<T>) -> HighLeverage<T> {
+  claim result.shape() == model.a.shape()
+
+  weights = Weights(model.weights)
+  weighted = Original.of(weights.weigh_matrix(model.a).0)
+  HighLeverage { model, weights, weighted, condition: kernels.length(model.spread.inverse.entries) }
+}
+
+internal fn HighLeverage.shape(self) -> Shape { @weighted.shape() }
+
+internal fn HighLeverage.judge(self, row: Int, b: [T]) -> Verdict<T> {
+  require 0 <= row < @shape().rows, b.size == @shape().rows
+
+  // These terms fit a 1 in the row. What they come to in the other rows is how firmly those hold
+  // that direction, which is at least their smallest singular value.
+  coordinates = @model.vectors.row(row).map(entry => entry.conj())
+  terms = @model.spread.inverse.times(coordinates)
+  var elsewhere = @model.vectors.times(coordinates)
+  elsewhere[row] = T(0)
+  hold = kernels.length(elsewhere) / kernels.length(terms)
+
+  // Without the row, the columns are scaled to length 1 again, by up to 1 / share_left. That
+  // magnifies the hold, the factors' rounding, and what the rank left out.
+  share_left = @share_left(row)
+  tolerance = default_tolerance(Shape { rows: @model.rows - 1, columns: @model.columns })
+  if hold + 2.0 * F64.epsilon() <= share_left * tolerance { return :adds_to_rank }
+
+  keeps_rank = hold >= rank_margin * tolerance * F64(@model.columns).sqrt()
+    and @model.tolerance_used <= share_left
+  is_accurate = min(1.0 / share_left, @condition) <= max_loss
+  if keeps_rank and is_accurate { :predicted(@predict(row, terms, b)) } else { :unclear }
+}
+
+// The least share of a column's length that the other rows have. It never runs high.
+fn HighLeverage.share_left(self, row: Int) -> F64 {
+  require 0 <= row < @shape().rows
+
+  var largest = 0.0
+  for j, known in @model.spread.lengths.of_columns {
+    length = known else continue
+    share = @weighted.grid.at(row, j).magnitude() / length.fraction
+    largest = max(largest, share.ldexp(@weighted.exponent - length.exponent))
+  }
+
+  max(1.0 - largest * largest - factor_rounding(@model.columns), 0.0).sqrt()
+}
+
+fn HighLeverage.predict(self, row: Int, terms: [T], b: [T]) -> Prediction<T> {
+  require 0 <= row < @shape().rows, terms.size == @shape().columns, b.size == @shape().rows
+
+  // The residual is small, so taking out what x's rounding put inside the basis costs it no digits.
+  just_one = List.filled_by(b.size, i => T(Int(i == row)))
+  residual = @weighted.residual(@model.spread.lengths.unbalanced(terms), just_one)
+  var w = scaling.shifted(residual.r, residual.exponent)
+  for k in 0..@model.vectors.columns {
+    vector = @model.vectors.column(k)
+    kernels.add_multiple(edit w, -kernels.inner_product(vector, w), vector)
+  }
+
+  without = Grid.from_function(b.size, 1, (i, _) => if i == row { T(0) } else { b[i] })
+  others = @weights.weigh_columns(without, :near_one)
+  (length, root) = (kernels.length(w), @weights.roots[row])
+  sum = T(0) - kernels.inner_product(w, others.grid.column(0))
+  Prediction {
+    value: (sum / (length * length * root.fraction)).times_power_of_two(
+      others.exponents[0] - root.exponent
+    ),
+    spread: Scaled {
+      number: @model.leverages[row].sqrt() / (length * root.fraction),
+      exponent: -root.exponent,
+    },
+  }
+}
