@@ -1,5 +1,5 @@
 // A regression against the textbook formulas, for columns whose dependences are known exactly.
-import linalg { Estimate, Matrix, Regression, Scalar }
+import linalg { Estimate, Matrix, Regression, Scalar, Svd }
 import random
 import ./samples { dense, imaginary_unit, plain_product }
 
@@ -172,9 +172,10 @@ fn check_left_out<T: Scalar>(problem: Problem, unit: T, reach: Int) {
       others = Regression(core, b, without)
       expect is_near(prediction?.value, others.predict(core.row(i), 1)[0]?.value else never)
 
-      pull = plain_product(core.adjoint(), Matrix.from_diagonal(without.map(weight => T(weight))))
-      solved = linalg.solve(plain_product(pull, core), core.row(i).adjoint()).x
-      spread = plain_product(core.row(i), solved).at(0, 0).real().sqrt()
+      // The spread is the length of the shortest y for which y times the weighted rows is this one.
+      roots = Matrix.from_diagonal(without.map(weight => T(weight.sqrt())))
+      y = Svd(plain_product(roots, core).adjoint()).solve(core.row(i).adjoint()).x
+      spread = y.norm_frobenius()
       error = (regression.noise_level(1) else never) * spread
       expect prediction?.standard_error is some(found) and (found - error).abs() <= 1e-9 * error
     } else if reach <= 30 {
@@ -193,5 +194,11 @@ test "a left-out prediction is that of the other rows, and is absent if they don
 
 test "a row with a leverage of 0.99987 keeps the digits of its left-out value" {
   problem = Problem { rank: 4, extra_rows: 3, extra_columns: 3, unused_rows: 4, seed: 11 }
+  check_left_out(problem, imaginary_unit, 2)
+}
+
+test "a row that the others only just determine keeps the digits of its standard error" {
+  problem = Problem { rank: 4, extra_rows: 1, extra_columns: 1, unused_rows: 0, seed: 3649879150 }
+  check_left_out(problem, 0.0, 2)
   check_left_out(problem, imaginary_unit, 2)
 }
