@@ -29,7 +29,7 @@ internal fn OtherRows.new(vectors: Grid<T>, b: [T], given_weights: [F64]) -> Oth
   var coordinates = Grid<T>.zeros(vectors.rows, vectors.columns)
   for k in 0..vectors.columns {
     products_without_each(edit coordinates.column(k), vectors.column(k), whole.grid.column(0))
-    coordinates.at(largest_row, k) = kernels.inner_product(vectors.column(k), rest.grid.column(0))
+    coordinates.at(largest_row, k) = product_without(largest_row, vectors.column(k), rest.grid.column(0))
   }
 
   OtherRows {
@@ -71,6 +71,17 @@ fn products_without_each<T: Scalar>(edit sums: [T], a: [T], b: [T]) {
     sums[i] += after.value()
     after = after.plus(a[i].conj() * b[i])
   }
+}
+
+// The same for just one row. It rounds the same way, so a row's value is no different when its own
+// entry is the largest.
+fn product_without<T: Scalar>(row: Int, a: [T], b: [T]) -> T {
+  require a.size == b.size, 0 <= row < a.size
+
+  var before = Total<T>.zero(), after = Total<T>.zero()
+  for i in 0..row { before = before.plus(a[i].conj() * b[i]) }
+  for i in reverse row + 1..a.size { after = after.plus(a[i].conj() * b[i]) }
+  before.value() + after.value()
 }
 
 spec fn total_before<T: Scalar>(a: [T], b: [T], end: Int) -> Total<T> {

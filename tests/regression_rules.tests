@@ -205,3 +205,9 @@ test "a row's own entry in b doesn't change its left-out value" (
   check_own_entry(sample, 0.0, weights, typo)
   check_own_entry(sample, imaginary_unit, weights, typo)
 }
+
+test "a typo doesn't change its own value where the other rows' terms cancel" {
+  sample = Sample { kind: :dense, rows: 9, columns: 5, scale: :ordinary, seed: 11 }
+  check_own_entry(sample, 0.0, draw_weights(9, :great, 11), -1.7e308)
+  check_own_entry(sample, imaginary_unit, draw_weights(9, :great, 11), -1.7e308)
+}
