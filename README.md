@@ -150,7 +150,8 @@ uses the whole regression's σ, so that all the rows are on one scale.
 - **A few rarer rows each cost a regression of their own,** so at worst asking takes about as many
   regressions as the rank. For 20 such rows in a million, that's 40 s against 2 s. They are:
   - A row with an entry that's over 10,000 times as long as the rest of its column, if the columns are also
-    within about 1e-4 of dependent. A weight over 1e8 times all the others together does that.
+    within about 1e-4 of dependent. A weight over 1e8 times all the others together does that. Within 1e-7,
+    100 times as long is enough.
   - A row with an entry that far outweighs its column, beside dependent columns. For an exact dependence,
     that starts at about m times the rest of the column, or 1e7. For a rough one it can start sooner.
   - A row without which the others are near the rank's tolerance, such as a typo of over 1e15 / √(mn) times

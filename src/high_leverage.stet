@@ -16,9 +16,6 @@ import ./weights { Weights }
 // How far over the rank's tolerance the other rows have to stay, to be sure of keeping the rank.
 const rank_margin = 4.0
 
-// How many times as much rounding as a fit of the other rows is allowed.
-const max_loss = 1e4
-
 // What the whole fit's factors say about the other rows.
 internal type Verdict<T: Scalar> =
   | predicted(Prediction<T>)
@@ -67,8 +64,17 @@ internal fn HighLeverage.judge(self, row: Int, b: [T]) -> Verdict<T> {
 
   keeps_rank = hold >= rank_margin * tolerance * F64(@model.columns).sqrt()
     and @model.tolerance_used <= share_left
-  is_accurate = min(1.0 / share_left, @condition) <= max_loss
-  if keeps_rank and is_accurate { :predicted(@predict(row, terms, b)) } else { :unclear }
+  if keeps_rank and is_accurate(@condition, share_left) {
+    :predicted(@predict(row, terms, b))
+  } else {
+    :unclear
+  }
+}
+
+// A prediction loses the condition's digits. A fit of the other rows could save up to those of
+// 1 / share_left, and the more are lost, the fewer it takes to be worth that.
+fn is_accurate(condition: F64, share_left: F64) -> Bool {
+  condition <= 1e4 or share_left >= if condition <= 1e7 { 1e-4 } else { 1e-2 }
 }
 
 // The least share of a column's length that the other rows have. It never runs high.
