@@ -171,3 +171,11 @@ test "a row that alone breaks a dependence is predicted, but not by the other ro
   check_odd_slots(odd, start, 0.0)
   check_odd_slots(odd, start, imaginary_unit)
 }
+
+test "equal rows predict each other, even where the rank would fall without one" {
+  gap = F64(each(1..120)) * F64.epsilon()
+  a = Matrix.from_function(20, 2, (i, j) => if i < 2 and j == 1 { 1.0 + gap } else { 1.0 })
+  left_out =
+    fitted(a, List.filled_by(20, i => if i == 0 { 2.0 } else { 1.0 })).left_out_predictions()
+  expect left_out.all(prediction => prediction is not none)
+}
