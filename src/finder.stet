@@ -2,7 +2,7 @@
 // than the rounding in any factors of the matrix. So each dependence is refined against the entries
 // themselves, in twice the usual precision.
 import ./error { Error }
-import ./grid { Grid }
+import ./grid { Grid, check_size }
 import ./kernels
 import ./original { Original, add_multiple_exactly }
 import ./qr { Qr }
@@ -133,18 +133,38 @@ internal fn Finder.find_all(self, free: [Int]) -> Findings<T> fails Error {
 
   // If a basic column is a rounded copy, several free ones can miss by the same rounding. That
   // would blur an exact dependence between them, so the sums in which it cancels are added too.
-  misses = Grid.from_function(@qr.shape().rows, inexact.size, (i, k) => inexact[k].misses[i])
-  qr = Qr.of(Original.of(misses), max_share_left)
-  columns = qr.column_order.map(k => inexact[k].column)
-  for k in qr.rank()..columns.size {
-    var amounts = copy qr.triangle.column(k)[..qr.rank()]
-    triangular.solve_upper(qr.triangle, edit amounts)
-    var terms = List.filled_by(amounts.size, j => Term { column: columns[j], factor: -amounts[j] })
-    terms.push(Term { column: columns[k], factor: T(1) })
-    all.push(@complete(terms, edit takes_part).0)
+  qr = @factor_misses(inexact)
+  for k in qr.rank()..inexact.size {
+    all.push(@complete(@cancelling_sum(inexact, qr, k), edit takes_part).0)
   }
 
   Findings { all, inexact, takes_part }
+}
+
+fn Finder.factor_misses(self, inexact: [Inexact<T>]) -> Qr<T> fails Error {
+  require @made(inexact)
+  claim if succeeds { result.shape().columns == inexact.size }
+
+  check_size(@qr.shape().rows, inexact.size)
+  var misses = Grid<T>.zeros(@qr.shape().rows, inexact.size)
+  for k, one in inexact { misses.column(k).copy_from(one.misses) }
+  Qr.of(Original.of(misses), max_share_left)
+}
+
+// The free column in place k of qr's order, less the earlier ones whose misses add up to its own.
+fn Finder.cancelling_sum(self, inexact: [Inexact<T>], qr: Qr<T>, k: Int) -> List<Term<T>> {
+  require @made(inexact), qr.shape().columns == inexact.size, 0 <= k < inexact.size
+  claim result.all(term => 0 <= term.column < @exponents.size)
+
+  var amounts = copy qr.triangle.column(k)[..qr.rank()]
+  triangular.solve_upper(qr.triangle, edit amounts)
+
+  var terms: List<Term<T>> = [Term { column: inexact[qr.column_order[k]].column, factor: T(1) }]
+  for j, amount in amounts {
+    terms.push(Term { column: inexact[qr.column_order[j]].column, factor: -amount })
+  }
+
+  terms
 }
 
 // Adds the basic columns' terms that bring these nearest to zero, and marks those that take part.
@@ -162,16 +182,16 @@ fn Finder.complete(self, given: [Term<T>], edit takes_part: [Bool]) -> (Dependen
 
   rounding = factor_rounding(@basic.size)
   var factors = @factors_that_cancel(coordinates)
-  var (misses, size) = @sum(@terms(factors) + given)
+  var (misses, size) = @sum(@terms(factors, given))
   for _ in 0..max_steps {
     correction = @factors_that_cancel(@qr.coordinates(misses))
     kernels.add_multiple(edit factors, T(1), correction)
-    if @size(@terms(correction)) <= rounding * size {
+    if @size(@terms(correction, [])) <= rounding * size {
       @add(edit misses, correction)
       break
     }
 
-    (misses, size) = @sum(@terms(factors) + given)
+    (misses, size) = @sum(@terms(factors, given))
   }
 
   // Even twice the usual precision leaves this much unseen.
@@ -186,7 +206,7 @@ fn Finder.complete(self, given: [Term<T>], edit takes_part: [Bool]) -> (Dependen
     if magnitude <= 2.0 * unseen * @sensitivities[k] { factors[k] = T(0) }
   }
 
-  dependence = Dependence { columns: @exponents.size, terms: @terms(factors) + given, blur }
+  dependence = Dependence { columns: @exponents.size, terms: @terms(factors, given), blur }
   (dependence, if is_exact { none } else { misses })
 }
 
@@ -240,11 +260,12 @@ fn Finder.factors_that_cancel(self, coordinates: [T]) -> List<T> {
   factors
 }
 
-fn Finder.terms(self, factors: [T]) -> List<Term<T>> {
-  require factors.size == @basic.size
+// The given terms, and one for each basic column whose factor isn't zero.
+fn Finder.terms(self, factors: [T], given: [Term<T>]) -> List<Term<T>> {
+  require factors.size == @basic.size, given.all(term => 0 <= term.column < @exponents.size)
   claim result.all(term => 0 <= term.column < @exponents.size)
 
-  var terms = List<Term<T>>()
+  var terms = copy given
   for k, factor in factors {
     if factor != 0 { terms.push(Term { column: @basic[k], factor }) }
   }

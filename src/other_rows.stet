@@ -29,7 +29,8 @@ internal fn OtherRows.new(vectors: Grid<T>, b: [T], given_weights: [F64]) -> Oth
   var coordinates = Grid<T>.zeros(vectors.rows, vectors.columns)
   for k in 0..vectors.columns {
     products_without_each(edit coordinates.column(k), vectors.column(k), whole.grid.column(0))
-    coordinates.at(largest_row, k) = product_without(largest_row, vectors.column(k), rest.grid.column(0))
+    coordinates.at(largest_row, k) =
+      product_without(largest_row, vectors.column(k), rest.grid.column(0))
   }
 
   OtherRows {
