@@ -1,10 +1,10 @@
 # Notes
 
 ## Open questions about the spec
-- **Should a row that the other rows don't determine get a left-out prediction?** The ticket gives every
-  row of positive weight a value and a standard error, but rule 10 forbids that for such a row, like the
-  only one in its group. The rule wins. The other rows' best fits disagree on its value too, so for now
-  it has no result at all, as in `predict`.
+- **Is a row ordinary if it alone shows a copy's rounding?** Say one row has a third length, and the others
+  have just two, in centimetres and rounded inches. A line fits their rounding exactly, so they no more
+  determine that row than one-minute slots determine a two-minute one. Rule 15 might give it a left-out
+  prediction, but rule 10 forbids that. Rule 10 wins, so for now it only gets a plain prediction.
 
 ## What must always hold
 1. Multiplying the factors back together gives my matrix, up to rounding (times the growth, in LU).
@@ -81,6 +81,7 @@
   can be lower than `residual_norms` suggests.
 - A new row of zeros is always determined, even if no coefficient is.
 - A regression keeps its fitted rows and a basis for their columns, for its left-out predictions, so it
-  holds about twice the memory of A.
+  holds about twice the memory of A. With dependent columns, it also keeps a term for each column's part
+  in each dependence, which for a wide A can be twice A's memory again.
 - A bad weight's error names the first such row. A weight of −0 is 0. The wrong number of weights is
   `:shape_mismatch`, and a coefficient or a column of b that isn't there is `:out_of_range`.

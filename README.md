@@ -84,6 +84,10 @@ The tolerance is max(m, n) × 2.2e-16, and `Qr` and `Svd` take another as `rank_
 doesn't simply fall. It falls as a fraction of each column's length, which is the sine of the angle
 between that column and those before it.
 
+- **More rows can lower the rank, and so spoil predictions,** since the tolerance grows with them. A
+  quadratic in Unix time has rank 3 for 200 readings over six hours, but rank 2 for 20,000. It's then
+  fitted as a line, and the standard errors give no warning. So check the rank, and subtract the starting
+  time.
 - **If the columns are dependent,** many x fit equally well. `least_squares` gives the shortest if no
   column is over 1,024 times as long as another, apart from columns of zeros. Otherwise it gives the one
   that's shortest once each entry is multiplied by its column's length, since the plain shortest x could
@@ -134,7 +138,7 @@ An `Estimate`'s `standard_error` is none if there's no σ. A number that's too l
 infinity, and costs no other. A `Fit` can't hold one, so asking for that fails with `:overflow`.
 
 With a million rows and 20 columns, a regression takes about twice as long as `least_squares`, or three
-to four times if the columns are dependent. `predict`'s time doesn't depend on the rows fitted.
+to six times if the columns are dependent, since each dependence takes a few passes over A. `predict`'s time doesn't depend on the rows fitted.
 
 **Left-out predictions** help to compare two models, or to spot a mistyped reading. A row's own entry in b
 doesn't change its value beyond rounding, however far off it is. Its standard error adds no new noise, and
@@ -231,6 +235,9 @@ Calls fail with a `linalg.Error`, which prints as a sentence. [src/error.stet](s
 | Numbers | `:not_finite`, `:factor_not_finite`, `:bad_tolerance`, `:bad_weight`, `:overflow` |
 | Breakdowns | `:singular`, `:not_hermitian`, `:not_positive_definite`, `:rank_deficient` |
 | Iteration | `:no_convergence`, after `max_sweeps`, which is 30 for each value by default |
+
+A computed matrix, such as B S Bᴴ, can be refused as `:not_hermitian` for its rounding alone. If so,
+average it with its adjoint: `a.plus(a.adjoint()).scaled(0.5)`.
 
 As with a list, `at` panics outside the matrix, where `get` returns none. So does a negative size, a
 step under 1, or `zeros` or `identity` with more than 2^48 entries. Any other call that would make

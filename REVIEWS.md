@@ -58,7 +58,7 @@ in two ways; and the gaps that README.md names for regressions. Rule 14 held thr
 only those with Unix times got the rank or what's determined wrong. LU, Cholesky and `Eigen` were only read.
 
 ### Bugs, worst first
-Rows count from 0.
+All three have since been fixed. Rows count from 0.
 
 1. **An undetermined coefficient and prediction get standard errors.** Take four one-minute slots, with
    an intercept and their start and end in Unix seconds. With T = 1,700,000,000, row i is
@@ -94,6 +94,8 @@ Rows count from 0.
 - `Svd` never reports a rank over 1.
 
 ### For the owner to decide
+The owner has since settled these. They stay as they are, and README.md gives the limits.
+
 - **Should more rows be able to lower the rank, and leave a confident wrong prediction?** Fit (1, t, t²)
   to 20,000 readings, with t = T + i and b = ((i − 10,000) / 2,000)². The rank is 2, and the middle reading,
   which is 0, is predicted as 8.33 ± 0.05. With just every 101st reading, the rank is 3 and it's −0.0002.
@@ -119,7 +121,7 @@ Rows count from 0.
 The second review's bugs are still open, and weren't tried again.
 
 ### Bugs, worst first
-Rows and columns count from 0. Neither bug is likely in everyday use.
+Both have since been fixed. Rows and columns count from 0. Neither bug is likely in everyday use.
 
 1. **Element growth can hide a nearly singular matrix, so a wrong x gets a good report.** Take a 60×60
    matrix. Its first 58 columns have 1 on the diagonal, −0.9 below it and 0 above it. In row i, the last
@@ -140,6 +142,9 @@ Rows and columns count from 0. Neither bug is likely in everyday use.
    - **Seen:** 1,000,000. With the two large columns first, it's 1. For `[[1e-20, 1]]` it's 1e20.
 
 ### For the owner to decide
+The owner has since settled these. The message for a breakdown has changed, outliers in A are now quick,
+and the rest stay as they are.
+
 - **Should `linalg.solve` call a well-conditioned matrix singular?** Take the 200×200 identity, as 2×2
   blocks. Put `[[-1, -0.5], [-0.5, -1]]` in each block just below the diagonal, and an identity in the top
   right one, as multiple shooting does for a boundary-value problem. Its condition is 5.6, and `Qr` solves
