@@ -5,6 +5,10 @@
   have just two, in centimetres and rounded inches. A line fits their rounding exactly, so they no more
   determine that row than one-minute slots determine a two-minute one. Rule 15 might give it a left-out
   prediction, but rule 10 forbids that. Rule 10 wins, so for now it only gets a plain prediction.
+- **Should an intercept be refused beside two rounded columns of times?** For short slots whose start and
+  end were rounded separately, the numbers can't tell end = start + 0.1 from a copy in other units. The
+  ticket allows one simple rule there, so for now they count as a copy, and the intercept gets a standard
+  error. Refusing it would also cost the intercept beside times in both seconds and days.
 
 ## What must always hold
 1. Multiplying the factors back together gives my matrix, up to rounding (times the growth, in LU).

@@ -138,14 +138,16 @@ An `Estimate`'s `standard_error` is none if there's no σ. A number that's too l
 infinity, and costs no other. A `Fit` can't hold one, so asking for that fails with `:overflow`.
 
 With a million rows and 20 columns, a regression takes about twice as long as `least_squares`, or three
-to six times if the columns are dependent, since each dependence takes a few passes over A. `predict`'s time doesn't depend on the rows fitted.
+to six times if the columns are dependent, since each dependence takes a few passes over A. A wide A has
+one for each column beyond its rank, and they can take nearly half of the time. `predict`'s time
+doesn't depend on the rows fitted.
 
 **Left-out predictions** help to compare two models, or to spot a mistyped reading. A row's own entry in b
 doesn't change its value beyond rounding, however far off it is. Its standard error adds no new noise, and
 uses the whole regression's σ, so that all the rows are on one scale.
 - The other rows don't determine a row that adds to their rank, such as the only one in its group, or one
-  that fails the rule below. If a row misses a rough dependence by 1,000 times as much as all the others
-  together, it's held to that rule for just those others. With no degrees of freedom, that's every row.
+  that fails the rule below. With no degrees of freedom, that's every row. If a row misses a rough
+  dependence by 1,000 times as much as all the others together, it's held to the rule for just those others.
 - Time and memory are linear in the rows. For a million random rows and 20 columns, asking takes about a
   quarter as long as making the regression, or under half if the columns are dependent.
 - A row whose leverage is over 0.999 costs a few passes over A. Such rows can be about as many as the rank,
@@ -171,7 +173,8 @@ So large offsets, such as Unix times, don't hide an exact dependence.
   microseconds. Its entries for determined coefficients can neither cause a miss nor excuse one.
 - **A dependence can be rough,** as between centimetres and rounded inches, if the rank's tolerance allows
   it. Then a row may also miss by twice as much as the fitted rows do, both outright and as a share of its
-  terms. So every fitted row gets a prediction, and a left-out one too if another equals it.
+  terms. So a fitted row gets a prediction, and a left-out one too if another equals it, unless it's over
+  the limit of 1e-4 below, or the fit has left out something real.
 - **Rounding can hide a part in a rough dependence.** Let its blur be twice the length of the fitted rows'
   misses, or up to one rounding of its terms if that's more. A row that's y times the fitted rows may miss
   by ‖y‖ × the blur, and a column has no part if its factor is that small, for the row with just a 1 there.
