@@ -187,6 +187,8 @@ So large offsets, such as Unix times, don't hide an exact dependence.
   starting time.
 - If the other columns fit a copy's rounding exactly, as a line does for two lengths, that's an exact
   dependence. It can cost the intercept, and rows with other lengths.
+- A row that alone shows a copy's rounding, such as the only one with a third length, may or may not get
+  a left-out prediction.
 - Columns that are dependent to within the rank's tolerance count as exactly dependent for `rounding_error`.
 
 **Very uneven weights cost accuracy, and then rank.** Both are those of √W A, where the light rows can
