@@ -1,18 +1,12 @@
 // The worked cases of left-out predictions.
 import linalg { Complex, Estimate, Matrix, Regression, Scalar }
 import random
+import ./agreement { is_about }
 import ./samples { dense, imaginary_unit }
-
-// Each number has to be right to 9 digits.
-fn is_about<T: Scalar>(actual: Estimate<T>?, value: T, variance: F64) -> Bool {
-  Estimate { value: found, standard_error: some(error) } = actual else return false
-  (found - value).magnitude() <= 1e-9 * value.magnitude()
-    and (error - variance.sqrt()).abs() <= 1e-9 * variance.sqrt()
-}
 
 fn check<T: Scalar>(actual: [Estimate<T>?], values: [T], variances: [F64]) {
   expect actual.size == values.size
-  for i, estimate in actual { expect is_about(estimate, values[i], variances[i]) }
+  for i, estimate in actual { expect is_about(estimate, values[i], variances[i].sqrt()) }
 }
 
 fn left_out<T: Scalar>(a: Matrix<T>, b: [T], weights: [F64]? = none) -> List<Estimate<T>?> {
@@ -74,7 +68,7 @@ test "a row's own weight changes its prediction only through the noise level" {
   b = Matrix.from_column([6.0, 5.0, 7.0, 10.0])
   regression = Regression(line(4), b, [weight, 1.0, 1.0, 1.0])
   variance = (regression.noise_level() else never).powi(2) * 7.0 / 3.0
-  expect is_about(regression.left_out_predictions()[0], 7.0 / 3.0, variance)
+  expect is_about(regression.left_out_predictions()[0], 7.0 / 3.0, variance.sqrt())
 }
 
 test "a row that's far from the rest is predicted, even if its leverage rounds to 1" {
@@ -82,7 +76,7 @@ test "a row that's far from the rest is predicted, even if its leverage rounds t
   a = Matrix.from_rows([[1.0, 1.0], [1.0, 2.0], [1.0, 3.0], [1.0, t]])
   regression = Regression(a, Matrix.from_column([6.0, 5.0, 7.0, 10.0]))
   variance = (regression.noise_level() else never).powi(2) * (1.0 / 3.0 + (t - 2.0).powi(2) / 2.0)
-  expect is_about(regression.left_out_predictions()[3], 5.0 + t / 2.0, variance)
+  expect is_about(regression.left_out_predictions()[3], 5.0 + t / 2.0, variance.sqrt())
 }
 
 test "a row that the rank left out isn't predicted, though its leverage is 0" {

@@ -1,7 +1,8 @@
 // What a regression calls determined beside large offsets, such as Unix times.
 import linalg { Complex, Estimate, Matrix, Regression, Scalar }
 import random
-import ./samples { has_five_digits, imaginary_unit, plain_product, turn, turned }
+import ./agreement { is_about }
+import ./samples { imaginary_unit, plain_product, turn, turned }
 
 const epoch = 1_700_000_000.0
 const readings = [6.0, 5.0, 7.0, 10.0, 3.0, 6.0]
@@ -33,11 +34,12 @@ fn check_minutes<T: Scalar>(unit: T) {
   expect predicted(regression, [1.0, epoch, epoch + 120.0], unit) is none
 
   next = predicted(regression, [1.0, epoch + 240.0, epoch + 300.0], unit)
-  expect has_five_digits(next, T(10.5), 3.15.sqrt())
-  expect has_five_digits(
+  expect is_about(next, T(10.5), 3.15.sqrt(), digits: 5)
+  expect is_about(
     predicted(regression, [1.0, 0.0, 60.0], unit),
     T(-39_666_662),
     18_362_100.0,
+    digits: 5,
   )
 }
 
@@ -58,15 +60,17 @@ fn check_constant_time<T: Scalar>(unit: T) {
   expect determined(regression, 3) == [1]
 
   factor = turn(1, unit)
-  expect has_five_digits(
+  expect is_about(
     regression.coefficient(1),
     T(1.4) / factor,
     0.42.sqrt() / factor.magnitude(),
+    digits: 5,
   )
-  expect has_five_digits(
+  expect is_about(
     predicted(regression, [1.0, epoch + 2.0, epoch], unit),
     T(6.3),
     0.63.sqrt(),
+    digits: 5,
   )
   for later in [1.0, 3600.0] {
     expect predicted(regression, [1.0, epoch + 2.0, epoch + later], unit) is none
@@ -82,10 +86,10 @@ fn check_groups<T: Scalar>(unit: T) {
   a = Matrix.from_function(6, 4, (i, j) => [1.0, F64(i % 2), F64(1 - i % 2), epoch + F64(i)][j])
   regression = fitted(a, readings, unit)
   expect determined(regression, 4) == [3]
-  expect has_five_digits(regression.coefficient(3), T(-0.25), 0.671855)
+  expect is_about(regression.coefficient(3), T(-0.25), 0.671855, digits: 5)
 
   next = predicted(regression, [1.0, 0.0, 1.0, epoch + 6.0], unit)
-  expect has_five_digits(next, T(13.0 / 3.0), 3.10316)
+  expect is_about(next, T(13.0 / 3.0), 3.10316, digits: 5)
   expect predicted(regression, [1.0, 1.0, 1.0, epoch + 6.0], unit) is none
 }
 

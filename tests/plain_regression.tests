@@ -1,6 +1,7 @@
 // A regression against the textbook formulas, for columns whose dependences are known exactly.
 import linalg { Estimate, Matrix, Regression, Scalar, Svd }
 import random
+import ./agreement { agrees, estimates_agree }
 import ./samples { dense, imaginary_unit, plain_product }
 
 type Few = Int where 0 <= it <= 4
@@ -57,9 +58,9 @@ fn Design.new_rows(self, unit: T) -> (Matrix<T>, Matrix<T>, Matrix<T>) {
   (for_core, rows, broken)
 }
 
+// The numbers here are around 1, and many are exactly 0.
 fn is_near<T: Scalar>(actual: T?, expected: T?) -> Bool {
-  wanted = expected else return actual is none
-  actual is some(number) and (number - wanted).magnitude() <= 1e-11 * (1.0 + wanted.magnitude())
+  agrees(actual, expected, digits: 11, floor: 1.0)
 }
 
 fn check_formulas<T: Scalar>(problem: Problem, unit: T) {
@@ -87,11 +88,12 @@ fn check_formulas<T: Scalar>(problem: Problem, unit: T) {
   for i in 0..design.order.size {
     k = design.sole_use(i)
     expect regression.is_determined(i) == (k is not none)
-    expect is_estimate(
-      regression.coefficient(i, 1),
-      k.map(at => (x.at(at, 0), inverse.at(at, at))),
-      variance,
-    )
+    if k is some(at) {
+      check_estimate(regression.coefficient(i, 1), x.at(at, 0), inverse.at(at, at), variance)
+    } else {
+      expect regression.coefficient(i, 1) is none
+    }
+
     for j in 0..design.order.size {
       expected = if (k, design.sole_use(j), variance) is (some(one), some(other), some(square)) {
         some(inverse.at(one, other) * square)
@@ -109,18 +111,18 @@ fn check_formulas<T: Scalar>(problem: Problem, unit: T) {
     plain_product(for_core, plain_product(inverse, for_core.adjoint())),
   )
   for i, prediction in regression.predict(rows, 1) {
-    expect is_estimate(prediction, (values.at(i, 0), spreads.at(i, i)), variance)
+    check_estimate(prediction, values.at(i, 0), spreads.at(i, i), variance)
   }
 
   expect problem.extra_columns == 0
     or regression.predict(broken).all(prediction => prediction is none)
 }
 
-// `expected` has the value, and its variance for a noise level of 1.
-fn is_estimate<T: Scalar>(actual: Estimate<T>?, expected: (T, T)?, variance: F64?) -> Bool {
-  (value, spread) = expected else return actual is none
-  is_near(actual?.value, value)
-    and is_near(actual?.standard_error, variance.map(square => (square * spread.real()).sqrt()))
+// `spread` is the value's variance for a noise level of 1, and `variance` is the noise's.
+fn check_estimate<T: Scalar>(actual: Estimate<T>?, value: T, spread: T, variance: F64?) {
+  standard_error = variance.map(square => (square * spread.real()).sqrt())
+  expected = Estimate { value, standard_error }
+  expect estimates_agree(actual, expected, digits: 11, value_floor: 1.0, error_floor: 1.0)
 }
 
 test "every result is that of the formulas for the independent columns" (problem: Problem) {

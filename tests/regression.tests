@@ -1,23 +1,7 @@
 // The worked cases of a regression, and its errors.
 import linalg { Complex, Estimate, Matrix, Regression, Scalar }
+import ./agreement { agrees, all_agree, is_about }
 import ./samples { imaginary_unit }
-
-fn agrees<T: Scalar>(actual: T, expected: T, digits: Int = 9) -> Bool {
-  (actual - expected).magnitude() <= 10.0.powi(-digits) * expected.magnitude()
-}
-
-fn all_agree<T: Scalar>(actual: [T], expected: [T], digits: Int = 9) -> Bool {
-  actual.size == expected.size
-    and List.filled_by(actual.size, i => i).all(i => agrees(actual[i], expected[i], digits))
-}
-
-fn has<T: Scalar>(actual: T?, expected: T, digits: Int = 9) -> Bool {
-  actual is some(number) and agrees(number, expected, digits)
-}
-
-fn is_about<T: Scalar>(actual: Estimate<T>?, value: T, error: F64, digits: Int = 9) -> Bool {
-  has(actual?.value, value, digits) and has(actual?.standard_error, error, digits)
-}
 
 // The covariances of two coefficients, row after row, leaving out any that's absent.
 fn covariances<T: Scalar>(regression: Regression<T>, column: Int = 0) -> List<T> {
@@ -46,7 +30,7 @@ test "a line is fitted to each column of b" {
   (column, size) = each((0, 1.0), (1, 10.0))
   expect all_agree(regression.fit().x.column(column).entries(), [3.5 * size, 1.4 * size])
   expect all_agree(regression.residuals(column), [1.1, -1.3, -0.7, 0.9].map(miss => miss * size))
-  expect has(regression.noise_level(column), 2.1.sqrt() * size)
+  expect agrees(regression.noise_level(column), 2.1.sqrt() * size)
   expect is_about(regression.coefficient(0, column), 3.5 * size, 3.15.sqrt() * size)
   expect is_about(regression.coefficient(1, column), 1.4 * size, 0.42.sqrt() * size)
   expect is_about(predicted(regression, [1.0, 5.0], column), 10.5 * size, 3.15.sqrt() * size)
@@ -62,7 +46,7 @@ test "weights count in proportion, and a row of weight 0 doesn't count" {
   expect all_agree(regression.fit().x.entries(), [2.3, 1.8])
   expect all_agree(regression.residuals(), [1.9, -0.9, -0.7, 0.5, 999988.7])
   expect regression.degrees_of_freedom() == 2
-    and has(regression.noise_level(), (3.85 * size).sqrt())
+    and agrees(regression.noise_level(), (3.85 * size).sqrt())
   expect all_agree(regression.leverages(), [0.5, 0.4, 0.3, 0.8, 0.0])
   expect all_agree(covariances(regression), [3.85, -1.155, -1.155, 0.385])
   expect is_about(predicted(regression, [1.0, 5.0]), 11.3, 1.925.sqrt())
@@ -73,7 +57,8 @@ test "a complex line is fitted" {
   a = Matrix.from_function(3, 2, (row, j) => [Complex(1), i * F64(row)][j])
   regression = Regression(a, Matrix.from_column([Complex(1), i + 2.0, Complex(6)]))
   expect all_agree(regression.fit().x.entries(), [i / 3.0 + 0.5, i * -2.5])
-  expect regression.degrees_of_freedom() == 1 and has(regression.noise_level(), (13.0 / 6.0).sqrt())
+  expect regression.degrees_of_freedom() == 1
+    and agrees(regression.noise_level(), (13.0 / 6.0).sqrt())
   expect all_agree(regression.leverages(), [5.0 / 6.0, 1.0 / 3.0, 5.0 / 6.0])
 
   expected = [Complex(65.0 / 36.0), i * -13.0 / 12.0, i * 13.0 / 12.0, Complex(13.0 / 12.0)]
@@ -88,10 +73,10 @@ fn two_groups() -> Matrix<F64> {
 test "dependent columns don't cost the results for a huge one" {
   regression = Regression(two_groups(), Matrix.from_column(readings))
   expect regression.rank() == 3 and regression.degrees_of_freedom() == 1
-  expect has(regression.noise_level(), 2.0) and all_agree(regression.leverages(), [0.75; 4])
+  expect agrees(regression.noise_level(), 2.0) and all_agree(regression.leverages(), [0.75; 4])
   expect determined(regression, 4) == [false, false, false, true]
   expect is_about(regression.coefficient(3), 1.5e-18, 1e-18)
-    and has(regression.covariance(3, 3), 1e-36)
+    and agrees(regression.covariance(3, 3), 1e-36)
 
   predictions = regression.predict(Matrix<F64>.from_rows([[1, 1, 0, 5e18], [1, 0, 0, 5e18]]))
   expect is_about(predictions[0], 11.0, 11.0.sqrt()) and predictions[1] is none
@@ -108,7 +93,7 @@ test "a cubic in the year keeps its digits" {
   regression = Regression(a, b)
   x = regression.fit().x.entries()
   expect all_agree(x, [-7844730864.54, 11844224.2033, -5960.92883829, 1.0], digits: 6)
-  expect has(regression.noise_level(), 1027.23452, digits: 6)
+  expect agrees(regression.noise_level(), 1027.23452, digits: 6)
   for j, error in [116841109.0, 176428.963, 88.7965967, 0.0148961828] {
     expect is_about(regression.coefficient(j), x[j], error, digits: 6)
   }
@@ -144,10 +129,10 @@ test "with no degrees of freedom, only the noise is unknown" {
   expect covariances(regression).is_empty()
 
   slope = regression.coefficient(1)
-  expect has(slope?.value, 2.0) and slope?.standard_error is none
+  expect agrees(slope?.value, 2.0) and slope?.standard_error is none
 
   next = predicted(regression, [1.0, 3.0])
-  expect has(next?.value, 7.0) and next?.standard_error is none
+  expect agrees(next?.value, 7.0) and next?.standard_error is none
 }
 
 test "with no positive weight, nothing is known" {
@@ -213,7 +198,7 @@ test "a coefficient that's too large costs no other result" {
   expect regression.column_fit(1) == linalg.least_squares(a, b.column(1))
   expect regression.condition() == regression.column_fit(1).condition
   expect all_agree(regression.residuals(0), [1.1e250, -1.3e250, -0.7e250, 0.9e250])
-  expect has(regression.noise_level(0), 2.1.sqrt() * 1e250)
+  expect agrees(regression.noise_level(0), 2.1.sqrt() * 1e250)
   expect is_about(regression.coefficient(0, 0), 3.5e250, 3.15.sqrt() * 1e250)
   expect regression.coefficient(1, 0)?.value == F64.infinity()
   expect regression.rounding_error(1, 0) == F64.infinity()
@@ -255,5 +240,5 @@ test "each row of weight 0 gets its own residual, however large or small" {
 test "the rounding in a very heavy row's residual isn't taken for noise" {
   // The first row fixes x at a third, which no float is.
   (a, b) = (Matrix.from_column([3.0, 3.0, 3.0]), Matrix.from_column([1.0, 0.0, 2.0]))
-  expect has(Regression(a, b, [2.0.powi(120), 1.0, 1.0]).noise_level(), 1.0)
+  expect agrees(Regression(a, b, [2.0.powi(120), 1.0, 1.0]).noise_level(), 1.0)
 }

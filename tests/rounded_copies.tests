@@ -2,7 +2,8 @@
 import linalg { Estimate, Matrix, Regression, Scalar }
 import math
 import random
-import ./samples { Sample, has_five_digits, imaginary_unit, turned }
+import ./agreement { estimates_agree, is_about }
+import ./samples { Sample, imaginary_unit, turned }
 
 // What a file with this many significant digits would hold.
 fn to_digits(number: F64, digits: Int) -> F64 {
@@ -26,12 +27,13 @@ fn fitted<T: Scalar>(a: Matrix<T>, weights: [F64]? = none) -> Regression<T> {
 fn check_inches<T: Scalar>(unit: T) {
   a = turned(lengths(1000, 14), unit)
   regression = fitted(a)
-  expect regression.rank() == 2 and has_five_digits(regression.coefficient(0), T(2.99994), 0.127014)
+  expect regression.rank() == 2
+    and is_about(regression.coefficient(0), T(2.99994), 0.127014, digits: 5)
 
   (predictions, left_out) = (regression.predict(a), regression.left_out_predictions())
   expect (predictions + left_out).all(prediction => prediction is not none)
-  expect has_five_digits(predictions[26], T(2.99915), 0.102424)
-  expect has_five_digits(left_out[26], T(2.99389), 0.102559)
+  expect is_about(predictions[26], T(2.99915), 0.102424, digits: 5)
+  expect is_about(left_out[26], T(2.99389), 0.102559, digits: 5)
   expect regression.predict(turned(Matrix<F64>.from_rows([[1, 27, 11]]), unit))[0] is none
 }
 
@@ -41,11 +43,10 @@ test "every row of centimetres and rounded inches is predicted, and a wrong conv
   check_inches(imaginary_unit)
 }
 
-fn is_same<T: Scalar>(actual: Estimate<T>?, expected: Estimate<T>?) -> Bool {
-  Estimate { value, standard_error: some(error) } = expected else return actual is none
-  Estimate { value: found, standard_error: some(found_error) } = actual else return false
-  (found - value).magnitude() <= 1e-6 * (value.magnitude() + error)
-    and (found_error - error).abs() <= 1e-6 * error
+// A value can be near zero, so it's judged beside its standard error too.
+fn is_unchanged<T: Scalar>(actual: Estimate<T>?, expected: Estimate<T>?) -> Bool {
+  error = expected?.standard_error else return actual is none
+  estimates_agree(actual, expected, digits: 6, value_floor: error)
 }
 
 fn check_last_column_changes_nothing<T: Scalar>(a: Matrix<T>, weights: [F64]? = none) {
@@ -54,9 +55,9 @@ fn check_last_column_changes_nothing<T: Scalar>(a: Matrix<T>, weights: [F64]? = 
   expect beside.rank() == without.rank()
 
   (expected, left_out) = (without.predict(plain), without.left_out_predictions())
-  for i, prediction in beside.predict(a) { expect is_same(prediction, expected[i]) }
+  for i, prediction in beside.predict(a) { expect is_unchanged(prediction, expected[i]) }
   for i, prediction in beside.left_out_predictions() {
-    if is_same(prediction, left_out[i]) { continue }
+    if is_unchanged(prediction, left_out[i]) { continue }
 
     // Without a row that's far larger than the rest, the rounding can count as a column of its own.
     rest =

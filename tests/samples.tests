@@ -3,7 +3,6 @@ import math
 import random
 import /src/complex { Complex }
 import /src/matrix { Matrix }
-import /src/regression { Estimate }
 import /src/scalar { Scalar }
 import /src/svd
 
@@ -90,13 +89,6 @@ pub fn turned<T: Scalar>(a: Matrix<F64>, unit: T) -> Matrix<T> {
 }
 
 pub fn turn<T: Scalar>(column: Int, unit: T) -> T { T(1) + unit * [0.0, 1.0, -2.0][column % 3] }
-
-// Whether a value and its standard error are both right to five digits.
-pub fn has_five_digits<T: Scalar>(actual: Estimate<T>?, value: T, error: F64) -> Bool {
-  Estimate { value: found, standard_error: some(found_error) } = actual else return false
-  (found - value).magnitude() <= 1e-5 * value.magnitude()
-    and (found_error - error).abs() <= 1e-5 * error
-}
 
 pub fn largest<T: Scalar>(a: Matrix<T>) -> F64 {
   a.entries().map(x => x.magnitude()).max() else 0.0
