@@ -1,16 +1,7 @@
 // What a regression calls determined, where that's hard to tell.
-import linalg { Matrix, Regression, Scalar }
+import linalg { Matrix, Regression }
 import random
-
-fn determined<T: Scalar>(a: Matrix<T>, weights: [F64]? = none) -> List<Bool> {
-  regression = Regression(a, Matrix<T>.zeros(a.rows(), 1), weights)
-  List.filled_by(a.columns(), j => regression.is_determined(j))
-}
-
-// An intercept, one column for each of two groups, and a slope.
-fn two_groups() -> Matrix<F64> {
-  Matrix<F64>.from_rows([[1, 1, 0, 1], [1, 0, 1, 2], [1, 1, 0, 3], [1, 0, 1, 4]])
-}
+import ./designs { determined, fitted, two_groups }
 
 test "a column with a tiny part in a dependence isn't determined, however many rows there are" {
   // The columns are a start and an end in milliseconds, the time between them, and something else.
@@ -20,19 +11,19 @@ test "a column with a tiny part in a dependence isn't determined, however many r
     copy [start, start + duration, duration, rng.normal()][..]
   })
 
-  expect determined(Matrix.from_rows(rows)) == [false, false, false, true]
+  expect determined(fitted(Matrix.from_rows(rows))) == [false, false, false, true]
 }
 
 test "a repeated intercept doesn't cost a polynomial in the year its other coefficients" {
   degree = each(1..5)
   a = Matrix.from_function(75, degree + 2, (i, j) => F64((1950 + i).pow(max(j - 1, 0))))
-  expect determined(a) == List.filled_by(degree + 2, j => j >= 2)
+  expect determined(fitted(a)) == List.filled_by(degree + 2, j => j >= 2)
 }
 
 test "a polynomial whose rank is in doubt has no coefficient that's determined" {
   degree = each(8..14)
   a = Matrix.from_function(75, degree + 1, (i, j) => F64(1950 + i).powi(j))
-  expect determined(a).all(is_determined => not is_determined)
+  expect determined(fitted(a)) == List.filled(degree + 1, false)
 }
 
 test "columns that are dependent only to within the rank's tolerance don't cost the rest" {
@@ -42,33 +33,34 @@ test "columns that are dependent only to within the rank's tolerance don't cost 
     copy [first, second, first + second + 1e-12 * rng.normal(), rng.normal()][..]
   })
 
-  expect determined(Matrix.from_rows(rows)) == [false, false, false, true]
+  expect determined(fitted(Matrix.from_rows(rows))) == [false, false, false, true]
 }
 
 test "a very heavy row doesn't hide that the other group's column is dependent" {
   weights = [each(1e10, 1e20, 1e30, 1e40, 1e300), 1.0, 1.0, 1.0]
-  expect determined(two_groups(), weights)[..3] == [false, false, false]
+  expect determined(fitted(two_groups(), weights: weights))[..3] == [false, false, false]
 }
 
 test "weights may make up for rows of very different sizes" {
   size = 2.0.powi(each(20, 40, 45, 50, 60, 200))
   a = Matrix.from_function(4, 4, (i, j) => two_groups().at(i, j) * if i == 0 { size } else { 1.0 })
-  expect determined(a, [size.powi(-2), 1.0, 1.0, 1.0]) == [false, false, false, true]
+  expect determined(fitted(a, weights: [size.powi(-2), 1.0, 1.0, 1.0]))
+    == [false, false, false, true]
 }
 
 test "a negligible column isn't determined, and nor is one that it depends on" {
   a = Matrix.from_rows([[1.0, 1e-290, 0.0], [2.0, 2e-290, 1.0], [4.0, 4e-290, 1.0]])
-  expect determined(a) == [false, false, true]
+  expect determined(fitted(a)) == [false, false, true]
 }
 
 test "nothing is determined if the fit has left out something real" {
   // Without the second column, the last coefficient would take over part of its job.
   a = Matrix<F64>.from_rows([[1, 1, 0], [1, 2, 1], [1, 3, 0], [1, 4, 1]])
-  expect determined(a, [1e20, 1.0, 1.0, 1.0]) == [true, true, true]
-  expect determined(a, [1e40, 1.0, 1.0, 1.0]) == [false, false, false]
+  expect determined(fitted(a, weights: [1e20, 1.0, 1.0, 1.0])) == [true, true, true]
+  expect determined(fitted(a, weights: [1e40, 1.0, 1.0, 1.0])) == [false, false, false]
 
   negligible = a.times(Matrix.from_diagonal([1.0, 1e-290, 1.0]))
-  expect determined(negligible) == [false, false, false]
+  expect determined(fitted(negligible)) == [false, false, false]
 }
 
 test "a huge entry for a determined coefficient doesn't hide that a row isn't determined" {
@@ -83,5 +75,5 @@ test "a copy in other units doesn't cost the intercept, even with few rows to sp
   var rng = random.new(each(0..50))
   lengths = List.filled_by(each(4, 6, 20), _ => 100.0 * rng.float())
   a = Matrix.from_function(lengths.size, 3, (i, j) => [1.0, lengths[i], lengths[i] / 2.54][j])
-  expect determined(a) == [true, false, false]
+  expect determined(fitted(a)) == [true, false, false]
 }

@@ -1,4 +1,5 @@
 import linalg { Fit, Matrix, Qr, Scalar, Shape, Svd }
+import ./designs { line, readings }
 import ./samples {
   Sample, dense, imaginary_unit, is_close, kahan, largest, optimal_backward_error, plain_product,
   shifted,
@@ -14,8 +15,7 @@ fn fit_by(method: Method, a: Matrix<F64>, b: Matrix<F64>) -> Fit<F64> {
 }
 
 test "a line is fitted to points that aren't on one" {
-  a = Matrix<F64>.from_rows([[1, 1], [1, 2], [1, 3], [1, 4]])
-  fit = fit_by(each(Method.all), a, Matrix.from_column([6.0, 5.0, 7.0, 10.0]))
+  fit = fit_by(each(Method.all), line(4), Matrix.from_column(readings))
   expect is_close(fit.x, Matrix.from_column([3.5, 1.4]), 8.0)
   expect fit.residual_norms[0].is_near(4.2.sqrt(), 1e-14) and fit.rank == 2
   expect fit.backward_error < 1e-15 and fit.forward_error < 1e-13

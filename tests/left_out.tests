@@ -2,6 +2,7 @@
 import linalg { Complex, Estimate, Matrix, Regression, Scalar }
 import random
 import ./agreement { is_about }
+import ./designs { line, readings }
 import ./samples { dense, imaginary_unit }
 
 fn check<T: Scalar>(actual: [Estimate<T>?], values: [T], variances: [F64]) {
@@ -12,9 +13,6 @@ fn check<T: Scalar>(actual: [Estimate<T>?], values: [T], variances: [F64]) {
 fn left_out<T: Scalar>(a: Matrix<T>, b: [T], weights: [F64]? = none) -> List<Estimate<T>?> {
   Regression(a, Matrix.from_column(b), weights).left_out_predictions()
 }
-
-// The rows (1, 1), (1, 2) and so on.
-fn line(rows: Size) -> Matrix<F64> { Matrix.from_function(rows, 2, (i, j) => F64(1 + i * j)) }
 
 test "each row of a line is predicted from the others, for each column of b" {
   regression = Regression(line(4), Matrix<F64>.from_rows([[6, 6], [5, 5], [7, 70], [10, 10]]))
@@ -65,7 +63,7 @@ test "a mistyped reading doesn't change its own value, however far off it is" {
 
 test "a row's own weight changes its prediction only through the noise level" {
   weight = each(5e-324, 1e-40, 1e-20, 1e-9, 1e-7, 1e3, 1e5, 1e12, 1e20)
-  b = Matrix.from_column([6.0, 5.0, 7.0, 10.0])
+  b = Matrix.from_column(readings)
   regression = Regression(line(4), b, [weight, 1.0, 1.0, 1.0])
   variance = (regression.noise_level() else never).powi(2) * 7.0 / 3.0
   expect is_about(regression.left_out_predictions()[0], 7.0 / 3.0, variance.sqrt())
@@ -74,7 +72,7 @@ test "a row's own weight changes its prediction only through the noise level" {
 test "a row that's far from the rest is predicted, even if its leverage rounds to 1" {
   t = each(1e2, 1e3, 1e6, 1e9, 1e18, 1e100)
   a = Matrix.from_rows([[1.0, 1.0], [1.0, 2.0], [1.0, 3.0], [1.0, t]])
-  regression = Regression(a, Matrix.from_column([6.0, 5.0, 7.0, 10.0]))
+  regression = Regression(a, Matrix.from_column(readings))
   variance = (regression.noise_level() else never).powi(2) * (1.0 / 3.0 + (t - 2.0).powi(2) / 2.0)
   expect is_about(regression.left_out_predictions()[3], 5.0 + t / 2.0, variance.sqrt())
 }

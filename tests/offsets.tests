@@ -1,23 +1,9 @@
 // What a regression calls determined beside large offsets, such as Unix times.
-import linalg { Complex, Estimate, Matrix, Regression, Scalar }
+import linalg { Matrix, Regression, Scalar }
 import random
 import ./agreement { is_about }
-import ./samples { imaginary_unit, plain_product, turn, turned }
-
-const epoch = 1_700_000_000.0
-const readings = [6.0, 5.0, 7.0, 10.0, 3.0, 6.0]
-
-fn fitted<T: Scalar>(a: Matrix<F64>, b: [F64], unit: T) -> Regression<T> {
-  Regression(turned(a, unit), Matrix.from_column(b.map(entry => T(entry))))
-}
-
-fn predicted<T: Scalar>(regression: Regression<T>, row: [F64], unit: T) -> Estimate<T>? {
-  regression.predict(turned(Matrix.from_column(row).transpose(), unit))[0]
-}
-
-fn determined<T: Scalar>(regression: Regression<T>, columns: Size) -> List<Int> {
-  List.filled_by(columns, j => j).filter(j => regression.coefficient(j) is not none)
-}
+import ./designs { determined, epoch, fitted, predicted, readings }
+import ./samples { imaginary_unit, plain_product, turn, turned, turned_row }
 
 // An intercept, and each slot's start and end.
 fn slots(count: Size, length: Int) -> Matrix<F64> {
@@ -29,14 +15,14 @@ fn slots(count: Size, length: Int) -> Matrix<F64> {
 }
 
 fn check_minutes<T: Scalar>(unit: T) {
-  regression = fitted(slots(4, 60), readings[..4], unit)
-  expect regression.rank() == 2 and determined(regression, 3).is_empty()
-  expect predicted(regression, [1.0, epoch, epoch + 120.0], unit) is none
+  regression = fitted(turned(slots(4, 60), unit), readings)
+  expect regression.rank() == 2 and determined(regression) == [false, false, false]
+  expect predicted(regression, turned_row([1.0, epoch, epoch + 120.0], unit)) is none
 
-  next = predicted(regression, [1.0, epoch + 240.0, epoch + 300.0], unit)
+  next = predicted(regression, turned_row([1.0, epoch + 240.0, epoch + 300.0], unit))
   expect is_about(next, T(10.5), 3.15.sqrt(), digits: 5)
   expect is_about(
-    predicted(regression, [1.0, 0.0, 60.0], unit),
+    predicted(regression, turned_row([1.0, 0.0, 60.0], unit)),
     T(-39_666_662),
     18_362_100.0,
     digits: 5,
@@ -49,15 +35,15 @@ test "one-minute slots determine no coefficient, and only other one-minute slots
 }
 
 test "a day of one-second slots determines no coefficient" {
-  (a, b) = (slots(86_400, 1), List.filled_by(86_400, i => F64(i % 7)))
-  expect determined(fitted(a, b, 0.0), 3).is_empty()
-  expect determined(fitted(a, b, imaginary_unit), 3).is_empty()
+  a = slots(86_400, 1)
+  expect determined(fitted(a)) == [false, false, false]
+  expect determined(fitted(turned(a, imaginary_unit))) == [false, false, false]
 }
 
 fn check_constant_time<T: Scalar>(unit: T) {
   a = Matrix.from_function(4, 3, (i, j) => [1.0, epoch + F64(i + 1), epoch][j])
-  regression = fitted(a, readings[..4], unit)
-  expect determined(regression, 3) == [1]
+  regression = fitted(turned(a, unit), readings)
+  expect determined(regression) == [false, true, false]
 
   factor = turn(1, unit)
   expect is_about(
@@ -67,13 +53,13 @@ fn check_constant_time<T: Scalar>(unit: T) {
     digits: 5,
   )
   expect is_about(
-    predicted(regression, [1.0, epoch + 2.0, epoch], unit),
+    predicted(regression, turned_row([1.0, epoch + 2.0, epoch], unit)),
     T(6.3),
     0.63.sqrt(),
     digits: 5,
   )
   for later in [1.0, 3600.0] {
-    expect predicted(regression, [1.0, epoch + 2.0, epoch + later], unit) is none
+    expect predicted(regression, turned_row([1.0, epoch + 2.0, epoch + later], unit)) is none
   }
 }
 
@@ -84,13 +70,13 @@ test "a constant column of times says nothing about another time" {
 
 fn check_groups<T: Scalar>(unit: T) {
   a = Matrix.from_function(6, 4, (i, j) => [1.0, F64(i % 2), F64(1 - i % 2), epoch + F64(i)][j])
-  regression = fitted(a, readings, unit)
-  expect determined(regression, 4) == [3]
+  regression = fitted(turned(a, unit), [6.0, 5.0, 7.0, 10.0, 3.0, 6.0])
+  expect determined(regression) == [false, false, false, true]
   expect is_about(regression.coefficient(3), T(-0.25), 0.671855, digits: 5)
 
-  next = predicted(regression, [1.0, 0.0, 1.0, epoch + 6.0], unit)
+  next = predicted(regression, turned_row([1.0, 0.0, 1.0, epoch + 6.0], unit))
   expect is_about(next, T(13.0 / 3.0), 3.10316, digits: 5)
-  expect predicted(regression, [1.0, 1.0, 1.0, epoch + 6.0], unit) is none
+  expect predicted(regression, turned_row([1.0, 1.0, 1.0, epoch + 6.0], unit)) is none
 }
 
 test "dependent groups don't cost the slope in Unix time" {

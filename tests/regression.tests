@@ -1,25 +1,13 @@
 // The worked cases of a regression, and its errors.
-import linalg { Complex, Estimate, Matrix, Regression, Scalar }
+import linalg { Complex, Matrix, Regression, Scalar }
 import ./agreement { agrees, all_agree, is_about }
+import ./designs { determined, line, predicted, readings, two_groups }
 import ./samples { imaginary_unit }
 
 // The covariances of two coefficients, row after row, leaving out any that's absent.
 fn covariances<T: Scalar>(regression: Regression<T>, column: Int = 0) -> List<T> {
   [(0, 0), (0, 1), (1, 0), (1, 1)].filter_map(((i, j)) => regression.covariance(i, j, column))
 }
-
-fn predicted<T: Scalar>(regression: Regression<T>, row: [T], column: Int = 0) -> Estimate<T>? {
-  regression.predict(Matrix.from_column(row).transpose(), column)[0]
-}
-
-fn determined<T: Scalar>(regression: Regression<T>, columns: Size) -> List<Bool> {
-  List.filled_by(columns, j => regression.is_determined(j))
-}
-
-// The rows (1, 1), (1, 2) and so on.
-fn line(rows: Size) -> Matrix<F64> { Matrix.from_function(rows, 2, (i, j) => F64(1 + i * j)) }
-
-const readings = [6.0, 5.0, 7.0, 10.0]
 
 test "a line is fitted to each column of b" {
   b = Matrix.from_function(4, 2, (i, j) => readings[i] * [1.0, 10.0][j])
@@ -66,15 +54,11 @@ test "a complex line is fitted" {
   expect is_about(predicted(regression, [Complex(1), i * 3.0]), i / 3.0 + 8.0, (91.0 / 18.0).sqrt())
 }
 
-fn two_groups() -> Matrix<F64> {
-  Matrix<F64>.from_rows([[1, 1, 0, 1e18], [1, 0, 1, 2e18], [1, 1, 0, 3e18], [1, 0, 1, 4e18]])
-}
-
 test "dependent columns don't cost the results for a huge one" {
-  regression = Regression(two_groups(), Matrix.from_column(readings))
+  regression = Regression(two_groups(step: 1e18), Matrix.from_column(readings))
   expect regression.rank() == 3 and regression.degrees_of_freedom() == 1
   expect agrees(regression.noise_level(), 2.0) and all_agree(regression.leverages(), [0.75; 4])
-  expect determined(regression, 4) == [false, false, false, true]
+  expect determined(regression) == [false, false, false, true]
   expect is_about(regression.coefficient(3), 1.5e-18, 1e-18)
     and agrees(regression.covariance(3, 3), 1e-36)
 
@@ -114,7 +98,7 @@ test "a row of weight 0 determines nothing" {
   expect regression.rank() == 1 and all_agree(regression.fit().x.entries(), [2.0, 0.0])
   expect all_agree(regression.residuals(), [-1.0, 1.0, 7.0])
   expect all_agree(regression.leverages(), [0.5, 0.5, 0.0])
-  expect determined(regression, 2) == [true, false]
+  expect determined(regression) == [true, false]
   expect is_about(regression.coefficient(0), 2.0, 1.0) and regression.coefficient(1) is none
   expect is_about(predicted(regression, [1.0, 0.0]), 2.0, 1.0)
   expect predicted(regression, [1.0, each(1.0, 5e-324)]) is none
@@ -124,7 +108,7 @@ test "with no degrees of freedom, only the noise is unknown" {
   regression = Regression(line(2), Matrix.from_column([3.0, 5.0]))
   expect all_agree(regression.fit().x.entries(), [1.0, 2.0])
   expect all_agree(regression.leverages(), [1.0, 1.0])
-  expect determined(regression, 2) == [true, true]
+  expect determined(regression) == [true, true]
   expect regression.degrees_of_freedom() == 0 and regression.noise_level() is none
   expect covariances(regression).is_empty()
 
@@ -140,7 +124,7 @@ test "with no positive weight, nothing is known" {
   expect regression.rank() == 0 and regression.degrees_of_freedom() == 0
   expect regression.fit().x.entries() == [0.0, 0.0] and regression.residuals() == [3.0, 5.0]
   expect regression.noise_level() is none and regression.leverages() == [0.0, 0.0]
-  expect determined(regression, 2) == [false, false]
+  expect determined(regression) == [false, false]
   expect predicted(regression, [1.0, 1.0]) is none
     and predicted(regression, [0.0, 0.0])?.value == 0.0
 }

@@ -1,7 +1,7 @@
 // The rules that a regression keeps for any matrix and weights.
 import linalg { Estimate, Matrix, Regression, Scalar }
 import random
-import ./samples { Kind, Sample, Side, dense, imaginary_unit }
+import ./samples { Kind, Sample, Side, dense, imaginary_unit, in_units }
 
 // How many powers of two a positive weight may be from 1.
 table Unevenness | reach: Int {
@@ -112,10 +112,6 @@ test "a row of weight 0 changes no other result, whatever it holds" (
   filler = [1.7e308, 5e-324, 1.0][Int(sample.seed) % 3]
   check_unused_rows(sample, 0.0, weights, filler)
   check_unused_rows(sample, imaginary_unit, weights, filler)
-}
-
-fn in_units<T: Scalar>(a: Matrix<T>, exponents: [Int]) -> Matrix<T> {
-  Matrix.from_function(a.rows(), a.columns(), (i, j) => a.at(i, j).times_power_of_two(exponents[j]))
 }
 
 fn check_other_units<T: Scalar>(a: Matrix<T>, unit: T, weights: [F64], exponents: [Int]) {

@@ -3,6 +3,7 @@ import linalg { Estimate, Matrix, Regression, Scalar }
 import math
 import random
 import ./agreement { estimates_agree, is_about }
+import ./designs { fitted }
 import ./samples { Sample, imaginary_unit, turned }
 
 // What a file with this many significant digits would hold.
@@ -18,10 +19,6 @@ fn lengths(rows: Size, digits: Int) -> Matrix<F64> {
     centimetres = F64(i % 200 + 1)
     [1.0, centimetres, to_digits(centimetres / 2.54, digits)][j]
   })
-}
-
-fn fitted<T: Scalar>(a: Matrix<T>, weights: [F64]? = none) -> Regression<T> {
-  Regression(a, Matrix.from_function(a.rows(), 1, (i, _) => T(i % 7)), weights)
 }
 
 fn check_inches<T: Scalar>(unit: T) {
@@ -51,7 +48,7 @@ fn is_unchanged<T: Scalar>(actual: Estimate<T>?, expected: Estimate<T>?) -> Bool
 
 fn check_last_column_changes_nothing<T: Scalar>(a: Matrix<T>, weights: [F64]? = none) {
   plain = a.block(0, 0, a.rows(), a.columns() - 1)
-  (beside, without) = (fitted(a, weights), fitted(plain, weights))
+  (beside, without) = (fitted(a, weights: weights), fitted(plain, weights: weights))
   expect beside.rank() == without.rank()
 
   (expected, left_out) = (without.predict(plain), without.left_out_predictions())
@@ -62,7 +59,7 @@ fn check_last_column_changes_nothing<T: Scalar>(a: Matrix<T>, weights: [F64]? = 
     // Without a row that's far larger than the rest, the rounding can count as a column of its own.
     rest =
       List.filled_by(a.rows(), k => if k == i { 0.0 } else { weights.map(all => all[k]) else 1.0 })
-    expect prediction is not none and fitted(a, rest).rank() > beside.rank()
+    expect prediction is not none and fitted(a, weights: rest).rank() > beside.rank()
   }
 }
 
@@ -126,18 +123,18 @@ test "a rounded copy that leaves the rank as it was changes no row's predictions
   // The copy's rounding may be coarse enough to count as a column of its own.
   rank = fitted(a.block(0, 0, a.rows(), a.columns() - 1)).rank()
   complex = turned(a, imaginary_unit)
-  if fitted(a).rank() == rank and fitted(a, weights).rank() == rank {
+  if fitted(a).rank() == rank and fitted(a, weights: weights).rank() == rank {
     check_last_column_changes_nothing(a, weights)
   }
 
-  if fitted(complex).rank() == rank and fitted(complex, weights).rank() == rank {
+  if fitted(complex).rank() == rank and fitted(complex, weights: weights).rank() == rank {
     check_last_column_changes_nothing(complex, weights)
   }
 }
 
 fn check_twins<T: Scalar>(once: Matrix<T>, weights: [F64]) {
   a = Matrix.from_function(2 * once.rows(), once.columns(), (i, j) => once.at(i / 2, j))
-  regression = fitted(a, weights)
+  regression = fitted(a, weights: weights)
   expect regression.predict(a).all(prediction => prediction is not none)
   expect regression.left_out_predictions().all(prediction => prediction is not none)
 }
@@ -176,7 +173,7 @@ test "a row that alone breaks a dependence is predicted, but not by the other ro
 test "equal rows predict each other, even where the rank would fall without one" {
   gap = F64(each(1..120)) * F64.epsilon()
   a = Matrix.from_function(20, 2, (i, j) => if i < 2 and j == 1 { 1.0 + gap } else { 1.0 })
-  left_out =
-    fitted(a, List.filled_by(20, i => if i == 0 { 2.0 } else { 1.0 })).left_out_predictions()
+  left_out = fitted(a, weights: List.filled_by(20, i => if i == 0 { 2.0 } else { 1.0 }))
+    .left_out_predictions()
   expect left_out.all(prediction => prediction is not none)
 }

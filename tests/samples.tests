@@ -82,10 +82,19 @@ pub fn shifted<T: Scalar>(a: Matrix<T>, exponent: Int) -> Matrix<T> {
   Matrix.from_entries(a.rows(), a.columns(), a.entries().map(x => x.times_power_of_two(exponent)))
 }
 
+// Multiplies each column by 2 to its own exponent.
+pub fn in_units<T: Scalar>(a: Matrix<T>, exponents: [Int]) -> Matrix<T> {
+  Matrix.from_function(a.rows(), a.columns(), (i, j) => a.at(i, j).times_power_of_two(exponents[j]))
+}
+
 // Makes a real matrix complex, with no rounding, by giving its columns different factors. That
 // changes no prediction. If `unit` is 0, the factors are all 1.
 pub fn turned<T: Scalar>(a: Matrix<F64>, unit: T) -> Matrix<T> {
   Matrix.from_function(a.rows(), a.columns(), (i, j) => turn(j, unit) * a.at(i, j))
+}
+
+pub fn turned_row<T: Scalar>(row: [F64], unit: T) -> List<T> {
+  List.filled_by(row.size, j => turn(j, unit) * row[j])
 }
 
 pub fn turn<T: Scalar>(column: Int, unit: T) -> T { T(1) + unit * [0.0, 1.0, -2.0][column % 3] }

@@ -1,6 +1,7 @@
 // Each tolerance that the documentation gives is tried from both sides.
 import linalg { Cholesky, Complex, Eigen, Matrix, Position, Qr, Scalar, Svd }
 import random
+import ./designs { readings }
 import ./samples { dense, imaginary_unit }
 
 // A matrix whose two directions have the sizes 1 and `small`, times a power of two.
@@ -64,7 +65,7 @@ test "x is the shortest for columns up to 1,024 times apart, and then has the sm
 test "a column counts down to 1e-280 of the largest entry, and the residual is right either way" {
   (size, small) = (each(1e-20, 1.0, 1e280), each(3e-280, 9e-281, 1e-288))
   a = Matrix.from_function(4, 2, (i, j) => if j == 0 { size } else { size * small * F64(i) / 3.0 })
-  fit = linalg.least_squares(a, Matrix.from_column([6.0, 5.0, 7.0, 10.0]))
+  fit = linalg.least_squares(a, Matrix.from_column(readings))
   (rank, squares) = if small > 1e-280 { (2, 4.2) } else { (1, 14.0) }
   expect fit.rank == rank and Qr(a).rank() == rank
   expect fit.residual_norms[0].is_near(squares.sqrt(), 1e-14) and fit.backward_error < 1e-15

@@ -2,12 +2,8 @@
 import linalg { Complex, Fit, Matrix, Qr, Scalar, Svd }
 import random
 import ./agreement { agrees, all_agree }
-import ./samples { Kind, Sample, Side, dense, imaginary_unit, plain_product }
-
-// Multiplies each column by 2 to its own exponent.
-fn in_units<T: Scalar>(a: Matrix<T>, exponents: [Int]) -> Matrix<T> {
-  Matrix.from_function(a.rows(), a.columns(), (i, j) => a.at(i, j).times_power_of_two(exponents[j]))
-}
+import ./designs { readings, two_groups }
+import ./samples { Kind, Sample, Side, dense, imaginary_unit, in_units, plain_product }
 
 // The fit of independent columns, which a kept Qr has to give too.
 fn only_fit<T: Scalar>(a: Matrix<T>, b: Matrix<T>) -> Fit<T> {
@@ -15,8 +11,6 @@ fn only_fit<T: Scalar>(a: Matrix<T>, b: Matrix<T>) -> Fit<T> {
   expect fit.rank == a.columns() and Qr(a).solve(b) == fit
   fit
 }
-
-const readings = [6.0, 5.0, 7.0, 10.0]
 
 test "a line is fitted to a day of Unix times" {
   a = Matrix.from_function(86_400, 2, (i, j) => if j == 0 { 1.0 } else { F64(1_700_000_000 + i) })
@@ -46,7 +40,7 @@ test "a cubic in the year is fitted" {
 }
 
 test "dependent columns still count beside a huge one" {
-  a = Matrix<F64>.from_rows([[1, 1, 0, 1e18], [1, 0, 1, 2e18], [1, 1, 0, 3e18], [1, 0, 1, 4e18]])
+  a = two_groups(step: 1e18)
   fit = linalg.least_squares(a, Matrix.from_column(readings))
   x = fit.x.entries()
   expect fit.rank == 3 and agrees(fit.residual_norms[0], 2.0)
