@@ -322,7 +322,7 @@ matrix gets past that with a NaN or an infinity.
 - Factoring and products are cubic, a solve with kept factors is quadratic for each column, a tall fit or
   regression is linear in its rows, as are its left-out predictions, and a view or a prediction for a new
   row takes constant work.
-  [test/growth.py](test/growth.py) counts each one's work on a random matrix, and on one twice the size.
+  [test/work.py](test/work.py) counts each one's work on a random matrix, and on one twice the size.
   It also holds left-out predictions to ten regressions' work, for designs with many rows of high leverage.
 
 Times in seconds are measured by hand.

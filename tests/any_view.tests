@@ -141,6 +141,7 @@ fn outcome<T: Scalar>(call: Call, a: Matrix<T>, b: Matrix<T>) -> Text {
 
 fn check_every_call<T: Scalar>(a: Matrix<T>, b: Matrix<T>, a_wraps: Wraps, b_wraps: Wraps) {
   (a_view, b_view) = (disguised(a, a_wraps), disguised(b, b_wraps))
+  expect a_view == a
   for call in Call.all {
     expect (call, outcome(call, a_view, b_view)) == (call, outcome(call, a, b))
   }
@@ -183,6 +184,14 @@ test "so it does for each kind of view alone, and for views of several tiles and
 
   (a, b) = (dense(10, 70, imaginary_unit, 1), dense(70, 5, imaginary_unit, 2))
   expect exactly(disguised(a, [wrap]).times(disguised(b, [wrap]))) == exactly(a.times(b))
+}
+
+test "so it does for a tall view that's offset, strided and adjoint, with several columns in b" {
+  wraps: Wraps = [:adjoint, :strided(2, 1), :block(1, 2, 0, 0)]
+  check_every_call(dense(24, 12, 0.0, 1), dense(24, 2, 0.0, 2), wraps, wraps)
+
+  unit = imaginary_unit
+  check_every_call(dense(24, 12, unit, 1), dense(24, 2, unit, 2), wraps, wraps)
 }
 
 test "the calls that are compared aren't all errors" {

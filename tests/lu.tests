@@ -229,3 +229,16 @@ test "elimination that overflows is an error" {
   a = Matrix.from_rows([[1e308, 1e308, 0.0], [1e308, -1e308, 0.0], [0.0, 0.0, 5e-324]])
   expect Lu(a) fails :overflow
 }
+
+test "a factorisation answers for the matrix as it was, each time that it's used" {
+  var a = dense(5, 5, 0.0, 1)
+  b = dense(5, 3, 0.0, 2)
+  lu = Lu(a)
+  together = lu.solve(b)
+  a.set(0, 0, 100.0)
+
+  alone = List.filled_by(3, j => lu.solve(b.column(j)))
+  for j, solution in alone { expect solution.x == together.x.column(j) }
+  expect alone.map(solution => solution.backward_error).max() == together.backward_error
+  expect linalg.solve(a, b).x != together.x
+}

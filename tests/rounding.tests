@@ -26,8 +26,7 @@ data Problem {
 }
 
 // All of the numbers are whole. Each row comes twice, with weights w and 2w and with residuals 2r
-// and
-// -r, which cancel, so the x that made b is exactly the best fit.
+// and -r, which cancel, so the x that made b is exactly the best fit.
 fn check_estimates<T: Scalar>(problem: Problem, unit: T) {
   var rng = random.new(problem.seed)
   (columns, pairs) = (problem.columns, problem.columns + problem.extra_rows - 1)

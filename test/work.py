@@ -9,7 +9,7 @@ import sys
 # Lower-order terms only make a ratio smaller. This allows for the number of sweeps varying.
 SLACK = 1.05
 
-# Each is a job in tests/growth.tests, the size that's then doubled, and the power of it that's allowed.
+# Each is a job in tests/work.tests, the size that's then doubled, and the power of it that's allowed.
 JOBS = [
     *[(f"factor(:{job}, SIZE", 128, 3) for job in
       ["lu", "cholesky", "qr", "eigen", "eigenvalues", "svd", "singular_values", "product"]],
@@ -28,7 +28,7 @@ JOBS = [
     ("view(SIZE", 100, 0),
 ]
 
-# Each is a design in tests/growth.tests, and how many times its first column is there.
+# Each is a design in tests/work.tests, and how many times its first column is there.
 HIGH_LEVERAGE = [
     *[(design, copies) for copies in [1, 2] for design in
       ["lone_groups", "lone_groups_and_time", "nearly_square", "typos"]],
@@ -39,7 +39,7 @@ MAX_REGRESSIONS = 10
 
 
 def count_work(lines):
-    command = ["stet", "eval", "tests/growth.tests", "--cost", "--json", "--for", "10m", *lines]
+    command = ["stet", "eval", "tests/work.tests", "--cost", "--json", "--for", "10m", *lines]
     report = json.loads(subprocess.run(command, stdout=subprocess.PIPE).stdout)
     if not report["ok"] or len(report["lines"]) != len(lines):
         sys.exit(f"couldn't count the work: {report}")

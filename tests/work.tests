@@ -1,4 +1,4 @@
-// The jobs whose work test/growth.py counts. Each function sets its job up, and then runs it only
+// The jobs whose work test/work.py counts. Each function sets its job up, and then runs it only
 // if `is_run`, so the difference between two calls is the job's own work.
 import linalg { Cholesky, Complex, Eigen, Lu, Matrix, Qr, Regression, Scalar, Svd }
 import ./samples { dense, imaginary_unit }
