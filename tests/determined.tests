@@ -1,7 +1,9 @@
 // What a regression calls determined, where that's hard to tell.
-import linalg { Matrix, Regression }
+import linalg { Estimate, Matrix, Regression, Scalar }
 import random
+import ./agreement { is_about }
 import ./designs { determined, fitted, two_groups }
+import ./samples { imaginary_unit }
 
 test "a column with a tiny part in a dependence isn't determined, however many rows there are" {
   // The columns are a start and an end in milliseconds, the time between them, and something else.
@@ -76,4 +78,22 @@ test "a copy in other units doesn't cost the intercept, even with few rows to sp
   lengths = List.filled_by(each(4, 6, 20), _ => 100.0 * rng.float())
   a = Matrix.from_function(lengths.size, 3, (i, j) => [1.0, lengths[i], lengths[i] / 2.54][j])
   expect determined(fitted(a)) == [true, false, false]
+}
+
+// The last row is far smaller than the others, and is off their line by `ratio`. So its value
+// depends a little on which x is shortest, and both columns need the same complex factor.
+fn predict_tiny_row<T: Scalar>(ratio: F64, unit: T) -> Estimate<T>? {
+  rows = [[1.0, 1.0], [2.0, 2.0], [3.0, 3.0], [1e-20, ratio * 1e-20]]
+  a = Matrix.from_function(4, 2, (i, j) => (T(1) + unit) * rows[i][j])
+  fitted(a, [6.0, 5.0, 7.0, 0.0]).predict(a)[3]
+}
+
+fn check_tiny_row<T: Scalar>(unit: T) {
+  expect is_about(predict_tiny_row(1.0001, unit), T(2.64299e-20), 5.39301e-21, digits: 5)
+  expect predict_tiny_row(1.0003, unit) is none
+}
+
+test "not even a fitted row may miss by over 1e-4 of its length" {
+  check_tiny_row(0.0)
+  check_tiny_row(imaginary_unit)
 }

@@ -2,8 +2,8 @@
 import linalg { Complex, Estimate, Matrix, Regression, Scalar }
 import random
 import ./agreement { is_about }
-import ./designs { line, readings }
-import ./samples { dense, imaginary_unit }
+import ./designs { epoch, fitted, line, readings }
+import ./samples { dense, imaginary_unit, turned }
 
 fn check<T: Scalar>(actual: [Estimate<T>?], values: [T], variances: [F64]) {
   expect actual.size == values.size
@@ -75,6 +75,17 @@ test "a row that's far from the rest is predicted, even if its leverage rounds t
   regression = Regression(a, Matrix.from_column(readings))
   variance = (regression.noise_level() else never).powi(2) * (1.0 / 3.0 + (t - 2.0).powi(2) / 2.0)
   expect is_about(regression.left_out_predictions()[3], 5.0 + t / 2.0, variance.sqrt())
+}
+
+fn check_heavy_time<T: Scalar>(unit: T) {
+  a = turned(Matrix.from_function(4, 2, (i, j) => [1.0, epoch + F64(60 * i)][j]), unit)
+  predictions = fitted(a, readings, [1.0, 1.0, 1.0, 1e10]).left_out_predictions()
+  expect is_about(predictions[3], T(7), 2.5, digits: 7)
+}
+
+test "a heavy row beside Unix times keeps the digits of its left-out prediction" {
+  check_heavy_time(0.0)
+  check_heavy_time(imaginary_unit)
 }
 
 test "a row that the rank left out isn't predicted, though its leverage is 0" {

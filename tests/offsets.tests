@@ -84,6 +84,21 @@ test "dependent groups don't cost the slope in Unix time" {
   check_groups(imaginary_unit)
 }
 
+// Fits a parabola to every `step`th of 20,000 readings, which are a second apart.
+fn parabola(start: F64, step: Int) -> Regression<F64> {
+  seconds = List.filled_by(20_000.ceil_div(step), i => F64(step * i))
+  a = Matrix.from_function(seconds.size, 3, (i, j) => (start + seconds[i]).powi(j))
+  fitted(a, seconds.map(second => ((second - 10_000.0) / 2000.0).powi(2)))
+}
+
+test "more rows can lower the rank, unless the starting time is subtracted" {
+  expect parabola(epoch, step: 1).rank() == 2 and parabola(epoch, step: 101).rank() == 3
+
+  from_zero = parabola(0.0, step: 1)
+  expect from_zero.rank() == 3
+  expect predicted(from_zero, [1.0, 1e4, 1e8]) is some(middle) and middle.value.abs() <= 1e-9
+}
+
 type Few = Int where 1 <= it <= 3
 
 table Offset   | size: F64 {

@@ -3,8 +3,8 @@ import linalg { Estimate, Matrix, Regression, Scalar }
 import math
 import random
 import ./agreement { estimates_agree, is_about }
-import ./designs { fitted }
-import ./samples { Sample, imaginary_unit, turned }
+import ./designs { epoch, fitted, predicted }
+import ./samples { Sample, imaginary_unit, turned, turned_row }
 
 // What a file with this many significant digits would hold.
 fn to_digits(number: F64, digits: Int) -> F64 {
@@ -38,6 +38,49 @@ test "every row of centimetres and rounded inches is predicted, and a wrong conv
   expect lengths(1000, 14).at(26, 2) == 10.629921259843
   check_inches(0.0)
   check_inches(imaginary_unit)
+}
+
+fn check_new_lengths<T: Scalar>(unit: T) {
+  regression = fitted(turned(lengths(1000, 14), unit))
+  within = predicted(regression, turned_row([1.0, 200.0, 78.740157480315], unit))
+  expect is_about(within, T(2.99409), 0.126065, digits: 5)
+
+  too_far_outright = [1.0, 200.0, 78.740157480319]
+  too_far_as_a_share = [1e-12, 27e-12, 10.63e-12]
+  too_far_both_ways = [1.0, 27.0, 10.629921259853]
+  for row in [too_far_outright, too_far_as_a_share, too_far_both_ways] {
+    expect predicted(regression, turned_row(row, unit)) is none
+  }
+}
+
+test "a new row may only miss as the fitted rows do, both outright and as a share of its terms" {
+  check_new_lengths(0.0)
+  check_new_lengths(imaginary_unit)
+}
+
+// Only the last row has a third length.
+fn check_third_length<T: Scalar>(unit: T) {
+  a = turned(
+    Matrix.from_function(101, 3, (i, j) => {
+      centimetres = if i == 100 { 50.0 } else { [10.0, 27.0][i % 2] }
+      [1.0, centimetres, to_digits(centimetres / 2.54, 14)][j]
+    }),
+    unit,
+  )
+
+  for regression in [fitted(a), fitted(a.block(0, 0, 101, 2))] {
+    expect is_about(regression.coefficient(0), T(2.98902), 0.466059, digits: 5)
+    expect is_about(regression.left_out_predictions()[100], T(2.98706), 0.776926, digits: 5)
+  }
+
+  two_lengths = fitted(a.block(0, 0, 100, 3))
+  expect two_lengths.coefficient(0) is none
+  expect is_about(two_lengths.predict(a.row(0))[0], T(2.94), 0.287402, digits: 5)
+}
+
+test "a line fits the rounding of two lengths, which costs the intercept, but not of three" {
+  check_third_length(0.0)
+  check_third_length(imaginary_unit)
 }
 
 // A value can be near zero, so it's judged beside its standard error too.
@@ -168,6 +211,29 @@ test "a row that alone breaks a dependence is predicted, but not by the other ro
   (odd, start) = (each(1, 2), each(10_000, 3_000_000))
   check_odd_slots(odd, start, 0.0)
   check_odd_slots(odd, start, imaginary_unit)
+}
+
+// Slot 10,000 is a second too long, and slot 5,000 is too long by `other_miss`.
+fn check_two_long_slots<T: Scalar>(other_miss: F64, is_odd: Bool, unit: T) {
+  slots = Matrix.from_function(20_000, 3, (i, j) => {
+    miss = if i == 10_000 { 1.0 } else if i == 5000 { other_miss } else { 0.0 }
+    [1.0, epoch + F64(i), epoch + F64(i + 1) + miss][j]
+  })
+
+  a = turned(slots, unit)
+  regression = fitted(a)
+  expect regression.rank() == 2
+  expect is_about(regression.predict(a.row(10_000))[0], T(2.99985), 0.0141433, digits: 5)
+
+  left_out = regression.left_out_predictions()
+  for i, prediction in left_out { expect (prediction is none) == (is_odd and i == 10_000) }
+  expect is_odd or is_about(left_out[10_000], T(2.99980), 0.0141436, digits: 5)
+}
+
+test "a row loses its left-out prediction if it misses by 1,000 times as much as the others" {
+  (other_miss, is_odd) = each((1.0 / 128.0, false), (1.0 / 8192.0, true))
+  check_two_long_slots(other_miss, is_odd, 0.0)
+  check_two_long_slots(other_miss, is_odd, imaginary_unit)
 }
 
 test "equal rows predict each other, even where the rank would fall without one" {

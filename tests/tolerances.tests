@@ -1,6 +1,7 @@
 // Each tolerance that the documentation gives is tried from both sides.
 import linalg { Cholesky, Complex, Eigen, Matrix, Position, Qr, Scalar, Svd }
 import random
+import ./agreement { all_agree }
 import ./designs { readings }
 import ./samples { dense, imaginary_unit }
 
@@ -109,6 +110,18 @@ test "asymmetry is found however far it is from the diagonal" {
   var a = Matrix<F64>.identity(131)
   a.set(0, 130, 1e-6)
   expect Cholesky(a) fails :not_hermitian(Position { row: 130, column: 0 })
+}
+
+test "a product can be refused for its rounding, until it's averaged with its adjoint" {
+  b = Matrix<F64>.from_rows([[1, 2, -3], [1, -2, 1]])
+  s = Matrix<F64>.from_rows([[1, 0.99, 0.98], [0.99, 1, 0.99], [0.98, 0.99, 1]])
+  a = b.times(s).times(b.transpose())
+  expect Cholesky(a) fails :not_hermitian(Position { row: 1, column: 0 })
+  expect Eigen(a) fails :not_hermitian(Position { row: 1, column: 0 })
+
+  averaged = a.plus(a.adjoint()).scaled(0.5)
+  expect Cholesky(averaged) succeeds
+  expect all_agree(Eigen(averaged).values, [0.12 - 0.008.sqrt(), 0.12 + 0.008.sqrt()])
 }
 
 test "it's the lower triangle that's factored" {
