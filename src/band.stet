@@ -2,7 +2,7 @@
 // eigenvalue solver reads it as symmetric and tridiagonal, and the SVD as upper bidiagonal.
 import ./error { Error }
 import ./kernels
-import ./solution { unit_roundoff }
+import ./precision { unit_roundoff }
 
 // LAPACK's limit. Two sweeps for each value are typical.
 const default_sweeps_per_value = 30

@@ -5,11 +5,10 @@ import ./error { Error }
 import ./grid { Grid, check_size }
 import ./kernels
 import ./original { Original, add_multiple_exactly }
+import ./precision { factor_rounding, unit_roundoff }
 import ./qr { Qr }
-import ./row_space { factor_rounding }
 import ./scalar { Scalar }
 import ./scaling { Exponent, Split }
-import ./solution { unit_roundoff }
 import ./spread { Spread }
 import ./triangular
 

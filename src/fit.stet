@@ -4,8 +4,8 @@ import ./grid { Grid }
 import ./kernels
 import ./matrix { Matrix }
 import ./original { Original, Residual }
+import ./precision { unit_roundoff }
 import ./scalar { Scalar }
-import ./solution { unit_roundoff }
 import ./triangular
 
 // The x that makes b - Ax shortest. If b has several columns, so does x, and each error is that of

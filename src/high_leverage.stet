@@ -7,8 +7,8 @@ import ./grid { Grid }
 import ./kernels
 import ./model { Model }
 import ./original { Original }
+import ./precision { factor_rounding }
 import ./rank { default_tolerance }
-import ./row_space { factor_rounding }
 import ./scalar { Scalar }
 import ./scaling { Scaled }
 import ./weights { Weights }

@@ -1,11 +1,8 @@
 // Householder reflections, which QR, the eigenvalue solver and the SVD all use to make zeros.
 import ./grid { Grid, max_entries }
 import ./kernels
+import ./precision { negligible }
 import ./scalar { Scalar }
-
-// Callers scale their matrix to about 1, so a column that's shorter than this can count as zero.
-// Reflecting it would divide by numbers that have lost their digits to underflow.
-internal const negligible = 1e-280
 
 // How many columns take each reflector in turn, so that they stay in the cache for the next.
 const columns_per_batch = 16

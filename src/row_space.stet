@@ -4,15 +4,10 @@ import ./balanced { Balanced }
 import ./grid { Grid }
 import ./kernels
 import ./lengths { Lengths }
+import ./precision { factor_rounding }
 import ./rank { default_tolerance }
 import ./scalar { Scalar }
 import ./scaling { Exponent, Split }
-
-// How many roundings the factors may be from the balanced matrix, beyond one for each column. This
-// doesn't grow with the rows, as the rank's tolerance does, since the factors' errors don't.
-const roundings = 16.0
-
-internal fn factor_rounding(columns: Size) -> F64 { (roundings + F64(columns)) * F64.epsilon() }
 
 internal type RowSpace<T: Scalar> {
   pub readonly lengths: Lengths,

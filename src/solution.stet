@@ -4,6 +4,7 @@ import ./grid { Grid, check_size }
 import ./kernels
 import ./matrix { Matrix }
 import ./original { Original }
+import ./precision { unit_roundoff }
 import ./scalar { Scalar }
 import ./scaling
 
@@ -21,9 +22,6 @@ pub data Solution<T: Scalar> {
   // infinity if no digit of x can be trusted.
   forward_error: F64,
 }
-
-// The most that rounding changes a number, relative to its size.
-internal const unit_roundoff = F64.epsilon() / 2.0
 
 // Finds x column by column. `solve` answers for A divided by 2^exponent, and is given each column
 // of b at a scale of its own, so that a large column can't drown a small one.

@@ -3,8 +3,9 @@
 import ./grid { Grid }
 import ./kernels
 import ./lengths { Lengths }
+import ./precision { factor_rounding }
 import ./qr { Qr }
-import ./row_space { RowSpace, factor_rounding }
+import ./row_space { RowSpace }
 import ./scalar { Scalar }
 import ./scaling { Exponent, ResultExponent, Scaled, Split }
 import ./triangular

@@ -1,7 +1,7 @@
 // The sizes of a matrix's columns, which say what units they're in and nothing about their rank.
 import ./grid { Grid }
 import ./kernels
-import ./reflector { negligible }
+import ./precision { negligible }
 import ./scalar { Scalar }
 import ./scaling { Exponent }
 
