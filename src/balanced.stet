@@ -34,9 +34,9 @@ internal fn Balanced.new(take qr: Qr<T>) -> Balanced<T> fails Error {
 }
 
 // How many singular values are over the default tolerance.
-internal fn Balanced.rank(self) -> Size fails Error {
-  claim if succeeds { result <= @qr.triangle.rows }
-  claim if succeeds and result == @qr.shape().columns { @qr.rank() == result }
+internal fn Balanced.rank(self) -> Size {
+  claim result <= @qr.triangle.rows
+  claim if result == @qr.shape().columns { @qr.rank() == result }
 
   rank = count_rank(@factors.values, none, @qr.shape())
   if rank == 0 or rank < @qr.shape().columns { return rank }

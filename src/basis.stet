@@ -45,7 +45,7 @@ internal fn Basis.new(take solver: Solver<T>) -> Basis<T> fails Error {
   match take solver.method {
     :qr(qr) => Basis.of_independent(qr)
     :balanced(balanced) => Basis.of_dependent(balanced, rank)
-    :svd(svd) => Basis.of_dependent(Balanced(Qr.of(svd.original, none)), rank)
+    :svd(svd) => Basis.of_dependent(Balanced(Qr.of(svd.original)), rank)
   }
 }
 

@@ -4,7 +4,6 @@ import ./dependences { Dependences }
 import ./error { Error }
 import ./grid { Grid }
 import ./kernels
-import ./original { Original }
 import ./qr { Qr }
 import ./row_space { RowSpace }
 import ./scalar { Scalar }
@@ -70,7 +69,7 @@ internal fn Determined.new(
 
   // Other weights round the entries, which would blur a dependence that's exact.
   exact = Weights(weights).as_powers_of_two().weigh_columns(a, :near_one)
-  Determined.of(a, spaces, Qr.of(Original.of(exact.grid), none), exact.exponents)
+  Determined.of(a, spaces, Qr.of_grid(exact.grid), exact.exponents)
 }
 
 // `qr` factors a's rows with no entry rounded, once column j is divided by 2^shifts[j].
@@ -118,7 +117,7 @@ fn factor_as_given<T: Scalar>(take a: Grid<T>) -> (Balanced<T>, List<Exponent>) 
 
   shifts = List<Exponent>.filled_by(a.columns, j => scaling.normalizing_exponent(a.column(j)))
   for j, shift in shifts { scaling.shift(edit a.column(j), -shift) }
-  (Balanced(Qr.of(Original.of(a), none)), shifts)
+  (Balanced(Qr.of_grid(a)), shifts)
 }
 
 fn Spaces.has_coefficient(self, index: Int) -> Bool {

@@ -4,7 +4,7 @@
 import ./error { Error }
 import ./grid { Grid, check_size }
 import ./kernels
-import ./original { Original, add_multiple_exactly }
+import ./original { add_multiple_exactly }
 import ./precision { factor_rounding, unit_roundoff }
 import ./qr { Qr }
 import ./scalar { Scalar }
@@ -74,11 +74,9 @@ internal type Finder<T: Scalar> {
     and sensitivities.size == basic.size
 
 // The basic columns have to be independent.
-internal fn Finder.new(qr: Qr<T>, basic: [Int]) -> Finder<T> fails Error {
+internal fn Finder.new(qr: Qr<T>, basic: [Int]) -> Finder<T> {
   require basic.size <= qr.triangle.rows, basic.all(j => 0 <= j < qr.shape().columns)
-  claim if succeeds {
-    result.exponents.size == qr.shape().columns and result.spread.inverse.rows == basic.size
-  }
+  claim result.exponents.size == qr.shape().columns and result.spread.inverse.rows == basic.size
 
   var triangle = copy qr.triangle, exponents = List<Exponent>.filled(triangle.columns, 0)
   for j, given_j in qr.column_order {
@@ -86,7 +84,7 @@ internal fn Finder.new(qr: Qr<T>, basic: [Int]) -> Finder<T> fails Error {
     triangle.column(given_j).copy_from(scaling.shifted(qr.triangle.column(j), -exponents[given_j]))
   }
 
-  basic_qr = Qr.of(Original.of(triangle.pick_columns(basic)), none)
+  basic_qr = Qr.of_grid(triangle.pick_columns(basic))
   spread = Spread.of_independent(basic_qr)
   sensitivities = List.filled_by(basic.size, k => {
     spread.standard_error(k).map(error => error.number.ldexp(error.exponent)) else 0.0
@@ -147,7 +145,7 @@ fn Finder.factor_misses(self, inexact: [Inexact<T>]) -> Qr<T> fails Error {
   check_size(@qr.shape().rows, inexact.size)
   var misses = Grid<T>.zeros(@qr.shape().rows, inexact.size)
   for k, one in inexact { misses.column(k).copy_from(one.misses) }
-  Qr.of(Original.of(misses), max_share_left)
+  Qr.of_grid(misses, max_share_left)
 }
 
 // The free column in place k of qr's order, less the earlier ones whose misses add up to its own.

@@ -39,7 +39,7 @@ fn solve<T: Scalar>(take a: Original<T>, b: Grid<T>) -> Fit<T> fails Error {
   }
 
   claim if succeeds and result.rank == shape.columns {
-    if Qr.of(old a, none) returns qr { qr.rank() == shape.columns }
+    if Qr.of(old a) returns qr { qr.rank() == shape.columns }
   }
 
   solver = Solver(a)
@@ -68,7 +68,7 @@ internal fn Solver.new(take a: Original<T>) -> Solver<T> fails Error {
 
   claim if succeeds { result.shape() == shape }
   claim if succeeds and result.rank == shape.columns {
-    if Qr.of(old a, none) returns qr { qr.rank() == shape.columns }
+    if Qr.of(old a) returns qr { qr.rank() == shape.columns }
   }
 
   // Qr lists its columns, and an empty matrix can have more than memory holds.
@@ -82,7 +82,7 @@ internal fn Solver.new(take a: Original<T>) -> Solver<T> fails Error {
   }
 
   // QR is faster, but its rank can be too high, so an SVD decides whenever that's in doubt.
-  qr = Qr.of(a, none)
+  qr = Qr.of(a)
   columns = qr.shape().columns
   if qr.rank() == columns and has_full_rank(condition_bound(qr.balanced_triangle()), qr.shape()) {
     return Solver { rank: columns, method: :qr(qr) }

@@ -75,12 +75,11 @@ fn Lu.may_mislead(self) -> Bool {
 }
 
 // The same estimate, from factors that have no growth.
-fn condition_by_qr<T: Scalar>(original: Original<T>) -> F64 fails Error {
+fn condition_by_qr<T: Scalar>(original: Original<T>) -> F64 {
   require original.grid.rows == original.grid.columns
-  claim succeeds or fails :bad_tolerance
 
-  // Original.of leaves this grid as it is, so both solves are at its scale.
-  qr = Qr.of(Original.of(original.grid), none)
+  // This grid is already scaled to about 1, so both solves are at its scale.
+  qr = Qr.of_grid(original.grid)
   inverse_norm = estimate_inverse_norm<T>(
     original.grid.rows,
     (edit x) => x.copy_from(qr.solve_column(x)),

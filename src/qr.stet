@@ -5,7 +5,7 @@ import ./grid { Grid, max_entries }
 import ./kernels
 import ./matrix { Matrix }
 import ./original { Original }
-import ./rank { count_rank }
+import ./rank { Tolerance, check_tolerance, count_rank }
 import ./reflector { Reflector, multiply_out }
 import ./scalar { Scalar }
 import ./scaling
@@ -43,15 +43,16 @@ pub type Qr<T: Scalar> {
 pub fn Qr.new(a: Matrix<T>, rank_tolerance: F64? = none) -> Qr<T> fails Error {
   claim succeeds or fails :bad_tolerance
   claim if succeeds { result.shape() == a.shape() }
-  claim if succeeds { identical(result, Qr.of(Original(a), rank_tolerance)) }
+  claim if succeeds {
+    identical(result, Qr.of(Original(a), check_tolerance(rank_tolerance)))
+  }
 
-  Qr.of(Original(a), rank_tolerance)
+  Qr.of(Original(a), check_tolerance(rank_tolerance))
 }
 
 // This only sees A's entries, which is why a view gets the same factors as a copy.
-internal fn Qr.of(take original: Original<T>, rank_tolerance: F64?) -> Qr<T> fails Error {
-  claim succeeds or fails :bad_tolerance
-  claim if succeeds { result.shape() == (old original).shape() }
+internal fn Qr.of(take original: Original<T>, rank_tolerance: Tolerance? = none) -> Qr<T> {
+  claim result.shape() == (old original).shape()
   claim never panics
   claim terminates
 
@@ -68,6 +69,12 @@ internal fn Qr.of(take original: Original<T>, rank_tolerance: F64?) -> Qr<T> fai
   conditioning = Conditioning.from_triangle(triangle, rank)
   lengths = units.map(unit => unit.length.ldexp(unit.exponent))
   Qr { original, reflectors, triangle, lengths, column_order, conditioning }
+}
+
+internal fn Qr.of_grid(take a: Grid<T>, rank_tolerance: Tolerance? = none) -> Qr<T> {
+  claim result.shape() == (old a).shape()
+
+  Qr.of(Original.of(a), rank_tolerance)
 }
 
 // How many entries of R's diagonal are over the tolerance, each as a fraction of its column's

@@ -5,7 +5,7 @@ import ./fit { ColumnReport, Conditioning, Fit }
 import ./grid { Grid }
 import ./matrix { Matrix }
 import ./original { Original }
-import ./rank { count_rank }
+import ./rank { check_tolerance, count_rank }
 import ./scalar { Scalar }
 import ./scaling
 import ./solution { solve_columns }
@@ -43,7 +43,7 @@ internal fn Svd.of(take original: Original<T>, rank_tolerance: F64?, max_sweeps:
   claim if succeeds { result.shape() == (old original).shape() }
 
   factors = decompose(original.grid, :vectors_too, max_sweeps)
-  rank = count_rank(factors.values, rank_tolerance, original.shape())
+  rank = count_rank(factors.values, check_tolerance(rank_tolerance), original.shape())
   conditioning = Conditioning.from_singular_values(factors.values, rank)
   Svd { original, factors, conditioning }
 }
