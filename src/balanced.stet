@@ -76,14 +76,12 @@ internal fn Balanced.find_x(self, b: Grid<T>, rank: Size) -> Matrix<T> fails Err
 }
 
 // The report is on A as it was given.
-internal fn Balanced.judge(self, x: Grid<T>, b: Grid<T>, rank: Size) -> Report fails Error {
+internal fn Balanced.judge(self, x: Grid<T>, b: Grid<T>) -> Report fails Error {
   require x.rows == @qr.shape().columns, b.rows == @qr.shape().rows, x.columns == b.columns
-  claim if succeeds {
-    result.conditioning.rank == rank and result.columns.size == b.columns
-  }
+  claim if succeeds { result.columns.size == b.columns }
 
   given = decompose(@qr.triangle, :vectors_too, none)
-  conditioning = Conditioning.from_singular_values(given.values, rank)
+  conditioning = Conditioning.from_singular_values(given.values)
   columns = List.filled_by(b.columns, j => {
     ColumnReport(@qr.original, x.column(j), b.column(j), conditioning, (r, damping) => {
       given.explained(@qr.coordinates(r), damping)

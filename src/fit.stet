@@ -29,28 +29,25 @@ pub data Fit<T: Scalar> {
   forward_error: F64,
 }
 
-// What a factorisation found out about Original.grid.
-internal data Conditioning { rank: Size, norm: F64, inverse_norm: F64 }
+// The norms of Original.grid and its inverse, as a factorisation found them.
+internal data Conditioning { norm: F64, inverse_norm: F64 }
 
 // The values have to fall.
-internal fn Conditioning.from_singular_values(values: [F64], rank: Size) -> Conditioning {
-  claim result.rank == rank
-
-  if values.is_empty() { return Conditioning { rank, norm: 0.0, inverse_norm: 0.0 } }
-  Conditioning { rank, norm: values[0], inverse_norm: 1.0 / values[values.size - 1] }
+internal fn Conditioning.from_singular_values(values: [F64]) -> Conditioning {
+  if values.is_empty() { return Conditioning { norm: 0.0, inverse_norm: 0.0 } }
+  Conditioning { norm: values[0], inverse_norm: 1.0 / values[values.size - 1] }
 }
 
-// Estimates the 1-norms of the upper triangle that starts this grid.
-internal fn Conditioning.from_triangle<T: Scalar>(triangle: Grid<T>, rank: Size) -> Conditioning {
-  require triangle.rows <= triangle.columns
-  claim result.rank == rank
+// Estimates the 1-norms for an upper triangle.
+internal fn Conditioning.from_triangle<T: Scalar>(triangle: Grid<T>) -> Conditioning {
+  require triangle.rows == triangle.columns
 
   inverse_norm = estimate_inverse_norm<T>(
     triangle.rows,
     (edit x) => triangular.solve_upper(triangle, edit x),
     (edit x) => triangular.solve_upper_adjoint(triangle, edit x),
   )
-  Conditioning { rank, norm: triangle.norm_one(), inverse_norm }
+  Conditioning { norm: triangle.norm_one(), inverse_norm }
 }
 
 internal fn Conditioning.condition(self) -> F64 { condition_number(@norm, @inverse_norm) }
@@ -102,10 +99,11 @@ internal spec fn Fit.covers(self, report: ColumnReport) -> Bool {
 internal fn Fit.judge(
   take x: Matrix<T>,
   reports: [ColumnReport],
+  rank: Size,
   conditioning: Conditioning,
 ) -> Fit<T> {
   claim identical(result.x, old x)
-  claim result.rank == conditioning.rank and identical(result.condition, conditioning.condition())
+  claim result.rank == rank and identical(result.condition, conditioning.condition())
   claim every report in reports { result.covers(report) }
 
   var backward_error = 0.0, forward_error = 0.0
@@ -117,7 +115,7 @@ internal fn Fit.judge(
   Fit {
     x,
     residual_norms: reports.map(report => report.residual_norm),
-    rank: conditioning.rank,
+    rank,
     backward_error,
     condition: conditioning.condition(),
     forward_error,

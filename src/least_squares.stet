@@ -45,7 +45,7 @@ fn solve<T: Scalar>(take a: Original<T>, b: Grid<T>) -> Fit<T> fails Error {
   solver = Solver(a)
   x = solver.find_x(b)
   report = solver.judge(x.to_grid(), b)
-  Fit.judge(x, report.columns, report.conditioning)
+  Fit.judge(x, report.columns, solver.rank, report.conditioning)
 }
 
 internal type Method<T: Scalar> =
@@ -118,9 +118,7 @@ internal fn Solver.find_x(self, b: Grid<T>) -> Matrix<T> fails Error {
 
 internal fn Solver.judge(self, x: Grid<T>, b: Grid<T>) -> Report fails Error {
   require x.rows == @shape().columns, b.rows == @shape().rows, x.columns == b.columns
-  claim if succeeds {
-    result.conditioning.rank == @rank and result.columns.size == b.columns
-  }
+  claim if succeeds { result.columns.size == b.columns }
 
   match @method {
     :svd(svd) => Report {
@@ -129,9 +127,9 @@ internal fn Solver.judge(self, x: Grid<T>, b: Grid<T>) -> Report fails Error {
     }
     :qr(qr) => Report {
       columns: List.filled_by(b.columns, j => qr.judge(x.column(j), b.column(j))),
-      conditioning: qr.conditioning,
+      conditioning: qr.conditioning(),
     }
-    :balanced(balanced) => balanced.judge(x, b, @rank)
+    :balanced(balanced) => balanced.judge(x, b)
   }
 }
 
@@ -144,5 +142,5 @@ fn has_full_rank(condition: F64, shape: Shape) -> Bool {
 fn condition_bound<T: Scalar>(triangle: Grid<T>) -> F64 {
   require triangle.rows == triangle.columns
 
-  Conditioning.from_triangle(triangle, triangle.columns).condition() * F64(triangle.columns)
+  Conditioning.from_triangle(triangle).condition() * F64(triangle.columns)
 }

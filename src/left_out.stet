@@ -27,7 +27,7 @@ internal fn predictions<T: Scalar>(model: Model<T>, column: Int) -> List<Estimat
   claim if succeeds {
     every prediction in result {
       if prediction is some(estimate) {
-        model.rows > model.conditioning.rank and estimate.standard_error is not none
+        model.rows > model.rank and estimate.standard_error is not none
       }
     }
   }
@@ -127,7 +127,7 @@ fn by_refitting<T: Scalar>(model: Model<T>, row: Int, column: Int, noise: Noise)
 
   // Near the tolerance, the rank can fall even without one of two equal rows.
   entries = model.a.split_row(row)
-  adds_to_rank = others.conditioning.rank < model.conditioning.rank and not has_twin(model.a, row)
+  adds_to_rank = others.rank < model.rank and not has_twin(model.a, row)
   if adds_to_rank or not others.determined.has_row(entries) { return none }
 
   spread = try others.spread.of_row(entries)

@@ -24,6 +24,7 @@ internal type Model<T: Scalar> {
   pub readonly weights: List<F64>,
   // The spread is for the weighted A divided by 2 to this power.
   pub readonly a_exponent: WideExponent,
+  pub readonly rank: Size,
   pub readonly conditioning: Conditioning,
   // This is the RowSpace's, or 0 if the columns are independent.
   pub readonly tolerance_used: F64,
@@ -35,7 +36,7 @@ internal type Model<T: Scalar> {
   // There's one for each column of b.
   pub readonly responses: List<Response<T>>,
 }
-  where conditioning.rank <= min(rows, columns)
+  where rank <= min(rows, columns)
     and a.rows == rows
     and a.columns == columns
     and b.rows == rows
@@ -47,7 +48,7 @@ internal type Model<T: Scalar> {
     and vectors.rows == rows
     and leverages.size == rows
     and responses.all(response => response.x.size() == columns)
-  claim every response in @responses { (response.noise is none) == (@rows == @conditioning.rank) }
+  claim every response in @responses { (response.noise is none) == (@rows == @rank) }
 
 internal fn Model.new(take a: Grid<T>, take b: Grid<T>, take given_weights: List<F64>) -> Model<T>
     fails Error {
@@ -101,6 +102,7 @@ internal fn Model.new(take a: Grid<T>, take b: Grid<T>, take given_weights: List
     b,
     weights: given_weights,
     a_exponent,
+    rank: basis.rank,
     conditioning: report.conditioning,
     tolerance_used: basis.row_space?.tolerance_used else 0.0,
     determined,

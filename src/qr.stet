@@ -27,14 +27,15 @@ pub type Qr<T: Scalar> {
   internal readonly lengths: List<F64>,
   // Column j of QR is column column_order[j] of A.
   pub readonly column_order: List<Int>,
-  // For a wide matrix, only the rank in this means anything.
-  internal readonly conditioning: Conditioning,
+  found_rank: Size,
+  // Each solve needs this. A wide matrix has none, since it can't be solved with.
+  kept_conditioning: Conditioning?,
 }
   where triangle.rows == min(original.grid.rows, original.grid.columns)
     and triangle.columns == original.grid.columns
     and lengths.size == original.grid.columns
     and column_order.size == original.grid.columns
-    and conditioning.rank <= triangle.rows
+    and found_rank <= triangle.rows
     and reflectors.all(reflector => reflector.size() == original.grid.rows)
     and column_order.all(column => 0 <= column < column_order.size)
   claim @column_order.all_distinct(column => column)
@@ -63,12 +64,13 @@ internal fn Qr.of(take original: Original<T>, rank_tolerance: Tolerance? = none)
 
   var triangle = work.upper_triangle()
   sines = List.filled_by(triangle.rows, k => triangle.at(k, k).real() / units[k].length)
-  rank = count_rank(sines, rank_tolerance, original.shape())
+  found_rank = count_rank(sines, rank_tolerance, original.shape())
   for j, unit in units { scaling.shift(edit triangle.column(j), unit.exponent) }
 
-  conditioning = Conditioning.from_triangle(triangle, rank)
+  is_wide = triangle.rows < triangle.columns
+  kept_conditioning = if is_wide { none } else { some(Conditioning.from_triangle(triangle)) }
   lengths = units.map(unit => unit.length.ldexp(unit.exponent))
-  Qr { original, reflectors, triangle, lengths, column_order, conditioning }
+  Qr { original, reflectors, triangle, lengths, column_order, found_rank, kept_conditioning }
 }
 
 internal fn Qr.of_grid(take a: Grid<T>, rank_tolerance: Tolerance? = none) -> Qr<T> {
@@ -79,17 +81,19 @@ internal fn Qr.of_grid(take a: Grid<T>, rank_tolerance: Tolerance? = none) -> Qr
 
 // How many entries of R's diagonal are over the tolerance, each as a fraction of its column's
 // length. Unlike the rank from least_squares, this one can miss a matrix that's nearly singular.
-pub fn Qr.rank(self) -> Size { @conditioning.rank }
+pub fn Qr.rank(self) -> Size { @found_rank }
 
 // An estimate of R's condition number in the 1-norm. It can run low. In the 2-norm, R's and A's are
 // the same, and within a factor of n of that one. A wide R is first reduced to a square triangle
 // with the same singular values, so each call then takes about as long as factoring did.
-pub fn Qr.condition(self) -> F64 {
-  if @triangle.rows == @triangle.columns { return @conditioning.condition() }
+pub fn Qr.condition(self) -> F64 { @conditioning().condition() }
+
+internal fn Qr.conditioning(self) -> Conditioning {
+  if @kept_conditioning is some(kept) { return kept }
 
   var tall = @triangle.adjoint()
   _ = triangularize_by_length(edit tall)
-  Conditioning.from_triangle(tall.upper_triangle(), @rank()).condition()
+  Conditioning.from_triangle(tall.upper_triangle())
 }
 
 // Finds the x that makes b - Ax shortest, for each column of b. That has to be the only such x, so
@@ -128,7 +132,7 @@ internal fn Qr.solve_grid(self, b: Grid<T>) -> Fit<T> fails Error {
   x = @find_x(b)
   answers = x.to_grid()
   reports = List.filled_by(b.columns, j => @judge(answers.column(j), b.column(j)))
-  Fit.judge(x, reports, @conditioning)
+  Fit.judge(x, reports, @rank(), @conditioning())
 }
 
 internal fn Qr.find_x(self, b: Grid<T>) -> Matrix<T> fails Error {
@@ -151,7 +155,7 @@ internal fn Qr.judge(self, x: [T], b: [T]) -> ColumnReport {
   require x.size == @shape().columns, b.size == @shape().rows
 
   // Leaving out the damping gives an upper bound, and saves a factorisation for each column.
-  ColumnReport(@original, x, b, @conditioning, (r, _) => kernels.length(@coordinates(r)))
+  ColumnReport(@original, x, b, @conditioning(), (r, _) => kernels.length(@coordinates(r)))
 }
 
 // The shape of A.

@@ -114,11 +114,12 @@ fn Regression.fit_of(self, responses: [Response<T>]) -> Fit<T> fails Error {
 
   check_size(@model.columns, responses.size)
   x = Grid.from_function(@model.columns, responses.size, (i, j) => responses[j].x.at(i))
-  Fit.judge(Matrix.from_grid(x), responses.map(response => response.report), @model.conditioning)
+  reports = responses.map(response => response.report)
+  Fit.judge(Matrix.from_grid(x), reports, @model.rank, @model.conditioning)
 }
 
 // The fit's rank, which ignores the columns' units.
-pub fn Regression.rank(self) -> Size { @model.conditioning.rank }
+pub fn Regression.rank(self) -> Size { @model.rank }
 
 // The fit's estimate of the weighted A's condition number. It can run low.
 pub fn Regression.condition(self) -> F64 { @model.conditioning.condition() }

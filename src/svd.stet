@@ -17,12 +17,13 @@ pub type Svd<T: Scalar> {
   internal readonly original: Original<T>,
   // These are the factors of original.grid.
   factors: Factors<T>,
+  found_rank: Size,
   internal readonly conditioning: Conditioning,
 }
   where factors.left.rows == original.grid.rows
     and factors.right.rows == original.grid.columns
     and factors.values.size == min(original.grid.rows, original.grid.columns)
-    and conditioning.rank <= factors.values.size
+    and found_rank <= factors.values.size
 
 // `rank_tolerance` is a fraction of the largest value, and by default it's max(m, n) * epsilon.
 // Fails with :no_convergence after `max_sweeps`, which is 30 for each value by default.
@@ -43,9 +44,9 @@ internal fn Svd.of(take original: Original<T>, rank_tolerance: F64?, max_sweeps:
   claim if succeeds { result.shape() == (old original).shape() }
 
   factors = decompose(original.grid, :vectors_too, max_sweeps)
-  rank = count_rank(factors.values, check_tolerance(rank_tolerance), original.shape())
-  conditioning = Conditioning.from_singular_values(factors.values, rank)
-  Svd { original, factors, conditioning }
+  found_rank = count_rank(factors.values, check_tolerance(rank_tolerance), original.shape())
+  conditioning = Conditioning.from_singular_values(factors.values)
+  Svd { original, factors, found_rank, conditioning }
 }
 
 // Returns the same values as Svd, and saves most of the time by leaving out the vectors.
@@ -64,7 +65,7 @@ pub fn Svd.u(self) -> Matrix<T> fails Error { Matrix.from_grid(@factors.left) }
 pub fn Svd.v(self) -> Matrix<T> fails Error { Matrix.from_grid(@factors.right) }
 
 // How many values are over the tolerance.
-pub fn Svd.rank(self) -> Size { @conditioning.rank }
+pub fn Svd.rank(self) -> Size { @found_rank }
 
 // The largest value over the smallest, which is the condition number in the 2-norm. Rounding blurs
 // the smallest, so above about 1e15 this only says that the matrix is nearly singular, and it can
@@ -106,7 +107,7 @@ internal fn Svd.solve_grid(self, b: Grid<T>) -> Fit<T> fails Error {
   x = @find_x(b)
   answers = x.to_grid()
   reports = List.filled_by(b.columns, j => @judge(answers.column(j), b.column(j)))
-  Fit.judge(x, reports, @conditioning)
+  Fit.judge(x, reports, @rank(), @conditioning)
 }
 
 internal fn Svd.find_x(self, b: Grid<T>) -> Matrix<T> fails Error {
