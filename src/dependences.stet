@@ -3,10 +3,11 @@
 import ./error { Error }
 import ./finder { Dependence, Finder }
 import ./grid { Grid }
-import ./qr { Qr, triangularize_by_length }
+import ./qr { Qr }
 import ./scalar { Scalar }
 import ./scaling { ResultExponent, Split, WideExponent }
 import ./spread { Spread }
+import ./triangularize { triangularize_by_length }
 
 // A row may miss a dependence by this times as much as the fitted rows do.
 const leeway = 2.0

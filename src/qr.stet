@@ -1,7 +1,7 @@
 // Householder QR with column pivoting.
 import ./error { Error, Shape }
 import ./fit { ColumnReport, Conditioning, Fit }
-import ./grid { Grid, max_entries }
+import ./grid { Grid }
 import ./kernels
 import ./matrix { Matrix }
 import ./original { Original }
@@ -11,6 +11,7 @@ import ./scalar { Scalar }
 import ./scaling
 import ./solution { solve_columns }
 import ./triangular
+import ./triangularize { triangularize, triangularize_by_length }
 import ./units { Unit }
 
 // AP = QR for an m by n matrix A, where P reorders the columns. With k = min(m, n), Q is m by k and
@@ -58,9 +59,13 @@ internal fn Qr.of(take original: Original<T>, rank_tolerance: Tolerance? = none)
   claim terminates
 
   var work = copy original.grid, column_order = List.filled_by(work.columns, j => j)
-  var units = List<Unit>()
-  for j in 0..work.columns { units.push(Unit.take_out(edit work.column(j))) }
-  reflectors = triangularize(edit work, edit column_order, edit units)
+  var given_units = List<Unit>()
+  for j in 0..work.columns { given_units.push(Unit.take_out(edit work.column(j))) }
+
+  // Each step takes the column that has the largest share of its length left.
+  reflectors =
+    triangularize(edit work, edit column_order, (j, left) => left / given_units[j].length)
+  units = column_order.map(j => given_units[j])
 
   var triangle = work.upper_triangle()
   sines = List.filled_by(triangle.rows, k => triangle.at(k, k).real() / units[k].length)
@@ -233,54 +238,4 @@ internal fn Qr.rotated(self, column: [T]) -> List<T> {
   var rotated = copy column
   for reflector in @reflectors { reflector.apply_adjoint(edit rotated) }
   rotated
-}
-
-// Leaves R in the upper triangle of `a`, and returns the order of its columns. Unlike Qr, this
-// heeds their sizes: each step takes the column that has the most length left.
-internal fn triangularize_by_length<T: Scalar>(edit a: Grid<T>) -> List<Int> {
-  require a.columns <= max_entries
-  claim result.size == a.columns and result.all(column => 0 <= column < a.columns)
-
-  var order = List.filled_by(a.columns, j => j)
-  var units = List.filled(a.columns, Unit { length: 1.0, exponent: 0 })
-  _ = triangularize(edit a, edit order, edit units)
-  order
-}
-
-// Leaves R in the upper triangle of `a`, and returns the reflectors that made it. Each step takes
-// the column that has the largest share of its length left.
-fn triangularize<T: Scalar>(
-  edit a: Grid<T>,
-  edit column_order: [Int],
-  edit units: [Unit],
-) -> List<Reflector<T>> {
-  require column_order.size == a.columns, units.size == a.columns
-  require column_order.all(column => 0 <= column < column_order.size)
-  claim column_order.all(column => 0 <= column < column_order.size)
-  claim is_permutation(column_order, old column_order)
-  claim result.size == min(a.rows, a.columns)
-  claim result.all(reflector => reflector.size() == a.rows)
-
-  var reflectors = List<Reflector<T>>()
-  var shares = List.filled_by(a.columns, j => kernels.length(a.column(j)) / units[j].length)
-  for k in 0..min(a.rows, a.columns) {
-    pivot = k + kernels.find_largest(shares[k..])
-    column_order.swap(k, pivot)
-    units.swap(k, pivot)
-    a.swap_columns(k, pivot)
-
-    (reflector, image) = Reflector.that_clears(a.column(k), k)
-    a.at(k, k) = T(image)
-
-    // Each length is measured again while its column is in the cache. Updating the old one would
-    // be cheaper, but cancels for the very columns that decide the rank.
-    for j in k + 1..a.columns {
-      reflector.apply_adjoint(edit a.column(j))
-      shares[j] = kernels.length(a.column(j)[k + 1..]) / units[j].length
-    }
-
-    reflectors.push(reflector)
-  }
-
-  reflectors
 }
