@@ -106,7 +106,7 @@ fn Balanced.shortest_x(self, b: Grid<T>, rank: Size) -> Matrix<T> fails Error {
 
   // An x fits best when its inner product with each of these columns is that direction's amount.
   directions = Matrix.from_function(@qr.lengths.size, rank, (j, k) => {
-    @factors.right.at(j, k) * @qr.lengths[j]
+    @factors.right.at(j, k) * @qr.divisor(j)
   })
 
   (grid, factored) = (directions.to_grid(), Qr<T>.new(directions))

@@ -1,7 +1,7 @@
 // One column of x, kept so that a row can be multiplied by it even if some coefficient or term is
 // too large or too small for floats.
 import ./scalar { Scalar, sum_and_error }
-import ./scaling { ResultExponent, Split, WideExponent }
+import ./scaling { ResultExponent, Split, WideExponent, split }
 
 // Each coefficient is its part times 2^exponent.
 internal type Coefficients<T: Scalar> { parts: List<Split<T>>, exponent: ResultExponent }
@@ -14,7 +14,7 @@ internal fn Coefficients.new(
 ) -> Coefficients<T> {
   claim result.size() == x.size
 
-  Coefficients { parts: x.map(entry => Split(entry)), exponent: b_exponent - a_exponent }
+  Coefficients { parts: x.map(entry => split(entry)), exponent: b_exponent - a_exponent }
 }
 
 internal fn Coefficients.size(self) -> Size { @parts.size }
@@ -23,7 +23,7 @@ internal fn Coefficients.size(self) -> Size { @parts.size }
 internal fn Coefficients.at(self, index: Int) -> T {
   require 0 <= index < @size()
 
-  @parts[index].fraction.times_power_of_two(@parts[index].exponent + @exponent)
+  @parts[index].number.times_power_of_two(@parts[index].exponent + @exponent)
 }
 
 // Subtracting from zero, unlike negating, never makes -0.
@@ -37,9 +37,9 @@ internal fn Coefficients.times(self, row: [Split<T>]) -> T {
 internal fn Coefficients.miss(self, row: [Split<T>], target: T) -> T {
   require row.size == @size()
 
-  var largest: Int? = if target == 0 { none } else { Split(target).exponent }
+  var largest: Int? = if target == 0 { none } else { split(target).exponent }
   for j, part in @parts {
-    if part.fraction == 0 or row[j].fraction == 0 { continue }
+    if part.number == 0 or row[j].number == 0 { continue }
     exponent = row[j].exponent + part.exponent + @exponent
     largest = max(largest else exponent, exponent)
   }
@@ -47,9 +47,9 @@ internal fn Coefficients.miss(self, row: [Split<T>], target: T) -> T {
   top = largest else return T(0)
   var sum = target.times_power_of_two(-top), lost = T(0)
   for j, part in @parts {
-    if part.fraction == 0 { continue }
-    entry = row[j].fraction.times_power_of_two(row[j].exponent + part.exponent + @exponent - top)
-    (product, product_error) = entry.product_and_error(-part.fraction)
+    if part.number == 0 { continue }
+    entry = row[j].number.times_power_of_two(row[j].exponent + part.exponent + @exponent - top)
+    (product, product_error) = entry.product_and_error(-part.number)
     (rounded, sum_error) = sum_and_error(sum, product)
     sum = rounded
     lost += product_error + sum_error

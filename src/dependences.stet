@@ -5,7 +5,7 @@ import ./finder { Dependence, Finder }
 import ./grid { Grid }
 import ./qr { Qr }
 import ./scalar { Scalar }
-import ./scaling { ResultExponent, Split, WideExponent }
+import ./scaling { ResultExponent, Split, WideExponent, split }
 import ./spread { Spread }
 import ./triangularize { triangularize_by_length }
 
@@ -112,8 +112,8 @@ internal fn Dependences.are_kept_by(self, row: [Split<T>]) -> Bool {
   }
 
   if needed == 0.0 { return true }
-  y = @spread.of_row(@basic.map(j => Split(entries[j]))) else return false
-  needed <= y.number.ldexp(y.exponent)
+  y = @spread.of_row(@basic.map(j => split(entries[j]))) else return false
+  needed <= y.value()
 }
 
 // Returns the row in the terms' units and brought near 1, and the power of two that it was divided
@@ -124,7 +124,7 @@ fn Dependences.scaled(self, row: [Split<T>]) -> (List<T>, Int) {
 
   var largest: Int? = none
   for j, entry in row {
-    if @is_apart[j] or entry.fraction == 0 { continue }
+    if @is_apart[j] or entry.number == 0 { continue }
     exponent = entry.exponent - @exponents[j]
     largest = max(largest else exponent, exponent)
   }
@@ -132,7 +132,7 @@ fn Dependences.scaled(self, row: [Split<T>]) -> (List<T>, Int) {
   top = largest else 0
   entries = List.filled_by(row.size, j => {
     if @is_apart[j] { return T(0) }
-    row[j].fraction.times_power_of_two(row[j].exponent - @exponents[j] - top)
+    row[j].number.times_power_of_two(row[j].exponent - @exponents[j] - top)
   })
 
   (entries, top)

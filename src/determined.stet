@@ -7,7 +7,7 @@ import ./kernels
 import ./qr { Qr }
 import ./row_space { RowSpace }
 import ./scalar { Scalar }
-import ./scaling { Exponent, Split, WideExponent }
+import ./scaling { Exponent, Split, WideExponent, split }
 import ./weights { Weights }
 
 // Near the rank's tolerance, rounding could excuse any miss. One that's over this fraction of its
@@ -96,8 +96,8 @@ fn Determined.of(
 internal fn Determined.has_row(self, row: [Split<T>]) -> Bool {
   require row.size == @coefficients.size
 
-  rest = List.filled_by(row.size, j => if @coefficients[j] { Split(T(0)) } else { row[j] })
-  if rest.all(entry => entry.fraction == 0) { return true }
+  rest = List.filled_by(row.size, j => if @coefficients[j] { split(T(0)) } else { row[j] })
+  if rest.all(entry => entry.number == 0) { return true }
 
   RowRule { space, dependences } = @rows else return false
   (space.is_near(rest, max_miss) or space.is_near(row, max_miss)) and dependences.are_kept_by(row)
@@ -127,6 +127,6 @@ fn Spaces.has_coefficient(self, index: Int) -> Bool {
   if kernels.length(@weighted.directions.row(index)) < 0.5 { return false }
 
   // The rows as given only object to a miss that no rounding could explain.
-  row = List.filled_by(@weighted.directions.rows, j => Split(T(Int(j == index))))
+  row = List.filled_by(@weighted.directions.rows, j => split(T(Int(j == index))))
   @weighted.has(row, max_miss) and (@given?.has(row, max_miss: 1.0) else true)
 }

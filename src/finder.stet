@@ -8,7 +8,7 @@ import ./original { add_multiple_exactly }
 import ./precision { factor_rounding, unit_roundoff }
 import ./qr { Qr }
 import ./scalar { Scalar }
-import ./scaling { Exponent, Split }
+import ./scaling { Exponent, Split, split }
 import ./spread { Spread }
 import ./triangular
 
@@ -80,15 +80,13 @@ internal fn Finder.new(qr: Qr<T>, basic: [Int]) -> Finder<T> {
 
   var triangle = copy qr.triangle, exponents = List<Exponent>.filled(triangle.columns, 0)
   for j, given_j in qr.column_order {
-    exponents[given_j] = Split(qr.lengths[j]).exponent
+    exponents[given_j] = split(qr.divisor(j)).exponent
     triangle.column(given_j).copy_from(scaling.shifted(qr.triangle.column(j), -exponents[given_j]))
   }
 
   basic_qr = Qr.of_grid(triangle.pick_columns(basic))
   spread = Spread.of_independent(basic_qr)
-  sensitivities = List.filled_by(basic.size, k => {
-    spread.standard_error(k).map(error => error.number.ldexp(error.exponent)) else 0.0
-  })
+  sensitivities = List.filled_by(basic.size, k => { spread.standard_error(k)?.value() else 0.0 })
 
   lengths = List.filled_by(triangle.columns, j => kernels.length(triangle.column(j)))
   Finder { qr, exponents, triangle, lengths, basic, basic_qr, spread, sensitivities }

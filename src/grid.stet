@@ -3,7 +3,7 @@
 import ./error { Error, Shape }
 import ./kernels
 import ./scalar { Scalar }
-import ./scaling { Split }
+import ./scaling { Split, split }
 
 // The most items that a list can hold.
 internal const max_entries = 1 << 48
@@ -127,8 +127,8 @@ internal inline fn Grid.edit_columns(
   require first != second, 0 <= first < @columns, 0 <= second < @columns
 
   rows = @rows
-  split = max(first, second) * rows
-  @entries.edit_split(split, (edit before, edit after) => {
+  boundary = max(first, second) * rows
+  @entries.edit_split(boundary, (edit before, edit after) => {
     if first < second {
       change(edit before.chunk(first, rows), edit after[..rows])
     } else {
@@ -188,7 +188,7 @@ internal fn Grid.split_row(self, row: Int) -> List<Split<T>> {
   require 0 <= row < @rows
   claim result.size == @columns
 
-  List.filled_by(@columns, column => Split(@at(row, column)))
+  List.filled_by(@columns, column => split(@at(row, column)))
 }
 
 // The product with one column.

@@ -84,7 +84,7 @@ fn HighLeverage.share_left(self, row: Int) -> F64 {
   var largest = 0.0
   for j, known in @model.spread.lengths.of_columns {
     length = known else continue
-    share = @weighted.grid.at(row, j).magnitude() / length.fraction
+    share = @weighted.grid.at(row, j).magnitude() / length.number
     largest = max(largest, share.ldexp(@weighted.exponent - length.exponent))
   }
 
@@ -108,11 +108,11 @@ fn HighLeverage.predict(self, row: Int, terms: [T], b: [T]) -> Prediction<T> {
   (length, root) = (kernels.length(w), @weights.roots[row])
   sum = T(0) - kernels.inner_product(w, others.grid.column(0))
   Prediction {
-    value: (sum / (length * length * root.fraction)).times_power_of_two(
+    value: (sum / (length * length * root.number)).times_power_of_two(
       others.exponents[0] - root.exponent
     ),
     spread: Scaled {
-      number: @model.leverages[row].sqrt() / (length * root.fraction),
+      number: @model.leverages[row].sqrt() / (length * root.number),
       exponent: -root.exponent,
     },
   }

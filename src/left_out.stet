@@ -10,7 +10,7 @@ import ./noise { Noise }
 import ./other_rows { OtherRows }
 import ./regression { Estimate }
 import ./scalar { Scalar }
-import ./scaling { Scaled, Split }
+import ./scaling { Scaled, Split, split }
 import ./spread { RowCoordinates }
 
 // Dividing by 1 - h costs up to three digits. A row that would lose more is left to HighLeverage.
@@ -101,8 +101,8 @@ fn by_formula<T: Scalar>(
   (u, a_exponent) = if model.leverages[row] < max(min_leverage, doubt) {
     (try model.spread.coordinates(entries), model.a_exponent)
   } else {
-    root = Split(model.weights[row].sqrt())
-    parts = List.filled_by(model.vectors.columns, k => model.vectors.at(row, k) / root.fraction)
+    root = split(model.weights[row].sqrt())
+    parts = List.filled_by(model.vectors.columns, k => model.vectors.at(row, k) / root.number)
     (RowCoordinates { parts, exponent: -root.exponent }, 0)
   }
 

@@ -1,14 +1,12 @@
 // The lengths of a factored matrix's columns, which take a row out of the caller's units.
-import ./kernels
 import ./qr { Qr }
 import ./scalar { Scalar }
-import ./scaling { Exponent, ResultExponent, Split, WideExponent }
+import ./scaling { Exponent, ResultExponent, Scaled, Split, split }
 
-// It's `fraction` times 2^exponent.
-internal data Length { fraction: F64, exponent: WideExponent }
-
-// They're in the given order. A column that's zero or negligible has none.
-internal data Lengths { of_columns: List<Length?> }
+// They're in the given order, and each number is near 1. A column that's zero or negligible has
+// none.
+internal data Lengths { of_columns: List<Scaled<F64>?> }
+  where of_columns.all(known => if known is some(length) { -3300 <= length.exponent <= 3300 })
 
 // The conjugate of a row that has had each entry divided by its column's length. It's `entries`
 // times 2^exponent, and the largest of those is near 1.
@@ -19,13 +17,12 @@ internal fn Lengths.new<T: Scalar>(qr: Qr<T>, shifts: [Exponent]) -> Lengths {
   require shifts.size == qr.shape().columns
   claim result.of_columns.size == shifts.size
 
-  var of_columns = List<Length?>.filled(shifts.size, none)
+  var of_columns = List<Scaled<F64>?>.filled(shifts.size, none)
   for j, given_j in qr.column_order {
-    // Qr gives such a column a length of 1, which is far more than it has.
-    if kernels.length(qr.triangle.column(j)) < qr.lengths[j] / 2.0 { continue }
-    Split { fraction, exponent } = Split(qr.lengths[j])
-    of_columns[given_j] = Length {
-      fraction,
+    length = qr.lengths[j] else continue
+    Scaled { number, exponent } = split(length)
+    of_columns[given_j] = Scaled {
+      number,
       exponent: exponent + qr.original.exponent + shifts[given_j],
     }
   }
@@ -40,7 +37,7 @@ internal fn Lengths.balance<T: Scalar>(self, row: [Split<T>]) -> BalancedRow<T>?
 
   var largest: Int? = none
   for j, entry in row {
-    if entry.fraction == 0 { continue }
+    if entry.number == 0 { continue }
     exponent = entry.exponent - (try @of_columns[j]).exponent
     largest = max(largest else exponent, exponent)
   }
@@ -48,7 +45,7 @@ internal fn Lengths.balance<T: Scalar>(self, row: [Split<T>]) -> BalancedRow<T>?
   top = largest else 0
   entries = List.filled_by(row.size, j => {
     length = @of_columns[j] else return T(0)
-    quotient = row[j].fraction.conj() / length.fraction
+    quotient = row[j].number.conj() / length.number
     quotient.times_power_of_two(row[j].exponent - length.exponent - top)
   })
 
@@ -62,6 +59,6 @@ internal fn Lengths.unbalanced<T: Scalar>(self, terms: [T]) -> List<T> {
 
   List.filled_by(terms.size, j => {
     length = @of_columns[j] else return T(0)
-    (terms[j] / length.fraction).times_power_of_two(-length.exponent)
+    (terms[j] / length.number).times_power_of_two(-length.exponent)
   })
 }

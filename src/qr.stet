@@ -8,11 +8,11 @@ import ./original { Original }
 import ./rank { Tolerance, check_tolerance, count_rank }
 import ./reflector { Reflector, multiply_out }
 import ./scalar { Scalar }
-import ./scaling
+import ./scaling { Scaled }
 import ./solution { solve_columns }
 import ./triangular
 import ./triangularize { triangularize, triangularize_by_length }
-import ./units { Unit }
+import ./units { share_of, take_out_units }
 
 // AP = QR for an m by n matrix A, where P reorders the columns. With k = min(m, n), Q is m by k and
 // has orthonormal columns, and R is k by n and upper triangular. R's diagonal is real. Each entry
@@ -24,8 +24,8 @@ pub type Qr<T: Scalar> {
   reflectors: List<Reflector<T>>,
   // This is R, at the scale of original.grid.
   internal readonly triangle: Grid<T>,
-  // The length of each of the triangle's columns, or 1 for one that's zero or negligible.
-  internal readonly lengths: List<F64>,
+  // The length of each of the triangle's columns. One that's zero or negligible has none.
+  internal readonly lengths: List<F64?>,
   // Column j of QR is column column_order[j] of A.
   pub readonly column_order: List<Int>,
   found_rank: Size,
@@ -59,22 +59,28 @@ internal fn Qr.of(take original: Original<T>, rank_tolerance: Tolerance? = none)
   claim terminates
 
   var work = copy original.grid, column_order = List.filled_by(work.columns, j => j)
-  var given_units = List<Unit>()
-  for j in 0..work.columns { given_units.push(Unit.take_out(edit work.column(j))) }
+  var given_lengths = List<Scaled<F64>?>()
+  for j in 0..work.columns { given_lengths.push(take_out_units(edit work.column(j))) }
 
   // Each step takes the column that has the largest share of its length left.
   reflectors =
-    triangularize(edit work, edit column_order, (j, left) => left / given_units[j].length)
-  units = column_order.map(j => given_units[j])
+    triangularize(edit work, edit column_order, (j, left) => { share_of(left, given_lengths[j]) })
 
   var triangle = work.upper_triangle()
-  sines = List.filled_by(triangle.rows, k => triangle.at(k, k).real() / units[k].length)
+  sines = List.filled_by(triangle.rows, k => {
+    share_of(triangle.at(k, k).real(), given_lengths[column_order[k]])
+  })
+
   found_rank = count_rank(sines, rank_tolerance, original.shape())
-  for j, unit in units { scaling.shift(edit triangle.column(j), unit.exponent) }
+  for j, given_j in column_order {
+    if given_lengths[given_j] is some(length) {
+      scaling.shift(edit triangle.column(j), length.exponent)
+    }
+  }
 
   is_wide = triangle.rows < triangle.columns
   kept_conditioning = if is_wide { none } else { some(Conditioning.from_triangle(triangle)) }
-  lengths = units.map(unit => unit.length.ldexp(unit.exponent))
+  lengths = column_order.map(given_j => given_lengths[given_j]?.value())
   Qr { original, reflectors, triangle, lengths, column_order, found_rank, kept_conditioning }
 }
 
@@ -183,11 +189,18 @@ pub fn Qr.r(self) -> Matrix<T> fails Error {
   Matrix.from_grid(@triangle.shifted(@original.exponent))
 }
 
+// What balancing divides the triangle's column by. One with no length is left as it is.
+internal fn Qr.divisor(self, column: Int) -> F64 {
+  require 0 <= column < @lengths.size
+
+  @lengths[column] else 1.0
+}
+
 // R with each column divided by its length. It's the same in any units.
 internal fn Qr.balanced_triangle(self) -> Grid<T> {
   claim result.rows == @triangle.rows and result.columns == @triangle.columns
 
-  Grid.from_function(@triangle.rows, @triangle.columns, (i, j) => @triangle.at(i, j) / @lengths[j])
+  Grid.from_function(@triangle.rows, @triangle.columns, (i, j) => @triangle.at(i, j) / @divisor(j))
 }
 
 // Turns unknowns for the balanced triangle into those for original.grid.
@@ -195,7 +208,7 @@ internal fn Qr.unbalanced(self, unknowns: [T]) -> List<T> {
   require unknowns.size == @shape().columns
   claim result.size == unknowns.size
 
-  @in_given_order(List.filled_by(unknowns.size, j => unknowns[j] / @lengths[j]))
+  @in_given_order(List.filled_by(unknowns.size, j => unknowns[j] / @divisor(j)))
 }
 
 // The shortest x for which adjoint(A) * x = b. A's columns have to be independent.

@@ -54,7 +54,7 @@ internal fn Response.new(
   evidence = Evidence(basis, residual, inside)
   rounding_errors = List.filled_by(x.size, j => {
     length = try basis.spread.lengths.of_columns[j]
-    error = evidence.error(j, try sensitivities[j]) / length.fraction
+    error = evidence.error(j, try sensitivities[j]) / length.number
     some(error.ldexp(exponent - length.exponent - a_exponent))
   })
 

@@ -16,17 +16,20 @@ internal type WideExponent = Int where -3300 <= it <= 3300
 // A range for the scale of a result, which comes from two of those.
 internal type ResultExponent = Int where -6600 <= it <= 6600
 
-// A number as `fraction` times 2^exponent. Fractions are near 1 or are zero, so their products
-// can't overflow or vanish.
-internal data Split<T: Scalar> { fraction: T, exponent: Exponent }
-
-internal inline fn Split.new(number: T) -> Split<T> {
-  exponent = number.largest_part().frexp().1
-  Split { fraction: number.times_power_of_two(-exponent), exponent }
-}
-
 // It's `number` times 2^exponent, which needn't fit in a float.
 internal data Scaled<T: Scalar> { number: T, exponent: ResultExponent }
+
+// It's infinite if it's too large for floats.
+internal fn Scaled.value(self) -> T { @number.times_power_of_two(@exponent) }
+
+// One float, taken apart by `split`. Its number is near 1 or is zero, so a product of them can't
+// overflow or vanish.
+internal type Split<T: Scalar> = Scaled<T> where -1100 <= it.exponent <= 1100
+
+internal inline fn split<T: Scalar>(float: T) -> Split<T> {
+  exponent = float.largest_part().frexp().1
+  Scaled { number: float.times_power_of_two(-exponent), exponent }
+}
 
 // Dividing by 2^result brings the largest part between 1/2 and 1. An entry that's under 1e-308 of
 // the largest loses digits, which no norm can notice.

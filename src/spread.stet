@@ -51,10 +51,7 @@ internal fn Spread.standard_error(self, index: Int) -> Scaled<F64>? {
   require 0 <= index < @inverse.rows
 
   length = try @lengths.of_columns[index]
-  Scaled {
-    number: kernels.length(@inverse.row(index)) / length.fraction,
-    exponent: -length.exponent,
-  }
+  Scaled { number: kernels.length(@inverse.row(index)) / length.number, exponent: -length.exponent }
 }
 
 internal fn Spread.covariance(self, first: Int, second: Int) -> Scaled<T>? {
@@ -62,10 +59,7 @@ internal fn Spread.covariance(self, first: Int, second: Int) -> Scaled<T>? {
 
   (one, other) = (try @lengths.of_columns[first], try @lengths.of_columns[second])
   overlap = kernels.inner_product(@inverse.row(second), @inverse.row(first))
-  Scaled {
-    number: overlap / (one.fraction * other.fraction),
-    exponent: -one.exponent - other.exponent,
-  }
+  Scaled { number: overlap / (one.number * other.number), exponent: -one.exponent - other.exponent }
 }
 
 // The standard error of row * x.

@@ -3,22 +3,24 @@ import ./grid { Grid }
 import ./kernels
 import ./precision { negligible }
 import ./scalar { Scalar }
-import ./scaling { Exponent }
+import ./scaling { Scaled }
 
-// A column is `length` times 2^exponent long. In units a power of two apart, only the exponent
-// differs.
-internal data Unit { length: F64, exponent: Exponent }
-
-// Divides a column by a power of two that brings it near 1, and returns its unit. The matrix has to
-// be scaled to about 1. A column of zeros, or a negligible one, gets a unit of 1 and so stays
-// small.
-internal fn Unit.take_out<T: Scalar>(edit column: [T]) -> Unit {
+// Divides a column by a power of two that brings it near 1, and returns the length that it had. In
+// units a power of two apart, only the exponent differs. The matrix has to be scaled to about 1. A
+// column that's zero or negligible has no length, and is left as it is.
+internal fn take_out_units<T: Scalar>(edit column: [T]) -> Scaled<F64>? {
   largest = kernels.largest_part(column)
-  if largest < negligible { return Unit { length: 1.0, exponent: 0 } }
+  if largest < negligible { return none }
 
   exponent = largest.frexp().1
   scaling.shift(edit column, -exponent)
-  Unit { length: kernels.length(column), exponent }
+  Scaled { number: kernels.length(column), exponent }
+}
+
+// Part of a column that take_out_units has had, as a share of the length that it returned. A column
+// with no length is judged at its given size, and so stays small.
+internal fn share_of(part: F64, length: Scaled<F64>?) -> F64 {
+  if length is some(whole) { part / whole.number } else { part }
 }
 
 // The longest column's length over the shortest's, leaving out any that's zero or negligible. The

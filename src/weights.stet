@@ -2,7 +2,7 @@
 // Those products needn't fit in floats, so they come divided by powers of two.
 import ./grid { Grid }
 import ./scalar { Scalar }
-import ./scaling { Split, WideExponent }
+import ./scaling { Scaled, Split, WideExponent, split }
 
 // Every float is under 2 to this power.
 const max_exponent = 1024
@@ -22,14 +22,14 @@ internal type Scale = lossless | near_one
 internal fn Weights.new(weights: [F64]) -> Weights {
   claim result.roots.size == weights.size
 
-  Weights { roots: weights.map(weight => Split(weight.sqrt())) }
+  Weights { roots: weights.map(weight => split(weight.sqrt())) }
 }
 
 // Weights within a factor of 4 of these, which multiply an entry without rounding it.
 internal fn Weights.as_powers_of_two(self) -> Weights {
   claim result.roots.size == @roots.size
 
-  Weights { roots: @roots.map(root => Split { ..root, fraction: 0.5 }) }
+  Weights { roots: @roots.map(root => Scaled { ..root, number: 0.5 }) }
 }
 
 // Returns the weighted A, scaled to about 1, and the power of two that it was divided by.
@@ -73,7 +73,7 @@ fn Weights.top_exponent<T: Scalar>(self, column: [T]) -> ProductExponent? {
   var top: ProductExponent? = none
   for i, entry in column {
     if entry == 0 { continue }
-    exponent = Split(entry).exponent + @roots[i].exponent
+    exponent = split(entry).exponent + @roots[i].exponent
     top = max(top else exponent, exponent)
   }
 
@@ -85,6 +85,6 @@ fn Weights.weigh<T: Scalar>(self, edit column: [T], exponent: ProductExponent) {
   require column.size == @roots.size
 
   for i, root in @roots {
-    column[i] = column[i].times_power_of_two(root.exponent - exponent) * root.fraction
+    column[i] = column[i].times_power_of_two(root.exponent - exponent) * root.number
   }
 }
