@@ -37,14 +37,16 @@ internal fn Coefficients.times(self, row: [Split<T>]) -> T {
 internal fn Coefficients.miss(self, row: [Split<T>], target: T) -> T {
   require row.size == @size()
 
-  var largest: Int? = if target == 0 { none } else { split(target).exponent }
-  for j, part in @parts {
-    if part.number == 0 or row[j].number == 0 { continue }
-    exponent = row[j].exponent + part.exponent + @exponent
-    largest = max(largest else exponent, exponent)
-  }
+  // The target counts as one more term.
+  top = scaling.top_exponent(row.size + 1, j => {
+    if j == row.size {
+      return if target == 0 { none } else { split(target).exponent }
+    }
 
-  top = largest else return T(0)
+    if @parts[j].number == 0 or row[j].number == 0 { return none }
+    row[j].exponent + @parts[j].exponent + @exponent
+  }) else return T(0)
+
   var sum = target.times_power_of_two(-top), lost = T(0)
   for j, part in @parts {
     if part.number == 0 { continue }

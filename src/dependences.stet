@@ -5,18 +5,21 @@ import ./finder { Dependence, Finder }
 import ./grid { Grid }
 import ./qr { Qr }
 import ./scalar { Scalar }
-import ./scaling { ResultExponent, Split, WideExponent, split }
+import ./scaling { ScaledRow, Split, WideExponent, split }
 import ./spread { Spread }
 import ./triangularize { triangularize_by_length }
 
 // A row may miss a dependence by this times as much as the fitted rows do.
 const leeway = 2.0
 
+// A column is divided by one power of two before it's factored, and by another in the Finder.
+type UnitExponent = Int where -4400 <= it <= 4400
+
 internal type Dependences<T: Scalar> {
   // Whether each column has no part in any of them. Only the others' entries are looked at.
   pub readonly is_apart: List<Bool>,
   // The terms are for the columns divided by these powers of two.
-  exponents: List<ResultExponent>,
+  exponents: List<UnitExponent>,
   basic: List<Int>,
   // This is for just the basic columns.
   spread: Spread<T>,
@@ -68,7 +71,7 @@ internal fn Dependences.new(
 
   var dependences = Dependences {
     is_apart,
-    exponents: List<ResultExponent>.filled_by(a.columns, j => shifts[j] + finder.exponents[j]),
+    exponents: List<UnitExponent>.filled_by(a.columns, j => shifts[j] + finder.exponents[j]),
     odd_rows: finder.odd_rows(found.inexact),
     basic: finder.basic,
     spread: finder.spread,
@@ -83,7 +86,7 @@ internal fn Dependences.new(
 fn Dependences.admit(edit self, fitted_row: [Split<T>]) {
   require fitted_row.size == @exponents.size
 
-  (entries, exponent) = @scaled(fitted_row)
+  ScaledRow { entries, exponent } = @scaled(fitted_row)
   for k, dependence in @all {
     (miss, size) = dependence.miss_and_size(entries)
     if miss <= dependence.rounding() * size { continue }
@@ -99,7 +102,7 @@ fn Dependences.admit(edit self, fitted_row: [Split<T>]) {
 internal fn Dependences.are_kept_by(self, row: [Split<T>]) -> Bool {
   require row.size == @is_apart.size
 
-  (entries, exponent) = @scaled(row)
+  ScaledRow { entries, exponent } = @scaled(row)
   var needed = 0.0
   for k, dependence in @all {
     (miss, size) = dependence.miss_and_size(entries)
@@ -116,24 +119,21 @@ internal fn Dependences.are_kept_by(self, row: [Split<T>]) -> Bool {
   needed <= y.value()
 }
 
-// Returns the row in the terms' units and brought near 1, and the power of two that it was divided
-// by. Columns that are apart get 0, so that however large their entries are, they hide no miss.
-fn Dependences.scaled(self, row: [Split<T>]) -> (List<T>, Int) {
+// The row in the terms' units, with its entries brought near 1. Columns that are apart get 0, so
+// that however large their entries are, they hide no miss.
+fn Dependences.scaled(self, row: [Split<T>]) -> ScaledRow<T> {
   require row.size == @exponents.size
-  claim result.0.size == row.size
+  claim result.entries.size == row.size
 
-  var largest: Int? = none
-  for j, entry in row {
-    if @is_apart[j] or entry.number == 0 { continue }
-    exponent = entry.exponent - @exponents[j]
-    largest = max(largest else exponent, exponent)
-  }
+  top = scaling.top_exponent(row.size, j => {
+    if @is_apart[j] or row[j].number == 0 { return none }
+    row[j].exponent - @exponents[j]
+  }) else 0
 
-  top = largest else 0
   entries = List.filled_by(row.size, j => {
     if @is_apart[j] { return T(0) }
     row[j].number.times_power_of_two(row[j].exponent - @exponents[j] - top)
   })
 
-  (entries, top)
+  ScaledRow { entries, exponent: top }
 }

@@ -10,8 +10,7 @@ import ./noise { Noise }
 import ./other_rows { OtherRows }
 import ./regression { Estimate }
 import ./scalar { Scalar }
-import ./scaling { Scaled, Split, split }
-import ./spread { RowCoordinates }
+import ./scaling { Scaled, ScaledRow, split }
 
 // Dividing by 1 - h costs up to three digits. A row that would lose more is left to HighLeverage.
 // The leverages add up to the rank, so only about that many rows can.
@@ -103,11 +102,11 @@ fn by_formula<T: Scalar>(
   } else {
     root = split(model.weights[row].sqrt())
     parts = List.filled_by(model.vectors.columns, k => model.vectors.at(row, k) / root.number)
-    (RowCoordinates { parts, exponent: -root.exponent }, 0)
+    (ScaledRow { entries: parts, exponent: -root.exponent }, 0)
   }
 
   var sum = T(0)
-  for k, part in u.parts { sum += part * others.coordinates.at(row, k) }
+  for k, part in u.entries { sum += part * others.coordinates.at(row, k) }
 
   (complement, length) = (1.0 - model.leverages[row], u.length())
   spread = Scaled { ..length, number: length.number / complement.sqrt() }

@@ -1,16 +1,12 @@
 // The lengths of a factored matrix's columns, which take a row out of the caller's units.
 import ./qr { Qr }
 import ./scalar { Scalar }
-import ./scaling { Exponent, ResultExponent, Scaled, Split, split }
+import ./scaling { Exponent, Scaled, ScaledRow, Split, split }
 
 // They're in the given order, and each number is near 1. A column that's zero or negligible has
 // none.
 internal data Lengths { of_columns: List<Scaled<F64>?> }
   where of_columns.all(known => if known is some(length) { -3300 <= length.exponent <= 3300 })
-
-// The conjugate of a row that has had each entry divided by its column's length. It's `entries`
-// times 2^exponent, and the largest of those is near 1.
-internal data BalancedRow<T: Scalar> { entries: List<T>, exponent: ResultExponent }
 
 // Column j was divided by 2^shifts[j] before it was factored.
 internal fn Lengths.new<T: Scalar>(qr: Qr<T>, shifts: [Exponent]) -> Lengths {
@@ -30,26 +26,28 @@ internal fn Lengths.new<T: Scalar>(qr: Qr<T>, shifts: [Exponent]) -> Lengths {
   Lengths { of_columns }
 }
 
-// It's none if the row has anything, however small, in a column with no length.
-internal fn Lengths.balance<T: Scalar>(self, row: [Split<T>]) -> BalancedRow<T>? {
+// The conjugate of the row, with each entry divided by its column's length. The largest entry is
+// near 1. It's none if the row has anything, however small, in a column with no length.
+internal fn Lengths.balance<T: Scalar>(self, row: [Split<T>]) -> ScaledRow<T>? {
   require row.size == @of_columns.size
   claim if result is some(balanced) { balanced.entries.size == row.size }
 
-  var largest: Int? = none
   for j, entry in row {
-    if entry.number == 0 { continue }
-    exponent = entry.exponent - (try @of_columns[j]).exponent
-    largest = max(largest else exponent, exponent)
+    if entry.number != 0 and @of_columns[j] is none { return none }
   }
 
-  top = largest else 0
+  top = scaling.top_exponent(row.size, j => {
+    if row[j].number == 0 { return none }
+    row[j].exponent - (try @of_columns[j]).exponent
+  }) else 0
+
   entries = List.filled_by(row.size, j => {
     length = @of_columns[j] else return T(0)
     quotient = row[j].number.conj() / length.number
     quotient.times_power_of_two(row[j].exponent - length.exponent - top)
   })
 
-  BalancedRow { entries, exponent: top }
+  ScaledRow { entries, exponent: top }
 }
 
 // Turns coefficients for columns of length 1 into those for the columns as they are.

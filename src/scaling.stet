@@ -31,6 +31,25 @@ internal inline fn split<T: Scalar>(float: T) -> Split<T> {
   Scaled { number: float.times_power_of_two(-exponent), exponent }
 }
 
+// It's `entries` times 2^exponent.
+internal data ScaledRow<T: Scalar> { entries: List<T>, exponent: ResultExponent }
+
+internal fn ScaledRow.length(self) -> Scaled<F64> {
+  Scaled { number: kernels.length(@entries), exponent: @exponent }
+}
+
+// The largest exponent of `count` numbers, which sets the scale for working with them all. A zero
+// has no exponent, so this is none if they're all zero.
+internal inline fn top_exponent(count: Size, exponent_of: fn(Int) -> Int?) -> Int? {
+  var top: Int? = none
+  for k in 0..count {
+    exponent = exponent_of(k) else continue
+    top = max(top else exponent, exponent)
+  }
+
+  top
+}
+
 // Dividing by 2^result brings the largest part between 1/2 and 1. An entry that's under 1e-308 of
 // the largest loses digits, which no norm can notice.
 internal fn normalizing_exponent<T: Scalar>(entries: [T]) -> Exponent {

@@ -7,7 +7,7 @@ import ./precision { factor_rounding }
 import ./qr { Qr }
 import ./row_space { RowSpace }
 import ./scalar { Scalar }
-import ./scaling { Exponent, ResultExponent, Scaled, Split }
+import ./scaling { Exponent, Scaled, ScaledRow, Split }
 import ./triangular
 
 // `inverse` turns coordinates in the Basis into coefficients of the balanced matrix B. So
@@ -69,21 +69,15 @@ internal fn Spread.of_row(self, row: [Split<T>]) -> Scaled<F64>? {
   @coordinates(row)?.length()
 }
 
-// A row as the Basis would have it, which is `parts` times 2^exponent.
-internal data RowCoordinates<T: Scalar> { parts: List<T>, exponent: ResultExponent }
-
-internal fn RowCoordinates.length(self) -> Scaled<F64> {
-  Scaled { number: kernels.length(@parts), exponent: @exponent }
-}
-
-internal fn Spread.coordinates(self, row: [Split<T>]) -> RowCoordinates<T>? {
+// The row as the Basis would have it.
+internal fn Spread.coordinates(self, row: [Split<T>]) -> ScaledRow<T>? {
   require row.size == @inverse.rows
-  claim if result is some(found) { found.parts.size == @inverse.columns }
+  claim if result is some(found) { found.entries.size == @inverse.columns }
 
   balanced = try @lengths.balance(row)
-  parts = List.filled_by(
+  entries = List.filled_by(
     @inverse.columns,
     k => kernels.inner_product(balanced.entries, @inverse.column(k)),
   )
-  RowCoordinates { parts, exponent: balanced.exponent }
+  ScaledRow { entries, exponent: balanced.exponent }
 }

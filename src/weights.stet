@@ -70,14 +70,10 @@ internal fn Weights.weigh_columns<T: Scalar>(
 fn Weights.top_exponent<T: Scalar>(self, column: [T]) -> ProductExponent? {
   require column.size == @roots.size
 
-  var top: ProductExponent? = none
-  for i, entry in column {
-    if entry == 0 { continue }
-    exponent = split(entry).exponent + @roots[i].exponent
-    top = max(top else exponent, exponent)
-  }
-
-  top
+  scaling.top_exponent(column.size, i => {
+    if column[i] == 0 { return none }
+    split(column[i]).exponent + @roots[i].exponent
+  })
 }
 
 // Multiplies each entry by its root, and divides it by 2^exponent.
