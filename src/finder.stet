@@ -1,7 +1,7 @@
 // Finding the dependences between a matrix's columns. Beside a large offset, a term can be smaller
 // than the rounding in any factors of the matrix. So each dependence is refined against the entries
 // themselves, in twice the usual precision.
-import ./error { Error }
+import ./error { Error, Shape }
 import ./grid { Grid, check_size }
 import ./kernels
 import ./original { add_multiple_exactly }
@@ -27,7 +27,8 @@ const odd_ratio = 1000.0
 
 internal data Term<T: Scalar> { column: Int, factor: T }
 
-// A sum of some of the columns that's zero, or nearly so. As a vector, it's no longer than `blur`.
+// A sum of some of the columns that's zero, or nearly so. Its blur is how far from zero the sum may
+// be, as a vector with an entry for each fitted row.
 internal data Dependence<T: Scalar> { columns: Size, terms: List<Term<T>>, blur: F64 }
   where terms.all(term => 0 <= term.column < columns)
 
@@ -104,25 +105,28 @@ internal data Findings<T: Scalar> {
 internal data Inexact<T: Scalar> { column: Int, dependence: Dependence<T>, misses: List<T> }
   where 0 <= column < dependence.columns
 
-fn Finder.made(self, inexact: [Inexact<T>]) -> Bool {
-  inexact.all(
-    one => one.dependence.columns == @exponents.size and one.misses.size == @qr.shape().rows
-  )
-}
+// The shape of the matrix that it was found in.
+fn Inexact.shape(self) -> Shape { Shape { rows: @misses.size, columns: @dependence.columns } }
 
 // Finds how each free column depends on the basic ones.
 internal fn Finder.find_all(self, free: [Int]) -> Findings<T> fails Error {
   require free.all(j => 0 <= j < @exponents.size)
-  claim if succeeds {
-    result.takes_part.size == @exponents.size and @made(result.inexact)
-  }
+  claim if succeeds { result.takes_part.size == @exponents.size }
+  claim if succeeds { result.inexact.all(one => one.shape() == @qr.shape()) }
 
   var all = List<Dependence<T>>(), inexact = List<Inexact<T>>()
   var takes_part = List.filled(@exponents.size, false)
   for column in free {
+    given = [Term { column, factor: T(1) }]
+    refined = @refine(given)
     takes_part[column] = true
-    (dependence, misses) = @complete([Term { column, factor: T(1) }], edit takes_part)
-    if misses is some(vector) { inexact.push(Inexact { column, dependence, misses: vector }) }
+    @mark_parts(refined, edit takes_part)
+
+    dependence = @dependence(given, refined)
+    if not refined.is_exact() {
+      inexact.push(Inexact { column, dependence, misses: refined.misses })
+    }
+
     all.push(dependence)
   }
 
@@ -130,14 +134,17 @@ internal fn Finder.find_all(self, free: [Int]) -> Findings<T> fails Error {
   // would blur an exact dependence between them, so the sums in which it cancels are added too.
   qr = @factor_misses(inexact)
   for k in qr.rank()..inexact.size {
-    all.push(@complete(@cancelling_sum(inexact, qr, k), edit takes_part).0)
+    given = @cancelling_sum(inexact, qr, k)
+    refined = @refine(given)
+    @mark_parts(refined, edit takes_part)
+    all.push(@dependence(given, refined))
   }
 
   Findings { all, inexact, takes_part }
 }
 
 fn Finder.factor_misses(self, inexact: [Inexact<T>]) -> Qr<T> fails Error {
-  require @made(inexact)
+  require inexact.all(one => one.shape() == @qr.shape())
   claim if succeeds { result.shape().columns == inexact.size }
 
   check_size(@qr.shape().rows, inexact.size)
@@ -148,7 +155,9 @@ fn Finder.factor_misses(self, inexact: [Inexact<T>]) -> Qr<T> fails Error {
 
 // The free column in place k of qr's order, less the earlier ones whose misses add up to its own.
 fn Finder.cancelling_sum(self, inexact: [Inexact<T>], qr: Qr<T>, k: Int) -> List<Term<T>> {
-  require @made(inexact), qr.shape().columns == inexact.size, 0 <= k < inexact.size
+  require inexact.all(one => one.shape() == @qr.shape()),
+    qr.shape().columns == inexact.size,
+    0 <= k < inexact.size
   claim result.all(term => 0 <= term.column < @exponents.size)
 
   var amounts = copy qr.triangle.column(k)[..qr.rank()]
@@ -162,26 +171,47 @@ fn Finder.cancelling_sum(self, inexact: [Inexact<T>], qr: Qr<T>, k: Int) -> List
   terms
 }
 
-// Adds the basic columns' terms that bring these nearest to zero, and marks those that take part.
-// It also returns what the sum comes to in each row, unless it's exact.
-fn Finder.complete(self, given: [Term<T>], edit takes_part: [Bool]) -> (Dependence<T>, List<T>?) {
-  require takes_part.size == @exponents.size
+// Some given terms, once the basic columns have brought their sum as near to zero as they can.
+data Refined<T: Scalar> {
+  // There's one for each basic column.
+  factors: List<T>,
+  // What the sum comes to in each row, and the length of that.
+  misses: List<T>,
+  miss: F64,
+  // The lengths of all the terms, added up.
+  size: F64,
+}
+
+// Even twice the usual precision leaves a miss of this much unseen.
+fn Refined.unseen(self) -> F64 {
+  rounding = factor_rounding(@factors.size)
+  rounding * rounding * @size
+}
+
+fn Refined.is_exact(self) -> Bool { @miss <= @unseen() }
+
+fn Refined.blur(self) -> F64 {
+  if @is_exact() { return 2.0 * @unseen() }
+
+  hidden_by_luck = min(max_luck * @miss, unit_roundoff * @size)
+  max(2.0 * @miss, hidden_by_luck)
+}
+
+fn Finder.refine(self, given: [Term<T>]) -> Refined<T> {
   require given.all(term => 0 <= term.column < @exponents.size)
-  claim result.0.columns == @exponents.size
-  claim if result.1 is some(misses) { misses.size == @qr.shape().rows }
+  claim result.factors.size == @basic.size and result.misses.size == @qr.shape().rows
 
   var coordinates = List.filled(@triangle.rows, T(0))
   for term in given {
     kernels.add_multiple(edit coordinates, term.factor, @triangle.column(term.column))
   }
 
-  rounding = factor_rounding(@basic.size)
   var factors = @factors_that_cancel(coordinates)
   var (misses, size) = @sum(@terms(factors, given))
   for _ in 0..max_steps {
     correction = @factors_that_cancel(@qr.coordinates(misses))
     kernels.add_multiple(edit factors, T(1), correction)
-    if @size(@terms(correction, [])) <= rounding * size {
+    if @size(@terms(correction, [])) <= factor_rounding(@basic.size) * size {
       @add(edit misses, correction)
       break
     }
@@ -189,27 +219,38 @@ fn Finder.complete(self, given: [Term<T>], edit takes_part: [Bool]) -> (Dependen
     (misses, size) = @sum(@terms(factors, given))
   }
 
-  // Even twice the usual precision leaves this much unseen.
-  unseen = rounding * rounding * size
-  miss = kernels.length(misses)
-  is_exact = miss <= unseen
-  hidden = min(max_luck * miss, unit_roundoff * size)
-  blur = if is_exact { 2.0 * unseen } else { max(2.0 * miss, hidden) }
-  for k, j in @basic {
-    magnitude = factors[k].magnitude()
-    if not magnitude <= blur * @sensitivities[k] { takes_part[j] = true }
-    if magnitude <= 2.0 * unseen * @sensitivities[k] { factors[k] = T(0) }
-  }
+  Refined { factors, miss: kernels.length(misses), misses, size }
+}
 
-  dependence = Dependence { columns: @exponents.size, terms: @terms(factors, given), blur }
-  (dependence, if is_exact { none } else { misses })
+// Marks each basic column whose factor is too large for the blur to explain.
+fn Finder.mark_parts(self, refined: Refined<T>, edit takes_part: [Bool]) {
+  require refined.factors.size == @basic.size, takes_part.size == @exponents.size
+
+  blur = refined.blur()
+  for k, j in @basic {
+    if not refined.factors[k].magnitude() <= blur * @sensitivities[k] { takes_part[j] = true }
+  }
+}
+
+// The given terms and the basic ones, but for any whose factor can't be told from zero.
+fn Finder.dependence(self, given: [Term<T>], refined: Refined<T>) -> Dependence<T> {
+  require given.all(term => 0 <= term.column < @exponents.size), refined.factors.size == @basic.size
+  claim result.columns == @exponents.size
+
+  exact_blur = 2.0 * refined.unseen()
+  factors = List.filled_by(@basic.size, k => {
+    factor = refined.factors[k]
+    if factor.magnitude() <= exact_blur * @sensitivities[k] { T(0) } else { factor }
+  })
+
+  Dependence { columns: @exponents.size, terms: @terms(factors, given), blur: refined.blur() }
 }
 
 // The rows that the others would miss by far more than they miss each other, and by more than the
 // row's own rounding. Leaving out a row of leverage h divides its miss by 1 - h, and takes
 // miss^2 / (1 - h) from the sum of squares.
 internal fn Finder.odd_rows(self, inexact: [Inexact<T>]) -> List<Int> {
-  require @made(inexact)
+  require inexact.all(one => one.shape() == @qr.shape())
 
   var odd = List<Int>()
   if inexact.is_empty() { return odd }
