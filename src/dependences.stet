@@ -16,8 +16,8 @@ const leeway = 2.0
 type UnitExponent = Int where -4400 <= it <= 4400
 
 internal type Dependences<T: Scalar> {
-  // Whether each column has no part in any of them. Only the others' entries are looked at.
-  pub readonly is_apart: List<Bool>,
+  // Whether each column has a part in any of them. Only such columns' entries are looked at.
+  pub readonly takes_part: List<Bool>,
   // The terms are for the columns divided by these powers of two.
   exponents: List<UnitExponent>,
   basic: List<Int>,
@@ -29,7 +29,7 @@ internal type Dependences<T: Scalar> {
   // The fitted rows that miss one by far more than all the others together.
   pub readonly odd_rows: List<Int>,
 }
-  where is_apart.size == exponents.size
+  where takes_part.size == exponents.size
     and spread.inverse.rows == basic.size
     and basic.all(column => 0 <= column < exponents.size)
     and all.all(dependence => dependence.columns == exponents.size)
@@ -40,17 +40,17 @@ internal type Dependences<T: Scalar> {
 data Miss { amount: F64, share: F64 }
 
 // `qr` factors a's rows, with no entry rounded and column j divided by 2^shifts[j]. `directions`
-// span them. Only a column that's marked in `is_apart` can be found to be so.
+// span them. Only the `candidates` can be found to have no part.
 internal fn Dependences.new(
   a: Grid<T>,
   qr: Qr<T>,
   shifts: [WideExponent],
   directions: Grid<T>,
-  take is_apart: List<Bool>,
+  candidates: [Bool],
 ) -> Dependences<T> fails Error {
-  require qr.shape() == a.shape(), shifts.size == a.columns, is_apart.size == a.columns
+  require qr.shape() == a.shape(), shifts.size == a.columns, candidates.size == a.columns
   require directions.rows == a.columns, directions.columns <= qr.triangle.rows
-  claim if succeeds { result.is_apart.size == a.columns }
+  claim if succeeds { result.takes_part.size == a.columns }
 
   // The basic columns are far from dependent, and each of the rest is a combination of them.
   var by_column = directions.adjoint()
@@ -59,18 +59,17 @@ internal fn Dependences.new(
 
   var finder = Finder(qr, basic)
   var found = finder.find_all(free)
-  for j, takes_part in found.takes_part {
-    if takes_part { is_apart[j] = false }
-  }
+  takes_part = List.filled_by(a.columns, j => found.takes_part[j] or not candidates[j])
 
-  // Such terms only fit the rounding, but the other terms may be counting on them.
-  if found.all.any(dependence => dependence.terms.any(term => is_apart[term.column])) {
-    finder = Finder(qr, basic.filter(j => not is_apart[j]))
+  // A term for a column with no part only fits the rounding. The other terms may be counting on it,
+  // so they're found again without it.
+  if not found.all.all(dependence => dependence.is_among(takes_part)) {
+    finder = Finder(qr, basic.filter(j => takes_part[j]))
     found = finder.find_all(free)
   }
 
   var dependences = Dependences {
-    is_apart,
+    takes_part,
     exponents: List<UnitExponent>.filled_by(a.columns, j => shifts[j] + finder.exponents[j]),
     odd_rows: finder.odd_rows(found.inexact),
     basic: finder.basic,
@@ -100,7 +99,7 @@ fn Dependences.admit(edit self, fitted_row: [Split<T>]) {
 // A row may miss a dependence about as the fitted rows do. Or it may miss by the rounding of its
 // own terms, and if it's y times the matrix, by |y| times the blur.
 internal fn Dependences.are_kept_by(self, row: [Split<T>]) -> Bool {
-  require row.size == @is_apart.size
+  require row.size == @takes_part.size
 
   ScaledRow { entries, exponent } = @scaled(row)
   var needed = 0.0
@@ -119,19 +118,19 @@ internal fn Dependences.are_kept_by(self, row: [Split<T>]) -> Bool {
   needed <= y.value()
 }
 
-// The row in the terms' units, with its entries brought near 1. Columns that are apart get 0, so
+// The row in the terms' units, with its entries brought near 1. Columns with no part get 0, so
 // that however large their entries are, they hide no miss.
 fn Dependences.scaled(self, row: [Split<T>]) -> ScaledRow<T> {
   require row.size == @exponents.size
   claim result.entries.size == row.size
 
   top = scaling.top_exponent(row.size, j => {
-    if @is_apart[j] or row[j].number == 0 { return none }
+    if not @takes_part[j] or row[j].number == 0 { return none }
     row[j].exponent - @exponents[j]
   }) else 0
 
   entries = List.filled_by(row.size, j => {
-    if @is_apart[j] { return T(0) }
+    if not @takes_part[j] { return T(0) }
     row[j].number.times_power_of_two(row[j].exponent - @exponents[j] - top)
   })
 

@@ -1,4 +1,6 @@
-// Which coefficients, and which rows, get the same value from every best fit.
+// Which coefficients, and which rows, get the same value from every best fit. A coefficient does if
+// its column has no part in any dependence between the columns, and a row does if it keeps them
+// all. The RowSpace is too coarse to tell that beside large offsets, so it only rules things out.
 import ./balanced { Balanced }
 import ./dependences { Dependences }
 import ./error { Error }
@@ -14,119 +16,135 @@ import ./weights { Weights }
 // row is never excused.
 const max_miss = 1e-4
 
-internal type Determined<T: Scalar> {
-  pub readonly coefficients: List<Bool>,
-  // It's none if all of the coefficients are determined, or nothing is.
-  rows: RowRule<T>?,
-} where if rows is some(rule) { rule.dependences.is_apart.size == coefficients.size }
+internal type Determined<T: Scalar> { pub readonly columns: Size, rule: Rule<T> }
+  where if rule is :keep(dependences, space) {
+    dependences.takes_part.size == columns and space.directions.rows == columns
+  }
 
-data RowRule<T: Scalar> { space: RowSpace<T>, dependences: Dependences<T> }
-  where space.directions.rows == dependences.is_apart.size
+type Rule<T: Scalar> =
+  | everything
+  // Only a row of zeros is determined.
+  | nothing
+  | keep(Dependences<T>, RowSpace<T>)
 
-// In exact arithmetic these are the same. But a row that's very light, or a column that's
-// negligible, can hide a dependence in the weighted problem that's plain in the rows as given.
-data Spaces<T: Scalar> { weighted: RowSpace<T>, given: RowSpace<T>? }
-  where if given is some(space) { space.directions.shape() == weighted.directions.shape() }
+// For independent columns.
+internal fn Determined.everything(columns: Size) -> Determined<T> {
+  claim result.columns == columns
 
-internal fn Determined.all_or_nothing(columns: Size, is_all: Bool) -> Determined<T> {
-  require columns <= 1 << 48
-  claim result.coefficients.size == columns
-
-  Determined { coefficients: List.filled(columns, is_all), rows: none }
+  Determined { columns, rule: :everything }
 }
 
-// `weighted` is the space of the rows of `a` once they have these weights, and `qr` factors those.
+// For dependent columns. `space` is that of the rows of `a` once they have these weights, and `qr`
+// factors those.
 internal fn Determined.new(
-  take weighted: RowSpace<T>,
+  take space: RowSpace<T>,
   qr: Qr<T>,
   a: Grid<T>,
   weights: [F64],
 ) -> Determined<T> fails Error {
-  require weighted.directions.rows == a.columns, qr.shape() == a.shape(), weights.size == a.rows
-  require weighted.rank() <= qr.triangle.rows
-  claim if succeeds { result.coefficients.size == a.columns }
+  require space.directions.rows == a.columns, qr.shape() == a.shape(), weights.size == a.rows
+  require space.rank() <= qr.triangle.rows
+  claim if succeeds { result.columns == a.columns }
 
-  is_as_given = weights.all(weight => weight == weights[0])
-    and weighted.lengths.of_columns.all(length => length is not none)
-  if not is_as_given {
-    (balanced, shifts) = factor_as_given(a)
-    given = RowSpace(balanced, balanced.rank(), shifts)
+  unweighted = if may_hide_something(space, weights) { some(Unweighted(a)) } else { none }
 
-    // The fit has left out something real, which may have moved any coefficient.
-    if given.rank() > weighted.rank() { return Determined.all_or_nothing(a.columns, false) }
+  // The fit has left out something real, which may have moved any coefficient.
+  if unweighted is some(rows) and rows.space.rank() > space.rank() {
+    return Determined { columns: a.columns, rule: :nothing }
+  }
 
-    // A lower rank means that the weights make up for rows of very different sizes.
-    if given.rank() == weighted.rank() {
-      spaces = Spaces { weighted, given }
-      return Determined.of(a, spaces, balanced.qr, shifts.map(shift => WideExponent(shift)))
+  // Dependences come from factors in which no entry was rounded, since that would make an exact one
+  // rough. The unweighted rows serve unless their rank is lower, as when the weights make up for
+  // rows of very different sizes.
+  candidates = List.filled_by(a.columns, j => is_candidate(space, j))
+  dependences = if unweighted is some(rows) and rows.space.rank() == space.rank() {
+    rows.dependences(a, candidates)
+  } else if unweighted is none and weights.all(weight => weight == 1.0) {
+    Dependences(a, qr, List<WideExponent>.filled(a.columns, 0), space.directions, candidates)
+  } else {
+    exact = Weights(weights).as_powers_of_two().weigh_columns(a, :near_one)
+    Dependences(a, Qr.of_grid(exact.grid), exact.exponents, space.directions, candidates)
+  }
+
+  Determined { columns: a.columns, rule: :keep(dependences, space) }
+}
+
+internal fn Determined.has_coefficient(self, index: Int) -> Bool {
+  require 0 <= index < @columns
+
+  match @rule {
+    :everything => true
+    :nothing => false
+    :keep(dependences, _) => not dependences.takes_part[index]
+  }
+}
+
+internal fn Determined.has_row(self, row: [Split<T>]) -> Bool {
+  require row.size == @columns
+
+  match @rule {
+    :everything => true
+    :nothing => is_zero(row)
+    :keep(dependences, space) => {
+      // The limit on a miss is a fraction of the whole row. But the space has rounding of its own,
+      // which could make the entries for determined coefficients seem to miss. So it's enough for
+      // the rest of the row to be within the limit.
+      rest =
+        List.filled_by(row.size, j => if dependences.takes_part[j] { row[j] } else { split(T(0)) })
+      if is_zero(rest) { return true }
+
+      is_near = space.is_near(rest, max_miss) or space.is_near(row, max_miss)
+      is_near and dependences.are_kept_by(row)
     }
   }
-
-  spaces = Spaces { weighted, given: none }
-  if is_as_given and weights.all(weight => weight == 1.0) {
-    return Determined.of(a, spaces, qr, List<WideExponent>.filled(a.columns, 0))
-  }
-
-  // Other weights round the entries, which would blur a dependence that's exact.
-  exact = Weights(weights).as_powers_of_two().weigh_columns(a, :near_one)
-  Determined.of(a, spaces, Qr.of_grid(exact.grid), exact.exponents)
-}
-
-// `qr` factors a's rows with no entry rounded, once column j is divided by 2^shifts[j].
-fn Determined.of(
-  a: Grid<T>,
-  take spaces: Spaces<T>,
-  qr: Qr<T>,
-  shifts: [WideExponent],
-) -> Determined<T> fails Error {
-  require spaces.weighted.directions.rows == a.columns, qr.shape() == a.shape()
-  require spaces.weighted.rank() <= qr.triangle.rows, shifts.size == a.columns
-  claim if succeeds { result.coefficients.size == a.columns }
-
-  candidates = List.filled_by(a.columns, j => spaces.has_coefficient(j))
-  directions = spaces.given?.directions else spaces.weighted.directions
-  dependences = Dependences(a, qr, shifts, directions, candidates)
-  Determined {
-    coefficients: dependences.is_apart,
-    rows: RowRule { space: spaces.weighted, dependences },
-  }
-}
-
-// What a row has in the columns of determined coefficients can't make it miss.
-internal fn Determined.has_row(self, row: [Split<T>]) -> Bool {
-  require row.size == @coefficients.size
-
-  rest = List.filled_by(row.size, j => if @coefficients[j] { split(T(0)) } else { row[j] })
-  if rest.all(entry => entry.number == 0) { return true }
-
-  RowRule { space, dependences } = @rows else return false
-  (space.is_near(rest, max_miss) or space.is_near(row, max_miss)) and dependences.are_kept_by(row)
 }
 
 // Whether a fitted row is all that stops some dependence from being far more exact. Then has_row
 // can't say whether the other rows determine it.
 internal fn Determined.is_odd(self, row: Int) -> Bool {
-  @rows is some(rule) and rule.dependences.odd_rows.has(row)
+  @rule is :keep(dependences, _) and dependences.odd_rows.has(row)
 }
 
-// Each column is first divided by a power of two that brings it near 1, so that none is negligible.
-fn factor_as_given<T: Scalar>(take a: Grid<T>) -> (Balanced<T>, List<Exponent>) fails Error {
-  claim if succeeds {
-    result.0.qr.shape() == (old a).shape() and result.1.size == old a.columns
-  }
+fn is_zero<T: Scalar>(row: [Split<T>]) -> Bool { row.all(entry => entry.number == 0) }
+
+// Whether a coefficient may be determined, for all that the space can tell.
+fn is_candidate<T: Scalar>(space: RowSpace<T>, index: Int) -> Bool {
+  require 0 <= index < space.directions.rows
+
+  // Few coefficients get past this, which keeps a very wide matrix's time linear in its columns.
+  if kernels.length(space.directions.row(index)) < 0.5 { return false }
+  space.may_determine(index, max_miss)
+}
+
+// A row that's very light, or a column that's negligible, can hide something in the weighted
+// problem that's plain in the rows as given.
+fn may_hide_something<T: Scalar>(space: RowSpace<T>, weights: [F64]) -> Bool {
+  weights.any(weight => weight != weights[0])
+    or space.lengths.of_columns.any(length => length is none)
+}
+
+// The rows without their weights. Column j was divided by 2^shifts[j], which brings it near 1, so
+// that none is negligible.
+data Unweighted<T: Scalar> { qr: Qr<T>, shifts: List<Exponent>, space: RowSpace<T> }
+  where shifts.size == qr.shape().columns
+    and space.directions.rows == shifts.size
+    and space.rank() <= qr.triangle.rows
+
+fn Unweighted.new(take a: Grid<T>) -> Unweighted<T> fails Error {
+  claim if succeeds { result.qr.shape() == (old a).shape() }
 
   shifts = List<Exponent>.filled_by(a.columns, j => scaling.normalizing_exponent(a.column(j)))
   for j, shift in shifts { scaling.shift(edit a.column(j), -shift) }
-  (Balanced(Qr.of_grid(a)), shifts)
+  balanced = Balanced(Qr.of_grid(a))
+  space = RowSpace(balanced, balanced.rank(), shifts)
+  Unweighted { qr: balanced.qr, shifts, space }
 }
 
-fn Spaces.has_coefficient(self, index: Int) -> Bool {
-  require 0 <= index < @weighted.directions.rows
+fn Unweighted.dependences(self, a: Grid<T>, candidates: [Bool]) -> Dependences<T> fails Error {
+  require @qr.shape() == a.shape(), candidates.size == a.columns
+  claim if succeeds { result.takes_part.size == a.columns }
 
-  // Few coefficients get past this, which keeps a very wide matrix's time linear in its columns.
-  if kernels.length(@weighted.directions.row(index)) < 0.5 { return false }
-
-  // The rows as given only object to a miss that no rounding could explain.
-  row = List.filled_by(@weighted.directions.rows, j => split(T(Int(j == index))))
-  @weighted.has(row, max_miss) and (@given?.has(row, max_miss: 1.0) else true)
+  // These rows only rule a candidate out for a miss that no rounding could explain.
+  left = List.filled_by(a.columns, j => candidates[j] and @space.may_determine(j, max_miss: 1.0))
+  Dependences(a, @qr, @shifts.map(shift => WideExponent(shift)), @space.directions, left)
 }

@@ -35,6 +35,13 @@ internal data Dependence<T: Scalar> { columns: Size, terms: List<Term<T>>, blur:
 // How much of its terms' size a row may miss by for its own rounding.
 internal fn Dependence.rounding(self) -> F64 { factor_rounding(@terms.size) }
 
+// Whether its terms are all for columns that are marked.
+internal fn Dependence.is_among(self, marked: [Bool]) -> Bool {
+  require marked.size == @columns
+
+  @terms.all(term => marked[term.column])
+}
+
 // What the sum comes to for one row, and its terms' sizes added up.
 internal fn Dependence.miss_and_size(self, row: [T]) -> (F64, F64) {
   require row.size == @columns

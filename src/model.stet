@@ -42,7 +42,7 @@ internal type Model<T: Scalar> {
     and b.rows == rows
     and b.columns == responses.size
     and weights.size == rows
-    and determined.coefficients.size == columns
+    and determined.columns == columns
     and spread.inverse.rows == columns
     and spread.inverse.columns == vectors.columns
     and vectors.rows == rows
@@ -76,11 +76,11 @@ internal fn Model.new(take a: Grid<T>, take b: Grid<T>, take given_weights: List
   determined = if basis.row_space is some(space) {
     Determined(space, basis.qr, a, given_weights)
   } else {
-    Determined<T>.all_or_nothing(a.columns, true)
+    Determined<T>.everything(a.columns)
   }
 
   sensitivities = List.filled_by(a.columns, j => {
-    if determined.coefficients[j] { some(Sensitivity(basis.spread, j)) } else { none }
+    if determined.has_coefficient(j) { some(Sensitivity(basis.spread, j)) } else { none }
   })
 
   responses = List.filled_by(b.columns, k => {

@@ -146,7 +146,8 @@ pub fn Regression.leverages(self) -> List<F64> { @row_leverages }
 // Whether every best fit gives this coefficient the same value. README.md has the rule for when
 // rounding leaves that unclear.
 pub fn Regression.is_determined(self, coefficient: Int) -> Bool fails Error {
-  @model.determined.coefficients.get(coefficient) else fail :out_of_range(@model.shape())
+  if not 0 <= coefficient < @model.columns { fail :out_of_range(@model.shape()) }
+  @model.determined.has_coefficient(coefficient)
 }
 
 // Whether there's a standard error just when there are degrees of freedom.

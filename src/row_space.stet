@@ -1,5 +1,5 @@
-// The rows that are combinations of a matrix's own. Every best fit gives such a row the same value,
-// and no other. They're judged with each column at length 1, so units don't matter.
+// The rows that are combinations of a matrix's own, as far as its SVD can tell. They're judged with
+// each column at length 1, so units don't matter.
 import ./balanced { Balanced }
 import ./grid { Grid }
 import ./kernels
@@ -7,7 +7,7 @@ import ./lengths { Lengths }
 import ./precision { factor_rounding }
 import ./rank { default_tolerance }
 import ./scalar { Scalar }
-import ./scaling { Exponent, Split }
+import ./scaling { Exponent, Split, split }
 
 internal type RowSpace<T: Scalar> {
   pub readonly lengths: Lengths,
@@ -15,7 +15,7 @@ internal type RowSpace<T: Scalar> {
   pub readonly directions: Grid<T>,
   pub readonly values: List<F64>,
   // How far the balanced matrix may be from the one that those make.
-  blur: F64,
+  factor_error: F64,
   // The largest value that the rank left out, as a share of the most that it could have.
   pub readonly tolerance_used: F64,
 } where directions.rows == lengths.of_columns.size and directions.columns == values.size
@@ -37,21 +37,20 @@ internal fn RowSpace.new(balanced: Balanced<T>, rank: Size, shifts: [Exponent]) 
     lengths: Lengths(balanced.qr, shifts),
     directions,
     values: copy values[..rank],
-    blur: factor_rounding(shifts.size) * largest + 2.0 * left_out,
+    factor_error: factor_rounding(shifts.size) * largest + 2.0 * left_out,
     tolerance_used: if left_out == 0.0 { 0.0 } else { left_out / limit },
   }
 }
 
 internal fn RowSpace.rank(self) -> Size { @values.size }
 
-// The nearest combination of the matrix's rows is y times the matrix, for some y. If it were exact,
-// the blur could still make it miss by blur * |y|, so that much is forgiven, but no more than
-// `max_miss` of the row's length.
-internal fn RowSpace.has(self, row: [Split<T>], max_miss: F64) -> Bool {
-  require row.size == @directions.rows
-
+// A determined coefficient's row, which has just a 1 in its column, is y times the matrix for some
+// y. The factors' error could still make it miss by factor_error * |y|, so that much is forgiven,
+// but no more than `max_miss` of its length.
+internal fn RowSpace.may_determine(self, coefficient: Int, max_miss: F64) -> Bool {
+  row = List.filled_by(@directions.rows, j => split(T(Int(j == coefficient))))
   Nearest { length, miss, y_length } = @nearest(row) else return false
-  miss <= min(@blur * y_length, max_miss * length)
+  miss <= min(@factor_error * y_length, max_miss * length)
 }
 
 // Whether the row misses by no more than `max_miss` of its length, for whatever reason.
@@ -61,6 +60,7 @@ internal fn RowSpace.is_near(self, row: [Split<T>], max_miss: F64) -> Bool {
   @nearest(row) is some(nearest) and nearest.miss <= max_miss * nearest.length
 }
 
+// The nearest row in the space is y times the matrix.
 data Nearest { length: F64, miss: F64, y_length: F64 }
 
 fn RowSpace.nearest(self, row: [Split<T>]) -> Nearest? {
