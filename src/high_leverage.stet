@@ -16,12 +16,24 @@ import ./weights { Weights }
 // How far over the rank's tolerance the other rows have to stay, to be sure of keeping the rank.
 const rank_margin = 4.0
 
-// What the whole fit's factors say about the other rows.
-internal type Verdict<T: Scalar> =
-  | predicted(Prediction<T>)
-  | adds_to_rank
-  // Only a fit of the other rows can tell.
-  | unclear
+// A prediction from the residual loses the condition's digits. A fit of the other rows could save
+// up to those of 1 / share_left, and the more are lost, the fewer it takes to be worth that. So up
+// to a mild condition any share will do, and the share that's needed then rises with the condition.
+const mild_condition = 1e4
+const severe_condition = 1e7
+const min_share_past_mild = 1e-4
+const min_share_past_severe = 1e-2
+
+// What the whole fit's factors say about the other rows, without one.
+internal data Outlook<T: Scalar> {
+  // These fit a 1 in the row, for columns of length 1.
+  terms: List<T>,
+  // Whether the others' rank is surely lower, or surely the same. It may be neither.
+  loses_rank: Bool,
+  keeps_rank: Bool,
+  // Whether `predict` is about as accurate as a fit of the other rows would be.
+  is_accurate: Bool,
+}
 
 // The spread is the standard error for a noise level of 1. Both are in the row's own units.
 internal data Prediction<T: Scalar> { value: T, spread: Scaled<F64> }
@@ -45,11 +57,12 @@ internal fn HighLeverage.new(model: Model<T>) -> HighLeverage<T> {
 
 internal fn HighLeverage.shape(self) -> Shape { @weighted.shape() }
 
-internal fn HighLeverage.judge(self, row: Int, b: [T]) -> Verdict<T> {
-  require 0 <= row < @shape().rows, b.size == @shape().rows
+internal fn HighLeverage.outlook(self, row: Int) -> Outlook<T> {
+  require 0 <= row < @shape().rows
+  claim result.terms.size == @shape().columns
 
-  // These terms fit a 1 in the row. What they come to in the other rows is how firmly those hold
-  // that direction, which is at least their smallest singular value.
+  // What the terms come to in the other rows is how firmly those hold that direction, which is at
+  // least their smallest singular value.
   coordinates = @model.vectors.row(row).map(entry => entry.conj())
   terms = @model.spread.inverse.times(coordinates)
   var elsewhere = @model.vectors.times(coordinates)
@@ -60,21 +73,19 @@ internal fn HighLeverage.judge(self, row: Int, b: [T]) -> Verdict<T> {
   // magnifies the hold, the factors' rounding, and what the rank left out.
   share_left = @share_left(row)
   tolerance = default_tolerance(Shape { rows: @model.rows - 1, columns: @model.columns })
-  if hold + 2.0 * F64.epsilon() <= share_left * tolerance { return :adds_to_rank }
-
-  keeps_rank = hold >= rank_margin * tolerance * F64(@model.columns).sqrt()
-    and @model.tolerance_used <= share_left
-  if keeps_rank and is_accurate(@condition, share_left) {
-    :predicted(@predict(row, terms, b))
-  } else {
-    :unclear
+  Outlook {
+    terms,
+    loses_rank: hold + 2.0 * F64.epsilon() <= share_left * tolerance,
+    keeps_rank: hold >= rank_margin * tolerance * F64(@model.columns).sqrt()
+      and @model.tolerance_used <= share_left,
+    is_accurate: is_accurate(@condition, share_left),
   }
 }
 
-// A prediction loses the condition's digits. A fit of the other rows could save up to those of
-// 1 / share_left, and the more are lost, the fewer it takes to be worth that.
 fn is_accurate(condition: F64, share_left: F64) -> Bool {
-  condition <= 1e4 or share_left >= if condition <= 1e7 { 1e-4 } else { 1e-2 }
+  if condition <= mild_condition { return true }
+  share_left
+    >= if condition <= severe_condition { min_share_past_mild } else { min_share_past_severe }
 }
 
 // The least share of a column's length that the other rows have. It never runs high.
@@ -91,7 +102,8 @@ fn HighLeverage.share_left(self, row: Int) -> F64 {
   max(1.0 - largest * largest - factor_rounding(@model.columns), 0.0).sqrt()
 }
 
-fn HighLeverage.predict(self, row: Int, terms: [T], b: [T]) -> Prediction<T> {
+// `terms` come from the row's Outlook.
+internal fn HighLeverage.predict(self, row: Int, terms: [T], b: [T]) -> Prediction<T> {
   require 0 <= row < @shape().rows, terms.size == @shape().columns, b.size == @shape().rows
 
   // The residual is small, so taking out what x's rounding put inside the basis costs it no digits.
