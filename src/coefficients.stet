@@ -37,15 +37,17 @@ internal fn Coefficients.times(self, row: [Split<T>]) -> T {
 internal fn Coefficients.miss(self, row: [Split<T>], target: T) -> T {
   require row.size == @size()
 
-  // The target counts as one more term.
-  top = scaling.top_exponent(row.size + 1, j => {
-    if j == row.size {
-      return if target == 0 { none } else { split(target).exponent }
-    }
-
+  top_term = scaling.top_exponent(row.size, j => {
     if @parts[j].number == 0 or row[j].number == 0 { return none }
     row[j].exponent + @parts[j].exponent + @exponent
-  }) else return T(0)
+  })
+
+  top = if target == 0 {
+    top_term else return T(0)
+  } else {
+    exponent = split(target).exponent
+    max(top_term else exponent, exponent)
+  }
 
   var sum = target.times_power_of_two(-top), lost = T(0)
   for j, part in @parts {

@@ -32,20 +32,20 @@ internal fn Lengths.balance<T: Scalar>(self, row: [Split<T>]) -> ScaledRow<T>? {
   require row.size == @of_columns.size
   claim if result is some(balanced) { balanced.entries.size == row.size }
 
-  for j, entry in row {
-    if entry.number != 0 and @of_columns[j] is none { return none }
-  }
-
   top = scaling.top_exponent(row.size, j => {
     if row[j].number == 0 { return none }
     row[j].exponent - (try @of_columns[j]).exponent
   }) else 0
 
-  entries = List.filled_by(row.size, j => {
-    length = @of_columns[j] else return T(0)
-    quotient = row[j].number.conj() / length.number
-    quotient.times_power_of_two(row[j].exponent - length.exponent - top)
-  })
+  var entries = List.filled(row.size, T(0))
+  for j, entry in row {
+    if @of_columns[j] is some(length) {
+      quotient = entry.number.conj() / length.number
+      entries[j] = quotient.times_power_of_two(entry.exponent - length.exponent - top)
+    } else if entry.number != 0 {
+      return none
+    }
+  }
 
   ScaledRow { entries, exponent: top }
 }

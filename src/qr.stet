@@ -200,7 +200,13 @@ internal fn Qr.divisor(self, column: Int) -> F64 {
 internal fn Qr.balanced_triangle(self) -> Grid<T> {
   claim result.rows == @triangle.rows and result.columns == @triangle.columns
 
-  Grid.from_function(@triangle.rows, @triangle.columns, (i, j) => @triangle.at(i, j) / @divisor(j))
+  var balanced = copy @triangle
+  for j in 0..balanced.columns {
+    divisor = @divisor(j)
+    for edit entry in balanced.column(j) { entry = entry / divisor }
+  }
+
+  balanced
 }
 
 // Turns unknowns for the balanced triangle into those for original.grid.

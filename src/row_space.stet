@@ -49,34 +49,27 @@ internal fn RowSpace.rank(self) -> Size { @values.size }
 // but no more than `max_miss` of its length.
 internal fn RowSpace.may_determine(self, coefficient: Int, max_miss: F64) -> Bool {
   row = List.filled_by(@directions.rows, j => split(T(Int(j == coefficient))))
-  Nearest { length, miss, y_length } = @nearest(row) else return false
-  miss <= min(@factor_error * y_length, max_miss * length)
+  var miss = @lengths.balance(row)?.entries else return false
+  limit = max_miss * kernels.length(miss)
+  y = List.filled_by(@rank(), k => @take_out(k, edit miss) / @values[k])
+  kernels.length(miss) <= min(@factor_error * kernels.length(y), limit)
 }
 
 // Whether the row misses by no more than `max_miss` of its length, for whatever reason.
 internal fn RowSpace.is_near(self, row: [Split<T>], max_miss: F64) -> Bool {
   require row.size == @directions.rows
 
-  @nearest(row) is some(nearest) and nearest.miss <= max_miss * nearest.length
+  var miss = @lengths.balance(row)?.entries else return false
+  limit = max_miss * kernels.length(miss)
+  for k in 0..@rank() { _ = @take_out(k, edit miss) }
+  kernels.length(miss) <= limit
 }
 
-// The nearest row in the space is y times the matrix.
-data Nearest { length: F64, miss: F64, y_length: F64 }
+// Takes direction k out of a balanced row, and returns how much of it there was.
+fn RowSpace.take_out(self, k: Int, edit row: [T]) -> T {
+  require 0 <= k < @rank(), row.size == @directions.rows
 
-fn RowSpace.nearest(self, row: [Split<T>]) -> Nearest? {
-  require row.size == @directions.rows
-
-  balanced = try @lengths.balance(row)
-  var miss = copy balanced.entries, y = List<T>()
-  for k, value in @values {
-    amount = kernels.inner_product(@directions.column(k), miss)
-    kernels.add_multiple(edit miss, -amount, @directions.column(k))
-    y.push(amount / value)
-  }
-
-  Nearest {
-    length: kernels.length(balanced.entries),
-    miss: kernels.length(miss),
-    y_length: kernels.length(y),
-  }
+  amount = kernels.inner_product(@directions.column(k), row)
+  kernels.add_multiple(edit row, -amount, @directions.column(k))
+  amount
 }
