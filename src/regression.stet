@@ -43,6 +43,10 @@ pub fn Regression.new(a: Matrix<T>, b: Matrix<T>, weights: [F64]? = none) -> Reg
     every row in result.counted { given[row] > 0.0 }
   }
 
+  // The laws compare two calls, so without these they'd have to assume that both return.
+  claim never panics
+  claim terminates
+
   Regression.of(a.to_grid(), b.to_grid(), weights)
 }
 
