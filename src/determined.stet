@@ -86,13 +86,13 @@ internal fn Determined.has_row(self, row: [Split<T>]) -> Bool {
     :everything => true
     :nothing => is_zero(row)
     :keep(dependences, space) => {
-      // The limit on a miss is a fraction of the whole row. But the space has rounding of its own,
-      // which could make the entries for determined coefficients seem to miss. So it's enough for
-      // the rest of the row to be within the limit.
       rest =
         List.filled_by(row.size, j => if dependences.takes_part[j] { row[j] } else { split(T(0)) })
       if is_zero(rest) { return true }
 
+      // The limit on a miss is a fraction of the whole row, so a rest that's all rounding can pass.
+      // But the space has rounding of its own, which could make the entries for determined
+      // coefficients seem to miss. So it's also enough for the rest to be near without them.
       is_near = space.is_near(rest, max_miss) or space.is_near(row, max_miss)
       is_near and dependences.are_kept_by(row)
     }

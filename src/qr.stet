@@ -64,7 +64,7 @@ internal fn Qr.of(take original: Original<T>, rank_tolerance: Tolerance? = none)
 
   // Each step takes the column that has the largest share of its length left.
   reflectors =
-    triangularize(edit work, edit column_order, (j, left) => { share_of(left, given_lengths[j]) })
+    triangularize(edit work, edit column_order, (j, left) => share_of(left, given_lengths[j]))
 
   var triangle = work.upper_triangle()
   sines = List.filled_by(triangle.rows, k => {
