@@ -101,6 +101,32 @@ test "the only row in its group has no left-out prediction" {
   expect predictions.map(prediction => prediction is none) == [false, false, true]
 }
 
+test "a row that's alone in a column gets no result, and the rows before it keep theirs" {
+  a = Matrix<F64>.from_rows([[1, 1, 0], [1, 2, 0], [1, 3, 0], [1, 4, 0], [1, 5, 1]])
+  predictions = left_out(a, [6.0, 5.0, 7.0, 10.0, 3.0])
+  check(predictions[..4], [7.0 / 3.0, 48.0 / 7.0, 8.0, 7.0], [4.9, 0.9, 0.9, 4.9])
+  expect predictions[4] is none
+}
+
+test "a far row is predicted, though it shares columns with a row that's alone in another" {
+  a = Matrix<F64>.from_rows([[1, 1, 1], [1, 2, 0], [1, 3, 0], [1, 4, 0], [1, 1e6, 0]])
+  predictions = left_out(a, [3.0, 6.0, 5.0, 7.0, 10.0])
+  expect predictions[0] is none
+  expect is_about(predictions[2], 6.5, 0.707105, digits: 5)
+  expect is_about(predictions[4], 500_004.5, 707_103.0, digits: 5)
+}
+
+test "two rows in a column predict each other, unless one has weight 0" {
+  a = Matrix<F64>.from_rows([[1, 1, 1], [1, 2, 0], [1, 3, 0], [1, 4, 0], [1, 5, 1]])
+  b = [6.0, 5.0, 7.0, 10.0, 3.0]
+  both = left_out(a, b)
+  expect is_about(both[0], -7.0, 8.76356, digits: 5) and is_about(both[4], 16.0, 8.76356, digits: 5)
+
+  one = left_out(a, b, [1.0, 1.0, 1.0, 1.0, 0.0])
+  expect one[0] is none and one[4] is none
+  expect is_about(one[2], 7.5, 0.288675, digits: 5)
+}
+
 test "with no degrees of freedom, no row has a left-out prediction" {
   predictions = left_out(line(2), [3.0, 5.0], [each(0.0, 1.0), each(0.0, 1.0)])
   expect predictions.map(prediction => prediction is none) == [true, true]
