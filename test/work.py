@@ -25,6 +25,7 @@ JOBS = [
     ("predict(SIZE", 2000, 0),
     *[(f"leave_out(SIZE, {copies}", 2000, 1) for copies in [1, 2]],
     ("leave_out_lone_rows(SIZE", 64, 2),
+    ("leave_out_lone_rows_with_shared_columns(SIZE", 64, 2),
     ("view(SIZE", 100, 0),
 ]
 

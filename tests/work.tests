@@ -117,6 +117,20 @@ fn leave_out_lone_rows<T: Scalar>(groups: Size, unit: T, is_run: Bool) {
   if is_run { _ = regression.left_out_predictions() }
 }
 
+// Each of the last `size` rows is alone in a column, and has entries in `size` shared columns
+// before that. All but one of those start with many zeros, so even a search that stops early is
+// long.
+fn leave_out_lone_rows_with_shared_columns<T: Scalar>(size: Size, unit: T, is_run: Bool) {
+  free = dense(4 * size, size, unit, 1)
+  a = Matrix.from_function(4 * size, 2 * size, (i, j) => {
+    if j >= size { return T(Int(i == j + 2 * size)) }
+    if j == 0 or i >= size { free.at(i, j) } else { T(0) }
+  })
+
+  regression = Regression(a, dense(4 * size, 1, unit, 2))
+  if is_run { _ = regression.left_out_predictions() }
+}
+
 // Designs in which about as many rows as columns have a leverage near 1.
 type Leverage = lone_groups | lone_groups_and_time | nearly_square | typos | huge_typos | heavy_rows
 
@@ -164,6 +178,7 @@ test "each job that's counted succeeds" {
   expect predict(9, unit, true) succeeds
   expect leave_out(9, each(1, 2), unit, true) succeeds
   expect leave_out_lone_rows(5, unit, true) succeeds
+  expect leave_out_lone_rows_with_shared_columns(5, unit, true) succeeds
   expect view(5, unit, true) succeeds
 }
 
