@@ -15,8 +15,8 @@ fn check<T: Scalar>(design: Str, a: Matrix<T>, lone_rows: Int) {
   predictions = regression.left_out_predictions()
   (making, asking) = (made - start, Clock.monotonic() - made)
 
-  seconds = [making, asking].map(time => time.float_seconds().to_fixed(1))
-  Console.print("  {design.pad_end(10)} {seconds[0]} s to make, {seconds[1]} s to ask")
+  seconds = [making, asking].map(time => time.float_seconds().to_fixed(2))
+  Console.print("  {design.pad_end(12)} {seconds[0]} s to make, {seconds[1]} s to ask")
   if asking > making * 10 { fail TooSlow { design } }
   for i, prediction in predictions {
     if (prediction is none) != (i < lone_rows) { fail WrongRows { design } }
@@ -34,8 +34,10 @@ fn run<T: Scalar>(unit: T) {
   check("groups", groups, lone_rows: 150)
 
   var rng = random.new(1)
-  square = Matrix.from_function(1001, 1000, (_, _) => T(rng.normal()) + unit * rng.normal())
-  check("square", square, lone_rows: 0)
+  for size in [1000, 1400] {
+    square = Matrix.from_function(size + 1, size, (_, _) => T(rng.normal()) + unit * rng.normal())
+    check("square {size}", square, lone_rows: 0)
+  }
 
   typos = Matrix.from_function(1_000_000, 20, (i, j) => {
     if i == 1000 * j { T(999_999) } else { T(rng.normal()) + unit * rng.normal() }
