@@ -269,7 +269,8 @@ isn't refused. The tests check these things:
   regression is linear in its rows, as are its left-out predictions, and a view or a prediction for a new
   row takes constant work.
   [test/work.py](test/work.py) counts each one's work on a random matrix, and on one twice the size.
-  It also holds left-out predictions to ten regressions' work, for designs with many rows of high leverage.
+  It also holds left-out predictions to ten regressions' work, for designs with many rows of high leverage,
+  and to quadratic work if each such row is alone in a column.
 - The examples on this page print what's shown.
 
 Times in seconds are measured by hand.

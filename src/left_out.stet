@@ -38,6 +38,7 @@ internal fn predictions<T: Scalar>(model: Model<T>, column: Int) -> List<Estimat
     noise,
     doubt: model.spread.leverage_doubt(),
     others: OtherRows(model.vectors, model.b.column(column), model.weights),
+    nonzero_counts: List.filled(model.columns, none),
   }
 
   var estimates = List<Estimate<T>?>()
@@ -53,11 +54,14 @@ type LeftOut<T: Scalar> {
   // How far rounding may have moved a leverage.
   doubt: F64,
   others: OtherRows<T>,
+  // How many of each column's entries aren't zero, once some row has needed to know.
+  nonzero_counts: List<Int?>,
   // Making this takes a few passes over A, so it waits until some row needs it.
   high: HighLeverage<T>? = none,
 }
   where 0 <= column < model.b.columns
     and others.coordinates.shape() == model.vectors.shape()
+    and nonzero_counts.size == model.columns
     and if high is some(made) { made.shape() == model.a.shape() }
 
 // From the cheapest to the dearest.
@@ -78,7 +82,7 @@ fn LeftOut.way(edit self, row: Int) -> Way<T> {
   var outlook: Outlook<T>? = none
   if complement < max(min_complement, @doubt) {
     // This is the usual reason for a leverage of 1, and needs no more work.
-    if is_alone_in_a_column(@model.a, row) { return :no_result }
+    if @is_alone_in_a_column(row) { return :no_result }
 
     // A row that only counts as high for the doubt may have a twin, so its lost rank isn't final.
     found = @high_leverage().outlook(row)
@@ -107,6 +111,22 @@ fn LeftOut.predict(edit self, row: Int) -> Estimate<T>? fails Error {
     :by_residual(terms) => @by_residual(row, terms)
     :by_refitting => @by_refitting(row)
   }
+}
+
+// Each column is counted just once. Reading all of A for each row would also push the matrices that
+// HighLeverage goes through out of the processor's cache.
+fn LeftOut.is_alone_in_a_column(edit self, row: Int) -> Bool {
+  require 0 <= row < @model.rows
+
+  for j in 0..@model.columns {
+    if @model.a.at(row, j) == 0 { continue }
+
+    count = @nonzero_counts[j] else @model.a.column(j).count(entry => entry != 0)
+    @nonzero_counts[j] = count
+    if count == 1 { return true }
+  }
+
+  false
 }
 
 fn LeftOut.high_leverage(edit self) -> edit HighLeverage<T> {
@@ -180,14 +200,4 @@ fn adds_to_rank<T: Scalar>(model: Model<T>, row: Int, rank_without: Size) -> Boo
   }
 
   true
-}
-
-fn is_alone_in_a_column<T: Scalar>(a: Grid<T>, row: Int) -> Bool {
-  require 0 <= row < a.rows
-
-  for j in 0..a.columns {
-    if a.at(row, j) != 0 and a.column(j).count(entry => entry != 0) == 1 { return true }
-  }
-
-  false
 }
